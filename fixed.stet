@@ -1,0 +1,80 @@
+// Unsigned fixed-point numbers of four words, with one word after the point.
+
+import u128 { U128 }
+
+// A number that's word0 / 2^64 + word1 + word2 * 2^64 + word3 * 2^128. Its *unit* is 2^-64.
+// The highest word comes first, since that's the order in which `<` compares the fields.
+pub data Fixed { word3: u64 = 0, word2: u64 = 0, word1: u64 = 0, word0: u64 = 0 }
+
+pub Fixed is Ordered
+
+// The number as a whole count of units.
+pub spec fn Fixed.units(self) -> Int {
+  Int(@word0) + Int(@word1) * (1 << 64) + Int(@word2) * (1 << 128) + Int(@word3) * (1 << 192)
+}
+
+pub proof fn order_is_by_value(a: Fixed, b: Fixed) {
+  claim (a < b) == (a.units() < b.units())
+  claim (a == b) == (a.units() == b.units())
+}
+
+// Returns the exact sum, which has to fit.
+internal inline fn Fixed.plus(self, other: Fixed) -> Fixed {
+  claim result.units() == @units() + other.units()
+
+  (carry0, word0) = add_words(@word0, other.word0, 0)
+  (carry1, word1) = add_words(@word1, other.word1, carry0)
+  (carry2, word2) = add_words(@word2, other.word2, carry1)
+  Fixed { word3: @word3 + other.word3 + carry2, word2, word1, word0 }
+}
+
+// Divides by 2^64, and rounds down.
+internal inline fn Fixed.without_last_word(self) -> Fixed {
+  claim result.units() * (1 << 64) + @word0 == @units()
+
+  Fixed { word2: @word3, word1: @word2, word0: @word1 }
+}
+
+// Returns the exact product of a whole number and a count of units.
+internal inline fn product(count: u64, units: U128) -> Fixed {
+  claim result.units() == count * units.value()
+
+  (carry, word0) = multiply_words(count, units.low, 0, 0)
+  (word2, word1) = multiply_words(count, units.high, carry, 0)
+  Fixed { word2, word1, word0 }
+}
+
+// Multiplies by fraction / 2^128, and rounds down.
+internal fn Fixed.scaled(self, fraction: U128) -> Fixed {
+  claim result.units() == @units() * fraction.value() / (1 << 128)
+
+  @multiply_row(fraction.high, @multiply_row(fraction.low, Fixed {}))
+}
+
+// One row of a long multiplication. It adds the rows before it, and leaves off the lowest word.
+inline fn Fixed.multiply_row(self, factor: u64, before: Fixed) -> Fixed {
+  claim result.units() == (@units() * factor + before.units()) / (1 << 64)
+
+  (carry0, _) = multiply_words(@word0, factor, before.word0, 0)
+  (carry1, word0) = multiply_words(@word1, factor, before.word1, carry0)
+  (carry2, word1) = multiply_words(@word2, factor, before.word2, carry1)
+  (word3, word2) = multiply_words(@word3, factor, before.word3, carry2)
+  Fixed { word3, word2, word1, word0 }
+}
+
+// Returns the high and low words of a + b + c.
+inline fn add_words(a: u64, b: u64, c: u64) -> (u64, u64) {
+  claim result.0 * (1 << 64) + result.1 == a + b + c
+
+  sum = i128(a) + i128(b) + i128(c)
+  (u64(sum >> 64), u64.wrap(sum))
+}
+
+// Returns the high and low words of a * b + c + d, which always fits in two.
+inline fn multiply_words(a: u64, b: u64, c: u64, d: u64) -> (u64, u64) {
+  claim result.0 * (1 << 64) + result.1 == a * b + c + d
+
+  wide = u128.mul_wide(a, b)
+  (carry, low) = add_words(wide.low, c, d)
+  (wide.high + carry, low)
+}
