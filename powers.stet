@@ -1,0 +1,60 @@
+// Fractional powers of two, from tables that are worked out when the program is built.
+//
+// A power from 1 up to 2 is kept as its *excess* over 1, in units of 2^-64, so that it fills a
+// word. Every step rounds down, so no answer here is above the true power.
+
+import arrays
+import big { Nat }
+import u128 { U128 }
+
+// An exponent is counted in steps of 2^-48 of a halving.
+internal const steps_per_halving = 1 << 48
+
+// An exponent from 0 up to 64, in steps.
+internal type Exponent = Int where 0 <= it < 64 * steps_per_halving
+
+internal const max_exponent: Exponent = 64 * steps_per_halving - 1
+
+// There's a table for each byte of an exponent's fraction, lowest first. Together they take 12 KB,
+// so they stay in the processor's nearest cache.
+const tables: [[u64; 256]; 6] = arrays.map([48, 40, 32, 24, 16, 8], powers_of_root)
+
+// Returns 2^exponent in units of 2^-64. It's short by less than one part in 2^60, and it's exact
+// for a whole number of halvings.
+internal inline fn power_of_two(exponent: Exponent) -> U128 {
+  excess = excess_of_power(exponent % steps_per_halving)
+  halvings = exponent / steps_per_halving
+
+  // This is (2^64 + excess) << halvings. The high word shifts twice because halvings may be 0.
+  U128 { high: (u64(1) << halvings) + ((excess >> 1) >> (63 - halvings)), low: excess <<% halvings }
+}
+
+// Returns the excess of 2^(steps / 2^48).
+inline fn excess_of_power(steps: Int) -> u64 {
+  require 0 <= steps < steps_per_halving
+
+  var excess = tables[0][steps & 255]
+  for level in 1..6 {
+    excess = excess_of_product(tables[level][(steps >> (8 * level)) & 255], excess)
+  }
+
+  excess
+}
+
+// (1 + a) * (1 + b) is 1 + a + b + a * b.
+inline fn excess_of_product(a: u64, b: u64) -> u64 { a + b + a.mul_high(b) }
+
+// Returns the excess of 2^(i / 2^depth) for each i. It works with 128 bits after the point, so that
+// the rounding of the roots and products is far below the last bit that's kept.
+fn powers_of_root(depth: Int) -> [u64; 256] {
+  var root = Nat.from_u64(2).shl(128)
+  for _ in 0..depth { root = root.shl(128).sqrt() }
+
+  var excesses = [u64(0); 256], power = Nat.from_u64(1).shl(128)
+  for edit excess in excesses {
+    excess = power.limbs[1]
+    power = power.mul(root).shr(128)
+  }
+
+  excesses
+}
