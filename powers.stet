@@ -3,6 +3,8 @@
 // A power from 1 up to 2 is kept as its *excess* over 1, in units of 2^-64, so that it fills a
 // word. Every step rounds down, so no answer here is above the true power.
 
+part proofs/powers
+
 import arrays
 import big { Nat }
 import u128 { U128 }
@@ -22,6 +24,8 @@ const tables: [[u64; 256]; 6] = arrays.map([48, 40, 32, 24, 16, 8], powers_of_ro
 // Returns 2^exponent in units of 2^-64. It's short by less than one part in 2^60, and it's exact
 // for a whole number of halvings.
 internal inline fn power_of_two(exponent: Exponent) -> U128 {
+  claim result.value() == power_units(exponent)
+
   excess = excess_of_power(exponent % steps_per_halving)
   halvings = exponent / steps_per_halving
 
@@ -32,9 +36,12 @@ internal inline fn power_of_two(exponent: Exponent) -> U128 {
 // Returns the excess of 2^(steps / 2^48).
 inline fn excess_of_power(steps: Int) -> u64 {
   require 0 <= steps < steps_per_halving
+  claim result == excess_of_bytes(6, steps)
 
   var excess = tables[0][steps & 255]
   for level in 1..6 {
+    invariant excess == excess_of_bytes(level, steps % (1 << (8 * level)))
+
     excess = excess_of_product(tables[level][(steps >> (8 * level)) & 255], excess)
   }
 
@@ -58,3 +65,23 @@ fn powers_of_root(depth: Int) -> [u64; 256] {
 
   excesses
 }
+
+// What `power_of_two` returns.
+internal spec fn power_units(exponent: Exponent) -> Int {
+  ((1 << 64) + excess_of_bytes(6, exponent % steps_per_halving))
+    * (1 << (exponent / steps_per_halving))
+}
+
+// The excess that the lowest `count` tables give for an exponent of that many bytes.
+spec fn excess_of_bytes(count: Int, steps: Int) -> Int {
+  claim result >= 0
+
+  if not (1 <= count <= 6) { return 0 }
+  place = 1 << (8 * (count - 1))
+  combined(
+    tables[count - 1][(steps / place).floor_mod(256)],
+    excess_of_bytes(count - 1, steps % place),
+  )
+}
+
+spec fn combined(a: Int, b: Int) -> Int { a + b + a * b / (1 << 64) }

@@ -1,0 +1,78 @@
+// Rounding never makes a larger exponent give a smaller power.
+
+part of powers
+
+// For each table, the most that the tables below it can contribute.
+const most_below: [u64; 6] = arrays.map([0, 1, 2, 3, 4, 5], largest_excess)
+
+fn largest_excess(count: Int) -> u64 {
+  var excess: u64 = 0
+  for level in 0..count { excess = excess_of_product(tables[level][255], excess) }
+  excess
+}
+
+// No entry reaches past the next one, even with the most from the tables below. The build checks
+// that as it works out `spacings`, and the proofs then rely on it.
+type Spacing { entries: [u64; 256], most: u64 }
+  where every digit in 1..256 {
+    excess_of_product(entries[digit - 1], most) <= entries[digit]
+  }
+
+const spacings: [Spacing; 6] = arrays.map([0, 1, 2, 3, 4, 5], level => Spacing {
+  entries: tables[level],
+  most: most_below[level],
+})
+
+proof fn entry_leaves_room(level: Int, low: Int, high: Int) {
+  require 0 <= level < 6, 0 <= low < high < 256
+  claim combined(tables[level][low], most_below[level]) <= tables[level][high]
+  decreases high
+
+  spec spacing = spacings[level]
+  prove spacing.entries == tables[level] and spacing.most == most_below[level] by { cases level }
+  prove combined(spacing.entries[high - 1], spacing.most) <= spacing.entries[high]
+
+  if low < high - 1 { entry_leaves_room(level, low, high - 1) }
+}
+
+proof fn combined_rises(a: Int, low: Int, high: Int) {
+  require a >= 0, 0 <= low <= high
+  claim combined(a, low) <= combined(a, high)
+}
+
+proof fn excess_rises(count: Int, low: Int, high: Int) {
+  require 0 <= count <= 6, 0 <= low <= high < 1 << (8 * count)
+  claim excess_of_bytes(count, low) <= excess_of_bytes(count, high)
+  decreases count
+
+  if count > 0 {
+    level = count - 1
+    place = 1 << (8 * level)
+    entry = tables[level][low / place]
+    if low / place == high / place {
+      excess_rises(level, low % place, high % place)
+      combined_rises(
+        entry,
+        excess_of_bytes(level, low % place),
+        excess_of_bytes(level, high % place),
+      )
+    } else {
+      excess_rises(level, low % place, place - 1)
+      prove excess_of_bytes(level, place - 1) == most_below[level] by { cases level }
+      combined_rises(entry, excess_of_bytes(level, low % place), most_below[level])
+      entry_leaves_room(level, low / place, high / place)
+    }
+  }
+}
+
+internal proof fn power_rises(low: Exponent, high: Exponent) {
+  require low <= high
+  claim 1 << 64 <= power_units(low) <= power_units(high) < 1 << 128
+
+  excess_rises(6, low % steps_per_halving, steps_per_halving - 1)
+  excess_rises(6, high % steps_per_halving, steps_per_halving - 1)
+  prove excess_of_bytes(6, steps_per_halving - 1) < 1 << 64
+  if low / steps_per_halving == high / steps_per_halving {
+    excess_rises(6, low % steps_per_halving, high % steps_per_halving)
+  }
+}
