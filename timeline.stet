@@ -1,0 +1,42 @@
+// Time, measured in half-lives from the start of 1970.
+//
+// Every 64th half-life is a landmark, and a *period* runs from one landmark to the next. So moving
+// the landmark is a shift by whole words, and where it stands doesn't depend on what arrived first.
+
+import ./powers { Exponent, steps_per_halving }
+
+pub type HalfLife = Duration where it > 0s
+
+internal const halvings_per_period = 64
+
+// The number of a period. The one that starts in 1970 is 0.
+pub type Period = Int where -(1 << 53) <= it <= 1 << 53
+
+// A time as its period, and the halvings since that period's landmark.
+internal data Point { period: Period, exponent: Exponent }
+
+internal spec fn Point.steps(self) -> Int {
+  @period * halvings_per_period * steps_per_halving + @exponent
+}
+
+// Returns the last point that isn't after the given time.
+internal inline fn locate(at: Moment, half_life: HalfLife) -> Point {
+  claim result.steps() == (at.micros() * steps_per_halving).floor_div(half_life.micros())
+
+  halvings = at.micros().floor_div(half_life.micros())
+  rest = u64(at.micros().floor_mod(half_life.micros()))
+  (fraction, _) = rest.div_wide(0, u64(half_life.micros()))
+  steps = Int(fraction >> 16)
+  prove steps * half_life.micros() <= rest * steps_per_halving < (steps + 1) * half_life.micros()
+  proof joins_quotients(at.micros(), half_life.micros(), halvings, rest, steps)
+  Point {
+    period: halvings.floor_div(halvings_per_period),
+    exponent: halvings.floor_mod(halvings_per_period) * steps_per_halving + steps,
+  }
+}
+
+proof fn joins_quotients(micros: Int, half_life: Int, halvings: Int, rest: Int, steps: Int) {
+  require half_life > 0, micros == halvings * half_life + rest
+  require steps * half_life <= rest * steps_per_halving < (steps + 1) * half_life
+  claim (micros * steps_per_halving).floor_div(half_life) == halvings * steps_per_halving + steps
+}

@@ -1,0 +1,92 @@
+// The weighted sum of a word's mentions, measured from a landmark.
+
+import ./fixed { Fixed }
+import ./powers
+import ./timeline { Period, Point }
+
+// A mention that comes n half-lives after the landmark weighs 2^n times its count. Weights are
+// below 2^191 units, so it would take 2^65 mentions to overflow the sum.
+pub data Total {
+  // The period whose landmark this is measured from.
+  period: Period,
+  sum: Fixed = Fixed {},
+
+  // The bits that fell off the end of the sum come to at most this many units of 2^-64.
+  dropped: u64 = 0,
+}
+
+// How many times a word was mentioned at one moment.
+pub type Count = Int where it >= 0
+
+// Returns the weight of one mention, against the landmark just before it. No bit is dropped.
+internal inline fn weigh(count: Count, at: Point) -> Total {
+  claim result.period == at.period and result.dropped == 0
+  claim result.sum.units() == count * powers.power_units(at.exponent)
+
+  Total { period: at.period, sum: fixed.product(u64(count), powers.power_of_two(at.exponent)) }
+}
+
+// Adds two totals that have the same landmark. It never rounds, so their order can't matter.
+internal inline fn Total.plus(self, other: Total) -> Total {
+  require @period == other.period
+  claim result.period == @period
+  claim result.sum.units() == @sum.units() + other.sum.units()
+  claim result.dropped == @dropped + other.dropped
+
+  Total { period: @period, sum: @sum.plus(other.sum), dropped: @dropped + other.dropped }
+}
+
+// Returns the most that the sum could be, had no bits been dropped.
+internal inline fn Total.most(self) -> Fixed {
+  claim result.units() == @most_units()
+
+  @sum.plus(Fixed { word0: @dropped })
+}
+
+// Measures the total from a later landmark. One long move gives the same bits as several short
+// ones, which is why a total can be left alone until it's next needed.
+internal inline fn Total.moved_to(self, period: Period) -> Total {
+  require period >= @period
+  claim result.period == period
+  claim result.sum.units() == halved_down(@sum.units(), period - @period)
+  claim result.most_units() == halved_up(@most_units(), period - @period)
+
+  var sum = @sum, dropped = @dropped
+  for passed in 0..period - @period {
+    invariant sum.units() == halved_down(@sum.units(), passed)
+    invariant sum.units() + dropped == halved_up(@most_units(), passed)
+
+    // After five moves at most, nothing is left that another could change.
+    if sum == Fixed {} and dropped <= 1 {
+      proof faded_for_good(@sum.units(), @most_units(), passed, period - @period)
+      break
+    }
+
+    dropped = u64((i128(sum.word0) + i128(dropped) + i128(u64.max_value())) >> 64)
+    sum = sum.without_last_word()
+  }
+
+  Total { period, sum, dropped }
+}
+
+internal spec fn Total.most_units(self) -> Int { @sum.units() + @dropped }
+
+// A number after the 64 halvings of each of some periods, rounded down.
+internal spec fn halved_down(units: Int, periods: Int) -> Int {
+  claim if units >= 0 { 0 <= result <= units }
+
+  if periods <= 0 { units } else { halved_down(units, periods - 1) / (1 << 64) }
+}
+
+// The same, rounded up.
+internal spec fn halved_up(units: Int, periods: Int) -> Int {
+  claim if units > 0 { 0 < result <= units }
+  claim if units == 0 { result == 0 }
+
+  if periods <= 0 { units } else { halved_up(units, periods - 1).ceil_div(1 << 64) }
+}
+
+proof fn faded_for_good(least: Int, most: Int, passed: Int, periods: Int) {
+  require 0 <= passed <= periods, halved_down(least, passed) == 0, 0 <= halved_up(most, passed) <= 1
+  claim halved_down(least, periods) == 0 and halved_up(most, periods) == halved_up(most, passed)
+}
