@@ -1,0 +1,75 @@
+// Scores with error bounds: reading one from a total, and comparing two.
+
+part proofs/score
+
+import u128 { U128 }
+import ./fixed { Fixed }
+import ./powers { Exponent, max_exponent }
+import ./timeline { Point }
+import ./total { Total, halved_down, halved_up }
+
+// The true score is at least `low` and at most `high`.
+pub data Score { low: Fixed = Fixed {}, high: Fixed = Fixed {} } where low <= high
+
+// How one score stands against another. Equal scores are too close to call.
+pub type Verdict = ahead | behind | too_close
+
+// Declares a lead only if the two scores' bounds have no value in common.
+pub fn Score.versus(self, other: Score) -> Verdict {
+  claim (result == :ahead) == (@low.units() > other.high.units())
+  claim (result == :behind) == (other.low.units() > @high.units())
+
+  // Wherever the true scores are within their bounds, they bear the verdict out.
+  claim every mine: Fixed {
+    every theirs: Fixed {
+      if @low <= mine <= @high and other.low <= theirs <= other.high {
+        (result != :ahead or mine > theirs) and (result != :behind or mine < theirs)
+      }
+    }
+  }
+
+  if @low > other.high { :ahead } else if other.low > @high { :behind } else { :too_close }
+}
+
+// 2^-47, in units of 2^-128. A mention's weight and a reading's decay each round their exponent
+// down by at most a step, which loses less than 0.7 * 2^-48, and the tables lose less than 2^-60
+// of each. Together that's less than 1.5 * 2^-48.
+const margin = U128 { high: 1 << 17 }
+
+// Returns what a total is worth at a time that isn't before its landmark.
+internal fn read_score(total: Total, now: Point) -> Score {
+  require now.period >= total.period
+  claim result.low.units() == low_units(total, now)
+  claim result.high.units() == high_units(total, now)
+
+  moved = total.moved_to(now.period)
+  if moved.most() == Fixed {} { return Score {} }
+
+  // In units of 2^-128, this is 2^-exponent, taken a step late so that it's never too large.
+  decay = powers.power_of_two(max_exponent - now.exponent)
+  most = moved.most().scaled(decay)
+  prove most.units() == decayed(moved.most_units(), now.exponent)
+  prove most.scaled(margin).units() == most.units() / (1 << 47)
+
+  // Each of the two products in the upper bound was rounded down, by less than a unit.
+  Score {
+    low: moved.sum.scaled(decay),
+    high: most.plus(most.scaled(margin)).plus(Fixed { word0: 2 }),
+  }
+}
+
+// The bounds that `read_score` returns, in units of 2^-64.
+
+internal spec fn low_units(total: Total, now: Point) -> Int {
+  decayed(halved_down(total.sum.units(), now.period - total.period), now.exponent)
+}
+
+internal spec fn high_units(total: Total, now: Point) -> Int {
+  if total.most_units() == 0 { return 0 }
+  most = decayed(halved_up(total.most_units(), now.period - total.period), now.exponent)
+  most + most / (1 << 47) + 2
+}
+
+spec fn decayed(units: Int, exponent: Exponent) -> Int {
+  units * powers.power_units(max_exponent - exponent) / (1 << 128)
+}
