@@ -1,7 +1,99 @@
 // Counts that halve over time, kept in fixed point with error bounds.
+//
+//     var board = Board.new(half_life: 24h)
+//     board.add("rizz", 40, monday)
+//     board.add("yeet", 15, wednesday)
+//     score = board.score("rizz", wednesday)  // Its bounds are just either side of 10.
 
 pub module
 
 import ./fixed
+import ./score as scores
+import ./timeline { Point, locate }
+import ./total as totals
 
 pub type Fixed = fixed.Fixed
+pub type HalfLife = timeline.HalfLife
+pub type Period = timeline.Period
+pub type Count = totals.Count
+pub type Total = totals.Total
+pub type Score = scores.Score
+pub type Verdict = scores.Verdict
+
+// A score was asked for at a time before the latest mention, which can't be taken out again.
+pub data TooEarly { now: Moment, latest: Moment }
+
+TooEarly is Shown {
+  fn text(self) -> Text {
+    "can't read scores at {@now}, before the latest mention at {@latest}"
+  }
+}
+
+// The fading scores of any number of words.
+pub type Board {
+  pub readonly half_life: HalfLife,
+
+  // The time of the latest mention, or the earliest Moment if there hasn't been one.
+  pub readonly latest: Moment,
+
+  // The period that `latest` is in. The landmark is at its start, `64 * period` half-lives after
+  // the start of 1970.
+  pub readonly period: Period,
+
+  // Each total stays at the landmark of its last change, and is moved as it's used.
+  words: Map<Text, Total>,
+}
+  claim @period == locate(@latest, @half_life).period
+  claim every _, total in @words { total.period <= @period }
+
+pub fn Board.new(half_life: HalfLife) -> Board {
+  latest = Moment.epoch() - (1 << 59) * 1us
+  Board { half_life, latest, period: locate(latest, half_life).period, words: Map() }
+}
+
+// Returns how many different words have been mentioned.
+pub fn Board.word_count(self) -> Size { @words.size }
+
+// Records that a word was mentioned `count` times at one moment. Mentions may come in any order.
+pub fn Board.add(edit self, word: Str, count: Count, at: Moment) {
+  if count == 0 { return }
+
+  point = locate(at, @half_life)
+  if at > @latest {
+    proof timeline.locate_keeps_order(@latest, at, @half_life)
+    @latest = at
+    @period = point.period
+  }
+
+  weight = totals.weigh(count, point).moved_to(@period)
+  edit total = @words.get_or_insert(word, Total { period: @period })
+  total = total.moved_to(@period).plus(weight)
+}
+
+// Returns a word's total, measured from the current landmark.
+pub fn Board.total(self, word: Str) -> Total { @stored_total(word).moved_to(@period) }
+
+// Returns bounds on the sum of count * 2^(-age / half_life) over all of a word's mentions.
+pub fn Board.score(self, word: Str, now: Moment) -> Score fails TooEarly {
+  claim fails == (now < @latest)
+
+  scores.read_score(@stored_total(word), @reading_point(now))
+}
+
+// Says whether `word` is certainly ahead of `other`, certainly behind it, or too close to call.
+pub fn Board.compare(self, word: Str, other: Str, now: Moment) -> Verdict fails TooEarly {
+  claim fails == (now < @latest)
+  claim if succeeds {
+    (result == :ahead) == (@score(word, now).low > @score(other, now).high)
+      and (result == :behind) == (@score(other, now).low > @score(word, now).high)
+  }
+
+  @score(word, now).versus(@score(other, now))
+}
+
+fn Board.stored_total(self, word: Str) -> Total { @words.get(word) else Total { period: @period } }
+
+fn Board.reading_point(self, now: Moment) -> Point fails TooEarly {
+  if now < @latest { fail TooEarly { now, latest: @latest } }
+  locate(now, @half_life)
+}

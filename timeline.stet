@@ -35,6 +35,12 @@ internal inline fn locate(at: Moment, half_life: HalfLife) -> Point {
   }
 }
 
+internal proof fn locate_keeps_order(earlier: Moment, later: Moment, half_life: HalfLife) {
+  require earlier <= later
+  claim locate(earlier, half_life).steps() <= locate(later, half_life).steps()
+  claim locate(earlier, half_life).period <= locate(later, half_life).period
+}
+
 proof fn joins_quotients(micros: Int, half_life: Int, halvings: Int, rest: Int, steps: Int) {
   require half_life > 0, micros == halvings * half_life + rest
   require steps * half_life <= rest * steps_per_halving < (steps + 1) * half_life

@@ -1,0 +1,165 @@
+import big { Nat }
+import random
+import ./exact
+
+fn hour(n: Int) -> Moment { Moment.epoch() + n * 1h }
+
+fn units(number: Fixed) -> Nat {
+  Nat.from_limbs([number.word0, number.word1, number.word2, number.word3])
+}
+
+fn includes(score: Score, whole: u64) -> Bool { score.low <= Fixed { word1: whole } <= score.high }
+
+test "a count halves with each half-life" {
+  var board = Board.new(24h)
+  board.add("rizz", 40, hour(7))
+  expect includes(board.score("rizz", hour(7)), 40)
+  expect includes(board.score("rizz", hour(31)), 20)
+  expect includes(board.score("rizz", hour(79)), 5)
+}
+
+test "a few recent mentions beat many old ones" {
+  var board = Board.new(24h)
+  board.add("yeet", 40, hour(0))
+  board.add("rizz", 11, hour(48))
+  expect board.compare("rizz", "yeet", hour(48)) == :ahead
+  expect board.compare("yeet", "rizz", hour(500)) == :behind
+}
+
+test "scores that are truly equal are too close to call" {
+  var board = Board.new(7h)
+  board.add("yeet", 4, hour(1))
+  board.add("rizz", 1, hour(15))
+  expect board.compare("rizz", "yeet", hour(each(15, 16, 400, 9000))) == :too_close
+}
+
+test "one mention in ten trillion settles a lead" {
+  var board = Board.new(7h)
+  board.add("yeet", 10_000_000_000_000, hour(1))
+  board.add("rizz", 10_000_000_000_001, hour(1))
+  expect board.compare("rizz", "yeet", hour(3)) == :ahead
+}
+
+test "a word that was never mentioned scores exactly 0, and a count of 0 isn't a mention" {
+  var board = Board.new(1h)
+  board.add("rizz", 0, hour(9))
+  expect board == Board.new(1h)
+  expect board.score("rizz", hour(0)) == Score {}
+}
+
+test "a reading before the latest mention is refused" {
+  var board = Board.new(1h)
+  board.add("rizz", 1, hour(9))
+  board.add("yeet", 1, hour(2))
+  expect board.score("yeet", hour(8)) fails TooEarly { now: hour(8), latest: hour(9) }
+  expect board.compare("yeet", "rizz", hour(8)) fails TooEarly { .. }
+}
+
+test "moving the landmark doesn't visit the other words" {
+  var board = Board.new(1h)
+  board.add("yeet", 3, hour(1))
+  stored = board.words["yeet"]
+  board.add("rizz", 1, hour(64))
+  expect board.period == 1 and board.words["yeet"] == stored
+  expect board.total("yeet") == Total { period: 1, sum: Fixed { word0: 6 } }
+}
+
+test "mentions from before the landmark keep count of the bits that they drop" {
+  var board = Board.new(1h)
+  board.add("rizz", 1, hour(640))
+  for _ in 0..3 { board.add("yeet", 1, hour(0)) }
+  expect board.total("yeet") == Total { period: 10, dropped: 3 }
+}
+
+test "the largest counts fit at the ends of time, with the shortest and longest half-lives" {
+  var board = Board.new(each(1us, (1 << 60) * 1us))
+  first = board.latest
+  last = Moment.epoch() + (1 << 59) * 1us
+  for at in [first, last, last, last - 1us, first] { board.add("rizz", Int.max_value(), at) }
+  expect board.score("rizz", last).low > Fixed { word2: 1 }
+}
+
+// The generated tests. With three words, mentions often meet.
+
+type Word = rizz | yeet | slay
+
+// A time in thousandths of a half-life, which spans several periods on each side of 1970.
+type Offset = Int where -200_000 <= it <= 200_000
+
+type ShortHalfLife = Int where 1 <= it <= 1 << 50
+
+data Said { word: Word, count: Count, offset: Offset }
+type History = List<Said> where it.size <= 12
+
+fn moment(offset: Int, half_life: Duration) -> Moment {
+  Moment.epoch() + Int(i128(half_life.micros()) * offset / 1000) * 1us
+}
+
+fn Board.hear(edit self, said: Said) {
+  @add(said.word.name, said.count, moment(said.offset, @half_life))
+}
+
+// The plain version, which ages every mention one by one.
+fn true_score(history: [Said], word: Word, half_life: Duration, now: Moment) -> Nat {
+  var sum = Nat.zero()
+  for said in history {
+    if said.word != word or said.count == 0 { continue }
+    age = now - moment(said.offset, half_life)
+    sum = sum.add(exact.power(-age.micros(), half_life.micros()).mul(Nat.from_u64(u64(said.count))))
+  }
+
+  sum
+}
+
+test "the true score is within the bounds, and they're close" (
+  micros: ShortHalfLife,
+  history: History,
+  wait: Offset,
+) {
+  var board = Board.new(micros * 1us)
+  for said in history { board.hear(said) }
+
+  now = max(board.latest, moment(wait, board.half_life))
+  for word in Word.all {
+    score = board.score(word.name, now)
+    truth = true_score(history, word, board.half_life, now)
+    expect units(score.low).shl(exact.precision - 64).compare(truth) <= 0
+    expect units(score.high).shl(exact.precision - 64).compare(truth) >= 0
+
+    width = units(score.low).shr(46).add(Nat.from_u64(u64(history.size + 5)))
+    expect units(score.high).compare(units(score.low).add(width)) <= 0
+  }
+}
+
+test "a score rises only when its word is mentioned" (
+  micros: ShortHalfLife,
+  steps: List<(Said, u32)>,
+) {
+  var board = Board.new(micros * 1us), now = board.latest, before = Score {}
+  for (said, wait) in steps {
+    board.hear(said)
+    now = max(now, board.latest) + wait * 1us
+    after = board.score("rizz", now)
+    if said.word != :rizz { expect after.low <= before.low and after.high <= before.high }
+    before = after
+  }
+}
+
+test "within a period, any order of arrival gives the same bits" (
+  micros: ShortHalfLife,
+  earlier: History,
+  batch: History,
+  seed: u64,
+) {
+  var board = Board.new(micros * 1us)
+  for said in earlier { board.hear(said) }
+
+  // The batch may reach back past the landmark, but it can't move it.
+  board.add("latest", 1, moment(200_000, board.half_life))
+
+  var other = copy board, shuffled = copy batch, rng = random.new(seed)
+  rng.shuffle(edit shuffled)
+  for said in batch { board.hear(said) }
+  for said in shuffled { other.hear(said) }
+  for word in Word.all { expect board.total(word.name) == other.total(word.name) }
+}
