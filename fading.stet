@@ -8,6 +8,7 @@
 pub module
 
 import ./fixed
+import ./ranking
 import ./score as scores
 import ./timeline { Point, locate }
 import ./total as totals
@@ -27,6 +28,16 @@ TooEarly is Shown {
   fn text(self) -> Text {
     "can't read scores at {@now}, before the latest mention at {@latest}"
   }
+}
+
+// A word in a ranking.
+pub data Leader {
+  word: Text,
+  score: Score,
+
+  // True if it's certainly ahead of every word that isn't listed above it, whether or not that word
+  // made the list. If this is false, its place is only a best guess.
+  is_clear: Bool,
 }
 
 // The fading scores of any number of words.
@@ -89,6 +100,29 @@ pub fn Board.compare(self, word: Str, other: Str, now: Moment) -> Verdict fails 
   }
 
   @score(word, now).versus(@score(other, now))
+}
+
+// Returns the `limit` words with the highest upper bounds, highest first, or all the words if there
+// are fewer.
+pub fn Board.leaders(self, limit: Size, now: Moment) -> List<Leader> fails TooEarly {
+  point = @reading_point(now)
+  size = min(limit, @words.size)
+
+  // The last leader is judged against the best word that's left out.
+  positions = ranking.highest(@words, @period, size + 1)
+  var leaders = List<Leader>(), below = Score {}
+  for place, position in reverse positions {
+    score = scores.read_score(@words.value_at(position), point)
+    if place < size {
+      is_clear = score.versus(below) == :ahead
+      leaders.push(Leader { word: @words.key_at(position), score, is_clear })
+    }
+
+    below = score
+  }
+
+  leaders.reverse()
+  leaders
 }
 
 fn Board.stored_total(self, word: Str) -> Total { @words.get(word) else Total { period: @period } }

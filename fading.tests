@@ -53,6 +53,7 @@ test "a reading before the latest mention is refused" {
   board.add("yeet", 1, hour(2))
   expect board.score("yeet", hour(8)) fails TooEarly { now: hour(8), latest: hour(9) }
   expect board.compare("yeet", "rizz", hour(8)) fails TooEarly { .. }
+  expect board.leaders(each(0, 1), hour(8)) fails TooEarly { .. }
 }
 
 test "moving the landmark doesn't visit the other words" {
@@ -77,6 +78,29 @@ test "the largest counts fit at the ends of time, with the shortest and longest 
   last = Moment.epoch() + (1 << 59) * 1us
   for at in [first, last, last, last - 1us, first] { board.add("rizz", Int.max_value(), at) }
   expect board.score("rizz", last).low > Fixed { word2: 1 }
+}
+
+fn Board.standings(self, limit: Size) -> List<(Text, Bool)> {
+  @leaders(limit, @latest).map(leader => (leader.word, leader.is_clear))
+}
+
+test "a leader isn't clear if it ties with a word that didn't make the list" {
+  var board = Board.new(1h)
+  expect board.standings(3) == []
+
+  for (word, count) in [("yeet", 5), ("rizz", 9), ("slay", 5)] { board.add(word, count, hour(1)) }
+  expect board.standings(0) == []
+  expect board.standings(2) == [("rizz", true), ("slay", false)]
+  expect board.standings(1 << 56) == [("rizz", true), ("slay", false), ("yeet", true)]
+}
+
+test "a leader isn't clear of a word whose dropped bits could overtake it" {
+  var board = Board.new(1h)
+  board.add("latest", 1, hour(64))
+  board.add("rizz", 20, hour(0))
+  board.add("slay", 10, hour(0))
+  for _ in 0..60 { board.add("yeet", 1, hour(-1)) }
+  expect board.standings(3) == [("latest", true), ("yeet", false), ("rizz", true)]
 }
 
 // The generated tests. With three words, mentions often meet.
@@ -162,4 +186,40 @@ test "within a period, any order of arrival gives the same bits" (
   for said in batch { board.hear(said) }
   for said in shuffled { other.hear(said) }
   for word in Word.all { expect board.total(word.name) == other.total(word.name) }
+}
+
+type Vocabulary = Int where 1 <= it <= 300
+
+// A board with many ties and near ties, and with totals from several periods.
+fn crowded_board(vocabulary: Vocabulary, seed: u64) -> Board {
+  var board = Board.new(1h), rng = random.new(seed)
+  for _ in 0..2 * vocabulary {
+    count = [1, 2, 1 << 62][rng.below(3)] + rng.below(2)
+    board.add("word {rng.below(vocabulary)}", count, hour([-150, -70, -1, 0, 1, 70][rng.below(6)]))
+  }
+
+  board
+}
+
+test "the leaders agree with scoring and sorting every word" (
+  vocabulary: Vocabulary,
+  limit: u8,
+  hours_later: u8,
+  seed: u64,
+) {
+  board = crowded_board(vocabulary, seed)
+  now = board.latest + hours_later * 1h
+  var all = board.words.keys().sorted().map(word => (word, board.total(word).most()))
+  all.sort_with((a, b) => a.1 > b.1)
+  all_scores = all.map(((word, _)) => board.score(word, now))
+
+  leaders = board.leaders(limit, now)
+  expect leaders.map(leader => leader.word) == all.first_items(limit).map(((word, _)) => word)
+  for place, leader in leaders {
+    rest = all_scores[place + 1..]
+    expect leader.score == all_scores[place]
+    expect rest.all(other => other.low <= leader.score.high)
+    expect leader.is_clear
+      == (leader.score.low > Fixed {} and rest.all(other => other.high < leader.score.low))
+  }
 }

@@ -1,0 +1,45 @@
+// Picks the highest totals in one pass, without working out a score for each.
+//
+// Time scales every total by the same factor, so their order at the landmark is their order at any
+// later time. They go by their upper bounds, because a word that's ahead of the next one is then
+// ahead of all the rest. Ties go by spelling, so that arrival order has no say.
+
+import ./fixed { Fixed }
+import ./timeline { Period }
+import ./total { Total }
+
+data Candidate { most: Fixed, position: Size }
+
+// Returns the positions in `words` of the highest `wanted` totals, highest first.
+internal fn highest(words: Map<Text, Total>, period: Period, wanted: Size) -> List<Size> {
+  require wanted > 0
+
+  // Candidates collect until they're worth sorting, and the last to survive then sets the bar.
+  room = 2 * wanted + 64
+  var kept = List<Candidate>(), bar: Candidate? = none
+
+  // Newer words tend to score higher, so starting with them raises the bar sooner.
+  for position in reverse 0..words.size {
+    candidate = Candidate { most: words.value_at(position).moved_to(period).most(), position }
+    if bar is some(last) and not comes_before(candidate, last, words) { continue }
+
+    kept.push(candidate)
+    if kept.size == room {
+      keep_highest(edit kept, wanted, words)
+      bar = kept[wanted - 1]
+    }
+  }
+
+  keep_highest(edit kept, wanted, words)
+  kept.map(candidate => candidate.position)
+}
+
+fn keep_highest(edit candidates: List<Candidate>, wanted: Size, words: Map<Text, Total>) {
+  candidates.sort_with((a, b) => comes_before(a, b, words))
+  candidates.truncate(wanted)
+}
+
+inline fn comes_before(a: Candidate, b: Candidate, words: Map<Text, Total>) -> Bool {
+  if a.most != b.most { return a.most > b.most }
+  words.key_at(a.position) < words.key_at(b.position)
+}
