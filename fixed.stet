@@ -1,5 +1,6 @@
 // Unsigned fixed-point numbers of four words, with one word after the point.
 
+import big { Nat }
 import u128 { U128 }
 
 // A number that's word0 / 2^64 + word1 + word2 * 2^64 + word3 * 2^128. Its *unit* is 2^-64.
@@ -7,6 +8,28 @@ import u128 { U128 }
 pub data Fixed { word3: u64 = 0, word2: u64 = 0, word1: u64 = 0, word0: u64 = 0 }
 
 pub Fixed is Ordered
+
+// Returns an F64 within a part in 2^52 of the number. A larger number never gives a smaller one.
+pub fn Fixed.to_float(self) -> F64 {
+  words = [0, @word0, @word1, @word2, @word3]
+  top = words.find_last_where(word => word != 0) else return 0.0
+
+  // Adding up each word's float would round more than once, which could put two numbers out of
+  // order. This takes the leading 64 bits, and rounds those.
+  zeros = words[top].leading_zeros()
+  leading = U128 { high: words[top], low: words[top - 1] }.shl(zeros).high
+  F64(leading) * 2.0.powi(64 * (top - 2) - zeros)
+}
+
+// Writes the number in decimal. With 64 places or more, it's exact.
+pub fn Fixed.to_fixed(self, places: Size, rounding: Round = :half_even) -> Text {
+  units = Nat.from_limbs([@word0, @word1, @word2, @word3])
+  scaled = units.mul(Nat.from_u64(10).pow(places)).to_integer()
+  rounded = scaled.div_rounded(big.Integer.from_int(1).shl(64), rounding) else panic("2^64 isn't 0")
+  digits = rounded.decimal().pad_start(places + 1, '0')
+  point = digits.size - places
+  if places == 0 { digits } else { "{digits[..point]}.{digits[point..]}" }
+}
 
 // The number as a whole count of units.
 pub spec fn Fixed.units(self) -> Int {

@@ -1,5 +1,3 @@
-import big { Nat }
-
 const ones = u64.max_value()
 
 fn Fixed.exact(self) -> Nat { Nat.from_limbs([@word0, @word1, @word2, @word3]) }
@@ -23,4 +21,26 @@ test "arithmetic agrees with big integers" (a: Fixed, b: Fixed, count: u64, fact
 
   sum = a.exact().add(b.exact())
   if sum.bit_length() <= 256 { expect a.plus(b).exact() == sum }
+}
+
+expect Fixed {}.to_float() == 0.0
+expect Fixed { word0: 1 }.to_float() == 2.0.powi(-64)
+expect Fixed { word1: 5, word0: 1 << 62 }.to_float() == 5.25
+expect Fixed { word3: 1 << 63, word0: ones }.to_float() == 2.0.powi(191)
+
+test "floats are close, and keep the order" (words: [u64; 4], fading: u8, step: u64) {
+  var number = Fixed { word3: words[3] >> 1, word2: words[2], word1: words[1], word0: words[0] }
+  for _ in 0..fading % 4 { number = number.without_last_word() }
+
+  nearest = number.exact().to_integer().to_float() else panic("256 bits fit in a float")
+  expect (number.to_float() * 2.0.powi(64) - nearest).abs() <= nearest * F64.epsilon()
+  expect number.to_float() <= number.plus(Fixed { word0: step }).to_float()
+}
+
+test Fixed.to_fixed {
+  Fixed {}, 2, :ceiling                          => "0.00"
+  Fixed { word0: 1 }, 2, :ceiling                => "0.01"
+  Fixed { word1: 9, word0: ones }, 3, :floor     => "9.999"
+  Fixed { word1: 9, word0: ones }, 3, :half_even => "10.000"
+  Fixed { word2: 1 }, 0, :floor                  => "18446744073709551616"
 }

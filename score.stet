@@ -11,6 +11,18 @@ import ./total { Total, halved_down, halved_up }
 // The true score is at least `low` and at most `high`.
 pub data Score { low: Fixed = Fixed {}, high: Fixed = Fixed {} } where low <= high
 
+// Returns about the middle of the bounds, for a chart or a table. Use `versus` to compare scores.
+pub fn Score.estimate(self) -> F64 { (@low.to_float() + @high.to_float()) / 2.0 }
+
+// Writes the bounds in decimal. They're rounded outward, so they still hold the true score.
+pub fn Score.to_fixed(self, places: Size) -> Text {
+  "{@low.to_fixed(places, :floor)} to {@high.to_fixed(places, :ceiling)}"
+}
+
+Score is Shown {
+  fn text(self) -> Text { @to_fixed(6) }
+}
+
 // How one score stands against another. Equal scores are too close to call.
 pub type Verdict = ahead | behind | too_close
 

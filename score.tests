@@ -11,6 +11,13 @@ test "bounds that touch are too close to call" {
   expect Score {}.versus(Score {}) == :too_close
 }
 
+test "bounds are printed so that they still hold the true score" {
+  third = between(0x5555_5555_5555_5555, 0x5555_5555_5555_5556)
+  expect "{third}" == "0.333333 to 0.333334"
+  expect third.to_fixed(0) == "0 to 1"
+  expect between(1 << 62, 3 << 62).estimate() == 0.5
+}
+
 test "a total of 40 is worth 5 after three half-lives" {
   total = Total { period: 2, sum: Fixed { word1: 40 } }
   score = read_score(total, Point { period: 2, exponent: 3 * powers.steps_per_halving })
