@@ -8,16 +8,17 @@
 pub module
 
 import ./fixed
+import ./lexicon { Lexicon }
 import ./ranking
 import ./score as scores
 import ./timeline { Point, locate }
-import ./total as totals
+import ./total as sums
 
 pub type Fixed = fixed.Fixed
 pub type HalfLife = timeline.HalfLife
 pub type Period = timeline.Period
-pub type Count = totals.Count
-pub type Total = totals.Total
+pub type Count = sums.Count
+pub type Total = sums.Total
 pub type Score = scores.Score
 pub type Verdict = scores.Verdict
 
@@ -51,19 +52,28 @@ pub type Board {
   // the start of 1970.
   pub readonly period: Period,
 
-  // Each total stays at the landmark of its last change, and is moved as it's used.
-  words: Map<Text, Total>,
+  words: Lexicon,
+
+  // The totals, by their words' numbers. Each stays at the landmark of its last change, and is
+  // moved as it's used.
+  totals: List<Total>,
 }
   claim @period == locate(@latest, @half_life).period
-  claim every _, total in @words { total.period <= @period }
+  claim every total in @totals { total.period <= @period }
 
 pub fn Board.new(half_life: HalfLife) -> Board {
   latest = Moment.epoch() - (1 << 59) * 1us
-  Board { half_life, latest, period: locate(latest, half_life).period, words: Map() }
+  Board {
+    half_life,
+    latest,
+    period: locate(latest, half_life).period,
+    words: Lexicon.new(),
+    totals: [],
+  }
 }
 
 // Returns how many different words have been mentioned.
-pub fn Board.word_count(self) -> Size { @words.size }
+pub fn Board.word_count(self) -> Size { @totals.size }
 
 // Records that a word was mentioned `count` times at one moment. Mentions may come in any order.
 pub fn Board.add(edit self, word: Str, count: Count, at: Moment) {
@@ -76,9 +86,13 @@ pub fn Board.add(edit self, word: Str, count: Count, at: Moment) {
     @period = point.period
   }
 
-  weight = totals.weigh(count, point).moved_to(@period)
-  edit total = @words.get_or_insert(word, Total { period: @period })
-  total = total.moved_to(@period).plus(weight)
+  weight = sums.weigh(count, point).moved_to(@period)
+  number = @words.find_or_add(word)
+  if number == @totals.size {
+    @totals.push(weight)
+  } else {
+    @totals[number] = @totals[number].moved_to(@period).plus(weight)
+  }
 }
 
 // Returns a word's total, measured from the current landmark.
@@ -106,16 +120,17 @@ pub fn Board.compare(self, word: Str, other: Str, now: Moment) -> Verdict fails 
 // are fewer.
 pub fn Board.leaders(self, limit: Size, now: Moment) -> List<Leader> fails TooEarly {
   point = @reading_point(now)
-  size = min(limit, @words.size)
+  size = min(limit, @totals.size)
 
   // The last leader is judged against the best word that's left out.
-  positions = ranking.highest(@words, @period, size + 1)
+  numbers = ranking.highest(@totals, @words, @period, size + 1)
   var leaders = List<Leader>(), below = Score {}
-  for place, position in reverse positions {
-    score = scores.read_score(@words.value_at(position), point)
+  for place, number in reverse numbers {
+    score = scores.read_score(@totals[number], point)
     if place < size {
       is_clear = score.versus(below) == :ahead
-      leaders.push(Leader { word: @words.key_at(position), score, is_clear })
+      word = @words.spelling(number).utf8() else panic("each word was added as text")
+      leaders.push(Leader { word, score, is_clear })
     }
 
     below = score
@@ -125,7 +140,9 @@ pub fn Board.leaders(self, limit: Size, now: Moment) -> List<Leader> fails TooEa
   leaders
 }
 
-fn Board.stored_total(self, word: Str) -> Total { @words.get(word) else Total { period: @period } }
+fn Board.stored_total(self, word: Str) -> Total {
+  if @words.find(word) is some(number) { @totals[number] } else { Total { period: @period } }
+}
 
 fn Board.reading_point(self, now: Moment) -> Point fails TooEarly {
   if now < @latest { fail TooEarly { now, latest: @latest } }

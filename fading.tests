@@ -59,9 +59,9 @@ test "a reading before the latest mention is refused" {
 test "moving the landmark doesn't visit the other words" {
   var board = Board.new(1h)
   board.add("yeet", 3, hour(1))
-  stored = board.words["yeet"]
+  stored = board.totals[0]
   board.add("rizz", 1, hour(64))
-  expect board.period == 1 and board.words["yeet"] == stored
+  expect board.period == 1 and board.totals[0] == stored
   expect board.total("yeet") == Total { period: 1, sum: Fixed { word0: 6 } }
 }
 
@@ -190,12 +190,14 @@ test "within a period, any order of arrival gives the same bits" (
 
 type Vocabulary = Int where 1 <= it <= 300
 
+fn nth_word(n: Int) -> Text { "word {n}" + "!".repeat(n % 16) }
+
 // A board with many ties and near ties, and with totals from several periods.
 fn crowded_board(vocabulary: Vocabulary, seed: u64) -> Board {
   var board = Board.new(1h), rng = random.new(seed)
   for _ in 0..2 * vocabulary {
     count = [1, 2, 1 << 62][rng.below(3)] + rng.below(2)
-    board.add("word {rng.below(vocabulary)}", count, hour([-150, -70, -1, 0, 1, 70][rng.below(6)]))
+    board.add(nth_word(rng.below(vocabulary)), count, hour([-150, -70, -1, 0, 1, 70][rng.below(6)]))
   }
 
   board
@@ -209,7 +211,9 @@ test "the leaders agree with scoring and sorting every word" (
 ) {
   board = crowded_board(vocabulary, seed)
   now = board.latest + hours_later * 1h
-  var all = board.words.keys().sorted().map(word => (word, board.total(word).most()))
+  words =
+    List.filled_by(vocabulary, n => nth_word(n)).filter(word => board.score(word, now) != Score {})
+  var all = words.sorted().map(word => (word, board.total(word).most()))
   all.sort_with((a, b) => a.1 > b.1)
   all_scores = all.map(((word, _)) => board.score(word, now))
 

@@ -5,13 +5,14 @@
 // ahead of all the rest. Ties go by spelling, so that arrival order has no say.
 
 import ./fixed { Fixed }
+import ./lexicon { Lexicon }
 import ./timeline { Period }
 import ./total { Total }
 
-data Candidate { most: Fixed, position: Size }
+data Candidate { most: Fixed, number: Size }
 
-// Returns the positions in `words` of the highest `wanted` totals, highest first.
-internal fn highest(words: Map<Text, Total>, period: Period, wanted: Size) -> List<Size> {
+// Returns the numbers of the `wanted` words with the highest totals, highest first.
+internal fn highest(totals: [Total], words: Lexicon, period: Period, wanted: Size) -> List<Size> {
   require wanted > 0
 
   // Candidates collect until they're worth sorting, and the last to survive then sets the bar.
@@ -19,8 +20,8 @@ internal fn highest(words: Map<Text, Total>, period: Period, wanted: Size) -> Li
   var kept = List<Candidate>(), bar: Candidate? = none
 
   // Newer words tend to score higher, so starting with them raises the bar sooner.
-  for position in reverse 0..words.size {
-    candidate = Candidate { most: words.value_at(position).moved_to(period).most(), position }
+  for number, total in reverse totals {
+    candidate = Candidate { most: total.moved_to(period).most(), number }
     if bar is some(last) and not comes_before(candidate, last, words) { continue }
 
     kept.push(candidate)
@@ -31,15 +32,15 @@ internal fn highest(words: Map<Text, Total>, period: Period, wanted: Size) -> Li
   }
 
   keep_highest(edit kept, wanted, words)
-  kept.map(candidate => candidate.position)
+  kept.map(candidate => candidate.number)
 }
 
-fn keep_highest(edit candidates: List<Candidate>, wanted: Size, words: Map<Text, Total>) {
+fn keep_highest(edit candidates: List<Candidate>, wanted: Size, words: Lexicon) {
   candidates.sort_with((a, b) => comes_before(a, b, words))
   candidates.truncate(wanted)
 }
 
-inline fn comes_before(a: Candidate, b: Candidate, words: Map<Text, Total>) -> Bool {
+inline fn comes_before(a: Candidate, b: Candidate, words: Lexicon) -> Bool {
   if a.most != b.most { return a.most > b.most }
-  words.key_at(a.position) < words.key_at(b.position)
+  words.spelling(a.number) < words.spelling(b.number)
 }
