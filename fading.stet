@@ -31,6 +31,8 @@ TooEarly is Shown {
   }
 }
 
+pub data Mention { word: Str, count: Count, at: Moment }
+
 // A word in a ranking.
 pub data Leader {
   word: Text,
@@ -92,6 +94,19 @@ pub fn Board.add(edit self, word: Str, count: Count, at: Moment) {
     @totals.push(weight)
   } else {
     @totals[number] = @totals[number].moved_to(@period).plus(weight)
+  }
+}
+
+// Adds each mention in turn. With millions of words, this is several times as fast as `add`, since
+// it fetches the memory for a group of mentions at once.
+pub fn Board.add_all(edit self, mentions: [Mention]) {
+  for group in mentions.chunks(32) {
+    for mention in group { @words.prefetch_slot(mention.word) }
+    for mention in group {
+      if @words.prefetch_key(mention.word) is some(number) { @totals.prefetch(number) }
+    }
+
+    for mention in group { @add(mention.word, mention.count, mention.at) }
   }
 }
 

@@ -227,3 +227,21 @@ test "the leaders agree with scoring and sorting every word" (
       == (leader.score.low > Fixed {} and rest.all(other => other.high < leader.score.low))
   }
 }
+
+test "a batch gives the same board as its mentions one by one" (
+  vocabulary: Vocabulary,
+  size: u8,
+  seed: u64,
+) {
+  var board = crowded_board(vocabulary, seed), rng = random.new(seed)
+  words = List.filled_by(size, _ => nth_word(rng.below(2 * vocabulary)))
+  var mentions = List<Mention>()
+  for word in words {
+    mentions.push(Mention { word, count: rng.below(3), at: hour(rng.below(400) - 200) })
+  }
+
+  var one_by_one = copy board
+  for mention in mentions { one_by_one.add(mention.word, mention.count, mention.at) }
+  board.add_all(mentions)
+  expect board == one_by_one
+}

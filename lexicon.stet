@@ -44,6 +44,30 @@ internal inline fn Lexicon.find(self, word: Str) -> u32? {
 // Returns a word's number. A new word gets the next one.
 internal inline fn Lexicon.find_or_add(edit self, word: Str) -> u32 { @find(word) else @add(word) }
 
+// Starts to load the slot where a lookup of this word will begin.
+internal inline fn Lexicon.prefetch_slot(self, word: Str) {
+  if word.size < key_size { @slots.prefetch(@position(pack(word).hash(), 0)) }
+}
+
+// Returns the number that a short word probably has, going by the slots alone, and starts to load
+// the key that would confirm it.
+internal inline fn Lexicon.prefetch_key(self, word: Str) -> u32? {
+  if word.size >= key_size { return none }
+
+  hash = pack(word).hash()
+  for probe in 0..max_probes {
+    slot = @slots[@position(hash, probe)]
+    if slot.tag == tag_of(hash) {
+      @keys.prefetch(Int(slot.number) * key_size)
+      return slot.number
+    }
+
+    if slot.tag == 0 { break }
+  }
+
+  none
+}
+
 // Returns the word that has this number.
 internal inline fn Lexicon.spelling(self, number: Size) -> [u8] {
   key = @keys[number * key_size..(number + 1) * key_size]
