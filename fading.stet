@@ -7,6 +7,8 @@
 
 pub module
 
+part proofs/laws
+
 import ./fixed
 import ./lexicon { Lexicon }
 import ./ranking
@@ -61,6 +63,7 @@ pub type Board {
   totals: List<Total>,
 }
   claim @period == locate(@latest, @half_life).period
+  claim @totals.size == @words.size()
   claim every total in @totals { total.period <= @period }
 
 pub fn Board.new(half_life: HalfLife) -> Board {
@@ -79,6 +82,21 @@ pub fn Board.word_count(self) -> Size { @totals.size }
 
 // Records that a word was mentioned `count` times at one moment. Mentions may come in any order.
 pub fn Board.add(edit self, word: Str, count: Count, at: Moment) {
+  spec before = old self
+  spec own = before.words.find(word).map(number => Int(number)) else before.totals.size
+  spec own_before = before.totals.get(own) else Total { period: before.period }
+
+  claim @half_life == before.half_life
+  claim @latest == if count == 0 { before.latest } else { max(before.latest, at) }
+
+  // The word's own total gains the mention's weight.
+  claim if count > 0 {
+    @totals[own].is_sum_of(own_before, sums.weigh(count, locate(at, @half_life)), @period)
+  }
+
+  // No other total changes by a bit, even if the landmark moves.
+  claim every number, total in before.totals { number == own or @totals[number] == total }
+
   if count == 0 { return }
 
   point = locate(at, @half_life)
@@ -88,13 +106,10 @@ pub fn Board.add(edit self, word: Str, count: Count, at: Moment) {
     @period = point.period
   }
 
-  weight = sums.weigh(count, point).moved_to(@period)
+  weight = sums.weigh(count, point)
   number = @words.find_or_add(word)
-  if number == @totals.size {
-    @totals.push(weight)
-  } else {
-    @totals[number] = @totals[number].moved_to(@period).plus(weight)
-  }
+  if @words.size() > @totals.size { @totals.push(Total { period: @period }) }
+  @totals[number] = @totals[number].plus(weight, @period)
 }
 
 // Adds each mention in turn. With millions of words, this is several times as fast as `add`, since
@@ -116,6 +131,9 @@ pub fn Board.total(self, word: Str) -> Total { @stored_total(word).moved_to(@per
 // Returns bounds on the sum of count * 2^(-age / half_life) over all of a word's mentions.
 pub fn Board.score(self, word: Str, now: Moment) -> Score fails TooEarly {
   claim fails == (now < @latest)
+  claim if succeeds {
+    result == scores.read_score(@stored_total(word), locate(now, @half_life))
+  }
 
   scores.read_score(@stored_total(word), @reading_point(now))
 }

@@ -42,7 +42,15 @@ internal inline fn Lexicon.find(self, word: Str) -> u32? {
 }
 
 // Returns a word's number. A new word gets the next one.
-internal inline fn Lexicon.find_or_add(edit self, word: Str) -> u32 { @find(word) else @add(word) }
+internal inline fn Lexicon.find_or_add(edit self, word: Str) -> u32 {
+  claim if (old self).find(word) is some(number) {
+    result == number and @size() == (old self).size()
+  } else {
+    result == (old self).size() and @size() == result + 1
+  }
+
+  @find(word) else @add(word)
+}
 
 // Starts to load the slot where a lookup of this word will begin.
 internal inline fn Lexicon.prefetch_slot(self, word: Str) {

@@ -26,14 +26,15 @@ internal inline fn weigh(count: Count, at: Point) -> Total {
   Total { period: at.period, sum: fixed.product(u64(count), powers.power_of_two(at.exponent)) }
 }
 
-// Adds two totals that have the same landmark. It never rounds, so their order can't matter.
-internal inline fn Total.plus(self, other: Total) -> Total {
-  require @period == other.period
-  claim result.period == @period
-  claim result.sum.units() == @sum.units() + other.sum.units()
-  claim result.dropped == @dropped + other.dropped
+// Adds a weight, and measures the answer from the given period's landmark. Each side is rounded
+// before they meet, and the addition is exact, so the order of the weights can't matter.
+internal inline fn Total.plus(self, weight: Total, period: Period) -> Total {
+  require @period <= period, weight.period <= period
+  claim result.is_sum_of(self, weight, period)
 
-  Total { period: @period, sum: @sum.plus(other.sum), dropped: @dropped + other.dropped }
+  mine = @moved_to(period)
+  added = weight.moved_to(period)
+  Total { period, sum: mine.sum.plus(added.sum), dropped: mine.dropped + added.dropped }
 }
 
 // Returns the most that the sum could be, had no bits been dropped.
@@ -70,6 +71,13 @@ internal inline fn Total.moved_to(self, period: Period) -> Total {
 }
 
 internal spec fn Total.most_units(self) -> Int { @sum.units() + @dropped }
+
+internal spec fn Total.is_sum_of(self, a: Total, b: Total, period: Period) -> Bool {
+  least =
+    halved_down(a.sum.units(), period - a.period) + halved_down(b.sum.units(), period - b.period)
+  most = halved_up(a.most_units(), period - a.period) + halved_up(b.most_units(), period - b.period)
+  @period == period and @sum.units() == least and @most_units() == most
+}
 
 // A number after the 64 halvings of each of some periods, rounded down.
 internal spec fn halved_down(units: Int, periods: Int) -> Int {
