@@ -245,3 +245,19 @@ test "a batch gives the same board as its mentions one by one" (
   board.add_all(mentions)
   expect board == one_by_one
 }
+
+test "mentions from one period give the same bits, whichever of them moves the landmark" (
+  vocabulary: Vocabulary,
+  mentions: List<(u8, Count, u32)>,
+  seed: u64,
+) {
+  var board = crowded_board(vocabulary, seed), rng = random.new(seed)
+  var other = copy board, shuffled = copy mentions
+  rng.shuffle(edit shuffled)
+
+  // The third period runs from hour 128 to hour 192, and these times fill most of it.
+  for (n, count, ticks) in mentions { board.add(nth_word(n % 5), count, hour(128) + ticks * 53us) }
+  for (n, count, ticks) in shuffled { other.add(nth_word(n % 5), count, hour(128) + ticks * 53us) }
+  for n in 0..5 { expect board.total(nth_word(n)) == other.total(nth_word(n)) }
+  expect board.leaders(20, hour(192)) == other.leaders(20, hour(192))
+}
