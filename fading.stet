@@ -33,6 +33,7 @@ TooEarly is Shown {
   }
 }
 
+// The arguments of one call of `add`, for `add_all`.
 pub data Mention { word: Str, count: Count, at: Moment }
 
 // A word in a ranking.
@@ -41,7 +42,7 @@ pub data Leader {
   score: Score,
 
   // True if it's certainly ahead of every word that isn't listed above it, whether or not that word
-  // made the list. If this is false, its place is only a best guess.
+  // made the list. Its place is certain only if the leader before it is clear too.
   is_clear: Bool,
 }
 
@@ -66,6 +67,7 @@ pub type Board {
   claim @totals.size == @words.size()
   claim every total in @totals { total.period <= @period }
 
+// Returns a board with no words. A count is worth half as much after each `half_life`.
 pub fn Board.new(half_life: HalfLife) -> Board {
   latest = Moment.epoch() - (1 << 59) * 1us
   Board {
