@@ -61,7 +61,6 @@ internal fn read_score(total: Total, now: Point) -> Score {
   decay = powers.power_of_two(max_exponent - now.exponent)
   most = moved.most().scaled(decay)
   prove most.units() == decayed(moved.most_units(), now.exponent)
-  prove most.scaled(margin).units() == most.units() / (1 << 47)
 
   // Each of the two products in the upper bound was rounded down, by less than a unit.
   Score {

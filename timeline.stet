@@ -27,7 +27,6 @@ internal inline fn locate(at: Moment, half_life: HalfLife) -> Point {
   rest = u64(at.micros().floor_mod(half_life.micros()))
   (fraction, _) = rest.div_wide(0, u64(half_life.micros()))
   steps = Int(fraction >> 16)
-  prove steps * half_life.micros() <= rest * steps_per_halving < (steps + 1) * half_life.micros()
   proof joins_quotients(at.micros(), half_life.micros(), halvings, rest, steps)
   Point {
     period: halvings.floor_div(halvings_per_period),

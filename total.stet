@@ -54,6 +54,7 @@ internal inline fn Total.moved_to(self, period: Period) -> Total {
 
   var sum = @sum, dropped = @dropped
   for passed in 0..period - @period {
+    // The lower bound always rounds down, and the upper bound always rounds up.
     invariant sum.units() == halved_down(@sum.units(), passed)
     invariant sum.units() + dropped == halved_up(@most_units(), passed)
 

@@ -10,8 +10,6 @@ internal fn Board.fades(self, word: Str, earlier: Moment, later: Moment) -> Bool
 
   first = @score(word, earlier)
   second = @score(word, later)
-  proof timeline.locate_keeps_order(@latest, earlier, @half_life)
-  proof timeline.locate_keeps_order(earlier, later, @half_life)
   proof scores.time_never_raises(
     @stored_total(word),
     locate(earlier, @half_life),

@@ -29,15 +29,9 @@ proof fn entry_leaves_room(level: Int, low: Int, high: Int) {
   decreases high
 
   spec spacing = spacings[level]
-  prove spacing.entries == tables[level] and spacing.most == most_below[level] by { cases level }
-  prove combined(spacing.entries[high - 1], spacing.most) <= spacing.entries[high]
+  prove spacing.entries == tables[level] and spacing.most == most_below[level]
 
   if low < high - 1 { entry_leaves_room(level, low, high - 1) }
-}
-
-proof fn combined_rises(a: Int, low: Int, high: Int) {
-  require a >= 0, 0 <= low <= high
-  claim combined(a, low) <= combined(a, high)
 }
 
 proof fn excess_rises(count: Int, low: Int, high: Int) {
@@ -48,18 +42,11 @@ proof fn excess_rises(count: Int, low: Int, high: Int) {
   if count > 0 {
     level = count - 1
     place = 1 << (8 * level)
-    entry = tables[level][low / place]
     if low / place == high / place {
       excess_rises(level, low % place, high % place)
-      combined_rises(
-        entry,
-        excess_of_bytes(level, low % place),
-        excess_of_bytes(level, high % place),
-      )
     } else {
       excess_rises(level, low % place, place - 1)
-      prove excess_of_bytes(level, place - 1) == most_below[level] by { cases level }
-      combined_rises(entry, excess_of_bytes(level, low % place), most_below[level])
+      prove excess_of_bytes(level, place - 1) == most_below[level]
       entry_leaves_room(level, low / place, high / place)
     }
   }
@@ -71,7 +58,6 @@ internal proof fn power_rises(low: Exponent, high: Exponent) {
 
   excess_rises(6, low % steps_per_halving, steps_per_halving - 1)
   excess_rises(6, high % steps_per_halving, steps_per_halving - 1)
-  prove excess_of_bytes(6, steps_per_halving - 1) < 1 << 64
   if low / steps_per_halving == high / steps_per_halving {
     excess_rises(6, low % steps_per_halving, high % steps_per_halving)
   }

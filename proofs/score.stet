@@ -20,6 +20,8 @@ internal proof fn time_never_raises(total: Total, earlier: Point, later: Point) 
     decay_is_within_a_period(most, earlier.exponent)
     halving_falls(total.sum.units(), first + 1, last)
     halving_falls(total.most_units(), first + 1, last)
+
+    // Within the later period, neither bound gets back above where it started.
     decay_is_within_a_period(halved_down(total.sum.units(), last), later.exponent)
     decay_is_within_a_period(halved_up(total.most_units(), last), later.exponent)
   }
