@@ -65,7 +65,7 @@ server's Xeon:
 | The top 10 | 60 ms |
 | All 5 million in order | 1.7 s |
 
-A word takes 80 to 100 bytes. One of more than 15 bytes takes more, and is slower to look up.
+A word takes about 80 to 100 bytes. One of more than 15 bytes takes more, and is slower to look up.
 
 ## What's proved
 These hold for every call that returns.
@@ -86,5 +86,5 @@ These hold for every call that returns.
 - `leaders` and its `is_clear`, against scoring and sorting every word.
 - `add_all`, printing, floats, and that moving the landmark doesn't visit the other words.
 
-Overflow is checked at run time, and would panic. It would take about 2^64 mentions of one word, or
-2^32 different words.
+A negative count, a half-life that isn't above 0, and overflow are checked at run time, and panic.
+Overflow would take about 2^64 mentions of one word, or 2^32 different words.
