@@ -5,7 +5,6 @@
 
 part proofs/powers
 
-import arrays
 import big { Nat }
 import u128 { U128 }
 
@@ -19,7 +18,14 @@ internal const max_exponent: Exponent = 64 * steps_per_halving - 1
 
 // There's a table for each byte of an exponent's fraction, lowest first. Together they take 12 KB,
 // so they stay in the processor's nearest cache.
-const tables: [[u64; 256]; 6] = arrays.map([48, 40, 32, 24, 16, 8], powers_of_root)
+const tables: [[u64; 256]; 6] = [
+  powers_of_root(48),
+  powers_of_root(40),
+  powers_of_root(32),
+  powers_of_root(24),
+  powers_of_root(16),
+  powers_of_root(8),
+]
 
 // Returns 2^exponent in units of 2^-64. It's short by less than one part in 2^60, and it's exact
 // for a whole number of halvings.

@@ -3,7 +3,14 @@
 part of powers
 
 // For each table, the most that the tables below it can contribute.
-const most_below: [u64; 6] = arrays.map([0, 1, 2, 3, 4, 5], largest_excess)
+const most_below: [u64; 6] = [
+  largest_excess(0),
+  largest_excess(1),
+  largest_excess(2),
+  largest_excess(3),
+  largest_excess(4),
+  largest_excess(5),
+]
 
 fn largest_excess(count: Int) -> u64 {
   var excess: u64 = 0
@@ -18,10 +25,16 @@ type Spacing { entries: [u64; 256], most: u64 }
     excess_of_product(entries[digit - 1], most) <= entries[digit]
   }
 
-const spacings: [Spacing; 6] = arrays.map([0, 1, 2, 3, 4, 5], level => Spacing {
-  entries: tables[level],
-  most: most_below[level],
-})
+const spacings: [Spacing; 6] = [
+  spacing_of(0),
+  spacing_of(1),
+  spacing_of(2),
+  spacing_of(3),
+  spacing_of(4),
+  spacing_of(5),
+]
+
+fn spacing_of(level: Int) -> Spacing { Spacing { entries: tables[level], most: most_below[level] } }
 
 proof fn entry_leaves_room(level: Int, low: Int, high: Int) {
   require 0 <= level < 6, 0 <= low < high < 256
