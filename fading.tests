@@ -1,6 +1,7 @@
 import big { Nat }
 import random
 import ./exact
+import ./plain { PlainBoard }
 
 fn hour(n: Int) -> Moment { Moment.epoch() + n * 1h }
 
@@ -260,4 +261,84 @@ test "mentions from one period give the same bits, whichever of them moves the l
   for (n, count, ticks) in shuffled { other.add(nth_word(n % 5), count, hour(128) + ticks * 53us) }
   for n in 0..5 { expect board.total(nth_word(n)) == other.total(nth_word(n)) }
   expect board.leaders(20, hour(192)) == other.leaders(20, hour(192))
+}
+
+// The tests against the plain board.
+
+fn Board.expect_leaders_of(self, plain: PlainBoard, limit: Size, now: Moment) {
+  leaders = @leaders(limit, now).map(leader => (leader.word, leader.score, leader.is_clear))
+  expect leaders == plain.leaders(limit, now)
+}
+
+fn Board.expect_word_of(self, plain: PlainBoard, word: Str) {
+  expect @word_count() == plain.totals.size and @period == plain.period
+  expect @total(word) == plain.total(word)
+  expect @score(word, @latest) == plain.score(word, @latest)
+}
+
+fn Board.expect_same_as(self, plain: PlainBoard) {
+  for word, _ in plain.totals { @expect_word_of(plain, word) }
+  for limit in [1, 100, plain.totals.size] { @expect_leaders_of(plain, limit, @latest + 1h) }
+}
+
+test "any mentions give the plain board's answers" (
+  half_life: HalfLife,
+  mentions: List<(Text, Count, Moment)>,
+) {
+  var board = Board.new(half_life), plain = PlainBoard.new(half_life)
+  for (word, count, at) in mentions + mentions {
+    board.add(word, count, at)
+    plain.add(word, count, at)
+    board.expect_word_of(plain, word)
+  }
+
+  board.expect_same_as(plain)
+}
+
+// Words of many sizes, of which the long ones start alike.
+fn varied_word(n: Int) -> Text {
+  if n % 7 == 0 { "a phrase that ends in {n}" } else { "{n}" + "é\0!!!!!!!!!!".first_bytes(n % 14) }
+}
+
+// Feeds both boards skewed words, some of them late, with reads in between. The seed also picks how
+// large the counts are, how fast time passes and how late a mention may be.
+fn expect_same_stream(size: Size, vocabulary: Size, seed: u64) {
+  var board = Board.new(1h), plain = PlainBoard.new(1h), rng = random.new(seed), now = hour(-30)
+  most_count = [3, 3, 300, 1 << 40, Int.max_value()][rng.below(5)]
+  most_gap = [0s, 1h, 300h, 300h, 3000h][rng.below(5)] / size
+  most_late = [0s, 1h, 500h][rng.below(3)]
+  var done = 0
+  while done < size {
+    words = List.filled_by(1 + rng.below([2, size / 8][rng.below(2)]), _ => {
+      varied_word(F64(vocabulary).pow(rng.float()).to_int_clamped(0, vocabulary))
+    })
+
+    var mentions = List<Mention>()
+    for word in words {
+      now += most_gap * rng.below(3)
+      late = if rng.below(10) == 0 { rng.below(most_late.micros() + 1) * 1us } else { 0s }
+      mentions.push(Mention { word, count: rng.below(most_count), at: now - late })
+    }
+
+    for mention in mentions { plain.add(mention.word, mention.count, mention.at) }
+    if rng.below(2) == 0 {
+      board.add_all(mentions)
+    } else {
+      for mention in mentions { board.add(mention.word, mention.count, mention.at) }
+    }
+
+    for word in words.last_items(4) { board.expect_word_of(plain, word) }
+    board.expect_leaders_of(plain, rng.below(20), board.latest)
+    done += words.size
+  }
+
+  board.expect_same_as(plain)
+}
+
+test "a generated stream gives the plain board's answers" (vocabulary: Vocabulary, seed: u64) {
+  expect_same_stream(300, vocabulary, seed)
+}
+
+test "a long stream gives the plain board's answers" {
+  expect_same_stream(20_000, 1_000_000, u64(each(0..8)))
 }
