@@ -10,7 +10,8 @@ pub module
 part proofs/laws
 
 import ./fixed
-import ./lexicon { Lexicon }
+import ./key { key_of }
+import ./ledger { Ledger }
 import ./ranking
 import ./score as scores
 import ./timeline { Point, locate }
@@ -57,47 +58,38 @@ pub type Board {
   // the start of 1970.
   pub readonly period: Period,
 
-  words: Lexicon,
-
-  // The totals, by their words' numbers. Each stays at the landmark of its last change, and is
-  // moved as it's used.
-  totals: List<Total>,
+  ledger: Ledger,
 }
-  claim @period == locate(@latest, @half_life).period
-  claim @totals.size == @words.size()
-  claim every total in @totals { total.period <= @period }
+  tested claim @period == locate(@latest, @half_life).period
+  tested claim @ledger.period == @period
 
 // Returns a board with no words. A count is worth half as much after each `half_life`.
 pub fn Board.new(half_life: HalfLife) -> Board {
   latest = Moment.epoch() - (1 << 59) * 1us
-  Board {
-    half_life,
-    latest,
-    period: locate(latest, half_life).period,
-    words: Lexicon.new(),
-    totals: [],
-  }
+  period = locate(latest, half_life).period
+  Board { half_life, latest, period, ledger: Ledger.new(period) }
 }
 
 // Returns how many different words have been mentioned.
-pub fn Board.word_count(self) -> Size { @totals.size }
+pub fn Board.word_count(self) -> Size { @ledger.size() }
 
 // Records that a word was mentioned `count` times at one moment. Mentions may come in any order.
 pub fn Board.add(edit self, word: Str, count: Count, at: Moment) {
   spec before = old self
-  spec own = before.words.find(word).map(number => Int(number)) else before.totals.size
-  spec own_before = before.totals.get(own) else Total { period: before.period }
 
-  claim @half_life == before.half_life
-  claim @latest == if count == 0 { before.latest } else { max(before.latest, at) }
+  tested claim @half_life == before.half_life
+  tested claim @latest == if count == 0 { before.latest } else { max(before.latest, at) }
 
   // The word's own total gains the mention's weight.
-  claim if count > 0 {
-    @totals[own].is_sum_of(own_before, sums.weigh(count, locate(at, @half_life)), @period)
+  tested claim if count > 0 {
+    @total(word).is_sum_of(before.total(word), sums.weigh(count, locate(at, @half_life)), @period)
   }
 
-  // No other total changes by a bit, even if the landmark moves.
-  claim every number, total in before.totals { number == own or @totals[number] == total }
+  // No other total changes by a bit, except that it's measured from the new landmark.
+  tested claim every cell in before.ledger.words.cells {
+    other = before.ledger.words.spelling(cell.key())
+    other == word or @total(other) == before.total(other).moved_to(@period)
+  }
 
   if count == 0 { return }
 
@@ -106,38 +98,37 @@ pub fn Board.add(edit self, word: Str, count: Count, at: Moment) {
     proof timeline.locate_keeps_order(@latest, at, @half_life)
     @latest = at
     @period = point.period
+    @ledger.move_to(@period)
   }
 
-  weight = sums.weigh(count, point)
-  number = @words.find_or_add(word)
-  if @words.size() > @totals.size { @totals.push(Total { period: @period }) }
-  @totals[number] = @totals[number].plus(weight, @period)
+  key = key_of(word)
+  @ledger.add(key, key.hash(), word, sums.weigh(count, point))
 }
 
 // Adds each mention in turn. With millions of words, this is several times as fast as `add`, since
 // it fetches the memory for a group of mentions at once.
 pub fn Board.add_all(edit self, mentions: [Mention]) {
   for group in mentions.chunks(32) {
-    for mention in group { @words.prefetch_slot(mention.word) }
-    for mention in group {
-      if @words.prefetch_key(mention.word) is some(number) { @totals.prefetch(number) }
-    }
-
+    for mention in group { @ledger.words.prefetch_index(key_of(mention.word).hash()) }
+    for mention in group { _ = @ledger.words.prefetch_cell(key_of(mention.word).hash()) }
     for mention in group { @add(mention.word, mention.count, mention.at) }
   }
 }
 
 // Returns a word's total, measured from the current landmark.
-pub fn Board.total(self, word: Str) -> Total { @stored_total(word).moved_to(@period) }
+pub fn Board.total(self, word: Str) -> Total {
+  key = key_of(word)
+  @ledger.total(key, key.hash(), word)
+}
 
 // Returns bounds on the sum of count * 2^(-age / half_life) over all of a word's mentions.
 pub fn Board.score(self, word: Str, now: Moment) -> Score fails TooEarly {
   claim fails == (now < @latest)
   claim if succeeds {
-    result == scores.read_score(@stored_total(word), locate(now, @half_life))
+    result == scores.read_score(@total(word), locate(now, @half_life))
   }
 
-  scores.read_score(@stored_total(word), @reading_point(now))
+  scores.read_score(@total(word), @reading_point(now))
 }
 
 // Says whether `word` is certainly ahead of `other`, certainly behind it, or too close to call.
@@ -155,16 +146,16 @@ pub fn Board.compare(self, word: Str, other: Str, now: Moment) -> Verdict fails 
 // are fewer.
 pub fn Board.leaders(self, limit: Size, now: Moment) -> List<Leader> fails TooEarly {
   point = @reading_point(now)
-  size = min(limit, @totals.size)
+  size = min(limit, @ledger.size())
 
   // The last leader is judged against the best word that's left out.
-  numbers = ranking.highest(@totals, @words, @period, size + 1)
+  numbers = ranking.highest(@ledger, size + 1)
   var leaders = List<Leader>(), below = Score {}
   for place, number in reverse numbers {
-    score = scores.read_score(@totals[number], point)
+    score = scores.read_score(@ledger.total_at(number), point)
     if place < size {
       is_clear = score.versus(below) == :ahead
-      word = @words.spelling(number).utf8() else panic("each word was added as text")
+      word = @ledger.words.spelling(@ledger.words.cells[number].key())
       leaders.push(Leader { word, score, is_clear })
     }
 
@@ -173,10 +164,6 @@ pub fn Board.leaders(self, limit: Size, now: Moment) -> List<Leader> fails TooEa
 
   leaders.reverse()
   leaders
-}
-
-fn Board.stored_total(self, word: Str) -> Total {
-  if @words.find(word) is some(number) { @totals[number] } else { Total { period: @period } }
 }
 
 fn Board.reading_point(self, now: Moment) -> Point fails TooEarly {

@@ -60,9 +60,9 @@ test "a reading before the latest mention is refused" {
 test "moving the landmark doesn't visit the other words" {
   var board = Board.new(1h)
   board.add("yeet", 3, hour(1))
-  stored = board.totals[0]
+  stored = board.ledger.words.cells[0]
   board.add("rizz", 1, hour(64))
-  expect board.period == 1 and board.totals[0] == stored
+  expect board.period == 1 and board.ledger.words.cells[0] == stored
   expect board.total("yeet") == Total { period: 1, sum: Fixed { word0: 6 } }
 }
 

@@ -1,171 +1,125 @@
-// Gives each different word a number, counting from 0.
+// Gives each different word a cell, and numbers them from 0.
 //
-// With millions of words, a lookup's time goes on waiting for memory. A Map of Texts waits three
-// times in a row, and allocates for each word. Here a short word is packed into two registers, and
-// a batch can ask for each place in memory before it's needed.
+// With millions of words, a lookup's time goes on waiting for memory. A short word takes two loads,
+// one from the index and one of its cell, and each can be asked for before it's needed.
+
+import ./cell { Cell }
+import ./index { Index }
+import ./key { Key, long_mark }
+
+// UTF-8 never has this byte.
+const terminator: u8 = 0xff
 
 internal type Lexicon {
-  // An open-addressed table of the short words. Its size is a power of two, and it's at most half
-  // full.
-  slots: List<Slot> = List.filled(max_probes, Slot {}),
+  // The lexicon sets each cell's key, and its user the rest.
+  internal cells: List<Cell> = [],
+  index: Index = Index.new(),
 
-  // Each word's Key, in the order of their numbers.
-  keys: List<u8> = [],
+  // The bytes of the long words, each followed by `terminator`.
+  long: List<u8> = [],
 
-  // The words that don't fit in a Key.
-  long: Map<Text, u32> = Map(),
-
-  // The short words that found no free slot. The hash isn't secret, so someone could choose words
-  // that all collide, and this keeps them from making lookups slow.
-  crowded: Map<Key, u32> = Map(),
+  // The words that the index had no room for.
+  crowded: Map<Text, u32> = Map(),
 }
-
-// The tag is some bits of the hash, which rule out most other words. It's 0 in a free slot.
-data Slot { tag: u32 = 0, number: u32 = 0 }
-
-// Sixteen bytes, lowest first. A short word has its bytes, zeros, and then its size in the last
-// byte. A long word has its position in `long` in the low half, and `long_mark` in the last byte.
-internal data Key { low: u64, high: u64 }
-
-const key_size = 16
-const long_mark = 255
-const max_probes = 32
 
 internal fn Lexicon.new() -> Lexicon { Lexicon {} }
 
-internal fn Lexicon.size(self) -> Size { @keys.size / key_size }
-
-// Returns a word's number, or none if it was never added.
-internal inline fn Lexicon.find(self, word: Str) -> u32? {
-  if word.size >= key_size { return @long.get(word) }
-  @find_short(pack(word))
+// Returns a word's number, or none if it was never added. Here and below, a key and a hash come
+// with their word, whose bytes are only read if it's long.
+internal inline fn Lexicon.find(self, key: Key, hash: u32, word: [u8]) -> u32? {
+  match @index.find(hash, number => @has_word(number, key, word)) {
+    :found(number) => number
+    :absent => none
+    :full => @find_crowded(key, word)
+  }
 }
 
 // Returns a word's number. A new word gets the next one.
-internal inline fn Lexicon.find_or_add(edit self, word: Str) -> u32 {
-  claim if (old self).find(word) is some(number) {
-    result == number and @size() == (old self).size()
+internal inline fn Lexicon.find_or_add(edit self, key: Key, hash: u32, word: [u8]) -> u32 {
+  tested claim if (old self).find(key, hash, word) is some(number) {
+    result == number and @cells.size == (old self).cells.size
   } else {
-    result == (old self).size() and @size() == result + 1
+    result == (old self).cells.size and @cells.size == result + 1
   }
 
-  @find(word) else @add(word)
+  @find(key, hash, word) else @add(key, hash, word)
 }
 
-// Starts to load the slot where a lookup of this word will begin.
-internal inline fn Lexicon.prefetch_slot(self, word: Str) {
-  if word.size < key_size { @slots.prefetch(@position(pack(word).hash(), 0)) }
-}
+// Starts to load the part of the index where a lookup will begin.
+internal inline fn Lexicon.prefetch_index(self, hash: u32) { @index.prefetch(hash) }
 
-// Returns the number that a short word probably has, going by the slots alone, and starts to load
-// the key that would confirm it.
-internal inline fn Lexicon.prefetch_key(self, word: Str) -> u32? {
-  if word.size >= key_size { return none }
-
-  hash = pack(word).hash()
-  for probe in 0..max_probes {
-    slot = @slots[@position(hash, probe)]
-    if slot.tag == tag_of(hash) {
-      @keys.prefetch(Int(slot.number) * key_size)
-      return slot.number
-    }
-
-    if slot.tag == 0 { break }
-  }
-
-  none
-}
-
-// Returns the word that has this number.
-internal inline fn Lexicon.spelling(self, number: Size) -> [u8] {
-  key = @keys[number * key_size..(number + 1) * key_size]
-  size = key[key_size - 1]
-  if size == long_mark { @long.key_at(Int(key.load_le64(0))).bytes } else { key[..size] }
-}
-
-inline fn Lexicon.find_short(self, key: Key) -> u32? {
-  hash = key.hash()
-  for probe in 0..max_probes {
-    slot = @slots[@position(hash, probe)]
-    if slot.tag == tag_of(hash) and @key_at(slot.number) == key { return slot.number }
-    if slot.tag == 0 { return none }
-  }
-
-  @crowded.get(key)
-}
-
-fn Lexicon.add(edit self, word: Str) -> u32 {
-  number = u32(@size())
-  var key = Key { low: u64(@long.size), high: long_mark << 56 }
-  if word.size >= key_size {
-    @long[word] = number
-  } else {
-    if 2 * (number - @long.size) >= @slots.size { @grow() }
-    key = pack(word)
-    @place(key, number)
-  }
-
-  @keys.put_le64(key.low)
-  @keys.put_le64(key.high)
+// Returns the number that a word probably has, or that it would get, and starts to load that cell.
+internal inline fn Lexicon.prefetch_cell(self, hash: u32) -> Size {
+  number = min(Int(@index.guess(hash)), @cells.size)
+  @cells.prefetch(number)
   number
 }
 
-fn Lexicon.grow(edit self) {
-  @slots = List.filled(2 * @slots.size, Slot {})
+// Returns the word that has this key.
+internal inline fn Lexicon.spelling(self, key: Key) -> Text {
+  if key.is_long() { as_text(@long_bytes(key)) } else { short_spelling(key) }
+}
+
+// Says whether one word comes before another, byte by byte.
+internal inline fn Lexicon.is_before(self, a: Key, b: Key) -> Bool {
+  if not a.is_long() and not b.is_long() { return (a.head, a.tail) < (b.head, b.tail) }
+  if a.is_long() and b.is_long() { return @long_bytes(a) < @long_bytes(b) }
+
+  (bytes, size) = if a.is_long() { b.unpacked() } else { a.unpacked() }
+  if a.is_long() { @long_bytes(a) < bytes[..size] } else { bytes[..size] < @long_bytes(b) }
+}
+
+inline fn Lexicon.has_word(self, number: Size, key: Key, word: [u8]) -> Bool {
+  found = @cells[number].key()
+  if not key.is_long() { return found == key }
+  if found.tail != key.tail or not found.is_long() { return false }
+
+  rest = @long[Int(found.head - long_mark)..]
+  word.size < rest.size and rest[word.size] == terminator and rest[..word.size] == word
+}
+
+fn Lexicon.find_crowded(self, key: Key, word: [u8]) -> u32? {
+  @crowded.get(if key.is_long() { as_text(word) } else { short_spelling(key) })
+}
+
+inline fn Lexicon.add(edit self, key: Key, hash: u32, word: [u8]) -> u32 {
+  number = u32(@cells.size)
+  if @index.is_too_small_for(number) { @grow() }
+
+  var head = key.head
+  if key.is_long() {
+    head += u64(@long.size)
+    @long.extend(word)
+    @long.push(terminator)
+  }
+
+  @cells.push(Cell { head, tail: key.tail })
+  if not @index.insert(hash, number) { @add_crowded(number) }
+  number
+}
+
+fn Lexicon.add_crowded(edit self, number: u32) {
+  word = @spelling(@cells[number].key())
+  @crowded[word] = number
+}
+
+simd fn Lexicon.grow(edit self) {
+  @index = @index.doubled()
   @crowded.clear()
-  for number in 0..@size() {
-    if number + 16 < @size() { @slots.prefetch(@position(@key_at(number + 16).hash(), 0)) }
-    key = @key_at(number)
-    if key.high >> 56 != long_mark { @place(key, u32(number)) }
+  for number in 0..@cells.size {
+    if number + 32 < @cells.size { @index.prefetch(@cells[number + 32].key().hash()) }
+    if not @index.insert(@cells[number].key().hash(), u32(number)) { @add_crowded(u32(number)) }
   }
 }
 
-inline fn Lexicon.place(edit self, key: Key, number: u32) {
-  hash = key.hash()
-  for probe in 0..max_probes {
-    position = @position(hash, probe)
-    if @slots[position].tag == 0 {
-      @slots[position] = Slot { tag: tag_of(hash), number }
-      return
-    }
-  }
-
-  @crowded[key] = number
+inline fn Lexicon.long_bytes(self, key: Key) -> [u8] {
+  rest = @long[Int(key.head - long_mark)..]
+  rest[..rest.find_or_end(terminator)]
 }
 
-inline fn Lexicon.key_at(self, number: Size) -> Key {
-  Key { low: @keys.load_le64(number * key_size), high: @keys.load_le64(number * key_size + 8) }
+inline fn short_spelling(key: Key) -> Text {
+  (bytes, size) = key.unpacked()
+  as_text(bytes[..size])
 }
 
-inline fn Lexicon.position(self, hash: u64, probe: Size) -> Size {
-  Int((hash +% u64(probe)) & u64(@slots.size - 1))
-}
-
-inline fn tag_of(hash: u64) -> u32 { u32(hash >> 32) | 1 }
-
-inline fn Key.hash(self) -> u64 { fold(fold(@low ^ 0x243f_6a88_85a3_08d3) ^ @high) }
-
-inline fn fold(bits: u64) -> u64 {
-  odd: u64 = 0x9e37_79b9_7f4a_7c15
-  bits.mul_high(odd) ^ (bits *% odd)
-}
-
-// Packs a short word by loads that may overlap, so that it needs no loop.
-inline fn pack(word: [u8]) -> Key {
-  require word.size < key_size
-
-  size = word.size
-  high = u64(size) << 56
-  if size >= 8 {
-    rest = (word.load_le64(size - 8) >> 8) >> (8 * (15 - size))
-    Key { low: word.load_le64(0), high: high | rest }
-  } else if size >= 4 {
-    rest = u64(word.load_le32(size - 4)) << (8 * (size - 4))
-    Key { low: u64(word.load_le32(0)) | rest, high }
-  } else if size > 0 {
-    middle = u64(word[size / 2]) << (8 * (size / 2))
-    Key { low: u64(word[0]) | middle | (u64(word[size - 1]) << (8 * (size - 1))), high }
-  } else {
-    Key { low: 0, high }
-  }
-}
+inline fn as_text(bytes: [u8]) -> Text { bytes.utf8() else panic("each word was added as text") }

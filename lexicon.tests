@@ -1,14 +1,22 @@
+import ./index { max_collisions }
+import ./key { key_of }
+
+fn Lexicon.number_of(self, word: Str) -> Int? {
+  @find(key_of(word), key_of(word).hash(), word).map(number => Int(number))
+}
+
 fn expect_numbers_in_order(words: [Text]) -> Lexicon {
   var lexicon = Lexicon.new(), model = Map<Text, Int>()
   for word in words {
-    expect lexicon.find(word).map(number => Int(number)) == model.get(word)
-    expect lexicon.find_or_add(word) == model.position_or_insert(word, model.size)
+    expect lexicon.number_of(word) == model.get(word)
+    key = key_of(word)
+    expect lexicon.find_or_add(key, key.hash(), word) == model.position_or_insert(word, model.size)
   }
 
-  expect lexicon.size() == model.size
+  expect lexicon.cells.size == model.size
   for word, number in model {
-    expect lexicon.find(word) == u32(number)
-    expect lexicon.spelling(number) == word.bytes
+    expect lexicon.number_of(word) == number
+    expect lexicon.spelling(lexicon.cells[number].key()) == word
   }
 
   lexicon
@@ -26,16 +34,31 @@ test "words of every size are told apart by each byte, and by trailing zeros" {
     for at in 0..size { words.push("a".repeat(at) + "b" + "a".repeat(size - at - 1)) }
   }
 
-  _ = expect_numbers_in_order(words)
+  words += ["\u{10ffff}".repeat(3), "\u{10ffff}".repeat(4), "\u{7f}", "\u{7f}".repeat(9)]
+  lexicon = expect_numbers_in_order(words)
+  keys = lexicon.cells.map(cell => (cell.key(), lexicon.spelling(cell.key())))
+  for (a, first) in keys {
+    for (b, second) in keys { expect lexicon.is_before(a, b) == (first < second) }
+  }
 }
 
 test "words that were chosen to collide are still found, even after the table grows" {
+  prefix = each("", "a long one, number ")
   var words = List<Text>(), n = 0
   while words.size < 100 {
-    if pack("{n}").hash() % 1024 == 0 { words.push("{n}") }
+    if key_of("{prefix}{n}").hash() % 1024 == 0 { words.push("{prefix}{n}") }
     n += 1
   }
 
-  expect expect_numbers_in_order(words + words).crowded.size == 100 - max_probes
+  expect expect_numbers_in_order(words + words).crowded.size == 100 - max_collisions
   _ = expect_numbers_in_order(words + List.filled_by(3000, i => "word {i}") + words)
+}
+
+test "long words with the same hash are told apart, even if one starts with the other" {
+  var lexicon = Lexicon.new()
+  key = Key { head: long_mark, tail: 7 }
+  words = ["a rather long word", "a rather long words", "a rather long wore", "a rather long wor"]
+  for _ in 0..2 {
+    for number, word in words { expect lexicon.find_or_add(key, key.hash(), word) == number }
+  }
 }

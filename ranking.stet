@@ -5,23 +5,23 @@
 // ahead of all the rest. Ties go by spelling, so that arrival order has no say.
 
 import ./fixed { Fixed }
+import ./ledger { Ledger }
 import ./lexicon { Lexicon }
-import ./timeline { Period }
-import ./total { Total }
 
 data Candidate { most: Fixed, number: Size }
 
 // Returns the numbers of the `wanted` words with the highest totals, highest first.
-internal fn highest(totals: [Total], words: Lexicon, period: Period, wanted: Size) -> List<Size> {
+internal fn highest(ledger: Ledger, wanted: Size) -> List<Size> {
   require wanted > 0
 
   // Candidates collect until they're worth sorting, and the last to survive then sets the bar.
+  words = ledger.words
   room = 2 * wanted + 64
   var kept = List<Candidate>(), bar: Candidate? = none
 
   // Newer words tend to score higher, so starting with them raises the bar sooner.
-  for number, total in reverse totals {
-    candidate = Candidate { most: total.moved_to(period).most(), number }
+  for number in reverse 0..ledger.size() {
+    candidate = Candidate { most: ledger.total_at(number).most(), number }
     if bar is some(last) and not comes_before(candidate, last, words) { continue }
 
     kept.push(candidate)
@@ -42,5 +42,5 @@ fn keep_highest(edit candidates: List<Candidate>, wanted: Size, words: Lexicon) 
 
 inline fn comes_before(a: Candidate, b: Candidate, words: Lexicon) -> Bool {
   if a.most != b.most { return a.most > b.most }
-  words.spelling(a.number) < words.spelling(b.number)
+  words.is_before(words.cells[a.number].key(), words.cells[b.number].key())
 }

@@ -11,7 +11,7 @@ internal fn Board.fades(self, word: Str, earlier: Moment, later: Moment) -> Bool
   first = @score(word, earlier)
   second = @score(word, later)
   proof scores.time_never_raises(
-    @stored_total(word),
+    @total(word),
     locate(earlier, @half_life),
     locate(later, @half_life),
   )

@@ -1,0 +1,94 @@
+// Every word's total. Each stays at the landmark of its last change, and is moved as it's used.
+
+import ./cell { dropped_limit, stamp_limit, word2_limit }
+import ./fixed { Fixed }
+import ./key { Key }
+import ./lexicon { Lexicon }
+import ./timeline { Period }
+import ./total { Total }
+
+// Once a total has been moved this many periods, another move can't change it.
+const periods_to_fade = 5
+
+internal type Ledger {
+  internal readonly words: Lexicon,
+
+  // The period of the current landmark.
+  internal readonly period: Period,
+
+  // A cell has no room for a period, so it has this count of the periods that have passed, which
+  // leaves out any that can't matter. If that outgrows a cell too, each total that changes spills.
+  stamp: Size = 0,
+
+  // What a cell had no room for, and the period that both parts are measured from.
+  spills: Map<u32, Total> = Map(),
+}
+
+internal fn Ledger.new(period: Period) -> Ledger { Ledger { words: Lexicon.new(), period } }
+
+internal inline fn Ledger.size(self) -> Size { @words.cells.size }
+
+// Moves the landmark, without visiting any word.
+internal fn Ledger.move_to(edit self, period: Period) {
+  require period >= @period
+
+  @stamp += min(period - @period, periods_to_fade)
+  @period = period
+}
+
+// Returns the total of the word with this number, measured from the current landmark.
+internal inline fn Ledger.total_at(self, number: Size) -> Total {
+  cell = @words.cells[number]
+  if cell.is_spilled() { return @spilled_total(u32(number)) }
+
+  period = @period - (@stamp - cell.stamp())
+  Total { period, sum: cell.sum(), dropped: cell.dropped() }.moved_to(@period)
+}
+
+// Returns a word's total, measured from the current landmark.
+internal inline fn Ledger.total(self, key: Key, hash: u32, word: [u8]) -> Total {
+  if @words.find(key, hash, word) is some(number) {
+    @total_at(number)
+  } else {
+    Total { period: @period }
+  }
+}
+
+// Adds a weight, which may be from before the landmark, to a word's total.
+internal inline fn Ledger.add(edit self, key: Key, hash: u32, word: [u8], weight: Total) {
+  number = @words.find_or_add(key, hash, word)
+  if weight.period == @period and @words.cells[number].stamp() == @stamp {
+    if @words.cells[number].try_add(weight.sum) { return }
+  }
+
+  @store(number, @total_at(number).plus(weight, @period))
+}
+
+inline fn Ledger.store(edit self, number: u32, total: Total) {
+  fits = total.sum.word3 == 0
+    and total.sum.word2 < word2_limit
+    and total.dropped < dropped_limit
+    and @stamp < stamp_limit
+  if not fits {
+    @spill(number, total)
+  } else if @words.cells[number].is_spilled() {
+    _ = @spills.swap_remove(number)
+  }
+
+  @words.cells[number].set(@stamp, total.sum, total.dropped, not fits)
+}
+
+fn Ledger.spill(edit self, number: u32, total: Total) {
+  @spills[number] = Total {
+    period: total.period,
+    sum: Fixed { word3: total.sum.word3, word2: total.sum.word2.round_down(word2_limit) },
+    dropped: total.dropped.round_down(dropped_limit),
+  }
+}
+
+fn Ledger.spilled_total(self, number: u32) -> Total {
+  cell = @words.cells[number]
+  rest = @spills.get(number) else panic("a spilled cell has its rest")
+  total = Total { ..rest, sum: rest.sum.plus(cell.sum()), dropped: rest.dropped + cell.dropped() }
+  total.moved_to(@period)
+}
