@@ -9,12 +9,14 @@ pub module
 
 part proofs/laws
 
+import hint
+import ./backlog { Backlog }
 import ./fixed
-import ./key { key_of }
+import ./key { Key, key_of }
 import ./ledger { Ledger }
 import ./ranking
 import ./score as scores
-import ./timeline { Point, locate }
+import ./timeline { Point, Window, locate }
 import ./total as sums
 
 pub type Fixed = fixed.Fixed
@@ -58,20 +60,34 @@ pub type Board {
   // the start of 1970.
   pub readonly period: Period,
 
+  window: Window,
   ledger: Ledger,
+  backlog: Backlog,
+
+  // A board with fewer words than this fits in the cache, so its mentions don't need to wait.
+  large_size: Size = 8192,
 }
   tested claim @period == locate(@latest, @half_life).period
-  tested claim @ledger.period == @period
+  tested claim @ledger.period == @period and @window == Window.new(@half_life, @period)
 
 // Returns a board with no words. A count is worth half as much after each `half_life`.
 pub fn Board.new(half_life: HalfLife) -> Board {
   latest = Moment.epoch() - (1 << 59) * 1us
   period = locate(latest, half_life).period
-  Board { half_life, latest, period, ledger: Ledger.new(period) }
+  Board {
+    half_life,
+    latest,
+    period,
+    window: Window.new(half_life, period),
+    ledger: Ledger.new(period),
+    backlog: Backlog.new(),
+  }
 }
 
 // Returns how many different words have been mentioned.
-pub fn Board.word_count(self) -> Size { @ledger.size() }
+pub fn Board.word_count(self) -> Size {
+  @ledger.size() + if @backlog.is_empty() { 0 } else { @backlog.new_word_count(@ledger) }
+}
 
 // Records that a word was mentioned `count` times at one moment. Mentions may come in any order.
 pub fn Board.add(edit self, word: Str, count: Count, at: Moment) {
@@ -91,34 +107,54 @@ pub fn Board.add(edit self, word: Str, count: Count, at: Moment) {
     other == word or @total(other) == before.total(other).moved_to(@period)
   }
 
-  if count == 0 { return }
-
-  point = locate(at, @half_life)
-  if at > @latest {
-    proof timeline.locate_keeps_order(@latest, at, @half_life)
-    @latest = at
-    @period = point.period
-    @ledger.move_to(@period)
-  }
-
-  key = key_of(word)
-  @ledger.add(key, key.hash(), word, sums.weigh(count, point))
+  @record(word, count, at)
 }
 
-// Adds each mention in turn. With millions of words, this is several times as fast as `add`, since
-// it fetches the memory for a group of mentions at once.
-pub fn Board.add_all(edit self, mentions: [Mention]) {
-  for group in mentions.chunks(32) {
-    for mention in group { @ledger.words.prefetch_index(key_of(mention.word).hash()) }
-    for mention in group { _ = @ledger.words.prefetch_cell(key_of(mention.word).hash()) }
-    for mention in group { @add(mention.word, mention.count, mention.at) }
+// Adds each mention in turn, a little faster than `add` does.
+pub simd fn Board.add_all(edit self, mentions: [Mention]) {
+  for i, mention in mentions {
+    if mentions.get(i + 16) is some(later) { later.word.bytes.prefetch(0) }
+    @record(mention.word, mention.count, mention.at)
   }
+}
+
+inline fn Board.record(edit self, word: Str, count: Count, at: Moment) {
+  if count == 0 { return }
+
+  if not @window.has(at) and at > @latest { @advance_to(at) }
+  @latest = max(@latest, at)
+
+  key = key_of(word)
+  hash = key.hash()
+  if @ledger.size() < @large_size {
+    @add_at_once(key, hash, word, count, at)
+    return
+  }
+
+  @ledger.words.prefetch_index(hash)
+  @backlog.push(key, hash, word, count, at)
+  if @backlog.is_full() { @backlog.flush(edit @ledger, @window) }
+}
+
+simd fn Board.add_at_once(edit self, key: Key, hash: u32, word: Str, count: Count, at: Moment) {
+  @ledger.add(key, hash, word, sums.weigh(count, @window.locate(at)))
+}
+
+// Makes this the latest time, and moves the landmark if it's in a later period.
+fn Board.advance_to(edit self, at: Moment) {
+  hint.no_inline()
+  if not @backlog.is_empty() { @backlog.flush(edit @ledger, @window) }
+
+  @latest = at
+  @period = locate(at, @half_life).period
+  @window = Window.new(@half_life, @period)
+  @ledger.move_to(@period)
 }
 
 // Returns a word's total, measured from the current landmark.
 pub fn Board.total(self, word: Str) -> Total {
   key = key_of(word)
-  @ledger.total(key, key.hash(), word)
+  @backlog.total(@ledger, @window, key, key.hash(), word)
 }
 
 // Returns bounds on the sum of count * 2^(-age / half_life) over all of a word's mentions.
@@ -146,16 +182,17 @@ pub fn Board.compare(self, word: Str, other: Str, now: Moment) -> Verdict fails 
 // are fewer.
 pub fn Board.leaders(self, limit: Size, now: Moment) -> List<Leader> fails TooEarly {
   point = @reading_point(now)
-  size = min(limit, @ledger.size())
 
   // The last leader is judged against the best word that's left out.
-  numbers = ranking.highest(@ledger, size + 1)
+  changes = @backlog.changes(@ledger, @window)
+  numbers = ranking.highest_with(@ledger, changes, min(limit, @ledger.size() + changes.size) + 1)
   var leaders = List<Leader>(), below = Score {}
   for place, number in reverse numbers {
-    score = scores.read_score(@ledger.total_at(number), point)
-    if place < size {
+    change = changes.get(number - @ledger.size())
+    score = scores.read_score(change?.total else @ledger.total_at(number), point)
+    if place < limit {
       is_clear = score.versus(below) == :ahead
-      word = @ledger.words.spelling(@ledger.words.cells[number].key())
+      word = change?.word else @ledger.words.spelling(@ledger.words.cells[number].key())
       leaders.push(Leader { word, score, is_clear })
     }
 
@@ -168,5 +205,5 @@ pub fn Board.leaders(self, limit: Size, now: Moment) -> List<Leader> fails TooEa
 
 fn Board.reading_point(self, now: Moment) -> Point fails TooEarly {
   if now < @latest { fail TooEarly { now, latest: @latest } }
-  locate(now, @half_life)
+  @window.locate(now)
 }

@@ -196,6 +196,7 @@ fn nth_word(n: Int) -> Text { "word {n}" + "!".repeat(n % 16) }
 // A board with many ties and near ties, and with totals from several periods.
 fn crowded_board(vocabulary: Vocabulary, seed: u64) -> Board {
   var board = Board.new(1h), rng = random.new(seed)
+  board.large_size = rng.below(400)
   for _ in 0..2 * vocabulary {
     count = [1, 2, 1 << 62][rng.below(3)] + rng.below(2)
     board.add(nth_word(rng.below(vocabulary)), count, hour([-150, -70, -1, 0, 1, 70][rng.below(6)]))
@@ -284,8 +285,10 @@ fn Board.expect_same_as(self, plain: PlainBoard) {
 test "any mentions give the plain board's answers" (
   half_life: HalfLife,
   mentions: List<(Text, Count, Moment)>,
+  large_size: u8,
 ) {
   var board = Board.new(half_life), plain = PlainBoard.new(half_life)
+  board.large_size = large_size % 4
   for (word, count, at) in mentions + mentions {
     board.add(word, count, at)
     plain.add(word, count, at)
@@ -307,6 +310,7 @@ fn expect_same_stream(size: Size, vocabulary: Size, seed: u64) {
   most_count = [3, 3, 300, 1 << 40, Int.max_value()][rng.below(5)]
   most_gap = [0s, 1h, 300h, 300h, 3000h][rng.below(5)] / size
   most_late = [0s, 1h, 500h][rng.below(3)]
+  board.large_size = [0, 20, 1000][rng.below(3)]
   var done = 0
   while done < size {
     words = List.filled_by(1 + rng.below([2, size / 8][rng.below(2)]), _ => {
@@ -341,4 +345,23 @@ test "a generated stream gives the plain board's answers" (vocabulary: Vocabular
 
 test "a long stream gives the plain board's answers" {
   expect_same_stream(20_000, 1_000_000, u64(each(0..8)))
+}
+
+test "words with the same hash are told apart while they wait" {
+  prefix = each("", "a long one, number ")
+  var seen = Map<u32, Text>(), n = 0
+  while not seen.has(key_of("{prefix}{n}").hash()) {
+    seen[key_of("{prefix}{n}").hash()] = "{prefix}{n}"
+    n += 1
+  }
+
+  word = "{prefix}{n}"
+  twin = seen.get(key_of(word).hash()) else panic("the search found it")
+  var board = Board.new(1h), plain = PlainBoard.new(1h)
+  board.large_size = 0
+  for i in 0..70 {
+    board.add(if i % 3 == 0 { word } else { twin }, i + 1, hour(1))
+    plain.add(if i % 3 == 0 { word } else { twin }, i + 1, hour(1))
+    board.expect_same_as(plain)
+  }
 }

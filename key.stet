@@ -44,6 +44,16 @@ internal inline fn Key.hash(self) -> u32 {
   if @is_long() { @tail } else { mix(@head, @tail) }
 }
 
+// Returns the word, given its bytes if it's long.
+internal inline fn Key.spelling(self, long: [u8]) -> Text {
+  if @is_long() { return as_text(long) }
+
+  (bytes, size) = @unpacked()
+  as_text(bytes[..size])
+}
+
+inline fn as_text(bytes: [u8]) -> Text { bytes.utf8() else panic("each word was added as text") }
+
 // Returns a short word's bytes, and how many of them there are.
 internal inline fn Key.unpacked(self) -> ([u8; key_size], Size) {
   var bytes = [u8(0); key_size]

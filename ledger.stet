@@ -64,6 +64,13 @@ internal inline fn Ledger.add(edit self, key: Key, hash: u32, word: [u8], weight
   @store(number, @total_at(number).plus(weight, @period))
 }
 
+// Does the same for a weight from this period, but only in the common case: the word is short, its
+// number was guessed right, and its cell is up to date and has room. Otherwise it returns false.
+internal inline fn Ledger.try_add(edit self, guess: Size, key: Key, weight: Fixed) -> Bool {
+  edit cell = @words.cells.get(guess) else return false
+  cell.key() == key and not key.is_long() and cell.stamp() == @stamp and cell.try_add(weight)
+}
+
 inline fn Ledger.store(edit self, number: u32, total: Total) {
   fits = total.sum.word3 == 0
     and total.sum.word2 < word2_limit

@@ -57,7 +57,7 @@ internal inline fn Lexicon.prefetch_cell(self, hash: u32) -> Size {
 
 // Returns the word that has this key.
 internal inline fn Lexicon.spelling(self, key: Key) -> Text {
-  if key.is_long() { as_text(@long_bytes(key)) } else { short_spelling(key) }
+  key.spelling(if key.is_long() { @long_bytes(key) } else { @long[..0] })
 }
 
 // Says whether one word comes before another, byte by byte.
@@ -78,9 +78,7 @@ inline fn Lexicon.has_word(self, number: Size, key: Key, word: [u8]) -> Bool {
   word.size < rest.size and rest[word.size] == terminator and rest[..word.size] == word
 }
 
-fn Lexicon.find_crowded(self, key: Key, word: [u8]) -> u32? {
-  @crowded.get(if key.is_long() { as_text(word) } else { short_spelling(key) })
-}
+fn Lexicon.find_crowded(self, key: Key, word: [u8]) -> u32? { @crowded.get(key.spelling(word)) }
 
 inline fn Lexicon.add(edit self, key: Key, hash: u32, word: [u8]) -> u32 {
   number = u32(@cells.size)
@@ -88,7 +86,7 @@ inline fn Lexicon.add(edit self, key: Key, hash: u32, word: [u8]) -> u32 {
 
   var head = key.head
   if key.is_long() {
-    head += u64(@long.size)
+    head = long_mark + u64(@long.size)
     @long.extend(word)
     @long.push(terminator)
   }
@@ -116,10 +114,3 @@ inline fn Lexicon.long_bytes(self, key: Key) -> [u8] {
   rest = @long[Int(key.head - long_mark)..]
   rest[..rest.find_or_end(terminator)]
 }
-
-inline fn short_spelling(key: Key) -> Text {
-  (bytes, size) = key.unpacked()
-  as_text(bytes[..size])
-}
-
-inline fn as_text(bytes: [u8]) -> Text { bytes.utf8() else panic("each word was added as text") }

@@ -4,14 +4,52 @@
 // later time. They go by their upper bounds, because a word that's ahead of the next one is then
 // ahead of all the rest. Ties go by spelling, so that arrival order has no say.
 
+import ./backlog { Change }
 import ./fixed { Fixed }
 import ./ledger { Ledger }
 import ./lexicon { Lexicon }
 
 data Candidate { most: Fixed, number: Size }
 
-// Returns the numbers of the `wanted` words with the highest totals, highest first.
-internal fn highest(ledger: Ledger, wanted: Size) -> List<Size> {
+// Returns the numbers of the `wanted` words with the highest totals, highest first, as they'll be
+// after some changes. A word that changes is numbered by its place among them, plus the ledger's
+// size.
+internal fn highest_with(ledger: Ledger, changes: [Change], wanted: Size) -> List<Size> {
+  require wanted > 0
+
+  // A change only raises a total, so it can't bring any other word onto the list.
+  numbers = highest(ledger, wanted)
+  if changes.is_empty() { return numbers }
+
+  var changed = Set.of(changes.filter_map(change => change.number)), merged = List<Size>(), done = 0
+  order =
+    changes.sorted_indexes((a, b) => (b.total.most(), a.word[..]) < (a.total.most(), b.word[..]))
+  for i in order {
+    most = changes[i].total.most()
+    end = numbers.partition_point(number => {
+      other = ledger.total_at(number).most()
+      other > most
+        or (other == most
+          and ledger.words.spelling(ledger.words.cells[number].key()) < changes[i].word)
+    })
+
+    for number in numbers[done..end] {
+      if not changed.has(u32(number)) { merged.push(number) }
+    }
+
+    merged.push(ledger.size() + i)
+    done = end
+  }
+
+  for number in numbers[done..] {
+    if not changed.has(u32(number)) { merged.push(number) }
+  }
+
+  merged.truncate(wanted)
+  merged
+}
+
+fn highest(ledger: Ledger, wanted: Size) -> List<Size> {
   require wanted > 0
 
   // Candidates collect until they're worth sorting, and the last to survive then sets the bar.

@@ -45,3 +45,40 @@ proof fn joins_quotients(micros: Int, half_life: Int, halvings: Int, rest: Int, 
   require steps * half_life <= rest * steps_per_halving < (steps + 1) * half_life
   claim (micros * steps_per_halving).floor_div(half_life) == halvings * steps_per_halving + steps
 }
+
+// One period as a range of microseconds, which locates a time within it by a single division.
+internal data Window {
+  half_life: HalfLife,
+  period: Period,
+  start: Int,
+
+  // This is 0 if the half-life is too long for the range to fit in an Int.
+  length: u64,
+}
+
+internal fn Window.new(half_life: HalfLife, period: Period) -> Window {
+  start = i128(period) * halvings_per_period * half_life.micros()
+  if half_life.micros() > 1 << 55 { return Window { half_life, period, start: 0, length: 0 } }
+  Window {
+    half_life,
+    period,
+    start: Int(start),
+    length: u64(half_life.micros()) * halvings_per_period,
+  }
+}
+
+internal inline fn Window.has(self, at: Moment) -> Bool { @offset(at) < @length }
+
+// Returns the exponent of a time that's in the window.
+internal inline fn Window.exponent(self, at: Moment) -> Exponent {
+  offset = @offset(at)
+  Int((offset >> 16).div_wide(offset <<% 48, u64(@half_life.micros())).0)
+}
+
+// The same as `locate`, for any time.
+internal inline fn Window.locate(self, at: Moment) -> Point {
+  if @has(at) { Point { period: @period, exponent: @exponent(at) } } else { locate(at, @half_life) }
+}
+
+// A time before the start wraps around, to an offset that's past the end.
+inline fn Window.offset(self, at: Moment) -> u64 { u64.wrap(at.micros() -% @start) }

@@ -13,3 +13,19 @@ test "the ends of time fit with the shortest half-life" {
   expect locate(Moment.epoch() + longest, 1us) == Point { period: 1 << 53, exponent: 0 }
   expect locate(Moment.epoch() - longest, 1us) == Point { period: -(1 << 53), exponent: 0 }
 }
+
+test "a window locates each time as the plain way does" (
+  half_life: HalfLife,
+  inside: Moment,
+  other: Moment,
+  step: i32,
+) {
+  window = Window.new(half_life, locate(inside, half_life).period)
+  expect window.has(inside) or window.length == 0
+
+  start = Moment.epoch() + window.start * 1us
+  end = start + half_life * halvings_per_period
+  for at in [inside, other, inside + step * 1us, start - 1us, start, end - 1us, end] {
+    expect window.locate(at) == locate(at, half_life)
+  }
+}
