@@ -3,6 +3,7 @@
 // A Total takes 48 bytes, but most use only the 134 lowest bits of the sum, and drop only a few
 // units. The ledger keeps the rest of any that's larger.
 
+import u128 { U128 }
 import ./fixed { Fixed }
 import ./key { Key }
 
@@ -10,7 +11,8 @@ import ./key { Key }
 const stamp_bits = 20
 const dropped_bits = 4
 const spilled_bit = stamp_bits + dropped_bits
-const word2_shift = 26
+const contender_bit = spilled_bit + 1
+const word2_shift = contender_bit + 1
 
 internal const stamp_limit = 1 << stamp_bits
 internal const dropped_limit: u64 = 1 << dropped_bits
@@ -31,6 +33,12 @@ internal inline fn Cell.sum(self) -> Fixed {
 // Says whether the ledger has more of this total.
 internal inline fn Cell.is_spilled(self) -> Bool { (@state >> spilled_bit) & 1 == 1 }
 
+internal inline fn Cell.is_contender(self) -> Bool { (@state >> contender_bit) & 1 == 1 }
+
+internal inline fn Cell.set_contender(edit self, is_contender: Bool) {
+  @state = (@state & ~(1 << contender_bit)) | (u32(Int(is_contender)) << contender_bit)
+}
+
 // Keeps as many of the low bits of each as there's room for.
 internal inline fn Cell.set(edit self, stamp: Int, sum: Fixed, dropped: u64, is_spilled: Bool) {
   @word0 = sum.word0
@@ -38,13 +46,26 @@ internal inline fn Cell.set(edit self, stamp: Int, sum: Fixed, dropped: u64, is_
   @state = u32(stamp.floor_mod(stamp_limit))
     | (u32(dropped % dropped_limit) << stamp_bits)
     | (u32(Int(is_spilled)) << spilled_bit)
+    | (@state & (1 << contender_bit))
     | (u32(sum.word2 % word2_limit) << word2_shift)
 }
 
-// Adds a weight to the sum, or returns false and changes nothing if there isn't room.
-internal inline fn Cell.try_add(edit self, weight: Fixed) -> Bool {
+// What the whole part of a cell's sum has to stay below, by its spilled and contender bits. Looking
+// that up saves a branch on whether the word is a contender, which about half of all mentions are.
+internal type Ceilings = [U128; 4]
+
+// A contender only needs room. Any other word also has to stay below the bar, and if it has
+// spilled, its cell can't tell whether it does.
+internal fn ceilings(below_bar: U128) -> Ceilings {
+  room = U128 { high: word2_limit }
+  [min(room, below_bar), U128 {}, room, room]
+}
+
+// Adds a weight to the sum, or returns false and changes nothing if that would reach its ceiling.
+internal inline fn Cell.try_add(edit self, weight: Fixed, ceilings: Ceilings) -> Bool {
   sum = @sum().plus(weight)
-  if sum.word3 != 0 or sum.word2 >= word2_limit { return false }
+  whole = U128 { high: sum.word2, low: sum.word1 }
+  if sum.word3 != 0 or not whole.less(ceilings[(@state >> spilled_bit) & 3]) { return false }
 
   @word0 = sum.word0
   @word1 = sum.word1

@@ -197,6 +197,7 @@ fn nth_word(n: Int) -> Text { "word {n}" + "!".repeat(n % 16) }
 fn crowded_board(vocabulary: Vocabulary, seed: u64) -> Board {
   var board = Board.new(1h), rng = random.new(seed)
   board.large_size = rng.below(400)
+  board.ledger.contenders.kept = 1 + rng.below(60)
   for _ in 0..2 * vocabulary {
     count = [1, 2, 1 << 62][rng.below(3)] + rng.below(2)
     board.add(nth_word(rng.below(vocabulary)), count, hour([-150, -70, -1, 0, 1, 70][rng.below(6)]))
@@ -277,8 +278,18 @@ fn Board.expect_word_of(self, plain: PlainBoard, word: Str) {
   expect @score(word, @latest) == plain.score(word, @latest)
 }
 
+// The contenders are the cells that are marked so, and no other word is above the bar.
+fn Ledger.expect_every_contender(self) {
+  expect @contenders.numbers.size == @words.cells.count(cell => cell.is_contender())
+  expect @contenders.numbers.all(number => @words.cells[number].is_contender())
+  for number, cell in @words.cells {
+    expect cell.is_contender() or @total_at(number).most() <= @contenders.bar
+  }
+}
+
 fn Board.expect_same_as(self, plain: PlainBoard) {
   for word, _ in plain.totals { @expect_word_of(plain, word) }
+  @ledger.expect_every_contender()
   for limit in [1, 100, plain.totals.size] { @expect_leaders_of(plain, limit, @latest + 1h) }
 }
 
@@ -289,6 +300,7 @@ test "any mentions give the plain board's answers" (
 ) {
   var board = Board.new(half_life), plain = PlainBoard.new(half_life)
   board.large_size = large_size % 4
+  board.ledger.contenders.kept = 1 + large_size / 4 % 4
   for (word, count, at) in mentions + mentions {
     board.add(word, count, at)
     plain.add(word, count, at)
@@ -311,6 +323,7 @@ fn expect_same_stream(size: Size, vocabulary: Size, seed: u64) {
   most_gap = [0s, 1h, 300h, 300h, 3000h][rng.below(5)] / size
   most_late = [0s, 1h, 500h][rng.below(3)]
   board.large_size = [0, 20, 1000][rng.below(3)]
+  board.ledger.contenders.kept = [2, 24, 1024][rng.below(3)]
   var done = 0
   while done < size {
     words = List.filled_by(1 + rng.below([2, size / 8][rng.below(2)]), _ => {
@@ -364,4 +377,19 @@ test "words with the same hash are told apart while they wait" {
     plain.add(if i % 3 == 0 { word } else { twin }, i + 1, hour(1))
     board.expect_same_as(plain)
   }
+}
+
+test "a contender that fades to the bar doesn't push out a word that it then ties with" {
+  var board = Board.new(1h)
+  board.ledger.contenders.kept = 2
+  for i, word in ["a", "b", "y", "z"] { board.add(word, i + 1, hour(0)) }
+  expect board.standings(1) == [("z", true)]
+
+  board.add("z", 1, hour(640))
+  expect board.standings(2) == [("z", true), ("a", false)]
+
+  board.ledger.contenders.kept = 3
+  for i, word in ["w", "x", "y"] { board.add(word, i + 2, hour(640)) }
+  board.add("z", 1, hour(6400))
+  expect board.standings(2) == [("z", true), ("a", false)]
 }

@@ -31,6 +31,24 @@ pub fn Fixed.to_fixed(self, places: Size, rounding: Round = :half_even) -> Text 
   if places == 0 { digits } else { "{digits[..point]}.{digits[point..]}" }
 }
 
+// Sums the number up in one word, as a float does: the place of its leading bit, and then the 56
+// bits after that. A larger number never has a lower grade.
+internal inline fn Fixed.grade(self) -> u64 {
+  (below, high, low) = if @word3 != 0 {
+    (192, @word3, @word2)
+  } else if @word2 != 0 {
+    (128, @word2, @word1)
+  } else if @word1 != 0 {
+    (64, @word1, @word0)
+  } else {
+    (0, @word0 | u64(Int(@word0 == 0)), u64(0))
+  }
+
+  zeros = high.leading_zeros()
+  after = ((high <<% zeros) <<% 1) | (low >> (63 - zeros))
+  (u64(below + 63 - zeros) << 56) | (after >> 8)
+}
+
 // The number as a whole count of units.
 pub spec fn Fixed.units(self) -> Int {
   Int(@word0) + Int(@word1) * (1 << 64) + Int(@word2) * (1 << 128) + Int(@word3) * (1 << 192)

@@ -37,6 +37,22 @@ test "floats are close, and keep the order" (words: [u64; 4], fading: u8, step: 
   expect number.to_float() <= number.plus(Fixed { word0: step }).to_float()
 }
 
+test "grades keep the order, and tell apart numbers that differ by a part in 2^56" (
+  a: Fixed,
+  b: Fixed,
+  fading: u8,
+) {
+  var low = min(a, b), high = max(a, b)
+  for _ in 0..fading % 4 {
+    (low, high) = (low.without_last_word(), high.without_last_word())
+  }
+
+  expect low.grade() <= high.grade()
+  if low > Fixed {} and low.exact().add(low.exact().shr(56)).compare(high.exact()) < 0 {
+    expect low.grade() < high.grade()
+  }
+}
+
 test Fixed.to_fixed {
   Fixed {}, 2, :ceiling                          => "0.00"
   Fixed { word0: 1 }, 2, :ceiling                => "0.01"

@@ -1,6 +1,7 @@
 // Every word's total. Each stays at the landmark of its last change, and is moved as it's used.
 
 import ./cell { dropped_limit, stamp_limit, word2_limit }
+import ./contenders { Contenders }
 import ./fixed { Fixed }
 import ./key { Key }
 import ./lexicon { Lexicon }
@@ -12,6 +13,7 @@ const periods_to_fade = 5
 
 internal type Ledger {
   internal readonly words: Lexicon,
+  internal contenders: Contenders = Contenders.new(),
 
   // The period of the current landmark.
   internal readonly period: Period,
@@ -32,7 +34,9 @@ internal inline fn Ledger.size(self) -> Size { @words.cells.size }
 internal fn Ledger.move_to(edit self, period: Period) {
   require period >= @period
 
-  @stamp += min(period - @period, periods_to_fade)
+  periods = min(period - @period, periods_to_fade)
+  @stamp += periods
+  @contenders.move_by(u8(periods))
   @period = period
 }
 
@@ -58,7 +62,7 @@ internal inline fn Ledger.total(self, key: Key, hash: u32, word: [u8]) -> Total 
 internal inline fn Ledger.add(edit self, key: Key, hash: u32, word: [u8], weight: Total) {
   number = @words.find_or_add(key, hash, word)
   if weight.period == @period and @words.cells[number].stamp() == @stamp {
-    if @words.cells[number].try_add(weight.sum) { return }
+    if @words.cells[number].try_add(weight.sum, @contenders.ceilings) { return }
   }
 
   @store(number, @total_at(number).plus(weight, @period))
@@ -68,7 +72,10 @@ internal inline fn Ledger.add(edit self, key: Key, hash: u32, word: [u8], weight
 // number was guessed right, and its cell is up to date and has room. Otherwise it returns false.
 internal inline fn Ledger.try_add(edit self, guess: Size, key: Key, weight: Fixed) -> Bool {
   edit cell = @words.cells.get(guess) else return false
-  cell.key() == key and not key.is_long() and cell.stamp() == @stamp and cell.try_add(weight)
+  cell.key() == key
+    and not key.is_long()
+    and cell.stamp() == @stamp
+    and cell.try_add(weight, @contenders.ceilings)
 }
 
 inline fn Ledger.store(edit self, number: u32, total: Total) {
@@ -83,6 +90,16 @@ inline fn Ledger.store(edit self, number: u32, total: Total) {
   }
 
   @words.cells[number].set(@stamp, total.sum, total.dropped, not fits)
+  if not @words.cells[number].is_contender() and total.most() > @contenders.bar { @admit(number) }
+}
+
+fn Ledger.admit(edit self, number: u32) {
+  @words.cells[number].set_contender(true)
+  @contenders.admit(number)
+  if not @contenders.is_full() { return }
+
+  mosts = @contenders.numbers.map(contender => @total_at(contender).most())
+  for loser in @contenders.thin(mosts) { @words.cells[loser].set_contender(false) }
 }
 
 fn Ledger.spill(edit self, number: u32, total: Total) {

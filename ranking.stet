@@ -52,13 +52,33 @@ internal fn highest_with(ledger: Ledger, changes: [Change], wanted: Size) -> Lis
 fn highest(ledger: Ledger, wanted: Size) -> List<Size> {
   require wanted > 0
 
+  contenders = ledger.contenders.numbers
+  if wanted <= contenders.size < ledger.size() {
+    // A word that's level with the bar could tie with one that isn't a contender.
+    best = highest_of(ledger, wanted, contenders.size, i => contenders[i])
+    if ledger.total_at(best[wanted - 1]).most() > ledger.contenders.bar { return best }
+  }
+
+  highest_of(ledger, wanted, ledger.size(), i => i)
+}
+
+// Looks only at `count` words, whose numbers `number_at` gives.
+fn highest_of(
+  ledger: Ledger,
+  wanted: Size,
+  count: Size,
+  number_at: fn(Size) -> Size,
+) -> List<Size> {
+  require wanted > 0
+
   // Candidates collect until they're worth sorting, and the last to survive then sets the bar.
   words = ledger.words
   room = 2 * wanted + 64
   var kept = List<Candidate>(), bar: Candidate? = none
 
   // Newer words tend to score higher, so starting with them raises the bar sooner.
-  for number in reverse 0..ledger.size() {
+  for i in reverse 0..count {
+    number = number_at(i)
     candidate = Candidate { most: ledger.total_at(number).most(), number }
     if bar is some(last) and not comes_before(candidate, last, words) { continue }
 

@@ -1,0 +1,62 @@
+// The words that could be leaders, so that a short list of leaders needn't look at every word.
+//
+// A word that isn't a contender has an upper bound no higher than the *bar*. Time scales every
+// total alike, so a word can only pass the bar when it's mentioned.
+
+import u128 { U128 }
+import sorted/numbers { sort_u64s }
+import ./cell { Ceilings }
+import ./fixed { Fixed }
+import ./total { Total }
+
+internal type Contenders {
+  // When there are twice this many, the bar is raised to leave at most this many.
+  internal kept: Size where it > 0 = 1024,
+  internal readonly numbers: List<u32> = [],
+  internal readonly bar: Fixed = Fixed {},
+
+  // How high a cell's sum can go before it has to be compared with the bar.
+  internal readonly ceilings: Ceilings = cell.ceilings(U128 {}),
+}
+
+internal fn Contenders.new() -> Contenders { Contenders {} }
+
+internal inline fn Contenders.admit(edit self, number: u32) { @numbers.push(number) }
+
+internal inline fn Contenders.is_full(self) -> Bool { @numbers.size >= 2 * @kept }
+
+// Raises the bar, given each contender's upper bound, and returns the words that are now out.
+internal fn Contenders.thin(edit self, mosts: [Fixed]) -> List<u32> {
+  require mosts.size == @numbers.size, mosts.size > @kept
+
+  var grades = mosts.map(most => most.grade())
+  sort_u64s(edit grades)
+  cut = grades[mosts.size - @kept - 1]
+
+  var staying = List<u32>(), leaving = List<u32>(), bar = @bar
+  for i, most in mosts {
+    if most.grade() > cut {
+      staying.push(@numbers[i])
+    } else {
+      leaving.push(@numbers[i])
+      bar = max(bar, most)
+    }
+  }
+
+  @numbers = staying
+  @set_bar(bar)
+  leaving
+}
+
+// Lowers the bar as a move of the landmark lowers each upper bound.
+internal fn Contenders.move_by(edit self, periods: u8) {
+  @set_bar(Total { period: 0, sum: @bar }.moved_to(periods).most())
+}
+
+fn Contenders.set_bar(edit self, bar: Fixed) {
+  @bar = bar
+
+  // A cell's fraction and its dropped units add less than 2 to the whole part of its sum.
+  whole = if bar.word3 == 0 { U128 { high: bar.word2, low: bar.word1 } } else { u128.max_value }
+  @ceilings = cell.ceilings(whole.checked_sub(U128 { low: 1 }) else U128 {})
+}
