@@ -10,7 +10,7 @@ pub module
 part proofs/laws
 
 import hint
-import ./backlog { Backlog }
+import ./backlog { Backlog, Change }
 import ./fixed
 import ./key { Key, key_of }
 import ./ledger { Ledger }
@@ -48,6 +48,8 @@ pub data Leader {
   // made the list. Its place is certain only if the leader before it is clear too.
   is_clear: Bool,
 }
+
+const leaders_per_thread = 8192
 
 // The fading scores of any number of words.
 pub type Board {
@@ -186,21 +188,38 @@ pub fn Board.leaders(self, limit: Size, now: Moment) -> List<Leader> fails TooEa
   // The last leader is judged against the best word that's left out.
   changes = @backlog.changes(@ledger, @window)
   numbers = ranking.highest_with(@ledger, changes, min(limit, @ledger.size() + changes.size) + 1)
-  var leaders = List<Leader>(), below = Score {}
-  for place, number in reverse numbers {
-    change = changes.get(number - @ledger.size())
-    score = scores.read_score(change?.total else @ledger.total_at(number), point)
-    if place < limit {
-      is_clear = score.versus(below) == :ahead
-      word = change?.word else @ledger.words.spelling(@ledger.words.cells[number].key())
-      leaders.push(Leader { word, score, is_clear })
+  var leaders =
+    List.filled(min(limit, numbers.size), Leader { word: "", score: Score {}, is_clear: false })
+  leaders.parallel_chunks(leaders_per_thread, (start, edit chunk) => {
+    describe(edit chunk, numbers[start..], @ledger, changes, point)
+  })
+
+  leaders
+}
+
+// Fills in each leader from its number in the ranking, which may go on past them.
+simd fn describe(
+  edit leaders: [Leader],
+  numbers: [u32],
+  ledger: Ledger,
+  changes: [Change],
+  now: Point,
+) {
+  var below = Score {}
+  for place in reverse 0..min(leaders.size + 1, numbers.size) {
+    if place >= 16 { ledger.words.cells.prefetch(numbers[place - 16]) }
+    if place >= 8 { ledger.words.prefetch_spelling(numbers[place - 8]) }
+
+    number = numbers[place]
+    change = changes.get(number - ledger.size())
+    score = scores.read_score(change?.total else ledger.total_at(number), now)
+    if place < leaders.size {
+      word = change?.word else ledger.words.spelling(ledger.words.cells[number].key())
+      leaders[place] = Leader { word, score, is_clear: score.versus(below) == :ahead }
     }
 
     below = score
   }
-
-  leaders.reverse()
-  leaders
 }
 
 fn Board.reading_point(self, now: Moment) -> Point fails TooEarly {

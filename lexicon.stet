@@ -5,7 +5,7 @@
 
 import ./cell { Cell }
 import ./index { Index }
-import ./key { Key, long_mark }
+import ./key { Key, key_of, long_mark }
 
 // UTF-8 never has this byte.
 const terminator: u8 = 0xff
@@ -55,9 +55,20 @@ internal inline fn Lexicon.prefetch_cell(self, hash: u32) -> Size {
   number
 }
 
+// Starts to load the bytes of a long word.
+internal inline fn Lexicon.prefetch_spelling(self, number: Size) {
+  if @cells.get(number) is some(cell) { @long.prefetch(Int(cell.head.saturating_sub(long_mark))) }
+}
+
 // Returns the word that has this key.
 internal inline fn Lexicon.spelling(self, key: Key) -> Text {
   key.spelling(if key.is_long() { @long_bytes(key) } else { @long[..0] })
+}
+
+// Returns a word's first eight bytes as a number, which is never larger for an earlier word.
+internal inline fn Lexicon.first_bytes(self, key: Key) -> u64 {
+  if not key.is_long() { return key.head }
+  key_of(@long[Int(key.head - long_mark)..][..8]).head
 }
 
 // Says whether one word comes before another, byte by byte.

@@ -1,5 +1,4 @@
 import ./index { max_collisions }
-import ./key { key_of }
 
 fn Lexicon.number_of(self, word: Str) -> Int? {
   @find(key_of(word), key_of(word).hash(), word).map(number => Int(number))
