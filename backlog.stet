@@ -3,7 +3,9 @@
 // Reading a board can't change it, so each reader adds what's waiting to what the ledger has. The
 // backlog is emptied before the landmark moves, so that gives the bits that the ledger will get.
 
-import ./fixed { Fixed }
+import masks
+import u128 { U128 }
+import ./fixed
 import ./key { Key, long_mark }
 import ./ledger { Ledger }
 import ./powers
@@ -11,6 +13,8 @@ import ./timeline { Window }
 import ./total { Count, Total, weigh }
 
 const capacity = 32
+
+type Place = Int where 0 <= it < capacity
 
 // A long word's head says where it is in the backlog's own bytes.
 data Waiting { key: Key, count: Count, at: Moment }
@@ -23,6 +27,9 @@ internal type Backlog {
 
   // For each mention of a long word, its size in eight bytes and then the word.
   long: List<u8> = [],
+
+  // A bit for each mention that's of a long word, or from before the landmark.
+  unusual: u32 = 0,
 } where mentions.size <= capacity
 
 // A word that's waiting, with all of its total. A new word has no number yet.
@@ -41,11 +48,14 @@ internal inline fn Backlog.push(
   word: [u8],
   count: Count,
   at: Moment,
+  window: Window,
 ) {
   require @mentions.size < capacity
 
+  if not window.has(at) { @unusual |= u32(1) << @mentions.size }
   var head = key.head
   if key.is_long() {
+    @unusual |= u32(1) << @mentions.size
     head += u64(@long.size)
     @long.put_le64(u64(word.size))
     @long.extend(word)
@@ -57,36 +67,60 @@ internal inline fn Backlog.push(
 
 // Moves every mention into the ledger. The window is that of the ledger's period.
 internal simd fn Backlog.flush(edit self, edit ledger: Ledger, window: Window) {
-  // Each cell is asked for, and the weights are worked out while they come.
-  var guesses = [0; capacity], weights = [Fixed {}; capacity]
+  var exponents = [[u8(0); 8]; capacity]
   for i, mention in @mentions {
+    if window.has(mention.at) { exponents[i] = powers.digits_of(window.exponent(mention.at)) }
+  }
+
+  // Each cell is asked for, and the powers of two are worked out while they come.
+  var guesses = [u32(0); capacity], factors = [U128 {}; capacity]
+  for i in 0..@mentions.size {
     guesses[i] = ledger.words.prefetch_cell(@hashes[i])
-    if window.has(mention.at) {
-      weights[i] =
-        fixed.product(u64(mention.count), powers.power_of_two(window.exponent(mention.at)))
-    }
+    factors[i] = powers.power_of_digits(exponents[i])
   }
 
-  var left: u64 = 0
-  for i, mention in @mentions {
-    if not (window.has(mention.at) and ledger.try_add(guesses[i], mention.key, weights[i])) {
-      left |= u64(1) << i
-    }
-  }
+  size = u32(ledger.size())
+  known = @places() & masks.bitmask_x32(i => guesses[i] < size)
 
-  while left != 0 {
-    i = left.trailing_zeros()
+  // The mentions go in by kind, since a branch on each one's kind would often be mispredicted.
+  for_each_bit(@unusual, i => ledger.words.prefetch_spelling(guesses[i]))
+
+  var missed: u32 = 0
+  for_each_bit(known & ~@unusual, i => {
+    weight = fixed.product(u64(@mentions[i].count), factors[i])
+    if not ledger.try_add(guesses[i], @mentions[i].key, weight) { missed |= u32(1) << i }
+  })
+
+  for_each_bit(missed, i => {
+    weight = Total {
+      period: ledger.period,
+      sum: fixed.product(u64(@mentions[i].count), factors[i]),
+    }
+
+    ledger.add(@mentions[i].key, @hashes[i], @long[..0], weight)
+  })
+
+  for_each_bit(@places() & ~known & ~@unusual, i => {
+    weight = Total {
+      period: ledger.period,
+      sum: fixed.product(u64(@mentions[i].count), factors[i]),
+    }
+
+    ledger.add(@mentions[i].key, @hashes[i], @long[..0], weight)
+  })
+
+  for_each_bit(@unusual, i => {
     mention = @mentions[i]
     weight = if window.has(mention.at) {
-      Total { period: window.period, sum: weights[i] }
+      Total { period: ledger.period, sum: fixed.product(u64(mention.count), factors[i]) }
     } else {
       mention.weight(window)
     }
 
     ledger.add(mention.key, @hashes[i], @long_word(mention.key), weight)
-    left &= left - 1
-  }
+  })
 
+  @unusual = 0
   @mentions.clear()
   @long.clear()
 }
@@ -167,7 +201,17 @@ inline fn Backlog.places_of(self, hash: u32) -> u32 {
     places |= if @hashes[k] == hash { u32(1) << k } else { 0 }
   }
 
-  places & u32((u64(1) << @mentions.size) - 1)
+  places & @places()
+}
+
+inline fn Backlog.places(self) -> u32 { u32((u64(1) << @mentions.size) - 1) }
+
+inline fn for_each_bit(bits: u32, visit: fn(Place)) {
+  var left = bits
+  while left != 0 {
+    visit(left.trailing_zeros())
+    left &= left - 1
+  }
 }
 
 inline fn Backlog.is_of(self, mention: Waiting, key: Key, word: [u8]) -> Bool {

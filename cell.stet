@@ -3,9 +3,12 @@
 // A Total takes 48 bytes, but most use only the 134 lowest bits of the sum, and drop only a few
 // units. The ledger keeps the rest of any that's larger.
 
+import hint
 import u128 { U128 }
 import ./fixed { Fixed }
 import ./key { Key }
+import ./timeline { Period }
+import ./total { Total }
 
 // The state's fields, lowest first. The stamp says which landmark the total is measured from.
 const stamp_bits = 20
@@ -28,6 +31,34 @@ internal inline fn Cell.dropped(self) -> u64 { u64(@state >> stamp_bits) % dropp
 
 internal inline fn Cell.sum(self) -> Fixed {
   Fixed { word2: @state >> word2_shift, word1: @word1, word0: @word0 }
+}
+
+// Returns the total after some moves of the landmark, as `moved_to` would. It picks from tables,
+// since the number of moves comes from memory and a branch on it would hold up the next lookup.
+internal inline fn Cell.total_after(self, moves: Size, period: Period) -> Total {
+  sum = @sum()
+  dropped = @dropped()
+
+  // Unless the dropped units carry out of the last word, all that falls off is at most one unit.
+  if sum.word0 > u64.max_value() - dropped_limit {
+    hint.cold_path()
+    return Total { period: period - moves, sum, dropped }.moved_to(period)
+  }
+
+  at = min(moves, 3)
+  words = [sum.word0, sum.word1, sum.word2, 0, 0, 0]
+  lost = [
+    dropped,
+    dropped | sum.word0,
+    dropped | sum.word0 | sum.word1,
+    dropped | sum.word0 | sum.word1 | sum.word2,
+  ]
+  most_dropped: [u64; 4] = [dropped_limit, 1, 1, 1]
+  Total {
+    period,
+    sum: Fixed { word2: words[at + 2], word1: words[at + 1], word0: words[at] },
+    dropped: min(lost[at], most_dropped[at]),
+  }
 }
 
 // Says whether the ledger has more of this total.
@@ -56,19 +87,26 @@ internal type Ceilings = [U128; 4]
 
 // A contender only needs room. Any other word also has to stay below the bar, and if it has
 // spilled, its cell can't tell whether it does.
-internal fn ceilings(below_bar: U128) -> Ceilings {
+internal fn ceilings(bar: Fixed) -> Ceilings {
   room = U128 { high: word2_limit }
-  [min(room, below_bar), U128 {}, room, room]
+  whole = if bar.word3 == 0 { min(U128 { high: bar.word2, low: bar.word1 }, room) } else { room }
+
+  // A cell's fraction and its dropped units add less than 2 to the whole part of its sum.
+  [whole.checked_sub(U128 { low: 1 }) else U128 {}, U128 {}, room, room]
 }
+
+inline fn whole_part(number: Fixed) -> i128 { (i128(number.word2) << 64) + i128(number.word1) }
 
 // Adds a weight to the sum, or returns false and changes nothing if that would reach its ceiling.
 internal inline fn Cell.try_add(edit self, weight: Fixed, ceilings: Ceilings) -> Bool {
-  sum = @sum().plus(weight)
-  whole = U128 { high: sum.word2, low: sum.word1 }
-  if sum.word3 != 0 or not whole.less(ceilings[(@state >> spilled_bit) & 3]) { return false }
+  if weight.word3 != 0 or weight.word2 >= word2_limit { return false }
 
-  @word0 = sum.word0
-  @word1 = sum.word1
-  @state = @state % (1 << word2_shift) + (u32(sum.word2) << word2_shift)
+  fraction = i128(@word0) + i128(weight.word0)
+  whole = whole_part(@sum()) + whole_part(weight) + (fraction >> 64)
+  if not u128.wrap(whole).less(ceilings[(@state >> spilled_bit) & 3]) { return false }
+
+  @word0 = u64.wrap(fraction)
+  @word1 = u64.wrap(whole)
+  @state = @state % (1 << word2_shift) + (u32(whole >> 64) << word2_shift)
   true
 }

@@ -3,7 +3,6 @@
 // A word that isn't a contender has an upper bound no higher than the *bar*. Time scales every
 // total alike, so a word can only pass the bar when it's mentioned.
 
-import u128 { U128 }
 import sorted/numbers { sort_u64s }
 import ./cell { Ceilings }
 import ./fixed { Fixed }
@@ -16,7 +15,7 @@ internal type Contenders {
   internal readonly bar: Fixed = Fixed {},
 
   // How high a cell's sum can go before it has to be compared with the bar.
-  internal readonly ceilings: Ceilings = cell.ceilings(U128 {}),
+  internal readonly ceilings: Ceilings = cell.ceilings(Fixed {}),
 }
 
 internal fn Contenders.new() -> Contenders { Contenders {} }
@@ -55,8 +54,5 @@ internal fn Contenders.move_by(edit self, periods: u8) {
 
 fn Contenders.set_bar(edit self, bar: Fixed) {
   @bar = bar
-
-  // A cell's fraction and its dropped units add less than 2 to the whole part of its sum.
-  whole = if bar.word3 == 0 { U128 { high: bar.word2, low: bar.word1 } } else { u128.max_value }
-  @ceilings = cell.ceilings(whole.checked_sub(U128 { low: 1 }) else U128 {})
+  @ceilings = cell.ceilings(bar)
 }

@@ -134,7 +134,7 @@ inline fn Board.record(edit self, word: Str, count: Count, at: Moment) {
   }
 
   @ledger.words.prefetch_index(hash)
-  @backlog.push(key, hash, word, count, at)
+  @backlog.push(key, hash, word, count, at, @window)
   if @backlog.is_full() { @backlog.flush(edit @ledger, @window) }
 }
 
@@ -154,19 +154,26 @@ fn Board.advance_to(edit self, at: Moment) {
 }
 
 // Returns a word's total, measured from the current landmark.
-pub fn Board.total(self, word: Str) -> Total {
+pub inline fn Board.total(self, word: Str) -> Total {
   key = key_of(word)
   @backlog.total(@ledger, @window, key, key.hash(), word)
 }
 
 // Returns bounds on the sum of count * 2^(-age / half_life) over all of a word's mentions.
-pub fn Board.score(self, word: Str, now: Moment) -> Score fails TooEarly {
+pub simd fn Board.score(self, word: Str, now: Moment) -> Score fails TooEarly {
   claim fails == (now < @latest)
   claim if succeeds {
     result == scores.read_score(@total(word), locate(now, @half_life))
   }
 
-  scores.read_score(@total(word), @reading_point(now))
+  // The decay is worked out while the index is loading.
+  key = key_of(word)
+  hash = key.hash()
+  @ledger.words.prefetch_index(hash)
+  point = @reading_point(now)
+  decay = scores.decay_at(point.exponent)
+  total = @backlog.total(@ledger, @window, key, hash, word)
+  scores.decayed_score(total.moved_to(point.period), decay)
 }
 
 // Says whether `word` is certainly ahead of `other`, certainly behind it, or too close to call.
@@ -205,6 +212,7 @@ simd fn describe(
   changes: [Change],
   now: Point,
 ) {
+  decay = scores.decay_at(now.exponent)
   var below = Score {}
   for place in reverse 0..min(leaders.size + 1, numbers.size) {
     if place >= 16 { ledger.words.cells.prefetch(numbers[place - 16]) }
@@ -212,7 +220,8 @@ simd fn describe(
 
     number = numbers[place]
     change = changes.get(number - ledger.size())
-    score = scores.read_score(change?.total else ledger.total_at(number), now)
+    total = change?.total else ledger.total_at(number)
+    score = scores.decayed_score(total.moved_to(now.period), decay)
     if place < leaders.size {
       word = change?.word else ledger.words.spelling(ledger.words.cells[number].key())
       leaders[place] = Leader { word, score, is_clear: score.versus(below) == :ahead }
@@ -222,7 +231,7 @@ simd fn describe(
   }
 }
 
-fn Board.reading_point(self, now: Moment) -> Point fails TooEarly {
+inline fn Board.reading_point(self, now: Moment) -> Point fails TooEarly {
   if now < @latest { fail TooEarly { now, latest: @latest } }
   @window.locate(now)
 }

@@ -76,6 +76,20 @@ internal inline fn Fixed.without_last_word(self) -> Fixed {
   Fixed { word2: @word3, word1: @word2, word0: @word1 }
 }
 
+// Divides by 2^bits, and rounds down.
+internal inline fn Fixed.shifted_down(self, bits: Int) -> Fixed {
+  require 0 < bits < 64
+
+  Fixed {
+    word3: @word3 >> bits,
+    word2: (@word2 >> bits) | (@word3 <<% (64 - bits)),
+    word1: (@word1 >> bits) | (@word2 <<% (64 - bits)),
+    word0: (@word0 >> bits) | (@word1 <<% (64 - bits)),
+  }
+}
+
+internal inline fn Fixed.low_half(self) -> Fixed { Fixed { word1: @word1, word0: @word0 } }
+
 // Returns the exact product of a whole number and a count of units.
 internal inline fn product(count: u64, units: U128) -> Fixed {
   claim result.units() == count * units.value()
@@ -86,7 +100,7 @@ internal inline fn product(count: u64, units: U128) -> Fixed {
 }
 
 // Multiplies by fraction / 2^128, and rounds down.
-internal fn Fixed.scaled(self, fraction: U128) -> Fixed {
+internal inline fn Fixed.scaled(self, fraction: U128) -> Fixed {
   claim result.units() == @units() * fraction.value() / (1 << 128)
 
   @multiply_row(fraction.high, @multiply_row(fraction.low, Fixed {}))

@@ -16,6 +16,7 @@ test "arithmetic agrees with big integers" (a: Fixed, b: Fixed, count: u64, fact
   exact_factor = Nat.from_limbs([factor.low, factor.high])
   expect (a < b) == (a.exact().compare(b.exact()) < 0)
   expect a.without_last_word().exact() == a.exact().shr(64)
+  expect a.shifted_down(47).exact() == a.exact().shr(47)
   expect a.scaled(factor).exact() == a.exact().mul(exact_factor).shr(128)
   expect product(count, factor).exact() == Nat.from_u64(count).mul(exact_factor)
 

@@ -1,4 +1,4 @@
-// A hash table of numbers, which takes 5 to 11 bytes for each. It has no keys, so its user says
+// A hash table of numbers, which takes 6 to 13 bytes for each. It has no keys, so its user says
 // whether a number is the right one.
 //
 // A bucket's slots are all compared at once, so most lookups take one load and no branch.
@@ -36,7 +36,7 @@ internal fn Index.new(bits: Bits = 3) -> Index {
 
 // Says whether it should be replaced by a larger one before it's given this number.
 internal inline fn Index.is_too_small_for(self, number: Size) -> Bool {
-  number >= @buckets.size * bucket_size * 3 / 4 and @bits < 32
+  number >= @buckets.size * bucket_size * 5 / 8 and @bits < 32
 }
 
 // Returns an empty one of twice the size.

@@ -45,8 +45,7 @@ internal inline fn Ledger.total_at(self, number: Size) -> Total {
   cell = @words.cells[number]
   if cell.is_spilled() { return @spilled_total(u32(number)) }
 
-  period = @period - (@stamp - cell.stamp())
-  Total { period, sum: cell.sum(), dropped: cell.dropped() }.moved_to(@period)
+  cell.total_after(@stamp - cell.stamp(), @period)
 }
 
 // Returns a word's total, measured from the current landmark.
@@ -72,10 +71,7 @@ internal inline fn Ledger.add(edit self, key: Key, hash: u32, word: [u8], weight
 // number was guessed right, and its cell is up to date and has room. Otherwise it returns false.
 internal inline fn Ledger.try_add(edit self, guess: Size, key: Key, weight: Fixed) -> Bool {
   edit cell = @words.cells.get(guess) else return false
-  cell.key() == key
-    and not key.is_long()
-    and cell.stamp() == @stamp
-    and cell.try_add(weight, @contenders.ceilings)
+  cell.key() == key and cell.stamp() == @stamp and cell.try_add(weight, @contenders.ceilings)
 }
 
 inline fn Ledger.store(edit self, number: u32, total: Total) {

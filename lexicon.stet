@@ -49,15 +49,18 @@ internal inline fn Lexicon.find_or_add(edit self, key: Key, hash: u32, word: [u8
 internal inline fn Lexicon.prefetch_index(self, hash: u32) { @index.prefetch(hash) }
 
 // Returns the number that a word probably has, or that it would get, and starts to load that cell.
-internal inline fn Lexicon.prefetch_cell(self, hash: u32) -> Size {
-  number = min(Int(@index.guess(hash)), @cells.size)
+internal inline fn Lexicon.prefetch_cell(self, hash: u32) -> u32 {
+  number = u32(min(Int(@index.guess(hash)), @cells.size))
   @cells.prefetch(number)
   number
 }
 
 // Starts to load the bytes of a long word.
 internal inline fn Lexicon.prefetch_spelling(self, number: Size) {
-  if @cells.get(number) is some(cell) { @long.prefetch(Int(cell.head.saturating_sub(long_mark))) }
+  cell = @cells.get(number) else return
+  at = Int(cell.head.saturating_sub(long_mark))
+  @long.prefetch(at)
+  @long.prefetch(at + 32)
 }
 
 // Returns the word that has this key.

@@ -32,23 +32,27 @@ const tables: [[u64; 256]; 6] = [
 internal inline fn power_of_two(exponent: Exponent) -> U128 {
   claim result.value() == power_units(exponent)
 
-  excess = excess_of_power(exponent % steps_per_halving)
-  halvings = exponent / steps_per_halving
-
-  // This is (2^64 + excess) << halvings. The high word shifts twice because halvings may be 0.
-  U128 { high: (u64(1) << halvings) + ((excess >> 1) >> (63 - halvings)), low: excess <<% halvings }
+  power_of_digits(digits_of(exponent))
 }
 
-// Returns the excess of 2^(steps / 2^48).
-inline fn excess_of_power(steps: Int) -> u64 {
-  require 0 <= steps < steps_per_halving
-  claim result == excess_of_bytes(6, steps)
+// An exponent's bytes, lowest first. A loop that keeps them in memory gets each by one load.
+internal type Digits = [u8; 8]
 
-  var excess = tables[0][steps & 255]
-  for level in 1..6 {
-    invariant excess == excess_of_bytes(level, steps % (1 << (8 * level)))
+internal inline fn digits_of(exponent: Exponent) -> Digits { u64(exponent).le_bytes() }
 
-    excess = excess_of_product(tables[level][(steps >> (8 * level)) & 255], excess)
+// The same as `power_of_two`, given the exponent's digits.
+internal inline fn power_of_digits(digits: Digits) -> U128 {
+  whole = u64(1) << (digits[6] % 64)
+  fraction = u128.mul_wide(excess_of_power(digits), whole)
+  U128 { high: whole + fraction.high, low: fraction.low }
+}
+
+// Returns the excess of 2 to the power of an exponent's fraction.
+inline fn excess_of_power(digits: Digits) -> u64 {
+  // The first two excesses are so small that their product has no bit to keep.
+  var excess = tables[0][digits[0]] + tables[1][digits[1]]
+  for level in 2..6 {
+    excess = excess_of_product(tables[level][digits[level]], excess)
   }
 
   excess

@@ -43,30 +43,44 @@ pub fn Score.versus(self, other: Score) -> Verdict {
   if @low > other.high { :ahead } else if other.low > @high { :behind } else { :too_close }
 }
 
-// 2^-47, in units of 2^-128. A mention's weight and a reading's decay each round their exponent
-// down by at most a step, which loses less than 0.7 * 2^-48, and the tables lose less than 2^-60
-// of each. Together that's less than 1.5 * 2^-48.
-const margin = U128 { high: 1 << 17 }
+// The upper bound is raised by 2^-47 of itself. A mention's weight and a reading's decay each round
+// their exponent down by at most a step, which loses less than 0.7 * 2^-48, and the tables lose
+// less than 2^-60 of each. Together that's less than 1.5 * 2^-48.
+const margin_bits = 47
+
+// What a moment does to every total that's measured from its period's landmark. In units of
+// 2^-128, this is 2^-exponent, taken a step late so that it's never too large.
+internal inline fn decay_at(exponent: Exponent) -> U128 {
+  claim result.value() == powers.power_units(max_exponent - exponent)
+
+  powers.power_of_two(max_exponent - exponent)
+}
 
 // Returns what a total is worth at a time that isn't before its landmark.
-internal fn read_score(total: Total, now: Point) -> Score {
+internal inline fn read_score(total: Total, now: Point) -> Score {
   require now.period >= total.period
   claim result.low.units() == low_units(total, now)
   claim result.high.units() == high_units(total, now)
 
-  moved = total.moved_to(now.period)
-  if moved.most() == Fixed {} { return Score {} }
+  decayed_score(total.moved_to(now.period), decay_at(now.exponent))
+}
 
-  // In units of 2^-128, this is 2^-exponent, taken a step late so that it's never too large.
-  decay = powers.power_of_two(max_exponent - now.exponent)
-  most = moved.most().scaled(decay)
-  prove most.units() == decayed(moved.most_units(), now.exponent)
+// Returns what a total is worth after a decay within its period.
+internal inline fn decayed_score(total: Total, decay: U128) -> Score {
+  most = total.most()
+  if most == Fixed {} { return Score {} }
 
-  // Each of the two products in the upper bound was rounded down, by less than a unit.
-  Score {
-    low: moved.sum.scaled(decay),
-    high: most.plus(most.scaled(margin)).plus(Fixed { word0: 2 }),
+  // The two sides are the same, but in the first the compiler drops half of the multiplications.
+  if most.word3 == 0 and most.word2 == 0 {
+    bounds(total.sum.low_half().scaled(decay), most.low_half().scaled(decay))
+  } else {
+    bounds(total.sum.scaled(decay), most.scaled(decay))
   }
+}
+
+inline fn bounds(least: Fixed, most: Fixed) -> Score {
+  // The product and the margin were each rounded down, by less than a unit.
+  Score { low: least, high: most.plus(most.shifted_down(margin_bits)).plus(Fixed { word0: 2 }) }
 }
 
 // The bounds that `read_score` returns, in units of 2^-64.

@@ -3,6 +3,7 @@
 // Every 64th half-life is a landmark, and a *period* runs from one landmark to the next. So moving
 // the landmark is a shift by whole words, and where it stands doesn't depend on what arrived first.
 
+import u128 { U128 }
 import ./powers { Exponent, steps_per_halving }
 
 pub type HalfLife = Duration where it > 0s
@@ -46,25 +47,30 @@ proof fn joins_quotients(micros: Int, half_life: Int, halvings: Int, rest: Int, 
   claim (micros * steps_per_halving).floor_div(half_life) == halvings * steps_per_halving + steps
 }
 
-// One period as a range of microseconds, which locates a time within it by a single division.
+// One period as a range of microseconds, which locates a time within it by multiplying.
 internal data Window {
   half_life: HalfLife,
   period: Period,
-  start: Int,
+  start: Int = 0,
 
   // This is 0 if the half-life is too long for the range to fit in an Int.
-  length: u64,
+  length: u64 = 0,
+
+  // An offset is shifted up by `scale` to fill a word. Its product with `reciprocal` then has the
+  // exponent, or one less, as its high word.
+  scale: Int where 0 <= it < 64 = 0,
+  reciprocal: u64 = 0,
 }
 
 internal fn Window.new(half_life: HalfLife, period: Period) -> Window {
-  start = i128(period) * halvings_per_period * half_life.micros()
-  if half_life.micros() > 1 << 55 { return Window { half_life, period, start: 0, length: 0 } }
-  Window {
-    half_life,
-    period,
-    start: Int(start),
-    length: u64(half_life.micros()) * halvings_per_period,
-  }
+  micros = u64(half_life.micros())
+  if micros > 1 << 55 { return Window { half_life, period } }
+
+  length = micros * halvings_per_period
+  scale = length.leading_zeros()
+  numerator = U128 { high: steps_per_halving }.shr(scale)
+  (reciprocal, _) = numerator.high.div_wide(numerator.low, micros)
+  Window { half_life, period, start: period * Int(length), length, scale, reciprocal }
 }
 
 internal inline fn Window.has(self, at: Moment) -> Bool { @offset(at) < @length }
@@ -72,7 +78,12 @@ internal inline fn Window.has(self, at: Moment) -> Bool { @offset(at) < @length 
 // Returns the exponent of a time that's in the window.
 internal inline fn Window.exponent(self, at: Moment) -> Exponent {
   offset = @offset(at)
-  Int((offset >> 16).div_wide(offset <<% 48, u64(@half_life.micros())).0)
+  micros = u64(@half_life.micros())
+  estimate = (offset <<% @scale).mul_high(@reciprocal)
+
+  // The remainder is below two half-lives, so the low words are enough to find it.
+  remainder = offset *% steps_per_halving -% estimate *% micros
+  Int(estimate + u64(Int(remainder >= micros)))
 }
 
 // The same as `locate`, for any time.
