@@ -10,6 +10,7 @@ pub module
 part proofs/laws
 
 import hint
+import parallel
 import ./backlog { Backlog, Change }
 import ./fixed
 import ./key { Key, key_of }
@@ -192,11 +193,28 @@ pub fn Board.compare(self, word: Str, other: Str, now: Moment) -> Verdict fails 
 pub fn Board.leaders(self, limit: Size, now: Moment) -> List<Leader> fails TooEarly {
   point = @reading_point(now)
 
-  // The last leader is judged against the best word that's left out.
   changes = @backlog.changes(@ledger, @window)
-  numbers = ranking.highest_with(@ledger, changes, min(limit, @ledger.size() + changes.size) + 1)
-  var leaders =
-    List.filled(min(limit, numbers.size), Leader { word: "", score: Score {}, is_clear: false })
+  size = min(limit, @word_count())
+  blank = Leader { word: "", score: Score {}, is_clear: false }
+
+  // The last leader is judged against the best word that's left out.
+  if size <= leaders_per_thread {
+    var leaders = List.filled(size, blank)
+    describe(
+      edit leaders,
+      ranking.highest_with(@ledger, changes, size + 1),
+      @ledger,
+      changes,
+      point,
+    )
+    return leaders
+  }
+
+  // Getting the memory for a long list takes about as long as the sort.
+  var (numbers, leaders) = parallel.both_complete(
+    () => ranking.highest_with(@ledger, changes, size + 1),
+    () => List.filled(size, blank),
+  )
   leaders.parallel_chunks(leaders_per_thread, (start, edit chunk) => {
     describe(edit chunk, numbers[start..], @ledger, changes, point)
   })

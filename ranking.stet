@@ -16,6 +16,9 @@ import ./lexicon { Lexicon }
 // for. Sorting these as plain numbers leaves only a few runs that need a closer look.
 type Ticket = u64
 
+// Waking other threads takes about as long as making this many tickets.
+const worth_threads = 8192
+
 data Candidate { most: Fixed, key: Key, number: u32 }
 
 // Returns the numbers of the `wanted` words with the highest totals, highest first, as they'll be
@@ -94,7 +97,9 @@ inline fn highest_of(
   // Tickets collect until they're worth sorting, and the last to survive then sets the bar.
   room = 2 * wanted + 64
   var kept = List<Ticket>()
-  if count <= room {
+  if count <= min(room, worth_threads) {
+    kept = List.filled_by(count, i => ticket(ledger, number_at(i), mask))
+  } else if count <= room {
     kept = parallel.filled_by(count, i => ticket(ledger, number_at(i), mask))
   } else {
     var bar = u64.max_value(), last: Candidate? = none
