@@ -91,34 +91,19 @@ internal simd fn Backlog.flush(edit self, edit ledger: Ledger, window: Window) {
     if not ledger.try_add(guesses[i], @mentions[i].key, weight) { missed |= u32(1) << i }
   })
 
-  for_each_bit(missed, i => {
-    weight = Total {
-      period: ledger.period,
-      sum: fixed.product(u64(@mentions[i].count), factors[i]),
-    }
+  // What's left is mostly cells from before the landmark, then new words, and then long ones.
+  for kind in [missed, @places() & ~known & ~@unusual, @unusual] {
+    for_each_bit(kind, i => {
+      mention = @mentions[i]
+      weight = if window.has(mention.at) {
+        Total { period: window.period, sum: fixed.product(u64(mention.count), factors[i]) }
+      } else {
+        mention.weight(window)
+      }
 
-    ledger.add(@mentions[i].key, @hashes[i], @long[..0], weight)
-  })
-
-  for_each_bit(@places() & ~known & ~@unusual, i => {
-    weight = Total {
-      period: ledger.period,
-      sum: fixed.product(u64(@mentions[i].count), factors[i]),
-    }
-
-    ledger.add(@mentions[i].key, @hashes[i], @long[..0], weight)
-  })
-
-  for_each_bit(@unusual, i => {
-    mention = @mentions[i]
-    weight = if window.has(mention.at) {
-      Total { period: ledger.period, sum: fixed.product(u64(mention.count), factors[i]) }
-    } else {
-      mention.weight(window)
-    }
-
-    ledger.add(mention.key, @hashes[i], @long_word(mention.key), weight)
-  })
+      ledger.add(mention.key, @hashes[i], @long_word(mention.key), weight)
+    })
+  }
 
   @unusual = 0
   @mentions.clear()

@@ -59,7 +59,9 @@ internal inline fn Ledger.total(self, key: Key, hash: u32, word: [u8]) -> Total 
 
 // Adds a weight, which may be from before the landmark, to a word's total.
 internal inline fn Ledger.add(edit self, key: Key, hash: u32, word: [u8], weight: Total) {
+  size = @size()
   number = @words.find_or_add(key, hash, word)
+  if number == size { @words.cells[number].set(@stamp, Fixed {}, 0, false) }
   if weight.period == @period and @words.cells[number].stamp() == @stamp {
     if @words.cells[number].try_add(weight.sum, @contenders.ceilings) { return }
   }
