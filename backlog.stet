@@ -67,6 +67,8 @@ internal inline fn Backlog.push(
 
 // Moves every mention into the ledger. The window is that of the ledger's period.
 internal simd fn Backlog.flush(edit self, edit ledger: Ledger, window: Window) {
+  claim ledger.period == old ledger.period
+
   var exponents = [[u8(0); 8]; capacity]
   for i, mention in @mentions {
     if window.has(mention.at) { exponents[i] = powers.digits_of(window.exponent(mention.at)) }
@@ -119,6 +121,8 @@ internal inline fn Backlog.total(
   hash: u32,
   word: [u8],
 ) -> Total {
+  claim result.period == ledger.period or result.period == window.period
+
   total = ledger.total(key, hash, word)
   places = @places_of(hash)
   if places == 0 { total } else { @plus_mentions(total, places, window, key, word) }
@@ -161,6 +165,8 @@ fn Backlog.plus_mentions(
   key: Key,
   word: [u8],
 ) -> Total {
+  claim result.period == start.period or result.period == window.period
+
   var total = start, left = places
   while left != 0 {
     mention = @mentions[left.trailing_zeros()]

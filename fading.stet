@@ -70,8 +70,8 @@ pub type Board {
   // A board with fewer words than this fits in the cache, so its mentions don't need to wait.
   large_size: Size = 8192,
 }
-  tested claim @period == locate(@latest, @half_life).period
-  tested claim @ledger.period == @period and @window == Window.new(@half_life, @period)
+  claim @period == locate(@latest, @half_life).period
+  claim @ledger.period == @period and @window.period == @period and @window.half_life == @half_life
 
 // Returns a board with no words. A count is worth half as much after each `half_life`.
 pub fn Board.new(half_life: HalfLife) -> Board {
@@ -96,8 +96,8 @@ pub fn Board.word_count(self) -> Size {
 pub fn Board.add(edit self, word: Str, count: Count, at: Moment) {
   spec before = old self
 
-  tested claim @half_life == before.half_life
-  tested claim @latest == if count == 0 { before.latest } else { max(before.latest, at) }
+  claim @half_life == before.half_life
+  claim @latest == if count == 0 { before.latest } else { max(before.latest, at) }
 
   // The word's own total gains the mention's weight.
   tested claim if count > 0 {
@@ -105,10 +105,9 @@ pub fn Board.add(edit self, word: Str, count: Count, at: Moment) {
   }
 
   // No other total changes by a bit, except that it's measured from the new landmark.
-  tested claim every cell in before.ledger.words.cells {
-    other = before.ledger.words.spelling(cell.key())
+  tested claim before.words().all(other => {
     other == word or @total(other) == before.total(other).moved_to(@period)
-  }
+  })
 
   @record(word, count, at)
 }
@@ -145,9 +144,13 @@ simd fn Board.add_at_once(edit self, key: Key, hash: u32, word: Str, count: Coun
 
 // Makes this the latest time, and moves the landmark if it's in a later period.
 fn Board.advance_to(edit self, at: Moment) {
+  require at > @latest
+  claim @latest == at and @half_life == old @half_life
+
   hint.no_inline()
   if not @backlog.is_empty() { @backlog.flush(edit @ledger, @window) }
 
+  proof timeline.locate_keeps_order(@latest, at, @half_life)
   @latest = at
   @period = locate(at, @half_life).period
   @window = Window.new(@half_life, @period)
@@ -156,6 +159,8 @@ fn Board.advance_to(edit self, at: Moment) {
 
 // Returns a word's total, measured from the current landmark.
 pub inline fn Board.total(self, word: Str) -> Total {
+  claim result.period == @period
+
   key = key_of(word)
   @backlog.total(@ledger, @window, key, key.hash(), word)
 }
@@ -164,7 +169,8 @@ pub inline fn Board.total(self, word: Str) -> Total {
 pub simd fn Board.score(self, word: Str, now: Moment) -> Score fails TooEarly {
   claim fails == (now < @latest)
   claim if succeeds {
-    result == scores.read_score(@total(word), locate(now, @half_life))
+    result.low.units() == scores.low_units(@total(word), locate(now, @half_life))
+      and result.high.units() == scores.high_units(@total(word), locate(now, @half_life))
   }
 
   // The decay is worked out while the index is loading.
@@ -174,6 +180,7 @@ pub simd fn Board.score(self, word: Str, now: Moment) -> Score fails TooEarly {
   point = @reading_point(now)
   decay = scores.decay_at(point.exponent)
   total = @backlog.total(@ledger, @window, key, hash, word)
+  prove total == @total(word)
   scores.decayed_score(total.moved_to(point.period), decay)
 }
 
@@ -250,6 +257,18 @@ simd fn describe(
 }
 
 inline fn Board.reading_point(self, now: Moment) -> Point fails TooEarly {
+  claim fails == (now < @latest)
+  claim if succeeds {
+    result == locate(now, @half_life) and result.period >= @period
+  }
+
   if now < @latest { fail TooEarly { now, latest: @latest } }
+  proof timeline.locate_keeps_order(@latest, now, @half_life)
   @window.locate(now)
+}
+
+// Every word that has been mentioned. One that's waiting may be listed twice.
+spec fn Board.words(self) -> List<Text> {
+  @ledger.words.cells.map(cell => @ledger.words.spelling(cell.key()))
+    + @backlog.changes(@ledger, @window).map(change => change.word)
 }

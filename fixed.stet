@@ -79,6 +79,7 @@ internal inline fn Fixed.without_last_word(self) -> Fixed {
 // Divides by 2^bits, and rounds down.
 internal inline fn Fixed.shifted_down(self, bits: Int) -> Fixed {
   require 0 < bits < 64
+  claim result.units() == @units() / (1 << bits)
 
   Fixed {
     word3: @word3 >> bits,

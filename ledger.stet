@@ -42,6 +42,8 @@ internal fn Ledger.move_to(edit self, period: Period) {
 
 // Returns the total of the word with this number, measured from the current landmark.
 internal inline fn Ledger.total_at(self, number: Size) -> Total {
+  claim result.period == @period
+
   cell = @words.cells[number]
   if cell.is_spilled() { return @spilled_total(u32(number)) }
 

@@ -36,7 +36,7 @@ internal inline fn Lexicon.find(self, key: Key, hash: u32, word: [u8]) -> u32? {
 
 // Returns a word's number. A new word gets the next one.
 internal inline fn Lexicon.find_or_add(edit self, key: Key, hash: u32, word: [u8]) -> u32 {
-  tested claim if (old self).find(key, hash, word) is some(number) {
+  claim if (old self).find(key, hash, word) is some(number) {
     result == number and @cells.size == (old self).cells.size
   } else {
     result == (old self).cells.size and @cells.size == result + 1

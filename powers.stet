@@ -38,10 +38,18 @@ internal inline fn power_of_two(exponent: Exponent) -> U128 {
 // An exponent's bytes, lowest first. A loop that keeps them in memory gets each by one load.
 internal type Digits = [u8; 8]
 
-internal inline fn digits_of(exponent: Exponent) -> Digits { u64(exponent).le_bytes() }
+internal inline fn digits_of(exponent: Exponent) -> Digits {
+  claim value_of(result, 6) == exponent % steps_per_halving
+  claim result[6] == exponent / steps_per_halving
+
+  u64(exponent).le_bytes()
+}
 
 // The same as `power_of_two`, given the exponent's digits.
 internal inline fn power_of_digits(digits: Digits) -> U128 {
+  claim result.value()
+    == ((1 << 64) + excess_of_bytes(6, value_of(digits, 6))) * (1 << (digits[6] % 64))
+
   whole = u64(1) << (digits[6] % 64)
   fraction = u128.mul_wide(excess_of_power(digits), whole)
   U128 { high: whole + fraction.high, low: fraction.low }
@@ -49,9 +57,16 @@ internal inline fn power_of_digits(digits: Digits) -> U128 {
 
 // Returns the excess of 2 to the power of an exponent's fraction.
 inline fn excess_of_power(digits: Digits) -> u64 {
+  claim result == excess_of_bytes(6, value_of(digits, 6))
+
   // The first two excesses are so small that their product has no bit to keep.
   var excess = tables[0][digits[0]] + tables[1][digits[1]]
+  proof adds_digit(digits, 0)
+  proof adds_digit(digits, 1)
   for level in 2..6 {
+    invariant excess == excess_of_bytes(level, value_of(digits, level))
+
+    proof adds_digit(digits, level)
     excess = excess_of_product(tables[level][digits[level]], excess)
   }
 
@@ -95,3 +110,9 @@ spec fn excess_of_bytes(count: Int, steps: Int) -> Int {
 }
 
 spec fn combined(a: Int, b: Int) -> Int { a + b + a * b / (1 << 64) }
+
+// The number that the lowest `count` digits make.
+spec fn value_of(digits: Digits, count: Int) -> Int {
+  if not (1 <= count <= 6) { return 0 }
+  Int(digits[count - 1]) * (1 << (8 * (count - 1))) + value_of(digits, count - 1)
+}

@@ -67,6 +67,14 @@ internal inline fn read_score(total: Total, now: Point) -> Score {
 
 // Returns what a total is worth after a decay within its period.
 internal inline fn decayed_score(total: Total, decay: U128) -> Score {
+  claim result.low.units() == total.sum.units() * decay.value() / (1 << 128)
+  claim result.high.units()
+    == if total.most_units() == 0 {
+      0
+    } else {
+      widened(total.most_units() * decay.value() / (1 << 128))
+    }
+
   most = total.most()
   if most == Fixed {} { return Score {} }
 
@@ -79,6 +87,8 @@ internal inline fn decayed_score(total: Total, decay: U128) -> Score {
 }
 
 inline fn bounds(least: Fixed, most: Fixed) -> Score {
+  claim result.low == least and result.high.units() == widened(most.units())
+
   // The product and the margin were each rounded down, by less than a unit.
   Score { low: least, high: most.plus(most.shifted_down(margin_bits)).plus(Fixed { word0: 2 }) }
 }
@@ -91,9 +101,10 @@ internal spec fn low_units(total: Total, now: Point) -> Int {
 
 internal spec fn high_units(total: Total, now: Point) -> Int {
   if total.most_units() == 0 { return 0 }
-  most = decayed(halved_up(total.most_units(), now.period - total.period), now.exponent)
-  most + most / (1 << 47) + 2
+  widened(decayed(halved_up(total.most_units(), now.period - total.period), now.exponent))
 }
+
+spec fn widened(most: Int) -> Int { most + most / (1 << 47) + 2 }
 
 spec fn decayed(units: Int, exponent: Exponent) -> Int {
   units * powers.power_units(max_exponent - exponent) / (1 << 128)

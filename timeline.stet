@@ -48,9 +48,9 @@ proof fn joins_quotients(micros: Int, half_life: Int, halvings: Int, rest: Int, 
 }
 
 // One period as a range of microseconds, which locates a time within it by multiplying.
-internal data Window {
-  half_life: HalfLife,
-  period: Period,
+internal type Window {
+  internal readonly half_life: HalfLife,
+  internal readonly period: Period,
   start: Int = 0,
 
   // This is 0 if the half-life is too long for the range to fit in an Int.
@@ -61,8 +61,17 @@ internal data Window {
   scale: Int where 0 <= it < 64 = 0,
   reciprocal: u64 = 0,
 }
+  claim if @length > 0 {
+    @length == @half_life.micros() * halvings_per_period
+      and @length <= 1 << 61
+      and @start == @period * @length
+      and @length * (1 << @scale) < 1 << 64
+      and @reciprocal == (1 << (112 - @scale)) / @half_life.micros()
+  }
 
 internal fn Window.new(half_life: HalfLife, period: Period) -> Window {
+  claim result.half_life == half_life and result.period == period
+
   micros = u64(half_life.micros())
   if micros > 1 << 55 { return Window { half_life, period } }
 
@@ -73,23 +82,69 @@ internal fn Window.new(half_life: HalfLife, period: Period) -> Window {
   Window { half_life, period, start: period * Int(length), length, scale, reciprocal }
 }
 
-internal inline fn Window.has(self, at: Moment) -> Bool { @offset(at) < @length }
+internal inline fn Window.has(self, at: Moment) -> Bool {
+  claim if result { locate(at, @half_life).period == @period }
+
+  @offset(at) < @length
+}
 
 // Returns the exponent of a time that's in the window.
 internal inline fn Window.exponent(self, at: Moment) -> Exponent {
+  require @has(at)
+  claim result == locate(at, @half_life).exponent
+
   offset = @offset(at)
   micros = u64(@half_life.micros())
   estimate = (offset <<% @scale).mul_high(@reciprocal)
 
+  spec exact = offset * steps_per_halving / micros
+  prove offset == at.micros() - @period * halvings_per_period * micros
+  prove offset * (1 << @scale) < 1 << 64
+  prove estimate == offset * (1 << @scale) * @reciprocal / (1 << 64)
+  prove (1 << @scale) * (1 << (112 - @scale)) == 1 << 112 by { cases @scale }
+  proof estimate_is_close(offset, micros, 1 << @scale, 1 << (112 - @scale), @reciprocal, estimate)
+  proof splits_period(at.micros(), micros, @period, offset)
+
   // The remainder is below two half-lives, so the low words are enough to find it.
   remainder = offset *% steps_per_halving -% estimate *% micros
+  prove remainder == offset * steps_per_halving - estimate * micros
+  prove estimate + Int(remainder >= micros) == exact
   Int(estimate + u64(Int(remainder >= micros)))
 }
 
-// The same as `locate`, for any time.
 internal inline fn Window.locate(self, at: Moment) -> Point {
+  claim result == locate(at, @half_life)
+
   if @has(at) { Point { period: @period, exponent: @exponent(at) } } else { locate(at, @half_life) }
 }
 
 // A time before the start wraps around, to an offset that's past the end.
 inline fn Window.offset(self, at: Moment) -> u64 { u64.wrap(at.micros() -% @start) }
+
+proof fn estimate_is_close(
+  offset: Int,
+  micros: Int,
+  up: Int,
+  numerator: Int,
+  reciprocal: Int,
+  estimate: Int,
+) {
+  require offset >= 0, micros > 0, up > 0, offset * up < 1 << 64, up * numerator == 1 << 112
+  require reciprocal == numerator / micros, estimate == offset * up * reciprocal / (1 << 64)
+  claim 0 <= offset * steps_per_halving - estimate * micros < 2 * micros
+
+  spec scaled = offset * up
+  prove scaled * numerator == offset * (1 << 112)
+  prove reciprocal * micros <= numerator < (reciprocal + 1) * micros
+  prove scaled * reciprocal * micros <= scaled * numerator <= scaled * (reciprocal + 1) * micros
+  prove estimate * (1 << 64) <= scaled * reciprocal
+  prove scaled * (reciprocal + 1) < (estimate + 2) * (1 << 64)
+  prove estimate * (1 << 64) * micros <= scaled * reciprocal * micros
+  prove scaled * (reciprocal + 1) * micros < (estimate + 2) * (1 << 64) * micros
+}
+
+proof fn splits_period(at: Int, micros: Int, period: Int, offset: Int) {
+  require micros > 0, offset >= 0, offset == at - period * halvings_per_period * micros
+  claim (at * steps_per_halving).floor_div(micros)
+    == period * halvings_per_period * steps_per_halving + offset * steps_per_halving / micros
+}

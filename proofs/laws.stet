@@ -8,6 +8,8 @@ internal fn Board.fades(self, word: Str, earlier: Moment, later: Moment) -> Bool
   require @latest <= earlier <= later
   claim succeeds and result
 
+  proof timeline.locate_keeps_order(@latest, earlier, @half_life)
+  proof timeline.locate_keeps_order(earlier, later, @half_life)
   first = @score(word, earlier)
   second = @score(word, later)
   proof scores.time_never_raises(

@@ -75,3 +75,13 @@ internal proof fn power_rises(low: Exponent, high: Exponent) {
     excess_rises(6, low % steps_per_halving, high % steps_per_halving)
   }
 }
+
+proof fn adds_digit(digits: Digits, level: Int) {
+  require 0 <= level < 6
+  claim 0 <= value_of(digits, level + 1) < 1 << (8 * (level + 1))
+  claim excess_of_bytes(level + 1, value_of(digits, level + 1))
+    == combined(tables[level][digits[level]], excess_of_bytes(level, value_of(digits, level)))
+  decreases level
+
+  if level > 0 { adds_digit(digits, level - 1) }
+}
