@@ -393,3 +393,17 @@ test "a contender that fades to the bar doesn't push out a word that it then tie
   board.add("z", 1, hour(6400))
   expect board.standings(2) == [("z", true), ("a", false)]
 }
+
+test "a ranking that's long enough to be split up agrees with the plain board" {
+  var board = Board.new(1h), plain = PlainBoard.new(1h), rng = random.new(1)
+  size = 2 * leaders_per_thread + 5
+  for n in 0..size {
+    // Words that have faded away, words that tie exactly, and words that nearly do.
+    (count, at) = [(1, hour(-500)), (7, hour(1)), ((1 << 60) + n, hour(2))][rng.below(3)]
+    board.add(varied_word(n), count, at)
+    plain.add(varied_word(n), count, at)
+  }
+
+  expect not board.backlog.is_empty()
+  board.expect_leaders_of(plain, each(3000, leaders_per_thread + 1, size), hour(3))
+}
