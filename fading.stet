@@ -150,7 +150,6 @@ fn Board.advance_to(edit self, at: Moment) {
   hint.no_inline()
   if not @backlog.is_empty() { @backlog.flush(edit @ledger, @window) }
 
-  proof timeline.locate_keeps_order(@latest, at, @half_life)
   @latest = at
   @period = locate(at, @half_life).period
   @window = Window.new(@half_life, @period)

@@ -61,8 +61,6 @@ inline fn excess_of_power(digits: Digits) -> u64 {
 
   // The first two excesses are so small that their product has no bit to keep.
   var excess = tables[0][digits[0]] + tables[1][digits[1]]
-  proof adds_digit(digits, 0)
-  proof adds_digit(digits, 1)
   for level in 2..6 {
     invariant excess == excess_of_bytes(level, value_of(digits, level))
 

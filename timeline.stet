@@ -98,10 +98,7 @@ internal inline fn Window.exponent(self, at: Moment) -> Exponent {
   estimate = (offset <<% @scale).mul_high(@reciprocal)
 
   spec exact = offset * steps_per_halving / micros
-  prove offset == at.micros() - @period * halvings_per_period * micros
   prove offset * (1 << @scale) < 1 << 64
-  prove estimate == offset * (1 << @scale) * @reciprocal / (1 << 64)
-  prove (1 << @scale) * (1 << (112 - @scale)) == 1 << 112 by { cases @scale }
   proof estimate_is_close(offset, micros, 1 << @scale, 1 << (112 - @scale), @reciprocal, estimate)
   proof splits_period(at.micros(), micros, @period, offset)
 
@@ -134,13 +131,9 @@ proof fn estimate_is_close(
   claim 0 <= offset * steps_per_halving - estimate * micros < 2 * micros
 
   spec scaled = offset * up
-  prove scaled * numerator == offset * (1 << 112)
-  prove reciprocal * micros <= numerator < (reciprocal + 1) * micros
   prove scaled * reciprocal * micros <= scaled * numerator <= scaled * (reciprocal + 1) * micros
   prove estimate * (1 << 64) <= scaled * reciprocal
   prove scaled * (reciprocal + 1) < (estimate + 2) * (1 << 64)
-  prove estimate * (1 << 64) * micros <= scaled * reciprocal * micros
-  prove scaled * (reciprocal + 1) * micros < (estimate + 2) * (1 << 64) * micros
 }
 
 proof fn splits_period(at: Int, micros: Int, period: Int, offset: Int) {
