@@ -25,24 +25,26 @@ internal inline fn Contenders.admit(edit self, number: u32) { @numbers.push(numb
 internal inline fn Contenders.is_full(self) -> Bool { @numbers.size >= 2 * @kept }
 
 // Raises the bar, given each contender's upper bound, and returns the words that are now out.
-internal fn Contenders.thin(edit self, mosts: [Fixed]) -> List<u32> {
+internal simd fn Contenders.thin(edit self, mosts: [Fixed]) -> List<u32> {
   require mosts.size == @numbers.size, mosts.size > @kept
 
-  var grades = mosts.map(most => most.grade())
-  sort_u64s(edit grades)
-  cut = grades[mosts.size - @kept - 1]
+  grades = mosts.map(most => most.grade())
+  var sorted = copy grades
+  sort_u64s(edit sorted)
+  cut = sorted[mosts.size - @kept - 1]
 
-  var staying = List<u32>(), leaving = List<u32>(), bar = @bar
-  for i, most in mosts {
-    if most.grade() > cut {
-      staying.push(@numbers[i])
-    } else {
-      leaving.push(@numbers[i])
-      bar = max(bar, most)
-    }
+  // Each number is written to both lists, since a branch on which it's in would be a coin toss.
+  var leaving = copy @numbers, stayed: Size = 0, bar = @bar
+  for i, grade in grades {
+    number = @numbers[i]
+    @numbers[stayed] = number
+    leaving[i - stayed] = number
+    stayed += Int(grade > cut)
+    if grade == cut { bar = max(bar, mosts[i]) }
   }
 
-  @numbers = staying
+  @numbers.truncate(stayed)
+  leaving.truncate(mosts.size - stayed)
   @set_bar(bar)
   leaving
 }
