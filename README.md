@@ -31,7 +31,7 @@ demo/main.stet is a longer example. Build it with `stet build demo/main.stet -o 
 |-|-|
 | `Board.new(half_life)` | Makes an empty board. The half-life can be any Duration above 0. |
 | `add(word, count, at)` | Records a mention. The count can be any Int from 0 up, and the time any Moment. |
-| `add_all(mentions)` | Does the same for a batch, and is faster on a large board. |
+| `add_all(mentions)` | Does the same for a batch. |
 | `score(word, now)` | Returns the bounds `low` and `high`. `estimate()` gives one float, and `to_fixed(places)` prints the bounds, rounded outward. |
 | `compare(word, other, now)` | Returns `:ahead`, `:behind` or `:too_close`. |
 | `leaders(limit, now)` | Lists the words with the highest upper bounds. `is_clear` says that a word is certainly ahead of every word that isn't listed above it. |
@@ -55,36 +55,51 @@ before the landmark, and a few more for rounding. So words that have faded below
 all too close to call.
 
 ## Speed
-test/millions.stet adds 20 million mentions, at random, to 5 million words. On one core of a
-server's Xeon:
+bench/year.stet runs a year of slang with a half-life of three days: 50 million mentions, of 3.9
+million different words. On a server's Xeon with four cores, the package's calls take about 2.7 s:
 
 | | |
 |-|-|
-| `add_all` | 80 ns a mention |
-| `add` | 225 ns a mention, or 35 ns on a board of a thousand words |
-| The top 10 | 60 ms |
-| All 5 million in order | 1.7 s |
+| `add` or `add_all` | 35 ns a mention |
+| `score` | 190 ns, mostly waiting for memory |
+| The top 100 | 0.07 ms |
+| Every word in order | 0.2 s, or 0.6 s on one core |
 
-A word takes about 80 to 100 bytes. One of more than 15 bytes takes more, and is slower to look up.
+A word takes about 40 bytes, and one of more than 12 bytes takes its own bytes too. Each `Leader`
+that's returned takes about 110, so ranking every word needs far more memory than the board does.
+
+- A word and its total share one 32-byte *cell*. A total that's too large for that takes about 70
+  bytes more, and is slower. So is every total that changes once the landmark has moved about a
+  million times, or 200,000 if it jumps five periods or more at a time.
+- On a large board the last few mentions wait in a *backlog*, so that their memory is fetched
+  together. Every reading includes them, which makes `word_count` take up to 32 lookups.
+- The 1,000 to 2,000 highest words are tracked as *contenders*, so a shorter list of leaders looks
+  only at them. A longer list, or one that ties with the words below them, looks at every word.
+- Only a list of thousands of leaders uses more than one core.
+
+It's slowest when most mentions are of words that had faded away: test/millions.stet takes about
+120 ns a mention. bench/odd.stet times other unusual loads. Build any of them as you would the demo.
 
 ## What's proved
 These hold for every call that returns.
-- **Scores don't rise.** Neither bound of a word's score rises as time passes, even across
-  landmarks. A mention changes no stored total but the one that's looked up for its word.
-- **Order doesn't matter.** `add` adds the mention's weight to that total, and under one landmark,
-  two weights give the same bits in either order.
+- **Scores don't rise as time passes.** On a board that isn't changed, neither bound of a word's
+  score rises, even across landmarks.
+- **Weights commute.** Under one landmark, two weights give a whole total the same bits in either
+  order.
 - **No false leads.** `compare` and `Score.versus` say `:ahead` or `:behind` exactly when the two
   scores' bounds don't overlap.
-- **No bit is lost unnoticed.** Additions are exact. Moving a total to a later landmark rounds its
-  sum down, and its sum plus what it dropped up.
+- **No bit is lost unnoticed** in the arithmetic of whole totals. Additions are exact. Moving a total
+  to a later landmark rounds its sum down, and its sum plus what it dropped up.
 
 ## What's only tested
+- That `add` and `add_all` add the mention's weight to its word's total, and change no other. So it's
+  tested, and not proved, that one word's mention can't raise another's score, and that a board
+  gives the same bits in any order. The tests compare the board bit for bit with a plain one, in
+  plain.tests, which covers the cells and their own arithmetic, the backlog, and looking up a word.
 - That the true score is within the bounds, and that they're as close as it says above. The tests
   compare scores, and every table entry, with a 256-bit power series.
-- That looking up a word finds its own total and no other. The first two proofs need this to be
-  true of words, and not only of totals.
-- `leaders` and its `is_clear`, against scoring and sorting every word.
-- `add_all`, printing, floats, and that moving the landmark doesn't visit the other words.
+- `leaders`, its scores and its `is_clear`, against scoring and sorting every word.
+- Printing, floats, and that moving the landmark doesn't visit the other words.
 
 A negative count, a half-life that isn't above 0, and overflow are checked at run time, and panic.
 Overflow would take about 2^64 mentions of one word, or 2^32 different words.

@@ -1,4 +1,4 @@
-// Picks the highest totals in one pass, without working out a score for each.
+// Picks the highest totals, without working out a score for each.
 //
 // Time scales every total by the same factor, so their order at the landmark is their order at any
 // later time. They go by their upper bounds, because a word that's ahead of the next one is then
