@@ -3,7 +3,6 @@
 // A Total takes 48 bytes, but most use only the 134 lowest bits of the sum, and drop only a few
 // units. The ledger keeps the rest of any that's larger.
 
-import hint
 import u128 { U128 }
 import ./fixed { Fixed }
 import ./key { Key }
@@ -41,7 +40,6 @@ internal inline fn Cell.total_after(self, moves: Size, period: Period) -> Total 
 
   // Unless the dropped units carry out of the last word, all that falls off is at most one unit.
   if sum.word0 > u64.max_value() - dropped_limit {
-    hint.cold_path()
     return Total { period: period - moves, sum, dropped }.moved_to(period)
   }
 

@@ -9,7 +9,6 @@ pub module
 
 part proofs/laws
 
-import hint
 import parallel
 import ./backlog { Backlog, Change }
 import ./fixed
@@ -147,7 +146,6 @@ fn Board.advance_to(edit self, at: Moment) {
   require at > @latest
   claim @latest == at and @half_life == old @half_life
 
-  hint.no_inline()
   if not @backlog.is_empty() { @backlog.flush(edit @ledger, @window) }
 
   @latest = at

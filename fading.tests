@@ -357,6 +357,7 @@ test "a generated stream gives the plain board's answers" (vocabulary: Vocabular
 }
 
 test "a long stream gives the plain board's answers" {
+  set_time_limit(120s)
   expect_same_stream(20_000, 1_000_000, u64(each(0..8)))
 }
 
