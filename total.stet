@@ -73,6 +73,21 @@ internal inline fn Total.moved_to(self, period: Period) -> Total {
 
 internal spec fn Total.most_units(self) -> Int { @sum.units() + @dropped }
 
+// A total as two exact numbers: its sum, and its sum plus what it dropped. Along with the period,
+// they settle every bit of it.
+internal spec data Units { least: Int = 0, most: Int = 0 }
+
+internal spec fn Total.units(self) -> Units { Units { least: @sum.units(), most: @most_units() } }
+
+internal spec fn Units.plus(self, other: Units) -> Units {
+  Units { least: @least + other.least, most: @most + other.most }
+}
+
+// What's left once the landmark has moved on by some periods.
+internal spec fn Units.after(self, periods: Int) -> Units {
+  Units { least: halved_down(@least, periods), most: halved_up(@most, periods) }
+}
+
 internal spec fn Total.is_sum_of(self, a: Total, b: Total, period: Period) -> Bool {
   least =
     halved_down(a.sum.units(), period - a.period) + halved_down(b.sum.units(), period - b.period)
@@ -95,7 +110,7 @@ internal spec fn halved_up(units: Int, periods: Int) -> Int {
   if periods <= 0 { units } else { halved_up(units, periods - 1).ceil_div(1 << 64) }
 }
 
-proof fn faded_for_good(least: Int, most: Int, passed: Int, periods: Int) {
+internal proof fn faded_for_good(least: Int, most: Int, passed: Int, periods: Int) {
   require 0 <= passed <= periods, halved_down(least, passed) == 0, 0 <= halved_up(most, passed) <= 1
   claim halved_down(least, periods) == 0 and halved_up(most, periods) == halved_up(most, passed)
 }
