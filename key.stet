@@ -3,6 +3,8 @@
 // UTF-8 has no byte above 0xf4. So a short word is kept as its bytes plus one, and then zeros. That
 // needs no room for a size, and keys compare as their words do.
 
+part proofs/key
+
 import u128
 
 internal const key_size = 12
@@ -22,6 +24,9 @@ const last_shifts: [u32; 13] = [0, 0, 0, 0, 0, 0, 0, 0, 0, 1 << 24, 1 << 16, 1 <
 
 // Returns a word's key. If the word is long, its head is just `long_mark`.
 internal inline fn key_of(word: [u8]) -> Key {
+  claim if is_word(word) { result.is_for(word) and result.word(word) == word }
+  claim if word.size <= key_size and has_text_bytes(word) { result.packs(word) }
+
   size = word.size
   if 4 <= size <= key_size {
     // The loads overlap, so that no branch depends on the size.
@@ -46,6 +51,8 @@ internal inline fn Key.hash(self) -> u32 {
 
 // Returns the word, given its bytes if it's long.
 internal inline fn Key.spelling(self, long: [u8]) -> Text {
+  claim if @is_for(@word(long)) { result.bytes == @word(long) }
+
   if @is_long() { return as_text(long) }
 
   (bytes, size) = @unpacked()
@@ -56,10 +63,21 @@ inline fn as_text(bytes: [u8]) -> Text { bytes.utf8() else panic("each word was 
 
 // Returns a short word's bytes, and how many of them there are.
 internal inline fn Key.unpacked(self) -> ([u8; key_size], Size) {
+  claim if @packs(@short_word()) { result.0[..result.1] == @short_word() }
+
   var bytes = [u8(0); key_size]
   bytes.store_be64(0, @head -% 0x0101_0101_0101_0101 +% padding_of(@head))
   bytes.store_be32(8, @tail -% ones +% u32.wrap(padding_of(@tail)))
   spare = if @tail == 0 { 32 + @head.trailing_zeros() } else { @tail.trailing_zeros() }
+  proof if @packs(@short_word()) {
+    word = @short_word()
+    digits_read_back(self, word)
+    unpacks(self, word.size)
+    prove every at in 0..12 {
+      if at < word.size { bytes[at] == word[at] }
+    }
+  }
+
   (bytes, key_size - spare / 8)
 }
 
@@ -83,4 +101,22 @@ inline fn mix(a: u64, b: u64) -> u32 {
 inline fn fold(a: u64, b: u64) -> u64 {
   product = u128.mul_wide(a, b)
   product.high ^ product.low
+}
+
+// The word that a key stands for, given its bytes if it's long.
+internal spec fn Key.word(self, long: [u8]) -> [u8] {
+  if @is_long() { long } else { @short_word() }
+}
+
+// Says whether this is a word's key, wherever a long word's bytes are kept.
+internal spec fn Key.is_for(self, word: [u8]) -> Bool {
+  is_word(word)
+    and @is_long() == (word.size > key_size)
+    and if @is_long() { @tail == hash_long(word) } else { @packs(word) }
+}
+
+internal spec fn is_word(word: [u8]) -> Bool { word.size <= 1 << 48 and has_text_bytes(word) }
+
+internal spec fn has_text_bytes(word: [u8]) -> Bool {
+  every byte in word { byte <= 0xf4 }
 }
