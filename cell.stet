@@ -126,9 +126,7 @@ inline fn whole_part(number: Fixed) -> i128 { (i128(number.word2) << 64) + i128(
 internal inline fn Cell.try_add(edit self, weight: Fixed, ceilings: Ceilings) -> Bool {
   spec before = old self
 
-  claim if result {
-    @units() == before.units().plus(Total { period: 0, sum: weight }.units())
-  }
+  claim if result { @units() == before.units().plus(total.exactly(weight)) }
 
   claim result or self == before
   claim @key() == before.key() and @stamp() == before.stamp()

@@ -1,12 +1,14 @@
 // Every word's total. Each stays at the landmark of its last change, and is moved as it's used.
 
-import ./cell { dropped_limit, stamp_limit, word2_limit }
+part proofs/ledger
+
+import ./cell { Cell, dropped_limit, stamp_limit, word2_limit }
 import ./contenders { Contenders }
 import ./fixed { Fixed }
 import ./key { Key }
 import ./lexicon { Lexicon }
 import ./timeline { Period }
-import ./total { Total }
+import ./total { Total, Units, exactly }
 
 // Once a total has been moved this many periods, another move can't change it.
 const periods_to_fade = 5
@@ -25,24 +27,52 @@ internal type Ledger {
   // What a cell had no room for, and the period that both parts are measured from.
   spills: Map<u32, Total> = Map(),
 }
+  claim @words.catalog().is_valid()
 
-internal fn Ledger.new(period: Period) -> Ledger { Ledger { words: Lexicon.new(), period } }
+  // No stored total is from a later period than the ledger's, and one that has the ledger's stamp
+  // is from the ledger's period.
+  claim every number, cell in @words.cells {
+    cell.stamp() <= @stamp
+      and if cell.is_spilled() {
+        rest_of(@spills, number) is some(rest)
+          and rest.period <= @period
+          and (rest.period == @period or cell.stamp() < @stamp)
+      }
+  }
+
+internal fn Ledger.new(period: Period) -> Ledger {
+  claim result.period == period and result.size() == 0
+
+  Ledger { words: Lexicon.new(), period }
+}
 
 internal inline fn Ledger.size(self) -> Size { @words.cells.size }
 
 // Moves the landmark, without visiting any word.
 internal fn Ledger.move_to(edit self, period: Period) {
+  spec before = old self
+
   require period >= @period
+  claim @period == period and identical(@words, before.words)
+  claim every word: Text {
+    @units_of(word) == before.units_of(word).after(period - before.period)
+  }
 
   periods = min(period - @period, periods_to_fade)
   @stamp += periods
   @contenders.move_by(u8(periods))
   @period = period
+  prove every number in 0..=@size() {
+    @units_at(number) == before.units_at(number).after(period - before.period)
+  } by {
+    @ages_alike(before, number)
+  }
 }
 
 // Returns the total of the word with this number, measured from the current landmark.
 internal inline fn Ledger.total_at(self, number: Size) -> Total {
-  claim result.period == @period
+  claim result.period == @period and result.units() == @units_at(number)
+  claim number < @size()
 
   cell = @words.cells[number]
   if cell.is_spilled() { return @spilled_total(u32(number)) }
@@ -52,7 +82,11 @@ internal inline fn Ledger.total_at(self, number: Size) -> Total {
 
 // Returns a word's total, measured from the current landmark.
 internal inline fn Ledger.total(self, key: Key, hash: u32, word: [u8]) -> Total {
+  proved require key.is_for(key.word(word)), hash == key.hash()
+  claim result.period == @period and result.units() == @units_of(key.word(word))
+
   if @words.find(key, hash, word) is some(number) {
+    proof @words.catalog().numbers_its_word(number)
     @total_at(number)
   } else {
     Total { period: @period }
@@ -61,49 +95,123 @@ internal inline fn Ledger.total(self, key: Key, hash: u32, word: [u8]) -> Total 
 
 // Adds a weight, which may be from before the landmark, to a word's total.
 internal inline fn Ledger.add(edit self, key: Key, hash: u32, word: [u8], weight: Total) {
+  proved require key.is_for(key.word(word)), hash == key.hash()
+  claim @has_gained(old self, key.word(word), weight.units().after(@period - weight.period))
+
+  // A cell's own addition has no place for what a weight has dropped.
+  proved require weight.dropped == 0
+
+  number = @find_or_add(key, hash, word)
+  spec found = self
+  @add_at(number, weight)
+  proof @gains_by_word(found, number, weight.units().after(@period - weight.period))
+}
+
+// Returns a word's number. A new word starts with a total of 0.
+inline fn Ledger.find_or_add(edit self, key: Key, hash: u32, word: [u8]) -> u32 {
+  spec before = old self
+
+  proved require key.is_for(key.word(word)), hash == key.hash()
+  claim result < @size() and @words.catalog().word(result) == key.word(word)
+  claim @period == before.period
+    and every other: Text { @units_of(other) == before.units_of(other) }
+
   size = @size()
   number = @words.find_or_add(key, hash, word)
+  spec catalog = @words.catalog()
   if number == size { @words.cells[number].set(@stamp, Fixed {}, 0, false) }
-  if weight.period == @period and @words.cells[number].stamp() == @stamp {
-    if @words.cells[number].try_add(weight.sum, @contenders.ceilings) { return }
-  }
+  prove @words.catalog().keys == catalog.keys
+  prove every other in 0..=@size() { @units_at(other) == before.units_at(other) }
+  number
+}
 
+inline fn Ledger.add_at(edit self, number: u32, weight: Total) {
+  spec before = old self
+
+  proved require weight.dropped == 0, number < before.size()
+  claim @is_same_except(before, number)
+  claim @units_at(number)
+    == before.units_at(number).plus(weight.units().after(@period - weight.period))
+
+  if weight.period == @period and @try_add_at(number, weight.sum) { return }
   @store(number, @total_at(number).plus(weight, @period))
+}
+
+// Adds a weight from this period if the cell is up to date and has room, and says whether it did.
+inline fn Ledger.try_add_at(edit self, number: Size, weight: Fixed) -> Bool {
+  spec before = old self
+
+  claim @is_same_except(before, number)
+  claim @units_at(number)
+    == before.units_at(number).plus(if result { exactly(weight) } else { Units {} })
+
+  is_added = @words.cells[number].stamp() == @stamp
+    and @words.cells[number].try_add(weight, @contenders.ceilings)
+  prove @words.catalog().keys == before.words.catalog().keys
+  is_added
 }
 
 // Does the same for a weight from this period, but only in the common case: the word is short, its
 // number was guessed right, and its cell is up to date and has room. Otherwise it returns false.
 internal inline fn Ledger.try_add(edit self, guess: Size, key: Key, weight: Fixed) -> Bool {
-  edit cell = @words.cells.get(guess) else return false
-  cell.key() == key and cell.stamp() == @stamp and cell.try_add(weight, @contenders.ceilings)
+  spec before = old self
+
+  proved require not key.is_long()
+  claim @has_gained(before, key.short_word(), if result { exactly(weight) } else { Units {} })
+
+  if guess >= @size() or @words.cells[guess].key() != key { return false }
+  is_added = @try_add_at(guess, weight)
+  proof before.words.catalog().has_short_word(guess)
+  proof @gains_by_word(before, guess, if is_added { exactly(weight) } else { Units {} })
+  is_added
 }
 
 inline fn Ledger.store(edit self, number: u32, total: Total) {
+  spec before = old self
+
+  proved require total.period == before.period
+  claim @is_same_except(before, number) and @units_at(number) == total.units()
+
   fits = total.sum.word3 == 0
     and total.sum.word2 < word2_limit
     and total.dropped < dropped_limit
     and @stamp < stamp_limit
   if not fits {
-    @spill(number, total)
+    spill(edit @spills, number, total)
   } else if @words.cells[number].is_spilled() {
     _ = @spills.swap_remove(number)
   }
 
   @words.cells[number].set(@stamp, total.sum, total.dropped, not fits)
+  prove @words.catalog().keys == before.words.catalog().keys
+  prove @is_same_except(before, number) and @units_at(number) == total.units()
   if not @words.cells[number].is_contender() and total.most() > @contenders.bar { @admit(number) }
 }
 
 fn Ledger.admit(edit self, number: u32) {
-  @words.cells[number].set_contender(true)
+  claim @is_same_except(old self, -1)
+
+  @set_contender(number, true)
   @contenders.admit(number)
   if not @contenders.is_full() { return }
 
   mosts = @contenders.numbers.map(contender => @total_at(contender).most())
-  for loser in @contenders.thin(mosts) { @words.cells[loser].set_contender(false) }
+  for loser in @contenders.thin(mosts) {
+    invariant @is_same_except(old self, -1)
+
+    @set_contender(loser, false)
+  }
 }
 
-fn Ledger.spill(edit self, number: u32, total: Total) {
-  @spills[number] = Total {
+inline fn Ledger.set_contender(edit self, number: u32, is_contender: Bool) {
+  claim @is_same_except(old self, -1)
+
+  @words.cells[number].set_contender(is_contender)
+  prove @words.catalog().keys == (old self).words.catalog().keys
+}
+
+fn spill(edit spills: Map<u32, Total>, number: u32, total: Total) {
+  spills[number] = Total {
     period: total.period,
     sum: Fixed { word3: total.sum.word3, word2: total.sum.word2.round_down(word2_limit) },
     dropped: total.dropped.round_down(dropped_limit),
@@ -111,6 +219,9 @@ fn Ledger.spill(edit self, number: u32, total: Total) {
 }
 
 fn Ledger.spilled_total(self, number: u32) -> Total {
+  claim result.period == @period
+  claim if @words.cells[number].is_spilled() { result.units() == @units_at(number) }
+
   cell = @words.cells[number]
   rest = @spills.get(number) else panic("a spilled cell has its rest")
   total = Total { ..rest, sum: rest.sum.plus(cell.sum()), dropped: rest.dropped + cell.dropped() }

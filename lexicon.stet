@@ -3,9 +3,11 @@
 // With millions of words, a lookup's time goes on waiting for memory. A short word takes two loads,
 // one from the index and one of its cell, and each can be asked for before it's needed.
 
+part proofs/lexicon
+
 import ./cell { Cell }
 import ./index { Index }
-import ./key { Key, key_of, long_mark }
+import ./key { Key, key_of, keys_agree, long_mark }
 
 // UTF-8 never has this byte.
 const terminator: u8 = 0xff
@@ -22,11 +24,23 @@ internal type Lexicon {
   crowded: Map<Text, u32> = Map(),
 }
 
-internal fn Lexicon.new() -> Lexicon { Lexicon {} }
+internal fn Lexicon.new() -> Lexicon {
+  claim result.catalog().is_valid() and result.cells.is_empty()
+
+  Lexicon {}
+}
 
 // Returns a word's number, or none if it was never added. Here and below, a key and a hash come
 // with their word, whose bytes are only read if it's long.
 internal inline fn Lexicon.find(self, key: Key, hash: u32, word: [u8]) -> u32? {
+  proved require @catalog().is_valid(), key.is_for(key.word(word)), hash == key.hash()
+  claim if result is some(number) {
+    number < @cells.size and @catalog().word(number) == key.word(word)
+  } else {
+    every number in 0..@cells.size { @catalog().word(number) != key.word(word) }
+  }
+
+  proof @catalog().lists_every_word(key, key.word(word))
   match @index.find(hash, number => @has_word(number, key, word)) {
     :found(number) => number
     :absent => none
@@ -36,10 +50,15 @@ internal inline fn Lexicon.find(self, key: Key, hash: u32, word: [u8]) -> u32? {
 
 // Returns a word's number. A new word gets the next one.
 internal inline fn Lexicon.find_or_add(edit self, key: Key, hash: u32, word: [u8]) -> u32 {
-  claim if (old self).find(key, hash, word) is some(number) {
-    result == number and @cells.size == (old self).cells.size
+  spec before = old self
+
+  proved require before.catalog().is_valid(), key.is_for(key.word(word)), hash == key.hash()
+  claim @catalog().is_valid() and result < @cells.size
+  claim @catalog().word(result) == key.word(word)
+  claim if result < before.cells.size {
+    identical(self, before)
   } else {
-    result == (old self).cells.size and @cells.size == result + 1
+    result == before.cells.size and @has_grown_from(before)
   }
 
   @find(key, hash, word) else @add(key, hash, word)
@@ -65,6 +84,8 @@ internal inline fn Lexicon.prefetch_spelling(self, number: Size) {
 
 // Returns the word that has this key.
 internal inline fn Lexicon.spelling(self, key: Key) -> Text {
+  claim if is_stored(key, @long) { result.bytes == stored_word(key, @long) }
+
   key.spelling(if key.is_long() { @long_bytes(key) } else { @long[..0] })
 }
 
@@ -84,7 +105,18 @@ internal inline fn Lexicon.is_before(self, a: Key, b: Key) -> Bool {
 }
 
 inline fn Lexicon.has_word(self, number: Size, key: Key, word: [u8]) -> Bool {
+  claim number < @cells.size
+  claim if is_stored(@cells[number].key(), @long) and key.is_for(key.word(word)) {
+    result == (stored_word(@cells[number].key(), @long) == key.word(word))
+  }
+
   found = @cells[number].key()
+  proof if is_stored(found, @long) and key.is_for(key.word(word)) {
+    unfold is_stored(found, @long)
+    unfold stored_word(found, @long)
+    keys_agree(key, key.word(word), found, stored_word(found, @long))
+  }
+
   if not key.is_long() { return found == key }
   if found.tail != key.tail or not found.is_long() { return false }
 
@@ -95,9 +127,20 @@ inline fn Lexicon.has_word(self, number: Size, key: Key, word: [u8]) -> Bool {
 fn Lexicon.find_crowded(self, key: Key, word: [u8]) -> u32? { @crowded.get(key.spelling(word)) }
 
 inline fn Lexicon.add(edit self, key: Key, hash: u32, word: [u8]) -> u32 {
+  spec before = old self
+
+  proved require before.catalog().is_valid(), key.is_for(key.word(word)), hash == key.hash()
+  proved require every number in 0..before.cells.size {
+    before.catalog().word(number) != key.word(word)
+  }
+
+  claim @catalog().is_valid() and result == before.cells.size and @has_grown_from(before)
+  claim @catalog().word(result) == key.word(word)
+
   number = u32(@cells.size)
   if @index.is_too_small_for(number) { @grow() }
 
+  spec grown = @catalog()
   var head = key.head
   if key.is_long() {
     head = long_mark + u64(@long.size)
@@ -106,25 +149,47 @@ inline fn Lexicon.add(edit self, key: Key, hash: u32, word: [u8]) -> u32 {
   }
 
   @cells.push(Cell { head, tail: key.tail })
+  proof stores_word(grown.long, key, word, @cells[number].key(), @long)
   if not @index.insert(hash, number) { @add_crowded(number) }
+  prove @catalog().keys == grown.keys + [@cells[number].key()]
+  proof grown.takes_word(@catalog(), key.word(word))
   number
 }
 
 fn Lexicon.add_crowded(edit self, number: u32) {
+  proved require number < @cells.size, is_stored(@cells[number].key(), @long)
+  claim every word: Text {
+    @crowded.get(word)
+      == if word.bytes == stored_word(@cells[number].key(), @long) {
+        some(number)
+      } else {
+        (old @crowded).get(word)
+      }
+  }
+
   word = @spelling(@cells[number].key())
   @crowded[word] = number
 }
 
 simd fn Lexicon.grow(edit self) {
+  proved require @catalog().is_valid()
+  claim @catalog().is_valid() and @index.limit() > (old @index).limit()
+  claim @cells == old @cells and @long == old @long
+
+  spec before = @catalog()
   @index = @index.doubled()
   @crowded.clear()
   for number in 0..@cells.size {
+    invariant @index.limit() > before.index.limit() and @catalog().lists_up_to(number)
+
     if number + 32 < @cells.size { @index.prefetch(@cells[number + 32].key().hash()) }
     if not @index.insert(@cells[number].key().hash(), u32(number)) { @add_crowded(u32(number)) }
   }
 }
 
 inline fn Lexicon.long_bytes(self, key: Key) -> [u8] {
+  claim if key.is_long() and is_stored(key, @long) { result == stored_word(key, @long) }
+
   rest = @long[Int(key.head - long_mark)..]
   rest[..rest.find_or_end(terminator)]
 }

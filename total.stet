@@ -79,6 +79,8 @@ internal spec data Units { least: Int = 0, most: Int = 0 }
 
 internal spec fn Total.units(self) -> Units { Units { least: @sum.units(), most: @most_units() } }
 
+internal spec fn exactly(sum: Fixed) -> Units { Units { least: sum.units(), most: sum.units() } }
+
 internal spec fn Units.plus(self, other: Units) -> Units {
   Units { least: @least + other.least, most: @most + other.most }
 }
@@ -108,6 +110,15 @@ internal spec fn halved_up(units: Int, periods: Int) -> Int {
   claim if units == 0 { result == 0 }
 
   if periods <= 0 { units } else { halved_up(units, periods - 1).ceil_div(1 << 64) }
+}
+
+// One long move gives the same as two short ones.
+internal proof fn moves_add_up(units: Units, first: Int, second: Int) {
+  require first >= 0, second >= 0
+  claim units.after(first).after(second) == units.after(first + second)
+  decreases second
+
+  if second > 0 { moves_add_up(units, first, second - 1) }
 }
 
 internal proof fn faded_for_good(least: Int, most: Int, passed: Int, periods: Int) {

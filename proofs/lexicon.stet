@@ -1,0 +1,168 @@
+// The words that a lexicon has, and why a lookup finds each of them.
+
+part of lexicon
+
+// All of a lexicon that a lookup depends on, which leaves out the totals in its cells.
+internal spec data Catalog {
+  keys: List<Key>,
+  long: List<u8>,
+  index: Index,
+  crowded: Map<Text, u32>,
+}
+
+internal spec fn Lexicon.catalog(self) -> Catalog {
+  Catalog { keys: @cells.map(cell => cell.key()), long: @long, index: @index, crowded: @crowded }
+}
+
+internal spec fn Catalog.word(self, number: Int) -> [u8] {
+  if 0 <= number < @keys.size { stored_word(@keys[number], @long) } else { [] }
+}
+
+// Each word is stored once, and is listed where a lookup will find it.
+internal spec fn Catalog.is_valid(self) -> Bool {
+  opaque
+  @keys.size <= @index.limit()
+    and (every number in 0..@keys.size { is_stored(@keys[number], @long) })
+    and @has_no_repeats()
+    and @lists_up_to(@keys.size)
+}
+
+spec fn Catalog.has_no_repeats(self) -> Bool {
+  every later in 0..@keys.size {
+    every earlier in 0..later { @word(earlier) != @word(later) }
+  }
+}
+
+spec fn Catalog.lists_up_to(self, size: Int) -> Bool {
+  (every number in 0..min(size, @keys.size) { @lists(number) }) and every word: Text {
+    if @crowded.get(word) is some(number) { number < @keys.size and @word(number) == word.bytes }
+  }
+}
+
+spec fn Catalog.lists(self, number: Int) -> Bool {
+  if not (0 <= number < min(@keys.size, 1 << 32)) { return false }
+  hash = @keys[number].hash()
+  @index.has(hash, u32(number))
+    or (@index.is_full(hash)
+      and @word(number).utf8() is some(word)
+      and @crowded.get(word) == u32(number))
+}
+
+// It has one more word than it had, with an empty cell, and the others are as they were.
+internal spec fn Lexicon.has_grown_from(self, before: Lexicon) -> Bool {
+  size = before.cells.size
+  @cells.size == size + 1
+    and @cells[size] == Cell { head: @cells[size].head, tail: @cells[size].tail }
+    and (every number in 0..size { @cells[number] == before.cells[number] })
+    and every number in 0..size { @catalog().word(number) == before.catalog().word(number) }
+}
+
+// The bytes from where a long word starts.
+spec fn rest_of(key: Key, long: [u8]) -> [u8] {
+  long[(Int(key.head) - long_mark).clamp(0, long.size)..]
+}
+
+internal spec fn stored_word(key: Key, long: [u8]) -> [u8] {
+  opaque
+  if key.is_long() {
+    rest_of(key, long)[..rest_of(key, long).find_or_end(terminator)]
+  } else {
+    key.short_word()
+  }
+}
+
+internal spec fn is_stored(key: Key, long: [u8]) -> Bool {
+  opaque
+  key.is_for(stored_word(key, long))
+    and (not key.is_long() or stored_word(key, long).size < rest_of(key, long).size)
+}
+
+proof fn stays_stored(key: Key, long: [u8], longer: [u8]) {
+  require is_stored(key, long), long.is_prefix_of(longer)
+  claim is_stored(key, longer) and stored_word(key, longer) == stored_word(key, long)
+
+  unfold is_stored(key, long)
+  unfold stored_word(key, long)
+  unfold stored_word(key, longer)
+  prove stored_word(key, longer) == stored_word(key, long)
+}
+
+proof fn stores_word(long: [u8], key: Key, bytes: [u8], stored: Key, longer: [u8]) {
+  require key.is_for(key.word(bytes)), stored.tail == key.tail
+  require if key.is_long() {
+    stored.head == long_mark + long.size and longer == long + bytes + [terminator]
+  } else {
+    stored == key and longer == long
+  }
+
+  claim is_stored(stored, longer) and stored_word(stored, longer) == key.word(bytes)
+  claim long.is_prefix_of(longer) and stored.hash() == key.hash()
+
+  unfold stored_word(stored, longer)
+  prove if key.is_long() { rest_of(stored, longer) == bytes + [terminator] }
+  prove stored_word(stored, longer) == key.word(bytes)
+}
+
+// A word that's there is listed under the hash that it's looked up by.
+proof fn Catalog.lists_every_word(self, key: Key, word: [u8]) {
+  require @is_valid(), key.is_for(word)
+  claim every number in 0..@keys.size {
+    if @word(number) == word { @keys[number].hash() == key.hash() }
+  } by {
+    unfold @is_valid()
+    unfold is_stored(@keys[number], @long)
+    keys_agree(key, word, @keys[number], @word(number))
+  }
+}
+
+proof fn Catalog.takes_word(self, next: Catalog, word: [u8]) {
+  size = @keys.size
+
+  require @is_valid(), every number in 0..size { @word(number) != word }
+  require next.keys.size == size + 1, next.keys[..size] == @keys, @long.is_prefix_of(next.long)
+  require is_stored(next.keys[size], next.long), next.word(size) == word
+  require next.index.keeps_all_of(@index), size < next.index.limit(), next.lists(size)
+  require every other: Text {
+    next.crowded.get(other) == @crowded.get(other)
+      or (other.bytes == word and next.crowded.get(other) == u32(size))
+  }
+
+  claim next.is_valid() and every number in 0..size { next.word(number) == @word(number) }
+
+  unfold @is_valid()
+  prove every number in 0..size {
+    is_stored(next.keys[number], next.long) and next.word(number) == @word(number)
+  } by {
+    stays_stored(@keys[number], @long, next.long)
+  }
+
+  prove next.has_no_repeats()
+  prove every number in 0..size { next.lists(number) } by { prove @lists(number) }
+  unfold next.is_valid()
+}
+
+// A word's number, or the next one if it has none.
+internal spec fn Catalog.number_of(self, word: [u8]) -> Int {
+  opaque
+
+  claim 0 <= result <= @keys.size
+  claim result == @keys.size or @word(result) == word
+  claim every number in 0..result { @word(number) != word }
+
+  range_list(0, @keys.size).find_where(number => @word(number) == word) else @keys.size
+}
+
+internal proof fn Catalog.numbers_its_word(self, number: Int) {
+  require @is_valid(), 0 <= number < @keys.size
+  claim @number_of(@word(number)) == number
+
+  unfold @is_valid()
+}
+
+// A short key that matches a cell's is for that cell's word.
+internal proof fn Catalog.has_short_word(self, number: Int) {
+  require 0 <= number < @keys.size, not @keys[number].is_long()
+  claim @word(number) == @keys[number].short_word()
+
+  unfold stored_word(@keys[number], @long)
+}
