@@ -3,14 +3,16 @@
 // Reading a board can't change it, so each reader adds what's waiting to what the ledger has. The
 // backlog is emptied before the landmark moves, so that gives the bits that the ledger will get.
 
+part proofs/backlog
+
 import masks
 import u128 { U128 }
 import ./fixed
-import ./key { Key, long_mark }
+import ./key { Key, keys_agree, long_mark }
 import ./ledger { Ledger }
 import ./powers
-import ./timeline { Window }
-import ./total { Count, Total, weigh }
+import ./timeline { Window, locate }
+import ./total { Count, Total, Units, exactly, weigh, weight_units }
 
 const capacity = 32
 
@@ -31,11 +33,21 @@ internal type Backlog {
   // A bit for each mention that's of a long word, or from before the landmark.
   unusual: u32 = 0,
 } where mentions.size <= capacity
+  claim @unusual < 1 << @mentions.size
+  claim every i, mention in @mentions {
+    is_kept(mention.key, @long)
+      and @hashes[i] == mention.key.hash()
+      and (has_bit32(@unusual, i) or not mention.key.is_long())
+  }
 
 // A word that's waiting, with all of its total. A new word has no number yet.
 internal data Change { word: Text, number: u32?, total: Total }
 
-internal fn Backlog.new() -> Backlog { Backlog {} }
+internal fn Backlog.new() -> Backlog {
+  claim result.is_empty()
+
+  Backlog {}
+}
 
 internal inline fn Backlog.is_empty(self) -> Bool { @mentions.is_empty() }
 
@@ -50,7 +62,21 @@ internal inline fn Backlog.push(
   at: Moment,
   window: Window,
 ) {
+  spec before = old self
+
   require @mentions.size < capacity
+  proved require key.is_for(word), not key.is_long() or key.head == long_mark, hash == key.hash()
+  proved require before.suits(window), locate(at, window.half_life).period <= window.period
+  claim @suits(window)
+  claim every other: Text {
+    gain = if other.bytes == word {
+      weight_units(count, locate(at, window.half_life), window.period)
+    } else {
+      Units {}
+    }
+
+    @units_of(other, window) == before.units_of(other, window).plus(gain)
+  }
 
   if not window.has(at) { @unusual |= u32(1) << @mentions.size }
   var head = key.head
@@ -63,53 +89,163 @@ internal inline fn Backlog.push(
 
   @hashes[@mentions.size] = hash
   @mentions.push(Waiting { key: Key { head, tail: key.tail }, count, at })
+
+  spec size = before.mentions.size
+  proof keeps_word(before.long, key, word, @mentions[size].key, @long)
+  prove every i in 0..size {
+    is_kept(@mentions[i].key, @long)
+      and kept_word(@mentions[i].key, @long) == kept_word(@mentions[i].key, before.long)
+  } by {
+    stays_kept(@mentions[i].key, before.long, @long)
+  }
+
+  prove every i in 0..size { has_bit32(@unusual, i) == has_bit32(before.unusual, i) }
+  prove every other: Text {
+    @units_among(@places(), size, other, window) == before.units_of(other, window)
+  } by {
+    @starts_as(before, size, other, window)
+  }
+
+  prove has_bit32(@places(), size)
 }
 
 // Moves every mention into the ledger. The window is that of the ledger's period.
 internal simd fn Backlog.flush(edit self, edit ledger: Ledger, window: Window) {
-  claim ledger.period == old ledger.period
+  spec before = old self
+
+  proved require before.suits(window), window.period == ledger.period
+  claim @is_empty() and ledger.period == old ledger.period
+  claim every word: Text {
+    ledger.units_of(word) == (old ledger).units_of(word).plus(before.units_of(word, window))
+  }
 
   var exponents = [[u8(0); 8]; capacity]
   for i, mention in @mentions {
+    invariant every k in 0..i {
+      if window.has(@mentions[k].at) {
+        exponents[k] == powers.digits_of(window.exponent(@mentions[k].at))
+      }
+    }
+
     if window.has(mention.at) { exponents[i] = powers.digits_of(window.exponent(mention.at)) }
   }
 
   // Each cell is asked for, and the powers of two are worked out while they come.
   var guesses = [u32(0); capacity], factors = [U128 {}; capacity]
   for i in 0..@mentions.size {
+    invariant every k in 0..i { @mentions[k].has_factor(factors[k], window) }
+
     guesses[i] = ledger.words.prefetch_cell(@hashes[i])
     factors[i] = powers.power_of_digits(exponents[i])
+    prove @mentions[i].has_factor(factors[i], window)
   }
 
   size = u32(ledger.size())
   known = @places() & masks.bitmask_x32(i => guesses[i] < size)
 
   // The mentions go in by kind, since a branch on each one's kind would often be mispredicted.
-  for_each_bit(@unusual, i => ledger.words.prefetch_spelling(guesses[i]))
-
-  var missed: u32 = 0
-  for_each_bit(known & ~@unusual, i => {
-    weight = fixed.product(u64(@mentions[i].count), factors[i])
-    if not ledger.try_add(guesses[i], @mentions[i].key, weight) { missed |= u32(1) << i }
-  })
-
-  // What's left is mostly cells from before the landmark, then new words, and then long ones.
-  for kind in [missed, @places() & ~known & ~@unusual, @unusual] {
-    for_each_bit(kind, i => {
-      mention = @mentions[i]
-      weight = if window.has(mention.at) {
-        Total { period: window.period, sum: fixed.product(u64(mention.count), factors[i]) }
-      } else {
-        mention.weight(window)
-      }
-
-      ledger.add(mention.key, @hashes[i], @long_word(mention.key), weight)
-    })
+  var unusual = @unusual
+  while unusual != 0 {
+    ledger.words.prefetch_spelling(guesses[take_lowest_bit(edit unusual)])
   }
 
+  missed = @try_add_each(known & ~@unusual, guesses, factors, edit ledger, proof_only(window))
+
+  // What's left is mostly cells from before the landmark, then new words, and then long ones.
+  kinds = [missed, @places() & ~known & ~@unusual, @unusual]
+  spec var done = known & ~@unusual & ~missed
+  for at, kind in kinds {
+    invariant @has_added(done, ledger, old ledger, window)
+    invariant done
+      == (known & ~@unusual & ~missed)
+        | (if at > 0 { kinds[0] } else { 0 })
+        | (if at > 1 { kinds[1] } else { 0 })
+        | (if at > 2 { kinds[2] } else { 0 })
+
+    spec earlier = ledger
+    @add_each(kind, factors, edit ledger, window)
+    proof @adds_both(done, kind, ledger, earlier, old ledger, window)
+    spec done |= kind
+  }
+
+  prove done == @places()
+  prove @has_added(@places(), ledger, old ledger, window)
   @unusual = 0
   @mentions.clear()
   @long.clear()
+}
+
+// Tries the ledger's quick way for some usual mentions, and returns the ones that it refused.
+inline fn Backlog.try_add_each(
+  self,
+  places: u32,
+  guesses: [u32; capacity],
+  factors: [U128; capacity],
+  edit ledger: Ledger,
+  window: ProofOnly<Window>,
+) -> u32 {
+  proved require @suits(window), window.period == ledger.period, @has_factors(factors, window)
+  proved require places & ~@places() == 0, places & @unusual == 0
+  claim result & ~places == 0 and @has_added(places & ~result, ledger, old ledger, window)
+
+  var left = places, missed: u32 = 0
+  proof @adds_none(ledger, window)
+  while left != 0 {
+    invariant left & ~places == 0 and missed & ~places == 0 and missed & left == 0
+    invariant @has_added(places & ~left & ~missed, ledger, old ledger, window)
+
+    spec done = places & ~left & ~missed
+    spec earlier = ledger
+    i = take_lowest_bit(edit left)
+    prove i < @mentions.size and not has_bit32(@unusual, i)
+    proof @has_key_at(i)
+    weight = fixed.product(u64(@mentions[i].count), factors[i])
+    if ledger.try_add(guesses[i], @mentions[i].key, weight) {
+      prove exactly(weight) == @mentions[i].units(window)
+      proof @adds_one(done, i, ledger, earlier, old ledger, window)
+      prove places & ~left & ~missed == done | (u32(1) << i)
+    } else {
+      missed |= u32(1) << i
+      prove @has_added(done, ledger, old ledger, window)
+      prove places & ~left & ~missed == done
+    }
+  }
+
+  missed
+}
+
+inline fn Backlog.add_each(
+  self,
+  places: u32,
+  factors: [U128; capacity],
+  edit ledger: Ledger,
+  window: Window,
+) {
+  proved require @suits(window), window.period == ledger.period, @has_factors(factors, window)
+  proved require places & ~@places() == 0
+  claim @has_added(places, ledger, old ledger, window)
+
+  var left = places
+  proof @adds_none(ledger, window)
+  while left != 0 {
+    invariant left & ~places == 0 and @has_added(places & ~left, ledger, old ledger, window)
+
+    spec done = places & ~left
+    spec earlier = ledger
+    i = take_lowest_bit(edit left)
+    mention = @mentions[i]
+    weight = if window.has(mention.at) {
+      Total { period: window.period, sum: fixed.product(u64(mention.count), factors[i]) }
+    } else {
+      mention.weight(window)
+    }
+
+    proof @has_key_at(i)
+    prove weight.units().after(window.period - weight.period) == mention.units(window)
+    ledger.add(mention.key, @hashes[i], @long_word(mention.key), weight)
+    proof @adds_one(done, i, ledger, earlier, old ledger, window)
+    prove places & ~left == done | (u32(1) << i)
+  }
 }
 
 // Returns a word's total in the ledger, plus any mentions of it that are waiting.
@@ -121,10 +257,14 @@ internal inline fn Backlog.total(
   hash: u32,
   word: [u8],
 ) -> Total {
-  claim result.period == ledger.period or result.period == window.period
+  proved require key.is_for(key.word(word)), hash == key.hash(), window.period == ledger.period
+  claim result.period == ledger.period
+  claim result.units() == ledger.units_of(key.word(word)).plus(@units_of(key.word(word), window))
 
   total = ledger.total(key, hash, word)
   places = @places_of(hash)
+  proof @has_word_only_at(places, @mentions.size, key, key.word(word), window)
+  proof @has_nothing_at_no_places(@mentions.size, key.word(word), window)
   if places == 0 { total } else { @plus_mentions(total, places, window, key, word) }
 }
 
@@ -132,6 +272,7 @@ internal inline fn Backlog.total(
 internal simd fn Backlog.new_word_count(self, ledger: Ledger) -> Size {
   var count = 0
   for i, mention in @mentions {
+    proof @has_key_at(i)
     if ledger.words.find(mention.key, @hashes[i], @long_word(mention.key)) is none {
       count += Int(@is_first(i))
     }
@@ -142,11 +283,14 @@ internal simd fn Backlog.new_word_count(self, ledger: Ledger) -> Size {
 
 // Returns each word that's waiting, once.
 internal fn Backlog.changes(self, ledger: Ledger, window: Window) -> List<Change> {
+  proved require window.period == ledger.period
+
   var changes = List<Change>()
   for i, mention in @mentions {
     if not @is_first(i) { continue }
 
     bytes = @long_word(mention.key)
+    proof @has_key_at(i)
     changes.push(Change {
       word: mention.key.spelling(bytes),
       number: ledger.words.find(mention.key, @hashes[i], bytes),
@@ -165,13 +309,24 @@ fn Backlog.plus_mentions(
   key: Key,
   word: [u8],
 ) -> Total {
-  claim result.period == start.period or result.period == window.period
+  proved require key.is_for(key.word(word)), start.period == window.period
+  claim result.period == window.period
+  claim result.units()
+    == start.units().plus(@units_among(places, @mentions.size, key.word(word), window))
 
   var total = start, left = places
+  proof @has_nothing_at_no_places(@mentions.size, key.word(word), window)
   while left != 0 {
-    mention = @mentions[left.trailing_zeros()]
+    invariant left & ~places == 0 and total.period == window.period
+    invariant total.units()
+      == start.units().plus(@units_among(places & ~left, @mentions.size, key.word(word), window))
+
+    spec done = places & ~left
+    i = take_lowest_bit(edit left)
+    mention = @mentions[i]
     if @is_of(mention, key, word) { total = total.plus(mention.weight(window), window.period) }
-    left &= left - 1
+    proof @counts_one_more(done, i, @mentions.size, key.word(word), window)
+    prove places & ~left == done | (u32(1) << i)
   }
 
   total
@@ -187,6 +342,10 @@ inline fn Backlog.is_first(self, i: Size) -> Bool {
 
 // Returns a bit for each mention that has this hash.
 inline fn Backlog.places_of(self, hash: u32) -> u32 {
+  claim every k in 0..capacity {
+    has_bit32(result, k) == (k < @mentions.size and @hashes[k] == hash)
+  }
+
   var places: u32 = 0
   for k in 0..capacity {
     places |= if @hashes[k] == hash { u32(1) << k } else { 0 }
@@ -195,26 +354,49 @@ inline fn Backlog.places_of(self, hash: u32) -> u32 {
   places & @places()
 }
 
-inline fn Backlog.places(self) -> u32 { u32((u64(1) << @mentions.size) - 1) }
+inline fn Backlog.places(self) -> u32 {
+  claim result == (1 << @mentions.size) - 1
+  claim every k in 0..capacity { has_bit32(result, k) == (k < @mentions.size) }
 
-inline fn for_each_bit(bits: u32, visit: fn(Place)) {
-  var left = bits
-  while left != 0 {
-    visit(left.trailing_zeros())
-    left &= left - 1
-  }
+  u32((u64(1) << @mentions.size) - 1)
+}
+
+inline fn take_lowest_bit(edit bits: u32) -> Place {
+  require bits != 0
+  claim has_bit32(old bits, result) and bits == (old bits) & ~(u32(1) << result)
+
+  place = bits.trailing_zeros()
+  bits &= bits - 1
+  place
 }
 
 inline fn Backlog.is_of(self, mention: Waiting, key: Key, word: [u8]) -> Bool {
+  claim if is_kept(mention.key, @long) and key.is_for(key.word(word)) {
+    result == (kept_word(mention.key, @long) == key.word(word))
+  }
+
+  proof if is_kept(mention.key, @long) and key.is_for(key.word(word)) {
+    unfold is_kept(mention.key, @long)
+    unfold kept_word(mention.key, @long)
+    keys_agree(key, key.word(word), mention.key, kept_word(mention.key, @long))
+  }
+
   if key.is_long() { @long_word(mention.key) == word } else { mention.key == key }
 }
 
 // Returns no bytes for a short word, whose key has them.
 inline fn Backlog.long_word(self, key: Key) -> [u8] {
+  claim if is_kept(key, @long) { result == kept_bytes(key, @long) }
+
   if not key.is_long() { return @long[..0] }
 
   at = Int(key.head - long_mark)
   @long[at + 8..][..Int(@long.load_le64(at))]
 }
 
-inline fn Waiting.weight(self, window: Window) -> Total { weigh(@count, window.locate(@at)) }
+inline fn Waiting.weight(self, window: Window) -> Total {
+  claim result.dropped == 0
+  claim result.units().after(window.period - result.period) == @units(window)
+
+  weigh(@count, window.locate(@at))
+}

@@ -81,6 +81,12 @@ internal spec fn Total.units(self) -> Units { Units { least: @sum.units(), most:
 
 internal spec fn exactly(sum: Fixed) -> Units { Units { least: sum.units(), most: sum.units() } }
 
+// What a mention weighs, measured from a period's landmark.
+internal spec fn weight_units(count: Int, at: Point, period: Int) -> Units {
+  weight = count * powers.power_units(at.exponent)
+  Units { least: weight, most: weight }.after(period - at.period)
+}
+
 internal spec fn Units.plus(self, other: Units) -> Units {
   Units { least: @least + other.least, most: @most + other.most }
 }

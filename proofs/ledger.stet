@@ -4,6 +4,7 @@ part of ledger
 
 // A word's total at the current landmark.
 internal spec fn Ledger.units_of(self, word: [u8]) -> Units {
+  opaque
   @units_at(@words.catalog().number_of(word))
 }
 

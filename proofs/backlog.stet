@@ -1,0 +1,227 @@
+// What's waiting for each word, and how that adds up as the mentions go in, in any order.
+
+part of backlog
+
+// What the mentions of a word that are waiting weigh, at the window's landmark.
+internal spec fn Backlog.units_of(self, word: [u8], window: Window) -> Units {
+  @units_among(@places(), @mentions.size, word, window)
+}
+
+// The same, for just those of the first `size` mentions that have a bit in `places`.
+spec fn Backlog.units_among(self, places: u32, size: Int, word: [u8], window: Window) -> Units {
+  if not (0 < size <= @mentions.size) { return Units {} }
+  earlier = @units_among(places, size - 1, word, window)
+  if has_bit32(places, size - 1) { earlier.plus(@share(size - 1, word, window)) } else { earlier }
+}
+
+spec fn Backlog.share(self, i: Int, word: [u8], window: Window) -> Units {
+  mention = @mentions.get(i) else return Units {}
+  if kept_word(mention.key, @long) == word { mention.units(window) } else { Units {} }
+}
+
+spec fn Waiting.units(self, window: Window) -> Units {
+  weight_units(@count, locate(@at, window.half_life), window.period)
+}
+
+// No mention is from after the window, and the usual ones are from within it.
+internal spec fn Backlog.suits(self, window: Window) -> Bool {
+  every i, mention in @mentions {
+    locate(mention.at, window.half_life).period <= window.period
+      and (has_bit32(@unusual, i) or window.has(mention.at))
+  }
+}
+
+spec fn Waiting.has_factor(self, factor: U128, window: Window) -> Bool {
+  if window.has(@at) {
+    factor.value() == powers.power_units(locate(@at, window.half_life).exponent)
+  }
+}
+
+spec fn Backlog.has_factors(self, factors: [U128; capacity], window: Window) -> Bool {
+  every i, mention in @mentions { mention.has_factor(factors[i], window) }
+}
+
+// The ledger has gained the mentions at these places, and nothing else.
+spec fn Backlog.has_added(
+  self,
+  places: u32,
+  ledger: Ledger,
+  before: Ledger,
+  window: Window,
+) -> Bool {
+  ledger.period == before.period and every word: Text {
+    ledger.units_of(word)
+      == before.units_of(word).plus(@units_among(places, @mentions.size, word, window))
+  }
+}
+
+spec fn kept_bytes(key: Key, long: [u8]) -> [u8] {
+  at = Int(key.head) - long_mark
+  if at < 0 or at + 8 > long.size { return [] }
+  long[at + 8..][..min(Int(long.load_le64(at)), long.size - at - 8)]
+}
+
+spec fn kept_word(key: Key, long: [u8]) -> [u8] {
+  opaque
+  key.word(kept_bytes(key, long))
+}
+
+spec fn is_kept(key: Key, long: [u8]) -> Bool {
+  opaque
+  at = Int(key.head) - long_mark
+  key.is_for(kept_word(key, long))
+    and (at < 0 or (at + 8 <= long.size and at + 8 + long.load_le64(at) <= long.size))
+}
+
+proof fn stays_kept(key: Key, long: [u8], longer: [u8]) {
+  require is_kept(key, long), long.is_prefix_of(longer)
+  claim is_kept(key, longer) and kept_word(key, longer) == kept_word(key, long)
+
+  unfold is_kept(key, long)
+  unfold kept_word(key, long)
+  unfold kept_word(key, longer)
+  at = Int(key.head) - long_mark
+  prove if at >= 0 { longer.load_le64(at) == long.load_le64(at) }
+  prove kept_bytes(key, longer) == kept_bytes(key, long)
+  unfold is_kept(key, longer)
+}
+
+proof fn keeps_word(long: [u8], key: Key, word: [u8], kept: Key, longer: [u8]) {
+  require key.is_for(word), kept.tail == key.tail, long.is_prefix_of(longer)
+  require if key.is_long() {
+    kept.head == long_mark + long.size
+      and longer.size == long.size + 8 + word.size
+      and longer.load_le64(long.size) == word.size
+      and longer[long.size + 8..] == word
+  } else {
+    kept == key
+  }
+
+  claim is_kept(kept, longer) and kept_word(kept, longer) == word and kept.hash() == key.hash()
+
+  keys_agree(key, word, key, word)
+  unfold kept_word(kept, longer)
+  prove kept_word(kept, longer) == word
+}
+
+proof fn Backlog.has_key_at(self, i: Int) {
+  require 0 <= i < @mentions.size
+
+  key = @mentions[i].key
+  claim key.word(kept_bytes(key, @long)) == kept_word(key, @long)
+    and key.is_for(kept_word(key, @long))
+
+  unfold is_kept(key, @long)
+  unfold kept_word(key, @long)
+}
+
+proof fn Backlog.starts_as(self, before: Backlog, size: Int, word: [u8], window: Window) {
+  require 0 <= size <= before.mentions.size <= @mentions.size
+  require every i in 0..size {
+    @mentions[i] == before.mentions[i]
+      and kept_word(@mentions[i].key, @long) == kept_word(@mentions[i].key, before.long)
+  }
+
+  claim @units_among(@places(), size, word, window)
+    == before.units_among(before.places(), size, word, window)
+
+  if size > 0 { @starts_as(before, size - 1, word, window) }
+}
+
+proof fn Backlog.has_nothing_at_no_places(self, size: Int, word: [u8], window: Window) {
+  claim @units_among(0, size, word, window) == Units {}
+
+  if size > 0 { @has_nothing_at_no_places(size - 1, word, window) }
+}
+
+// A mention with another hash is of another word.
+proof fn Backlog.has_word_only_at(
+  self,
+  places: u32,
+  size: Int,
+  key: Key,
+  word: [u8],
+  window: Window,
+) {
+  require 0 <= size <= @mentions.size, key.is_for(word)
+  require every i in 0..size { has_bit32(places, i) == (@hashes[i] == key.hash()) }
+  claim @units_among(places, size, word, window) == @units_among(@places(), size, word, window)
+
+  if size > 0 {
+    @has_word_only_at(places, size - 1, key, word, window)
+    @has_key_at(size - 1)
+    keys_agree(key, word, @mentions[size - 1].key, kept_word(@mentions[size - 1].key, @long))
+  }
+}
+
+proof fn Backlog.counts_both(self, a: u32, b: u32, size: Int, word: [u8], window: Window) {
+  require a & b == 0, 0 <= size <= @mentions.size
+  claim @units_among(a | b, size, word, window)
+    == @units_among(a, size, word, window).plus(@units_among(b, size, word, window))
+
+  if size > 0 { @counts_both(a, b, size - 1, word, window) }
+}
+
+proof fn Backlog.counts_one_more(self, places: u32, i: Int, size: Int, word: [u8], window: Window) {
+  require 0 <= i < capacity, not has_bit32(places, i), 0 <= size <= @mentions.size
+  claim @units_among(places | (u32(1) << i), size, word, window)
+    == @units_among(places, size, word, window)
+      .plus(if i < size { @share(i, word, window) } else { Units {} })
+
+  if size > 0 {
+    @counts_one_more(places, i, size - 1, word, window)
+    prove has_bit32(places | (u32(1) << i), size - 1)
+      == (has_bit32(places, size - 1) or i == size - 1)
+  }
+}
+
+proof fn Backlog.adds_none(self, ledger: Ledger, window: Window) {
+  claim @has_added(0, ledger, ledger, window)
+
+  prove every word: Text { @units_among(0, @mentions.size, word, window) == Units {} } by {
+    @has_nothing_at_no_places(@mentions.size, word, window)
+  }
+}
+
+proof fn Backlog.adds_one(
+  self,
+  places: u32,
+  i: Int,
+  ledger: Ledger,
+  earlier: Ledger,
+  first: Ledger,
+  window: Window,
+) {
+  require 0 <= i < @mentions.size,
+    not has_bit32(places, i),
+    @has_added(places, earlier, first, window)
+  require ledger.has_gained(earlier, kept_word(@mentions[i].key, @long), @mentions[i].units(window))
+  claim @has_added(places | (u32(1) << i), ledger, first, window)
+
+  prove every word: Text {
+    ledger.units_of(word) == first.units_of(word)
+      .plus(@units_among(places | (u32(1) << i), @mentions.size, word, window))
+  } by {
+    @counts_one_more(places, i, @mentions.size, word, window)
+  }
+}
+
+proof fn Backlog.adds_both(
+  self,
+  a: u32,
+  b: u32,
+  ledger: Ledger,
+  earlier: Ledger,
+  first: Ledger,
+  window: Window,
+) {
+  require a & b == 0, @has_added(a, earlier, first, window), @has_added(b, ledger, earlier, window)
+  claim @has_added(a | b, ledger, first, window)
+
+  prove every word: Text {
+    ledger.units_of(word)
+      == first.units_of(word).plus(@units_among(a | b, @mentions.size, word, window))
+  } by {
+    @counts_both(a, b, @mentions.size, word, window)
+  }
+}
