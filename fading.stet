@@ -7,17 +7,17 @@
 
 pub module
 
-part proofs/laws
+part proofs/laws, proofs/tally
 
 import parallel
 import ./backlog { Backlog, Change }
 import ./fixed
-import ./key { Key, key_of }
+import ./key { Key, key_of, keys_agree, text_has_text_bytes }
 import ./ledger { Ledger }
 import ./ranking
 import ./score as scores
 import ./timeline { Point, Window, locate }
-import ./total as sums
+import ./total as sums { Units }
 
 pub type Fixed = fixed.Fixed
 pub type HalfLife = timeline.HalfLife
@@ -71,9 +71,13 @@ pub type Board {
 }
   claim @period == locate(@latest, @half_life).period
   claim @ledger.period == @period and @window.period == @period and @window.half_life == @half_life
+  claim @backlog.suits(@window)
 
 // Returns a board with no words. A count is worth half as much after each `half_life`.
 pub fn Board.new(half_life: HalfLife) -> Board {
+  claim result.half_life == half_life
+  claim every word: Text { result.tally(word).units == Units {} }
+
   latest = Moment.epoch() - (1 << 59) * 1us
   period = locate(latest, half_life).period
   Board {
@@ -99,32 +103,87 @@ pub fn Board.add(edit self, word: Str, count: Count, at: Moment) {
   claim @latest == if count == 0 { before.latest } else { max(before.latest, at) }
 
   // The word's own total gains the mention's weight.
-  tested claim if count > 0 {
-    @total(word).is_sum_of(before.total(word), sums.weigh(count, locate(at, @half_life)), @period)
+  claim if count > 0
+      and before.total(word) returns was
+      and @total(word) returns total
+      and sums.weigh(count, locate(at, @half_life)) returns weight {
+    total.is_sum_of(was, weight, @period)
+  } by {
+    if count > 0 { @has_gained(before, word, count, locate(at, @half_life)) }
   }
 
-  // No other total changes by a bit, except that it's measured from the new landmark.
-  tested claim before.words().all(other => {
-    other == word or @total(other) == before.total(other).moved_to(@period)
-  })
+  // No other total changes by a bit, except that it's measured from the new landmark. That includes
+  // the words that have never been mentioned.
+  claim every other: Text {
+    if (other != word or count == 0)
+        and before.total(other) returns was
+        and @total(other) returns total {
+      total == was.moved_to(@period)
+    }
+  } by {
+    if other != word or count == 0 { @has_only_moved(before, other) }
+  }
+
+  // The same two, in the terms that the laws use.
+  claim every other: Text {
+    @tally(other) == before.tally(other).hear(other, Mention { word, count, at }, @half_life)
+  }
 
   @record(word, count, at)
 }
 
 // Adds each mention in turn, a little faster than `add` does.
 pub simd fn Board.add_all(edit self, mentions: [Mention]) {
+  spec before = old self
+
+  claim @half_life == before.half_life and @latest == latest_of(before.latest, mentions)
+
+  // Each total ends up as it would if `add` were called for each mention in turn.
+  claim every word: Text {
+    @tally(word) == before.tally(word).hear_all(word, mentions, @half_life)
+  }
+
+  // So the total of a word that isn't mentioned is only measured from the new landmark.
+  claim every word: Text {
+    if not is_mentioned(word, mentions)
+        and before.total(word) returns was
+        and @total(word) returns total {
+      total == was.moved_to(@period)
+    }
+  } by {
+    only_moves(before.tally(word), word, mentions, @half_life)
+    if not is_mentioned(word, mentions) { @has_only_moved(before, word) }
+  }
+
   for i, mention in mentions {
+    invariant @half_life == before.half_life and @latest == latest_of(before.latest, mentions[..i])
+    invariant every word: Text {
+      @tally(word) == before.tally(word).hear_all(word, mentions[..i], @half_life)
+    }
+
     if mentions.get(i + 16) is some(later) { later.word.bytes.prefetch(0) }
     @record(mention.word, mention.count, mention.at)
   }
 }
 
 inline fn Board.record(edit self, word: Str, count: Count, at: Moment) {
+  spec before = old self
+
+  claim @half_life == before.half_life
+  claim @latest == if count == 0 { before.latest } else { max(before.latest, at) }
+  claim every other: Text {
+    @tally(other) == before.tally(other).hear(other, Mention { word, count, at }, @half_life)
+  }
+
   if count == 0 { return }
 
+  proof timeline.locate_keeps_order(min(@latest, at), max(@latest, at), @half_life)
   if not @window.has(at) and at > @latest { @advance_to(at) }
   @latest = max(@latest, at)
+  prove @period == max(before.period, locate(at, @half_life).period)
+  prove every other: Text { @tally(other) == before.tally(other).moved_to(@period) }
 
+  proof text_has_text_bytes(word)
   key = key_of(word)
   hash = key.hash()
   if @ledger.size() < @large_size {
@@ -138,6 +197,15 @@ inline fn Board.record(edit self, word: Str, count: Count, at: Moment) {
 }
 
 simd fn Board.add_at_once(edit self, key: Key, hash: u32, word: Str, count: Count, at: Moment) {
+  proved require key.is_for(word), hash == key.hash()
+  claim @ledger.has_gained(
+    old @ledger,
+    word,
+    sums.weight_units(count, locate(at, @half_life), @period),
+  )
+  claim identical(self, Board { ..old self, ledger: @ledger })
+
+  proof keys_agree(key, word, key, word)
   @ledger.add(key, hash, word, sums.weigh(count, @window.locate(at)))
 }
 
@@ -145,7 +213,9 @@ simd fn Board.add_at_once(edit self, key: Key, hash: u32, word: Str, count: Coun
 fn Board.advance_to(edit self, at: Moment) {
   require at > @latest
   claim @latest == at and @half_life == old @half_life
+  claim every word: Text { @tally(word) == (old self).tally(word).moved_to(@period) }
 
+  proof timeline.locate_keeps_order(@latest, at, @half_life)
   if not @backlog.is_empty() { @backlog.flush(edit @ledger, @window) }
 
   @latest = at
@@ -156,8 +226,9 @@ fn Board.advance_to(edit self, at: Moment) {
 
 // Returns a word's total, measured from the current landmark.
 pub inline fn Board.total(self, word: Str) -> Total {
-  claim result.period == @period
+  claim result.period == @period and result.units() == @tally(word).units
 
+  proof text_has_text_bytes(word)
   key = key_of(word)
   @backlog.total(@ledger, @window, key, key.hash(), word)
 }
@@ -171,6 +242,7 @@ pub simd fn Board.score(self, word: Str, now: Moment) -> Score fails TooEarly {
   }
 
   // The decay is worked out while the index is loading.
+  proof text_has_text_bytes(word)
   key = key_of(word)
   hash = key.hash()
   @ledger.words.prefetch_index(hash)
@@ -264,8 +336,45 @@ inline fn Board.reading_point(self, now: Moment) -> Point fails TooEarly {
   @window.locate(now)
 }
 
-// Every word that has been mentioned. One that's waiting may be listed twice.
-spec fn Board.words(self) -> List<Text> {
-  @ledger.words.cells.map(cell => @ledger.words.spelling(cell.key()))
-    + @backlog.changes(@ledger, @window).map(change => change.word)
+// One word's total in exact numbers, and the period that it's measured in. This is the plain model
+// that the claims judge a board by.
+spec data Tally { period: Int, units: Units }
+
+spec fn Board.tally(self, word: Str) -> Tally {
+  opaque
+
+  claim result.period == @period
+
+  Tally { period: @period, units: @ledger.units_of(word).plus(@backlog.units_of(word, @window)) }
+}
+
+spec fn Tally.moved_to(self, period: Int) -> Tally {
+  Tally { period, units: @units.after(period - @period) }
+}
+
+// A mention of any word may move the landmark, and one of this word then adds its weight.
+spec fn Tally.hear(self, word: Str, mention: Mention, half_life: HalfLife) -> Tally {
+  if mention.count == 0 { return self }
+
+  point = locate(mention.at, half_life)
+  moved = @moved_to(max(@period, point.period))
+  if mention.word != word { return moved }
+  Tally { ..moved, units: moved.units.plus(sums.weight_units(mention.count, point, moved.period)) }
+}
+
+spec fn Tally.hear_all(self, word: Str, mentions: [Mention], half_life: HalfLife) -> Tally {
+  claim result.period >= @period
+
+  last = mentions.last() else return self
+  @hear_all(word, mentions[..mentions.size - 1], half_life).hear(word, last, half_life)
+}
+
+spec fn is_mentioned(word: Str, mentions: [Mention]) -> Bool {
+  any mention in mentions { mention.word == word and mention.count > 0 }
+}
+
+spec fn latest_of(start: Moment, mentions: [Mention]) -> Moment {
+  last = mentions.last() else return start
+  earlier = latest_of(start, mentions[..mentions.size - 1])
+  if last.count == 0 { earlier } else { max(earlier, last.at) }
 }

@@ -26,6 +26,7 @@ const last_shifts: [u32; 13] = [0, 0, 0, 0, 0, 0, 0, 0, 0, 1 << 24, 1 << 16, 1 <
 internal inline fn key_of(word: [u8]) -> Key {
   claim if is_word(word) { result.is_for(word) and result.word(word) == word }
   claim if word.size <= key_size and has_text_bytes(word) { result.packs(word) }
+  claim if word.size > key_size { result.head == long_mark }
 
   size = word.size
   if 4 <= size <= key_size {
