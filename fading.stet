@@ -236,10 +236,7 @@ pub inline fn Board.total(self, word: Str) -> Total {
 // Returns bounds on the sum of count * 2^(-age / half_life) over all of a word's mentions.
 pub simd fn Board.score(self, word: Str, now: Moment) -> Score fails TooEarly {
   claim fails == (now < @latest)
-  claim if succeeds {
-    result.low.units() == scores.low_units(@total(word), locate(now, @half_life))
-      and result.high.units() == scores.high_units(@total(word), locate(now, @half_life))
-  }
+  claim if succeeds { @tally(word).gives(result, locate(now, @half_life)) }
 
   // The decay is worked out while the index is loading.
   proof text_has_text_bytes(word)
@@ -249,7 +246,7 @@ pub simd fn Board.score(self, word: Str, now: Moment) -> Score fails TooEarly {
   point = @reading_point(now)
   decay = scores.decay_at(point.exponent)
   total = @backlog.total(@ledger, @window, key, hash, word)
-  prove total == @total(word)
+  prove total.units() == @tally(word).units
   scores.decayed_score(total.moved_to(point.period), decay)
 }
 
@@ -350,6 +347,13 @@ spec fn Board.tally(self, word: Str) -> Tally {
 
 spec fn Tally.moved_to(self, period: Int) -> Tally {
   Tally { period, units: @units.after(period - @period) }
+}
+
+// Says whether this is the score that the total has at that time.
+spec fn Tally.gives(self, score: Score, now: Point) -> Bool {
+  0 <= @units.least <= @units.most
+    and score.low.units() == scores.low_units(@units, @period, now)
+    and score.high.units() == scores.high_units(@units, @period, now)
 }
 
 // A mention of any word may move the landmark, and one of this word then adds its weight.

@@ -2,6 +2,7 @@
 
 part proofs/ledger
 
+import cost
 import ./cell { Cell, dropped_limit, stamp_limit, word2_limit }
 import ./contenders { Contenders }
 import ./fixed { Fixed }
@@ -53,7 +54,9 @@ internal fn Ledger.move_to(edit self, period: Period) {
   spec before = old self
 
   require period >= @period
-  claim @period == period and identical(@words, before.words)
+  claim @period == period
+  claim identical(@words, before.words) and identical(@spills, before.spills)
+  claim cost.steps() <= 1000
   claim every word: Text {
     @units_of(word) == before.units_of(word).after(period - before.period)
   }

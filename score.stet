@@ -6,7 +6,7 @@ import u128 { U128 }
 import ./fixed { Fixed }
 import ./powers { Exponent, max_exponent }
 import ./timeline { Point }
-import ./total { Total, halved_down, halved_up }
+import ./total { Total, Units, halved_down, halved_up }
 
 // The true score is at least `low` and at most `high`.
 pub data Score { low: Fixed = Fixed {}, high: Fixed = Fixed {} } where low <= high
@@ -59,8 +59,8 @@ internal inline fn decay_at(exponent: Exponent) -> U128 {
 // Returns what a total is worth at a time that isn't before its landmark.
 internal inline fn read_score(total: Total, now: Point) -> Score {
   require now.period >= total.period
-  claim result.low.units() == low_units(total, now)
-  claim result.high.units() == high_units(total, now)
+  claim result.low.units() == low_units(total.units(), total.period, now)
+  claim result.high.units() == high_units(total.units(), total.period, now)
 
   decayed_score(total.moved_to(now.period), decay_at(now.exponent))
 }
@@ -93,15 +93,15 @@ inline fn bounds(least: Fixed, most: Fixed) -> Score {
   Score { low: least, high: most.plus(most.shifted_down(margin_bits)).plus(Fixed { word0: 2 }) }
 }
 
-// The bounds that `read_score` returns, in units of 2^-64.
+// The bounds that `read_score` returns for a total from some period, in units of 2^-64.
 
-internal spec fn low_units(total: Total, now: Point) -> Int {
-  decayed(halved_down(total.sum.units(), now.period - total.period), now.exponent)
+internal spec fn low_units(total: Units, period: Int, now: Point) -> Int {
+  decayed(halved_down(total.least, now.period - period), now.exponent)
 }
 
-internal spec fn high_units(total: Total, now: Point) -> Int {
-  if total.most_units() == 0 { return 0 }
-  widened(decayed(halved_up(total.most_units(), now.period - total.period), now.exponent))
+internal spec fn high_units(total: Units, period: Int, now: Point) -> Int {
+  if total.most == 0 { return 0 }
+  widened(decayed(halved_up(total.most, now.period - period), now.exponent))
 }
 
 spec fn widened(most: Int) -> Int { most + most / (1 << 47) + 2 }

@@ -2,15 +2,15 @@
 
 part of score
 
-internal proof fn time_never_raises(total: Total, earlier: Point, later: Point) {
-  require total.period <= earlier.period, earlier.steps() <= later.steps()
-  claim low_units(total, later) <= low_units(total, earlier)
-  claim high_units(total, later) <= high_units(total, earlier)
+internal proof fn time_never_raises(total: Units, period: Int, earlier: Point, later: Point) {
+  require 0 <= total.least <= total.most, period <= earlier.period, earlier.steps() <= later.steps()
+  claim low_units(total, period, later) <= low_units(total, period, earlier)
+  claim high_units(total, period, later) <= high_units(total, period, earlier)
 
-  first = earlier.period - total.period
-  last = later.period - total.period
-  least = halved_down(total.sum.units(), first)
-  most = halved_up(total.most_units(), first)
+  first = earlier.period - period
+  last = later.period - period
+  least = halved_down(total.least, first)
+  most = halved_up(total.most, first)
   if first == last {
     decay_falls(least, earlier.exponent, later.exponent)
     decay_falls(most, earlier.exponent, later.exponent)
@@ -18,12 +18,12 @@ internal proof fn time_never_raises(total: Total, earlier: Point, later: Point) 
     // All that's left at the end of one period is at least all that the next one starts with.
     decay_is_within_a_period(least, earlier.exponent)
     decay_is_within_a_period(most, earlier.exponent)
-    halving_falls(total.sum.units(), first + 1, last)
-    halving_falls(total.most_units(), first + 1, last)
+    halving_falls(total.least, first + 1, last)
+    halving_falls(total.most, first + 1, last)
 
     // Within the later period, neither bound gets back above where it started.
-    decay_is_within_a_period(halved_down(total.sum.units(), last), later.exponent)
-    decay_is_within_a_period(halved_up(total.most_units(), last), later.exponent)
+    decay_is_within_a_period(halved_down(total.least, last), later.exponent)
+    decay_is_within_a_period(halved_up(total.most, last), later.exponent)
   }
 }
 

@@ -52,3 +52,51 @@ proof fn Board.has_gained(self, before: Board, word: Str, count: Count, at: Poin
   @reads_tally(word)
   before.reads_tally(word)
 }
+
+spec fn share_of(word: Str, mention: Mention, period: Int, half_life: HalfLife) -> Units {
+  if mention.word != word or mention.count == 0 { return Units {} }
+  sums.weight_units(mention.count, locate(mention.at, half_life), period)
+}
+
+// Within one period, a total is just a sum.
+proof fn adds_up(start: Tally, word: Str, mentions: [Mention], period: Int, half_life: HalfLife) {
+  gain = Units {
+    least: mentions.sum(mention => share_of(word, mention, period, half_life).least),
+    most: mentions.sum(mention => share_of(word, mention, period, half_life).most),
+  }
+
+  require start.period <= period
+  require every mention in mentions { is_within(mention, start.period, period, half_life) }
+
+  claim if mentions.sum(mention => mention.count) == 0 {
+    gain == Units {} and start.hear_all(word, mentions, half_life) == start
+  } else {
+    start.hear_all(word, mentions, half_life)
+      == Tally { period, units: start.moved_to(period).units.plus(gain) }
+  }
+
+  decreases mentions.size
+
+  if mentions.size > 0 {
+    adds_up(start, word, mentions[..mentions.size - 1], period, half_life)
+  }
+}
+
+proof fn order_is_ignored(
+  start: Tally,
+  word: Str,
+  a: [Mention],
+  b: [Mention],
+  period: Int,
+  half_life: HalfLife,
+) {
+  require is_permutation(b, a), start.period <= period
+  require every mention in a { is_within(mention, start.period, period, half_life) }
+  claim start.hear_all(word, a, half_life) == start.hear_all(word, b, half_life)
+
+  permutation_sum(b, a, mention => mention.count)
+  permutation_sum(b, a, mention => share_of(word, mention, period, half_life).least)
+  permutation_sum(b, a, mention => share_of(word, mention, period, half_life).most)
+  adds_up(start, word, a, period, half_life)
+  adds_up(start, word, b, period, half_life)
+}
