@@ -3,10 +3,11 @@
 // A power from 1 up to 2 is kept as its *excess* over 1, in units of 2^-64, so that it fills a
 // word. Every step rounds down, so no answer here is above the true power.
 
-part proofs/powers
+part proofs/accuracy, proofs/powers
 
 import big { Nat }
 import u128 { U128 }
+import ./roots { is_at_most, two_to }
 
 // An exponent is counted in steps of 2^-48 of a halving.
 internal const steps_per_halving = 1 << 48

@@ -44,3 +44,13 @@ test "the power rises wherever one table hands over to the next" {
     }
   }
 }
+
+test "the build's check of a table refuses an entry that's too high or too low" {
+  level = each(0..6)
+  expect has_true_entries(tables[level], level)
+
+  var entries = tables[level]
+  digit = each(1, 128, 255)
+  entries[digit] = each(entries[digit] + 1, entries[digit] - 2)
+  expect not has_true_entries(entries, level)
+}
