@@ -14,8 +14,9 @@ import ./backlog { Backlog, Change }
 import ./fixed
 import ./key { Key, key_of, keys_agree, text_has_text_bytes }
 import ./ledger { Ledger }
+import ./powers
 import ./ranking
-import ./score as scores
+import ./score as scores { Truth }
 import ./timeline { Point, Window, locate }
 import ./total as sums { Units }
 
@@ -75,7 +76,7 @@ pub type Board {
 
 // Returns a board with no words. A count is worth half as much after each `half_life`.
 pub fn Board.new(half_life: HalfLife) -> Board {
-  claim result.half_life == half_life
+  claim result.half_life == half_life and every at: Moment { result.latest <= at }
   claim every word: Text { result.tally(word).units == Units {} }
 
   latest = Moment.epoch() - (1 << 59) * 1us

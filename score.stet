@@ -1,12 +1,13 @@
 // Scores with error bounds: reading one from a total, and comparing two.
 
-part proofs/score
+part proofs/bounds, proofs/score
 
 import u128 { U128 }
 import ./fixed { Fixed }
-import ./powers { Exponent, max_exponent }
-import ./timeline { Point }
-import ./total { Total, Units, halved_down, halved_up }
+import ./powers { Exponent, max_exponent, steps_per_halving }
+import ./roots { is_at_most, two_to }
+import ./timeline { HalfLife, Point, locate }
+import ./total { Total, Units, halved_down, halved_up, weight_units }
 
 // The true score is at least `low` and at most `high`.
 pub data Score { low: Fixed = Fixed {}, high: Fixed = Fixed {} } where low <= high

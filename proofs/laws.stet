@@ -78,6 +78,64 @@ internal fn Board.ignores_batching(self, mentions: [Mention], word: Str) -> Bool
   batched.latest == single.latest and batched.total(word) == single.total(word)
 }
 
+// The true score is between the bounds, whatever was mentioned and whatever bits were dropped. That
+// score is irrational, so this works it out to any number of bits, rounded each way.
+internal fn score_after(
+  half_life: HalfLife,
+  mentions: [Mention],
+  word: Str,
+  now: Moment,
+  bits: ProofOnly<Size>,
+) -> Score fails TooEarly {
+  spec scale = 1 << bits
+  spec truth = true_score(word, mentions, now, half_life, scale)
+
+  claim fails == any mention in mentions { mention.count > 0 and mention.at > now }
+  claim if succeeds { result.low.units() * scale <= truth.up * (1 << 64) }
+  claim if succeeds { result.high.units() * scale >= truth.down * (1 << 64) }
+
+  // The bounds are close: a part in 2^47, a unit of 2^-64 for each mention of the word, and 5 more.
+  claim if succeeds {
+    result.high.units() - result.low.units()
+      <= result.low.units() / (1 << 47) + mention_count(word, mentions) + 5
+  }
+
+  var board = Board.new(half_life)
+  spec start = board.tally(word)
+  proof timeline.locate_keeps_order(board.latest, now, half_life)
+  proof latest_is_last(board.latest, mentions, now)
+  board.add_all(mentions)
+  proof if board.latest <= now {
+    (tally, point) = (board.tally(word), locate(now, half_life))
+    holds_true_score(start, word, mentions, now, half_life, scale)
+    scores.reading_holds(tally.units, tally.period, truth, point, scale)
+    drops_little(start, word, mentions, half_life)
+    scores.bounds_are_close(tally.units, tally.period, point, mention_count(word, mentions))
+  }
+
+  board.score(word, now)
+}
+
+// The sum of count * 2^(-age / half_life) over a word's mentions, times `scale`.
+spec fn true_score(
+  word: Str,
+  mentions: [Mention],
+  now: Moment,
+  half_life: HalfLife,
+  scale: Int,
+) -> Truth {
+  last = mentions.last() else return Truth {}
+  earlier = true_score(word, mentions[..mentions.size - 1], now, half_life, scale)
+  if last.word != word { return earlier }
+
+  worth = scores.true_worth(last.count, last.at, now, half_life, scale)
+  Truth { down: earlier.down + worth.down, up: earlier.up + worth.up }
+}
+
+spec fn mention_count(word: Str, mentions: [Mention]) -> Int {
+  mentions.count(mention => mention.word == word and mention.count > 0)
+}
+
 // Under one landmark, two weights give the same bits in either order, even if they're from before
 // that landmark. Any order can be reached by such swaps.
 internal fn weights_commute(total: Total, a: Total, b: Total, period: Period) -> Bool {

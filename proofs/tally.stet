@@ -100,3 +100,86 @@ proof fn order_is_ignored(
   adds_up(start, word, a, period, half_life)
   adds_up(start, word, b, period, half_life)
 }
+
+proof fn latest_is_last(start: Moment, mentions: [Mention], now: Moment) {
+  require start <= now
+  claim (latest_of(start, mentions) > now)
+    == any mention in mentions { mention.count > 0 and mention.at > now }
+  decreases mentions.size
+
+  if mentions.size > 0 { latest_is_last(start, mentions[..mentions.size - 1], now) }
+}
+
+proof fn holds_true_score(
+  start: Tally,
+  word: Str,
+  mentions: [Mention],
+  now: Moment,
+  half_life: HalfLife,
+  scale: Int,
+) {
+  end = start.hear_all(word, mentions, half_life)
+  point = locate(now, half_life)
+
+  require start.units == Units {}, start.period <= point.period, scale > 0
+  require every mention in mentions { mention.count == 0 or mention.at <= now }
+
+  claim end.period <= point.period
+  claim scores.holds(
+    end.units,
+    end.period,
+    true_score(word, mentions, now, half_life, scale),
+    point,
+    scale,
+  )
+
+  decreases mentions.size
+
+  if mentions.last() is some(last) {
+    earlier = mentions[..mentions.size - 1]
+    middle = start.hear_all(word, earlier, half_life)
+    truth = true_score(word, earlier, now, half_life, scale)
+    holds_true_score(start, word, earlier, now, half_life, scale)
+    if last.count > 0 {
+      timeline.locate_keeps_order(last.at, now, half_life)
+      scores.move_holds(middle.units, middle.period, end.period, truth, point, scale)
+      scores.weight_holds(last.count, last.at, now, half_life, end.period, scale)
+      scores.sum_holds(
+        middle.moved_to(end.period).units,
+        truth,
+        sums.weight_units(last.count, locate(last.at, half_life), end.period),
+        scores.true_worth(last.count, last.at, now, half_life, scale),
+        end.period,
+        point,
+        scale,
+      )
+    }
+  } else {
+    scores.nothing_holds(start.period, point, scale)
+  }
+}
+
+proof fn drops_little(start: Tally, word: Str, mentions: [Mention], half_life: HalfLife) {
+  end = start.hear_all(word, mentions, half_life)
+
+  require start.units == Units {}
+
+  claim scores.drops_at_most(end.units, mention_count(word, mentions))
+
+  decreases mentions.size
+
+  if mentions.last() is some(last) {
+    earlier = mentions[..mentions.size - 1]
+    middle = start.hear_all(word, earlier, half_life)
+    point = locate(last.at, half_life)
+    weight = last.count * powers.power_units(point.exponent)
+    drops_little(start, word, earlier, half_life)
+    powers.power_is_true(point.exponent)
+    scores.move_drops_no_more(
+      middle.units,
+      end.period - middle.period,
+      mention_count(word, earlier),
+    )
+    scores.move_drops_no_more(Units { least: weight, most: weight }, end.period - point.period, 1)
+  }
+}
