@@ -114,7 +114,7 @@ internal simd fn Backlog.flush(edit self, edit ledger: Ledger, window: Window) {
   spec before = old self
 
   proved require before.suits(window), window.period == ledger.period
-  claim @is_empty() and ledger.period == old ledger.period
+  claim @is_empty() and ledger.period == old ledger.period and ledger.tracks_as(old ledger)
   claim every word: Text {
     ledger.units_of(word) == (old ledger).units_of(word).plus(before.units_of(word, window))
   }

@@ -72,7 +72,7 @@ pub type Board {
 }
   claim @period == locate(@latest, @half_life).period
   claim @ledger.period == @period and @window.period == @period and @window.half_life == @half_life
-  claim @backlog.suits(@window)
+  claim @backlog.suits(@window) and @ledger.has_every_contender()
 
 // Returns a board with no words. A count is worth half as much after each `half_life`.
 pub fn Board.new(half_life: HalfLife) -> Board {

@@ -1,5 +1,7 @@
 // Unsigned fixed-point numbers of four words, with one word after the point.
 
+part proofs/grade
+
 import big { Nat }
 import u128 { U128 }
 

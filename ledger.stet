@@ -42,7 +42,7 @@ internal type Ledger {
   }
 
 internal fn Ledger.new(period: Period) -> Ledger {
-  claim result.period == period and result.size() == 0
+  claim result.period == period and result.size() == 0 and result.has_every_contender()
 
   Ledger { words: Lexicon.new(), period }
 }
@@ -54,7 +54,7 @@ internal fn Ledger.move_to(edit self, period: Period) {
   spec before = old self
 
   require period >= @period
-  claim @period == period
+  claim @period == period and @tracks_as(before)
   claim identical(@words, before.words) and identical(@spills, before.spills)
   claim cost.steps() <= 1000
   claim every word: Text {
@@ -70,6 +70,8 @@ internal fn Ledger.move_to(edit self, period: Period) {
   } by {
     @ages_alike(before, number)
   }
+
+  proof if before.has_every_contender() { @tracks_after_move(before) }
 }
 
 // Returns the total of the word with this number, measured from the current landmark.
@@ -116,6 +118,7 @@ inline fn Ledger.find_or_add(edit self, key: Key, hash: u32, word: [u8]) -> u32 
 
   proved require key.is_for(key.word(word)), hash == key.hash()
   claim result < @size() and @words.catalog().word(result) == key.word(word)
+  claim @tracks_as(before)
   claim @period == before.period
     and every other: Text { @units_of(other) == before.units_of(other) }
 
@@ -125,6 +128,17 @@ inline fn Ledger.find_or_add(edit self, key: Key, hash: u32, word: [u8]) -> u32 
   if number == size { @words.cells[number].set(@stamp, Fixed {}, 0, false) }
   prove @words.catalog().keys == catalog.keys
   prove every other in 0..=@size() { @units_at(other) == before.units_at(other) }
+  prove @has_same_contenders(before)
+  proof if before.has_every_contender() {
+    unfold before.has_every_contender()
+    prove every other in 0..@size() { @is_covered(other) } by {
+      prove other >= size or before.is_covered(other)
+    }
+
+    prove @lists_contenders()
+    unfold @has_every_contender()
+  }
+
   number
 }
 
@@ -132,7 +146,7 @@ inline fn Ledger.add_at(edit self, number: u32, weight: Total) {
   spec before = old self
 
   proved require weight.dropped == 0, number < before.size()
-  claim @is_same_except(before, number)
+  claim @is_same_except(before, number) and @tracks_as(before)
   claim @units_at(number)
     == before.units_at(number).plus(weight.units().after(@period - weight.period))
 
@@ -144,13 +158,20 @@ inline fn Ledger.add_at(edit self, number: u32, weight: Total) {
 inline fn Ledger.try_add_at(edit self, number: Size, weight: Fixed) -> Bool {
   spec before = old self
 
-  claim @is_same_except(before, number)
+  claim @is_same_except(before, number) and @tracks_as(before)
   claim @units_at(number)
     == before.units_at(number).plus(if result { exactly(weight) } else { Units {} })
 
   is_added = @words.cells[number].stamp() == @stamp
     and @words.cells[number].try_add(weight, @contenders.ceilings)
   prove @words.catalog().keys == before.words.catalog().keys
+  proof if before.has_every_contender() {
+    unfold before.has_every_contender()
+    prove before.is_covered(number)
+    prove @is_covered(number)
+    @keeps_tracking(before, number)
+  }
+
   is_added
 }
 
@@ -174,6 +195,7 @@ inline fn Ledger.store(edit self, number: u32, total: Total) {
 
   proved require total.period == before.period
   claim @is_same_except(before, number) and @units_at(number) == total.units()
+  claim @tracks_as(before)
 
   fits = total.sum.word3 == 0
     and total.sum.word2 < word2_limit
@@ -188,26 +210,63 @@ inline fn Ledger.store(edit self, number: u32, total: Total) {
   @words.cells[number].set(@stamp, total.sum, total.dropped, not fits)
   prove @words.catalog().keys == before.words.catalog().keys
   prove @is_same_except(before, number) and @units_at(number) == total.units()
+  proof if before.has_every_contender() { @keeps_tracking(before, number) }
   if not @words.cells[number].is_contender() and total.most() > @contenders.bar { @admit(number) }
 }
 
 fn Ledger.admit(edit self, number: u32) {
-  claim @is_same_except(old self, -1)
+  spec before = old self
+
+  claim @is_same_except(before, -1)
+  claim if before.lists_contenders()
+      and not before.is_marked(number)
+      and every other in 0..before.size() { other == number or before.is_covered(other) } {
+    @has_every_contender()
+  }
 
   @set_contender(number, true)
   @contenders.admit(number)
-  if not @contenders.is_full() { return }
+  prove @is_same_except(before, -1)
+  proof if before.lists_contenders()
+      and not before.is_marked(number)
+      and every other in 0..before.size() { other == number or before.is_covered(other) } {
+    prove @lists_contenders()
+    prove every other in 0..@size() { @is_covered(other) } by {
+      prove other == number or before.is_covered(other)
+    }
+
+    unfold @has_every_contender()
+  }
+
+  if @contenders.is_full() { @thin() }
+}
+
+fn Ledger.thin(edit self) {
+  spec before = old self
+
+  claim @is_same_except(before, -1) and @tracks_as(before)
 
   mosts = @contenders.numbers.map(contender => @total_at(contender).most())
-  for loser in @contenders.thin(mosts) {
-    invariant @is_same_except(old self, -1)
+  losers = @contenders.thin(mosts)
+  spec thinned = @contenders
+  for i, loser in losers {
+    invariant @is_same_except(before, -1) and identical(@contenders, thinned)
+    invariant every number in 0..@size() {
+      @is_marked(number) == (before.is_marked(number) and not is_listed(losers[..i], number))
+    }
 
     @set_contender(loser, false)
   }
+
+  proof if before.has_every_contender() { @tracks_after_thinning(before, mosts, losers) }
 }
 
 inline fn Ledger.set_contender(edit self, number: u32, is_contender: Bool) {
-  claim @is_same_except(old self, -1)
+  claim @is_same_except(old self, -1) and identical(@contenders, old @contenders)
+  claim number < @size() and @is_marked(number) == is_contender
+  claim every other in 0..@size() {
+    other == number or @is_marked(other) == (old self).is_marked(other)
+  }
 
   @words.cells[number].set_contender(is_contender)
   prove @words.catalog().keys == (old self).words.catalog().keys

@@ -131,3 +131,13 @@ internal proof fn faded_for_good(least: Int, most: Int, passed: Int, periods: In
   require 0 <= passed <= periods, halved_down(least, passed) == 0, 0 <= halved_up(most, passed) <= 1
   claim halved_down(least, periods) == 0 and halved_up(most, periods) == halved_up(most, passed)
 }
+
+internal proof fn halving_keeps_order(low: Int, high: Int, more: Int, fewer: Int) {
+  require 0 <= low <= high, 0 <= fewer <= more
+  claim halved_up(low, more) <= halved_up(high, fewer)
+  decreases more
+
+  if more > 0 {
+    halving_keeps_order(low, high, more - 1, min(fewer, more - 1))
+  }
+}

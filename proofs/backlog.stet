@@ -49,7 +49,7 @@ spec fn Backlog.has_added(
   before: Ledger,
   window: Window,
 ) -> Bool {
-  ledger.period == before.period and every word: Text {
+  ledger.period == before.period and ledger.tracks_as(before) and every word: Text {
     ledger.units_of(word)
       == before.units_of(word).plus(@units_among(places, @mentions.size, word, window))
   }

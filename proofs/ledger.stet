@@ -23,10 +23,58 @@ spec fn rest_of(spills: Map<u32, Total>, number: Int) -> Total? {
 
 // One word's total has gained this much, and no other has changed.
 internal spec fn Ledger.has_gained(self, before: Ledger, word: [u8], gain: Units) -> Bool {
-  @period == before.period and every other: Text {
+  @period == before.period and @tracks_as(before) and every other: Text {
     @units_of(other)
       == before.units_of(other).plus(if other.bytes == word { gain } else { Units {} })
   }
+}
+
+// The contenders are the cells that are marked so, each listed once, and no other word is above
+// the bar.
+internal spec fn Ledger.has_every_contender(self) -> Bool {
+  opaque
+  @lists_contenders() and every number in 0..@size() { @is_covered(number) }
+}
+
+internal spec fn Ledger.tracks_as(self, before: Ledger) -> Bool {
+  @has_every_contender() or not before.has_every_contender()
+}
+
+spec fn Ledger.lists_contenders(self) -> Bool {
+  numbers = @contenders.numbers
+  numbers.all_distinct(number => number)
+    and (every number in numbers { number < @size() })
+    and every number in 0..@size() { @is_marked(number) == is_listed(numbers, number) }
+}
+
+internal spec fn is_listed(numbers: [u32], number: Int) -> Bool {
+  any listed in numbers { listed == number }
+}
+
+spec fn Ledger.is_marked(self, number: Int) -> Bool {
+  @words.cells.get(number) is some(cell) and cell.is_contender()
+}
+
+spec fn Ledger.is_covered(self, number: Int) -> Bool {
+  @is_marked(number) or @units_at(number).most <= @contenders.bar.units()
+}
+
+spec fn Ledger.has_same_contenders(self, before: Ledger) -> Bool {
+  identical(@contenders, before.contenders)
+    and every number in 0..@size() { @is_marked(number) == before.is_marked(number) }
+}
+
+// A change to one total keeps the contenders right, as long as that one is covered.
+proof fn Ledger.keeps_tracking(self, before: Ledger, changed: Int) {
+  require before.has_every_contender(),
+    @is_same_except(before, changed),
+    @has_same_contenders(before)
+  claim @lists_contenders()
+    and every number in 0..@size() { number == changed or @is_covered(number) }
+  claim @has_every_contender() or not @is_covered(changed)
+
+  unfold before.has_every_contender()
+  unfold @has_every_contender()
 }
 
 spec fn Ledger.is_same_except(self, before: Ledger, changed: Int) -> Bool {
@@ -40,7 +88,7 @@ spec fn Ledger.is_same_except(self, before: Ledger, changed: Int) -> Bool {
 
 proof fn Ledger.gains_by_word(self, before: Ledger, number: Int, gain: Units) {
   require 0 <= number < @size(), @is_same_except(before, number)
-  require @units_at(number) == before.units_at(number).plus(gain)
+  require @units_at(number) == before.units_at(number).plus(gain), @tracks_as(before)
   claim @has_gained(before, @words.catalog().word(number), gain)
 
   @words.catalog().numbers_its_word(number)
@@ -74,4 +122,57 @@ proof fn fades_away(cell: Cell, periods: Int) {
   claim cell.units().after(periods) == cell.units().after(periods_to_fade)
 
   total.faded_for_good(cell.units().least, cell.units().most, periods_to_fade, periods)
+}
+
+// The bar fades no faster than the totals that are below it.
+proof fn Ledger.tracks_after_move(self, before: Ledger) {
+  periods = @period - before.period
+  bar = before.contenders.bar.units()
+
+  require periods >= 0, before.has_every_contender(), identical(@words, before.words)
+  require @contenders.numbers == before.contenders.numbers
+  require @contenders.bar.units() == total.halved_up(bar, min(periods, periods_to_fade))
+  require every number in 0..@size() { @units_at(number) == before.units_at(number).after(periods) }
+
+  claim @has_every_contender()
+
+  unfold before.has_every_contender()
+  prove every number in 0..@size() { @is_covered(number) } by {
+    prove before.is_covered(number)
+    if not @is_marked(number) {
+      total.halving_keeps_order(
+        before.units_at(number).most,
+        bar,
+        periods,
+        min(periods, periods_to_fade),
+      )
+    }
+  }
+
+  unfold @has_every_contender()
+}
+
+proof fn Ledger.tracks_after_thinning(self, before: Ledger, mosts: [Fixed], losers: [u32]) {
+  (was, numbers) = (before.contenders.numbers, @contenders.numbers)
+
+  require before.has_every_contender(), @is_same_except(before, -1), mosts.size == was.size
+  require is_permutation(numbers + losers, was), @contenders.bar >= before.contenders.bar
+  require every i, number in was {
+    mosts[i].units() == before.units_at(number).most
+      and (numbers.has(number) or mosts[i] <= @contenders.bar)
+  }
+
+  require every number in 0..@size() {
+    @is_marked(number) == (before.is_marked(number) and not is_listed(losers, number))
+  }
+
+  claim @has_every_contender()
+
+  unfold before.has_every_contender()
+  permutation_distinct(numbers + losers, was, number => number)
+  prove every number in numbers { was.has(number) and not losers.has(number) }
+  prove every number in was { numbers.has(number) or losers.has(number) }
+  prove @lists_contenders()
+  prove every number in 0..@size() { @is_covered(number) } by { prove before.is_covered(number) }
+  unfold @has_every_contender()
 }
