@@ -116,7 +116,9 @@ internal spec fn Key.is_for(self, word: [u8]) -> Bool {
     and if @is_long() { @tail == hash_long(word) } else { @packs(word) }
 }
 
-internal spec fn is_word(word: [u8]) -> Bool { word.size <= 1 << 48 and has_text_bytes(word) }
+internal spec fn is_word(word: [u8]) -> Bool {
+  word.size <= 1 << 48 and is_utf8(word) and has_text_bytes(word)
+}
 
 internal spec fn has_text_bytes(word: [u8]) -> Bool {
   every byte in word { byte <= 0xf4 }

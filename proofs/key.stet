@@ -104,3 +104,51 @@ internal proof fn keys_agree(a: Key, first: [u8], b: Key, second: [u8]) {
   if not a.is_long() { reads_back(a, first) }
   if not b.is_long() { reads_back(b, second) }
 }
+
+// The number that a word's first digits make.
+internal spec fn leading(word: [u8], count: Int) -> Int {
+  if count <= 0 { 0 } else { leading(word, count - 1) * 256 + digit(word, count - 1) }
+}
+
+internal proof fn leading_keeps_order(a: [u8], b: [u8], count: Int) {
+  require has_text_bytes(a), has_text_bytes(b), count >= 0
+  claim if leading(a, count) < leading(b, count) { a < b }
+  claim if leading(a, count) == leading(b, count) {
+    every at in 0..count { digit(a, at) == digit(b, at) }
+  }
+
+  decreases count
+
+  if count > 0 {
+    at = count - 1
+    leading_keeps_order(a, b, at)
+    if leading(a, at) == leading(b, at) and digit(a, at) < digit(b, at) {
+      prove at <= a.size by {
+        if at > a.size { prove digit(a, a.size) == digit(b, a.size) }
+      }
+
+      prove every k in 0..at { a[k] == b[k] } by { prove digit(a, k) == digit(b, k) }
+      less_past(a, b, at)
+    }
+  }
+}
+
+internal proof fn head_is_leading(key: Key, start: [u8], word: [u8]) {
+  require key.packs(start), start == word or (word.size >= 8 and start == word[..8])
+  claim key.head == leading(word, 8)
+  claim if start == word { key.head * (1 << 32) + key.tail == leading(word, key_size) }
+
+  unfold leading(word, key_size) 13
+}
+
+internal proof fn keys_keep_order(a: Key, first: [u8], b: Key, second: [u8]) {
+  require a.packs(first), b.packs(second)
+  claim ((a.head, a.tail) < (b.head, b.tail)) == (first < second)
+
+  head_is_leading(a, first, first)
+  head_is_leading(b, second, second)
+  leading_keeps_order(first, second, key_size)
+  leading_keeps_order(second, first, key_size)
+  reads_back(a, first)
+  reads_back(b, second)
+}

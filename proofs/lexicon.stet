@@ -166,3 +166,17 @@ internal proof fn Catalog.has_short_word(self, number: Int) {
 
   unfold stored_word(@keys[number], @long)
 }
+
+internal proof fn Lexicon.has_word_at(self, number: Int) {
+  require @catalog().is_valid(), 0 <= number < @cells.size
+  claim @is_key_of(@cells[number].key(), @catalog().word(number))
+    and key.is_word(@catalog().word(number))
+  claim number < u32.max_value()
+
+  unfold @catalog().is_valid()
+  unfold is_stored(@cells[number].key(), @long)
+}
+
+internal spec fn Lexicon.is_key_of(self, stored: Key, word: [u8]) -> Bool {
+  is_stored(stored, @long) and stored_word(stored, @long) == word
+}
