@@ -4,13 +4,14 @@
 // later time. They go by their upper bounds, because a word that's ahead of the next one is then
 // ahead of all the rest. Ties go by spelling, so that arrival order has no say.
 
+part proofs/sifting, proofs/tickets
+
 import parallel
 import sorted/numbers { sort_u64s }
 import ./backlog { Change }
 import ./fixed { Fixed }
-import ./key { Key }
-import ./ledger { Ledger }
-import ./lexicon { Lexicon }
+import ./key { Key, is_word, leading, leading_keeps_order }
+import ./ledger { Ledger, is_listed }
 
 // A word's number in the low bits, under as many of the bits that it's sorted by as there's room
 // for. Sorting these as plain numbers leaves only a few runs that need a closer look.
@@ -26,6 +27,7 @@ data Candidate { most: Fixed, key: Key, number: u32 }
 // size.
 internal fn highest_with(ledger: Ledger, changes: [Change], wanted: Size) -> List<u32> {
   require wanted > 0
+  proved require ledger.has_every_contender()
 
   // A change only raises a total, so it can't bring any other word onto the list.
   numbers = highest(ledger, wanted)
@@ -70,88 +72,241 @@ fn count_before(numbers: [u32], ledger: Ledger, most: Fixed, word: Str) -> Size 
   })
 }
 
+// Returns the numbers of the `wanted` highest words in the ledger, highest first.
 fn highest(ledger: Ledger, wanted: Size) -> List<u32> {
   require wanted > 0
+  proved require ledger.has_every_contender()
+  claim is_top(result, wanted, ledger)
+  claim every number in 0..ledger.size() { accounts_for(result, wanted, number, ledger) }
 
   contenders = ledger.contenders.numbers
   if wanted <= contenders.size < ledger.size() {
     // A word that's level with the bar could tie with one that isn't a contender.
-    best = highest_of(ledger, wanted, contenders.size, i => contenders[i])
-    if ledger.total_at(best[wanted - 1]).most() > ledger.contenders.bar { return best }
+    best = highest_of(ledger, wanted, :contenders)
+    if ledger.total_at(best[wanted - 1]).most() > ledger.contenders.bar {
+      proof contenders_are_enough(best, wanted, ledger)
+      return best
+    }
   }
 
-  highest_of(ledger, wanted, ledger.size(), i => u32(i))
+  best = highest_of(ledger, wanted, :everyone)
+  prove every number in 0..ledger.size() { accounts_for(best, wanted, number, ledger) } by {
+    prove Pool.everyone.number(number, ledger) == number
+  }
+
+  best
 }
 
-// Looks only at `count` words, whose numbers `number_at` gives.
-inline fn highest_of(
-  ledger: Ledger,
-  wanted: Size,
-  count: Size,
-  number_at: pure fn(Size) -> u32,
-) -> List<u32> {
-  require wanted > 0
+// The words to look at.
+type Pool = contenders | everyone
 
-  mask = (u64(1) << u64(ledger.size()).bit_width()) - 1
+inline fn Pool.size(self, ledger: Ledger) -> Size {
+  if self is :contenders { ledger.contenders.numbers.size } else { ledger.size() }
+}
+
+inline fn Pool.number_at(self, i: Size, ledger: Ledger) -> u32 {
+  claim result == @number(i, ledger)
+
+  if self is :contenders { ledger.contenders.numbers[i] } else { u32(i) }
+}
+
+inline fn highest_of(ledger: Ledger, wanted: Size, pool: Pool) -> List<u32> {
+  require wanted > 0
+  proved require ledger.has_every_contender()
+  claim is_top(result, wanted, ledger)
+  claim every i in 0..pool.size(ledger) {
+    accounts_for(result, wanted, pool.number(i, ledger), ledger)
+  }
+
+  count = pool.size(ledger)
+  mask = mask_for(ledger)
+  proof pool.has_no_repeats(ledger)
 
   // Tickets collect until they're worth sorting, and the last to survive then sets the bar.
   room = 2 * wanted + 64
-  var kept = List<Ticket>()
-  if count <= min(room, worth_threads) {
-    kept = List.filled_by(count, i => ticket(ledger, number_at(i), mask))
+  var kept = if count <= min(room, worth_threads) {
+    List.filled_by(count, i => ticket(ledger, pool.number_at(i, ledger), mask))
   } else if count <= room {
-    kept = parallel.filled_by(count, i => ticket(ledger, number_at(i), mask))
+    parallel.filled_by(count, i => ticket(ledger, pool.number_at(i, ledger), mask))
   } else {
-    var bar = u64.max_value(), last: Candidate? = none
+    sift(ledger, wanted, pool, room, mask)
+  }
 
-    // Newer words tend to score higher, so starting with them raises the bar sooner.
-    for i in reverse 0..count {
-      next = ticket(ledger, number_at(i), mask)
-      if next > bar { continue }
-      if (next | mask) == bar and last is some(other) {
-        if not comes_before(candidate(ledger, number_at(i)), other, ledger.words) { continue }
-      }
+  spec sifted = kept
+  prove if count <= room {
+    kept.size == count and every i in 0..count {
+      is_ticket(kept[i], ledger, mask) and number_in(kept[i], mask) == pool.number(i, ledger)
+    }
+  }
 
-      kept.push(next)
-      if kept.size == room {
-        keep_highest(edit kept, wanted, ledger, mask)
-        bar = kept[wanted - 1] | mask
-        last = candidate(ledger, u32(kept[wanted - 1] & mask))
+  prove are_tickets(kept, ledger, mask)
+  prove every i in 0..count {
+    survives_or_loses(pool.number(i, ledger), kept, wanted, ledger, mask)
+  }
+
+  keep_highest(edit kept, wanted, ledger, mask)
+  numbers = kept.map(next => u32(next & mask))
+  prove numbers == numbers_in(kept, mask)
+  prove every i in 0..count {
+    accounts_for(numbers, wanted, pool.number(i, ledger), ledger)
+  } by {
+    stays_accounted_for(pool.number(i, ledger), kept, sifted, wanted, ledger, mask)
+  }
+
+  numbers
+}
+
+// Returns at most `room` tickets, among which are those of the `wanted` highest words.
+inline fn sift(ledger: Ledger, wanted: Size, pool: Pool, room: Int, mask: u64) -> List<Ticket> {
+  proved require 0 < wanted <= room, is_mask_for(mask, ledger), pool.is_distinct(ledger)
+  claim are_tickets(result, ledger, mask)
+  claim every i in 0..pool.size(ledger) {
+    survives_or_loses(pool.number(i, ledger), result, wanted, ledger, mask)
+  }
+
+  var kept = List<Ticket>(), bar = u64.max_value(), last: Candidate? = none
+
+  // Newer words tend to score higher, so starting with them raises the bar sooner.
+  for i in reverse 0..pool.size(ledger) {
+    invariant are_tickets(kept, ledger, mask)
+    invariant every k in 0..i { not has_number(kept, pool.number(k, ledger), mask) }
+    invariant if last is some(other) {
+      other.is_in(ledger)
+        and kept.size >= wanted
+        and is_bar_of(bar, other.number, ledger, mask)
+        and every next in kept { not is_above(other.number, number_in(next, mask), ledger) }
+    } else {
+      bar == u64.max_value()
+    }
+
+    invariant every k in i..pool.size(ledger) {
+      has_number(kept, pool.number(k, ledger), mask)
+        or (last is some(other) and is_above(other.number, pool.number(k, ledger), ledger))
+    }
+
+    number = pool.number_at(i, ledger)
+    next = ticket(ledger, number, mask)
+    proof if last is some(other) {
+      meets_bar(next, bar, other.number, ledger, mask)
+      breaks_ties(number, other.number, ledger)
+    }
+
+    if next > bar { continue }
+    if (next | mask) == bar and last is some(other) {
+      if comes_before(other, candidate(ledger, number), ledger) { continue }
+    }
+
+    kept.push(next)
+    prove number_in(kept[kept.size - 1], mask) == number
+    if kept.size == room {
+      keep_highest(edit kept, wanted, ledger, mask)
+      bar = kept[wanted - 1] | mask
+      last = candidate(ledger, u32(kept[wanted - 1] & mask))
+      prove is_bar_of(bar, number_in(kept[wanted - 1], mask), ledger, mask)
+      prove every k in 0..wanted - 1 {
+        is_above(numbers_in(kept, mask)[k], numbers_in(kept, mask)[wanted - 1], ledger)
       }
     }
   }
 
-  keep_highest(edit kept, wanted, ledger, mask)
-  kept.map(next => u32(next & mask))
+  kept
+}
+
+// Returns the low bits of a ticket, which have room for any word's number.
+inline fn mask_for(ledger: Ledger) -> u64 {
+  claim is_mask_for(result, ledger)
+
+  proof if ledger.size() > 0 { ledger.words.has_word_at(ledger.size() - 1) }
+  (u64(1) << u64(ledger.size()).bit_width()) - 1
 }
 
 inline fn ticket(ledger: Ledger, number: u32, mask: u64) -> Ticket {
-  (~ledger.total_at(number).most().grade() & ~mask) | u64(number)
+  claim if is_mask_for(mask, ledger) {
+    is_ticket(result, ledger, mask) and number_in(result, mask) == number
+  }
+
+  most = ledger.total_at(number).most()
+  next = (~most.grade() & ~mask) | u64(number)
+  proof if is_mask_for(mask, ledger) {
+    joins(~most.grade(), number, mask)
+    prove is_graded(next, most, ledger, mask)
+  }
+
+  next
 }
 
 fn keep_highest(edit tickets: List<Ticket>, wanted: Size, ledger: Ledger, mask: u64) {
+  spec before = old tickets
+
+  proved require wanted > 0, is_mask_for(mask, ledger), are_tickets(tickets, ledger, mask)
+  claim tickets.size == min(wanted, before.size) and every next in tickets { before.has(next) }
+  claim are_tickets(tickets, ledger, mask) and is_ranked(numbers_in(tickets, mask), ledger)
+  claim every next in before {
+    tickets.has(next)
+      or (tickets.size == wanted
+        and is_above(number_in(tickets[wanted - 1], mask), number_in(next, mask), ledger))
+  }
+
+  proof tickets_are_coarse(tickets, ledger, mask)
   sort_u64s(edit tickets)
-  for_each_run(edit tickets, wanted, mask, (edit run) => sort_close(edit run, ledger, mask))
+  spec sorted = tickets
+  proof starts_sorting(sorted, before, ledger, mask)
+  var start: Size = 0
+  while start < min(wanted, tickets.size) {
+    invariant is_sorted_up_to(start, tickets, sorted, ledger, mask)
+
+    spec earlier = tickets
+    end = end_of_run(tickets, start, mask)
+    if end - start > 1 { sort_close(edit tickets[start..end], ledger, mask) }
+    proof sorts_run(start, end, tickets, earlier, sorted, ledger, mask)
+    start = end
+  }
+
+  proof keeps_first(wanted, start, tickets, sorted, before, ledger, mask)
   tickets.truncate(wanted)
 }
 
-// Visits each run of tickets that differ only in their numbers, if it starts before `limit`.
-inline fn for_each_run(edit tickets: [Ticket], limit: Size, mask: u64, visit: fn(edit [Ticket])) {
-  var start = 0
-  while start < min(limit, tickets.size) {
-    var end = start + 1
-    while end < tickets.size and (tickets[end] ^ tickets[start]) <= mask { end += 1 }
-    if end - start > 1 { visit(edit tickets[start..end]) }
-    start = end
+// Returns the end of a run of tickets that differ only in their numbers.
+inline fn end_of_run(tickets: [Ticket], start: Size, mask: u64) -> Size {
+  require start < tickets.size
+  claim start < result <= tickets.size
+  claim if is_mask(mask) {
+    is_run(tickets[start..result], mask)
+      and (result == tickets.size
+        or rank_in(tickets[result], mask) != rank_in(tickets[start], mask))
   }
+
+  var end = start + 1
+  while end < tickets.size and (tickets[end] ^ tickets[start]) <= mask {
+    invariant if is_mask(mask) {
+      every i in start..end { rank_in(tickets[i], mask) == rank_in(tickets[start], mask) }
+    }
+
+    proof if is_mask(mask) { compares(tickets[end], tickets[start], mask) }
+    end += 1
+  }
+
+  proof if is_mask(mask) and end < tickets.size { compares(tickets[end], tickets[start], mask) }
+  end
 }
 
 // Sorts words whose totals are nearly the same. Often they're just the same, as when they've faded
 // away, and then their first bytes settle most of the order.
 fn sort_close(edit run: [Ticket], ledger: Ledger, mask: u64) {
+  spec before = old run
+
+  proved require is_mask_for(mask, ledger), is_run(run, mask)
+  claim is_permutation(run, before) and is_in_order(run, ledger, mask)
+
   most = ledger.total_at(Int(run[0] & mask)).most()
   var by_spelling = List<Ticket>()
   for i, next in run {
+    invariant run == before and by_spelling.size == i
+    invariant every k in 0..i {
+      number_in(by_spelling[k], mask) == number_in(run[k], mask)
+        and is_spelled(by_spelling[k], most, ledger, mask)
+    }
+
     if run.get(i + 16) is some(later) { ledger.words.cells.prefetch(Int(later & mask)) }
     word = candidate(ledger, u32(next & mask))
     if word.most != most {
@@ -159,29 +314,150 @@ fn sort_close(edit run: [Ticket], ledger: Ledger, mask: u64) {
       return
     }
 
-    by_spelling.push((ledger.words.first_bytes(word.key) & ~mask) | (next & mask))
+    first_bytes = ledger.words.first_bytes(word.key)
+    proof joins(first_bytes, next & mask, mask)
+    proof splits(next, mask)
+    by_spelling.push((first_bytes & ~mask) | (next & mask))
+    prove is_spelled(by_spelling[i], most, ledger, mask)
   }
 
+  spec unsorted = by_spelling
+  proof spellings_are_coarse(unsorted, most, ledger, mask)
   sort_u64s(edit by_spelling)
-  for_each_run(
-    edit by_spelling,
-    run.size,
-    mask,
-    (edit alike) => sort_exactly(edit alike, ledger, mask),
-  )
-  for i, next in by_spelling { run[i] = (run[i] & ~mask) | (next & mask) }
+  spec sorted = by_spelling
+  proof starts_sorting(sorted, unsorted, ledger, mask)
+  var start: Size = 0
+  while start < by_spelling.size {
+    invariant is_sorted_up_to(start, by_spelling, sorted, ledger, mask)
+
+    spec earlier = by_spelling
+    end = end_of_run(by_spelling, start, mask)
+    if end - start > 1 { sort_exactly(edit by_spelling[start..end], ledger, mask) }
+    proof sorts_run(start, end, by_spelling, earlier, sorted, ledger, mask)
+    start = end
+  }
+
+  proof ends_sorting(start, by_spelling, sorted, unsorted, ledger, mask)
+  for i, next in by_spelling {
+    invariant run.size == before.size and every k in i..run.size { run[k] == before[k] }
+    invariant every k in 0..i {
+      number_in(run[k], mask) == number_in(by_spelling[k], mask)
+        and rank_in(run[k], mask) == rank_in(before[k], mask)
+    }
+
+    proof splits(next, mask)
+    proof joins(run[i], next & mask, mask)
+    run[i] = (run[i] & ~mask) | (next & mask)
+  }
+
+  prove numbers_in(run, mask) == numbers_in(by_spelling, mask)
+  prove numbers_in(unsorted, mask) == numbers_in(before, mask)
+  proof renumbers(run, before, mask)
 }
 
 fn sort_exactly(edit run: [Ticket], ledger: Ledger, mask: u64) {
+  spec before = old run
+
+  proved require is_mask_for(mask, ledger), is_run(run, mask)
+  claim is_permutation(run, before) and is_in_order(run, ledger, mask)
+
   var candidates = run.map(next => candidate(ledger, u32(next & mask)))
-  candidates.sort_with((a, b) => comes_before(a, b, ledger.words))
-  for i, sorted in candidates { run[i] = (run[i] & ~mask) | u64(sorted.number) }
+  spec unsorted = candidates
+  prove unsorted.map(next => next.number) == numbers_in(before, mask)
+  prove every next in unsorted { next.is_in(ledger) }
+  sort_candidates(edit candidates, ledger)
+  for i, sorted in candidates {
+    invariant run.size == before.size and every k in i..run.size { run[k] == before[k] }
+    invariant every k in 0..i {
+      number_in(run[k], mask) == candidates[k].number
+        and rank_in(run[k], mask) == rank_in(before[k], mask)
+    }
+
+    proof joins(run[i], sorted.number, mask)
+    run[i] = (run[i] & ~mask) | u64(sorted.number)
+  }
+
+  prove numbers_in(run, mask) == candidates.map(next => next.number)
+  proof permutation_map(candidates, unsorted, next => next.number)
+  proof renumbers(run, before, mask)
+}
+
+inline fn sort_candidates(edit candidates: [Candidate], ledger: Ledger) {
+  spec before = old candidates
+
+  proved require every next in candidates { next.is_in(ledger) }
+  claim is_permutation(candidates, before) and candidates.size == before.size
+  claim every next in candidates { next.number < ledger.size() }
+  claim every later in 0..candidates.size {
+    every earlier in 0..later {
+      not is_above(candidates[later].number, candidates[earlier].number, ledger)
+    }
+  }
+
+  prove every a in before {
+    every b in before {
+      comes_before(a, b, ledger) == is_above(a.number, b.number, ledger)
+    }
+  } by {
+    ledger.words.can_compare(a.key, b.key)
+  }
+
+  prove every a in before {
+    every b in before { comes_before(a, b, ledger) returns _ }
+  } by {
+    ledger.words.can_compare(a.key, b.key)
+  }
+
+  prove is_strict_weak_order(before, (a, b) => comes_before(a, b, ledger))
+  candidates.sort_with((a, b) => comes_before(a, b, ledger))
+  prove every next in candidates { before.has(next) }
+  prove candidates.sorted((a, b) => comes_before(a, b, ledger))
 }
 
 inline fn candidate(ledger: Ledger, number: u32) -> Candidate {
-  Candidate { most: ledger.total_at(number).most(), key: ledger.words.cells[number].key(), number }
+  claim result.number == number and result.is_in(ledger)
+
+  most = ledger.total_at(number).most()
+  proof ledger.words.has_word_at(number)
+  Candidate { most, key: ledger.words.cells[number].key(), number }
 }
 
-inline fn comes_before(a: Candidate, b: Candidate, words: Lexicon) -> Bool {
-  if a.most != b.most { a.most > b.most } else { words.is_before(a.key, b.key) }
+inline fn comes_before(a: Candidate, b: Candidate, ledger: Ledger) -> Bool {
+  claim if a.is_in(ledger) and b.is_in(ledger) { result == is_above(a.number, b.number, ledger) }
+
+  if a.most != b.most { a.most > b.most } else { ledger.words.is_before(a.key, b.key) }
+}
+
+// Where a word stands in a ranking: by its upper bound, and then by its spelling.
+internal spec data Standing { most: Int, word: List<u8> }
+
+internal spec fn Standing.is_above(self, other: Standing) -> Bool {
+  @most > other.most or (@most == other.most and @word < other.word)
+}
+
+spec fn standing_of(number: Int, ledger: Ledger) -> Standing {
+  opaque
+  Standing { most: ledger.units_at(number).most, word: ledger.words.catalog().word(number) }
+}
+
+spec fn is_above(a: Int, b: Int, ledger: Ledger) -> Bool {
+  standing_of(a, ledger).is_above(standing_of(b, ledger))
+}
+
+spec fn is_ranked(numbers: [u32], ledger: Ledger) -> Bool {
+  every later in 0..numbers.size {
+    every earlier in 0..later { is_above(numbers[earlier], numbers[later], ledger) }
+  }
+}
+
+spec fn is_top(numbers: [u32], wanted: Int, ledger: Ledger) -> Bool {
+  numbers.size <= wanted
+    and is_ranked(numbers, ledger)
+    and every number in numbers { number < ledger.size() }
+}
+
+// The word is on the list, or else the list is full and it's below the last one there.
+spec fn accounts_for(numbers: [u32], wanted: Int, number: Int, ledger: Ledger) -> Bool {
+  is_listed(numbers, number)
+    or (numbers.size == wanted and wanted > 0 and is_above(numbers[wanted - 1], number, ledger))
 }

@@ -176,3 +176,19 @@ proof fn Ledger.tracks_after_thinning(self, before: Ledger, mosts: [Fixed], lose
   prove every number in 0..@size() { @is_covered(number) } by { prove before.is_covered(number) }
   unfold @has_every_contender()
 }
+
+internal proof fn Ledger.shows_contenders(self) {
+  numbers = @contenders.numbers
+
+  require @has_every_contender()
+
+  claim numbers.all_distinct(number => number)
+  claim every number in 0..@size() {
+    is_listed(numbers, number) or @units_at(number).most <= @contenders.bar.units()
+  }
+
+  unfold @has_every_contender()
+  prove every number in 0..@size() {
+    @is_covered(number) and @is_marked(number) == is_listed(numbers, number)
+  }
+}

@@ -180,3 +180,11 @@ internal proof fn Lexicon.has_word_at(self, number: Int) {
 internal spec fn Lexicon.is_key_of(self, stored: Key, word: [u8]) -> Bool {
   is_stored(stored, @long) and stored_word(stored, @long) == word
 }
+
+internal proof fn Lexicon.can_compare(self, a: Key, b: Key) {
+  require is_stored(a, @long), is_stored(b, @long)
+  claim @is_before(a, b) returns _
+
+  unfold is_stored(a, @long)
+  unfold is_stored(b, @long)
+}
