@@ -7,7 +7,7 @@ part proofs/backlog
 
 import masks
 import u128 { U128 }
-import ./fixed
+import ./fixed { Fixed }
 import ./key { Key, keys_agree, long_mark }
 import ./ledger { Ledger }
 import ./powers
@@ -40,8 +40,9 @@ internal type Backlog {
       and (has_bit32(@unusual, i) or not mention.key.is_long())
   }
 
-// A word that's waiting, with all of its total. A new word has no number yet.
-internal data Change { word: Text, number: u32?, total: Total }
+// A word that's waiting, with all of its total and the most that could be. A new word has no number
+// yet.
+internal data Change { word: Text, number: u32?, total: Total, most: Fixed }
 
 internal fn Backlog.new() -> Backlog {
   claim result.is_empty()
@@ -270,8 +271,12 @@ internal inline fn Backlog.total(
 
 // Returns how many of the words that are waiting aren't in the ledger.
 internal simd fn Backlog.new_word_count(self, ledger: Ledger) -> Size {
+  claim result == @new_words(ledger)
+
   var count = 0
   for i, mention in @mentions {
+    invariant count == @new_words_before(i, ledger)
+
     proof @has_key_at(i)
     if ledger.words.find(mention.key, @hashes[i], @long_word(mention.key)) is none {
       count += Int(@is_first(i))
@@ -284,18 +289,40 @@ internal simd fn Backlog.new_word_count(self, ledger: Ledger) -> Size {
 // Returns each word that's waiting, once.
 internal fn Backlog.changes(self, ledger: Ledger, window: Window) -> List<Change> {
   proved require window.period == ledger.period
+  claim are_changes_to(result, ledger) and @is_summed_up_by(result, ledger, window)
+  claim result.count(change => change.number is none) == @new_words(ledger)
 
   var changes = List<Change>()
   for i, mention in @mentions {
+    invariant are_changes_to(changes, ledger)
+    invariant every change in changes { @has_total_of(change, ledger, window) }
+    invariant every change in changes {
+      any k in 0..i { @word_at(k) == change.word.bytes }
+    }
+
+    invariant every k in 0..i { has_change(changes, @word_at(k)) }
+    invariant changes.count(change => change.number is none) == @new_words_before(i, ledger)
+
     if not @is_first(i) { continue }
 
     bytes = @long_word(mention.key)
     proof @has_key_at(i)
+    total = @total(ledger, window, mention.key, @hashes[i], bytes)
     changes.push(Change {
       word: mention.key.spelling(bytes),
       number: ledger.words.find(mention.key, @hashes[i], bytes),
-      total: @total(ledger, window, mention.key, @hashes[i], bytes),
+      total,
+      most: total.most(),
     })
+
+    prove changes[changes.size - 1].word.bytes == @word_at(i)
+    prove changes[changes.size - 1].is_to(ledger)
+  }
+
+  prove every word: Text {
+    has_change(changes, word) or @units_of(word, window) == Units {}
+  } by {
+    if not has_change(changes, word) { @has_nothing_for(@mentions.size, word, window) }
   }
 
   changes
@@ -334,6 +361,15 @@ fn Backlog.plus_mentions(
 
 // Says whether no earlier mention is of the same word.
 inline fn Backlog.is_first(self, i: Size) -> Bool {
+  proved require i < @mentions.size
+  claim result == @is_first_of_word(i)
+
+  proof @has_key_at(i)
+  prove every k in 0..i { @word_at(k) != @word_at(i) or @hashes[k] == @hashes[i] } by {
+    @has_key_at(k)
+    keys_agree(@mentions[k].key, @word_at(k), @mentions[i].key, @word_at(i))
+  }
+
   if @places_of(@hashes[i]).trailing_zeros() == i { return true }
 
   key = @mentions[i].key

@@ -93,6 +93,8 @@ pub fn Board.new(half_life: HalfLife) -> Board {
 
 // Returns how many different words have been mentioned.
 pub fn Board.word_count(self) -> Size {
+  claim result == @ledger.size() + @backlog.new_words(@ledger)
+
   @ledger.size() + if @backlog.is_empty() { 0 } else { @backlog.new_word_count(@ledger) }
 }
 

@@ -40,6 +40,11 @@ internal inline fn Lexicon.find(self, key: Key, hash: u32, word: [u8]) -> u32? {
     every number in 0..@cells.size { @catalog().word(number) != key.word(word) }
   }
 
+  claim @catalog().number_of(key.word(word))
+      == if result is some(number) { Int(number) } else { @cells.size } by {
+    if result is some(number) { @catalog().numbers_its_word(number) }
+  }
+
   proof @catalog().lists_every_word(key, key.word(word))
   match @index.find(hash, number => @has_word(number, key, word)) {
     :found(number) => number

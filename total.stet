@@ -83,6 +83,8 @@ internal spec fn exactly(sum: Fixed) -> Units { Units { least: sum.units(), most
 
 // What a mention weighs, measured from a period's landmark.
 internal spec fn weight_units(count: Int, at: Point, period: Int) -> Units {
+  claim count < 0 or result.most >= 0
+
   weight = count * powers.power_units(at.exponent)
   Units { least: weight, most: weight }.after(period - at.period)
 }

@@ -9,6 +9,8 @@ internal spec fn Backlog.units_of(self, word: [u8], window: Window) -> Units {
 
 // The same, for just those of the first `size` mentions that have a bit in `places`.
 spec fn Backlog.units_among(self, places: u32, size: Int, word: [u8], window: Window) -> Units {
+  claim result.most >= 0
+
   if not (0 < size <= @mentions.size) { return Units {} }
   earlier = @units_among(places, size - 1, word, window)
   if has_bit32(places, size - 1) { earlier.plus(@share(size - 1, word, window)) } else { earlier }
@@ -224,4 +226,68 @@ proof fn Backlog.adds_both(
   } by {
     @counts_both(a, b, @mentions.size, word, window)
   }
+}
+
+spec fn Backlog.word_at(self, i: Int) -> [u8] {
+  if @mentions.get(i) is some(mention) { kept_word(mention.key, @long) } else { [] }
+}
+
+spec fn Backlog.is_first_of_word(self, i: Int) -> Bool {
+  every earlier in 0..i { @word_at(earlier) != @word_at(i) }
+}
+
+// How many different words are waiting that aren't in the ledger.
+internal spec fn Backlog.new_words(self, ledger: Ledger) -> Int {
+  @new_words_before(@mentions.size, ledger)
+}
+
+spec fn Backlog.new_words_before(self, end: Int, ledger: Ledger) -> Int {
+  if end <= 0 { return 0 }
+  is_new = @is_first_of_word(end - 1)
+    and ledger.words.catalog().number_of(@word_at(end - 1)) == ledger.size()
+  @new_words_before(end - 1, ledger) + Int(is_new)
+}
+
+internal spec fn has_change(changes: [Change], word: [u8]) -> Bool {
+  any change in changes { change.word.bytes == word }
+}
+
+// It has its word's number, if there is one, and doesn't lower that word's total.
+internal spec fn Change.is_to(self, ledger: Ledger) -> Bool {
+  found = ledger.words.catalog().number_of(@word)
+  @total.period == ledger.period
+    and @most.units() == @total.most_units()
+    and @most.units() >= ledger.units_of(@word).most
+    and if @number is some(number) {
+      number == found and found < ledger.size()
+    } else {
+      found == ledger.size()
+    }
+}
+
+internal spec fn are_changes_to(changes: [Change], ledger: Ledger) -> Bool {
+  changes.all_distinct(change => change.word) and every change in changes { change.is_to(ledger) }
+}
+
+spec fn Backlog.has_total_of(self, change: Change, ledger: Ledger, window: Window) -> Bool {
+  change.total.units() == ledger.units_of(change.word).plus(@units_of(change.word, window))
+}
+
+// Each change has all of its word's total, and no other word is waiting.
+internal spec fn Backlog.is_summed_up_by(
+  self,
+  changes: [Change],
+  ledger: Ledger,
+  window: Window,
+) -> Bool {
+  (every change in changes { @has_total_of(change, ledger, window) }) and every word: Text {
+    has_change(changes, word) or @units_of(word, window) == Units {}
+  }
+}
+
+proof fn Backlog.has_nothing_for(self, size: Int, word: [u8], window: Window) {
+  require every i in 0..size { @word_at(i) != word }
+  claim @units_among(@places(), size, word, window) == Units {}
+
+  if size > 0 { @has_nothing_for(size - 1, word, window) }
 }
