@@ -4,11 +4,11 @@
 // later time. They go by their upper bounds, because a word that's ahead of the next one is then
 // ahead of all the rest. Ties go by spelling, so that arrival order has no say.
 
-part proofs/sifting, proofs/tickets
+part proofs/merging, proofs/sifting, proofs/tickets
 
 import parallel
 import sorted/numbers { sort_u64s }
-import ./backlog { Change }
+import ./backlog { Change, are_changes_to }
 import ./fixed { Fixed }
 import ./key { Key, is_word, leading, leading_keeps_order }
 import ./ledger { Ledger, is_listed }
@@ -26,50 +26,161 @@ data Candidate { most: Fixed, key: Key, number: u32 }
 // after some changes. A word that changes is numbered by its place among them, plus the ledger's
 // size.
 internal fn highest_with(ledger: Ledger, changes: [Change], wanted: Size) -> List<u32> {
+  spec field = Field { ledger, changes }
+
   require wanted > 0
-  proved require ledger.has_every_contender()
+  proved require ledger.has_every_contender(), are_changes_to(changes, ledger)
+  claim field.has_top(result, wanted)
 
   // A change only raises a total, so it can't bring any other word onto the list.
   numbers = highest(ledger, wanted)
   if changes.is_empty() { return numbers }
 
-  order = changes.sorted_indexes((a, b) => {
-    (b.total.most(), a.word[..]) < (a.total.most(), b.word[..])
-  })
-
-  // Each change goes in at its new place, and its word is left out at its old one.
-  var moves = List<(Size, u32?)>()
-  for i in order {
-    place = count_before(numbers, ledger, changes[i].total.most(), changes[i].word)
-    moves.push((place, u32(ledger.size() + i)))
-  }
-
-  for change in changes {
-    number = change.number else continue
-    place = count_before(numbers, ledger, ledger.total_at(number).most(), change.word)
-    if place < numbers.size { moves.push((place, none)) }
-  }
-
-  moves.sort_by(move => move.0)
+  moves = moves_for(numbers, ledger, changes, proof_only(wanted))
   var merged = List<u32>(), done: Size = 0
   merged.reserve_exact(numbers.size + changes.size)
-  for (place, arrival) in moves {
+  proof field.starts_merging(numbers, moves)
+  for at, (place, arrival) in moves {
+    invariant field.has_merged(merged, done, at, numbers, moves)
+
+    spec (earlier, start) = (merged, done)
     merged.extend(numbers[done..place])
     if arrival is some(number) { merged.push(number) }
     done = if arrival is none { place + 1 } else { place }
+    proof field.merges(merged, done, earlier, start, at, numbers, moves)
   }
 
+  spec earlier = merged
   merged.extend(numbers[done..])
+  proof field.ends_merging(merged, earlier, done, numbers, moves)
+  proof field.cuts(merged, numbers, wanted)
   merged.truncate(wanted)
   merged
 }
 
+// A place in a ranking, and the word that goes in there, or none if the one that's there leaves.
+type Move = (Size, u32?)
+
+// Each change goes in at its new place, and its word is left out at its old one.
+inline fn moves_for(
+  numbers: [u32],
+  ledger: Ledger,
+  changes: [Change],
+  wanted: ProofOnly<Size>,
+) -> List<Move> {
+  spec field = Field { ledger, changes }
+
+  proved require are_changes_to(changes, ledger), is_top(numbers, wanted, ledger)
+  proved require every number in 0..ledger.size() { accounts_for(numbers, wanted, number, ledger) }
+  claim field.are_moves(result, numbers) and field.has_arrivals_in_order(result)
+  claim every later in 0..result.size {
+    every earlier in 0..later { result[earlier].0 <= result[later].0 }
+  }
+
+  order = order_of(changes)
+  var moves = List<Move>()
+  for at, i in order {
+    invariant moves.size == at
+    invariant every k in 0..at {
+      moves[k].1 is some(number)
+        and number == ledger.size() + order[k]
+        and field.is_move(moves[k], numbers)
+    }
+
+    place = count_before(numbers, ledger, changes[i].most, changes[i].word)
+    moves.push((place, u32(ledger.size() + i)))
+    prove field.standing(ledger.size() + i) == standing_after(changes[i])
+  }
+
+  spec arrivals = moves
+  prove every i in 0..changes.size { has_arrival(moves, ledger.size() + i) } by {
+    if order.find(i) is some(k) {
+      prove moves[k].1 is some(number) and number == ledger.size() + i
+    }
+  }
+
+  for at, change in changes {
+    invariant arrivals.is_prefix_of(moves)
+    invariant every k in arrivals.size..moves.size {
+      moves[k].1 is none and field.is_move(moves[k], numbers)
+    }
+
+    invariant every k in 0..at {
+      every place in 0..numbers.size {
+        changes[k].number != numbers[place] or has_departure(moves, place)
+      }
+    }
+
+    number = change.number else continue
+    place = count_before(numbers, ledger, ledger.total_at(number).most(), change.word)
+    proof finds_old_place(place, change, number, numbers, wanted, ledger)
+    if place < numbers.size { moves.push((place, none)) }
+    prove place >= numbers.size or moves[moves.size - 1].0 == place
+  }
+
+  spec unsorted = moves
+  prove every k in 0..arrivals.size { moves[k] == arrivals[k] }
+  prove field.are_moves(unsorted, numbers)
+  prove every later in 0..moves.size {
+    every earlier in 0..later { field.arrives_first(moves[earlier], moves[later]) }
+  }
+
+  moves.sort_by(move => move.0)
+  prove every move in unsorted { moves.has(move) }
+  prove field.are_moves(moves, numbers)
+  prove every later in 0..moves.size {
+    every earlier in 0..later {
+      moves[earlier].0 < moves[later].0 or field.arrives_first(moves[earlier], moves[later])
+    }
+  }
+
+  proof field.orders_arrivals(moves, numbers)
+  moves
+}
+
+// Returns the places of the changes, from the highest to the lowest.
+inline fn order_of(changes: [Change]) -> List<Int> {
+  proved require changes.all_distinct(change => change.word)
+  claim result.size == changes.size and every i in 0..changes.size { result.has(i) }
+  claim every i in result { 0 <= i < changes.size }
+  claim every later in 0..result.size {
+    every earlier in 0..later {
+      standing_after(changes[result[earlier]]).is_above(standing_after(changes[result[later]]))
+    }
+  }
+
+  prove every a in changes {
+    every b in changes {
+      goes_before(a, b) == standing_after(a).is_above(standing_after(b))
+    }
+  }
+
+  prove is_strict_weak_order(changes, (a, b) => goes_before(a, b))
+  changes.sorted_indexes((a, b) => goes_before(a, b))
+}
+
+inline fn goes_before(a: Change, b: Change) -> Bool {
+  if a.most != b.most { a.most > b.most } else { a.word < b.word }
+}
+
 // Returns how many words of a ranking come before one with this upper bound.
 fn count_before(numbers: [u32], ledger: Ledger, most: Fixed, word: Str) -> Size {
-  numbers.partition_point(number => {
-    other = candidate(ledger, number)
-    other.most > most or (other.most == most and ledger.words.spelling(other.key) < word)
-  })
+  proved require is_ranked(numbers, ledger)
+  claim is_place_of(result, Standing { most: most.units(), word }, numbers, ledger)
+
+  spec standing = Standing { most: most.units(), word }
+  place = numbers.partition_point(number => is_ahead(number, ledger, most, word))
+  prove place == 0 or standing_of(numbers[place - 1], ledger).is_above(standing)
+  prove place == numbers.size or not standing_of(numbers[place], ledger).is_above(standing)
+  proof divides(place, standing, numbers, ledger)
+  place
+}
+
+inline fn is_ahead(number: u32, ledger: Ledger, most: Fixed, word: Str) -> Bool {
+  claim result == standing_of(number, ledger).is_above(Standing { most: most.units(), word })
+
+  other = candidate(ledger, number)
+  other.most > most or (other.most == most and ledger.words.spelling(other.key) < word)
 }
 
 // Returns the numbers of the `wanted` highest words in the ledger, highest first.
@@ -460,4 +571,51 @@ spec fn is_top(numbers: [u32], wanted: Int, ledger: Ledger) -> Bool {
 spec fn accounts_for(numbers: [u32], wanted: Int, number: Int, ledger: Ledger) -> Bool {
   is_listed(numbers, number)
     or (numbers.size == wanted and wanted > 0 and is_above(numbers[wanted - 1], number, ledger))
+}
+
+// All the words that there are to rank, numbered as `highest_with` numbers them.
+internal spec data Field { ledger: Ledger, changes: List<Change> }
+
+spec fn standing_after(change: Change) -> Standing {
+  Standing { most: change.most.units(), word: change.word.bytes }
+}
+
+internal spec fn Field.standing(self, number: Int) -> Standing {
+  if @changes.get(number - @ledger.size()) is some(change) {
+    standing_after(change)
+  } else {
+    standing_of(number, @ledger)
+  }
+}
+
+// A word that has changed no longer goes by its number in the ledger.
+internal spec fn Field.has(self, number: Int) -> Bool {
+  0 <= number < @ledger.size() + @changes.size
+    and every change in @changes { not is_change_of(change, number) }
+}
+
+internal spec fn Field.is_above(self, a: Int, b: Int) -> Bool {
+  @standing(a).is_above(@standing(b))
+}
+
+internal spec fn Field.has_in_order(self, numbers: [u32]) -> Bool {
+  (every number in numbers { @has(number) }) and every later in 0..numbers.size {
+    every earlier in 0..later { @is_above(numbers[earlier], numbers[later]) }
+  }
+}
+
+// These are the `wanted` highest words in order, or all of them if there are fewer.
+internal spec fn Field.has_top(self, numbers: [u32], wanted: Int) -> Bool {
+  0 < wanted
+    and numbers.size <= wanted
+    and @has_in_order(numbers)
+    and every number in 0..@ledger.size() + @changes.size {
+      not @has(number)
+        or is_listed(numbers, number)
+        or (numbers.size == wanted and @is_above(numbers[wanted - 1], number))
+    }
+}
+
+spec fn is_change_of(change: Change, number: Int) -> Bool {
+  change.number is some(was) and was == number
 }

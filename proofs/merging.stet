@@ -1,0 +1,418 @@
+// Merging the changes into the ledger's ranking gives the ranking of all the words.
+
+part of ranking
+
+// Just the words before this place are above the standing.
+spec fn is_place_of(place: Int, standing: Standing, numbers: [u32], ledger: Ledger) -> Bool {
+  0 <= place <= numbers.size and every at in 0..numbers.size {
+    standing_of(numbers[at], ledger).is_above(standing) == (at < place)
+  }
+}
+
+proof fn divides(place: Int, standing: Standing, numbers: [u32], ledger: Ledger) {
+  require 0 <= place <= numbers.size, is_ranked(numbers, ledger)
+  require place == 0 or standing_of(numbers[place - 1], ledger).is_above(standing)
+  require place == numbers.size or not standing_of(numbers[place], ledger).is_above(standing)
+  claim is_place_of(place, standing, numbers, ledger)
+
+  prove every at in 0..place - 1 { is_above(numbers[at], numbers[place - 1], ledger) }
+  prove every at in place + 1..numbers.size { is_above(numbers[place], numbers[at], ledger) }
+}
+
+spec fn Field.is_move(self, move: Move, numbers: [u32]) -> Bool {
+  if move.1 is some(number) {
+    @ledger.size() <= number < @ledger.size() + @changes.size
+      and is_place_of(move.0, @standing(number), numbers, @ledger)
+  } else {
+    move.0 < numbers.size and not @has(numbers[move.0])
+  }
+}
+
+spec fn has_arrival(moves: [Move], number: Int) -> Bool {
+  any move in moves { move.1 is some(arrival) and arrival == number }
+}
+
+spec fn has_departure(moves: [Move], place: Int) -> Bool {
+  any move in moves { move.1 is none and move.0 == place }
+}
+
+spec fn Field.are_moves(self, moves: [Move], numbers: [u32]) -> Bool {
+  (every move in moves { @is_move(move, numbers) })
+    and (every i in 0..@changes.size { has_arrival(moves, @ledger.size() + i) })
+    and every place in 0..numbers.size { @has(numbers[place]) or has_departure(moves, place) }
+}
+
+spec fn Field.arrives_first(self, a: Move, b: Move) -> Bool {
+  if a.1 is some(first) and b.1 is some(second) { @is_above(first, second) }
+}
+
+spec fn Field.has_arrivals_in_order(self, moves: [Move]) -> Bool {
+  every later in 0..moves.size {
+    every earlier in 0..later { @arrives_first(moves[earlier], moves[later]) }
+  }
+}
+
+proof fn finds_old_place(
+  place: Int,
+  change: Change,
+  number: u32,
+  numbers: [u32],
+  wanted: Int,
+  ledger: Ledger,
+) {
+  require change.is_to(ledger), change.number == number, is_top(numbers, wanted, ledger)
+  require accounts_for(numbers, wanted, number, ledger)
+  require is_place_of(
+    place,
+    Standing { most: ledger.units_at(number).most, word: change.word.bytes },
+    numbers,
+    ledger,
+  )
+  claim every at in 0..numbers.size { (numbers[at] == number) == (at == place) }
+
+  unfold standing_of(number, ledger)
+  prove is_place_of(place, standing_of(number, ledger), numbers, ledger)
+  if numbers.find(number) is some(at) {
+    prove place <= at
+    prove at == 0 or is_above(numbers[at - 1], numbers[at], ledger)
+  }
+}
+
+proof fn Field.orders_arrivals(self, moves: [Move], numbers: [u32]) {
+  require every move in moves { @is_move(move, numbers) }
+  require every later in 0..moves.size {
+    every earlier in 0..later {
+      moves[earlier].0 < moves[later].0 or @arrives_first(moves[earlier], moves[later])
+    }
+  }
+
+  claim every later in 0..moves.size {
+    every earlier in 0..later { @arrives_first(moves[earlier], moves[later]) }
+  } by {
+    prove @is_move(moves[earlier], numbers) and @is_move(moves[later], numbers)
+    if moves[earlier].0 < moves[later].0
+        and moves[earlier].1 is some(first)
+        and moves[later].1 is some(second) {
+      between = standing_of(numbers[moves[earlier].0], @ledger)
+      prove between.is_above(@standing(second)) and not between.is_above(@standing(first))
+    }
+  }
+}
+
+// Each word has just one number.
+internal proof fn Field.numbers_words_once(self, a: Int, b: Int) {
+  require are_changes_to(@changes, @ledger), @has(a), @has(b)
+  claim (@standing(a).word == @standing(b).word) == (a == b)
+
+  size = @ledger.size()
+  if a < size {
+    @ledger.words.catalog().numbers_its_word(a)
+  } else {
+    prove @changes[a - size].is_to(@ledger)
+  }
+
+  if b < size {
+    @ledger.words.catalog().numbers_its_word(b)
+  } else {
+    prove @changes[b - size].is_to(@ledger)
+  }
+
+  unfold standing_of(a, @ledger)
+  unfold standing_of(b, @ledger)
+}
+
+spec fn Field.can_merge(self, numbers: [u32], moves: [Move]) -> Bool {
+  are_changes_to(@changes, @ledger)
+    and is_ranked(numbers, @ledger)
+    and (every number in numbers { number < @ledger.size() })
+    and @are_moves(moves, numbers)
+    and @has_arrivals_in_order(moves)
+    and every later in 0..moves.size {
+      every earlier in 0..later { moves[earlier].0 <= moves[later].0 }
+    }
+}
+
+// It comes before each word that's still to be merged.
+spec fn Field.precedes_rest(
+  self,
+  number: Int,
+  done: Int,
+  at: Int,
+  numbers: [u32],
+  moves: [Move],
+) -> Bool {
+  (every place in max(done, 0)..numbers.size {
+    not @has(numbers[place]) or @is_above(number, numbers[place])
+  })
+    and every later in max(at, 0)..moves.size {
+      if moves[later].1 is some(arrival) { @is_above(number, arrival) }
+    }
+}
+
+// The first `done` numbers and the first `at` moves have been merged.
+spec fn Field.has_merged(
+  self,
+  merged: [u32],
+  done: Int,
+  at: Int,
+  numbers: [u32],
+  moves: [Move],
+) -> Bool {
+  opaque
+  0 <= done <= numbers.size
+    and 0 <= at <= moves.size
+    and @can_merge(numbers, moves)
+    and @has_in_order(merged)
+    and (every number in merged { @precedes_rest(number, done, at, numbers, moves) })
+    and (every place in 0..done { not @has(numbers[place]) or merged.has(numbers[place]) })
+    and every earlier in 0..at {
+      if moves[earlier].1 is some(arrival) { merged.has(arrival) } else { moves[earlier].0 < done }
+    }
+}
+
+proof fn Field.starts_merging(self, numbers: [u32], moves: [Move]) {
+  require @can_merge(numbers, moves)
+  claim @has_merged([], 0, 0, numbers, moves)
+
+  unfold @has_merged([], 0, 0, numbers, moves)
+}
+
+// The numbers up to the next move haven't changed, so they can be copied.
+proof fn Field.copies(
+  self,
+  merged: [u32],
+  done: Int,
+  end: Int,
+  at: Int,
+  numbers: [u32],
+  moves: [Move],
+) {
+  require @has_merged(merged, done, at, numbers, moves), 0 <= done <= end <= numbers.size
+  require 0 <= at <= moves.size, at == moves.size or end <= moves[at].0
+  claim @has_merged(merged + numbers[done..end], end, at, numbers, moves)
+  decreases end
+
+  if done < end {
+    @copies(merged, done, end - 1, at, numbers, moves)
+    @copies_one(merged + numbers[done..end - 1], end - 1, at, numbers, moves)
+    prove merged + numbers[done..end] == merged + numbers[done..end - 1] + [numbers[end - 1]]
+  } else {
+    prove merged + numbers[done..end] == merged
+  }
+}
+
+proof fn Field.copies_one(self, merged: [u32], done: Int, at: Int, numbers: [u32], moves: [Move]) {
+  require @has_merged(merged, done, at, numbers, moves), 0 <= done < numbers.size
+  require 0 <= at <= moves.size, at == moves.size or done < moves[at].0
+  claim @has_merged(merged + [numbers[done]], done + 1, at, numbers, moves)
+
+  (number, longer) = (numbers[done], merged + [numbers[done]])
+  unfold @has_merged(merged, done, at, numbers, moves)
+  prove every later in at..moves.size { done < moves[later].0 and @is_move(moves[later], numbers) }
+  prove not has_departure(moves, done)
+  prove @has(number) and @standing(number) == standing_of(number, @ledger)
+  prove @precedes_rest(number, done + 1, at, numbers, moves)
+  prove every other in merged {
+    @is_above(other, number) and @precedes_rest(other, done + 1, at, numbers, moves)
+  }
+
+  prove @has_in_order(longer)
+  unfold @has_merged(longer, done + 1, at, numbers, moves)
+}
+
+proof fn Field.arrives(self, merged: [u32], number: u32, at: Int, numbers: [u32], moves: [Move]) {
+  require 0 <= at < moves.size,
+    moves[at].1 == number,
+    @has_merged(merged, moves[at].0, at, numbers, moves)
+  claim @has_merged(merged + [number], moves[at].0, at + 1, numbers, moves)
+
+  (done, longer) = (moves[at].0, merged + [number])
+  unfold @has_merged(merged, done, at, numbers, moves)
+  prove @is_move(moves[at], numbers) and @has(number)
+  prove every place in done..numbers.size {
+    not @has(numbers[place]) or @is_above(number, numbers[place])
+  } by {
+    if @has(numbers[place]) { @numbers_words_once(number, numbers[place]) }
+  }
+
+  prove every later in at + 1..moves.size { @arrives_first(moves[at], moves[later]) }
+  prove @precedes_rest(number, done, at + 1, numbers, moves)
+  prove every other in merged {
+    @is_above(other, number) and @precedes_rest(other, done, at + 1, numbers, moves)
+  }
+
+  prove @has_in_order(longer)
+  unfold @has_merged(longer, done, at + 1, numbers, moves)
+}
+
+proof fn Field.departs(self, merged: [u32], at: Int, numbers: [u32], moves: [Move]) {
+  require 0 <= at < moves.size,
+    moves[at].1 is none,
+    @has_merged(merged, moves[at].0, at, numbers, moves)
+  claim @has_merged(merged, moves[at].0 + 1, at + 1, numbers, moves)
+
+  done = moves[at].0
+  unfold @has_merged(merged, done, at, numbers, moves)
+  prove @is_move(moves[at], numbers)
+  prove every other in merged { @precedes_rest(other, done + 1, at + 1, numbers, moves) }
+  unfold @has_merged(merged, done + 1, at + 1, numbers, moves)
+}
+
+proof fn Field.merges(
+  self,
+  merged: [u32],
+  done: Int,
+  earlier: [u32],
+  start: Int,
+  at: Int,
+  numbers: [u32],
+  moves: [Move],
+) {
+  require 0 <= at < moves.size, 0 <= start <= moves[at].0 <= numbers.size
+  require @has_merged(earlier, start, at, numbers, moves)
+  require if moves[at].1 is some(number) {
+    merged == earlier + numbers[start..moves[at].0] + [number] and done == moves[at].0
+  } else {
+    merged == earlier + numbers[start..moves[at].0] and done == moves[at].0 + 1
+  }
+
+  claim @has_merged(merged, done, at + 1, numbers, moves)
+
+  copied = earlier + numbers[start..moves[at].0]
+  @copies(earlier, start, moves[at].0, at, numbers, moves)
+  if moves[at].1 is some(number) {
+    @arrives(copied, number, at, numbers, moves)
+  } else {
+    @departs(copied, at, numbers, moves)
+  }
+}
+
+// It has each change, and each number that hasn't changed, in order.
+spec fn Field.is_merge_of(self, merged: [u32], numbers: [u32]) -> Bool {
+  @has_in_order(merged)
+    and (every number in numbers { not @has(number) or merged.has(number) })
+    and every i in 0..@changes.size { is_listed(merged, @ledger.size() + i) }
+}
+
+proof fn Field.ends_merging(
+  self,
+  merged: [u32],
+  earlier: [u32],
+  done: Int,
+  numbers: [u32],
+  moves: [Move],
+) {
+  require 0 <= done <= numbers.size, @has_merged(earlier, done, moves.size, numbers, moves)
+  require merged == earlier + numbers[done..]
+  claim @is_merge_of(merged, numbers)
+
+  @copies(earlier, done, numbers.size, moves.size, numbers, moves)
+  unfold @has_merged(merged, numbers.size, moves.size, numbers, moves)
+  prove every i in 0..@changes.size { is_listed(merged, @ledger.size() + i) } by {
+    prove has_arrival(moves, @ledger.size() + i)
+  }
+}
+
+// Where the word that had this number in the ledger is now.
+spec fn Field.place_of(self, number: Int, merged: [u32]) -> Int {
+  opaque
+  merged.find_where(next => @standing(next).word == standing_of(number, @ledger).word)
+    else merged.size
+}
+
+// Each word of the ledger's ranking is still there, and stands no lower.
+proof fn Field.keeps_word(self, number: u32, merged: [u32], numbers: [u32]) {
+  place = @place_of(number, merged)
+  was = standing_of(number, @ledger)
+
+  require are_changes_to(@changes, @ledger), @is_merge_of(merged, numbers)
+  require numbers.has(number), number < @ledger.size()
+
+  claim 0 <= place < merged.size
+    and @standing(merged[place]).word == was.word
+    and @standing(merged[place]).most >= was.most
+
+  changed = @changes.find_where(change => is_change_of(change, number))
+  now = if changed is some(i) { @ledger.size() + i } else { Int(number) }
+  unfold standing_of(number, @ledger)
+  if changed is some(i) {
+    prove @changes[i].is_to(@ledger)
+    unfold @ledger.units_of(@changes[i].word)
+  }
+
+  prove is_listed(merged, now) and @has(now)
+  prove @standing(now).word == was.word and @standing(now).most >= was.most
+  unfold @place_of(number, merged)
+  prove 0 <= place < merged.size and @standing(merged[place]).word == was.word
+  @numbers_words_once(merged[place], now)
+}
+
+// So a word that was below all of a full ranking is below as many words now.
+proof fn Field.keeps_out(self, number: Int, merged: [u32], numbers: [u32]) {
+  wanted = numbers.size
+
+  require are_changes_to(@changes, @ledger), @is_merge_of(merged, numbers)
+  require wanted > 0, is_top(numbers, wanted, @ledger), 0 <= number < @ledger.size()
+  require is_above(numbers[wanted - 1], number, @ledger)
+
+  claim merged.size >= wanted and @is_above(merged[wanted - 1], number)
+
+  prove every next in numbers {
+    place = @place_of(next, merged)
+    0 <= place < merged.size
+      and @standing(merged[place]).word == standing_of(next, @ledger).word
+      and @is_above(merged[place], number)
+  } by {
+    @keeps_word(next, merged, numbers)
+    prove is_above(next, number, @ledger)
+  }
+
+  prove every later in 0..wanted {
+    every earlier in 0..later {
+      @place_of(numbers[earlier], merged) != @place_of(numbers[later], merged)
+    }
+  } by {
+    prove is_above(numbers[earlier], numbers[later], @ledger)
+    @ledger.words.catalog().numbers_its_word(numbers[earlier])
+    @ledger.words.catalog().numbers_its_word(numbers[later])
+    unfold standing_of(numbers[earlier], @ledger)
+    unfold standing_of(numbers[later], @ledger)
+  }
+
+  if numbers.first_where(next => @place_of(next, merged) >= wanted - 1) is some(next) {
+    place = @place_of(next, merged)
+    prove place == wanted - 1 or @is_above(merged[wanted - 1], merged[place])
+  } else {
+    pigeonhole_in_range(numbers, next => @place_of(next, merged), 0, wanted - 1)
+  }
+}
+
+proof fn Field.cuts(self, merged: [u32], numbers: [u32], wanted: Int) {
+  top = merged[..wanted.clamp(0, merged.size)]
+
+  require wanted > 0, are_changes_to(@changes, @ledger), @is_merge_of(merged, numbers)
+  require is_top(numbers, wanted, @ledger)
+  require every number in 0..@ledger.size() { accounts_for(numbers, wanted, number, @ledger) }
+
+  claim @has_top(top, wanted)
+
+  prove @has_in_order(top)
+  prove every number in 0..@ledger.size() + @changes.size {
+    not @has(number)
+      or is_listed(top, number)
+      or (top.size == wanted and @is_above(top[wanted - 1], number))
+  } by {
+    if merged.find_where(next => next == number) is some(place) {
+      if place < wanted {
+        prove top[place] == number
+      } else {
+        prove @is_above(merged[wanted - 1], merged[place])
+      }
+    } else if number >= @ledger.size() {
+      prove is_listed(merged, @ledger.size() + (number - @ledger.size()))
+    } else if @has(number) {
+      prove accounts_for(numbers, wanted, number, @ledger)
+      @keeps_out(number, merged, numbers)
+    }
+  }
+}
