@@ -7,15 +7,15 @@
 
 pub module
 
-part proofs/laws, proofs/tally
+part proofs/laws, proofs/leaders, proofs/tally
 
 import parallel
-import ./backlog { Backlog, Change }
+import ./backlog { Backlog, Change, are_changes_to }
 import ./fixed
-import ./key { Key, key_of, keys_agree, text_has_text_bytes }
+import ./key { Key, is_word, key_of, keys_agree, text_has_text_bytes }
 import ./ledger { Ledger }
 import ./powers
-import ./ranking
+import ./ranking { Field, Standing }
 import ./score as scores { Truth }
 import ./timeline { Point, Window, locate }
 import ./total as sums { Units }
@@ -267,22 +267,24 @@ pub fn Board.compare(self, word: Str, other: Str, now: Moment) -> Verdict fails 
 // Returns the `limit` words with the highest upper bounds, highest first, or all the words if there
 // are fewer.
 pub fn Board.leaders(self, limit: Size, now: Moment) -> List<Leader> fails TooEarly {
+  claim fails == (now < @latest)
+  claim if succeeds {
+    result.size == min(limit, @word_count()) and @is_led_by(result, limit, locate(now, @half_life))
+  }
+
   point = @reading_point(now)
 
   changes = @backlog.changes(@ledger, @window)
   size = min(limit, @word_count())
+  spec field = Field { ledger: @ledger, changes }
   blank = Leader { word: "", score: Score {}, is_clear: false }
 
   // The last leader is judged against the best word that's left out.
   if size <= leaders_per_thread {
     var leaders = List.filled(size, blank)
-    describe(
-      edit leaders,
-      ranking.highest_with(@ledger, changes, size + 1),
-      @ledger,
-      changes,
-      point,
-    )
+    numbers = ranking.highest_with(@ledger, changes, size + 1)
+    describe(edit leaders, numbers, @ledger, changes, point)
+    proof @describes_leaders(leaders, numbers, limit, field, point)
     return leaders
   }
 
@@ -292,9 +294,12 @@ pub fn Board.leaders(self, limit: Size, now: Moment) -> List<Leader> fails TooEa
     () => List.filled(size, blank),
   )
   leaders.parallel_chunks(leaders_per_thread, (start, edit chunk) => {
+    invariant leaders.size == size and are_described(leaders, start, numbers, field, point)
+
     describe(edit chunk, numbers[start..], @ledger, changes, point)
   })
 
+  proof @describes_leaders(leaders, numbers, limit, field, point)
   leaders
 }
 
@@ -306,9 +311,30 @@ simd fn describe(
   changes: [Change],
   now: Point,
 ) {
+  spec field = Field { ledger, changes }
+
+  claim leaders.size == old leaders.size
+  claim if are_changes_to(changes, ledger) {
+    are_described(leaders, leaders.size, numbers, field, now)
+  }
+
   decay = scores.decay_at(now.exponent)
   var below = Score {}
   for place in reverse 0..min(leaders.size + 1, numbers.size) {
+    invariant leaders.size == old leaders.size
+    invariant if are_changes_to(changes, ledger) {
+      (place > leaders.size or below.high.units() == high_at(place, numbers, field, now))
+        and every later in place..min(leaders.size, numbers.size) {
+          is_described(
+            leaders[later],
+            numbers[later],
+            high_at(later + 1, numbers, field, now),
+            field,
+            now,
+          )
+        }
+    }
+
     if place >= 16 { ledger.words.cells.prefetch(numbers[place - 16]) }
     if place >= 8 { ledger.words.prefetch_spelling(numbers[place - 8]) }
 
@@ -316,6 +342,8 @@ simd fn describe(
     change = changes.get(number - ledger.size())
     total = change?.total else ledger.total_at(number)
     score = scores.decayed_score(total.moved_to(now.period), decay)
+    prove if are_changes_to(changes, ledger) { tally_at(number, field).gives(score, now) }
+    proof field.shows(number)
     if place < leaders.size {
       word = change?.word else ledger.words.spelling(ledger.words.cells[number].key())
       leaders[place] = Leader { word, score, is_clear: score.versus(below) == :ahead }
@@ -340,10 +368,10 @@ inline fn Board.reading_point(self, now: Moment) -> Point fails TooEarly {
 // that the claims judge a board by.
 spec data Tally { period: Int, units: Units }
 
-spec fn Board.tally(self, word: Str) -> Tally {
+spec fn Board.tally(self, word: [u8]) -> Tally {
   opaque
 
-  claim result.period == @period
+  claim result.period == @period and result.units.most >= 0
 
   Tally { period: @period, units: @ledger.units_of(word).plus(@backlog.units_of(word, @window)) }
 }
@@ -356,8 +384,10 @@ spec fn Tally.moved_to(self, period: Int) -> Tally {
 spec fn Tally.gives(self, score: Score, now: Point) -> Bool {
   0 <= @units.least <= @units.most
     and score.low.units() == scores.low_units(@units, @period, now)
-    and score.high.units() == scores.high_units(@units, @period, now)
+    and score.high.units() == @high(now)
 }
+
+spec fn Tally.high(self, now: Point) -> Int { scores.high_units(@units, @period, now) }
 
 // A mention of any word may move the landmark, and one of this word then adds its weight.
 spec fn Tally.hear(self, word: Str, mention: Mention, half_life: HalfLife) -> Tally {
@@ -384,4 +414,38 @@ spec fn latest_of(start: Moment, mentions: [Mention]) -> Moment {
   last = mentions.last() else return start
   earlier = latest_of(start, mentions[..mentions.size - 1])
   if last.count == 0 { earlier } else { max(earlier, last.at) }
+}
+
+spec fn Board.standing(self, word: [u8]) -> Standing {
+  Standing { most: @tally(word).units.most, word }
+}
+
+spec fn has_word(leaders: [Leader], word: [u8]) -> Bool {
+  any leader in leaders { leader.word.bytes == word }
+}
+
+// Each leader is right, and if there was room for more, every word that has a total is there.
+spec fn Board.is_led_by(self, leaders: [Leader], limit: Int, now: Point) -> Bool {
+  (every place in 0..leaders.size { @is_next_leader(leaders[place], leaders[..place], now) })
+    and (leaders.size == limit
+      or every word: Text { has_word(leaders, word) or @tally(word).units.most == 0 })
+}
+
+// It has its word's score, and is the highest word that isn't listed above it. It's clear exactly
+// when its lower bound is above 0, and above the upper bound of each of those other words.
+spec fn Board.is_next_leader(self, leader: Leader, above: [Leader], now: Point) -> Bool {
+  opaque
+  low = leader.score.low.units()
+  @tally(leader.word).gives(leader.score, now)
+    and (every higher in above { @standing(higher.word).is_above(@standing(leader.word)) })
+    and (every other: Text {
+      other == leader.word
+        or has_word(above, other)
+        or @tally(other).units.most == 0
+        or @standing(leader.word).is_above(@standing(other))
+    })
+    and leader.is_clear
+      == (low > 0 and every other: Text {
+        other == leader.word or has_word(above, other) or @tally(other).high(now) < low
+      })
 }

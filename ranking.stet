@@ -8,10 +8,11 @@ part proofs/merging, proofs/sifting, proofs/tickets
 
 import parallel
 import sorted/numbers { sort_u64s }
-import ./backlog { Change, are_changes_to }
+import ./backlog { Change, are_changes_to, has_change }
 import ./fixed { Fixed }
 import ./key { Key, is_word, leading, leading_keeps_order }
 import ./ledger { Ledger, is_listed }
+import ./total { Units }
 
 // A word's number in the low bits, under as many of the bits that it's sorted by as there's room
 // for. Sorting these as plain numbers leaves only a few runs that need a closer look.

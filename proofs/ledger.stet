@@ -5,6 +5,9 @@ part of ledger
 // A word's total at the current landmark.
 internal spec fn Ledger.units_of(self, word: [u8]) -> Units {
   opaque
+
+  claim result.most >= 0
+
   @units_at(@words.catalog().number_of(word))
 }
 

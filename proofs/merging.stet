@@ -416,3 +416,132 @@ proof fn Field.cuts(self, merged: [u32], numbers: [u32], wanted: Int) {
     }
   }
 }
+
+internal spec fn Field.units(self, number: Int) -> Units {
+  if @changes.get(number - @ledger.size()) is some(change) {
+    change.total.units()
+  } else {
+    @ledger.units_at(number)
+  }
+}
+
+internal proof fn Field.shows(self, number: Int) {
+  cell = @ledger.words.cells.get(number)
+
+  claim if cell is some(found) {
+    @ledger.words.is_key_of(found.key(), @standing(number).word) and is_word(@standing(number).word)
+  }
+
+  claim if are_changes_to(@changes, @ledger) { @standing(number).most == @units(number).most }
+
+  unfold standing_of(number, @ledger)
+  if cell is not none { @ledger.words.has_word_at(number) }
+}
+
+// A word's number, or -1 if it has never been mentioned.
+internal spec fn Field.number_of(self, word: [u8]) -> Int {
+  opaque
+  if @changes.find_where(change => change.word.bytes == word) is some(i) {
+    return @ledger.size() + i
+  }
+
+  number = @ledger.words.catalog().number_of(word)
+  if number < @ledger.size() { number } else { -1 }
+}
+
+internal proof fn Field.finds(self, word: [u8]) {
+  number = @number_of(word)
+
+  require are_changes_to(@changes, @ledger)
+
+  claim number < 0 or (@has(number) and @standing(number).word == word)
+  claim (number >= @ledger.size()) == has_change(@changes, word)
+  claim if number < @ledger.size() { @units(number) == @ledger.units_of(word) }
+  claim every other in 0..@ledger.size() + @changes.size {
+    if @has(other) and @standing(other).word == word { other == number }
+  } by {
+    unfold standing_of(other, @ledger)
+    if other < @ledger.size() { @ledger.words.catalog().numbers_its_word(other) }
+    if number >= 0 and @has(other) { @numbers_words_once(other, number) }
+  }
+
+  unfold @number_of(word)
+  unfold standing_of(number, @ledger)
+  unfold @ledger.units_of(word)
+  prove number < 0 or (@has(number) and @standing(number).word == word)
+}
+
+// One number for each word: its own in the ledger, if it has one.
+spec fn first_numbers(size: Int, changes: [Change]) -> [Int] {
+  require size >= 0
+  claim result.size == size + changes.count(change => change.number is none)
+  claim result.all_distinct(number => number)
+  claim every number in result { is_first_number(number, size, changes) }
+  claim every number in 0..size + changes.size {
+    result.has(number) or not is_first_number(number, size, changes)
+  }
+
+  last = changes.last() else return range_list(0, size)
+  earlier = first_numbers(size, changes[..changes.size - 1])
+  if last.number is none { earlier + [size + changes.size - 1] } else { earlier }
+}
+
+spec fn is_first_number(number: Int, size: Int, changes: [Change]) -> Bool {
+  0 <= number < size + changes.size and (number < size or changes[number - size].number is none)
+}
+
+spec fn Field.first_number(self, number: Int) -> Int {
+  if @changes.get(number - @ledger.size()) is some(change) and change.number is some(was) {
+    Int(was)
+  } else {
+    number
+  }
+}
+
+// A ranking is as long as was wanted, or has each word once.
+internal proof fn Field.counts(self, numbers: [u32], wanted: Int) {
+  require are_changes_to(@changes, @ledger), @has_top(numbers, wanted)
+  claim numbers.size
+    == min(wanted, @ledger.size() + @changes.count(change => change.number is none))
+
+  size = @ledger.size()
+  firsts = first_numbers(size, @changes)
+  prove every number in numbers {
+    is_first_number(@first_number(number), size, @changes)
+      and @standing(@first_number(number)).word == @standing(number).word
+  } by {
+    prove @has(number)
+    if number >= size { prove @changes[number - size].is_to(@ledger) }
+    unfold standing_of(@first_number(number), @ledger)
+  }
+
+  prove every later in 0..numbers.size {
+    every earlier in 0..later {
+      @first_number(numbers[earlier]) != @first_number(numbers[later])
+    }
+  } by {
+    prove @is_above(numbers[earlier], numbers[later])
+    @numbers_words_once(numbers[earlier], numbers[later])
+  }
+
+  pigeonhole(numbers, number => @first_number(number), firsts)
+  if numbers.size < wanted {
+    renumbered = numbers.map(number => @first_number(number))
+    prove every first in firsts { renumbered.has(first) } by {
+      prove is_first_number(first, size, @changes)
+      now = if @changes.find_where(change => is_change_of(change, first)) is some(i) {
+        size + i
+      } else {
+        first
+      }
+
+      prove @has(now) and @first_number(now) == first
+      prove is_listed(numbers, now)
+      if numbers.find_where(number => number == now) is some(place) {
+        prove renumbered[place] == first
+      }
+    }
+
+    pigeonhole(firsts, number => number, renumbered)
+  }
+}

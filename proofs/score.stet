@@ -46,3 +46,16 @@ proof fn halving_falls(units: Int, fewer: Int, more: Int) {
   claim halved_down(units, more) <= halved_down(units, fewer)
   claim halved_up(units, more) <= halved_up(units, fewer)
 }
+
+// A larger total never has a lower upper bound.
+internal proof fn high_keeps_order(a: Units, b: Units, period: Int, now: Point) {
+  require 0 <= a.most <= b.most, period <= now.period
+  claim 0 <= high_units(a, period, now) <= high_units(b, period, now)
+
+  periods = now.period - period
+  total.halving_keeps_order(a.most, b.most, periods, periods)
+  powers.power_rises(max_exponent - now.exponent, max_exponent - now.exponent)
+  prove 0
+    <= decayed(halved_up(a.most, periods), now.exponent)
+    <= decayed(halved_up(b.most, periods), now.exponent)
+}
