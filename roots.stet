@@ -21,6 +21,10 @@ internal spec fn rounded_down(scale: Int, p: Int, q: Int) -> Int {
   last_at_most(scale, scale, p, q)
 }
 
+// The definitions give the digits that everyone knows: 2^(-1/2) is 0.7071, and 2^(-4/3) is 0.3968.
+claim is_at_most(707, 1000, -1, 2) and not is_at_most(708, 1000, -1, 2)
+claim is_at_most(396, 1000, -4, 3) and not is_at_most(397, 1000, -4, 3)
+
 spec fn last_at_most(top: Int, bottom: Int, p: Int, q: Int) -> Int {
   claim 0 <= result <= max(top, 0)
   claim result == 0 or is_at_most(result, bottom, p, q)

@@ -94,6 +94,9 @@ internal fn score_after(
   claim if succeeds { result.low.units() * scale <= truth.up * (1 << 64) }
   claim if succeeds { result.high.units() * scale >= truth.down * (1 << 64) }
 
+  // Just the words that were never mentioned score exactly 0.
+  claim if succeeds { (result == Score {}) == not is_mentioned(word, mentions) }
+
   // The bounds are close: a part in 2^47, a unit of 2^-64 for each mention of the word, and 5 more.
   claim if succeeds {
     result.high.units() - result.low.units()
@@ -110,6 +113,7 @@ internal fn score_after(
     holds_true_score(start, word, mentions, now, half_life, scale)
     scores.reading_holds(tally.units, tally.period, truth, point, scale)
     drops_little(start, word, mentions, half_life)
+    scores.high_keeps_order(Units {}, tally.units, tally.period, point)
     scores.bounds_are_close(tally.units, tally.period, point, mention_count(word, mentions))
   }
 
@@ -134,6 +138,30 @@ spec fn true_score(
 
 spec fn mention_count(word: Str, mentions: [Mention]) -> Int {
   mentions.count(mention => mention.word == word and mention.count > 0)
+}
+
+// A list of leaders does no other word wrong, by the scores that a caller can read. No word that's
+// lower on the list, or left off it, is ahead of a leader, and a clear leader is ahead of them all.
+internal fn Board.wrongs_no_word(self, limit: Size, now: Moment, place: Size, other: Str) -> Bool {
+  require @latest <= now
+  claim succeeds and result
+
+  leaders = @leaders(limit, now)
+  leader = leaders.get(place) else return true
+  if leader.word == other or leaders[..place].any(higher => higher.word == other) { return true }
+
+  (own, theirs) = (@score(leader.word, now), @score(other, now))
+  proof {
+    point = locate(now, @half_life)
+    timeline.locate_keeps_order(@latest, now, @half_life)
+    prove @is_next_leader(leader, leaders[..place], point) and not has_word(leaders[..place], other)
+    unfold @is_next_leader(leader, leaders[..place], point)
+    prove @tally(other).units.most <= @tally(leader.word).units.most
+    scores.high_keeps_order(@tally(other).units, @tally(leader.word).units, @period, point)
+  }
+
+  verdict = own.versus(theirs)
+  leader.score == own and verdict != :behind and (verdict == :ahead or not leader.is_clear)
 }
 
 // Under one landmark, two weights give the same bits in either order, even if they're from before

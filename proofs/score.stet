@@ -51,6 +51,7 @@ proof fn halving_falls(units: Int, fewer: Int, more: Int) {
 internal proof fn high_keeps_order(a: Units, b: Units, period: Int, now: Point) {
   require 0 <= a.most <= b.most, period <= now.period
   claim 0 <= high_units(a, period, now) <= high_units(b, period, now)
+  claim b.most == 0 or high_units(b, period, now) > 0
 
   periods = now.period - period
   total.halving_keeps_order(a.most, b.most, periods, periods)

@@ -165,6 +165,7 @@ proof fn drops_little(start: Tally, word: Str, mentions: [Mention], half_life: H
   require start.units == Units {}
 
   claim scores.drops_at_most(end.units, mention_count(word, mentions))
+  claim (end.units.most > 0) == is_mentioned(word, mentions)
 
   decreases mentions.size
 
