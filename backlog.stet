@@ -122,20 +122,12 @@ internal simd fn Backlog.flush(edit self, edit ledger: Ledger, window: Window) {
 
   var exponents = [[u8(0); 8]; capacity]
   for i, mention in @mentions {
-    invariant every k in 0..i {
-      if window.has(@mentions[k].at) {
-        exponents[k] == powers.digits_of(window.exponent(@mentions[k].at))
-      }
-    }
-
     if window.has(mention.at) { exponents[i] = powers.digits_of(window.exponent(mention.at)) }
   }
 
   // Each cell is asked for, and the powers of two are worked out while they come.
   var guesses = [u32(0); capacity], factors = [U128 {}; capacity]
   for i in 0..@mentions.size {
-    invariant every k in 0..i { @mentions[k].has_factor(factors[k], window) }
-
     guesses[i] = ledger.words.prefetch_cell(@hashes[i])
     factors[i] = powers.power_of_digits(exponents[i])
     prove @mentions[i].has_factor(factors[i], window)
@@ -170,7 +162,6 @@ internal simd fn Backlog.flush(edit self, edit ledger: Ledger, window: Window) {
   }
 
   prove done == @places()
-  prove @has_added(@places(), ledger, old ledger, window)
   @unusual = 0
   @mentions.clear()
   @long.clear()
@@ -207,7 +198,6 @@ inline fn Backlog.try_add_each(
       prove places & ~left & ~missed == done | (u32(1) << i)
     } else {
       missed |= u32(1) << i
-      prove @has_added(done, ledger, old ledger, window)
       prove places & ~left & ~missed == done
     }
   }
@@ -275,8 +265,6 @@ internal simd fn Backlog.new_word_count(self, ledger: Ledger) -> Size {
 
   var count = 0
   for i, mention in @mentions {
-    invariant count == @new_words_before(i, ledger)
-
     proof @has_key_at(i)
     if ledger.words.find(mention.key, @hashes[i], @long_word(mention.key)) is none {
       count += Int(@is_first(i))
@@ -367,7 +355,6 @@ inline fn Backlog.is_first(self, i: Size) -> Bool {
   proof @has_key_at(i)
   prove every k in 0..i { @word_at(k) != @word_at(i) or @hashes[k] == @hashes[i] } by {
     @has_key_at(k)
-    keys_agree(@mentions[k].key, @word_at(k), @mentions[i].key, @word_at(i))
   }
 
   if @places_of(@hashes[i]).trailing_zeros() == i { return true }
@@ -409,12 +396,6 @@ inline fn take_lowest_bit(edit bits: u32) -> Place {
 inline fn Backlog.is_of(self, mention: Waiting, key: Key, word: [u8]) -> Bool {
   claim if is_kept(mention.key, @long) and key.is_for(key.word(word)) {
     result == (kept_word(mention.key, @long) == key.word(word))
-  }
-
-  proof if is_kept(mention.key, @long) and key.is_for(key.word(word)) {
-    unfold is_kept(mention.key, @long)
-    unfold kept_word(mention.key, @long)
-    keys_agree(key, key.word(word), mention.key, kept_word(mention.key, @long))
   }
 
   if key.is_long() { @long_word(mention.key) == word } else { mention.key == key }

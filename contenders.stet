@@ -45,7 +45,6 @@ internal simd fn Contenders.thin(edit self, mosts: [Fixed]) -> List<u32> {
   // Each number is written to both lists, since a branch on which it's in would be a coin toss.
   var leaving = copy @numbers, stayed: Size = 0, bar = @bar
   for i, grade in grades {
-    invariant stayed <= i and leaving.size == before.size and @numbers.size == before.size
     invariant every k in i..before.size { @numbers[k] == before[k] }
     invariant is_permutation(@numbers[..stayed] + leaving[..i - stayed], before[..i])
     invariant every k in 0..i { grades[k] <= cut or @numbers[..stayed].has(before[k]) }

@@ -218,7 +218,6 @@ fn Board.advance_to(edit self, at: Moment) {
   claim @latest == at and @half_life == old @half_life
   claim every word: Text { @tally(word) == (old self).tally(word).moved_to(@period) }
 
-  proof timeline.locate_keeps_order(@latest, at, @half_life)
   if not @backlog.is_empty() { @backlog.flush(edit @ledger, @window) }
 
   @latest = at
@@ -241,8 +240,9 @@ pub simd fn Board.score(self, word: Str, now: Moment) -> Score fails TooEarly {
   claim fails == (now < @latest)
   claim if succeeds { @tally(word).gives(result, locate(now, @half_life)) }
 
-  // The decay is worked out while the index is loading.
   proof text_has_text_bytes(word)
+
+  // The decay is worked out while the index is loading.
   key = key_of(word)
   hash = key.hash()
   @ledger.words.prefetch_index(hash)
@@ -294,8 +294,6 @@ pub fn Board.leaders(self, limit: Size, now: Moment) -> List<Leader> fails TooEa
     () => List.filled(size, blank),
   )
   leaders.parallel_chunks(leaders_per_thread, (start, edit chunk) => {
-    invariant leaders.size == size and are_described(leaders, start, numbers, field, point)
-
     describe(edit chunk, numbers[start..], @ledger, changes, point)
   })
 
@@ -321,7 +319,6 @@ simd fn describe(
   decay = scores.decay_at(now.exponent)
   var below = Score {}
   for place in reverse 0..min(leaders.size + 1, numbers.size) {
-    invariant leaders.size == old leaders.size
     invariant if are_changes_to(changes, ledger) {
       (place > leaders.size or below.high.units() == high_at(place, numbers, field, now))
         and every later in place..min(leaders.size, numbers.size) {

@@ -91,7 +91,6 @@ internal inline fn Ledger.total(self, key: Key, hash: u32, word: [u8]) -> Total 
   claim result.period == @period and result.units() == @units_of(key.word(word))
 
   if @words.find(key, hash, word) is some(number) {
-    proof @words.catalog().numbers_its_word(number)
     @total_at(number)
   } else {
     Total { period: @period }
@@ -136,7 +135,6 @@ inline fn Ledger.find_or_add(edit self, key: Key, hash: u32, word: [u8]) -> u32 
     }
 
     prove @lists_contenders()
-    unfold @has_every_contender()
   }
 
   number
@@ -226,7 +224,6 @@ fn Ledger.admit(edit self, number: u32) {
 
   @set_contender(number, true)
   @contenders.admit(number)
-  prove @is_same_except(before, -1)
   proof if before.lists_contenders()
       and not before.is_marked(number)
       and every other in 0..before.size() { other == number or before.is_covered(other) } {
@@ -234,8 +231,6 @@ fn Ledger.admit(edit self, number: u32) {
     prove every other in 0..@size() { @is_covered(other) } by {
       prove other == number or before.is_covered(other)
     }
-
-    unfold @has_every_contender()
   }
 
   if @contenders.is_full() { @thin() }
@@ -248,9 +243,7 @@ fn Ledger.thin(edit self) {
 
   mosts = @contenders.numbers.map(contender => @total_at(contender).most())
   losers = @contenders.thin(mosts)
-  spec thinned = @contenders
   for i, loser in losers {
-    invariant @is_same_except(before, -1) and identical(@contenders, thinned)
     invariant every number in 0..@size() {
       @is_marked(number) == (before.is_marked(number) and not is_listed(losers[..i], number))
     }

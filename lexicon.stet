@@ -7,7 +7,7 @@ part proofs/lexicon
 
 import ./cell { Cell }
 import ./index { Index }
-import ./key { Key, head_is_leading, key_of, keys_agree, keys_keep_order, leading, long_mark }
+import ./key { Key, key_of, keys_agree, keys_keep_order, leading, long_mark }
 
 // UTF-8 never has this byte.
 const terminator: u8 = 0xff
@@ -98,22 +98,8 @@ internal inline fn Lexicon.spelling(self, key: Key) -> Text {
 internal inline fn Lexicon.first_bytes(self, key: Key) -> u64 {
   claim if is_stored(key, @long) { result == leading(stored_word(key, @long), 8) }
 
-  spec word = stored_word(key, @long)
-  proof if is_stored(key, @long) {
-    unfold is_stored(key, @long)
-    unfold stored_word(key, @long)
-    if not key.is_long() { head_is_leading(key, word, word) }
-  }
-
   if not key.is_long() { return key.head }
-  start = @long[Int(key.head - long_mark)..][..8]
-  short = key_of(start)
-  proof if is_stored(key, @long) {
-    prove start == word[..8]
-    head_is_leading(short, start, word)
-  }
-
-  short.head
+  key_of(@long[Int(key.head - long_mark)..][..8]).head
 }
 
 // Says whether one word comes before another, byte by byte.
@@ -124,10 +110,6 @@ internal inline fn Lexicon.is_before(self, a: Key, b: Key) -> Bool {
   claim if is_stored(a, @long) and is_stored(b, @long) { result == (first < second) }
 
   proof if is_stored(a, @long) and is_stored(b, @long) {
-    unfold is_stored(a, @long)
-    unfold is_stored(b, @long)
-    unfold stored_word(a, @long)
-    unfold stored_word(b, @long)
     if not a.is_long() and not b.is_long() { keys_keep_order(a, first, b, second) }
   }
 

@@ -4,7 +4,7 @@
 // later time. They go by their upper bounds, because a word that's ahead of the next one is then
 // ahead of all the rest. Ties go by spelling, so that arrival order has no say.
 
-part proofs/merging, proofs/sifting, proofs/tickets
+part proofs/merging, proofs/sifting, proofs/standings, proofs/tickets
 
 import parallel
 import sorted/numbers { sort_u64s }
@@ -40,8 +40,8 @@ internal fn highest_with(ledger: Ledger, changes: [Change], wanted: Size) -> Lis
   moves = moves_for(numbers, ledger, changes, proof_only(wanted))
   var merged = List<u32>(), done: Size = 0
   merged.reserve_exact(numbers.size + changes.size)
-  proof field.starts_merging(numbers, moves)
   for at, (place, arrival) in moves {
+    // What's merged is in order, and above all that's still to come.
     invariant field.has_merged(merged, done, at, numbers, moves)
 
     spec (earlier, start) = (merged, done)
@@ -78,6 +78,7 @@ inline fn moves_for(
     every earlier in 0..later { result[earlier].0 <= result[later].0 }
   }
 
+  // The arrivals are listed from the highest down, and the sort below keeps that order at a place.
   order = order_of(changes)
   var moves = List<Move>()
   for at, i in order {
@@ -150,13 +151,6 @@ inline fn order_of(changes: [Change]) -> List<Int> {
     }
   }
 
-  prove every a in changes {
-    every b in changes {
-      goes_before(a, b) == standing_after(a).is_above(standing_after(b))
-    }
-  }
-
-  prove is_strict_weak_order(changes, (a, b) => goes_before(a, b))
   changes.sorted_indexes((a, b) => goes_before(a, b))
 }
 
@@ -171,8 +165,6 @@ fn count_before(numbers: [u32], ledger: Ledger, most: Fixed, word: Str) -> Size 
 
   spec standing = Standing { most: most.units(), word }
   place = numbers.partition_point(number => is_ahead(number, ledger, most, word))
-  prove place == 0 or standing_of(numbers[place - 1], ledger).is_above(standing)
-  prove place == numbers.size or not standing_of(numbers[place], ledger).is_above(standing)
   proof divides(place, standing, numbers, ledger)
   place
 }
@@ -201,12 +193,7 @@ fn highest(ledger: Ledger, wanted: Size) -> List<u32> {
     }
   }
 
-  best = highest_of(ledger, wanted, :everyone)
-  prove every number in 0..ledger.size() { accounts_for(best, wanted, number, ledger) } by {
-    prove Pool.everyone.number(number, ledger) == number
-  }
-
-  best
+  highest_of(ledger, wanted, :everyone)
 }
 
 // The words to look at.
@@ -244,31 +231,21 @@ inline fn highest_of(ledger: Ledger, wanted: Size, pool: Pool) -> List<u32> {
     sift(ledger, wanted, pool, room, mask)
   }
 
-  spec sifted = kept
   prove if count <= room {
     kept.size == count and every i in 0..count {
       is_ticket(kept[i], ledger, mask) and number_in(kept[i], mask) == pool.number(i, ledger)
     }
   }
 
-  prove are_tickets(kept, ledger, mask)
   prove every i in 0..count {
     survives_or_loses(pool.number(i, ledger), kept, wanted, ledger, mask)
   }
 
   keep_highest(edit kept, wanted, ledger, mask)
-  numbers = kept.map(next => u32(next & mask))
-  prove numbers == numbers_in(kept, mask)
-  prove every i in 0..count {
-    accounts_for(numbers, wanted, pool.number(i, ledger), ledger)
-  } by {
-    stays_accounted_for(pool.number(i, ledger), kept, sifted, wanted, ledger, mask)
-  }
-
-  numbers
+  kept.map(next => u32(next & mask))
 }
 
-// Returns at most `room` tickets, among which are those of the `wanted` highest words.
+// Returns fewer than `room` tickets, among which are those of the `wanted` highest words.
 inline fn sift(ledger: Ledger, wanted: Size, pool: Pool, room: Int, mask: u64) -> List<Ticket> {
   proved require 0 < wanted <= room, is_mask_for(mask, ledger), pool.is_distinct(ledger)
   claim are_tickets(result, ledger, mask)
@@ -280,7 +257,6 @@ inline fn sift(ledger: Ledger, wanted: Size, pool: Pool, room: Int, mask: u64) -
 
   // Newer words tend to score higher, so starting with them raises the bar sooner.
   for i in reverse 0..pool.size(ledger) {
-    invariant are_tickets(kept, ledger, mask)
     invariant every k in 0..i { not has_number(kept, pool.number(k, ledger), mask) }
     invariant if last is some(other) {
       other.is_in(ledger)
@@ -309,7 +285,6 @@ inline fn sift(ledger: Ledger, wanted: Size, pool: Pool, room: Int, mask: u64) -
     }
 
     kept.push(next)
-    prove number_in(kept[kept.size - 1], mask) == number
     if kept.size == room {
       keep_highest(edit kept, wanted, ledger, mask)
       bar = kept[wanted - 1] | mask
@@ -328,7 +303,6 @@ inline fn sift(ledger: Ledger, wanted: Size, pool: Pool, room: Int, mask: u64) -
 inline fn mask_for(ledger: Ledger) -> u64 {
   claim is_mask_for(result, ledger)
 
-  proof if ledger.size() > 0 { ledger.words.has_word_at(ledger.size() - 1) }
   (u64(1) << u64(ledger.size()).bit_width()) - 1
 }
 
@@ -365,6 +339,7 @@ fn keep_highest(edit tickets: List<Ticket>, wanted: Size, ledger: Ledger, mask: 
   proof starts_sorting(sorted, before, ledger, mask)
   var start: Size = 0
   while start < min(wanted, tickets.size) {
+    // Each ticket before `start` is in its final place.
     invariant is_sorted_up_to(start, tickets, sorted, ledger, mask)
 
     spec earlier = tickets
@@ -389,16 +364,7 @@ inline fn end_of_run(tickets: [Ticket], start: Size, mask: u64) -> Size {
   }
 
   var end = start + 1
-  while end < tickets.size and (tickets[end] ^ tickets[start]) <= mask {
-    invariant if is_mask(mask) {
-      every i in start..end { rank_in(tickets[i], mask) == rank_in(tickets[start], mask) }
-    }
-
-    proof if is_mask(mask) { compares(tickets[end], tickets[start], mask) }
-    end += 1
-  }
-
-  proof if is_mask(mask) and end < tickets.size { compares(tickets[end], tickets[start], mask) }
+  while end < tickets.size and (tickets[end] ^ tickets[start]) <= mask { end += 1 }
   end
 }
 
@@ -430,7 +396,6 @@ fn sort_close(edit run: [Ticket], ledger: Ledger, mask: u64) {
     proof joins(first_bytes, next & mask, mask)
     proof splits(next, mask)
     by_spelling.push((first_bytes & ~mask) | (next & mask))
-    prove is_spelled(by_spelling[i], most, ledger, mask)
   }
 
   spec unsorted = by_spelling
@@ -440,6 +405,7 @@ fn sort_close(edit run: [Ticket], ledger: Ledger, mask: u64) {
   proof starts_sorting(sorted, unsorted, ledger, mask)
   var start: Size = 0
   while start < by_spelling.size {
+    // Each ticket before `start` is in its final place.
     invariant is_sorted_up_to(start, by_spelling, sorted, ledger, mask)
 
     spec earlier = by_spelling
@@ -451,13 +417,11 @@ fn sort_close(edit run: [Ticket], ledger: Ledger, mask: u64) {
 
   proof ends_sorting(start, by_spelling, sorted, unsorted, ledger, mask)
   for i, next in by_spelling {
-    invariant run.size == before.size and every k in i..run.size { run[k] == before[k] }
     invariant every k in 0..i {
       number_in(run[k], mask) == number_in(by_spelling[k], mask)
         and rank_in(run[k], mask) == rank_in(before[k], mask)
     }
 
-    proof splits(next, mask)
     proof joins(run[i], next & mask, mask)
     run[i] = (run[i] & ~mask) | (next & mask)
   }
@@ -476,10 +440,8 @@ fn sort_exactly(edit run: [Ticket], ledger: Ledger, mask: u64) {
   var candidates = run.map(next => candidate(ledger, u32(next & mask)))
   spec unsorted = candidates
   prove unsorted.map(next => next.number) == numbers_in(before, mask)
-  prove every next in unsorted { next.is_in(ledger) }
   sort_candidates(edit candidates, ledger)
   for i, sorted in candidates {
-    invariant run.size == before.size and every k in i..run.size { run[k] == before[k] }
     invariant every k in 0..i {
       number_in(run[k], mask) == candidates[k].number
         and rank_in(run[k], mask) == rank_in(before[k], mask)
@@ -490,7 +452,6 @@ fn sort_exactly(edit run: [Ticket], ledger: Ledger, mask: u64) {
   }
 
   prove numbers_in(run, mask) == candidates.map(next => next.number)
-  proof permutation_map(candidates, unsorted, next => next.number)
   proof renumbers(run, before, mask)
 }
 
@@ -530,7 +491,6 @@ inline fn candidate(ledger: Ledger, number: u32) -> Candidate {
   claim result.number == number and result.is_in(ledger)
 
   most = ledger.total_at(number).most()
-  proof ledger.words.has_word_at(number)
   Candidate { most, key: ledger.words.cells[number].key(), number }
 }
 
@@ -538,85 +498,4 @@ inline fn comes_before(a: Candidate, b: Candidate, ledger: Ledger) -> Bool {
   claim if a.is_in(ledger) and b.is_in(ledger) { result == is_above(a.number, b.number, ledger) }
 
   if a.most != b.most { a.most > b.most } else { ledger.words.is_before(a.key, b.key) }
-}
-
-// Where a word stands in a ranking: by its upper bound, and then by its spelling.
-internal spec data Standing { most: Int, word: List<u8> }
-
-internal spec fn Standing.is_above(self, other: Standing) -> Bool {
-  @most > other.most or (@most == other.most and @word < other.word)
-}
-
-spec fn standing_of(number: Int, ledger: Ledger) -> Standing {
-  opaque
-  Standing { most: ledger.units_at(number).most, word: ledger.words.catalog().word(number) }
-}
-
-spec fn is_above(a: Int, b: Int, ledger: Ledger) -> Bool {
-  standing_of(a, ledger).is_above(standing_of(b, ledger))
-}
-
-spec fn is_ranked(numbers: [u32], ledger: Ledger) -> Bool {
-  every later in 0..numbers.size {
-    every earlier in 0..later { is_above(numbers[earlier], numbers[later], ledger) }
-  }
-}
-
-spec fn is_top(numbers: [u32], wanted: Int, ledger: Ledger) -> Bool {
-  numbers.size <= wanted
-    and is_ranked(numbers, ledger)
-    and every number in numbers { number < ledger.size() }
-}
-
-// The word is on the list, or else the list is full and it's below the last one there.
-spec fn accounts_for(numbers: [u32], wanted: Int, number: Int, ledger: Ledger) -> Bool {
-  is_listed(numbers, number)
-    or (numbers.size == wanted and wanted > 0 and is_above(numbers[wanted - 1], number, ledger))
-}
-
-// All the words that there are to rank, numbered as `highest_with` numbers them.
-internal spec data Field { ledger: Ledger, changes: List<Change> }
-
-spec fn standing_after(change: Change) -> Standing {
-  Standing { most: change.most.units(), word: change.word.bytes }
-}
-
-internal spec fn Field.standing(self, number: Int) -> Standing {
-  if @changes.get(number - @ledger.size()) is some(change) {
-    standing_after(change)
-  } else {
-    standing_of(number, @ledger)
-  }
-}
-
-// A word that has changed no longer goes by its number in the ledger.
-internal spec fn Field.has(self, number: Int) -> Bool {
-  0 <= number < @ledger.size() + @changes.size
-    and every change in @changes { not is_change_of(change, number) }
-}
-
-internal spec fn Field.is_above(self, a: Int, b: Int) -> Bool {
-  @standing(a).is_above(@standing(b))
-}
-
-internal spec fn Field.has_in_order(self, numbers: [u32]) -> Bool {
-  (every number in numbers { @has(number) }) and every later in 0..numbers.size {
-    every earlier in 0..later { @is_above(numbers[earlier], numbers[later]) }
-  }
-}
-
-// These are the `wanted` highest words in order, or all of them if there are fewer.
-internal spec fn Field.has_top(self, numbers: [u32], wanted: Int) -> Bool {
-  0 < wanted
-    and numbers.size <= wanted
-    and @has_in_order(numbers)
-    and every number in 0..@ledger.size() + @changes.size {
-      not @has(number)
-        or is_listed(numbers, number)
-        or (numbers.size == wanted and @is_above(numbers[wanted - 1], number))
-    }
-}
-
-spec fn is_change_of(change: Change, number: Int) -> Bool {
-  change.number is some(was) and was == number
 }

@@ -98,7 +98,6 @@ internal inline fn Window.exponent(self, at: Moment) -> Exponent {
   estimate = (offset <<% @scale).mul_high(@reciprocal)
 
   spec exact = offset * steps_per_halving / micros
-  prove offset * (1 << @scale) < 1 << 64
   proof estimate_is_close(offset, micros, 1 << @scale, 1 << (112 - @scale), @reciprocal, estimate)
   proof splits_period(at.micros(), micros, @period, offset)
 

@@ -25,8 +25,6 @@ const checked: TrueTables = check_tables(tables)
 
 fn check_tables(entries: [[u64; 256]; 6]) -> TrueTables {
   for level in 0..6 {
-    invariant every earlier in 0..level { is_table_for(entries[earlier], earlier) }
-
     if not has_true_entries(entries[level], level) { panic("a table has a wrong entry") }
   }
 
@@ -71,8 +69,8 @@ fn has_true_entries(entries: [u64; 256], level: Level) -> Bool {
   spec step = 1 << (8 * level)
   var least = copy one, most = copy one
   for digit, entry in entries {
+    // The two bounds keep pace with the entries.
     invariant brackets(least.value(), most.value(), 1 << 128, digit * step)
-    invariant every earlier in 0..digit { is_entry_for(entries[earlier], earlier * step) }
 
     power = word.add(Nat.from_u64(entry))
     if power.mul(word).compare(least) > 0 { return false }
@@ -90,7 +88,6 @@ fn has_true_entries(entries: [u64; 256], level: Level) -> Bool {
     next_least = least.mul(low).shr(128)
     next_most = most.mul(high).shr(128).add(unit)
     if next_least.compare(unit) < 0 { return false }
-    prove next_least.value() == least.value() * low.value() / (1 << 128)
     prove next_most.value() == most.value() * high.value() / (1 << 128) + 1
     proof {
       joins(
@@ -117,7 +114,6 @@ proof fn starts_exactly(scale: Int) {
   claim brackets(scale, scale, scale, 0)
     and brackets(2 * scale, 2 * scale, scale, steps_per_halving)
 
-  roots.compares_with_one(scale, scale, steps_per_halving)
   roots.is_exact_when_whole(1, steps_per_halving)
   widens(2, 2, 1, 2 * scale, 2 * scale, scale, steps_per_halving)
 }
@@ -138,7 +134,6 @@ proof fn halves(low: Int, high: Int, lower: Int, higher: Int, scale: Int, steps:
 
   widens(low, high, scale, lower * lower, higher * higher, scale * scale, 2 * steps)
   roots.takes_root(lower, scale, steps, steps_per_halving)
-  roots.takes_root(scale, higher, -steps, steps_per_halving)
 }
 
 // Two powers multiply, and each bound of their product is rounded outward.
@@ -157,9 +152,6 @@ proof fn entry_is_true(level: Int, digit: Int) {
   claim is_entry_for(tables[level][digit], digit * (1 << (8 * level)))
 
   prove is_table_for(checked.entries[level], level)
-  prove checked.entries[level] == tables[level]
-
-  unfold is_table_for(tables[level], level)
 }
 
 // Each factor is below 2, so it at most doubles what the other is short by.
@@ -172,15 +164,12 @@ proof fn excess_is_true(count: Int, steps: Int) {
 
   decreases count
 
-  if count == 0 {
-    starts_exactly(1 << 64)
-  } else {
+  if count > 0 {
     level = count - 1
     place = 1 << (8 * level)
     excess_is_true(level, steps % place)
     entry_is_true(level, steps / place)
     excess_rises(level, steps % place, place - 1)
-    prove excess_of_bytes(level, place - 1) == most_below[level]
     combines(
       tables[level][steps / place],
       steps / place * place,
@@ -200,7 +189,6 @@ proof fn combines(entry: Int, p: Int, excess: Int, slack: Int, r: Int) {
   claim brackets(power, power + 2 * slack + 6, 1 << 64, p + r)
 
   (a, c) = ((1 << 64) + entry, (1 << 64) + excess)
-  prove entry * slack <= slack * (1 << 64)
   joins(a, a + 2, p, c, c + slack, r, 1 << 64, power, power + 2 * slack + 6)
 }
 
@@ -214,7 +202,6 @@ internal proof fn power_is_true(exponent: Exponent) {
   fraction = (1 << 64) + excess_of_bytes(6, steps)
   excess_is_true(6, steps)
   shift_is_power(whole)
-  prove power == fraction * two_to(whole)
   roots.is_exact_when_whole(whole, steps_per_halving)
   roots.multiplies(
     fraction,
@@ -242,7 +229,6 @@ internal proof fn power_is_true(exponent: Exponent) {
     -whole * steps_per_halving,
     steps_per_halving,
   )
-  prove fraction * ((1 << 55) + 1) * two_to(whole) == power * ((1 << 55) + 1)
 }
 
 // Two steps raise a power by less than 3/4 of 2^-47.

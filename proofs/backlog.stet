@@ -78,14 +78,6 @@ spec fn is_kept(key: Key, long: [u8]) -> Bool {
 proof fn stays_kept(key: Key, long: [u8], longer: [u8]) {
   require is_kept(key, long), long.is_prefix_of(longer)
   claim is_kept(key, longer) and kept_word(key, longer) == kept_word(key, long)
-
-  unfold is_kept(key, long)
-  unfold kept_word(key, long)
-  unfold kept_word(key, longer)
-  at = Int(key.head) - long_mark
-  prove if at >= 0 { longer.load_le64(at) == long.load_le64(at) }
-  prove kept_bytes(key, longer) == kept_bytes(key, long)
-  unfold is_kept(key, longer)
 }
 
 proof fn keeps_word(long: [u8], key: Key, word: [u8], kept: Key, longer: [u8]) {
@@ -102,8 +94,6 @@ proof fn keeps_word(long: [u8], key: Key, word: [u8], kept: Key, longer: [u8]) {
   claim is_kept(kept, longer) and kept_word(kept, longer) == word and kept.hash() == key.hash()
 
   keys_agree(key, word, key, word)
-  unfold kept_word(kept, longer)
-  prove kept_word(kept, longer) == word
 }
 
 proof fn Backlog.has_key_at(self, i: Int) {
@@ -112,9 +102,6 @@ proof fn Backlog.has_key_at(self, i: Int) {
   key = @mentions[i].key
   claim key.word(kept_bytes(key, @long)) == kept_word(key, @long)
     and key.is_for(kept_word(key, @long))
-
-  unfold is_kept(key, @long)
-  unfold kept_word(key, @long)
 }
 
 proof fn Backlog.starts_as(self, before: Backlog, size: Int, word: [u8], window: Window) {
@@ -152,7 +139,6 @@ proof fn Backlog.has_word_only_at(
   if size > 0 {
     @has_word_only_at(places, size - 1, key, word, window)
     @has_key_at(size - 1)
-    keys_agree(key, word, @mentions[size - 1].key, kept_word(@mentions[size - 1].key, @long))
   }
 }
 
@@ -170,11 +156,7 @@ proof fn Backlog.counts_one_more(self, places: u32, i: Int, size: Int, word: [u8
     == @units_among(places, size, word, window)
       .plus(if i < size { @share(i, word, window) } else { Units {} })
 
-  if size > 0 {
-    @counts_one_more(places, i, size - 1, word, window)
-    prove has_bit32(places | (u32(1) << i), size - 1)
-      == (has_bit32(places, size - 1) or i == size - 1)
-  }
+  if size > 0 { @counts_one_more(places, i, size - 1, word, window) }
 }
 
 proof fn Backlog.adds_none(self, ledger: Ledger, window: Window) {

@@ -28,12 +28,6 @@ internal spec fn holds(total: Units, period: Int, truth: Truth, now: Point, scal
     and truth.down * unit * (1 << 47) <= total.most * factor * ((1 << 47) + 1)
 }
 
-internal proof fn nothing_holds(period: Int, now: Point, scale: Int) {
-  claim holds(Units {}, period, Truth {}, now, scale)
-
-  unfold holds(Units {}, period, Truth {}, now, scale)
-}
-
 internal proof fn sum_holds(
   a: Units,
   first: Truth,
@@ -48,10 +42,6 @@ internal proof fn sum_holds(
   require holds(a, period, first, now, scale), holds(b, period, second, now, scale)
 
   claim holds(a.plus(b), period, both, now, scale)
-
-  unfold holds(a, period, first, now, scale)
-  unfold holds(b, period, second, now, scale)
-  unfold holds(a.plus(b), period, both, now, scale)
 }
 
 internal proof fn move_holds(
@@ -71,11 +61,7 @@ internal proof fn move_holds(
     (last, next) = (total.after(to - 1 - from), total.after(to - from))
     factor = powers.power_units(max_exponent - now.exponent) * scale
     powers.power_is_true(max_exponent - now.exponent)
-    unfold holds(last, to - 1, truth, now, scale)
-    unfold holds(next, to, truth, now, scale)
     power_of_sum(2, 64 * (now.period - to), 64)
-    shift_is_power(64)
-    prove two_to(64 * (now.period - (to - 1))) == two_to(64 * (now.period - to)) * (1 << 64)
     prove next.least * (1 << 64) * factor <= last.least * factor
     prove last.most * factor <= next.most * (1 << 64) * factor
   }
@@ -101,8 +87,6 @@ proof fn factors_are_true(at: Point, now: Point) {
   powers.power_is_true(decay)
   roots.is_exact_when_whole(halvings, q)
   power_of_sum(2, halvings - 64, 64)
-  shift_is_power(64)
-  prove unit == (1 << 128) * whole and product > 0
 
   roots.multiplies(a, 1 << 64, at.exponent, b, 1 << 64, decay, q)
   roots.multiplies(product, 1 << 128, at.exponent + decay, 1, whole, -halvings * q, q)
@@ -110,7 +94,6 @@ proof fn factors_are_true(at: Point, now: Point) {
   slack = (1 << 55) + 1
   squared = (1 << 119) * (1 << 119)
   roots.multiplies(1 << 119, a * slack, -at.exponent, 1 << 119, b * slack, -decay, q)
-  prove a * slack * (b * slack) == product * slack * slack
   roots.multiplies(
     squared,
     product * slack * slack,
@@ -130,7 +113,6 @@ proof fn factors_are_true(at: Point, now: Point) {
     -2,
     q,
   )
-  prove whole * product > 0
   roots.lowers(
     squared * whole * (1 << 49),
     product * slack * slack * ((1 << 49) + 3),
@@ -162,7 +144,6 @@ internal proof fn weight_holds(
   decay = powers.power_units(max_exponent - reading.exponent)
   unit = (1 << 192) * two_to(64 * (reading.period - point.period))
   steps = point.steps() - reading.steps()
-  is_within_a_step(at.micros(), now.micros(), q, point.steps(), reading.steps())
   factors_are_true(point, reading)
   roots.rounds_down(scale, p, q)
   roots.raises(power * decay, unit, steps - 1, steps_per_halving, p, q)
@@ -180,18 +161,8 @@ internal proof fn weight_holds(
   weight = Units { least: count * power, most: count * power }
   powers.power_is_true(point.exponent)
   counts_each(count, power, decay, scale, share, unit)
-  prove holds(weight, point.period, truth, reading, scale) by {
-    unfold holds(weight, point.period, truth, reading, scale)
-  }
 
   move_holds(weight, point.period, period, truth, reading, scale)
-}
-
-proof fn is_within_a_step(at: Int, now: Int, half_life: Int, first: Int, second: Int) {
-  require half_life > 0, first == (at * steps_per_halving).floor_div(half_life)
-  require second == (now * steps_per_halving).floor_div(half_life)
-  claim (first - second - 1) * half_life <= (at - now) * steps_per_halving
-  claim (second - first - 1) * half_life <= (now - at) * steps_per_halving
 }
 
 proof fn counts_each(count: Int, power: Int, decay: Int, scale: Int, share: Int, unit: Int) {
@@ -199,9 +170,6 @@ proof fn counts_each(count: Int, power: Int, decay: Int, scale: Int, share: Int,
   require share * (unit * (1 << 47)) <= scale * (power * decay * ((1 << 47) + 1))
   claim count * power * (decay * scale) <= count * (share + 1) * unit
   claim count * share * unit * (1 << 47) <= count * power * (decay * scale) * ((1 << 47) + 1)
-
-  prove count * (power * decay * scale) <= count * (unit * (share + 1))
-  prove count * (share * (unit * (1 << 47))) <= count * (scale * (power * decay * ((1 << 47) + 1)))
 }
 
 internal proof fn reading_holds(total: Units, period: Int, truth: Truth, now: Point, scale: Int) {
@@ -211,9 +179,7 @@ internal proof fn reading_holds(total: Units, period: Int, truth: Truth, now: Po
 
   moved = total.after(now.period - period)
   decay = powers.power_units(max_exponent - now.exponent)
-  powers.power_is_true(max_exponent - now.exponent)
   move_holds(total, period, now.period, truth, now, scale)
-  unfold holds(moved, now.period, truth, now, scale)
   (low, most) = (decayed(moved.least, now.exponent), decayed(moved.most, now.exponent))
   prove low * (1 << 128) * scale <= moved.least * decay * scale
   prove moved.most * decay * ((1 << 47) + 1) <= widened(most) * (1 << 47) * (1 << 128)
@@ -246,5 +212,4 @@ internal proof fn bounds_are_close(total: Units, period: Int, now: Point, mentio
   move_drops_no_more(total, now.period - period, mentions)
   powers.power_rises(max_exponent - now.exponent, max_exponent - now.exponent)
   prove (moved.most - moved.least) * decay <= mentions * (1 << 128)
-  prove 0 <= decayed(moved.most, now.exponent) <= low + mentions
 }

@@ -8,7 +8,6 @@ internal proof fn grades_keep_order(a: Fixed, b: Fixed) {
   if a <= b {
     (first, second) = (a.leading_words(), b.leading_words())
     a.grades_leading_words()
-    b.grades_leading_words()
     if first.0 == second.0 { words_keep_order(first.1, first.2, second.1, second.2) }
   }
 }
@@ -35,8 +34,6 @@ spec fn grade_of_words(high: u64, low: u64) -> Int {
 proof fn Fixed.grades_leading_words(self) {
   words = @leading_words()
   claim @grade() == words.0 * (1 << 56) + grade_of_words(words.1, words.2)
-
-  unfold bits_after(words.1, words.2, words.1.leading_zeros())
 }
 
 proof fn words_keep_order(high: u64, low: u64, higher: u64, lower: u64) {
@@ -44,11 +41,8 @@ proof fn words_keep_order(high: u64, low: u64, higher: u64, lower: u64) {
   claim grade_of_words(high, low) <= grade_of_words(higher, lower)
 
   zeros = high.leading_zeros()
-  prove higher.leading_zeros() <= zeros
   if higher.leading_zeros() == zeros {
     prove (((high <<% zeros) <<% 1) | (low >> (63 - zeros)))
       <= (((higher <<% zeros) <<% 1) | (lower >> (63 - zeros))) by bits
-    unfold bits_after(high, low, zeros)
-    unfold bits_after(higher, lower, zeros)
   }
 }

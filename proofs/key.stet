@@ -55,15 +55,12 @@ internal proof fn reads_back(key: Key, word: [u8]) {
   claim key.short_word() == word and not key.is_long()
 
   digits_read_back(key, word)
-  unfold key.short_word()
 }
 
 internal proof fn text_has_text_bytes(text: [u8]) {
   require is_utf8(text)
   claim has_text_bytes(text)
   decreases text.size
-
-  prove every at in 0..text.size { text[at] <= 0xf4 }
 }
 
 // What `unpacked` makes of a key's head, and of its tail.
@@ -122,33 +119,13 @@ internal proof fn leading_keeps_order(a: [u8], b: [u8], count: Int) {
   if count > 0 {
     at = count - 1
     leading_keeps_order(a, b, at)
-    if leading(a, at) == leading(b, at) and digit(a, at) < digit(b, at) {
-      prove at <= a.size by {
-        if at > a.size { prove digit(a, a.size) == digit(b, a.size) }
-      }
-
-      prove every k in 0..at { a[k] == b[k] } by { prove digit(a, k) == digit(b, k) }
-      less_past(a, b, at)
-    }
   }
-}
-
-internal proof fn head_is_leading(key: Key, start: [u8], word: [u8]) {
-  require key.packs(start), start == word or (word.size >= 8 and start == word[..8])
-  claim key.head == leading(word, 8)
-  claim if start == word { key.head * (1 << 32) + key.tail == leading(word, key_size) }
-
-  unfold leading(word, key_size) 13
 }
 
 internal proof fn keys_keep_order(a: Key, first: [u8], b: Key, second: [u8]) {
   require a.packs(first), b.packs(second)
   claim ((a.head, a.tail) < (b.head, b.tail)) == (first < second)
 
-  head_is_leading(a, first, first)
-  head_is_leading(b, second, second)
   leading_keeps_order(first, second, key_size)
   leading_keeps_order(second, first, key_size)
-  reads_back(a, first)
-  reads_back(b, second)
 }

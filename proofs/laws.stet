@@ -25,10 +25,8 @@ internal fn Board.fades(
   proof {
     now = locate(later, board.half_life)
     timeline.locate_keeps_order(board.latest, later, board.half_life)
-    timeline.locate_keeps_order(earlier, later, board.half_life)
     only_moves(start, word, mentions, board.half_life)
     sums.moves_add_up(start.units, board.period - start.period, now.period - board.period)
-    prove start.gives(second, now)
     scores.time_never_raises(start.units, start.period, locate(earlier, board.half_life), now)
   }
 
@@ -113,7 +111,6 @@ internal fn score_after(
     holds_true_score(start, word, mentions, now, half_life, scale)
     scores.reading_holds(tally.units, tally.period, truth, point, scale)
     drops_little(start, word, mentions, half_life)
-    scores.high_keeps_order(Units {}, tally.units, tally.period, point)
     scores.bounds_are_close(tally.units, tally.period, point, mention_count(word, mentions))
   }
 
@@ -156,7 +153,6 @@ internal fn Board.wrongs_no_word(self, limit: Size, now: Moment, place: Size, ot
     timeline.locate_keeps_order(@latest, now, @half_life)
     prove @is_next_leader(leader, leaders[..place], point) and not has_word(leaders[..place], other)
     unfold @is_next_leader(leader, leaders[..place], point)
-    prove @tally(other).units.most <= @tally(leader.word).units.most
     scores.high_keeps_order(@tally(other).units, @tally(leader.word).units, @period, point)
   }
 

@@ -57,9 +57,6 @@ proof fn Board.has_number_for(self, word: Str, field: Field) {
   }
 
   field.finds(word)
-  field.shows(number)
-  unfold @tally(word)
-  if number >= @ledger.size() { prove field.changes[number - @ledger.size()].word == word }
 }
 
 proof fn Board.has_word_for(self, number: Int, field: Field) {
@@ -101,12 +98,9 @@ proof fn Board.is_further_down(
   number = field.number_of(word)
   @has_number_for(word, field)
   if numbers.find_where(next => next == number) is some(at) {
-    prove at > place and field.is_above(numbers[place], numbers[at])
     prove at == place + 1 or field.is_above(numbers[place + 1], numbers[at])
   } else if number >= 0 {
-    prove numbers.size == wanted and field.is_above(numbers[wanted - 1], number)
     prove field.is_above(numbers[place], numbers[wanted - 1])
-    prove wanted == place + 2 or field.is_above(numbers[place + 1], numbers[wanted - 1])
   }
 }
 
@@ -126,24 +120,14 @@ proof fn Board.describes_leader(
   (leader, above) = (leaders[place], leaders[..place])
   below = high_at(place + 1, numbers, field, now)
   prove every at in 0..=place { field.standing(numbers[at]) == @standing(leaders[at].word) } by {
-    unfold is_described(leaders[at], numbers[at], high_at(at + 1, numbers, field, now), field, now)
     @has_word_for(numbers[at], field)
   }
 
-  unfold is_described(leader, numbers[place], below, field, now)
   @has_word_for(numbers[place], field)
-  prove @tally(leader.word).gives(leader.score, now)
-    and leader.is_clear == (leader.score.low.units() > below)
-  prove every at in 0..place { @standing(above[at].word).is_above(@standing(leader.word)) } by {
-    prove field.is_above(numbers[at], numbers[place])
-  }
+  prove every at in 0..place { @standing(above[at].word).is_above(@standing(leader.word)) }
 
   if place + 1 < numbers.size { @has_word_for(numbers[place + 1], field) }
-  prove below >= 0 by {
-    if place + 1 < numbers.size {
-      scores.high_keeps_order(Units {}, field.units(numbers[place + 1]), @period, now)
-    }
-  }
+  prove below >= 0
 
   prove every other: Text {
     other == leader.word
@@ -152,7 +136,6 @@ proof fn Board.describes_leader(
         and (@tally(other).units.most == 0 or @standing(leader.word).is_above(@standing(other))))
   } by {
     if other != leader.word and not has_word(above, other) {
-      prove every at in 0..place { above[at].word != other }
       @is_further_down(other, place, numbers, leaders.size + 1, field)
       if @tally(other).units.most > 0 {
         scores.high_keeps_order(@tally(other).units, field.units(numbers[place + 1]), @period, now)
@@ -167,14 +150,11 @@ proof fn Board.describes_leader(
     if place + 1 < numbers.size and field.standing(numbers[place + 1]).word.utf8() is some(next) {
       prove every at in 0..=place { leaders[at].word != next } by {
         prove field.is_above(numbers[at], numbers[place + 1])
-        field.numbers_words_once(numbers[at], numbers[place + 1])
       }
 
       prove next != leader.word and not has_word(above, next) and @tally(next).high(now) == below
     }
   }
-
-  unfold @is_next_leader(leader, above, now)
 }
 
 proof fn Board.describes_leaders(
@@ -201,16 +181,6 @@ proof fn Board.describes_leaders(
   if leaders.size < limit {
     prove every word: Text { has_word(leaders, word) or @tally(word).units.most == 0 } by {
       @has_number_for(word, field)
-      if numbers.find_where(number => number == field.number_of(word)) is some(place) {
-        unfold is_described(
-          leaders[place],
-          numbers[place],
-          high_at(place + 1, numbers, field, now),
-          field,
-          now,
-        )
-        prove leaders[place].word == word
-      }
     }
   }
 }

@@ -75,9 +75,6 @@ proof fn Ledger.keeps_tracking(self, before: Ledger, changed: Int) {
   claim @lists_contenders()
     and every number in 0..@size() { number == changed or @is_covered(number) }
   claim @has_every_contender() or not @is_covered(changed)
-
-  unfold before.has_every_contender()
-  unfold @has_every_contender()
 }
 
 spec fn Ledger.is_same_except(self, before: Ledger, changed: Int) -> Bool {
@@ -93,8 +90,6 @@ proof fn Ledger.gains_by_word(self, before: Ledger, number: Int, gain: Units) {
   require 0 <= number < @size(), @is_same_except(before, number)
   require @units_at(number) == before.units_at(number).plus(gain), @tracks_as(before)
   claim @has_gained(before, @words.catalog().word(number), gain)
-
-  @words.catalog().numbers_its_word(number)
 }
 
 // The periods that a stamp leaves out make no difference.
@@ -112,10 +107,7 @@ proof fn Ledger.ages_alike(self, before: Ledger, number: Int) {
     } else {
       age = before.stamp - cell.stamp()
       total.moves_add_up(cell.units(), age, periods)
-      if periods > periods_to_fade {
-        fades_away(cell, age + periods_to_fade)
-        fades_away(cell, age + periods)
-      }
+      if periods > periods_to_fade { fades_away(cell, age + periods) }
     }
   }
 }
@@ -123,8 +115,6 @@ proof fn Ledger.ages_alike(self, before: Ledger, number: Int) {
 proof fn fades_away(cell: Cell, periods: Int) {
   require periods >= periods_to_fade
   claim cell.units().after(periods) == cell.units().after(periods_to_fade)
-
-  total.faded_for_good(cell.units().least, cell.units().most, periods_to_fade, periods)
 }
 
 // The bar fades no faster than the totals that are below it.
@@ -139,9 +129,7 @@ proof fn Ledger.tracks_after_move(self, before: Ledger) {
 
   claim @has_every_contender()
 
-  unfold before.has_every_contender()
   prove every number in 0..@size() { @is_covered(number) } by {
-    prove before.is_covered(number)
     if not @is_marked(number) {
       total.halving_keeps_order(
         before.units_at(number).most,
@@ -151,8 +139,6 @@ proof fn Ledger.tracks_after_move(self, before: Ledger) {
       )
     }
   }
-
-  unfold @has_every_contender()
 }
 
 proof fn Ledger.tracks_after_thinning(self, before: Ledger, mosts: [Fixed], losers: [u32]) {
@@ -173,25 +159,7 @@ proof fn Ledger.tracks_after_thinning(self, before: Ledger, mosts: [Fixed], lose
 
   unfold before.has_every_contender()
   permutation_distinct(numbers + losers, was, number => number)
-  prove every number in numbers { was.has(number) and not losers.has(number) }
   prove every number in was { numbers.has(number) or losers.has(number) }
   prove @lists_contenders()
   prove every number in 0..@size() { @is_covered(number) } by { prove before.is_covered(number) }
-  unfold @has_every_contender()
-}
-
-internal proof fn Ledger.shows_contenders(self) {
-  numbers = @contenders.numbers
-
-  require @has_every_contender()
-
-  claim numbers.all_distinct(number => number)
-  claim every number in 0..@size() {
-    is_listed(numbers, number) or @units_at(number).most <= @contenders.bar.units()
-  }
-
-  unfold @has_every_contender()
-  prove every number in 0..@size() {
-    @is_covered(number) and @is_marked(number) == is_listed(numbers, number)
-  }
 }

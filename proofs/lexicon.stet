@@ -82,9 +82,6 @@ proof fn stays_stored(key: Key, long: [u8], longer: [u8]) {
   claim is_stored(key, longer) and stored_word(key, longer) == stored_word(key, long)
 
   unfold is_stored(key, long)
-  unfold stored_word(key, long)
-  unfold stored_word(key, longer)
-  prove stored_word(key, longer) == stored_word(key, long)
 }
 
 proof fn stores_word(long: [u8], key: Key, bytes: [u8], stored: Key, longer: [u8]) {
@@ -97,10 +94,6 @@ proof fn stores_word(long: [u8], key: Key, bytes: [u8], stored: Key, longer: [u8
 
   claim is_stored(stored, longer) and stored_word(stored, longer) == key.word(bytes)
   claim long.is_prefix_of(longer) and stored.hash() == key.hash()
-
-  unfold stored_word(stored, longer)
-  prove if key.is_long() { rest_of(stored, longer) == bytes + [terminator] }
-  prove stored_word(stored, longer) == key.word(bytes)
 }
 
 // A word that's there is listed under the hash that it's looked up by.
@@ -110,8 +103,6 @@ proof fn Catalog.lists_every_word(self, key: Key, word: [u8]) {
     if @word(number) == word { @keys[number].hash() == key.hash() }
   } by {
     unfold @is_valid()
-    unfold is_stored(@keys[number], @long)
-    keys_agree(key, word, @keys[number], @word(number))
   }
 }
 
@@ -129,7 +120,6 @@ proof fn Catalog.takes_word(self, next: Catalog, word: [u8]) {
 
   claim next.is_valid() and every number in 0..size { next.word(number) == @word(number) }
 
-  unfold @is_valid()
   prove every number in 0..size {
     is_stored(next.keys[number], next.long) and next.word(number) == @word(number)
   } by {
@@ -138,7 +128,6 @@ proof fn Catalog.takes_word(self, next: Catalog, word: [u8]) {
 
   prove next.has_no_repeats()
   prove every number in 0..size { next.lists(number) } by { prove @lists(number) }
-  unfold next.is_valid()
 }
 
 // A word's number, or the next one if it has none.
@@ -155,26 +144,12 @@ internal spec fn Catalog.number_of(self, word: [u8]) -> Int {
 internal proof fn Catalog.numbers_its_word(self, number: Int) {
   require @is_valid(), 0 <= number < @keys.size
   claim @number_of(@word(number)) == number
-
-  unfold @is_valid()
 }
 
 // A short key that matches a cell's is for that cell's word.
 internal proof fn Catalog.has_short_word(self, number: Int) {
   require 0 <= number < @keys.size, not @keys[number].is_long()
   claim @word(number) == @keys[number].short_word()
-
-  unfold stored_word(@keys[number], @long)
-}
-
-internal proof fn Lexicon.has_word_at(self, number: Int) {
-  require @catalog().is_valid(), 0 <= number < @cells.size
-  claim @is_key_of(@cells[number].key(), @catalog().word(number))
-    and key.is_word(@catalog().word(number))
-  claim number < u32.max_value()
-
-  unfold @catalog().is_valid()
-  unfold is_stored(@cells[number].key(), @long)
 }
 
 internal spec fn Lexicon.is_key_of(self, stored: Key, word: [u8]) -> Bool {
@@ -184,7 +159,4 @@ internal spec fn Lexicon.is_key_of(self, stored: Key, word: [u8]) -> Bool {
 internal proof fn Lexicon.can_compare(self, a: Key, b: Key) {
   require is_stored(a, @long), is_stored(b, @long)
   claim @is_before(a, b) returns _
-
-  unfold is_stored(a, @long)
-  unfold is_stored(b, @long)
 }

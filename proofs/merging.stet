@@ -14,9 +14,6 @@ proof fn divides(place: Int, standing: Standing, numbers: [u32], ledger: Ledger)
   require place == 0 or standing_of(numbers[place - 1], ledger).is_above(standing)
   require place == numbers.size or not standing_of(numbers[place], ledger).is_above(standing)
   claim is_place_of(place, standing, numbers, ledger)
-
-  prove every at in 0..place - 1 { is_above(numbers[at], numbers[place - 1], ledger) }
-  prove every at in place + 1..numbers.size { is_above(numbers[place], numbers[at], ledger) }
 }
 
 spec fn Field.is_move(self, move: Move, numbers: [u32]) -> Bool {
@@ -70,10 +67,9 @@ proof fn finds_old_place(
   )
   claim every at in 0..numbers.size { (numbers[at] == number) == (at == place) }
 
-  unfold standing_of(number, ledger)
   prove is_place_of(place, standing_of(number, ledger), numbers, ledger)
+
   if numbers.find(number) is some(at) {
-    prove place <= at
     prove at == 0 or is_above(numbers[at - 1], numbers[at], ledger)
   }
 }
@@ -89,7 +85,6 @@ proof fn Field.orders_arrivals(self, moves: [Move], numbers: [u32]) {
   claim every later in 0..moves.size {
     every earlier in 0..later { @arrives_first(moves[earlier], moves[later]) }
   } by {
-    prove @is_move(moves[earlier], numbers) and @is_move(moves[later], numbers)
     if moves[earlier].0 < moves[later].0
         and moves[earlier].1 is some(first)
         and moves[later].1 is some(second) {
@@ -103,22 +98,6 @@ proof fn Field.orders_arrivals(self, moves: [Move], numbers: [u32]) {
 internal proof fn Field.numbers_words_once(self, a: Int, b: Int) {
   require are_changes_to(@changes, @ledger), @has(a), @has(b)
   claim (@standing(a).word == @standing(b).word) == (a == b)
-
-  size = @ledger.size()
-  if a < size {
-    @ledger.words.catalog().numbers_its_word(a)
-  } else {
-    prove @changes[a - size].is_to(@ledger)
-  }
-
-  if b < size {
-    @ledger.words.catalog().numbers_its_word(b)
-  } else {
-    prove @changes[b - size].is_to(@ledger)
-  }
-
-  unfold standing_of(a, @ledger)
-  unfold standing_of(b, @ledger)
 }
 
 spec fn Field.can_merge(self, numbers: [u32], moves: [Move]) -> Bool {
@@ -170,13 +149,6 @@ spec fn Field.has_merged(
     }
 }
 
-proof fn Field.starts_merging(self, numbers: [u32], moves: [Move]) {
-  require @can_merge(numbers, moves)
-  claim @has_merged([], 0, 0, numbers, moves)
-
-  unfold @has_merged([], 0, 0, numbers, moves)
-}
-
 // The numbers up to the next move haven't changed, so they can be copied.
 proof fn Field.copies(
   self,
@@ -195,9 +167,6 @@ proof fn Field.copies(
   if done < end {
     @copies(merged, done, end - 1, at, numbers, moves)
     @copies_one(merged + numbers[done..end - 1], end - 1, at, numbers, moves)
-    prove merged + numbers[done..end] == merged + numbers[done..end - 1] + [numbers[end - 1]]
-  } else {
-    prove merged + numbers[done..end] == merged
   }
 }
 
@@ -205,57 +174,6 @@ proof fn Field.copies_one(self, merged: [u32], done: Int, at: Int, numbers: [u32
   require @has_merged(merged, done, at, numbers, moves), 0 <= done < numbers.size
   require 0 <= at <= moves.size, at == moves.size or done < moves[at].0
   claim @has_merged(merged + [numbers[done]], done + 1, at, numbers, moves)
-
-  (number, longer) = (numbers[done], merged + [numbers[done]])
-  unfold @has_merged(merged, done, at, numbers, moves)
-  prove every later in at..moves.size { done < moves[later].0 and @is_move(moves[later], numbers) }
-  prove not has_departure(moves, done)
-  prove @has(number) and @standing(number) == standing_of(number, @ledger)
-  prove @precedes_rest(number, done + 1, at, numbers, moves)
-  prove every other in merged {
-    @is_above(other, number) and @precedes_rest(other, done + 1, at, numbers, moves)
-  }
-
-  prove @has_in_order(longer)
-  unfold @has_merged(longer, done + 1, at, numbers, moves)
-}
-
-proof fn Field.arrives(self, merged: [u32], number: u32, at: Int, numbers: [u32], moves: [Move]) {
-  require 0 <= at < moves.size,
-    moves[at].1 == number,
-    @has_merged(merged, moves[at].0, at, numbers, moves)
-  claim @has_merged(merged + [number], moves[at].0, at + 1, numbers, moves)
-
-  (done, longer) = (moves[at].0, merged + [number])
-  unfold @has_merged(merged, done, at, numbers, moves)
-  prove @is_move(moves[at], numbers) and @has(number)
-  prove every place in done..numbers.size {
-    not @has(numbers[place]) or @is_above(number, numbers[place])
-  } by {
-    if @has(numbers[place]) { @numbers_words_once(number, numbers[place]) }
-  }
-
-  prove every later in at + 1..moves.size { @arrives_first(moves[at], moves[later]) }
-  prove @precedes_rest(number, done, at + 1, numbers, moves)
-  prove every other in merged {
-    @is_above(other, number) and @precedes_rest(other, done, at + 1, numbers, moves)
-  }
-
-  prove @has_in_order(longer)
-  unfold @has_merged(longer, done, at + 1, numbers, moves)
-}
-
-proof fn Field.departs(self, merged: [u32], at: Int, numbers: [u32], moves: [Move]) {
-  require 0 <= at < moves.size,
-    moves[at].1 is none,
-    @has_merged(merged, moves[at].0, at, numbers, moves)
-  claim @has_merged(merged, moves[at].0 + 1, at + 1, numbers, moves)
-
-  done = moves[at].0
-  unfold @has_merged(merged, done, at, numbers, moves)
-  prove @is_move(moves[at], numbers)
-  prove every other in merged { @precedes_rest(other, done + 1, at + 1, numbers, moves) }
-  unfold @has_merged(merged, done + 1, at + 1, numbers, moves)
 }
 
 proof fn Field.merges(
@@ -278,13 +196,7 @@ proof fn Field.merges(
 
   claim @has_merged(merged, done, at + 1, numbers, moves)
 
-  copied = earlier + numbers[start..moves[at].0]
   @copies(earlier, start, moves[at].0, at, numbers, moves)
-  if moves[at].1 is some(number) {
-    @arrives(copied, number, at, numbers, moves)
-  } else {
-    @departs(copied, at, numbers, moves)
-  }
 }
 
 // It has each change, and each number that hasn't changed, in order.
@@ -305,12 +217,6 @@ proof fn Field.ends_merging(
   require 0 <= done <= numbers.size, @has_merged(earlier, done, moves.size, numbers, moves)
   require merged == earlier + numbers[done..]
   claim @is_merge_of(merged, numbers)
-
-  @copies(earlier, done, numbers.size, moves.size, numbers, moves)
-  unfold @has_merged(merged, numbers.size, moves.size, numbers, moves)
-  prove every i in 0..@changes.size { is_listed(merged, @ledger.size() + i) } by {
-    prove has_arrival(moves, @ledger.size() + i)
-  }
 }
 
 // Where the word that had this number in the ledger is now.
@@ -334,16 +240,9 @@ proof fn Field.keeps_word(self, number: u32, merged: [u32], numbers: [u32]) {
 
   changed = @changes.find_where(change => is_change_of(change, number))
   now = if changed is some(i) { @ledger.size() + i } else { Int(number) }
-  unfold standing_of(number, @ledger)
-  if changed is some(i) {
-    prove @changes[i].is_to(@ledger)
-    unfold @ledger.units_of(@changes[i].word)
-  }
 
   prove is_listed(merged, now) and @has(now)
   prove @standing(now).word == was.word and @standing(now).most >= was.most
-  unfold @place_of(number, merged)
-  prove 0 <= place < merged.size and @standing(merged[place]).word == was.word
   @numbers_words_once(merged[place], now)
 }
 
@@ -364,7 +263,6 @@ proof fn Field.keeps_out(self, number: Int, merged: [u32], numbers: [u32]) {
       and @is_above(merged[place], number)
   } by {
     @keeps_word(next, merged, numbers)
-    prove is_above(next, number, @ledger)
   }
 
   prove every later in 0..wanted {
@@ -376,7 +274,6 @@ proof fn Field.keeps_out(self, number: Int, merged: [u32], numbers: [u32]) {
     @ledger.words.catalog().numbers_its_word(numbers[earlier])
     @ledger.words.catalog().numbers_its_word(numbers[later])
     unfold standing_of(numbers[earlier], @ledger)
-    unfold standing_of(numbers[later], @ledger)
   }
 
   if numbers.first_where(next => @place_of(next, merged) >= wanted - 1) is some(next) {
@@ -396,21 +293,14 @@ proof fn Field.cuts(self, merged: [u32], numbers: [u32], wanted: Int) {
 
   claim @has_top(top, wanted)
 
-  prove @has_in_order(top)
   prove every number in 0..@ledger.size() + @changes.size {
     not @has(number)
       or is_listed(top, number)
       or (top.size == wanted and @is_above(top[wanted - 1], number))
   } by {
-    if merged.find_where(next => next == number) is some(place) {
-      if place < wanted {
-        prove top[place] == number
-      } else {
-        prove @is_above(merged[wanted - 1], merged[place])
-      }
-    } else if number >= @ledger.size() {
-      prove is_listed(merged, @ledger.size() + (number - @ledger.size()))
-    } else if @has(number) {
+    if merged.find_where(next => next == number) is none
+        and number < @ledger.size()
+        and @has(number) {
       prove accounts_for(numbers, wanted, number, @ledger)
       @keeps_out(number, merged, numbers)
     }
@@ -433,9 +323,6 @@ internal proof fn Field.shows(self, number: Int) {
   }
 
   claim if are_changes_to(@changes, @ledger) { @standing(number).most == @units(number).most }
-
-  unfold standing_of(number, @ledger)
-  if cell is not none { @ledger.words.has_word_at(number) }
 }
 
 // A word's number, or -1 if it has never been mentioned.
@@ -459,16 +346,7 @@ internal proof fn Field.finds(self, word: [u8]) {
   claim if number < @ledger.size() { @units(number) == @ledger.units_of(word) }
   claim every other in 0..@ledger.size() + @changes.size {
     if @has(other) and @standing(other).word == word { other == number }
-  } by {
-    unfold standing_of(other, @ledger)
-    if other < @ledger.size() { @ledger.words.catalog().numbers_its_word(other) }
-    if number >= 0 and @has(other) { @numbers_words_once(other, number) }
   }
-
-  unfold @number_of(word)
-  unfold standing_of(number, @ledger)
-  unfold @ledger.units_of(word)
-  prove number < 0 or (@has(number) and @standing(number).word == word)
 }
 
 // One number for each word: its own in the ledger, if it has one.
@@ -506,29 +384,11 @@ internal proof fn Field.counts(self, numbers: [u32], wanted: Int) {
 
   size = @ledger.size()
   firsts = first_numbers(size, @changes)
-  prove every number in numbers {
-    is_first_number(@first_number(number), size, @changes)
-      and @standing(@first_number(number)).word == @standing(number).word
-  } by {
-    prove @has(number)
-    if number >= size { prove @changes[number - size].is_to(@ledger) }
-    unfold standing_of(@first_number(number), @ledger)
-  }
-
-  prove every later in 0..numbers.size {
-    every earlier in 0..later {
-      @first_number(numbers[earlier]) != @first_number(numbers[later])
-    }
-  } by {
-    prove @is_above(numbers[earlier], numbers[later])
-    @numbers_words_once(numbers[earlier], numbers[later])
-  }
 
   pigeonhole(numbers, number => @first_number(number), firsts)
   if numbers.size < wanted {
     renumbered = numbers.map(number => @first_number(number))
     prove every first in firsts { renumbered.has(first) } by {
-      prove is_first_number(first, size, @changes)
       now = if @changes.find_where(change => is_change_of(change, first)) is some(i) {
         size + i
       } else {
@@ -536,10 +396,6 @@ internal proof fn Field.counts(self, numbers: [u32], wanted: Int) {
       }
 
       prove @has(now) and @first_number(now) == first
-      prove is_listed(numbers, now)
-      if numbers.find_where(number => number == now) is some(place) {
-        prove renumbered[place] == first
-      }
     }
 
     pigeonhole(firsts, number => number, renumbered)

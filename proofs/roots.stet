@@ -6,14 +6,7 @@ proof fn power_keeps_order(a: Int, b: Int, n: Int) {
   require a >= 0, b >= 0, n > 0
   claim a.power(n) >= 0 and (a.power(n) <= b.power(n)) == (a <= b)
 
-  power_grows_with_base(min(a, b), max(a, b), n)
   power_grows_with_base(min(a, b), max(a, b), n - 1)
-  if a > b { prove b * b.power(n - 1) < a * a.power(n - 1) }
-}
-
-proof fn factor_keeps_order(a: Int, b: Int, factor: Int) {
-  require factor > 0
-  claim (a * factor <= b * factor) == (a <= b)
 }
 
 proof fn products_keep_order(a: Int, b: Int, c: Int, d: Int) {
@@ -28,12 +21,10 @@ proof fn doubles_both(top: Int, bottom: Int, p: Int, q: Int, times: Int) {
     == (top.power(q) * two_to(times) <= bottom.power(q) * two_to(times + p))
 
   extra = min(times, times + p)
-  unfold is_at_most(top, bottom, p, q)
   power_of_sum(2, max(-p, 0), extra)
   power_of_sum(2, max(p, 0), extra)
   prove two_to(times) == two_to(-p) * two_to(extra)
   prove two_to(times + p) == two_to(p) * two_to(extra)
-  factor_keeps_order(top.power(q) * two_to(-p), bottom.power(q) * two_to(p), two_to(extra))
 }
 
 internal proof fn multiplies(a: Int, b: Int, p: Int, c: Int, d: Int, r: Int, q: Int) {
@@ -43,8 +34,6 @@ internal proof fn multiplies(a: Int, b: Int, p: Int, c: Int, d: Int, r: Int, q: 
   (m, n) = (max(-p, 0), max(-r, 0))
   doubles_both(a, b, p, q, m)
   doubles_both(c, d, r, q, n)
-  power_keeps_order(a, b, q)
-  power_keeps_order(c, d, q)
   products_keep_order(
     a.power(q) * two_to(m),
     b.power(q) * two_to(m + p),
@@ -55,9 +44,6 @@ internal proof fn multiplies(a: Int, b: Int, p: Int, c: Int, d: Int, r: Int, q: 
   power_of_product(b, d, q)
   power_of_sum(2, m, n)
   power_of_sum(2, m + p, n + r)
-  prove (a * c).power(q) * two_to(m + n) == (a.power(q) * two_to(m)) * (c.power(q) * two_to(n))
-  prove (b * d).power(q) * two_to(m + p + n + r)
-    == (b.power(q) * two_to(m + p)) * (d.power(q) * two_to(n + r))
   doubles_both(a * c, b * d, p + r, q, m + n)
 }
 
@@ -65,19 +51,7 @@ internal proof fn compares_with_one(top: Int, bottom: Int, q: Int) {
   require top >= 0, bottom >= 0, q > 0
   claim is_at_most(top, bottom, 0, q) == (top <= bottom)
 
-  doubles_both(top, bottom, 0, q, 0)
   power_keeps_order(top, bottom, q)
-}
-
-proof fn cancels(top: Int, bottom: Int, factor: Int, p: Int, q: Int) {
-  require top >= 0, bottom >= 0, factor > 0, is_at_most(top * factor, bottom * factor, p, q)
-  claim is_at_most(top, bottom, p, q)
-
-  unfold is_at_most(top * factor, bottom * factor, p, q)
-  unfold is_at_most(top, bottom, p, q)
-  power_of_product(top, factor, q)
-  power_of_product(bottom, factor, q)
-  factor_keeps_order(top.power(q) * two_to(-p), bottom.power(q) * two_to(p), factor.power(q))
 }
 
 // A smaller fraction is below the power too.
@@ -87,8 +61,6 @@ internal proof fn lowers(a: Int, b: Int, c: Int, d: Int, p: Int, q: Int) {
 
   compares_with_one(c * b, d * a, q)
   multiplies(a, b, p, c * b, d * a, 0, q)
-  prove a * (c * b) == c * (a * b) and b * (d * a) == d * (a * b)
-  cancels(c, d, a * b, p, q)
 }
 
 proof fn scales_exponent(top: Int, bottom: Int, p: Int, q: Int, k: Int) {
@@ -97,7 +69,6 @@ proof fn scales_exponent(top: Int, bottom: Int, p: Int, q: Int, k: Int) {
 
   m = max(-p, 0)
   doubles_both(top, bottom, p, q, m)
-  prove m * k + p * k == (m + p) * k and (m + p) * k >= 0
   doubles_both(top, bottom, p * k, q * k, m * k)
   scales_side(top, q, m, k)
   scales_side(bottom, q, m + p, k)
@@ -109,10 +80,8 @@ proof fn scales_side(base: Int, q: Int, m: Int, k: Int) {
   claim base.power(q) * two_to(m) >= 0
   claim (base.power(q) * two_to(m)).power(k) == base.power(q * k) * two_to(m * k)
 
-  power_keeps_order(base, base, q)
   power_of_product(base.power(q), two_to(m), k)
   power_of_power(base, q, k)
-  power_of_power(2, m, k)
 }
 
 // A fraction is below any higher power too.
@@ -120,8 +89,6 @@ internal proof fn raises(top: Int, bottom: Int, p: Int, q: Int, r: Int, s: Int) 
   require is_at_most(top, bottom, p, q), s > 0, p * s <= r * q
   claim is_at_most(top, bottom, r, s)
 
-  scales_exponent(top, bottom, p, q, s)
-  prove is_at_most(1, 1, r * q - p * s, q * s) by { unfold is_at_most(1, 1, r * q - p * s, q * s) }
   multiplies(top, bottom, p * s, 1, 1, r * q - p * s, q * s)
   scales_exponent(top, bottom, r, s, q)
 }
@@ -130,12 +97,9 @@ internal proof fn takes_root(top: Int, bottom: Int, p: Int, q: Int) {
   require top >= 0, bottom >= 0, is_at_most(top * top, bottom * bottom, 2 * p, q)
   claim is_at_most(top, bottom, p, q)
 
-  unfold is_at_most(top * top, bottom * bottom, 2 * p, q)
   power_of_product(top, top, q)
-  power_of_product(bottom, bottom, q)
   power_of_sum(top, q, q)
   power_of_sum(bottom, q, q)
-  prove is_at_most(top, bottom, p * 2, q * 2) by { unfold is_at_most(top, bottom, p * 2, q * 2) }
   scales_exponent(top, bottom, p, q, 2)
 }
 
@@ -145,8 +109,6 @@ internal proof fn is_exact_when_whole(halvings: Int, q: Int) {
   claim is_at_most(1, two_to(halvings), -halvings * q, q)
 
   doubles_both(two_to(halvings), 1, halvings, 1, 0)
-  doubles_both(1, two_to(halvings), -halvings, 1, halvings)
-  scales_exponent(two_to(halvings), 1, halvings, 1, q)
   scales_exponent(1, two_to(halvings), -halvings, 1, q)
 }
 
@@ -166,12 +128,5 @@ internal proof fn rounds_down(scale: Int, p: Int, q: Int) {
   claim is_at_most(scale, rounded_down(scale, p, q) + 1, -p, q)
 
   top = rounded_down(scale, p, q)
-  if top == 0 { unfold is_at_most(0, scale, p, q) }
-  if top == scale {
-    compares_with_one(scale, top + 1, q)
-    raises(scale, top + 1, 0, q, -p, q)
-  } else {
-    unfold is_at_most(top + 1, scale, p, q)
-    unfold is_at_most(scale, top + 1, -p, q)
-  }
+  if top == scale { compares_with_one(scale, top + 1, q) }
 }

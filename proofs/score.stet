@@ -23,7 +23,6 @@ internal proof fn time_never_raises(total: Units, period: Int, earlier: Point, l
 
     // Within the later period, neither bound gets back above where it started.
     decay_is_within_a_period(halved_down(total.least, last), later.exponent)
-    decay_is_within_a_period(halved_up(total.most, last), later.exponent)
   }
 }
 
@@ -55,7 +54,6 @@ internal proof fn high_keeps_order(a: Units, b: Units, period: Int, now: Point) 
 
   periods = now.period - period
   total.halving_keeps_order(a.most, b.most, periods, periods)
-  powers.power_rises(max_exponent - now.exponent, max_exponent - now.exponent)
   prove 0
     <= decayed(halved_up(a.most, periods), now.exponent)
     <= decayed(halved_up(b.most, periods), now.exponent)

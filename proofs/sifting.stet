@@ -15,8 +15,6 @@ spec fn Pool.is_distinct(self, ledger: Ledger) -> Bool {
 proof fn Pool.has_no_repeats(self, ledger: Ledger) {
   require ledger.has_every_contender()
   claim @is_distinct(ledger)
-
-  ledger.shows_contenders()
 }
 
 proof fn contenders_are_enough(best: [u32], wanted: Int, ledger: Ledger) {
@@ -26,14 +24,7 @@ proof fn contenders_are_enough(best: [u32], wanted: Int, ledger: Ledger) {
     accounts_for(best, wanted, Pool.contenders.number(i, ledger), ledger)
   }
 
-  claim every number in 0..ledger.size() { accounts_for(best, wanted, number, ledger) } by {
-    ledger.shows_contenders()
-    unfold standing_of(number, ledger)
-    unfold standing_of(best[wanted - 1], ledger)
-    if ledger.contenders.numbers.find_where(listed => listed == number) is some(i) {
-      prove Pool.contenders.number(i, ledger) == number
-    }
-  }
+  claim every number in 0..ledger.size() { accounts_for(best, wanted, number, ledger) }
 }
 
 spec fn has_number(tickets: [Ticket], number: Int, mask: u64) -> Bool {
@@ -51,27 +42,6 @@ spec fn survives_or_loses(
   has_number(tickets, number, mask)
     or (tickets.size >= wanted
       and every next in tickets { is_above(number_in(next, mask), number, ledger) })
-}
-
-proof fn stays_accounted_for(
-  number: Int,
-  kept: [Ticket],
-  before: [Ticket],
-  wanted: Int,
-  ledger: Ledger,
-  mask: u64,
-) {
-  require wanted > 0, survives_or_loses(number, before, wanted, ledger, mask)
-  require kept.size == min(wanted, before.size), every next in kept { before.has(next) }
-  require every next in before {
-    kept.has(next)
-      or (kept.size == wanted
-        and is_above(number_in(kept[wanted - 1], mask), number_in(next, mask), ledger))
-  }
-
-  claim accounts_for(numbers_in(kept, mask), wanted, number, ledger)
-
-  prove every i in 0..kept.size { numbers_in(kept, mask)[i] == number_in(kept[i], mask) }
 }
 
 spec fn is_bar_of(bar: u64, number: u32, ledger: Ledger, mask: u64) -> Bool {

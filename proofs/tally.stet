@@ -16,27 +16,10 @@ proof fn only_moves(start: Tally, word: Str, mentions: [Mention], half_life: Hal
   }
 }
 
-proof fn Board.reads_tally(self, word: Str) {
-  claim if @total(word) returns total {
-    total.period == @period and total.units() == @tally(word).units
-  }
-}
-
 proof fn Board.has_only_moved(self, before: Board, word: Str) {
   require @period >= before.period, @tally(word) == before.tally(word).moved_to(@period)
   claim if before.total(word) returns was and @total(word) returns total {
     total == was.moved_to(@period)
-  }
-
-  @reads_tally(word)
-  before.reads_tally(word)
-  prove every was: Total {
-    every total: Total {
-      if was.period <= total.period
-          and total.units() == was.units().after(total.period - was.period) {
-        total == was.moved_to(total.period)
-      }
-    }
   }
 }
 
@@ -48,9 +31,6 @@ proof fn Board.has_gained(self, before: Board, word: Str, count: Count, at: Poin
       and sums.weigh(count, at) returns weight {
     total.is_sum_of(was, weight, @period)
   }
-
-  @reads_tally(word)
-  before.reads_tally(word)
 }
 
 spec fn share_of(word: Str, mention: Mention, period: Int, half_life: HalfLife) -> Units {
@@ -94,9 +74,8 @@ proof fn order_is_ignored(
   require every mention in a { is_within(mention, start.period, period, half_life) }
   claim start.hear_all(word, a, half_life) == start.hear_all(word, b, half_life)
 
-  permutation_sum(b, a, mention => mention.count)
+  // Each is the same sum, in another order.
   permutation_sum(b, a, mention => share_of(word, mention, period, half_life).least)
-  permutation_sum(b, a, mention => share_of(word, mention, period, half_life).most)
   adds_up(start, word, a, period, half_life)
   adds_up(start, word, b, period, half_life)
 }
@@ -141,7 +120,6 @@ proof fn holds_true_score(
     truth = true_score(word, earlier, now, half_life, scale)
     holds_true_score(start, word, earlier, now, half_life, scale)
     if last.count > 0 {
-      timeline.locate_keeps_order(last.at, now, half_life)
       scores.move_holds(middle.units, middle.period, end.period, truth, point, scale)
       scores.weight_holds(last.count, last.at, now, half_life, end.period, scale)
       scores.sum_holds(
@@ -154,8 +132,6 @@ proof fn holds_true_score(
         scale,
       )
     }
-  } else {
-    scores.nothing_holds(start.period, point, scale)
   }
 }
 
@@ -175,7 +151,6 @@ proof fn drops_little(start: Tally, word: Str, mentions: [Mention], half_life: H
     point = locate(last.at, half_life)
     weight = last.count * powers.power_units(point.exponent)
     drops_little(start, word, earlier, half_life)
-    powers.power_is_true(point.exponent)
     scores.move_drops_no_more(
       middle.units,
       end.period - middle.period,

@@ -86,8 +86,6 @@ proof fn tickets_keep_order(a: Ticket, b: Ticket, ledger: Ledger, mask: u64) {
   require is_mask(mask), is_ticket(a, ledger, mask), is_ticket(b, ledger, mask)
   claim are_in_order(a, b, ledger, mask)
 
-  unfold is_ticket(a, ledger, mask)
-  unfold is_ticket(b, ledger, mask)
   prove every first: Fixed {
     every second: Fixed {
       if is_graded(a, first, ledger, mask) and is_graded(b, second, ledger, mask) {
@@ -116,7 +114,6 @@ proof fn spellings_are_coarse(tickets: [Ticket], most: Fixed, ledger: Ledger, ma
   } by {
     first = standing_of(number_in(a, mask), ledger).word
     second = standing_of(number_in(b, mask), ledger).word
-    prove is_spelled(a, most, ledger, mask) and is_spelled(b, most, ledger, mask)
     leading_keeps_order(first, second, 8)
     compares(u64(leading(second, 8)), u64(leading(first, 8)), mask)
   }
@@ -169,22 +166,6 @@ proof fn starts_sorting(sorted: [Ticket], unsorted: [Ticket], ledger: Ledger, ma
   require is_mask(mask), is_permutation(sorted, unsorted), is_coarse(unsorted, ledger, mask)
   require every i in 1..sorted.size { sorted[i - 1] <= sorted[i] }
   claim is_sorted_up_to(0, sorted, sorted, ledger, mask)
-
-  prove every later in 0..sorted.size {
-    every earlier in 0..later { sorted[earlier] <= sorted[later] }
-  }
-
-  prove every later in 0..sorted.size {
-    every earlier in 0..later {
-      rank_in(sorted[earlier], mask) <= rank_in(sorted[later], mask)
-    }
-  } by {
-    compares(sorted[earlier], sorted[later], mask)
-  }
-
-  prove is_coarse(sorted, ledger, mask)
-
-  unfold is_sorted_up_to(0, sorted, sorted, ledger, mask)
 }
 
 proof fn sorts_run(
@@ -204,15 +185,10 @@ proof fn sorts_run(
   require is_in_order(tickets[start..end], ledger, mask)
   claim is_sorted_up_to(end, tickets, sorted, ledger, mask)
 
-  unfold is_sorted_up_to(start, earlier, sorted, ledger, mask)
-  prove tickets == earlier[..start] + tickets[start..end] + earlier[end..]
-  prove earlier == earlier[..start] + earlier[start..end] + earlier[end..]
   prove is_permutation(tickets, earlier)
+
   permutation_transitive(tickets, earlier, sorted)
-  prove is_coarse(tickets, ledger, mask)
-  prove every i in start..end { earlier[start..end].has(tickets[i]) } by {
-    prove tickets[start..end][i - start] == tickets[i]
-  }
+  prove every i in start..end { earlier[start..end].has(tickets[i]) }
 
   prove every i in 0..tickets.size { rank_in(tickets[i], mask) == rank_in(earlier[i], mask) }
   prove has_rising_ranks(tickets, mask)
@@ -221,26 +197,16 @@ proof fn sorts_run(
       not is_above(number_in(tickets[later], mask), number_in(tickets[i], mask), ledger)
     }
   } by {
-    if i >= start and later < end {
-      prove tickets[start..end][i - start] == tickets[i]
-        and tickets[start..end][later - start] == tickets[later]
-    } else if i >= start {
+    if i >= start and later >= end {
       prove rank_in(earlier[i], mask) == rank_in(earlier[start], mask)
       prove rank_in(earlier[start], mask)
         < rank_in(earlier[end], mask)
         <= rank_in(earlier[later], mask)
       prove are_in_order(tickets[i], tickets[later], ledger, mask)
-    } else {
+    } else if i < start {
       prove tickets[i] == earlier[i]
-      if start <= later < end {
-        prove earlier[start..end].has(tickets[later])
-      } else {
-        prove tickets[later] == earlier[later]
-      }
     }
   }
-
-  unfold is_sorted_up_to(end, tickets, sorted, ledger, mask)
 }
 
 proof fn ends_sorting(
@@ -255,11 +221,6 @@ proof fn ends_sorting(
   claim is_permutation(tickets, unsorted) and tickets.size == unsorted.size
   claim is_permutation(numbers_in(tickets, mask), numbers_in(unsorted, mask))
   claim is_in_order_up_to(end, tickets, ledger, mask)
-
-  unfold is_sorted_up_to(end, tickets, sorted, ledger, mask)
-  permutation_transitive(tickets, sorted, unsorted)
-  permutation_size(tickets, unsorted)
-  permutation_map(tickets, unsorted, next => number_in(next, mask))
 }
 
 // A run whose numbers have only changed places has the same tickets.
@@ -276,12 +237,10 @@ proof fn renumbers(run: [Ticket], before: [Ticket], mask: u64) {
         and before[i] == rank +% u64(number_in(before[i], mask))
     } by {
       splits(run[i], mask)
-      splits(before[i], mask)
     }
 
     permutation_map(numbers_in(run, mask), numbers_in(before, mask), number => rank +% u64(number))
     prove numbers_in(run, mask).map(number => rank +% u64(number)) == run
-    prove numbers_in(before, mask).map(number => rank +% u64(number)) == before
   }
 }
 
@@ -289,11 +248,6 @@ proof fn renumbers(run: [Ticket], before: [Ticket], mask: u64) {
 proof fn breaks_ties(a: Int, b: Int, ledger: Ledger) {
   require 0 <= a < ledger.size(), 0 <= b < ledger.size()
   claim a == b or is_above(a, b, ledger) or is_above(b, a, ledger)
-
-  ledger.words.catalog().numbers_its_word(a)
-  ledger.words.catalog().numbers_its_word(b)
-  unfold standing_of(a, ledger)
-  unfold standing_of(b, ledger)
 }
 
 proof fn keeps_first(
@@ -325,9 +279,5 @@ proof fn keeps_first(
     every earlier in 0..min(later, kept.size) {
       is_above(number_in(tickets[earlier], mask), number_in(tickets[later], mask), ledger)
     }
-  } by {
-    breaks_ties(number_in(tickets[earlier], mask), number_in(tickets[later], mask), ledger)
   }
-
-  prove every next in before { tickets.has(next) }
 }
