@@ -186,7 +186,6 @@ inline fn Board.record(edit self, word: Str, count: Count, at: Moment) {
   prove @period == max(before.period, locate(at, @half_life).period)
   prove every other: Text { @tally(other) == before.tally(other).moved_to(@period) }
 
-  proof text_has_text_bytes(word)
   key = key_of(word)
   hash = key.hash()
   if @ledger.size() < @large_size {
@@ -230,7 +229,6 @@ fn Board.advance_to(edit self, at: Moment) {
 pub inline fn Board.total(self, word: Str) -> Total {
   claim result.period == @period and result.units() == @tally(word).units
 
-  proof text_has_text_bytes(word)
   key = key_of(word)
   @backlog.total(@ledger, @window, key, key.hash(), word)
 }
@@ -239,8 +237,6 @@ pub inline fn Board.total(self, word: Str) -> Total {
 pub simd fn Board.score(self, word: Str, now: Moment) -> Score fails TooEarly {
   claim fails == (now < @latest)
   claim if succeeds { @tally(word).gives(result, locate(now, @half_life)) }
-
-  proof text_has_text_bytes(word)
 
   // The decay is worked out while the index is loading.
   key = key_of(word)

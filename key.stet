@@ -23,9 +23,19 @@ const middle_shifts: [u32; 13] = [0, 0, 0, 0, 0, 1 << 24, 1 << 16, 1 << 8, 1, 1,
 const last_shifts: [u32; 13] = [0, 0, 0, 0, 0, 0, 0, 0, 0, 1 << 24, 1 << 16, 1 << 8, 1]
 
 // Returns a word's key. If the word is long, its head is just `long_mark`.
-internal inline fn key_of(word: [u8]) -> Key {
+internal inline fn key_of(word: Str) -> Key {
+  claim result.is_for(word) and result.word(word) == word.bytes
+  claim not result.is_long() or result.head == long_mark
+
+  proof text_has_text_bytes(word)
+  key_of_bytes(word)
+}
+
+// The same for part of a word, which may end inside a character.
+internal inline fn key_of_bytes(word: [u8]) -> Key {
+  proved require has_text_bytes(word)
   claim if is_word(word) { result.is_for(word) and result.word(word) == word }
-  claim if word.size <= key_size and has_text_bytes(word) { result.packs(word) }
+  claim if word.size <= key_size { result.packs(word) }
   claim if word.size > key_size { result.head == long_mark }
 
   size = word.size

@@ -7,7 +7,7 @@ part proofs/lexicon
 
 import ./cell { Cell }
 import ./index { Index }
-import ./key { Key, key_of, keys_agree, keys_keep_order, leading, long_mark }
+import ./key { Key, key_of_bytes, keys_agree, keys_keep_order, leading, long_mark }
 
 // UTF-8 never has this byte.
 const terminator: u8 = 0xff
@@ -96,10 +96,11 @@ internal inline fn Lexicon.spelling(self, key: Key) -> Text {
 
 // Returns a word's first eight bytes as a number, which is never larger for an earlier word.
 internal inline fn Lexicon.first_bytes(self, key: Key) -> u64 {
-  claim if is_stored(key, @long) { result == leading(stored_word(key, @long), 8) }
+  proved require is_stored(key, @long)
+  claim result == leading(stored_word(key, @long), 8)
 
   if not key.is_long() { return key.head }
-  key_of(@long[Int(key.head - long_mark)..][..8]).head
+  key_of_bytes(@long[Int(key.head - long_mark)..][..8]).head
 }
 
 // Says whether one word comes before another, byte by byte.

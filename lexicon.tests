@@ -1,4 +1,5 @@
 import ./index { max_collisions }
+import ./key { key_of }
 
 fn Lexicon.number_of(self, word: Str) -> Int? {
   @find(key_of(word), key_of(word).hash(), word).map(number => Int(number))
@@ -54,10 +55,9 @@ test "words that were chosen to collide are still found, even after the table gr
 }
 
 test "long words with the same hash are told apart, even if one starts with the other" {
-  var lexicon = Lexicon.new()
-  key = Key { head: long_mark, tail: 7 }
-  words = ["a rather long word", "a rather long words", "a rather long wore", "a rather long wor"]
-  for _ in 0..2 {
-    for number, word in words { expect lexicon.find_or_add(key, key.hash(), word) == number }
-  }
+  // A search of some billions of words found these.
+  words: List<Text> = ["dnbnfrfa long word", "dnbnfrfa long words", "jhsoyzia long word"]
+  expect words.all(word => key_of(word) == key_of(words[0]))
+  _ = expect_numbers_in_order(words + words)
+  _ = expect_numbers_in_order(words.reversed() + words)
 }
