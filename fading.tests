@@ -1,5 +1,6 @@
 import big { Nat }
 import random
+import ./cell { stamp_limit }
 import ./exact
 import ./plain { PlainBoard }
 
@@ -55,6 +56,8 @@ test "a reading before the latest mention is refused" {
   expect board.score("yeet", hour(8)) fails TooEarly { now: hour(8), latest: hour(9) }
   expect board.compare("yeet", "rizz", hour(8)) fails TooEarly { .. }
   expect board.leaders(each(0, 1), hour(8)) fails TooEarly { .. }
+  expect "{TooEarly { now: hour(8), latest: hour(9) }}"
+    == "can't read scores at {hour(8)}, before the latest mention at {hour(9)}"
 }
 
 test "moving the landmark doesn't visit the other words" {
@@ -407,4 +410,36 @@ test "a ranking that's long enough to be split up agrees with the plain board" {
 
   expect not board.backlog.is_empty()
   board.expect_leaders_of(plain, each(3000, leaders_per_thread + 1, size), hour(3))
+}
+
+// The claims only cover calls that return, so this also shows that none panics in that state.
+test "a board agrees with the plain one while its stamps run out" {
+  set_time_limit(120s)
+  var board = Board.new(1h), plain = PlainBoard.new(1h), rng = random.new(1)
+  board.large_size = 20
+  board.ledger.contenders.kept = 4
+
+  // Each jump is of five periods, which uses up five stamps.
+  jumps = stamp_limit / 5 - 4
+  for jump in 0..jumps { board.add("early", 1, hour(320 * jump)) }
+  plain.add("early", 1, hour(320 * (jumps - 2)))
+  plain.add("early", 1, hour(320 * (jumps - 1)))
+  expect board.ledger.words.cells[0].stamp() > stamp_limit - 30
+
+  var now = board.latest
+  for _ in 0..60 {
+    now += rng.below(200) * 1h
+    for _ in 0..rng.below(80) {
+      word = varied_word(rng.below(60))
+      count = [1, 1 << 62][rng.below(2)]
+      at = now - [0h, 0h, 70h, 700h][rng.below(4)]
+      board.add(word, count, at)
+      plain.add(word, count, at)
+    }
+
+    board.expect_same_as(plain)
+  }
+
+  // Every word but the early one has changed since the stamps ran out.
+  expect board.ledger.words.cells.count(cell => cell.is_spilled()) == 60
 }
