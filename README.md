@@ -34,7 +34,7 @@ demo/main.stet is a longer example. Build it with `stet build demo/main.stet -o 
 | `add_all(mentions)` | Does the same for a batch. |
 | `score(word, now)` | Returns the bounds `low` and `high`. `estimate()` gives one float, and `to_fixed(places)` prints the bounds, rounded outward. |
 | `compare(word, other, now)` | Returns `:ahead`, `:behind` or `:too_close`. |
-| `leaders(limit, now)` | Lists the words with the highest upper bounds. `is_clear` says that a word is certainly ahead of every word that isn't listed above it. |
+| `leaders(limit, now)` | Lists the words with the highest upper bounds. Equal totals go by spelling. `is_clear` says that a word is certainly ahead of every word that isn't listed above it. |
 | `total(word)` | Returns the raw sum at the current landmark, and how much it has dropped. |
 
 Reading changes nothing, so `now` may be in the future. It fails with `TooEarly` if `now` is before
@@ -50,9 +50,9 @@ Every 64 half-lives, counting from 1970, is a landmark, and a board uses the las
 latest mention. A move to the next shifts a total by one word, and counts what falls off. It's done
 to each total when that's next used, so a move takes no time, however many words there are.
 
-The bounds are at most a part in 2^46 apart (about 14 digits), plus 2^-64 for each mention from
-before the landmark, and a few more for rounding. So words that have faded below about 10^-19 are
-all too close to call.
+The bounds are at most a part in 2^47 apart (about 14 digits), plus 2^-64 for each mention of the
+word, and five more for rounding. So words that have faded below about 10^-19 are all too close to
+call.
 
 ## Speed
 bench/year.stet runs a year of slang with a half-life of three days: 50 million mentions, of 3.9
@@ -81,25 +81,49 @@ It's slowest when most mentions are of words that had faded away: test/millions.
 120 ns a mention. bench/odd.stet times other unusual loads. Build any of them as you would the demo.
 
 ## What's proved
-These hold for every call that returns.
-- **Scores don't rise as time passes.** On a board that isn't changed, neither bound of a word's
-  score rises, even across landmarks.
-- **Weights commute.** Under one landmark, two weights give a whole total the same bits in either
-  order.
+These hold for the tuned code that runs, with its cells, spills, index, backlog and contenders. They
+are about calls that return, so **nothing here proves that a call doesn't panic, or that it ends**.
+The rules that span several calls are in proofs/laws.stet, and the rest are on `Board`'s methods.
+
+- **A mention adds its weight to its word's total, and changes no other,** apart from measuring it
+  from a new landmark. That includes words that were never mentioned. `add_all` gives each total the
+  same bits as a run of `add`s.
+- **A score never rises without a new mention of its word.** Neither bound does, however much time
+  passes, whatever other words are mentioned in between, and however far they move the landmark.
+- **Arrival order changes no bit of a total within one landmark period.** That covers mentions that
+  are all from one period, even if one of them moves the landmark there, and any mentions that don't
+  move it. It doesn't cover a mention from before a landmark that may arrive on either side of the
+  move, whose last bits may then be rounded differently.
+- **The true score is between the bounds,** after any mentions, and whatever bits were dropped. The
+  claim works out `count * 2^(-age / half_life)` to any precision from whole powers (roots.stet),
+  and uses none of the tables. The build checks each table entry, by a check that's proved.
+- **The bounds are as close as it says above,** and a word scores exactly 0 just if it was never
+  mentioned.
 - **No false leads.** `compare` and `Score.versus` say `:ahead` or `:behind` exactly when the two
   scores' bounds don't overlap.
-- **No bit is lost unnoticed** in the arithmetic of whole totals. Additions are exact. Moving a total
-  to a later landmark rounds its sum down, and its sum plus what it dropped up.
+- **The leaders are the highest words,** in order, each once, and each with the score that `score`
+  gives. No word that's lower down or left off is ahead of a leader. The list has `limit` words, or
+  `word_count()` if that's fewer, and if it's shorter than `limit`, no mentioned word is missing.
+- **`is_clear` is true exactly when** the leader's lower bound is above 0, and above the upper bound
+  of every other word that isn't listed above it.
+- **A reading fails just when it's before the latest mention.**
+- **Moving the landmark changes no stored total,** and takes a fixed number of steps by Stet's model
+  of cost. That's proved of the move itself, `Ledger.move_to`. The mention that causes one also
+  empties the backlog, which is ordinary adding.
+
+The proofs take the claims of Stet's own libraries as given, such as those of its sorts and its big
+integers.
 
 ## What's only tested
-- That `add` and `add_all` add the mention's weight to its word's total, and change no other. So it's
-  tested, and not proved, that one word's mention can't raise another's score, and that a board
-  gives the same bits in any order. The tests compare the board bit for bit with a plain one, in
-  plain.tests, which covers the cells and their own arithmetic, the backlog, and looking up a word.
-- That the true score is within the bounds, and that they're as close as it says above. The tests
-  compare scores, and every table entry, with a 256-bit power series.
-- `leaders`, its scores and its `is_clear`, against scoring and sorting every word.
-- Printing, floats, and that moving the landmark doesn't visit the other words.
+- That valid calls don't panic. The tests go to the ends of time and the largest counts, past the
+  last stamp, and in test/millions.stet to five million words.
+- That a board stores no word that wasn't mentioned. So it's only tested that `word_count` isn't too
+  high, and that a long list of leaders doesn't end with such a word.
+- Printing, `estimate` and `to_float`.
+- That the tables are right to their last bit. The proof only needs a part in 2^55.
+
+The tests also compare the board bit for bit with a plain one (plain.tests), and its scores with a
+256-bit power series (exact.tests). Speed and memory are only measured, by the programs in bench/.
 
 A negative count, a half-life that isn't above 0, and overflow are checked at run time, and panic.
 Overflow would take about 2^64 mentions of one word, or 2^32 different words.
