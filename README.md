@@ -107,9 +107,8 @@ The rules that span several calls are in proofs/laws.stet, and the rest are on `
 - **`is_clear` is true exactly when** the leader's lower bound is above 0, and above the upper bound
   of every other word that isn't listed above it.
 - **A reading fails just when it's before the latest mention.**
-- **Moving the landmark changes no stored total,** and takes a fixed number of steps by Stet's model
-  of cost. That's proved of the move itself, `Ledger.move_to`. The mention that causes one also
-  empties the backlog, which is ordinary adding.
+- **Moving the landmark changes no stored total.** That's proved of the move itself,
+  `Ledger.move_to`. The mention that causes one also empties the backlog, which is ordinary adding.
 
 The proofs take the claims of Stet's own libraries as given, such as those of its sorts and its big
 integers.
@@ -124,6 +123,7 @@ integers.
 
 The tests also compare the board bit for bit with a plain one (plain.tests), and its scores with a
 256-bit power series (exact.tests). Speed and memory are only measured, by the programs in bench/.
+That includes that a move takes the same time however many words there are.
 
 A negative count, a half-life that isn't above 0, and overflow are checked at run time, and panic.
 Overflow would take about 2^64 mentions of one word, or 2^32 different words.

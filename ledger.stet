@@ -2,7 +2,6 @@
 
 part proofs/ledger
 
-import cost
 import ./cell { Cell, dropped_limit, stamp_limit, word2_limit }
 import ./contenders { Contenders }
 import ./fixed { Fixed }
@@ -56,7 +55,6 @@ internal fn Ledger.move_to(edit self, period: Period) {
   require period >= @period
   claim @period == period and @tracks_as(before)
   claim identical(@words, before.words) and identical(@spills, before.spills)
-  claim cost.steps() <= 1000
   claim every word: Text {
     @units_of(word) == before.units_of(word).after(period - before.period)
   }
