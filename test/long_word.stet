@@ -1,27 +1,107 @@
-// Checks that one very long word doesn't slow the work on all the others. It's a script because
-// time is simulated in a test.
+// Checks that one very long word doesn't slow the work on all the others. A call may go through its
+// bytes a few times, but not once for each word that it meets. This is a script because time is
+// simulated in a test.
 
 import fading { Board }
+import random { Rng }
 
+const long_size = 8_000_000
 const now = Moment.from_seconds(1_800_000_000)
 
-// Returns how long the top ten take, when this word is the first of many that tie for eleventh.
-fn time_top_ten(word: Str) -> Duration {
-  var board = Board.new(24h)
-  for n in 0..200_000 { board.add("word{n}", 1, now) }
-  board.add(word, 1, now)
-  for n in 0..100 { board.add("hit{n % 10}", 1, now) }
+// A board whose words nearly all tie, so that they have to be ranked by their spelling.
+data Case {
+  // The other words are this and a number.
+  prefix: Str,
+  others: Size,
+
+  // The odd word is the one with this number and a long ending, so it sorts just after that one.
+  rank: Size,
+
+  // How many words are mentioned before it.
+  arrival: Size,
+  is_reversed: Bool = false,
+  has_faded: Bool = false,
+
+  // How many words are mentioned at the end. A large board still has the last few in its backlog.
+  repeats: Size,
+  limit: Size,
+}
+
+fn draw(edit rng: Rng) -> Case {
+  others = [300, 3000, 8300, 12_000][rng.below(4)]
+  rank = [0, 10, others / 2, others - 1][rng.below(4)]
+  Case {
+    prefix: ["", "word", "https://example.org/"][rng.below(3)],
+    others,
+    rank,
+    arrival: [0, rng.below(others), others - 1][rng.below(3)],
+    is_reversed: rng.chance(0.5),
+    has_faded: rng.chance(0.5),
+    repeats: rng.below(64),
+    limit: [rank, rank + 1, rank + 2, 2 * rank, others + 1][rng.below(5)],
+  }
+}
+
+fn Case.word(self, n: Int) -> Text { "{@prefix}{n.zero_pad(6)}" }
+
+// Returns how long it takes to fill the board and read it in every way.
+fn Case.time(self, odd_size: Size) -> Duration {
+  odd = @word(@rank) + "!".repeat(odd_size)
+  words = List.filled_by(@others, n => @word(if @is_reversed { @others - 1 - n } else { n }))
 
   began = Clock.monotonic()
-  if board.leaders(10, now).size != 10 { panic("there are ten leaders") }
+  var board = Board.new(1h)
+  for i, word in words {
+    if i == @arrival { board.add(odd, 1, now) }
+    board.add(word, 1, now)
+  }
+
+  // Only words that are above the odd one are mentioned again, so it keeps its place.
+  later = if @has_faded { now + 1000h } else { now }
+  board.add(@word(0), 1, later)
+  for n in 0..@repeats { board.add(@word(n % max(@rank, 1)), 1, now - 1000h) }
+
+  if board.word_count() != @others + 1 { panic("each word is counted") }
+  for word in words { _ = board.score(word, later) }
+  _ = board.leaders(@limit, later)
   Clock.monotonic() - began
 }
 
-fn main() -> u8 {
-  usual = time_top_ten("!".repeat(20))
-  taken = time_top_ten("!".repeat(1_000_000))
-  if taken <= usual * 10 + 200ms { return 0 }
+// Returns how long it takes to store a long word and get it back, with no other word to meet.
+fn time_alone() -> Duration {
+  word = "!".repeat(long_size)
+  began = Clock.monotonic()
+  var board = Board.new(1h)
+  board.add(word, 1, now)
+  _ = board.leaders(1, now)
+  Clock.monotonic() - began
+}
 
-  Log.line("a long word slowed the top ten from {usual.ms()} ms to {taken.ms()} ms")
-  1
+// A busy machine can slow any one run, so a case has several tries.
+fn Case.check(self) {
+  var report = ""
+  for _ in 0..5 {
+    apart = @time(20) + time_alone()
+    together = @time(long_size)
+    if together <= apart * 4 { return }
+    report = "{together.ms()} ms together, but {apart.ms()} ms apart"
+  }
+
+  Log.line("the long word and the others took {report}, in {self}")
+  panic("a long word slowed the others")
+}
+
+fn main() {
+  var rng = random.new(1)
+  for _ in 0..150 { draw(edit rng).check() }
+
+  // The long word is the best that's left off a short list, so every other word is compared to it.
+  Case {
+    prefix: "word",
+    others: 200_000,
+    rank: 9,
+    arrival: 199_999,
+    repeats: 32,
+    limit: 10,
+  }.check()
 }
