@@ -8,7 +8,7 @@ part proofs/backlog
 import masks
 import u128 { U128 }
 import ./fixed { Fixed }
-import ./key { Key, keys_agree, long_mark }
+import ./key { Key, is_kept, kept_bytes, kept_word, keys_agree, stays_kept }
 import ./ledger { Ledger }
 import ./powers
 import ./timeline { Window, locate }
@@ -27,7 +27,7 @@ internal type Backlog {
   // Each mention's hash, and then old ones that mean nothing.
   hashes: [u32; capacity] = [0; capacity],
 
-  // For each mention of a long word, its size in eight bytes and then the word.
+  // The bytes of the long words, once for each mention.
   long: List<u8> = [],
 
   // A bit for each mention that's of a long word, or from before the landmark.
@@ -66,7 +66,7 @@ internal inline fn Backlog.push(
   spec before = old self
 
   require @mentions.size < capacity
-  proved require key.is_for(word), not key.is_long() or key.head == long_mark, hash == key.hash()
+  proved require key.is_for(word), hash == key.hash()
   proved require before.suits(window), locate(at, window.half_life).period <= window.period
   claim @suits(window)
   claim every other: Text {
@@ -79,20 +79,12 @@ internal inline fn Backlog.push(
     @units_of(other, window) == before.units_of(other, window).plus(gain)
   }
 
-  if not window.has(at) { @unusual |= u32(1) << @mentions.size }
-  var head = key.head
-  if key.is_long() {
-    @unusual |= u32(1) << @mentions.size
-    head += u64(@long.size)
-    @long.put_le64(u64(word.size))
-    @long.extend(word)
-  }
-
+  proof keys_agree(key, word, key, word)
+  if not window.has(at) or key.is_long() { @unusual |= u32(1) << @mentions.size }
   @hashes[@mentions.size] = hash
-  @mentions.push(Waiting { key: Key { head, tail: key.tail }, count, at })
+  @mentions.push(Waiting { key: key.keep(word, edit @long), count, at })
 
   spec size = before.mentions.size
-  proof keeps_word(before.long, key, word, @mentions[size].key, @long)
   prove every i in 0..size {
     is_kept(@mentions[i].key, @long)
       and kept_word(@mentions[i].key, @long) == kept_word(@mentions[i].key, before.long)
@@ -233,7 +225,7 @@ inline fn Backlog.add_each(
 
     proof @has_key_at(i)
     prove weight.units().after(window.period - weight.period) == mention.units(window)
-    ledger.add(mention.key, @hashes[i], @long_word(mention.key), weight)
+    ledger.add(mention.key, @hashes[i], mention.key.long_bytes(@long), weight)
     proof @adds_one(done, i, ledger, earlier, old ledger, window)
     prove places & ~left == done | (u32(1) << i)
   }
@@ -266,7 +258,7 @@ internal simd fn Backlog.new_word_count(self, ledger: Ledger) -> Size {
   var count = 0
   for i, mention in @mentions {
     proof @has_key_at(i)
-    if ledger.words.find(mention.key, @hashes[i], @long_word(mention.key)) is none {
+    if ledger.words.find(mention.key, @hashes[i], mention.key.long_bytes(@long)) is none {
       count += Int(@is_first(i))
     }
   }
@@ -293,7 +285,7 @@ internal fn Backlog.changes(self, ledger: Ledger, window: Window) -> List<Change
 
     if not @is_first(i) { continue }
 
-    bytes = @long_word(mention.key)
+    bytes = mention.key.long_bytes(@long)
     proof @has_key_at(i)
     total = @total(ledger, window, mention.key, @hashes[i], bytes)
     changes.push(Change {
@@ -360,7 +352,7 @@ inline fn Backlog.is_first(self, i: Size) -> Bool {
   if @places_of(@hashes[i]).trailing_zeros() == i { return true }
 
   key = @mentions[i].key
-  not @mentions[..i].any(earlier => @is_of(earlier, key, @long_word(key)))
+  not @mentions[..i].any(earlier => @is_of(earlier, key, key.long_bytes(@long)))
 }
 
 // Returns a bit for each mention that has this hash.
@@ -398,17 +390,7 @@ inline fn Backlog.is_of(self, mention: Waiting, key: Key, word: [u8]) -> Bool {
     result == (kept_word(mention.key, @long) == key.word(word))
   }
 
-  if key.is_long() { @long_word(mention.key) == word } else { mention.key == key }
-}
-
-// Returns no bytes for a short word, whose key has them.
-inline fn Backlog.long_word(self, key: Key) -> [u8] {
-  claim if is_kept(key, @long) { result == kept_bytes(key, @long) }
-
-  if not key.is_long() { return @long[..0] }
-
-  at = Int(key.head - long_mark)
-  @long[at + 8..][..Int(@long.load_le64(at))]
+  if key.is_long() { mention.key.long_bytes(@long) == word } else { mention.key == key }
 }
 
 inline fn Waiting.weight(self, window: Window) -> Total {

@@ -60,6 +60,32 @@ internal inline fn Key.hash(self) -> u32 {
   if @is_long() { @tail } else { mix(@head, @tail) }
 }
 
+// Returns the key to store for a word. A long word goes at the end of `long`, after its size in
+// eight bytes, so that finding where it ends doesn't mean reading it.
+internal inline fn Key.keep(self, word: [u8], edit long: List<u8>) -> Key {
+  proved require @is_for(@word(word))
+  claim is_kept(result, long) and kept_word(result, long) == @word(word)
+  claim result.hash() == @hash() and result.is_long() == @is_long()
+  claim (old long).is_prefix_of(long)
+
+  if not @is_long() { return self }
+
+  head = long_mark + u64(long.size)
+  long.put_le64(u64(word.size))
+  long.extend(word)
+  Key { head, tail: @tail }
+}
+
+// Returns the bytes that `keep` put in `long`. A short word has none there.
+internal inline fn Key.long_bytes(self, long: [u8]) -> [u8] {
+  claim if is_kept(self, long) { result == kept_bytes(self, long) }
+
+  if not @is_long() { return long[..0] }
+
+  at = Int(@head - long_mark)
+  long[at + 8..][..Int(long.load_le64(at))]
+}
+
 // Returns the word, given its bytes if it's long.
 internal inline fn Key.spelling(self, long: [u8]) -> Text {
   claim if @is_for(@word(long)) { result.bytes == @word(long) }

@@ -57,45 +57,6 @@ spec fn Backlog.has_added(
   }
 }
 
-spec fn kept_bytes(key: Key, long: [u8]) -> [u8] {
-  at = Int(key.head) - long_mark
-  if at < 0 or at + 8 > long.size { return [] }
-  long[at + 8..][..min(Int(long.load_le64(at)), long.size - at - 8)]
-}
-
-spec fn kept_word(key: Key, long: [u8]) -> [u8] {
-  opaque
-  key.word(kept_bytes(key, long))
-}
-
-spec fn is_kept(key: Key, long: [u8]) -> Bool {
-  opaque
-  at = Int(key.head) - long_mark
-  key.is_for(kept_word(key, long))
-    and (at < 0 or (at + 8 <= long.size and at + 8 + long.load_le64(at) <= long.size))
-}
-
-proof fn stays_kept(key: Key, long: [u8], longer: [u8]) {
-  require is_kept(key, long), long.is_prefix_of(longer)
-  claim is_kept(key, longer) and kept_word(key, longer) == kept_word(key, long)
-}
-
-proof fn keeps_word(long: [u8], key: Key, word: [u8], kept: Key, longer: [u8]) {
-  require key.is_for(word), kept.tail == key.tail, long.is_prefix_of(longer)
-  require if key.is_long() {
-    kept.head == long_mark + long.size
-      and longer.size == long.size + 8 + word.size
-      and longer.load_le64(long.size) == word.size
-      and longer[long.size + 8..] == word
-  } else {
-    kept == key
-  }
-
-  claim is_kept(kept, longer) and kept_word(kept, longer) == word and kept.hash() == key.hash()
-
-  keys_agree(key, word, key, word)
-}
-
 proof fn Backlog.has_key_at(self, i: Int) {
   require 0 <= i < @mentions.size
 

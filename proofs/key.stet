@@ -129,3 +129,27 @@ internal proof fn keys_keep_order(a: Key, first: [u8], b: Key, second: [u8]) {
   leading_keeps_order(first, second, key_size)
   leading_keeps_order(second, first, key_size)
 }
+
+// The bytes that a key points to, among the long words that have been kept.
+internal spec fn kept_bytes(key: Key, long: [u8]) -> [u8] {
+  at = Int(key.head) - long_mark
+  if at < 0 or at + 8 > long.size { return [] }
+  long[at + 8..][..min(Int(long.load_le64(at)), long.size - at - 8)]
+}
+
+internal spec fn kept_word(key: Key, long: [u8]) -> [u8] {
+  opaque
+  key.word(kept_bytes(key, long))
+}
+
+internal spec fn is_kept(key: Key, long: [u8]) -> Bool {
+  opaque
+  at = Int(key.head) - long_mark
+  key.is_for(kept_word(key, long))
+    and (at < 0 or (at + 8 <= long.size and at + 8 + long.load_le64(at) <= long.size))
+}
+
+internal proof fn stays_kept(key: Key, long: [u8], longer: [u8]) {
+  require is_kept(key, long), long.is_prefix_of(longer)
+  claim is_kept(key, longer) and kept_word(key, longer) == kept_word(key, long)
+}
