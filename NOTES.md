@@ -20,5 +20,6 @@
 
 ## Other rules
 - Words are compared byte for byte, so "Rizz" and "rizz" are two words. The empty text is a word.
+- A word may be of any length, and a long one costs time only for its own bytes.
 - A count of 0 isn't a mention, and changes nothing.
 - A word that was never mentioned scores exactly 0. One that was keeps an upper bound above 0.

@@ -65,8 +65,8 @@ million different words. On a server's Xeon with four cores, the package's calls
 | The top 100 | 0.07 ms |
 | Every word in order | 0.2 s, or 0.6 s on one core |
 
-A word takes about 40 bytes, and one of more than 12 bytes takes its own bytes too. Each `Leader`
-that's returned takes about 110, so ranking every word needs far more memory than the board does.
+A word takes about 40 bytes, or 48 plus its own bytes if it has more than 12. Each `Leader` that's
+returned takes about 110, so ranking every word needs far more memory than the board does.
 
 - A word and its total share one 32-byte *cell*. A total that's too large for that takes about 70
   bytes more, and is slower. So is every total that changes once the landmark has moved about a
@@ -119,11 +119,12 @@ integers.
 - That a board stores no word that wasn't mentioned. So it's only tested that `word_count` isn't too
   high, and that a long list of leaders doesn't end with such a word.
 - Printing, `estimate` and `to_float`.
+- That one very long word doesn't slow the work on the others (test/long_word.stet).
 - That the tables are right to their last bit. The proof only needs a part in 2^55.
 
 The tests also compare the board bit for bit with a plain one (plain.tests), and its scores with a
-256-bit power series (exact.tests). Speed and memory are only measured, by the programs in bench/.
-That includes that a move takes the same time however many words there are.
+256-bit power series (exact.tests). Other speeds and memory are only measured, by the programs in
+bench/. That includes that a move takes the same time however many words there are.
 
 A negative count, a half-life that isn't above 0, and overflow are checked at run time, and panic.
 Overflow would take about 2^64 mentions of one word, or 2^32 different words.

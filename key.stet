@@ -82,8 +82,10 @@ internal inline fn Key.long_bytes(self, long: [u8]) -> [u8] {
 
   if not @is_long() { return long[..0] }
 
+  // With `load_le64` here, the prover can't show that a sort by spelling puts the words in order.
   at = Int(@head - long_mark)
-  long[at + 8..][..Int(long.load_le64(at))]
+  size = long.le64(at) else panic("a kept word has its size")
+  long[at + 8..][..Int(size)]
 }
 
 // Returns the word, given its bytes if it's long.

@@ -7,17 +7,17 @@ part proofs/lexicon
 
 import ./cell { Cell }
 import ./index { Index }
-import ./key { Key, key_of_bytes, keys_agree, keys_keep_order, leading, long_mark }
-
-// UTF-8 never has this byte.
-const terminator: u8 = 0xff
+import ./key {
+  Key, is_kept, kept_word, key_of_bytes, keys_agree, keys_keep_order, leading, long_mark,
+  stays_kept,
+}
 
 internal type Lexicon {
   // The lexicon sets each cell's key, and its user the rest.
   internal cells: List<Cell> = [],
   index: Index = Index.new(),
 
-  // The bytes of the long words, each followed by `terminator`.
+  // The bytes of the long words.
   long: List<u8> = [],
 
   // The words that the index had no room for.
@@ -89,56 +89,63 @@ internal inline fn Lexicon.prefetch_spelling(self, number: Size) {
 
 // Returns the word that has this key.
 internal inline fn Lexicon.spelling(self, key: Key) -> Text {
-  claim if is_stored(key, @long) { result.bytes == stored_word(key, @long) }
+  claim if is_kept(key, @long) { result.bytes == kept_word(key, @long) }
 
-  key.spelling(if key.is_long() { @long_bytes(key) } else { @long[..0] })
+  key.spelling(key.long_bytes(@long))
 }
 
 // Returns a word's first eight bytes as a number, which is never larger for an earlier word.
 internal inline fn Lexicon.first_bytes(self, key: Key) -> u64 {
-  proved require is_stored(key, @long)
-  claim result == leading(stored_word(key, @long), 8)
+  proved require is_kept(key, @long)
+  claim result == leading(kept_word(key, @long), 8)
 
   if not key.is_long() { return key.head }
-  key_of_bytes(@long[Int(key.head - long_mark)..][..8]).head
+  key_of_bytes(key.long_bytes(@long)[..8]).head
 }
 
 // Says whether one word comes before another, byte by byte.
 internal inline fn Lexicon.is_before(self, a: Key, b: Key) -> Bool {
-  spec first = stored_word(a, @long)
-  spec second = stored_word(b, @long)
+  spec first = kept_word(a, @long)
+  spec second = kept_word(b, @long)
 
-  claim if is_stored(a, @long) and is_stored(b, @long) { result == (first < second) }
+  claim if is_kept(a, @long) and is_kept(b, @long) { result == (first < second) }
 
-  proof if is_stored(a, @long) and is_stored(b, @long) {
+  proof if is_kept(a, @long) and is_kept(b, @long) {
     if not a.is_long() and not b.is_long() { keys_keep_order(a, first, b, second) }
   }
 
-  if not a.is_long() and not b.is_long() { return (a.head, a.tail) < (b.head, b.tail) }
-  if a.is_long() and b.is_long() { return @long_bytes(a) < @long_bytes(b) }
+  if b.is_long() { return @is_before_bytes(a, b.long_bytes(@long)) }
+  if not a.is_long() { return (a.head, a.tail) < (b.head, b.tail) }
 
-  (bytes, size) = if a.is_long() { b.unpacked() } else { a.unpacked() }
-  if a.is_long() { @long_bytes(a) < bytes[..size] } else { bytes[..size] < @long_bytes(b) }
+  (bytes, size) = b.unpacked()
+  a.long_bytes(@long) < bytes[..size]
+}
+
+// The same, for a word that may not be stored. It reads no further than where the two differ.
+internal inline fn Lexicon.is_before_bytes(self, key: Key, word: [u8]) -> Bool {
+  claim if is_kept(key, @long) { result == (kept_word(key, @long) < word) }
+
+  if key.is_long() { return key.long_bytes(@long) < word }
+
+  (bytes, size) = key.unpacked()
+  bytes[..size] < word
 }
 
 inline fn Lexicon.has_word(self, number: Size, key: Key, word: [u8]) -> Bool {
   claim number < @cells.size
-  claim if is_stored(@cells[number].key(), @long) and key.is_for(key.word(word)) {
-    result == (stored_word(@cells[number].key(), @long) == key.word(word))
+  claim if is_kept(@cells[number].key(), @long) and key.is_for(key.word(word)) {
+    result == (kept_word(@cells[number].key(), @long) == key.word(word))
   }
 
   found = @cells[number].key()
-  proof if is_stored(found, @long) and key.is_for(key.word(word)) {
-    unfold is_stored(found, @long)
-    unfold stored_word(found, @long)
-    keys_agree(key, key.word(word), found, stored_word(found, @long))
+  proof if is_kept(found, @long) and key.is_for(key.word(word)) {
+    unfold is_kept(found, @long)
+    unfold kept_word(found, @long)
+    keys_agree(key, key.word(word), found, kept_word(found, @long))
   }
 
   if not key.is_long() { return found == key }
-  if found.tail != key.tail or not found.is_long() { return false }
-
-  rest = @long[Int(found.head - long_mark)..]
-  word.size < rest.size and rest[word.size] == terminator and rest[..word.size] == word
+  found.tail == key.tail and found.long_bytes(@long) == word
 }
 
 fn Lexicon.find_crowded(self, key: Key, word: [u8]) -> u32? { @crowded.get(key.spelling(word)) }
@@ -158,15 +165,8 @@ inline fn Lexicon.add(edit self, key: Key, hash: u32, word: [u8]) -> u32 {
   if @index.is_too_small_for(number) { @grow() }
 
   spec grown = @catalog()
-  var head = key.head
-  if key.is_long() {
-    head = long_mark + u64(@long.size)
-    @long.extend(word)
-    @long.push(terminator)
-  }
-
-  @cells.push(Cell { head, tail: key.tail })
-  proof stores_word(grown.long, key, word, @cells[number].key(), @long)
+  kept = key.keep(word, edit @long)
+  @cells.push(Cell { head: kept.head, tail: kept.tail })
   if not @index.insert(hash, number) { @add_crowded(number) }
   prove @catalog().keys == grown.keys + [@cells[number].key()]
   proof grown.takes_word(@catalog(), key.word(word))
@@ -174,10 +174,10 @@ inline fn Lexicon.add(edit self, key: Key, hash: u32, word: [u8]) -> u32 {
 }
 
 fn Lexicon.add_crowded(edit self, number: u32) {
-  proved require number < @cells.size, is_stored(@cells[number].key(), @long)
+  proved require number < @cells.size, is_kept(@cells[number].key(), @long)
   claim every word: Text {
     @crowded.get(word)
-      == if word.bytes == stored_word(@cells[number].key(), @long) {
+      == if word.bytes == kept_word(@cells[number].key(), @long) {
         some(number)
       } else {
         (old @crowded).get(word)
@@ -202,11 +202,4 @@ simd fn Lexicon.grow(edit self) {
     if number + 32 < @cells.size { @index.prefetch(@cells[number + 32].key().hash()) }
     if not @index.insert(@cells[number].key().hash(), u32(number)) { @add_crowded(u32(number)) }
   }
-}
-
-inline fn Lexicon.long_bytes(self, key: Key) -> [u8] {
-  claim if key.is_long() and is_stored(key, @long) { result == stored_word(key, @long) }
-
-  rest = @long[Int(key.head - long_mark)..]
-  rest[..rest.find_or_end(terminator)]
 }

@@ -173,7 +173,7 @@ inline fn is_ahead(number: u32, ledger: Ledger, most: Fixed, word: Str) -> Bool 
   claim result == standing_of(number, ledger).is_above(Standing { most: most.units(), word })
 
   other = candidate(ledger, number)
-  other.most > most or (other.most == most and ledger.words.spelling(other.key) < word)
+  other.most > most or (other.most == most and ledger.words.is_before_bytes(other.key, word))
 }
 
 // Returns the numbers of the `wanted` highest words in the ledger, highest first.

@@ -15,14 +15,14 @@ internal spec fn Lexicon.catalog(self) -> Catalog {
 }
 
 internal spec fn Catalog.word(self, number: Int) -> [u8] {
-  if 0 <= number < @keys.size { stored_word(@keys[number], @long) } else { [] }
+  if 0 <= number < @keys.size { kept_word(@keys[number], @long) } else { [] }
 }
 
 // Each word is stored once, and is listed where a lookup will find it.
 internal spec fn Catalog.is_valid(self) -> Bool {
   opaque
   @keys.size <= @index.limit()
-    and (every number in 0..@keys.size { is_stored(@keys[number], @long) })
+    and (every number in 0..@keys.size { is_kept(@keys[number], @long) })
     and @has_no_repeats()
     and @lists_up_to(@keys.size)
 }
@@ -57,45 +57,6 @@ internal spec fn Lexicon.has_grown_from(self, before: Lexicon) -> Bool {
     and every number in 0..size { @catalog().word(number) == before.catalog().word(number) }
 }
 
-// The bytes from where a long word starts.
-spec fn rest_of(key: Key, long: [u8]) -> [u8] {
-  long[(Int(key.head) - long_mark).clamp(0, long.size)..]
-}
-
-internal spec fn stored_word(key: Key, long: [u8]) -> [u8] {
-  opaque
-  if key.is_long() {
-    rest_of(key, long)[..rest_of(key, long).find_or_end(terminator)]
-  } else {
-    key.short_word()
-  }
-}
-
-internal spec fn is_stored(key: Key, long: [u8]) -> Bool {
-  opaque
-  key.is_for(stored_word(key, long))
-    and (not key.is_long() or stored_word(key, long).size < rest_of(key, long).size)
-}
-
-proof fn stays_stored(key: Key, long: [u8], longer: [u8]) {
-  require is_stored(key, long), long.is_prefix_of(longer)
-  claim is_stored(key, longer) and stored_word(key, longer) == stored_word(key, long)
-
-  unfold is_stored(key, long)
-}
-
-proof fn stores_word(long: [u8], key: Key, bytes: [u8], stored: Key, longer: [u8]) {
-  require key.is_for(key.word(bytes)), stored.tail == key.tail
-  require if key.is_long() {
-    stored.head == long_mark + long.size and longer == long + bytes + [terminator]
-  } else {
-    stored == key and longer == long
-  }
-
-  claim is_stored(stored, longer) and stored_word(stored, longer) == key.word(bytes)
-  claim long.is_prefix_of(longer) and stored.hash() == key.hash()
-}
-
 // A word that's there is listed under the hash that it's looked up by.
 proof fn Catalog.lists_every_word(self, key: Key, word: [u8]) {
   require @is_valid(), key.is_for(word)
@@ -111,7 +72,7 @@ proof fn Catalog.takes_word(self, next: Catalog, word: [u8]) {
 
   require @is_valid(), every number in 0..size { @word(number) != word }
   require next.keys.size == size + 1, next.keys[..size] == @keys, @long.is_prefix_of(next.long)
-  require is_stored(next.keys[size], next.long), next.word(size) == word
+  require is_kept(next.keys[size], next.long), next.word(size) == word
   require next.index.keeps_all_of(@index), size < next.index.limit(), next.lists(size)
   require every other: Text {
     next.crowded.get(other) == @crowded.get(other)
@@ -121,9 +82,9 @@ proof fn Catalog.takes_word(self, next: Catalog, word: [u8]) {
   claim next.is_valid() and every number in 0..size { next.word(number) == @word(number) }
 
   prove every number in 0..size {
-    is_stored(next.keys[number], next.long) and next.word(number) == @word(number)
+    is_kept(next.keys[number], next.long) and next.word(number) == @word(number)
   } by {
-    stays_stored(@keys[number], @long, next.long)
+    stays_kept(@keys[number], @long, next.long)
   }
 
   prove next.has_no_repeats()
@@ -153,10 +114,10 @@ internal proof fn Catalog.has_short_word(self, number: Int) {
 }
 
 internal spec fn Lexicon.is_key_of(self, stored: Key, word: [u8]) -> Bool {
-  is_stored(stored, @long) and stored_word(stored, @long) == word
+  is_kept(stored, @long) and kept_word(stored, @long) == word
 }
 
 internal proof fn Lexicon.can_compare(self, a: Key, b: Key) {
-  require is_stored(a, @long), is_stored(b, @long)
+  require is_kept(a, @long), is_kept(b, @long)
   claim @is_before(a, b) returns _
 }
