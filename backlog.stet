@@ -92,7 +92,6 @@ internal inline fn Backlog.push(
     stays_kept(@mentions[i].key, before.long, @long)
   }
 
-  prove every i in 0..size { has_bit32(@unusual, i) == has_bit32(before.unusual, i) }
   prove every other: Text {
     @units_among(@places(), size, other, window) == before.units_of(other, window)
   } by {

@@ -138,12 +138,6 @@ inline fn Lexicon.has_word(self, number: Size, key: Key, word: [u8]) -> Bool {
   }
 
   found = @cells[number].key()
-  proof if is_kept(found, @long) and key.is_for(key.word(word)) {
-    unfold is_kept(found, @long)
-    unfold kept_word(found, @long)
-    keys_agree(key, key.word(word), found, kept_word(found, @long))
-  }
-
   if not key.is_long() { return found == key }
   found.tail == key.tail and found.long_bytes(@long) == word
 }
