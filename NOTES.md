@@ -5,10 +5,16 @@
   that mention would count for more than it ever did. Such a reading is refused.
 - **Should a timestamp far in the future be refused?** The package has no clock, so it takes every
   timestamp as true. After a wrong one, each reading at the real time is refused and names that
-  timestamp. Callers check timestamps that they don't trust, as the demo does.
+  timestamp. Only a new board cures that, since the landmark has moved past every real mention.
+  Callers check timestamps that they don't trust, as the demo does. The alternative is for `add` to
+  take the latest time that it should believe, and fail after that.
 - **When does the landmark move?** The spec says "as the totals grow". Here it moves by 64 halvings
   whenever a mention's weight has grown by 2^64, which depends on the timestamps alone. If it went
   by the size of the sums, arrival order would decide where the periods end.
+- **May arrival order change the order of words that are too close to call?** Here it can, across a
+  move of the landmark. A mention that arrives after the move is rounded by itself, so its word gets
+  wider bounds and is listed above one with the same mentions that came in time. Neither is declared
+  ahead. Ruling that out would mean keeping each word's sums for earlier periods too.
 
 ## What must always hold
 1. A word's score never rises without a new mention of that word. Neither of its bounds does.

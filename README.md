@@ -39,7 +39,8 @@ demo/main.stet is a longer example. Build it with `stet build demo/main.stet -o 
 
 Reading changes nothing, so `now` may be in the future. It fails with `TooEarly` if `now` is before
 the latest mention, so **check timestamps that you don't trust**: one mistyped year would put every
-reading off until then. A board lives in memory, and never forgets a word.
+reading off until then, and a mention can't be taken back. A board lives in memory, and never
+forgets a word.
 
 ## How it works
 Nothing is aged. Instead, a mention that comes `n` half-lives after the *landmark* is weighted by
@@ -52,7 +53,8 @@ to each total when that's next used, so a move takes no time, however many words
 
 The bounds are at most a part in 2^47 apart (about 14 digits), plus 2^-64 for each mention of the
 word, and five more for rounding. So words that have faded below about 10^-19 are all too close to
-call.
+call. Each mention that arrives from before the landmark can add its own 2^-64, so 100,000 of them
+blur their word's score by about 5 * 10^-15, and may list it above words that truly score more.
 
 ## Speed
 bench/year.stet runs a year of slang with a half-life of three days: 50 million mentions, of 3.9
@@ -101,8 +103,9 @@ The rules that span several calls are in proofs/laws.stet, and the rest are on `
   mentioned.
 - **No false leads.** `compare` and `Score.versus` say `:ahead` or `:behind` exactly when the two
   scores' bounds don't overlap.
-- **The leaders are the highest words,** in order, each once, and each with the score that `score`
-  gives. No word that's lower down or left off is ahead of a leader. The list has `limit` words, or
+- **The leaders are the words with the highest upper bounds,** in order, each once, and each with
+  the score that `score` gives. No word that's lower down or left off is certainly ahead of a
+  leader, though one that's too close to call may truly score more. The list has `limit` words, or
   `word_count()` if that's fewer, and if it's shorter than `limit`, no mentioned word is missing.
 - **`is_clear` is true exactly when** the leader's lower bound is above 0, and above the upper bound
   of every other word that isn't listed above it.
@@ -126,5 +129,6 @@ The tests also compare the board bit for bit with a plain one (plain.tests), and
 256-bit power series (exact.tests). Other speeds and memory are only measured, by the programs in
 bench/. That includes that a move takes the same time however many words there are.
 
-A negative count, a half-life that isn't above 0, and overflow are checked at run time, and panic.
-Overflow would take about 2^64 mentions of one word, or 2^32 different words.
+A negative count, a half-life that isn't above 0, a `limit` that isn't from 0 to 2^56, and overflow
+are checked at run time, and panic. Overflow would take about 2^64 mentions of one word, or 2^32
+different words.
