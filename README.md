@@ -13,7 +13,7 @@ fn main() {
   monday = Moment.from_seconds(1_799_020_800)
   wednesday = monday + 48h
 
-  var board = Board.new(half_life: 24h)
+  var board = Board.new(half_life: 24h, cutoff: wednesday)
   board.add("rizz", 40, monday)
   board.add("yeet", 15, wednesday)
 
@@ -29,9 +29,10 @@ demo/main.stet is a longer example. Build it with `stet build demo/main.stet -o 
 
 | Call | What it does |
 |-|-|
-| `Board.new(half_life)` | Makes an empty board. The half-life can be any Duration above 0. |
+| `Board.new(half_life, cutoff)` | Makes an empty board. The half-life can be any Duration above 0. |
 | `add(word, count, at)` | Records a mention. The count can be any Int from 0 up, and the time any Moment. |
 | `add_all(mentions)` | Does the same for a batch. |
+| `cutoff`, `set_cutoff(cutoff)` | Reads the cutoff, or sets it to any time, later or earlier. |
 | `score(word, now)` | Returns the bounds `low` and `high`. `estimate()` gives one float, and `to_fixed(places)` prints the bounds, rounded outward. |
 | `compare(word, other, now)` | Returns `:ahead`, `:behind` or `:too_close`. |
 | `leaders(limit, now)` | Lists the words with the highest upper bounds. Equal totals go by spelling. `is_clear` says that a word is certainly ahead of every word that isn't listed above it. |

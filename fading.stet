@@ -1,6 +1,6 @@
 // Counts that halve over time, kept in fixed point with error bounds.
 //
-//     var board = Board.new(half_life: 24h)
+//     var board = Board.new(half_life: 24h, cutoff: thursday)
 //     board.add("rizz", 40, monday)
 //     board.add("yeet", 15, wednesday)
 //     score = board.score("rizz", wednesday)  // Its bounds are just either side of 10.
@@ -50,11 +50,19 @@ pub data Leader {
   is_clear: Bool,
 }
 
+// The last time there is. It's the cutoff for a caller who trusts every timestamp.
+pub const end_of_time: Moment = Moment.epoch() + (1 << 59) * 1us
+
+claim every at: Moment { at <= end_of_time }
+
 const leaders_per_thread = 8192
 
 // The fading scores of any number of words.
 pub type Board {
   pub readonly half_life: HalfLife,
+
+  // The latest time to believe a mention from. It doesn't limit readings.
+  pub readonly cutoff: Moment,
 
   // The time of the latest mention, or the earliest Moment if there hasn't been one.
   pub readonly latest: Moment,
@@ -75,20 +83,30 @@ pub type Board {
   claim @backlog.suits(@window) and @ledger.has_every_contender()
 
 // Returns a board with no words. A count is worth half as much after each `half_life`.
-pub fn Board.new(half_life: HalfLife) -> Board {
-  claim result.half_life == half_life and every at: Moment { result.latest <= at }
+pub fn Board.new(half_life: HalfLife, cutoff: Moment) -> Board {
+  claim result.half_life == half_life and result.cutoff == cutoff
+  claim every at: Moment { result.latest <= at }
   claim every word: Text { result.tally(word).units == Units {} }
 
   latest = Moment.epoch() - (1 << 59) * 1us
   period = locate(latest, half_life).period
   Board {
     half_life,
+    cutoff,
     latest,
     period,
     window: Window.new(half_life, period),
     ledger: Ledger.new(period),
     backlog: Backlog.new(),
   }
+}
+
+// Sets the cutoff to any time, later or earlier. Mentions that are already counted stay.
+pub fn Board.set_cutoff(edit self, cutoff: Moment) {
+  claim identical(self, Board { ..old self, cutoff })
+  claim every word: Text { @tally(word) == (old self).tally(word) }
+
+  @cutoff = cutoff
 }
 
 // Returns how many different words have been mentioned.

@@ -13,7 +13,7 @@ fn units(number: Fixed) -> Nat {
 fn includes(score: Score, whole: u64) -> Bool { score.low <= Fixed { word1: whole } <= score.high }
 
 test "a count halves with each half-life" {
-  var board = Board.new(24h)
+  var board = Board.new(24h, end_of_time)
   board.add("rizz", 40, hour(7))
   expect includes(board.score("rizz", hour(7)), 40)
   expect includes(board.score("rizz", hour(31)), 20)
@@ -21,7 +21,7 @@ test "a count halves with each half-life" {
 }
 
 test "a few recent mentions beat many old ones" {
-  var board = Board.new(24h)
+  var board = Board.new(24h, end_of_time)
   board.add("yeet", 40, hour(0))
   board.add("rizz", 11, hour(48))
   expect board.compare("rizz", "yeet", hour(48)) == :ahead
@@ -29,28 +29,28 @@ test "a few recent mentions beat many old ones" {
 }
 
 test "scores that are truly equal are too close to call" {
-  var board = Board.new(7h)
+  var board = Board.new(7h, end_of_time)
   board.add("yeet", 4, hour(1))
   board.add("rizz", 1, hour(15))
   expect board.compare("rizz", "yeet", hour(each(15, 16, 400, 9000))) == :too_close
 }
 
 test "one mention in ten trillion settles a lead" {
-  var board = Board.new(7h)
+  var board = Board.new(7h, end_of_time)
   board.add("yeet", 10_000_000_000_000, hour(1))
   board.add("rizz", 10_000_000_000_001, hour(1))
   expect board.compare("rizz", "yeet", hour(3)) == :ahead
 }
 
 test "a word that was never mentioned scores exactly 0, and a count of 0 isn't a mention" {
-  var board = Board.new(1h)
+  var board = Board.new(1h, end_of_time)
   board.add("rizz", 0, hour(9))
-  expect board == Board.new(1h)
+  expect board == Board.new(1h, end_of_time)
   expect board.score("rizz", hour(0)) == Score {}
 }
 
 test "a reading before the latest mention is refused" {
-  var board = Board.new(1h)
+  var board = Board.new(1h, end_of_time)
   board.add("rizz", 1, hour(9))
   board.add("yeet", 1, hour(2))
   expect board.score("yeet", hour(8)) fails TooEarly { now: hour(8), latest: hour(9) }
@@ -61,7 +61,7 @@ test "a reading before the latest mention is refused" {
 }
 
 test "moving the landmark doesn't visit the other words" {
-  var board = Board.new(1h)
+  var board = Board.new(1h, end_of_time)
   board.add("yeet", 3, hour(1))
   stored = board.ledger.words.cells[0]
   board.add("rizz", 1, hour(64))
@@ -70,14 +70,14 @@ test "moving the landmark doesn't visit the other words" {
 }
 
 test "mentions from before the landmark keep count of the bits that they drop" {
-  var board = Board.new(1h)
+  var board = Board.new(1h, end_of_time)
   board.add("rizz", 1, hour(640))
   for _ in 0..3 { board.add("yeet", 1, hour(0)) }
   expect board.total("yeet") == Total { period: 10, dropped: 3 }
 }
 
 test "the largest counts fit at the ends of time, with the shortest and longest half-lives" {
-  var board = Board.new(each(1us, (1 << 60) * 1us))
+  var board = Board.new(each(1us, (1 << 60) * 1us), end_of_time)
   first = board.latest
   last = Moment.epoch() + (1 << 59) * 1us
   for at in [first, last, last, last - 1us, first] { board.add("rizz", Int.max_value(), at) }
@@ -89,7 +89,7 @@ fn Board.standings(self, limit: Size) -> List<(Text, Bool)> {
 }
 
 test "a leader isn't clear if it ties with a word that didn't make the list" {
-  var board = Board.new(1h)
+  var board = Board.new(1h, end_of_time)
   expect board.standings(3) == []
 
   for (word, count) in [("yeet", 5), ("rizz", 9), ("slay", 5)] { board.add(word, count, hour(1)) }
@@ -99,12 +99,54 @@ test "a leader isn't clear if it ties with a word that didn't make the list" {
 }
 
 test "a leader isn't clear of a word whose dropped bits could overtake it" {
-  var board = Board.new(1h)
+  var board = Board.new(1h, end_of_time)
   board.add("latest", 1, hour(64))
   board.add("rizz", 20, hour(0))
   board.add("slay", 10, hour(0))
   for _ in 0..60 { board.add("yeet", 1, hour(-1)) }
   expect board.standings(3) == [("latest", true), ("yeet", false), ("rizz", true)]
+}
+
+// The tests of the cutoff.
+
+const monday = Moment.from_seconds(1_799_020_800)  // 2027-01-04
+const tuesday = monday + 24h
+const wednesday = monday + 48h
+const thursday = monday + 72h
+const friday = monday + 96h
+
+fn starting_board() -> Board {
+  var board = Board.new(24h, thursday)
+  board.add("rizz", 40, monday)
+  board.add("yeet", 15, wednesday)
+  board
+}
+
+// Says whether the bounds hold the value, which is in whole quarters, and are as close as they must
+// be for a word with up to two mentions.
+fn is_about(score: Score, value: F64) -> Bool {
+  quarters = (value * 4.0).to_int() else panic("the tests' values are small")
+  (low, high) = (units(score.low), units(score.high))
+  truth = Nat.from_u64(u64(quarters)).shl(62)
+  low.compare(truth) <= 0
+    and high.compare(truth) >= 0
+    and high.compare(low.add(low.shr(47)).add(Nat.from_u64(7))) <= 0
+}
+
+test "the cutoff can be read, and set to any time without changing a total" (cutoff: Moment) {
+  var board = starting_board()
+  expect board.cutoff == thursday
+
+  board.set_cutoff(cutoff)
+  expect board.cutoff == cutoff
+  expect board.leaders(10, wednesday) == starting_board().leaders(10, wednesday)
+  for word in ["rizz", "yeet"] { expect board.total(word) == starting_board().total(word) }
+}
+
+test "the cutoff doesn't limit readings" {
+  board = starting_board()
+  expect is_about(board.score("rizz", friday), 2.5)
+  expect board.score("rizz", tuesday) fails TooEarly { now: tuesday, latest: wednesday }
 }
 
 // The generated tests. With three words, mentions often meet.
@@ -144,7 +186,7 @@ test "the true score is within the bounds, and they're close" (
   history: History,
   wait: Offset,
 ) {
-  var board = Board.new(micros * 1us)
+  var board = Board.new(micros * 1us, end_of_time)
   for said in history { board.hear(said) }
 
   now = max(board.latest, moment(wait, board.half_life))
@@ -163,7 +205,7 @@ test "a score rises only when its word is mentioned" (
   micros: ShortHalfLife,
   steps: List<(Said, u32)>,
 ) {
-  var board = Board.new(micros * 1us), now = board.latest, before = Score {}
+  var board = Board.new(micros * 1us, end_of_time), now = board.latest, before = Score {}
   for (said, wait) in steps {
     board.hear(said)
     now = max(now, board.latest) + wait * 1us
@@ -179,7 +221,7 @@ test "within a period, any order of arrival gives the same bits" (
   batch: History,
   seed: u64,
 ) {
-  var board = Board.new(micros * 1us)
+  var board = Board.new(micros * 1us, end_of_time)
   for said in earlier { board.hear(said) }
 
   // The batch may reach back past the landmark, but it can't move it.
@@ -198,7 +240,7 @@ fn nth_word(n: Int) -> Text { "word {n}" + "!".repeat(n % 16) }
 
 // A board with many ties and near ties, and with totals from several periods.
 fn crowded_board(vocabulary: Vocabulary, seed: u64) -> Board {
-  var board = Board.new(1h), rng = random.new(seed)
+  var board = Board.new(1h, end_of_time), rng = random.new(seed)
   board.large_size = rng.below(400)
   board.ledger.contenders.kept = 1 + rng.below(60)
   for _ in 0..2 * vocabulary {
@@ -301,7 +343,7 @@ test "any mentions give the plain board's answers" (
   mentions: List<(Text, Count, Moment)>,
   large_size: u8,
 ) {
-  var board = Board.new(half_life), plain = PlainBoard.new(half_life)
+  var board = Board.new(half_life, end_of_time), plain = PlainBoard.new(half_life)
   board.large_size = large_size % 4
   board.ledger.contenders.kept = 1 + large_size / 4 % 4
   for (word, count, at) in mentions + mentions {
@@ -321,7 +363,10 @@ fn varied_word(n: Int) -> Text {
 // Feeds both boards skewed words, some of them late, with reads in between. The seed also picks how
 // large the counts are, how fast time passes and how late a mention may be.
 fn expect_same_stream(size: Size, vocabulary: Size, seed: u64) {
-  var board = Board.new(1h), plain = PlainBoard.new(1h), rng = random.new(seed), now = hour(-30)
+  var board = Board.new(1h, end_of_time)
+  var plain = PlainBoard.new(1h)
+  var rng = random.new(seed)
+  var now = hour(-30)
   most_count = [3, 3, 300, 1 << 40, Int.max_value()][rng.below(5)]
   most_gap = [0s, 1h, 300h, 300h, 3000h][rng.below(5)] / size
   most_late = [0s, 1h, 500h][rng.below(3)]
@@ -374,7 +419,7 @@ test "words with the same hash are told apart while they wait" {
 
   word = "{prefix}{n}"
   twin = seen.get(key_of(word).hash()) else panic("the search found it")
-  var board = Board.new(1h), plain = PlainBoard.new(1h)
+  var board = Board.new(1h, end_of_time), plain = PlainBoard.new(1h)
   board.large_size = 0
   for i in 0..70 {
     board.add(if i % 3 == 0 { word } else { twin }, i + 1, hour(1))
@@ -384,7 +429,7 @@ test "words with the same hash are told apart while they wait" {
 }
 
 test "a contender that fades to the bar doesn't push out a word that it then ties with" {
-  var board = Board.new(1h)
+  var board = Board.new(1h, end_of_time)
   board.ledger.contenders.kept = 2
   for i, word in ["a", "b", "y", "z"] { board.add(word, i + 1, hour(0)) }
   expect board.standings(1) == [("z", true)]
@@ -399,7 +444,7 @@ test "a contender that fades to the bar doesn't push out a word that it then tie
 }
 
 test "a ranking that's long enough to be split up agrees with the plain board" {
-  var board = Board.new(1h), plain = PlainBoard.new(1h), rng = random.new(1)
+  var board = Board.new(1h, end_of_time), plain = PlainBoard.new(1h), rng = random.new(1)
   size = 2 * leaders_per_thread + 5
   for n in 0..size {
     // Words that have faded away, words that tie exactly, and words that nearly do.
@@ -415,7 +460,7 @@ test "a ranking that's long enough to be split up agrees with the plain board" {
 // The claims only cover calls that return, so this also shows that none panics in that state.
 test "a board agrees with the plain one while its stamps run out" {
   set_time_limit(120s)
-  var board = Board.new(1h), plain = PlainBoard.new(1h), rng = random.new(1)
+  var board = Board.new(1h, end_of_time), plain = PlainBoard.new(1h), rng = random.new(1)
   board.large_size = 20
   board.ledger.contenders.kept = 4
 

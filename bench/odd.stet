@@ -1,7 +1,7 @@
 // Times tiny and unusual loads, so that tuning for year.stet doesn't slow them unnoticed. The times
 // go to standard error, and a digest of each load's answers to standard output.
 
-import fading { Board }
+import fading { Board, end_of_time }
 import random
 
 const start = Moment.from_seconds(1_798_761_600)
@@ -36,7 +36,7 @@ fn run(load: Load) -> u64 {
   words = List.filled_by(load.vocabulary, n => "{load.prefix}{n}")
   var rng = random.new(1), digest: u64 = 0
   for _ in 0..load.boards {
-    var board = Board.new(load.half_life)
+    var board = Board.new(load.half_life, end_of_time)
     for i in 0..load.mentions {
       word = words[rng.below(words.size)]
       board.add(word, load.count, start + i * load.gap - rng.below(load.most_late.micros()) * 1us)

@@ -120,7 +120,7 @@ fn Run.read_day(edit self, edit speakers: Speakers, night: Moment) {
 
 fn main() {
   var speakers = Speakers { by_rank: List.filled_by(vocabulary, n => u32(n)), rng: random.new(1) }
-  var run = Run { board: Board.new(half_life: 72h) }
+  var run = Run { board: Board.new(half_life: 72h, cutoff: new_year + days * 24h) }
   for day in 0..days {
     if day % 7 == 6 { speakers.drift() }
     run.hear_day(edit speakers, new_year + day * 24h)

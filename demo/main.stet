@@ -20,7 +20,7 @@ fn moment(stamp: Str) -> Moment {
 
 fn main() {
   now = moment("2026-12-31T00:00:00Z")
-  var board = Board.new(half_life: 30 * 24h)
+  var board = Board.new(half_life: 30 * 24h, cutoff: now)
   for (word, count, stamp) in sightings {
     at = moment(stamp)
 

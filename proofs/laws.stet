@@ -101,7 +101,7 @@ internal fn score_after(
       <= result.low.units() / (1 << 47) + mention_count(word, mentions) + 5
   }
 
-  var board = Board.new(half_life)
+  var board = Board.new(half_life, end_of_time)
   spec start = board.tally(word)
   proof timeline.locate_keeps_order(board.latest, now, half_life)
   proof latest_is_last(board.latest, mentions, now)

@@ -2,7 +2,7 @@
 // bytes a few times, but not once for each word that it meets. This is a script because time is
 // simulated in a test.
 
-import fading { Board }
+import fading { Board, end_of_time }
 import random { Rng }
 
 const long_size = 8_000_000
@@ -50,7 +50,7 @@ fn Case.time(self, odd_size: Size) -> Duration {
   words = List.filled_by(@others, n => @word(if @is_reversed { @others - 1 - n } else { n }))
 
   began = Clock.monotonic()
-  var board = Board.new(1h)
+  var board = Board.new(1h, end_of_time)
   for i, word in words {
     if i == @arrival { board.add(odd, 1, now) }
     board.add(word, 1, now)
@@ -71,7 +71,7 @@ fn Case.time(self, odd_size: Size) -> Duration {
 fn time_alone() -> Duration {
   word = "!".repeat(long_size)
   began = Clock.monotonic()
-  var board = Board.new(1h)
+  var board = Board.new(1h, end_of_time)
   board.add(word, 1, now)
   _ = board.leaders(1, now)
   Clock.monotonic() - began

@@ -52,7 +52,7 @@ fn feed(edit board: Board, words: [Text]) -> List<F64> {
 
 fn main() {
   words = List.filled_by(vocabulary, n => "word{n}")
-  var board = Board.new(half_life)
+  var board = Board.new(half_life, cutoff: now)
 
   // These are so old that they'll add nothing to a float.
   var began = Clock.monotonic()
