@@ -114,6 +114,7 @@ const tuesday = monday + 24h
 const wednesday = monday + 48h
 const thursday = monday + 72h
 const friday = monday + 96h
+const mistyped = Moment.from_seconds(3_219_264_000)  // 2072-01-06
 
 fn starting_board() -> Board {
   var board = Board.new(24h, thursday)
@@ -131,6 +132,16 @@ fn is_about(score: Score, value: F64) -> Bool {
   low.compare(truth) <= 0
     and high.compare(truth) >= 0
     and high.compare(low.add(low.shr(47)).add(Nat.from_u64(7))) <= 0
+}
+
+test "one mistyped year doesn't ruin a board" {
+  var board = starting_board()
+  board.add("aura", 1, mistyped)
+  expect is_about(board.score("rizz", wednesday), 10.0)
+  expect is_about(board.score("yeet", wednesday), 15.0)
+  expect board.score("aura", wednesday) == Score {}
+  expect board.standings(10) == [("yeet", true), ("rizz", true)]
+  expect board.word_count() == 2 and board.latest == wednesday
 }
 
 test "the cutoff can be read, and set to any time without changing a total" (cutoff: Moment) {
