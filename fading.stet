@@ -82,6 +82,9 @@ pub type Board {
   claim @ledger.period == @period and @window.period == @period and @window.half_life == @half_life
   claim @backlog.suits(@window) and @ledger.has_every_contender()
 
+  // No call puts readings off until after the cutoff, or takes the landmark past it.
+  claim every pub method { @latest <= max(old @latest, old @cutoff) }
+
 // Returns a board with no words. A count is worth half as much after each `half_life`.
 pub fn Board.new(half_life: HalfLife, cutoff: Moment) -> Board {
   claim result.half_life == half_life and result.cutoff == cutoff

@@ -321,6 +321,51 @@ test "mentions from one period give the same bits, whichever of them moves the l
   expect board.leaders(20, hour(192)) == other.leaders(20, hour(192))
 }
 
+fn Board.expect_answers_of(self, other: Board, words: [Text]) {
+  expect @latest == other.latest and @period == other.period
+  expect @word_count() == other.word_count()
+  for limit in [3, @word_count() + 1] {
+    expect @leaders(limit, @latest) == other.leaders(limit, @latest)
+  }
+
+  for word in words {
+    expect @total(word) == other.total(word) and @score(word, @latest) == other.score(word, @latest)
+  }
+}
+
+// The cutoff moves both ways, and the mentions are on it, just either side of it and far from it.
+test "a board answers as if it was never given the mentions after each cutoff" (
+  vocabulary: Vocabulary,
+  rounds: List<(Offset, u8)>,
+  seed: u64,
+) {
+  var board = crowded_board(vocabulary, seed), rng = random.new(seed)
+  var spared = copy board
+  for (offset, size) in rounds {
+    cutoff = moment(offset, 1h)
+    board.set_cutoff(cutoff)
+    words = List.filled_by(size % 50, _ => nth_word(rng.below(2 * vocabulary)))
+    var mentions = List<Mention>()
+    for word in words {
+      distance = [0s, 1us, 1h, 64h, 400_000h, (1 << 60) * 1us][rng.below(6)]
+      at = if rng.chance(0.5) { cutoff + distance } else { cutoff - distance }
+      mentions.push(Mention { word, count: rng.below(3), at })
+    }
+
+    for mention in mentions {
+      if mention.at <= cutoff { spared.add(mention.word, mention.count, mention.at) }
+    }
+
+    if rng.chance(0.5) {
+      board.add_all(mentions)
+    } else {
+      for mention in mentions { board.add(mention.word, mention.count, mention.at) }
+    }
+
+    board.expect_answers_of(spared, words)
+  }
+}
+
 // The tests against the plain board.
 
 fn Board.expect_leaders_of(self, plain: PlainBoard, limit: Size, now: Moment) {
