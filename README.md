@@ -29,19 +29,33 @@ demo/main.stet is a longer example. Build it with `stet build demo/main.stet -o 
 
 | Call | What it does |
 |-|-|
-| `Board.new(half_life, cutoff)` | Makes an empty board. The half-life can be any Duration above 0. |
-| `add(word, count, at)` | Records a mention. The count can be any Int from 0 up, and the time any Moment. |
-| `add_all(mentions)` | Does the same for a batch. |
+| `Board.new(half_life, cutoff)` | Makes an empty board. The half-life can be any Duration above 0. The cutoff is the latest time to believe. |
+| `add(word, count, at)` | Records a mention. The count can be any Int from 0 up, and the time any Moment. It fails with `AfterCutoff { at, cutoff }` if the time is after the cutoff, unless the count is 0. |
+| `add_all(mentions)` | Does the same for a batch, but never fails. It returns the positions of the refused mentions, from 0 and in order, and counts all the others. |
 | `cutoff`, `set_cutoff(cutoff)` | Reads the cutoff, or sets it to any time, later or earlier. |
 | `score(word, now)` | Returns the bounds `low` and `high`. `estimate()` gives one float, and `to_fixed(places)` prints the bounds, rounded outward. |
 | `compare(word, other, now)` | Returns `:ahead`, `:behind` or `:too_close`. |
 | `leaders(limit, now)` | Lists the words with the highest upper bounds. Equal totals go by spelling. `is_clear` says that a word is certainly ahead of every word that isn't listed above it. |
 | `total(word)` | Returns the raw sum at the current landmark, and how much it has dropped. |
 
-Reading changes nothing, so `now` may be in the future. It fails with `TooEarly` if `now` is before
-the latest mention, so **check timestamps that you don't trust**: one mistyped year would put every
-reading off until then, and a mention can't be taken back. A board lives in memory, and never
-forgets a word.
+Reading changes nothing, so `now` may be in the future, even past the cutoff. It fails with
+`TooEarly` if `now` is before the latest mention. A board lives in memory, and never forgets a word.
+
+## The cutoff
+The package has no clock, so you say which dates to believe. A mention that's dated after the cutoff
+is refused, and changes nothing. One that's dated exactly at it is counted. The cutoff never moves
+by itself, so for a live feed, call `board.set_cutoff(Clock.now())` before each batch. Setting it
+only decides what's refused from then on, and mentions that are already counted stay.
+
+**A wrong date at or before the cutoff can't be told from a true one, and is counted.** A mention
+can't be taken back, and puts every reading off until its date, so keep the cutoff as early as you
+can. If you trust your data, give the last time there is:
+
+```stet
+import slang/fading { Board, end_of_time }
+
+fn trusting_board() -> Board { Board.new(half_life: 24h, cutoff: end_of_time) }
+```
 
 ## How it works
 Nothing is aged. Instead, a mention that comes `n` half-lives after the *landmark* is weighted by

@@ -37,6 +37,15 @@ TooEarly is Shown {
   }
 }
 
+// A mention was dated after the board's cutoff, so it wasn't counted.
+pub data AfterCutoff { at: Moment, cutoff: Moment }
+
+AfterCutoff is Shown {
+  fn text(self) -> Text {
+    "can't count a mention at {@at}, after the cutoff at {@cutoff}"
+  }
+}
+
 // The arguments of one call of `add`, for `add_all`.
 pub data Mention { word: Str, count: Count, at: Moment }
 
@@ -85,7 +94,8 @@ pub type Board {
   // No call puts readings off until after the cutoff, or takes the landmark past it.
   claim every pub method { @latest <= max(old @latest, old @cutoff) }
 
-// Returns a board with no words. A count is worth half as much after each `half_life`.
+// Returns a board with no words. A count is worth half as much after each `half_life`, and a
+// mention that's dated after `cutoff` is refused.
 pub fn Board.new(half_life: HalfLife, cutoff: Moment) -> Board {
   claim result.half_life == half_life and result.cutoff == cutoff
   claim every at: Moment { result.latest <= at }
@@ -120,20 +130,28 @@ pub fn Board.word_count(self) -> Size {
 }
 
 // Records that a word was mentioned `count` times at one moment. Mentions may come in any order.
-pub fn Board.add(edit self, word: Str, count: Count, at: Moment) {
+// One that's dated after the cutoff is refused, and changes nothing.
+pub fn Board.add(edit self, word: Str, count: Count, at: Moment) fails AfterCutoff {
   spec before = old self
 
-  claim @half_life == before.half_life
-  claim @latest == if count == 0 { before.latest } else { max(before.latest, at) }
+  claim fails == (count > 0 and at > before.cutoff)
+  claim if fails AfterCutoff(refusal) { refusal == AfterCutoff { at, cutoff: before.cutoff } }
+  claim if fails { identical(self, before) }
+
+  claim @half_life == before.half_life and @cutoff == before.cutoff
+  claim if succeeds {
+    @latest == if count == 0 { before.latest } else { max(before.latest, at) }
+  }
 
   // The word's own total gains the mention's weight.
-  claim if count > 0
+  claim if succeeds
+      and count > 0
       and before.total(word) returns was
       and @total(word) returns total
       and sums.weigh(count, locate(at, @half_life)) returns weight {
     total.is_sum_of(was, weight, @period)
   } by {
-    if count > 0 { @has_gained(before, word, count, locate(at, @half_life)) }
+    if succeeds and count > 0 { @has_gained(before, word, count, locate(at, @half_life)) }
   }
 
   // No other total changes by a bit, except that it's measured from the new landmark. That includes
@@ -149,57 +167,80 @@ pub fn Board.add(edit self, word: Str, count: Count, at: Moment) {
   }
 
   // The same two, in the terms that the laws use.
-  claim every other: Text {
-    @tally(other) == before.tally(other).hear(other, Mention { word, count, at }, @half_life)
+  claim if succeeds {
+    every other: Text {
+      @tally(other) == before.tally(other).hear(other, Mention { word, count, at }, @half_life)
+    }
   }
 
   @record(word, count, at)
 }
 
-// Adds each mention in turn, a little faster than `add` does.
-pub simd fn Board.add_all(edit self, mentions: [Mention]) {
+// Adds each mention in turn, a little faster than `add` does. Returns the positions of those that
+// were refused for being after the cutoff, from 0 and in order. All the others are counted.
+pub simd fn Board.add_all(edit self, mentions: [Mention]) -> List<Size> {
   spec before = old self
+  spec heard = accepted(mentions, before.cutoff)
 
-  claim @half_life == before.half_life and @latest == latest_of(before.latest, mentions)
+  claim result == refused_positions(mentions, before.cutoff)
+  claim @half_life == before.half_life and @cutoff == before.cutoff
+  claim @latest == latest_of(before.latest, heard)
 
-  // Each total ends up as it would if `add` were called for each mention in turn.
+  // Each total ends up as it would if `add` were called for each accepted mention in turn.
   claim every word: Text {
-    @tally(word) == before.tally(word).hear_all(word, mentions, @half_life)
+    @tally(word) == before.tally(word).hear_all(word, heard, @half_life)
   }
 
   // So the total of a word that isn't mentioned is only measured from the new landmark.
   claim every word: Text {
-    if not is_mentioned(word, mentions)
+    if not is_mentioned(word, heard)
         and before.total(word) returns was
         and @total(word) returns total {
       total == was.moved_to(@period)
     }
   } by {
-    only_moves(before.tally(word), word, mentions, @half_life)
-    if not is_mentioned(word, mentions) { @has_only_moved(before, word) }
+    only_moves(before.tally(word), word, heard, @half_life)
+    if not is_mentioned(word, heard) { @has_only_moved(before, word) }
   }
 
+  var refused = List<Size>()
   for i, mention in mentions {
-    invariant @half_life == before.half_life and @latest == latest_of(before.latest, mentions[..i])
+    invariant refused == refused_positions(mentions[..i], @cutoff)
+    invariant @half_life == before.half_life and @cutoff == before.cutoff
+    invariant @latest == latest_of(before.latest, accepted(mentions[..i], @cutoff))
+    invariant @latest <= max(before.latest, @cutoff)
     invariant every word: Text {
-      @tally(word) == before.tally(word).hear_all(word, mentions[..i], @half_life)
+      @tally(word)
+        == before.tally(word).hear_all(word, accepted(mentions[..i], @cutoff), @half_life)
     }
 
     if mentions.get(i + 16) is some(later) { later.word.bytes.prefetch(0) }
-    @record(mention.word, mention.count, mention.at)
+    @record(mention.word, mention.count, mention.at) catch _ { refused.push(i) }
   }
+
+  refused
 }
 
-inline fn Board.record(edit self, word: Str, count: Count, at: Moment) {
+inline fn Board.record(edit self, word: Str, count: Count, at: Moment) fails AfterCutoff {
   spec before = old self
 
-  claim @half_life == before.half_life
-  claim @latest == if count == 0 { before.latest } else { max(before.latest, at) }
-  claim every other: Text {
-    @tally(other) == before.tally(other).hear(other, Mention { word, count, at }, @half_life)
+  claim fails == (count > 0 and at > before.cutoff)
+  claim if fails AfterCutoff(refusal) { refusal == AfterCutoff { at, cutoff: before.cutoff } }
+  claim if fails { identical(self, before) }
+
+  claim @half_life == before.half_life and @cutoff == before.cutoff
+  claim if succeeds {
+    @latest == if count == 0 { before.latest } else { max(before.latest, at) }
+  }
+
+  claim if succeeds {
+    every other: Text {
+      @tally(other) == before.tally(other).hear(other, Mention { word, count, at }, @half_life)
+    }
   }
 
   if count == 0 { return }
+  if at > @cutoff { fail AfterCutoff { at, cutoff: @cutoff } }
 
   proof timeline.locate_keeps_order(min(@latest, at), max(@latest, at), @half_life)
   if not @window.has(at) and at > @latest { @advance_to(at) }
@@ -235,7 +276,7 @@ simd fn Board.add_at_once(edit self, key: Key, hash: u32, word: Str, count: Coun
 // Makes this the latest time, and moves the landmark if it's in a later period.
 fn Board.advance_to(edit self, at: Moment) {
   require at > @latest
-  claim @latest == at and @half_life == old @half_life
+  claim @latest == at and @half_life == old @half_life and @cutoff == old @cutoff
   claim every word: Text { @tally(word) == (old self).tally(word).moved_to(@period) }
 
   if not @backlog.is_empty() { @backlog.flush(edit @ledger, @window) }
@@ -418,6 +459,27 @@ spec fn Tally.hear_all(self, word: Str, mentions: [Mention], half_life: HalfLife
 
   last = mentions.last() else return self
   @hear_all(word, mentions[..mentions.size - 1], half_life).hear(word, last, half_life)
+}
+
+spec fn is_refused(mention: Mention, cutoff: Moment) -> Bool {
+  mention.count > 0 and mention.at > cutoff
+}
+
+spec fn accepted(mentions: [Mention], cutoff: Moment) -> [Mention] {
+  mentions.filter(mention => not is_refused(mention, cutoff))
+}
+
+spec fn refused_positions(mentions: [Mention], cutoff: Moment) -> [Int] {
+  claim every i in result { 0 <= i < mentions.size and is_refused(mentions[i], cutoff) }
+  claim every i in 0..mentions.size {
+    if is_refused(mentions[i], cutoff) { result.has(i) }
+  }
+
+  claim every n in 1..result.size { result[n - 1] < result[n] }
+
+  last = mentions.last() else return []
+  earlier = refused_positions(mentions[..mentions.size - 1], cutoff)
+  if is_refused(last, cutoff) { earlier + [mentions.size - 1] } else { earlier }
 }
 
 spec fn is_mentioned(word: Str, mentions: [Mention]) -> Bool {

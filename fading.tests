@@ -136,7 +136,7 @@ fn is_about(score: Score, value: F64) -> Bool {
 
 test "one mistyped year doesn't ruin a board" {
   var board = starting_board()
-  board.add("aura", 1, mistyped)
+  expect board.add("aura", 1, mistyped) fails AfterCutoff { at: mistyped, cutoff: thursday }
   expect is_about(board.score("rizz", wednesday), 10.0)
   expect is_about(board.score("yeet", wednesday), 15.0)
   expect board.score("aura", wednesday) == Score {}
@@ -301,7 +301,7 @@ test "a batch gives the same board as its mentions one by one" (
 
   var one_by_one = copy board
   for mention in mentions { one_by_one.add(mention.word, mention.count, mention.at) }
-  board.add_all(mentions)
+  expect board.add_all(mentions) == []
   expect board == one_by_one
 }
 
@@ -319,6 +319,16 @@ test "mentions from one period give the same bits, whichever of them moves the l
   for (n, count, ticks) in shuffled { other.add(nth_word(n % 5), count, hour(128) + ticks * 53us) }
   for n in 0..5 { expect board.total(nth_word(n)) == other.total(nth_word(n)) }
   expect board.leaders(20, hour(192)) == other.leaders(20, hour(192))
+}
+
+// Adds the mentions one at a time, and returns the positions of those that were refused.
+fn Board.add_each(edit self, mentions: [Mention]) -> List<Size> {
+  var refused = List<Size>()
+  for i, mention in mentions {
+    @add(mention.word, mention.count, mention.at) catch _ { refused.push(i) }
+  }
+
+  refused
 }
 
 fn Board.expect_answers_of(self, other: Board, words: [Text]) {
@@ -352,16 +362,17 @@ test "a board answers as if it was never given the mentions after each cutoff" (
       mentions.push(Mention { word, count: rng.below(3), at })
     }
 
-    for mention in mentions {
-      if mention.at <= cutoff { spared.add(mention.word, mention.count, mention.at) }
+    var disbelieved = List<Size>()
+    for i, mention in mentions {
+      if mention.at <= cutoff {
+        spared.add(mention.word, mention.count, mention.at)
+      } else if mention.count > 0 {
+        disbelieved.push(i)
+      }
     }
 
-    if rng.chance(0.5) {
-      board.add_all(mentions)
-    } else {
-      for mention in mentions { board.add(mention.word, mention.count, mention.at) }
-    }
-
+    refused = if rng.chance(0.5) { board.add_all(mentions) } else { board.add_each(mentions) }
+    expect refused == disbelieved and board.cutoff == cutoff
     board.expect_answers_of(spared, words)
   }
 }
@@ -443,7 +454,7 @@ fn expect_same_stream(size: Size, vocabulary: Size, seed: u64) {
 
     for mention in mentions { plain.add(mention.word, mention.count, mention.at) }
     if rng.below(2) == 0 {
-      board.add_all(mentions)
+      expect board.add_all(mentions) == []
     } else {
       for mention in mentions { board.add(mention.word, mention.count, mention.at) }
     }

@@ -92,7 +92,7 @@ fn Run.hear_day(edit self, edit speakers: Speakers, morning: Moment) {
 
     began = Clock.monotonic()
     if first / batch_size % 2 == 0 {
-      @board.add_all(mentions)
+      if not @board.add_all(mentions).is_empty() { panic("every mention is in the year") }
       @batched += Clock.monotonic() - began
     } else {
       for mention in mentions { @board.add(mention.word, mention.count, mention.at) }

@@ -12,20 +12,22 @@ internal fn Board.fades(
   mentions: [Mention],
   later: Moment,
 ) -> Bool {
-  proved require not is_mentioned(word, mentions)
-  proved require @latest <= earlier <= later, latest_of(@latest, mentions) <= later
+  spec heard = accepted(mentions, old @cutoff)
+
+  proved require not is_mentioned(word, heard)
+  proved require @latest <= earlier <= later, latest_of(@latest, heard) <= later
   claim succeeds and result
 
   var board = self
   spec start = board.tally(word)
   proof timeline.locate_keeps_order(board.latest, earlier, board.half_life)
   first = board.score(word, earlier)
-  board.add_all(mentions)
+  _ = board.add_all(mentions)
   second = board.score(word, later)
   proof {
     now = locate(later, board.half_life)
     timeline.locate_keeps_order(board.latest, later, board.half_life)
-    only_moves(start, word, mentions, board.half_life)
+    only_moves(start, word, heard, board.half_life)
     sums.moves_add_up(start.units, board.period - start.period, now.period - board.period)
     scores.time_never_raises(start.units, start.period, locate(earlier, board.half_life), now)
   }
@@ -44,13 +46,21 @@ internal fn Board.ignores_order(
   word: Str,
 ) -> Bool {
   proved require is_permutation(shuffled, mentions), @period <= period
-  proved require every mention in mentions { is_within(mention, @period, period, @half_life) }
+  proved require every mention in accepted(mentions, @cutoff) {
+    is_within(mention, @period, period, @half_life)
+  }
+
   claim result
 
   var board = copy self, other = copy self
-  board.add_all(mentions)
-  other.add_all(shuffled)
-  proof order_is_ignored(@tally(word), word, mentions, shuffled, period, @half_life)
+  _ = board.add_all(mentions)
+  _ = other.add_all(shuffled)
+  proof {
+    (heard, reordered) = (accepted(mentions, @cutoff), accepted(shuffled, @cutoff))
+    permutation_filter(shuffled, mentions, mention => not is_refused(mention, @cutoff))
+    order_is_ignored(@tally(word), word, heard, reordered, period, @half_life)
+  }
+
   board.total(word) == other.total(word)
 }
 
@@ -59,59 +69,66 @@ spec fn is_within(mention: Mention, first: Int, last: Int, half_life: HalfLife) 
   mention.count == 0 or period == last or (period < last and first == last)
 }
 
-// A batch gives each total the same bits as its mentions do one by one. So what the other laws say
-// of `add_all` is true of `add` too.
+// A batch refuses the same mentions as `add` does one by one, and gives each total the same bits.
+// So what the other laws say of `add_all` is true of `add` too.
 internal fn Board.ignores_batching(self, mentions: [Mention], word: Str) -> Bool {
   claim result
 
-  var batched = copy self, single = copy self
-  batched.add_all(mentions)
+  var batched = copy self, single = copy self, refused = List<Size>()
+  reported = batched.add_all(mentions)
   for i, mention in mentions {
-    invariant single.half_life == @half_life and single.latest == latest_of(@latest, mentions[..i])
-    invariant single.tally(word) == @tally(word).hear_all(word, mentions[..i], @half_life)
+    invariant single.half_life == @half_life and single.cutoff == @cutoff
+    invariant refused == refused_positions(mentions[..i], @cutoff)
+    invariant single.latest == latest_of(@latest, accepted(mentions[..i], @cutoff))
+    invariant single.tally(word)
+      == @tally(word).hear_all(word, accepted(mentions[..i], @cutoff), @half_life)
 
-    single.add(mention.word, mention.count, mention.at)
+    single.add(mention.word, mention.count, mention.at) catch _ { refused.push(i) }
   }
 
-  batched.latest == single.latest and batched.total(word) == single.total(word)
+  reported == refused
+    and batched.latest == single.latest
+    and batched.total(word) == single.total(word)
 }
 
 // The true score is between the bounds, whatever was mentioned and whatever bits were dropped. That
 // score is irrational, so this works it out to any number of bits, rounded each way.
 internal fn score_after(
   half_life: HalfLife,
+  cutoff: Moment,
   mentions: [Mention],
   word: Str,
   now: Moment,
   bits: ProofOnly<Size>,
 ) -> Score fails TooEarly {
+  spec heard = accepted(mentions, cutoff)
   spec scale = 1 << bits
-  spec truth = true_score(word, mentions, now, half_life, scale)
+  spec truth = true_score(word, heard, now, half_life, scale)
 
-  claim fails == any mention in mentions { mention.count > 0 and mention.at > now }
+  claim fails == any mention in heard { mention.count > 0 and mention.at > now }
   claim if succeeds { result.low.units() * scale <= truth.up * (1 << 64) }
   claim if succeeds { result.high.units() * scale >= truth.down * (1 << 64) }
 
   // Just the words that were never mentioned score exactly 0.
-  claim if succeeds { (result == Score {}) == not is_mentioned(word, mentions) }
+  claim if succeeds { (result == Score {}) == not is_mentioned(word, heard) }
 
   // The bounds are close: a part in 2^47, a unit of 2^-64 for each mention of the word, and 5 more.
   claim if succeeds {
     result.high.units() - result.low.units()
-      <= result.low.units() / (1 << 47) + mention_count(word, mentions) + 5
+      <= result.low.units() / (1 << 47) + mention_count(word, heard) + 5
   }
 
-  var board = Board.new(half_life, end_of_time)
+  var board = Board.new(half_life, cutoff)
   spec start = board.tally(word)
   proof timeline.locate_keeps_order(board.latest, now, half_life)
-  proof latest_is_last(board.latest, mentions, now)
-  board.add_all(mentions)
+  proof latest_is_last(board.latest, heard, now)
+  _ = board.add_all(mentions)
   proof if board.latest <= now {
     (tally, point) = (board.tally(word), locate(now, half_life))
-    holds_true_score(start, word, mentions, now, half_life, scale)
+    holds_true_score(start, word, heard, now, half_life, scale)
     scores.reading_holds(tally.units, tally.period, truth, point, scale)
-    drops_little(start, word, mentions, half_life)
-    scores.bounds_are_close(tally.units, tally.period, point, mention_count(word, mentions))
+    drops_little(start, word, heard, half_life)
+    scores.bounds_are_close(tally.units, tally.period, point, mention_count(word, heard))
   }
 
   board.score(word, now)

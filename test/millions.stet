@@ -36,7 +36,7 @@ fn feed(edit board: Board, words: [Text]) -> List<F64> {
 
     began = Clock.monotonic()
     if batch % 2 == 0 {
-      board.add_all(mentions)
+      check(board.add_all(mentions).is_empty(), "no mention is refused")
       batched += Clock.monotonic() - began
     } else {
       for mention in mentions { board.add(mention.word, mention.count, mention.at) }
