@@ -5,14 +5,21 @@ import ./score { Score, read_score }
 import ./timeline { HalfLife, Period, locate }
 import ./total { Count, Total, weigh }
 
-pub data PlainBoard { half_life: HalfLife, period: Period, totals: Map<Text, Total> = Map() }
+pub data PlainBoard {
+  half_life: HalfLife,
+  period: Period,
+  cutoff: Moment = Moment.epoch() + (1 << 59) * 1us,
+  totals: Map<Text, Total> = Map(),
+}
 
 pub fn PlainBoard.new(half_life: HalfLife) -> PlainBoard {
   PlainBoard { half_life, period: locate(Moment.epoch() - (1 << 59) * 1us, half_life).period }
 }
 
+pub fn PlainBoard.refuses(self, count: Count, at: Moment) -> Bool { count > 0 and at > @cutoff }
+
 pub fn PlainBoard.add(edit self, word: Str, count: Count, at: Moment) {
-  if count == 0 { return }
+  if count == 0 or @refuses(count, at) { return }
 
   point = locate(at, @half_life)
   @period = max(@period, point.period)
