@@ -100,8 +100,15 @@ It's slowest when most mentions are of words that had faded away: test/millions.
 ## What's proved
 These hold for the tuned code that runs, with its cells, spills, index, backlog and contenders. They
 are about calls that return, so **nothing here proves that a call doesn't panic, or that it ends**.
-The rules that span several calls are in proofs/laws.stet, and the rest are on `Board`'s methods.
+The rules that span several calls are in proofs/laws.stet, and the rest are on `Board` and its
+methods. After the first two, they speak of the mentions that weren't refused.
 
+- **A mention is refused exactly when** its count is above 0 and it's dated after the cutoff. `add`
+  then gives both times, and `add_all` gives just those positions, in order. Only `set_cutoff`
+  changes the cutoff, and it changes nothing else.
+- **A refused mention leaves no trace.** A refused `add` changes no bit of the board. After a batch,
+  or however the cutoff moves, each total and score, the latest time and the landmark are those of a
+  board that was never given the refused mentions. No call moves the latest time to after the cutoff.
 - **A mention adds its weight to its word's total, and changes no other,** apart from measuring it
   from a new landmark. That includes words that were never mentioned. `add_all` gives each total the
   same bits as a run of `add`s.
@@ -135,7 +142,8 @@ integers.
 - That valid calls don't panic. The tests go to the ends of time and the largest counts, past the
   last stamp, and in test/millions.stet to five million words.
 - That a board stores no word that wasn't mentioned. So it's only tested that `word_count` isn't too
-  high, and that a long list of leaders doesn't end with such a word.
+  high, and that a long list of leaders doesn't end with such a word. For the same reason, it's
+  only tested that a batch's refused mentions add nothing to either.
 - Printing, `estimate` and `to_float`.
 - That one very long word doesn't slow the work on the others (test/long_word.stet).
 - That the tables are right to their last bit. The proof only needs a part in 2^55.

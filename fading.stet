@@ -94,6 +94,9 @@ pub type Board {
   // No call puts readings off until after the cutoff, or takes the landmark past it.
   claim every pub method { @latest <= max(old @latest, old @cutoff) }
 
+  // Only the caller moves the cutoff.
+  claim every pub method except [set_cutoff] { @cutoff == old @cutoff }
+
 // Returns a board with no words. A count is worth half as much after each `half_life`, and a
 // mention that's dated after `cutoff` is refused.
 pub fn Board.new(half_life: HalfLife, cutoff: Moment) -> Board {
@@ -138,7 +141,7 @@ pub fn Board.add(edit self, word: Str, count: Count, at: Moment) fails AfterCuto
   claim if fails AfterCutoff(refusal) { refusal == AfterCutoff { at, cutoff: before.cutoff } }
   claim if fails { identical(self, before) }
 
-  claim @half_life == before.half_life and @cutoff == before.cutoff
+  claim @half_life == before.half_life
   claim if succeeds {
     @latest == if count == 0 { before.latest } else { max(before.latest, at) }
   }
@@ -183,8 +186,7 @@ pub simd fn Board.add_all(edit self, mentions: [Mention]) -> List<Size> {
   spec heard = accepted(mentions, before.cutoff)
 
   claim result == refused_positions(mentions, before.cutoff)
-  claim @half_life == before.half_life and @cutoff == before.cutoff
-  claim @latest == latest_of(before.latest, heard)
+  claim @half_life == before.half_life and @latest == latest_of(before.latest, heard)
 
   // Each total ends up as it would if `add` were called for each accepted mention in turn.
   claim every word: Text {

@@ -91,6 +91,33 @@ internal fn Board.ignores_batching(self, mentions: [Mention], word: Str) -> Bool
     and batched.total(word) == single.total(word)
 }
 
+// However the cutoff moves, a board ends up like one that trusts every timestamp, and was never
+// given the refused mentions. So what the other laws say is true across a change of cutoff too.
+internal fn Board.ignores_refusals(
+  self,
+  steps: [(Moment, Mention)],
+  word: Str,
+  now: Moment,
+) -> Bool {
+  claim succeeds and result
+
+  var board = copy self, spared = copy self
+  spared.set_cutoff(end_of_time)
+  for (cutoff, mention) in steps {
+    invariant board.half_life == spared.half_life and spared.cutoff == end_of_time
+    invariant board.latest == spared.latest and board.tally(word) == spared.tally(word)
+
+    board.set_cutoff(cutoff)
+    board.add(mention.word, mention.count, mention.at) catch _ { continue }
+    spared.add(mention.word, mention.count, mention.at)
+  }
+
+  board.latest == spared.latest
+    and board.period == spared.period
+    and board.total(word) == spared.total(word)
+    and (now < board.latest or board.score(word, now) == spared.score(word, now))
+}
+
 // The true score is between the bounds, whatever was mentioned and whatever bits were dropped. That
 // score is irrational, so this works it out to any number of bits, rounded each way.
 internal fn score_after(
