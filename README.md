@@ -12,10 +12,14 @@ import slang/fading { Board }
 fn main() {
   monday = Moment.from_seconds(1_799_020_800)
   wednesday = monday + 48h
+  mistyped = Moment.from_seconds(3_219_264_000)  // This is in 2072, and not 2027.
 
   var board = Board.new(half_life: 24h, cutoff: wednesday)
-  board.add("rizz", 40, monday)
-  board.add("yeet", 15, wednesday)
+  for (word, count, at) in [("rizz", 40, monday), ("aura", 1, mistyped), ("yeet", 15, wednesday)] {
+    board.add(word, count, at) catch refusal {
+      Console.print("Skipped {word}: {refusal}")  // Only "aura" is after the cutoff.
+    }
+  }
 
   Console.print("{board.score("rizz", wednesday)}")  // 9.999999 to 10.000001
   Console.print("{board.compare("yeet", "rizz", wednesday)}")  // ahead

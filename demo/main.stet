@@ -22,13 +22,8 @@ fn main() {
   now = moment("2026-12-31T00:00:00Z")
   var board = Board.new(half_life: 30 * 24h, cutoff: now)
   for (word, count, stamp) in sightings {
-    at = moment(stamp)
-
-    // A board believes every timestamp, and can't be read at a time before its latest one.
-    if at > now {
+    board.add(word, count, moment(stamp)) catch _ {
       Console.print("Skipped {word} at {stamp}, which is in the future.")
-    } else {
-      board.add(word, count, at)
     }
   }
 
