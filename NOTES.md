@@ -1,15 +1,7 @@
 # Notes
 
 ## Open questions about the spec
-- **What is a score at a time before the latest mention?** A total can't be taken apart again, so
-  that mention would count for more than it ever did. Such a reading is refused.
-- **When does the landmark move?** The spec says "as the totals grow". Here it moves by 64 halvings
-  whenever a mention's weight has grown by 2^64, which depends on the timestamps alone. If it went
-  by the size of the sums, arrival order would decide where the periods end.
-- **May arrival order change the order of words that are too close to call?** Here it can, across a
-  move of the landmark. A mention that arrives after the move is rounded by itself, so its word gets
-  wider bounds and is listed above one with the same mentions that came in time. Neither is declared
-  ahead. Ruling that out would mean keeping each word's sums for earlier periods too.
+None.
 
 ## What must always hold
 1. A word's score never rises without a new mention of that word. Neither of its bounds does.
@@ -27,3 +19,7 @@
 - A word may be of any length, and a long one costs time only for its own bytes.
 - A count of 0 isn't a mention, so it changes nothing and is never refused.
 - A word that was never mentioned scores exactly 0. One that was keeps an upper bound above 0.
+- The landmark moves by the timestamps of the counted mentions alone, and not by the size of the
+  totals. Otherwise arrival order would decide where the periods end.
+- Across a move of the landmark, arrival order may change the listed order of words that are too
+  close to call, so long as neither is declared ahead.
