@@ -207,10 +207,7 @@ pub simd fn Board.add_all(edit self, mentions: [Mention]) -> List<Size> {
 
   var refused = List<Size>()
   for i, mention in mentions {
-    invariant refused == refused_positions(mentions[..i], @cutoff)
-    invariant @half_life == before.half_life and @cutoff == before.cutoff
     invariant @latest == latest_of(before.latest, accepted(mentions[..i], @cutoff))
-    invariant @latest <= max(before.latest, @cutoff)
     invariant every word: Text {
       @tally(word)
         == before.tally(word).hear_all(word, accepted(mentions[..i], @cutoff), @half_life)

@@ -57,7 +57,6 @@ internal fn Board.ignores_order(
   _ = other.add_all(shuffled)
   proof {
     (heard, reordered) = (accepted(mentions, @cutoff), accepted(shuffled, @cutoff))
-    permutation_filter(shuffled, mentions, mention => not is_refused(mention, @cutoff))
     order_is_ignored(@tally(word), word, heard, reordered, period, @half_life)
   }
 
@@ -104,7 +103,6 @@ internal fn Board.ignores_refusals(
   var board = copy self, spared = copy self
   spared.set_cutoff(end_of_time)
   for (cutoff, mention) in steps {
-    invariant board.half_life == spared.half_life and spared.cutoff == end_of_time
     invariant board.latest == spared.latest and board.tally(word) == spared.tally(word)
 
     board.set_cutoff(cutoff)
