@@ -112,7 +112,7 @@ methods. After the first two, they speak of the mentions that weren't refused.
   changes the cutoff, and it changes nothing else.
 - **A refused mention leaves no trace.** A refused `add` changes no bit of the board. After a batch,
   or however the cutoff moves, each total and score, the latest time and the landmark are those of a
-  board that was never given the refused mentions. No call moves the latest time to after the cutoff.
+  board that was never given the refused mentions. No call moves the latest time past the cutoff.
 - **A mention adds its weight to its word's total, and changes no other,** apart from measuring it
   from a new landmark. That includes words that were never mentioned. `add_all` gives each total the
   same bits as a run of `add`s.
