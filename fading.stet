@@ -7,15 +7,18 @@
 
 pub module
 
-part proofs/laws, proofs/leaders, proofs/tally
+part saving, proofs/laws, proofs/leaders, proofs/tally
 
+import cursor
 import parallel
 import ./backlog { Backlog, Change, are_changes_to }
+import ./envelope
 import ./fixed
 import ./key { Key, is_word, key_of, keys_agree, text_has_text_bytes }
 import ./ledger { Ledger }
 import ./powers
 import ./ranking { Field, Standing }
+import ./records { Entry, Heading }
 import ./score as scores { Truth }
 import ./timeline { Point, Window, locate }
 import ./total as sums { Units }
@@ -27,6 +30,7 @@ pub type Count = sums.Count
 pub type Total = sums.Total
 pub type Score = scores.Score
 pub type Verdict = scores.Verdict
+pub type Unloadable = envelope.Unloadable
 
 // A score was asked for at a time before the latest mention, which can't be taken out again.
 pub data TooEarly { now: Moment, latest: Moment }

@@ -5,7 +5,7 @@ part proofs/ledger
 import ./cell { Cell, dropped_limit, stamp_limit, word2_limit }
 import ./contenders { Contenders }
 import ./fixed { Fixed }
-import ./key { Key }
+import ./key { Key, key_of }
 import ./lexicon { Lexicon }
 import ./timeline { Period }
 import ./total { Total, Units, exactly }
@@ -107,6 +107,18 @@ internal inline fn Ledger.add(edit self, key: Key, hash: u32, word: [u8], weight
   spec found = self
   @add_at(number, weight)
   proof @gains_by_word(found, number, weight.units().after(@period - weight.period))
+}
+
+internal inline fn Ledger.has(self, word: Str) -> Bool {
+  key = key_of(word)
+  @words.find(key, key.hash(), word) is not none
+}
+
+// Adds a whole total, with what it has dropped, to a word's. It may be from before the landmark.
+internal fn Ledger.add_total(edit self, word: Str, total: Total) {
+  key = key_of(word)
+  number = @find_or_add(key, key.hash(), word)
+  @store(number, @total_at(number).plus(total, @period))
 }
 
 // Returns a word's number. A new word starts with a total of 0.

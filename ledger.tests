@@ -1,5 +1,3 @@
-import ./key { key_of }
-
 fn Ledger.add_to(edit self, word: Str, weight: Total) {
   @add(key_of(word), key_of(word).hash(), word, weight)
 }

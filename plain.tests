@@ -1,6 +1,8 @@
 // The plainest board that gives the same bits, for the tests to judge the fast one by. It keeps a
 // Map of whole totals, adds each mention at once, and sorts every word to find the leaders.
 
+import crc
+import leb128
 import ./score { Score, read_score }
 import ./timeline { HalfLife, Period, locate }
 import ./total { Count, Total, weigh }
@@ -9,6 +11,7 @@ pub data PlainBoard {
   half_life: HalfLife,
   period: Period,
   cutoff: Moment = Moment.epoch() + (1 << 59) * 1us,
+  latest: Moment = Moment.epoch() - (1 << 59) * 1us,
   totals: Map<Text, Total> = Map(),
 }
 
@@ -22,6 +25,7 @@ pub fn PlainBoard.add(edit self, word: Str, count: Count, at: Moment) {
   if count == 0 or @refuses(count, at) { return }
 
   point = locate(at, @half_life)
+  @latest = max(@latest, at)
   @period = max(@period, point.period)
   @totals[word] = @total(word).plus(weigh(count, point), @period)
 }
@@ -43,4 +47,33 @@ pub fn PlainBoard.leaders(self, limit: Size, now: Moment) -> List<(Text, Score, 
     below = if place + 1 < all.size { @score(all[place + 1].0, now) } else { Score {} }
     (all[place].0, score, score.low > below.high)
   })
+}
+
+// Writes the format as README.md describes it.
+pub fn PlainBoard.save(self) -> List<u8> {
+  var contents = List<u8>()
+  for micros in [@half_life.micros(), @cutoff.micros(), @latest.micros()] {
+    contents.put_be64(u64.wrap(micros))
+  }
+
+  contents.put_be32(u32(@totals.size))
+  for (word, _, _) in @leaders(@totals.size, @latest).reversed() {
+    leb128.put(edit contents, u64(word.size))
+    contents.extend(word)
+    total = @total(word)
+    for number in [
+      total.sum.word3,
+      total.sum.word2,
+      total.sum.word1,
+      total.sum.word0,
+      total.dropped,
+    ] {
+      leb128.put(edit contents, number)
+    }
+  }
+
+  var bytes = concat([[0x89], "fading\n", [0, 0, 0, 1]])
+  bytes.put_be64(u64(contents.size))
+  bytes.put_be32(crc.crc32(0, contents))
+  bytes + contents
 }

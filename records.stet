@@ -14,6 +14,12 @@ internal data Entry { word: Text, total: Total }
 
 const heading_size = 28
 
+// Says whether it would be listed before the other among the leaders.
+internal inline fn Entry.is_above(self, other: Entry) -> Bool {
+  (mine, theirs) = (@total.most(), other.total.most())
+  mine > theirs or (mine == theirs and @word < other.word)
+}
+
 internal fn put_heading(edit out: List<u8>, heading: Heading) {
   out.put_be64(u64(heading.half_life.micros()))
   out.put_be64(u64.wrap(heading.cutoff.micros()))

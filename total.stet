@@ -44,6 +44,12 @@ internal inline fn Total.most(self) -> Fixed {
   @sum.plus(Fixed { word0: @dropped })
 }
 
+// Says whether a saved board may have this total. A word that was mentioned never has one of 0. The
+// top bits are left free, so that any total that's loaded can be read, and given more mentions.
+internal inline fn Total.is_loadable(self) -> Bool {
+  (@sum != Fixed {} or @dropped > 0) and @sum.word3 < 1 << 63 and @dropped < 1 << 63
+}
+
 // Measures the total from a later landmark. One long move gives the same bits as several short
 // ones, which is why a total can be left alone until it's next needed.
 internal inline fn Total.moved_to(self, period: Period) -> Total {
