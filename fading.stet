@@ -7,7 +7,7 @@
 
 pub module
 
-part saving, proofs/laws, proofs/leaders, proofs/tally
+part merge, roster, saving, proofs/laws, proofs/leaders, proofs/tally
 
 import cursor
 import parallel

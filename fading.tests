@@ -260,7 +260,7 @@ fn Board.hear(edit self, said: Said) {
 }
 
 // The plain version, which ages every mention one by one.
-fn true_score(history: [Said], word: Word, half_life: Duration, now: Moment) -> Nat {
+fn exact_score(history: [Said], word: Word, half_life: Duration, now: Moment) -> Nat {
   var sum = Nat.zero()
   for said in history {
     if said.word != word or said.count == 0 { continue }
@@ -282,7 +282,7 @@ test "the true score is within the bounds, and they're close" (
   now = max(board.latest, moment(wait, board.half_life))
   for word in Word.all {
     score = board.score(word.name, now)
-    truth = true_score(history, word, board.half_life, now)
+    truth = exact_score(history, word, board.half_life, now)
     expect units(score.low).shl(exact.precision - 64).compare(truth) <= 0
     expect units(score.high).shl(exact.precision - 64).compare(truth) >= 0
 
@@ -658,4 +658,42 @@ test "a board agrees with the plain one while its stamps run out" {
 
   // Every word but the early one has changed since the stamps ran out.
   expect board.ledger.words.cells.count(cell => cell.is_spilled()) == 60
+}
+
+// The helpers that saving.tests and merge.tests share.
+
+fn Board.reloaded(self) -> Board { Board.load(@save()) }
+
+// Returns any entries as a saved board, with the right size and checksum.
+fn forged(entries: [Entry], word_count: Int) -> List<u8> {
+  var contents = List<u8>()
+  heading = Heading {
+    half_life: 1h,
+    cutoff: end_of_time,
+    latest: hour(0),
+    word_count: u32(word_count),
+  }
+
+  records.put_heading(edit contents, heading)
+  for entry in entries { records.put_entry(edit contents, entry) }
+  envelope.seal(contents)
+}
+
+fn entry_of(word: Str, sum: Fixed, dropped: u64 = 0) -> Entry {
+  Entry { word, total: Total { period: 0, sum, dropped } }
+}
+
+// Reads the board in every way, as it is and as it fades and is given more.
+fn Board.expect_readable(take self) {
+  var board = self
+  board.set_cutoff(end_of_time)
+  for periods in 0..6 {
+    now = board.latest + min(periods, 1) * 64 * board.half_life
+    for leader in board.leaders(board.word_count(), now) {
+      expect board.score(leader.word, now) == leader.score and leader.score.high > Fixed {}
+      expect leader.score.estimate() > 0.0 and "{leader.score}" != ""
+      board.add(leader.word, Int.max_value(), now)
+      board.add(leader.word, 1, Moment.epoch() - (1 << 59) * 1us)
+    }
+  }
 }

@@ -30,6 +30,12 @@ pub fn PlainBoard.add(edit self, word: Str, count: Count, at: Moment) {
   @totals[word] = @total(word).plus(weigh(count, point), @period)
 }
 
+pub fn PlainBoard.merge(edit self, other: PlainBoard) {
+  @latest = max(@latest, other.latest)
+  @period = max(@period, other.period)
+  for word, total in other.totals { @totals[word] = @total(word).plus(total, @period) }
+}
+
 pub fn PlainBoard.total(self, word: Str) -> Total {
   (@totals.get(word) else Total { period: @period }).moved_to(@period)
 }

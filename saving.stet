@@ -1,29 +1,21 @@
 // Saving a board as bytes, and loading it again.
-//
-// The words go in the opposite order to the leaders. That depends on nothing but their totals and
-// spellings, and it leaves a loaded board's common words together in memory, with its highest words
-// last, which is where a search for the leaders starts.
 
 part of fading
 
 // Returns the bytes that `load` reads. They're the same for any boards with the same half-life,
 // cutoff, latest time and totals.
 pub fn Board.save(self) -> List<u8> {
-  changes = @backlog.changes(@ledger, @window)
-  var numbers = ranking.highest_with(@ledger, changes, @word_count() + 1)
-  numbers.reverse()
-
+  roster = @roster()
   var contents = List<u8>()
   records.put_heading(edit contents, Heading {
     half_life: @half_life,
     cutoff: @cutoff,
     latest: @latest,
-    word_count: u32(numbers.size),
+    word_count: u32(roster.size()),
   })
 
-  for i, number in numbers {
-    if numbers.get(i + 16) is some(later) { @ledger.words.cells.prefetch(later) }
-    records.put_entry(edit contents, entry_at(number, @ledger, changes))
+  for place in 0..roster.size() {
+    records.put_entry(edit contents, roster.entry(place, @ledger))
   }
 
   envelope.seal(contents)
@@ -47,14 +39,4 @@ pub fn Board.load(bytes: [u8]) -> Board fails Unloadable {
 
   if not input.is_at_end() { fail :damaged }
   board
-}
-
-// Returns the word with this number, as a ranking numbers them, and all of its total.
-inline fn entry_at(number: u32, ledger: Ledger, changes: [Change]) -> Entry {
-  if changes.get(number - ledger.size()) is some(change) {
-    return Entry { word: change.word, total: change.total }
-  }
-
-  word = ledger.words.spelling(ledger.words.cells[number].key())
-  Entry { word, total: ledger.total_at(number) }
 }

@@ -2,8 +2,6 @@ import codec
 import random
 import ./key { key_size }
 
-fn Board.reloaded(self) -> Board { Board.load(@save()) }
-
 test "a loaded board has the saved one's words, cutoff and latest time" {
   var board = starting_board(), loaded = starting_board().reloaded()
   expect loaded.word_count() == 2 and loaded.cutoff == thursday and loaded.latest == wednesday
@@ -108,39 +106,6 @@ test "a loaded board gives the saved one's answers, then and after later calls" 
 }
 
 // The tests of forged bytes, whose size and checksum are right.
-
-fn forged(entries: [Entry], word_count: Int) -> List<u8> {
-  var contents = List<u8>()
-  heading = Heading {
-    half_life: 1h,
-    cutoff: end_of_time,
-    latest: hour(0),
-    word_count: u32(word_count),
-  }
-
-  records.put_heading(edit contents, heading)
-  for entry in entries { records.put_entry(edit contents, entry) }
-  envelope.seal(contents)
-}
-
-fn entry_of(word: Str, sum: Fixed, dropped: u64 = 0) -> Entry {
-  Entry { word, total: Total { period: 0, sum, dropped } }
-}
-
-// Reads the board in every way, as it is and as it fades and is given more.
-fn Board.expect_readable(take self) {
-  var board = self
-  board.set_cutoff(end_of_time)
-  for periods in 0..6 {
-    now = board.latest + min(periods, 1) * 64 * board.half_life
-    for leader in board.leaders(board.word_count(), now) {
-      expect board.score(leader.word, now) == leader.score and leader.score.high > Fixed {}
-      expect leader.score.estimate() > 0.0 and "{leader.score}" != ""
-      board.add(leader.word, Int.max_value(), now)
-      board.add(leader.word, 1, Moment.epoch() - (1 << 59) * 1us)
-    }
-  }
-}
 
 test "words are refused if they're out of order, repeated, miscounted or have no total" {
   (one, two) = (Fixed { word0: 1 }, Fixed { word0: 2 })

@@ -44,6 +44,18 @@ internal inline fn Total.most(self) -> Fixed {
   @sum.plus(Fixed { word0: @dropped })
 }
 
+// Says whether a merge may add another total to this one, at the given period's landmark.
+internal inline fn Total.has_room_for(self, other: Total, period: Period) -> Bool {
+  (mine, added) = (@moved_to(period), other.moved_to(period))
+
+  // Each is tested by itself first, so that their sum can't overflow.
+  mine.is_mergeable() and added.is_mergeable() and mine.plus(added, period).is_mergeable()
+}
+
+// These limits are so far below those of `is_loadable` that no later mentions could make up the
+// gap. With more units dropped, the margin on them would make the bounds wider than is promised.
+inline fn Total.is_mergeable(self) -> Bool { @sum.word3 < 1 << 62 and @dropped < 1 << 48 }
+
 // Says whether a saved board may have this total. A word that was mentioned never has one of 0. The
 // top bits are left free, so that any total that's loaded can be read, and given more mentions.
 internal inline fn Total.is_loadable(self) -> Bool {
