@@ -118,6 +118,28 @@ fn Run.read_day(edit self, edit speakers: Speakers, night: Moment) {
   @scores += Clock.monotonic() - began
 }
 
+// Saves the board, loads it, and merges it into an empty board and then into the one that it
+// loaded.
+fn time_keeping(board: Board) {
+  var began = Clock.monotonic()
+  bytes = board.save()
+  Log.line("save {(Clock.monotonic() - began).ms()} ms, {bytes.size} bytes")
+
+  began = Clock.monotonic()
+  var loaded = Board.load(bytes)
+  Log.line("load {(Clock.monotonic() - began).ms()} ms")
+
+  var empty = Board.new(board.half_life, board.cutoff)
+  began = Clock.monotonic()
+  empty.merge(board)
+  Log.line("merge of new words {(Clock.monotonic() - began).ms()} ms")
+  if loaded.save() != bytes or empty.save() != bytes { panic("all three boards are the same") }
+
+  began = Clock.monotonic()
+  loaded.merge(board)
+  Log.line("merge of known words {(Clock.monotonic() - began).ms()} ms")
+}
+
 fn main() {
   var speakers = Speakers { by_rank: List.filled_by(vocabulary, n => u32(n)), rng: random.new(1) }
   var run = Run { board: Board.new(half_life: 72h, cutoff: new_year + days * 24h) }
@@ -136,4 +158,5 @@ fn main() {
   Log.line("add_all {run.batched.ms()} ms, add {run.single.ms()} ms, top 100 {run.top.ms()} ms")
   Log.line("scores {run.scores.ms()} ms, ranking {ranking.ms()} ms, in all {sum.ms()} ms")
   Console.print("{all.size} words, digest {run.digest.hex(16)}")
+  time_keeping(run.board)
 }
