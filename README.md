@@ -41,6 +41,9 @@ demo/main.stet is a longer example. Build it with `stet build demo/main.stet -o 
 | `compare(word, other, now)` | Returns `:ahead`, `:behind` or `:too_close`. |
 | `leaders(limit, now)` | Lists the words with the highest upper bounds. Equal totals go by spelling. `is_clear` says that a word is certainly ahead of every word that isn't listed above it. |
 | `total(word)` | Returns the raw sum at the current landmark, and how much it has dropped. |
+| `save()` | Returns the board as bytes, and changes nothing. |
+| `Board.load(bytes)` | Returns the board that was saved. It fails with an `Unloadable`, which is `:not_a_board`, `:unknown_version(version)` or `:damaged`. |
+| `merge(other)` | Adds all of another board's words to this one. It fails with `HalfLivesDiffer { mine, other }`, `AfterCutoff { at, cutoff }` or `TooLarge {}`, and then changes nothing. |
 
 Reading changes nothing, so `now` may be in the future, even past the cutoff. It fails with
 `TooEarly` if `now` is before the latest mention. A board lives in memory, and never forgets a word.
@@ -60,6 +63,86 @@ import slang/fading { Board, end_of_time }
 
 fn trusting_board() -> Board { Board.new(half_life: 24h, cutoff: end_of_time) }
 ```
+
+## Saving and loading
+The package only makes and reads bytes, so the files are up to you. This is a daily job:
+
+```stet
+import io
+import slang/fading { Board }
+
+fn main() {
+  now = Clock.now()
+
+  // Only the first run starts afresh. If the file won't load, the job fails and leaves it alone.
+  var board = if io.exists("slang.board") {
+    Board.load(io.read("slang.board"))
+  } else {
+    Board.new(half_life: 24h, cutoff: now)
+  }
+
+  board.set_cutoff(now)  // A loaded board still has the cutoff that it was saved with.
+  for (word, count, at) in [("rizz", 40, now - 24h), ("yeet", 15, now)] {
+    board.add(word, count, at) catch refusal { Console.print("Skipped {word}: {refusal}") }
+  }
+
+  for leader in board.leaders(10, now) { Console.print("{leader.word} {leader.score}") }
+  io.save("slang.board", board.save())
+}
+```
+
+The bytes keep the half-life, the cutoff, the latest time, and every word's total, however faded,
+with what it has dropped. Boards that agree on those save as the very same bytes, however they were
+built and on any machine, so you can publish a checksum of them. Mentions from several landmark
+periods may give different last bits if they arrive in another order, and so different bytes.
+
+Loading always refuses a saved board that's cut short, has bytes added at the end or has one byte
+changed, and any bytes that wouldn't save back the same. **Carefully forged bytes can't be told from
+true ones,** since anyone can work out the CRC. They can make a board with any scores, but can't make
+loading or reading it panic, or take memory out of proportion to their size.
+
+### The format, version 1
+Every later release will load this version. These numbers have their highest byte first, and the
+times are microseconds since the start of 1970 (UTC), in two's complement.
+
+| At | Bytes | What |
+|-|-|-|
+| 0 | 8 | The byte 0x89, `fading` and a line feed. Anything else is `:not_a_board`. |
+| 8 | 4 | The version, which is 1. Any other is `:unknown_version`. Every other fault is `:damaged`. |
+| 12 | 8 | How many bytes there are from byte 24 to the end |
+| 20 | 4 | The CRC-32 of those bytes, as in gzip |
+| 24 | 8 | The half-life in microseconds, from 1 to 2^60 |
+| 32 | 8 | The cutoff, from -2^59 to 2^59 |
+| 40 | 8 | The latest time, in the same range. It's -2^59 if there has been no mention. |
+| 48 | 4 | How many words there are |
+| 52 | | An entry for each word, and then nothing more |
+
+An entry is the word's size in bytes, its UTF-8, the four 64-bit parts of its total's sum with the
+highest first, and how much the total has dropped. Those six numbers are unsigned LEB128, in as few
+bytes as they take. The sum and what was dropped are in units of 2^-64, measured from the last
+landmark up to the latest time, as `total` gives them. The sum is below 2^255, what was dropped is
+below 2^63, and they aren't both 0.
+
+No word comes twice. The entries go from the lowest sum plus dropped to the highest, and equal ones
+from the last spelling to the first, byte by byte. That's the opposite order to the leaders.
+
+## Merging
+`board.merge(other)` gives `board` all of the other's words, as if it had been given the mentions
+that the other counted. Its latest time becomes the later of the two, and its cutoff stays. The
+other board is unchanged, and its cutoff plays no part. **A mention that's on both boards counts
+twice,** and that can't be detected.
+
+If all the mentions are from one landmark period, each total has the bits of one board that was
+given them all, however they were split and merged. Across periods the last bits may differ from
+that, but the bounds hold the true score just as closely, and either way round gives the same totals.
+
+A merge is refused whole, for the first of these that applies:
+1. `HalfLivesDiffer { mine, other }`, even if a board is empty.
+2. `AfterCutoff { at, cutoff }`, if the other's latest mention is after this board's cutoff.
+3. `TooLarge {}`, if a word of the other's would get a total whose sum is 2^190 or more (2^254
+   units), or that has dropped 2^48 units or more. The first takes a score of 2^126 or more, and the
+   second about 2^48 mentions of one word. Merging a board into itself again and again gets there,
+   but ordinary data never comes near.
 
 ## How it works
 Nothing is aged. Instead, a mention that comes `n` half-lives after the *landmark* is weighted by
@@ -85,6 +168,10 @@ million different words. On a server's Xeon with four cores, the package's calls
 | `score` | 190 ns, mostly waiting for memory |
 | The top 100 | 0.07 ms |
 | Every word in order | 0.2 s, or 0.6 s on one core |
+
+Saving that board takes 0.3 s and gives 83 MB, about half of what it takes in memory. Loading it
+takes 0.9 s, and merging it into another about 1.5 s. A merge takes time only for the words that it
+brings, except that new words now and then double the index, as they do in `add`.
 
 A word takes about 40 bytes, or 48 plus its own bytes if it has more than 12. Each `Leader` that's
 returned takes about 110, so ranking every word needs far more memory than the board does.
