@@ -7,7 +7,7 @@
 
 pub module
 
-part merge, roster, saving, proofs/laws, proofs/leaders, proofs/tally
+part merge, roster, saving, proofs/laws, proofs/leaders, proofs/roster, proofs/tally
 
 import cursor
 import parallel
@@ -433,6 +433,9 @@ spec fn Board.tally(self, word: [u8]) -> Tally {
 
   Tally { period: @period, units: @ledger.units_of(word).plus(@backlog.units_of(word, @window)) }
 }
+
+// What `word_count` returns.
+spec fn Board.size(self) -> Int { @ledger.size() + @backlog.new_words(@ledger) }
 
 spec fn Tally.moved_to(self, period: Int) -> Tally {
   Tally { period, units: @units.after(period - @period) }

@@ -116,9 +116,13 @@ internal inline fn Ledger.has(self, word: Str) -> Bool {
 
 // Adds a whole total, with what it has dropped, to a word's. It may be from before the landmark.
 internal fn Ledger.add_total(edit self, word: Str, total: Total) {
+  claim @has_gained(old self, word, total.units().after(@period - total.period))
+
   key = key_of(word)
   number = @find_or_add(key, key.hash(), word)
+  spec found = self
   @store(number, @total_at(number).plus(total, @period))
+  proof @gains_by_word(found, number, total.units().after(@period - total.period))
 }
 
 // Returns a word's number. A new word starts with a total of 0.

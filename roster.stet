@@ -10,23 +10,45 @@ part of fading
 data Roster { numbers: List<u32>, changes: List<Change> }
 
 fn Board.roster(self) -> Roster {
+  claim @has_roster(result) and @is_listed_by(@words_of(result))
+
   changes = @backlog.changes(@ledger, @window)
   var numbers = ranking.highest_with(@ledger, changes, @word_count() + 1)
+  spec ranked = numbers
   numbers.reverse()
+  proof @lists_every_word(Roster { numbers, changes }, ranked)
   Roster { numbers, changes }
 }
 
 inline fn Roster.size(self) -> Size { @numbers.size }
 
-// Returns the word at this place, and starts to load a later one. The ledger is the board's.
-inline fn Roster.entry(self, place: Size, ledger: Ledger) -> Entry {
-  if @numbers.get(place + 16) is some(later) { ledger.words.cells.prefetch(later) }
+// Returns the word at this place, and starts to load a later one.
+inline fn Board.entry(self, roster: Roster, place: Size) -> Entry {
+  proved require @has_roster(roster), place < roster.size()
+  claim result.word.bytes == @words_of(roster)[place] and @has_entry(result)
 
-  number = @numbers[place]
-  if @changes.get(number - ledger.size()) is some(change) {
+  if roster.numbers.get(place + 16) is some(later) { @ledger.words.cells.prefetch(later) }
+
+  number = roster.numbers[place]
+  proof @has_word_for(number, @field_of(roster))
+  proof @field_of(roster).shows(number)
+  if roster.changes.get(number - @ledger.size()) is some(change) {
     return Entry { word: change.word, total: change.total }
   }
 
-  word = ledger.words.spelling(ledger.words.cells[number].key())
-  Entry { word, total: ledger.total_at(number) }
+  word = @ledger.words.spelling(@ledger.words.cells[number].key())
+  Entry { word, total: @ledger.total_at(number) }
+}
+
+spec fn Board.has_entry(self, entry: Entry) -> Bool {
+  entry.total.period == @period and entry.total.units() == @tally(entry.word).units
+}
+
+// These are all of the board's words, from the lowest to the highest.
+spec fn Board.is_listed_by(self, words: [List<u8>]) -> Bool {
+  words.size == @size()
+    and (every later in 0..words.size {
+      every earlier in 0..later { @standing(words[later]).is_above(@standing(words[earlier])) }
+    })
+    and every word: Text { words.has(word.bytes) or @tally(word).units == Units {} }
 }

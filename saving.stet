@@ -14,9 +14,7 @@ pub fn Board.save(self) -> List<u8> {
     word_count: u32(roster.size()),
   })
 
-  for place in 0..roster.size() {
-    records.put_entry(edit contents, roster.entry(place, @ledger))
-  }
+  for place in 0..roster.size() { records.put_entry(edit contents, @entry(roster, place)) }
 
   envelope.seal(contents)
 }

@@ -46,6 +46,12 @@ internal inline fn Total.most(self) -> Fixed {
 
 // Says whether a merge may add another total to this one, at the given period's landmark.
 internal inline fn Total.has_room_for(self, other: Total, period: Period) -> Bool {
+  claim result
+    == @units()
+      .after(period - @period)
+      .plus(other.units().after(period - other.period))
+      .is_mergeable()
+
   (mine, added) = (@moved_to(period), other.moved_to(period))
 
   // Each is tested by itself first, so that their sum can't overflow.
@@ -110,6 +116,8 @@ internal spec fn weight_units(count: Int, at: Point, period: Int) -> Units {
 internal spec fn Units.plus(self, other: Units) -> Units {
   Units { least: @least + other.least, most: @most + other.most }
 }
+
+internal spec fn Units.is_mergeable(self) -> Bool { @least < 1 << 254 and @most - @least < 1 << 48 }
 
 // What's left once the landmark has moved on by some periods.
 internal spec fn Units.after(self, periods: Int) -> Units {

@@ -1,0 +1,69 @@
+// A roster has each of a board's words once.
+
+part of fading
+
+spec fn Board.field_of(self, roster: Roster) -> Field {
+  Field { ledger: @ledger, changes: roster.changes }
+}
+
+spec fn Board.has_roster(self, roster: Roster) -> Bool {
+  opaque
+  @has_field(@field_of(roster)) and every number in roster.numbers { @field_of(roster).has(number) }
+}
+
+spec fn Board.words_of(self, roster: Roster) -> [List<u8>] {
+  opaque
+
+  claim result.size == roster.numbers.size
+
+  roster.numbers.map(number => @field_of(roster).standing(number).word)
+}
+
+proof fn Board.has_nothing_for(self, word: Str, field: Field) {
+  require @has_field(field), field.number_of(word) < 0
+  claim @tally(word).units == Units {}
+
+  field.finds(word)
+  unfold field.number_of(word)
+  unfold @ledger.units_of(word)
+  unfold @tally(word)
+}
+
+proof fn Board.lists_every_word(self, roster: Roster, ranked: [u32]) {
+  (field, words, last) = (@field_of(roster), @words_of(roster), ranked.size - 1)
+
+  require @has_field(field), field.has_top(ranked, @size() + 1), roster.numbers == ranked.reversed()
+  require field.changes.count(change => change.number is none) == @backlog.new_words(@ledger)
+
+  claim @has_roster(roster) and @is_listed_by(words)
+
+  field.counts(ranked, @size() + 1)
+  prove ranked.size == @size()
+  prove every place in 0..words.size {
+    words[place] == field.standing(ranked[last - place]).word
+  } by {
+    unfold @words_of(roster)
+  }
+
+  prove every place in 0..words.size {
+    @standing(words[place]) == field.standing(ranked[last - place])
+  } by {
+    @has_word_for(ranked[last - place], field)
+  }
+
+  prove every later in 0..words.size {
+    every earlier in 0..later { @standing(words[later]).is_above(@standing(words[earlier])) }
+  } by {
+    prove field.is_above(ranked[last - later], ranked[last - earlier])
+  }
+
+  prove every word: Text { words.has(word.bytes) or @tally(word).units == Units {} } by {
+    number = field.number_of(word)
+    field.finds(word)
+    if number < 0 {
+      @has_nothing_for(word, field)
+    } else if ranked.find_where(next => next == number) is some(at) {
+      prove words[last - at] == word.bytes
+    }
+  }
+}
