@@ -7,7 +7,15 @@
 
 pub module
 
-part merge, roster, saving, proofs/laws, proofs/leaders, proofs/roster, proofs/tally
+part merge
+part roster
+part saving
+part proofs/laws
+part proofs/leaders
+part proofs/merge_laws
+part proofs/recipes
+part proofs/roster
+part proofs/tally
 
 import cursor
 import parallel
