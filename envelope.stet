@@ -27,6 +27,8 @@ const checksum_at = 20
 const contents_at = 24
 
 internal fn seal(contents: [u8]) -> List<u8> {
+  claim is_sealed(result) and contents_of(result) == contents
+
   var bytes = List<u8>()
   bytes.reserve_exact(contents_at + contents.size)
   bytes.extend(mark)
@@ -39,6 +41,9 @@ internal fn seal(contents: [u8]) -> List<u8> {
 
 // Returns the contents. The version is judged before the rest, which another version may change.
 internal fn unseal(bytes: [u8]) -> [u8] fails Unloadable {
+  claim succeeds == is_sealed(bytes)
+  claim if succeeds { result == contents_of(bytes) }
+
   if not bytes.starts_with(mark) { fail :not_a_board }
 
   found = bytes.be32(version_at) else fail :damaged
@@ -49,4 +54,57 @@ internal fn unseal(bytes: [u8]) -> [u8] fails Unloadable {
   if bytes.load_be64(size_at) != u64(contents.size) { fail :damaged }
   if bytes.load_be32(checksum_at) != crc.crc32(0, contents) { fail :damaged }
   contents
+}
+
+internal spec fn is_sealed(bytes: [u8]) -> Bool {
+  opaque
+  bytes.size >= contents_at
+    and bytes.starts_with(mark)
+    and bytes.load_be32(version_at) == version
+    and bytes.load_be64(size_at) == bytes.size - contents_at
+    and bytes.load_be32(checksum_at) == crc.crc32_of(0, contents_of(bytes))
+}
+
+internal spec fn contents_of(bytes: [u8]) -> [u8] { bytes[min(contents_at, bytes.size)..] }
+
+// The contents settle every other byte.
+internal proof fn has_one_seal(a: [u8], b: [u8]) {
+  require is_sealed(a), is_sealed(b), contents_of(a) == contents_of(b)
+  claim a == b
+
+  prove a.size == b.size
+  prove every at in 0..version_at { a[at] == b[at] }
+  prove every at in version_at..size_at { a[at] == b[at] } by { cases at }
+  prove every at in size_at..checksum_at { a[at] == b[at] } by { cases at }
+  prove every at in checksum_at..contents_at { a[at] == b[at] } by { cases at }
+  prove a[..contents_at] == b[..contents_at]
+}
+
+// The second is the first cut short, with bytes added at the end, or with one byte changed.
+internal spec fn is_damaged_copy(whole: [u8], damaged: [u8]) -> Bool {
+  damaged != whole
+    and (damaged.is_prefix_of(whole)
+      or whole.is_prefix_of(damaged)
+      or (damaged.size == whole.size
+        and any at in 0..whole.size { damaged == whole.with_item_at(at, damaged[at]) }))
+}
+
+internal proof fn shows_damage(whole: [u8], damaged: [u8]) {
+  require is_sealed(whole), is_damaged_copy(whole, damaged)
+  claim not is_sealed(damaged)
+
+  if is_sealed(damaged) and damaged.size == whole.size {
+    prove every at in 0..whole.size { damaged != whole.with_item_at(at, damaged[at]) } by {
+      if damaged == whole.with_item_at(at, damaged[at]) {
+        if at >= contents_at {
+          prove contents_of(damaged)
+            == contents_of(whole).with_item_at(at - contents_at, damaged[at])
+          crc.crc32_shows_change(0, contents_of(whole), at - contents_at, damaged[at])
+        }
+
+        prove contents_of(damaged) == contents_of(whole)
+        has_one_seal(whole, damaged)
+      }
+    }
+  }
 }
