@@ -15,9 +15,11 @@ part proofs/leaders
 part proofs/merge_laws
 part proofs/recipes
 part proofs/roster
+part proofs/saved
+part proofs/saving_laws
 part proofs/tally
 
-import cursor
+import cursor { Cursor }
 import parallel
 import ./backlog { Backlog, Change, are_changes_to }
 import ./envelope
@@ -26,7 +28,7 @@ import ./key { Key, is_word, key_of, keys_agree, text_has_text_bytes }
 import ./ledger { Ledger }
 import ./powers
 import ./ranking { Field, Standing }
-import ./records { Entry, Heading }
+import ./records { Entry, Heading, entry_bytes, heading_bytes }
 import ./score as scores { Truth }
 import ./timeline { Point, Window, locate }
 import ./total as sums { Units }

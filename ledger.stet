@@ -110,6 +110,8 @@ internal inline fn Ledger.add(edit self, key: Key, hash: u32, word: [u8], weight
 }
 
 internal inline fn Ledger.has(self, word: Str) -> Bool {
+  claim result == @stores(word)
+
   key = key_of(word)
   @words.find(key, key.hash(), word) is not none
 }
@@ -117,6 +119,10 @@ internal inline fn Ledger.has(self, word: Str) -> Bool {
 // Adds a whole total, with what it has dropped, to a word's. It may be from before the landmark.
 internal fn Ledger.add_total(edit self, word: Str, total: Total) {
   claim @has_gained(old self, word, total.units().after(@period - total.period))
+  claim @size() == (old self).size() + Int(not (old self).stores(word))
+  claim every other: Text {
+    @stores(other) == ((old self).stores(other) or other == word)
+  }
 
   key = key_of(word)
   number = @find_or_add(key, key.hash(), word)
@@ -131,6 +137,11 @@ inline fn Ledger.find_or_add(edit self, key: Key, hash: u32, word: [u8]) -> u32 
 
   proved require key.is_for(key.word(word)), hash == key.hash()
   claim result < @size() and @words.catalog().word(result) == key.word(word)
+  claim @size() == before.size() + Int(not before.stores(key.word(word)))
+  claim every other: Text {
+    @stores(other) == (before.stores(other) or other.bytes == key.word(word))
+  }
+
   claim @tracks_as(before)
   claim @period == before.period
     and every other: Text { @units_of(other) == before.units_of(other) }

@@ -125,19 +125,6 @@ fn Board.add_totals(edit self, other: Board, roster: Roster) {
   }
 }
 
-inline fn Board.add_entry(edit self, entry: Entry) {
-  spec before = old self
-  spec gain = entry.total.units().after(before.period - entry.total.period)
-
-  claim identical(self, Board { ..before, ledger: @ledger })
-  claim every word: Text {
-    @tally(word).units
-      == before.tally(word).units.plus(if word == entry.word { gain } else { Units {} })
-  }
-
-  @ledger.add_total(entry.word, entry.total)
-}
-
 // Each total is measured from the later landmark, and then they're added exactly.
 spec fn Tally.plus(self, other: Tally) -> Tally {
   period = max(@period, other.period)

@@ -7,6 +7,7 @@ import cursor { Cursor }
 import leb128
 import ./envelope { Unloadable }
 import ./fixed { Fixed }
+import ./ranking { Standing }
 import ./timeline { HalfLife, Period }
 import ./total { Total }
 
@@ -16,6 +17,8 @@ internal data Entry { word: Text, total: Total }
 
 // Says whether it would be listed before the other among the leaders.
 internal inline fn Entry.is_above(self, other: Entry) -> Bool {
+  claim result == @standing().is_above(other.standing())
+
   (mine, theirs) = (@total.most(), other.total.most())
   mine > theirs or (mine == theirs and @word < other.word)
 }
@@ -129,6 +132,10 @@ fn read_number(edit input: Cursor) -> u64 fails Unloadable {
   if size > 1 and bytes[size - 1] == 0 { fail :damaged }
   proof shortest_is_encoding(bytes)
   number
+}
+
+internal spec fn Entry.standing(self) -> Standing {
+  Standing { most: @total.most_units(), word: @word.bytes }
 }
 
 internal spec fn heading_bytes(heading: Heading) -> [u8] {

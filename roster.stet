@@ -40,6 +40,26 @@ inline fn Board.entry(self, roster: Roster, place: Size) -> Entry {
   Entry { word, total: @ledger.total_at(number) }
 }
 
+// Adds an entry's total to its word's. It may be from before the landmark.
+inline fn Board.add_entry(edit self, entry: Entry) {
+  claim @has_added(old self, entry)
+
+  @ledger.add_total(entry.word, entry.total)
+}
+
+spec fn Board.has_added(self, before: Board, entry: Entry) -> Bool {
+  gain = entry.total.units().after(@period - entry.total.period)
+  identical(self, Board { ..before, ledger: @ledger })
+    and @ledger.size() == before.ledger.size() + Int(not before.ledger.stores(entry.word))
+    and (every word: Text {
+      @ledger.stores(word) == (before.ledger.stores(word) or word == entry.word)
+    })
+    and every word: Text {
+      @tally(word).units
+        == before.tally(word).units.plus(if word == entry.word { gain } else { Units {} })
+    }
+}
+
 spec fn Board.has_entry(self, entry: Entry) -> Bool {
   entry.total.period == @period and entry.total.units() == @tally(entry.word).units
 }

@@ -65,6 +65,8 @@ inline fn Total.is_mergeable(self) -> Bool { @sum.word3 < 1 << 62 and @dropped <
 // Says whether a saved board may have this total. A word that was mentioned never has one of 0. The
 // top bits are left free, so that any total that's loaded can be read, and given more mentions.
 internal inline fn Total.is_loadable(self) -> Bool {
+  claim result == @units().is_loadable()
+
   (@sum != Fixed {} or @dropped > 0) and @sum.word3 < 1 << 63 and @dropped < 1 << 63
 }
 
@@ -118,6 +120,10 @@ internal spec fn Units.plus(self, other: Units) -> Units {
 }
 
 internal spec fn Units.is_mergeable(self) -> Bool { @least < 1 << 254 and @most - @least < 1 << 48 }
+
+internal spec fn Units.is_loadable(self) -> Bool {
+  @most > 0 and @least < 1 << 255 and @most - @least < 1 << 63
+}
 
 // What's left once the landmark has moved on by some periods.
 internal spec fn Units.after(self, periods: Int) -> Units {

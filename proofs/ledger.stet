@@ -11,6 +11,10 @@ internal spec fn Ledger.units_of(self, word: [u8]) -> Units {
   @units_at(@words.catalog().number_of(word))
 }
 
+internal spec fn Ledger.stores(self, word: [u8]) -> Bool {
+  @words.catalog().number_of(word) < @size()
+}
+
 internal spec fn Ledger.units_at(self, number: Int) -> Units {
   cell = @words.cells.get(number) else return Units {}
   if cell.is_spilled() and rest_of(@spills, number) is some(rest) {
