@@ -71,13 +71,6 @@ internal spec fn contents_of(bytes: [u8]) -> [u8] { bytes[min(contents_at, bytes
 internal proof fn has_one_seal(a: [u8], b: [u8]) {
   require is_sealed(a), is_sealed(b), contents_of(a) == contents_of(b)
   claim a == b
-
-  prove a.size == b.size
-  prove every at in 0..version_at { a[at] == b[at] }
-  prove every at in version_at..size_at { a[at] == b[at] } by { cases at }
-  prove every at in size_at..checksum_at { a[at] == b[at] } by { cases at }
-  prove every at in checksum_at..contents_at { a[at] == b[at] } by { cases at }
-  prove a[..contents_at] == b[..contents_at]
 }
 
 // The second is the first cut short, with bytes added at the end, or with one byte changed.
@@ -96,14 +89,14 @@ internal proof fn shows_damage(whole: [u8], damaged: [u8]) {
   if is_sealed(damaged) and damaged.size == whole.size {
     prove every at in 0..whole.size { damaged != whole.with_item_at(at, damaged[at]) } by {
       if damaged == whole.with_item_at(at, damaged[at]) {
+        // A change to the contents changes their CRC, and any other is to a byte that they settle.
         if at >= contents_at {
           prove contents_of(damaged)
             == contents_of(whole).with_item_at(at - contents_at, damaged[at])
           crc.crc32_shows_change(0, contents_of(whole), at - contents_at, damaged[at])
+        } else {
+          has_one_seal(whole, damaged)
         }
-
-        prove contents_of(damaged) == contents_of(whole)
-        has_one_seal(whole, damaged)
       }
     }
   }

@@ -59,7 +59,6 @@ proof fn truths_add_up(
 
   if b.size > 0 {
     truths_add_up(word, a, b[..b.size - 1], now, half_life, scale)
-    prove (a + b)[..a.size + b.size - 1] == a + b[..b.size - 1]
   }
 }
 
@@ -96,14 +95,12 @@ proof fn Recipe.holds_true_score(self, word: Str, now: Moment, half_life: HalfLi
 
   match self {
     :empty => {
-      timeline.locate_keeps_order(start_of_time, now, half_life)
       holds_true_score(empty_tally(half_life), word, [], now, half_life, scale)
     }
     :added(earlier, said, count, at) => {
       earlier.holds_true_score(word, now, half_life, scale)
       (middle, end) = (earlier.tally(word, half_life), @tally(word, half_life))
       truth = true_score(word, earlier.mentions(), now, half_life, scale)
-      prove @mentions()[..@mentions().size - 1] == earlier.mentions()
       if count > 0 {
         timeline.locate_keeps_order(at, now, half_life)
         scores.move_holds(middle.units, middle.period, end.period, truth, point, scale)
@@ -228,12 +225,7 @@ proof fn Recipe.adds_up_in_any_order(
 
   // A period before the start of time has no mentions, so any other does as well.
   within = max(period, start.period)
-  prove every mention in mentions { locate(mention.at, half_life).period >= start.period } by {
-    timeline.locate_keeps_order(start_of_time, mention.at, half_life)
-  }
 
-  prove are_from(mentions, within, half_life)
-  prove every mention in @mentions() { mentions.has(mention) }
   @adds_up(word, within, half_life)
   order_is_ignored(start, word, mentions, @mentions(), within, half_life)
 }

@@ -21,7 +21,6 @@ proof fn encoding_is_shortest(bytes: [u8], n: u64) {
   require bytes.starts_with(leb128.encoding(n))
   claim is_shortest(bytes) and leb128.first(bytes) == n
 
-  leb128.reads_back(bytes, n)
   ends_above_zero(n)
 }
 
@@ -49,7 +48,6 @@ proof fn rest_is_encoding(bytes: [u8], at: Int) {
   decreases 10 - at
 
   if bytes[at] >= 128 { rest_is_encoding(bytes, at + 1) }
-  cases at
 }
 
 proof fn shortest_is_encoding(bytes: [u8]) {
@@ -57,5 +55,4 @@ proof fn shortest_is_encoding(bytes: [u8]) {
   claim bytes[..leb128.end(bytes, 0)] == leb128.encoding(leb128.first(bytes))
 
   rest_is_encoding(bytes, 0)
-  leb128.reads_back(bytes, u64(value_from(bytes, 0, leb128.end(bytes, 0))))
 }

@@ -19,16 +19,6 @@ spec fn Board.words_of(self, roster: Roster) -> [List<u8>] {
   roster.numbers.map(number => @field_of(roster).standing(number).word)
 }
 
-proof fn Board.has_nothing_for(self, word: Str, field: Field) {
-  require @has_field(field), field.number_of(word) < 0
-  claim @tally(word).units == Units {}
-
-  field.finds(word)
-  unfold field.number_of(word)
-  unfold @ledger.units_of(word)
-  unfold @tally(word)
-}
-
 proof fn Board.lists_every_word(self, roster: Roster, ranked: [u32]) {
   (field, words, last) = (@field_of(roster), @words_of(roster), ranked.size - 1)
 
@@ -38,12 +28,6 @@ proof fn Board.lists_every_word(self, roster: Roster, ranked: [u32]) {
   claim @has_roster(roster) and @is_listed_by(words)
 
   field.counts(ranked, @size() + 1)
-  prove ranked.size == @size()
-  prove every place in 0..words.size {
-    words[place] == field.standing(ranked[last - place]).word
-  } by {
-    unfold @words_of(roster)
-  }
 
   prove every place in 0..words.size {
     @standing(words[place]) == field.standing(ranked[last - place])
@@ -53,17 +37,9 @@ proof fn Board.lists_every_word(self, roster: Roster, ranked: [u32]) {
 
   prove every later in 0..words.size {
     every earlier in 0..later { @standing(words[later]).is_above(@standing(words[earlier])) }
-  } by {
-    prove field.is_above(ranked[last - later], ranked[last - earlier])
   }
 
   prove every word: Text { words.has(word.bytes) or @tally(word).units == Units {} } by {
-    number = field.number_of(word)
     field.finds(word)
-    if number < 0 {
-      @has_nothing_for(word, field)
-    } else if ranked.find_where(next => next == number) is some(at) {
-      prove words[last - at] == word.bytes
-    }
   }
 }

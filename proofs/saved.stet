@@ -27,16 +27,7 @@ proof fn Board.loads_one_more(self, before: Board, entries: [Entry], entry: Entr
   require before.has_loaded(entries), before.can_load(entry, entries), @has_added(before, entry)
   claim @has_loaded(entries + [entry])
 
-  unfold before.has_loaded(entries)
-  unfold are_sound(entries, @period)
-  prove not has_entry_for(entries, entry.word)
   prove every below in entries { entry.standing().is_above(below.standing()) }
-  prove are_sound(entries + [entry], @period)
-  prove every word: Text {
-    has_entry_for(entries + [entry], word) == (has_entry_for(entries, word) or word == entry.word)
-  }
-
-  prove @has_entry(entry) and every earlier in entries { @has_entry(earlier) }
 }
 
 proof fn Board.has_loaded_all(self, saved: Saved) {
@@ -48,8 +39,6 @@ proof fn Board.has_loaded_all(self, saved: Saved) {
 
   claim saved.is_sound() and saved.describes(self)
 
-  unfold @has_loaded(entries)
-  unfold are_sound(entries, @period)
   prove every at, entry in entries { @standing(words[at]) == entry.standing() }
   prove every word: Text { words.has(word.bytes) or not has_entry_for(entries, word) } by {
     if entries.find_where(entry => entry.word == word) is some(at) { prove words[at] == word.bytes }
@@ -64,20 +53,11 @@ proof fn Saved.goes_on(self, bytes: [u8], place: Int, rest: [u8], board: Board) 
     == heading_bytes(@heading) + @entries[..place].flat_map(entry_bytes) + rest
   claim rest.starts_with(entry_bytes(@entries[place]))
   claim board.can_load(@entries[place], @entries[..place])
-
-  prove @entries == @entries[..place] + [@entries[place]] + @entries[place + 1..]
-  prove rest == entry_bytes(@entries[place]) + @entries[place + 1..].flat_map(entry_bytes)
-
-  unfold board.has_loaded(@entries[..place])
-  unfold are_sound(@entries, board.period)
-  prove not has_entry_for(@entries[..place], @entries[place].word)
 }
 
 proof fn Board.has_rising_entries(self, entries: [Entry]) {
   require @has_entries(entries)
   claim are_rising(entries)
-
-  prove every at, entry in entries { @standing(words_in(entries)[at]) == entry.standing() }
 }
 
 // Of two lists that rise, one that has all of the other's entries is longer, or else the same.
@@ -88,10 +68,6 @@ proof fn rises_one_way(some_of: [Entry], all: [Entry]) {
 
   if some_of.last() is some(last) and all.find(last) is some(at) {
     earlier = some_of[..some_of.size - 1]
-    prove every entry in earlier { all[..at].has(entry) } by {
-      prove last.standing().is_above(entry.standing())
-      if all.find(entry) is some(place) { prove place < at and all[..at][place] == entry }
-    }
 
     rises_one_way(earlier, all[..at])
   }
@@ -106,15 +82,12 @@ proof fn Saved.is_the_only_one(self, board: Board, other: Saved, twin: Board) {
   claim self == other
 
   prove every entry in @entries { other.entries.has(entry) } by {
-    prove twin.tally(entry.word).units == entry.total.units()
     if words_in(other.entries).find(entry.word.bytes) is some(at) {
       prove other.entries[at].word == entry.word and twin.has_entry(other.entries[at])
-      prove other.entries[at].total == entry.total
     }
   }
 
   board.has_rising_entries(@entries)
-  twin.has_rising_entries(other.entries)
   rises_one_way(@entries, other.entries)
 }
 
@@ -134,8 +107,6 @@ proof fn Saved.is_sound_for(self, board: Board) {
   board.has_rising_entries(@entries)
   prove every later in 0..@entries.size {
     every earlier in 0..later { @entries[earlier].word != @entries[later].word }
-  } by {
-    prove board.has_entry(@entries[earlier]) and board.has_entry(@entries[later])
   }
 }
 
@@ -143,13 +114,7 @@ proof fn Saved.settles(self, board: Board, twin: Board) {
   require @describes(board), @describes(twin)
   claim board.agrees_with(twin) and board.size() == twin.size()
 
-  prove every word: Text { board.tally(word) == twin.tally(word) } by {
-    if words_in(@entries).find(word.bytes) is some(at) {
-      prove @entries[at].word == word
-        and board.has_entry(@entries[at])
-        and twin.has_entry(@entries[at])
-    }
-  }
+  prove every word: Text { board.tally(word) == twin.tally(word) }
 }
 
 proof fn Saved.has_one_spelling(
@@ -165,7 +130,5 @@ proof fn Saved.has_one_spelling(
   require board.agrees_with(twin), board.size() == twin.size()
   claim mine == theirs
 
-  unfold are_sound(@entries, board.period)
   @is_the_only_one(board, other, twin)
-  envelope.has_one_seal(mine, theirs)
 }
