@@ -98,8 +98,8 @@ periods may give different last bits if they arrive in another order, and so dif
 
 Loading always refuses a saved board that's cut short, has bytes added at the end or has one byte
 changed, and any bytes that wouldn't save back the same. **Carefully forged bytes can't be told from
-true ones,** since anyone can work out the CRC. They can make a board with any scores, but can't make
-loading or reading it panic, or take memory out of proportion to their size.
+true ones,** since anyone can work out the CRC. They can make a board with any scores, but can't
+make loading or reading it panic, or take memory out of proportion to their size.
 
 ### The format, version 1
 Every later release will load this version. These numbers have their highest byte first, and the
@@ -121,7 +121,8 @@ An entry is the word's size in bytes, its UTF-8, the four 64-bit parts of its to
 highest first, and how much the total has dropped. Those six numbers are unsigned LEB128, in as few
 bytes as they take. The sum and what was dropped are in units of 2^-64, measured from the last
 landmark up to the latest time, as `total` gives them. The sum is below 2^255, what was dropped is
-below 2^63, and they aren't both 0.
+below 2^63, and they aren't both 0. To pass those limits would take a forged board, or about 2^63
+mentions of one word.
 
 No word comes twice. The entries go from the lowest sum plus dropped to the highest, and equal ones
 from the last spelling to the first, byte by byte. That's the opposite order to the leaders.
@@ -134,7 +135,8 @@ twice,** and that can't be detected.
 
 If all the mentions are from one landmark period, each total has the bits of one board that was
 given them all, however they were split and merged. Across periods the last bits may differ from
-that, but the bounds hold the true score just as closely, and either way round gives the same totals.
+that, but the bounds hold the true score just as closely, and either way round gives the same
+totals.
 
 A merge is refused whole, for the first of these that applies:
 1. `HalfLivesDiffer { mine, other }`, even if a board is empty.
@@ -191,8 +193,9 @@ It's slowest when most mentions are of words that had faded away: test/millions.
 ## What's proved
 These hold for the tuned code that runs, with its cells, spills, index, backlog and contenders. They
 are about calls that return, so **nothing here proves that a call doesn't panic, or that it ends**.
-The rules that span several calls are in proofs/laws.stet, and the rest are on `Board` and its
-methods. After the first two, they speak of the mentions that weren't refused.
+The rules that span several calls are in proofs/laws.stet, proofs/merge_laws.stet and
+proofs/saving_laws.stet, and the rest are on `Board` and its methods. After the first two, they
+speak of the mentions that weren't refused.
 
 - **A mention is refused exactly when** its count is above 0 and it's dated after the cutoff. `add`
   then gives both times, and `add_all` gives just those positions, in order. Only `set_cutoff`
@@ -225,9 +228,25 @@ methods. After the first two, they speak of the mentions that weren't refused.
 - **A reading fails just when it's before the latest mention.**
 - **Moving the landmark changes no stored total.** That's proved of the move itself,
   `Ledger.move_to`. The mention that causes one also empties the backlog, which is ordinary adding.
+- **A merge adds each pair of totals exactly,** once both are measured from the later landmark, and
+  takes the later latest time. So either way round gives the same totals, and a word that the other
+  board doesn't have never rises.
+- **After any adds and merges, the true score is between the bounds.** They're as close as it says
+  above, for a word with up to 2^48 mentions. If the mentions are all from one period, each total
+  has the bits of one board that was given them all, however they were split and merged.
+- **A refused merge changes no bit of the board.** The first two refusals come exactly when it says
+  above, with those values. `TooLarge` comes only if some total would be past the limit, and no
+  merge that succeeds leaves a word of the other board's past it.
+- **What's saved loads, with the same half-life, cutoff, latest time, word count and totals.** After
+  any later adds, cutoffs and merges that both boards accept, their totals and scores are still the
+  same, and they refuse the same mentions. **Boards that agree on those five save as the same
+  bytes.** Both rules suppose that every stored total is within the format's limits and isn't 0.
+  That it isn't 0 is only tested, as below.
+- **Loading refuses a saved board that's cut short, added to at the end or changed in one byte,**
+  and any bytes that it accepts save back the same.
 
-The proofs take the claims of Stet's own libraries as given, such as those of its sorts and its big
-integers.
+The proofs take the claims of Stet's own libraries as given, such as those of its sorts, its big
+integers and its CRC.
 
 ## What's only tested
 - That valid calls don't panic. The tests go to the ends of time and the largest counts, past the
@@ -235,6 +254,13 @@ integers.
 - That a board stores no word that wasn't mentioned. So it's only tested that `word_count` isn't too
   high, and that a long list of leaders doesn't end with such a word. For the same reason, it's
   only tested that a batch's refused mentions add nothing to either.
+- That no bytes make loading or reading panic, which is tried with forged ones up to the format's
+  limits. Also which of the three errors loading gives, and that the bytes are laid out as it says
+  above. A sample of version 1 in saving.tests keeps later releases loading it.
+- That a loaded board lists the same leaders as the saved one, and refuses the same merges, and that
+  a merged board's `word_count` isn't too high.
+- That a small merge into a large board is quick, even if it moves the landmark
+  (test/two_boards.stet), and that the daily job runs as shown (test/readme.sh).
 - Printing, `estimate` and `to_float`.
 - That one very long word doesn't slow the work on the others (test/long_word.stet).
 - That the tables are right to their last bit. The proof only needs a part in 2^55.
