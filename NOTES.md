@@ -8,8 +8,8 @@ None.
    it. Neither of its bounds does.
 2. Within one landmark period, arrival order makes no difference to any bit of a total.
 3. One word is declared ahead of another only when their error bounds don't overlap.
-4. The true score is always between the bounds, whatever bits were dropped, and the bounds are close.
-   On a merged board, that's the true score of both boards' mentions.
+4. The true score is always between the bounds, whatever bits were dropped, and the bounds are
+   close. On a merged board, that's the true score of both boards' mentions.
 5. No word is left off the list of leaders in favor of one that's behind it.
 6. Nothing ages the words one by one: neither passing time nor a move of the landmark visits them,
    even if a merge moves it.
