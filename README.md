@@ -173,7 +173,8 @@ million different words. On a server's Xeon with four cores, the package's calls
 
 Saving that board takes 0.3 s and gives 83 MB, about half of what it takes in memory. Loading it
 takes 0.9 s, and merging it into another about 1.5 s. A merge takes time only for the words that it
-brings, except that new words now and then double the index, as they do in `add`.
+brings, except that new words now and then double the index, as they do in `add`. Saving and
+merging both rank the words, which takes about 4 s more if millions tie and start alike.
 
 A word takes about 40 bytes, or 48 plus its own bytes if it has more than 12. Each `Leader` that's
 returned takes about 110, so ranking every word needs far more memory than the board does.
