@@ -1,13 +1,18 @@
 # Notes
 
 ## Open questions about the spec
-None.
+- **What place does a word get when it's too close to call against another?** The ticket counts the
+  words that score more, but a better place declares a word ahead, which rule 3 forbids if their
+  bounds overlap. So those two share a place, and so does any word that overlaps either, and so on.
+  The ends of such a chain share a place even if `compare` can tell them apart. That mostly affects
+  words that have nearly faded away. Placing them apart would need an exception to rule 3.
 
 ## What must always hold
 1. A word's score never rises without a new mention of that word, or a merge with a board that has
    it. Neither of its bounds does.
 2. Within one landmark period, arrival order makes no difference to any bit of a total.
-3. One word is declared ahead of another only when their error bounds don't overlap.
+3. One word is declared ahead of another only when their error bounds don't overlap. Giving it a
+   better place declares it ahead.
 4. The true score is always between the bounds, whatever bits were dropped, and the bounds are
    close. On a merged board, that's the true score of both boards' mentions.
 5. No word is left off the list of leaders in favor of one that's behind it.
@@ -22,6 +27,8 @@ None.
 11. What any release has saved loads in every later one.
 12. Within one landmark period, splitting mentions among boards and merging them changes no bit.
 13. A refused merge changes nothing.
+14. A word never has a worse place than one that scores less, and equal scores share a place.
+15. A word's place doesn't depend on which other words are asked about, and asking changes nothing.
 
 ## Other rules
 - Words are compared byte for byte, so "Rizz" and "rizz" are two words. The empty text is a word.
