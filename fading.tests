@@ -366,6 +366,21 @@ test "the leaders agree with scoring and sorting every word" (
   }
 }
 
+test "a ranking down to a bar has the leaders' totals, as far as that bar" (
+  vocabulary: Vocabulary,
+  n: u8,
+  seed: u64,
+) {
+  board = crowded_board(vocabulary, seed)
+  bar = board.total(nth_word(n % vocabulary)).most()
+  changes = board.backlog.changes(board.ledger, board.window)
+  numbers = ranking.down_to(board.ledger, changes, bar)
+  mosts = board.leaders(vocabulary, board.latest).map(leader => board.total(leader.word).most())
+  expect numbers.map(number => ranking.total_of(number, board.ledger, changes).most())
+    == mosts.filter(most => most >= bar)
+  expect Set.of(numbers).size == numbers.size
+}
+
 test "a batch gives the same board as its mentions one by one" (
   vocabulary: Vocabulary,
   size: u8,

@@ -12,7 +12,7 @@ import ./backlog { Change, are_changes_to, has_change }
 import ./fixed { Fixed }
 import ./key { Key, is_word, leading, leading_keeps_order }
 import ./ledger { Ledger, is_listed }
-import ./total { Units }
+import ./total { Total, Units }
 
 // A word's number in the low bits, under as many of the bits that it's sorted by as there's room
 // for. Sorting these as plain numbers leaves only a few runs that need a closer look.
@@ -196,6 +196,51 @@ fn highest(ledger: Ledger, wanted: Size) -> List<u32> {
   highest_of(ledger, wanted, :everyone)
 }
 
+// Returns the numbers of all the words whose upper bounds are `bar` or more, highest first, and
+// numbered as `highest_with` does. Ties are left in any order, which is far quicker if millions
+// tie.
+internal fn down_to(ledger: Ledger, changes: [Change], bar: Fixed) -> List<u32> {
+  mask = mask_for(u32(ledger.size() + changes.size))
+  var tickets = tickets_down_to(ledger, changes, bar, mask)
+  sort_u64s(edit tickets)
+
+  var numbers = tickets.map(next => u32(next & mask)), start: Size = 0
+  while start < tickets.size {
+    end = end_of_run(tickets, start, mask)
+    if end - start > 1 { sort_by_total(edit numbers[start..end], ledger, changes) }
+    start = end
+  }
+
+  numbers
+}
+
+inline fn tickets_down_to(
+  ledger: Ledger,
+  changes: [Change],
+  bar: Fixed,
+  mask: u64,
+) -> List<Ticket> {
+  changed = changes.filter_map(change => change.number)
+  var tickets = List<Ticket>()
+  for number in 0..u32(ledger.size() + changes.size) {
+    most = total_of(number, ledger, changes).most()
+    if most >= bar and not changed.has(number) { tickets.push(ticket_for(number, most, mask)) }
+  }
+
+  tickets
+}
+
+fn sort_by_total(edit numbers: [u32], ledger: Ledger, changes: [Change]) {
+  numbers.sort_with((a, b) => {
+    total_of(a, ledger, changes).most() > total_of(b, ledger, changes).most()
+  })
+}
+
+// Returns the total of the word with this number in a ranking.
+internal inline fn total_of(number: u32, ledger: Ledger, changes: [Change]) -> Total {
+  changes.get(number - ledger.size())?.total else ledger.total_at(number)
+}
+
 // The words to look at.
 type Pool = contenders | everyone
 
@@ -218,7 +263,7 @@ inline fn highest_of(ledger: Ledger, wanted: Size, pool: Pool) -> List<u32> {
   }
 
   count = pool.size(ledger)
-  mask = mask_for(ledger)
+  mask = mask_for(u32(ledger.size()))
   proof pool.has_no_repeats(ledger)
 
   // Tickets collect until they're worth sorting, and the last to survive then sets the bar.
@@ -299,11 +344,11 @@ inline fn sift(ledger: Ledger, wanted: Size, pool: Pool, room: Int, mask: u64) -
   kept
 }
 
-// Returns the low bits of a ticket, which have room for any word's number.
-inline fn mask_for(ledger: Ledger) -> u64 {
-  claim is_mask_for(result, ledger)
+// Returns the low bits of a ticket, which have room for the numbers of this many words.
+inline fn mask_for(size: u32) -> u64 {
+  claim is_mask(result) and size <= result
 
-  (u64(1) << u64(ledger.size()).bit_width()) - 1
+  (u64(1) << u64(size).bit_width()) - 1
 }
 
 inline fn ticket(ledger: Ledger, number: u32, mask: u64) -> Ticket {
@@ -312,13 +357,17 @@ inline fn ticket(ledger: Ledger, number: u32, mask: u64) -> Ticket {
   }
 
   most = ledger.total_at(number).most()
-  next = (~most.grade() & ~mask) | u64(number)
+  next = ticket_for(number, most, mask)
   proof if is_mask_for(mask, ledger) {
     joins(~most.grade(), number, mask)
     prove is_graded(next, most, ledger, mask)
   }
 
   next
+}
+
+inline fn ticket_for(number: u32, most: Fixed, mask: u64) -> Ticket {
+  (~most.grade() & ~mask) | u64(number)
 }
 
 fn keep_highest(edit tickets: List<Ticket>, wanted: Size, ledger: Ledger, mask: u64) {
