@@ -8,6 +8,7 @@
 pub module
 
 part merge
+part places
 part roster
 part saving
 part proofs/laws

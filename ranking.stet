@@ -236,6 +236,11 @@ fn sort_by_total(edit numbers: [u32], ledger: Ledger, changes: [Change]) {
   })
 }
 
+// Returns how many words of such a ranking have a higher upper bound than this.
+internal fn count_above(numbers: [u32], ledger: Ledger, changes: [Change], most: Fixed) -> Size {
+  numbers.partition_point(number => total_of(number, ledger, changes).most() > most)
+}
+
 // Returns the total of the word with this number in a ranking.
 internal inline fn total_of(number: u32, ledger: Ledger, changes: [Change]) -> Total {
   changes.get(number - ledger.size())?.total else ledger.total_at(number)
