@@ -497,6 +497,9 @@ fn Board.expect_same_as(self, plain: PlainBoard) {
   for word, _ in plain.totals { @expect_word_of(plain, word) }
   @ledger.expect_every_contender()
   for limit in [1, 100, plain.totals.size] { @expect_leaders_of(plain, limit, @latest + 1h) }
+  for word in plain.totals.keys().last_items(2) {
+    expect @places([word], @latest + 1h) == [plain.place(word, @latest + 1h)]
+  }
 
   bytes = @save()
   expect bytes == plain.save() and Board.load(bytes).save() == bytes

@@ -6,13 +6,10 @@
 
 part of fading
 
-// The top word is in place 1.
-pub type Place = Int where it >= 1
-
 // Returns each word's place, in the order that they're given, or none if it was never mentioned. A
 // place is one more than the number of words that score more. Words that are equal or too close to
 // call share one.
-pub fn Board.places(self, words: [Str], now: Moment) -> List<Place?> fails TooEarly {
+pub fn Board.places(self, words: [Str], now: Moment) -> List<Int?> fails TooEarly {
   point = @reading_point(now)
 
   // No word's place depends on those below it, so the ranking stops at the lowest that's wanted.

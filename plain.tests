@@ -55,6 +55,21 @@ pub fn PlainBoard.leaders(self, limit: Size, now: Moment) -> List<(Text, Score, 
   })
 }
 
+// Starts with every other word ahead of this one, and takes out any that isn't certainly ahead of
+// all the words that aren't.
+pub fn PlainBoard.place(self, word: Str, now: Moment) -> Int? {
+  if not @totals.has(word) { return none }
+
+  var ahead = @totals.keys().map(other => @score(other, now))
+  var rest: List<Score> = [@score(word, now)]
+  while rest.pop() is some(score) {
+    rest.extend(ahead.filter(other => other.versus(score) != :ahead))
+    ahead.retain(other => other.versus(score) == :ahead)
+  }
+
+  ahead.size + 1
+}
+
 // Writes the format as README.md describes it.
 pub fn PlainBoard.save(self) -> List<u8> {
   var contents = List<u8>()
