@@ -122,7 +122,7 @@ test "places agree with the plain board's" (vocabulary: Vocabulary, hours_later:
   }
 
   now = board.latest + hours_later / 2 * 1h
-  asked = List.filled_by(rng.below(12), _ => rng.below(words.size)).map(n => words[n][..])
+  asked = List.filled_by(rng.below(12), _ => words[rng.below(words.size)])
   expect board.places(asked, now) == asked.map(word => plain.place(word, now))
 }
 

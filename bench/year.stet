@@ -118,6 +118,20 @@ fn Run.read_day(edit self, edit speakers: Speakers, night: Moment) {
   @scores += Clock.monotonic() - began
 }
 
+// Asks for the places of 300 words that are as common as mentions, and then of any 300 at all.
+fn time_places(board: Board, edit speakers: Speakers) {
+  for is_common in [true, false] {
+    text = spell_all(List.filled_by(300, _ => {
+      if is_common { speakers.say() } else { u32(speakers.rng.below(vocabulary)) }
+    }))
+
+    began = Clock.monotonic()
+    places = board.places(text.words().list(), board.latest)
+    time = Clock.monotonic() - began
+    Log.line("places {time.ms()} ms, down to {places.filter_map(place => place).max() else 0}")
+  }
+}
+
 // Saves the board, loads it, and merges it into an empty board and then into the one that it
 // loaded.
 fn time_keeping(board: Board) {
@@ -158,5 +172,6 @@ fn main() {
   Log.line("add_all {run.batched.ms()} ms, add {run.single.ms()} ms, top 100 {run.top.ms()} ms")
   Log.line("scores {run.scores.ms()} ms, ranking {ranking.ms()} ms, in all {sum.ms()} ms")
   Console.print("{all.size} words, digest {run.digest.hex(16)}")
+  time_places(run.board, edit speakers)
   time_keeping(run.board)
 }
