@@ -4,7 +4,7 @@
 // later time. They go by their upper bounds, because a word that's ahead of the next one is then
 // ahead of all the rest. Ties go by spelling, so that arrival order has no say.
 
-part proofs/merging, proofs/sifting, proofs/standings, proofs/tickets
+part proofs/descent, proofs/merging, proofs/sifting, proofs/standings, proofs/tickets
 
 import parallel
 import sorted/numbers { sort_u64s }
@@ -200,17 +200,31 @@ fn highest(ledger: Ledger, wanted: Size) -> List<u32> {
 // numbered as `highest_with` does. Ties are left in any order, which is far quicker if millions
 // tie.
 internal fn down_to(ledger: Ledger, changes: [Change], bar: Fixed) -> List<u32> {
+  spec field = Field { ledger, changes }
+
+  claim field.has_down_to(result, bar.units())
+  claim every number in result { has_most(number, ledger, changes) }
+
   mask = mask_for(u32(ledger.size() + changes.size))
   var tickets = tickets_down_to(ledger, changes, bar, mask)
+  spec unsorted = tickets
   sort_u64s(edit tickets)
+  proof field.starts_runs(tickets, unsorted, mask)
 
   var numbers = tickets.map(next => u32(next & mask)), start: Size = 0
+  prove numbers == numbers_in(tickets, mask)
   while start < tickets.size {
+    invariant start <= tickets.size and field.has_sorted_runs(start, numbers, tickets, mask)
+    invariant every number in numbers { has_most(number, ledger, changes) }
+
+    spec earlier = numbers
     end = end_of_run(tickets, start, mask)
     if end - start > 1 { sort_by_total(edit numbers[start..end], ledger, changes) }
+    proof field.sorts_next_run(start, end, numbers, earlier, tickets, mask)
     start = end
   }
 
+  proof field.ends_runs(numbers, tickets, unsorted, bar.units(), mask)
   numbers
 }
 
@@ -220,10 +234,26 @@ inline fn tickets_down_to(
   bar: Fixed,
   mask: u64,
 ) -> List<Ticket> {
+  spec field = Field { ledger, changes }
+
+  proved require is_mask(mask), ledger.size() + changes.size <= mask
+  claim field.lists_reaching(numbers_in(result, mask), bar.units(), ledger.size() + changes.size)
+  claim every next in result { field.has_ticket(next, mask) }
+  claim every number in numbers_in(result, mask) { has_most(number, ledger, changes) }
+
   changed = changes.filter_map(change => change.number)
   var tickets = List<Ticket>()
   for number in 0..u32(ledger.size() + changes.size) {
-    most = total_of(number, ledger, changes).most()
+    invariant field.lists_reaching(numbers_in(tickets, mask), bar.units(), number)
+    invariant every next in tickets { field.has_ticket(next, mask) }
+    invariant every listed in numbers_in(tickets, mask) { has_most(listed, ledger, changes) }
+
+    most = most_of(number, ledger, changes)
+    prove has_most(number, ledger, changes)
+    prove field.has(number) == not changed.has(number)
+    prove field.reaches(number, bar.units()) == (most >= bar and not changed.has(number))
+    proof joins(~most.grade(), number, mask)
+    prove field.has_ticket(ticket_for(number, most, mask), mask)
     if most >= bar and not changed.has(number) { tickets.push(ticket_for(number, most, mask)) }
   }
 
@@ -231,18 +261,55 @@ inline fn tickets_down_to(
 }
 
 fn sort_by_total(edit numbers: [u32], ledger: Ledger, changes: [Change]) {
-  numbers.sort_with((a, b) => {
-    total_of(a, ledger, changes).most() > total_of(b, ledger, changes).most()
-  })
+  spec field = Field { ledger, changes }
+
+  proved require every number in numbers { has_most(number, ledger, changes) }
+  claim is_permutation(numbers, old numbers) and field.descends_to(numbers.size, numbers)
+
+  spec before = numbers
+  prove every a in before {
+    every b in before { is_higher(a, b, ledger, changes) returns _ }
+  }
+
+  prove is_strict_weak_order(before, (a, b) => is_higher(a, b, ledger, changes))
+  numbers.sort_with((a, b) => is_higher(a, b, ledger, changes))
+  prove every number in numbers { before.has(number) }
+  prove numbers.sorted((a, b) => is_higher(a, b, ledger, changes))
+}
+
+inline fn is_higher(a: u32, b: u32, ledger: Ledger, changes: [Change]) -> Bool {
+  spec field = Field { ledger, changes }
+
+  claim result == (field.most(a) > field.most(b))
+
+  most_of(a, ledger, changes) > most_of(b, ledger, changes)
 }
 
 // Returns how many words of such a ranking have a higher upper bound than this.
 internal fn count_above(numbers: [u32], ledger: Ledger, changes: [Change], most: Fixed) -> Size {
-  numbers.partition_point(number => total_of(number, ledger, changes).most() > most)
+  spec field = Field { ledger, changes }
+
+  proved require every number in numbers { has_most(number, ledger, changes) }
+  claim result <= numbers.size
+  claim result == 0 or field.most(numbers[result - 1]) > most.units()
+  claim result == numbers.size or field.most(numbers[result]) <= most.units()
+
+  numbers.partition_point(number => most_of(number, ledger, changes) > most)
+}
+
+inline fn most_of(number: u32, ledger: Ledger, changes: [Change]) -> Fixed {
+  claim result.units() == Field { ledger, changes }.most(number)
+
+  total_of(number, ledger, changes).most()
 }
 
 // Returns the total of the word with this number in a ranking.
 internal inline fn total_of(number: u32, ledger: Ledger, changes: [Change]) -> Total {
+  spec field = Field { ledger, changes }
+
+  claim result.units() == field.units(number) and result.most_units() == field.most(number)
+  claim if are_changes_to(changes, ledger) { result.period == ledger.period }
+
   changes.get(number - ledger.size())?.total else ledger.total_at(number)
 }
 
