@@ -14,6 +14,7 @@ part saving
 part proofs/laws
 part proofs/leaders
 part proofs/merge_laws
+part proofs/places
 part proofs/recipes
 part proofs/roster
 part proofs/saved
@@ -458,6 +459,8 @@ spec fn Tally.gives(self, score: Score, now: Point) -> Bool {
     and score.low.units() == scores.low_units(@units, @period, now)
     and score.high.units() == @high(now)
 }
+
+spec fn Tally.low(self, now: Point) -> Int { scores.low_units(@units, @period, now) }
 
 spec fn Tally.high(self, now: Point) -> Int { scores.high_units(@units, @period, now) }
 

@@ -175,3 +175,11 @@ internal proof fn halving_keeps_order(low: Int, high: Int, more: Int, fewer: Int
     halving_keeps_order(low, high, more - 1, min(fewer, more - 1))
   }
 }
+
+internal proof fn rounding_keeps_order(units: Units, periods: Int) {
+  require 0 <= units.least <= units.most
+  claim halved_down(units.least, periods) <= halved_up(units.most, periods)
+  decreases periods
+
+  if periods > 0 { rounding_keeps_order(units, periods - 1) }
+}

@@ -24,6 +24,17 @@ internal spec fn Ledger.units_at(self, number: Int) -> Units {
   }
 }
 
+internal proof fn Ledger.has_units_in_order(self, number: Int) {
+  claim 0 <= @units_at(number).least <= @units_at(number).most
+
+  if @words.cells.get(number) is some(cell) {
+    total.rounding_keeps_order(cell.units(), @stamp - cell.stamp())
+    if rest_of(@spills, number) is some(rest) {
+      total.rounding_keeps_order(rest.units().plus(cell.units()), @period - rest.period)
+    }
+  }
+}
+
 spec fn rest_of(spills: Map<u32, Total>, number: Int) -> Total? {
   if 0 <= number <= u32.max_value() { spills.get(u32(number)) } else { none }
 }

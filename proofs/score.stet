@@ -58,3 +58,14 @@ internal proof fn high_keeps_order(a: Units, b: Units, period: Int, now: Point) 
     <= decayed(halved_up(a.most, periods), now.exponent)
     <= decayed(halved_up(b.most, periods), now.exponent)
 }
+
+internal proof fn low_is_at_most_high(units: Units, period: Int, now: Point) {
+  require 0 <= units.least <= units.most
+  claim low_units(units, period, now) <= high_units(units, period, now)
+
+  periods = now.period - period
+  total.rounding_keeps_order(units, periods)
+  prove 0
+    <= decayed(halved_down(units.least, periods), now.exponent)
+    <= decayed(halved_up(units.most, periods), now.exponent)
+}
