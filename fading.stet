@@ -14,6 +14,7 @@ part saving
 part proofs/laws
 part proofs/leaders
 part proofs/merge_laws
+part proofs/place_laws
 part proofs/places
 part proofs/recipes
 part proofs/roster
