@@ -27,7 +27,6 @@ pub fn Board.places(self, words: [Str], now: Moment) -> List<Int?> fails TooEarl
   spec field = Field { ledger: @ledger, changes }
   numbers = ranking.down_to(@ledger, changes, bar)
   ahead = count_ahead(numbers, @ledger, changes, point)
-  prove @has_ranking(numbers, bar, field, point)
 
   var places = List<Int?>()
   for i, most in mosts {
@@ -39,7 +38,6 @@ pub fn Board.places(self, words: [Str], now: Moment) -> List<Int?> fails TooEarl
     }
 
     at = ranking.count_above(numbers, @ledger, changes, most)
-    prove most >= bar
     proof @finds_level(words[i], at, numbers, bar, field, point)
     proof @gives_place(words[i], ahead[at], at, numbers, bar, field, point)
     places.push(Int(ahead[at]) + 1)
@@ -61,7 +59,8 @@ simd fn count_ahead(numbers: [u32], ledger: Ledger, changes: [Change], now: Poin
   counts.reserve_exact(numbers.size)
   for at, number in numbers {
     invariant counts.size == at and ahead == (counts.last() else 0)
-    invariant every k in 0..at { is_start_for(counts[k], k, numbers, field, now) }
+
+    // `lowest` is the least of the lower bounds so far.
     invariant every k in 0..at { lowest.units() <= low_at(k, numbers, field, now) }
     invariant at == 0 or any k in 0..at { lowest.units() == low_at(k, numbers, field, now) }
 

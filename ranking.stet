@@ -245,15 +245,10 @@ inline fn tickets_down_to(
   var tickets = List<Ticket>()
   for number in 0..u32(ledger.size() + changes.size) {
     invariant field.lists_reaching(numbers_in(tickets, mask), bar.units(), number)
-    invariant every next in tickets { field.has_ticket(next, mask) }
-    invariant every listed in numbers_in(tickets, mask) { has_most(listed, ledger, changes) }
 
     most = most_of(number, ledger, changes)
-    prove has_most(number, ledger, changes)
-    prove field.has(number) == not changed.has(number)
     prove field.reaches(number, bar.units()) == (most >= bar and not changed.has(number))
     proof joins(~most.grade(), number, mask)
-    prove field.has_ticket(ticket_for(number, most, mask), mask)
     if most >= bar and not changed.has(number) { tickets.push(ticket_for(number, most, mask)) }
   }
 
@@ -266,14 +261,7 @@ fn sort_by_total(edit numbers: [u32], ledger: Ledger, changes: [Change]) {
   proved require every number in numbers { has_most(number, ledger, changes) }
   claim is_permutation(numbers, old numbers) and field.descends_to(numbers.size, numbers)
 
-  spec before = numbers
-  prove every a in before {
-    every b in before { is_higher(a, b, ledger, changes) returns _ }
-  }
-
-  prove is_strict_weak_order(before, (a, b) => is_higher(a, b, ledger, changes))
   numbers.sort_with((a, b) => is_higher(a, b, ledger, changes))
-  prove every number in numbers { before.has(number) }
   prove numbers.sorted((a, b) => is_higher(a, b, ledger, changes))
 }
 

@@ -98,7 +98,6 @@ proof fn Field.starts_runs(self, tickets: [Ticket], unsorted: [Ticket], mask: u6
   require every i in 1..tickets.size { tickets[i - 1] <= tickets[i] }
   claim @has_sorted_runs(0, numbers_in(tickets, mask), tickets, mask)
 
-  prove every next in tickets { unsorted.has(next) }
   prove has_rising_ranks(tickets, mask)
   prove every later in 0..tickets.size {
     every earlier in 0..later {
@@ -127,10 +126,6 @@ proof fn Field.sorts_next_run(
   require @descends_to(end - start, numbers[start..end])
   claim @has_sorted_runs(end, numbers, tickets, mask)
 
-  prove is_permutation(numbers, before)
-
-  permutation_transitive(numbers, before, numbers_in(tickets, mask))
-  prove every i in start..end { before[start..end].has(numbers[i]) }
   prove every i in 0..numbers.size {
     (rank_in(tickets[i], mask) == rank_in(tickets[start], mask)) == (start <= i < end)
   }
@@ -143,9 +138,6 @@ proof fn Field.sorts_next_run(
   prove every i in start..end {
     every k in end..numbers.size { @most(numbers[i]) >= @most(before[k]) }
   }
-
-  prove @descends_by_runs(numbers, tickets, mask)
-  prove @descends_to(end, numbers)
 }
 
 proof fn Field.ends_runs(
@@ -164,10 +156,7 @@ proof fn Field.ends_runs(
   claim @has_down_to(numbers, bar)
 
   permutation_map(tickets, unsorted, next => number_in(next, mask))
-  permutation_transitive(numbers, numbers_in(tickets, mask), listed)
   permutation_distinct(numbers, listed, number => number)
-  prove every number in numbers { listed.has(number) }
-  prove every number in listed { numbers.has(number) }
 }
 
 // A sort or a search only promises its answer if no comparison panics. Making a word's ticket shows

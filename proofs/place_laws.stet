@@ -29,6 +29,7 @@ proof fn Board.has_better_place(self, word: Str, fewer: Int, other: Str, more: I
   require @has_ahead(fewer, word, now), @has_ahead(more, other, now), fewer < more
   claim @tally(word).low(now) > @tally(other).high(now)
 
+  // The largest front that leaves out the other is too large to leave out the word.
   prove any front: List<Text> {
     @is_front(front, now) and front.has(word) and not front.has(other)
   }
@@ -44,7 +45,6 @@ internal fn Board.ignores_other_questions(self, words: [Str], i: Size, now: Mome
   score = @score(words[i], now)
   proof {
     point = locate(now, @half_life)
-    timeline.locate_keeps_order(@latest, now, @half_life)
     scores.high_keeps_order(Units {}, @tally(words[i]).units, @period, point)
     prove @is_place_of(among, words[i], point) and @is_place_of(alone, words[i], point)
   }
@@ -68,7 +68,6 @@ internal fn Board.counts_words_ahead(self, word: Str, now: Moment, ahead: [Text]
   }
 
   place = try @places([word], now)[0]
-  prove @has_ahead(place - 1, word, point)
   proof @has_only_words_ahead(place - 1, word, ahead, point)
   place
 }
@@ -86,7 +85,6 @@ proof fn Board.has_only_words_ahead(self, count: Int, word: Str, ahead: [Text], 
   prove every front: List<Text> {
     if @is_front(front, now) and not front.has(word) { front.size <= ahead.size }
   } by {
-    prove every other in front { ahead.has(other) }
     pigeonhole(front, other => other, ahead)
   }
 

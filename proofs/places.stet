@@ -40,8 +40,6 @@ proof fn Board.has_word_at(self, at: Int, numbers: [u32], bar: Fixed, field: Fie
   claim field.number_of(word_for(numbers[at], field)) == numbers[at]
   claim tally_at(numbers[at], field).units.most == field.most(numbers[at]) >= bar.units()
 
-  prove field.reaches(numbers[at], bar.units())
-
   @has_word_for(numbers[at], field)
 }
 
@@ -95,11 +93,8 @@ proof fn Board.has_front_before(
       and @tally(front[k]).low(now) > high_at(at, numbers, field, now)
   } by {
     @has_word_at(k, numbers, bar, field, now)
-    unfold starts_place(at, numbers, field, now)
-    prove low_at(k, numbers, field, now) > high_at(at, numbers, field, now)
   }
 
-  prove front.all_distinct(word => word)
   prove every other: Text {
     front.has(other) or @tally(other).high(now) <= high_at(at, numbers, field, now)
   } by {
@@ -123,6 +118,7 @@ proof fn Board.has_no_larger_front(
   require @is_front(front, now), not front.has(word_for(numbers[at], field))
   claim front.size <= first
 
+  // It ends at the first word that it leaves out, which then starts a place.
   words = numbers.map(number => word_for(number, field))
   prove not front.has(words[at])
   if words.find_where(word => not front.has(word)) is some(end) {
@@ -151,7 +147,6 @@ proof fn Board.has_bounds_in_order(self, word: Str, field: Field, now: Point) {
   claim @tally(word).low(now) <= @tally(word).high(now)
 
   @has_number_for(word, field)
-  field.finds(word)
   @ledger.has_units_in_order(field.number_of(word))
   scores.low_is_at_most_high(@tally(word).units, @period, now)
 }
@@ -199,12 +194,7 @@ proof fn Board.gives_place(
   @has_word_at(at, numbers, bar, field, now)
   prove @tally(level).high(now) == @tally(word).high(now)
   @has_bounds_in_order(word, field, now)
-  @has_bounds_in_order(level, field, now)
-  prove every front: List<Text> {
-    if @is_front(front, now) { front.has(word) == front.has(level) }
-  }
 
-  prove 0 <= first <= at and starts_place(first, numbers, field, now)
   ahead = numbers[..first].map(number => word_for(number, field))
   @has_front_before(first, numbers, bar, field, now)
   prove every k in 0..first { ahead[k] != level } by { @has_word_at(k, numbers, bar, field, now) }
