@@ -1,8 +1,8 @@
 # fading
 
 Counts that halve over time. Give a board timestamped counts of words, in any order, and it returns
-each word's score with error bounds, and says which words lead. A word's score is the sum of
-`count * 2^(-age / half_life)` over its mentions.
+each word's score with error bounds, and says which words lead and what place any word is in. A
+word's score is the sum of `count * 2^(-age / half_life)` over its mentions.
 
 Add it to a Stet project with `stet add PATH_TO_THIS_FOLDER slang/fading`, and then:
 
@@ -26,6 +26,10 @@ fn main() {
   for leader in board.leaders(10, wednesday) {
     Console.print("{leader.word} {leader.is_clear}")  // yeet true, and then rizz true
   }
+
+  for place in board.places(["rizz", "aura"], wednesday) {
+    Console.print(if place is some(n) { "place {n}" } else { "no place" })  // place 2, no place
+  }
 }
 ```
 
@@ -40,6 +44,7 @@ demo/main.stet is a longer example. Build it with `stet build demo/main.stet -o 
 | `score(word, now)` | Returns the bounds `low` and `high`. `estimate()` gives one float, and `to_fixed(places)` prints the bounds, rounded outward. |
 | `compare(word, other, now)` | Returns `:ahead`, `:behind` or `:too_close`. |
 | `leaders(limit, now)` | Lists the words with the highest upper bounds. Equal totals go by spelling. `is_clear` says that a word is certainly ahead of every word that isn't listed above it. |
+| `places(words, now)` | Returns each word's place among all of the board's words, in the order that you asked, or `none` if it was never mentioned. |
 | `total(word)` | Returns the raw sum at the current landmark, and how much it has dropped. |
 | `save()` | Returns the board as bytes, and changes nothing. |
 | `Board.load(bytes)` | Returns the board that was saved. It fails with an `Unloadable`, which is `:not_a_board`, `:unknown_version(version)` or `:damaged`. |
@@ -47,6 +52,21 @@ demo/main.stet is a longer example. Build it with `stet build demo/main.stet -o 
 
 Reading changes nothing, so `now` may be in the future, even past the cutoff. It fails with
 `TooEarly` if `now` is before the latest mention. A board lives in memory, and never forgets a word.
+
+## Places
+A word's place is one more than the number of the board's words that score more. So the top word is
+in place 1, and equal scores share a place, as in a race: 1, 2, 2, 4. Spelling plays no part, and
+nor does which other words you ask about. You may ask about a word twice, or about none. Ask about
+all your words in one call, since each call looks at the whole board.
+
+**Words that are too close to call share a place too,** since a better place would declare one of
+them ahead. So does any word that's too close to call against either, and so on, even if `compare`
+can tell the two ends of that chain apart. They all get the best of their places. So a word with a
+better place is always certainly ahead, and no word has a worse place than one that scores less.
+
+That takes scores that agree to about 14 digits, or that have nearly faded away. In the year that's
+timed below, the 1.2 million words that score under about 6 * 10^-16 share the last place. Places
+don't otherwise change as time passes, but read far enough ahead, every word is in place 1.
 
 ## The cutoff
 The package has no clock, so you say which dates to believe. A mention that's dated after the cutoff
@@ -171,6 +191,10 @@ million different words. On a server's Xeon with four cores, the package's calls
 | The top 100 | 0.07 ms |
 | Every word in order | 0.2 s, or 0.6 s on one core |
 
+The places of a few hundred words take 0.3 s and under 50 MB, wherever they stand, and 0.04 s if
+they're all near the top. That's on one core, and exact ties don't slow it. It does take about 7 s
+if millions of different scores all agree to ten digits.
+
 Saving that board takes 0.3 s and gives 83 MB, about half of what it takes in memory. Loading it
 takes 0.9 s, and merging it into another about 1.5 s. A merge takes time only for the words that it
 brings, except that new words now and then double the index, as they do in `add`. Saving and
@@ -194,9 +218,9 @@ It's slowest when most mentions are of words that had faded away: test/millions.
 ## What's proved
 These hold for the tuned code that runs, with its cells, spills, index, backlog and contenders. They
 are about calls that return, so **nothing here proves that a call doesn't panic, or that it ends**.
-The rules that span several calls are in proofs/laws.stet, proofs/merge_laws.stet and
-proofs/saving_laws.stet, and the rest are on `Board` and its methods. After the first two, they
-speak of the mentions that weren't refused.
+The rules that span several calls are in proofs/laws.stet, proofs/merge_laws.stet,
+proofs/place_laws.stet and proofs/saving_laws.stet, and the rest are on `Board` and its methods.
+After the first two, they speak of the mentions that weren't refused.
 
 - **A mention is refused exactly when** its count is above 0 and it's dated after the cutoff. `add`
   then gives both times, and `add_all` gives just those positions, in order. Only `set_cutoff`
@@ -226,6 +250,13 @@ speak of the mentions that weren't refused.
   `word_count()` if that's fewer, and if it's shorter than `limit`, no mentioned word is missing.
 - **`is_clear` is true exactly when** the leader's lower bound is above 0, and above the upper bound
   of every other word that isn't listed above it.
+- **A word only has a better place than another if it's certainly ahead,** so it never has a worse
+  place than one that truly scores less. It has no place just if it was never mentioned.
+- **Each place is the one that the bounds allow.** It's one more than the size of the largest set of
+  other words that are each certainly ahead of every word outside that set. Unless a word with a
+  higher upper bound is too close to call, that's just the words that are certainly ahead of it.
+- **A word's place doesn't depend on which other words are asked about.** Asking can't change the
+  board, since `places` can only read it.
 - **A reading fails just when it's before the latest mention.**
 - **Moving the landmark changes no stored total.** That's proved of the move itself,
   `Ledger.move_to`. The mention that causes one also empties the backlog, which is ordinary adding.
@@ -262,6 +293,7 @@ integers and its CRC.
   a merged board's `word_count` isn't too high.
 - That a small merge into a large board is quick, even if it moves the landmark
   (test/two_boards.stet), and that the daily job runs as shown (test/readme.sh).
+- That places are quick when millions of words tie (test/places.stet).
 - Printing, `estimate` and `to_float`.
 - That one very long word doesn't slow the work on the others (test/long_word.stet).
 - That the tables are right to their last bit. The proof only needs a part in 2^55.
