@@ -25,7 +25,7 @@ internal fn Board.places_fairly(
   own >= theirs or @score(words[i], now).versus(@score(others[k], now)) == :ahead
 }
 
-proof fn Board.has_better_place(self, word: Str, fewer: Int, other: Str, more: Int, now: Point) {
+proof fn Board.has_better_place(self, word: Text, fewer: Int, other: Text, more: Int, now: Point) {
   require @has_ahead(fewer, word, now), @has_ahead(more, other, now), fewer < more
   claim @tally(word).low(now) > @tally(other).high(now)
 
@@ -72,7 +72,7 @@ internal fn Board.counts_words_ahead(self, word: Str, now: Moment, ahead: [Text]
   place
 }
 
-proof fn Board.has_only_words_ahead(self, count: Int, word: Str, ahead: [Text], now: Point) {
+proof fn Board.has_only_words_ahead(self, count: Int, word: Text, ahead: [Text], now: Point) {
   high = @tally(word).high(now)
 
   require @has_ahead(count, word, now), ahead.all_distinct(other => other), not ahead.has(word)
@@ -85,6 +85,7 @@ proof fn Board.has_only_words_ahead(self, count: Int, word: Str, ahead: [Text], 
   prove every front: List<Text> {
     if @is_front(front, now) and not front.has(word) { front.size <= ahead.size }
   } by {
+    prove every other in front { ahead.has(other) }
     pigeonhole(front, other => other, ahead)
   }
 

@@ -46,7 +46,7 @@ proof fn Board.has_word_at(self, at: Int, numbers: [u32], bar: Fixed, field: Fie
 // A word is either before this position, or no higher than the one that's there.
 proof fn Board.is_before_or_below(
   self,
-  word: Str,
+  word: Text,
   at: Int,
   numbers: [u32],
   bar: Fixed,
@@ -142,11 +142,12 @@ proof fn Board.has_no_larger_front(
   }
 }
 
-proof fn Board.has_bounds_in_order(self, word: Str, field: Field, now: Point) {
+proof fn Board.has_bounds_in_order(self, word: Text, field: Field, now: Point) {
   require @has_field(field), @period <= now.period
   claim @tally(word).low(now) <= @tally(word).high(now)
 
   @has_number_for(word, field)
+  field.finds(word)
   @ledger.has_units_in_order(field.number_of(word))
   scores.low_is_at_most_high(@tally(word).units, @period, now)
 }
@@ -154,7 +155,7 @@ proof fn Board.has_bounds_in_order(self, word: Str, field: Field, now: Point) {
 // A search for a word's total ends at a word that has the same.
 proof fn Board.finds_level(
   self,
-  word: Str,
+  word: Text,
   at: Int,
   numbers: [u32],
   bar: Fixed,
@@ -177,7 +178,7 @@ proof fn Board.finds_level(
 
 proof fn Board.gives_place(
   self,
-  word: Str,
+  word: Text,
   first: Int,
   at: Int,
   numbers: [u32],
