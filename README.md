@@ -210,72 +210,88 @@ returned takes about 110, so ranking every word needs far more memory than the b
   together. Every reading includes them, which makes `word_count` take up to 32 lookups.
 - The 1,000 to 2,000 highest words are tracked as *contenders*, so a shorter list of leaders looks
   only at them. A longer list, or one that ties with the words below them, looks at every word.
-- Only a list of thousands of leaders uses more than one core.
+- Only listing, saving or merging thousands of words uses more than one core.
 
 It's slowest when most mentions are of words that had faded away: test/millions.stet takes about
 120 ns a mention. bench/odd.stet times other unusual loads. Build any of them as you would the demo.
 
 ## What's proved
-These hold for the tuned code that runs, with its cells, spills, index, backlog and contenders. They
-are about calls that return, so **nothing here proves that a call doesn't panic, or that it ends**.
-The rules that span several calls are in proofs/laws.stet, proofs/merge_laws.stet,
-proofs/place_laws.stet and proofs/saving_laws.stet, and the rest are on `Board` and its methods.
-After the first two, they speak of the mentions that weren't refused.
+These rules are proved of the code that runs, for every call that returns. **Nothing here proves
+that a call doesn't panic, or that it ends.** A word is *certainly ahead* of another if its lower
+bound is above the other's upper bound. A refused mention doesn't count as a mention.
 
+One gap runs through them: **it's only tested that a board stores no word that wasn't mentioned.**
+Such a word would score 0 and have no place. But it would count in `word_count`, could end a long
+list of leaders, and would stop the saved board from loading.
+
+### Mentions
 - **A mention is refused exactly when** its count is above 0 and it's dated after the cutoff. `add`
-  then gives both times, and `add_all` gives just those positions, in order. Only `set_cutoff`
-  changes the cutoff, and it changes nothing else.
-- **A refused mention leaves no trace.** A refused `add` changes no bit of the board. After a batch,
-  or however the cutoff moves, each total and score, the latest time and the landmark are those of a
-  board that was never given the refused mentions. No call moves the latest time past the cutoff.
-- **A mention adds its weight to its word's total, and changes no other,** apart from measuring it
-  from a new landmark. That includes words that were never mentioned. `add_all` gives each total the
-  same bits as a run of `add`s.
-- **A score never rises without a new mention of its word.** Neither bound does, however much time
-  passes, whatever other words are mentioned in between, and however far they move the landmark.
-- **Arrival order changes no bit of a total within one landmark period.** That covers mentions that
-  are all from one period, even if one of them moves the landmark there, and any mentions that don't
-  move it. It doesn't cover a mention from before a landmark that may arrive on either side of the
-  move, whose last bits may then be rounded differently.
-- **The true score is between the bounds,** after any mentions, and whatever bits were dropped. The
-  claim works out `count * 2^(-age / half_life)` to any precision from whole powers (roots.stet),
-  and uses none of the tables. The build checks each table entry, by a check that's proved.
-- **The bounds are as close as it says above,** and a word scores exactly 0 just if it was never
-  mentioned.
-- **No false leads.** `compare` and `Score.versus` say `:ahead` or `:behind` exactly when the two
-  scores' bounds don't overlap.
+  then gives both times, and `add_all` gives just those positions, in order.
+- **A refused `add` changes nothing.** A batch with refusals leaves the same totals, scores, latest
+  time and landmark as one without the refused mentions. That holds however the cutoff moves.
+- **Only `set_cutoff` changes the cutoff,** and it changes nothing else. No call moves the latest
+  time past the cutoff.
+- **A mention adds its weight to its own word's total, and to no other.** If it moves the landmark,
+  every total is measured from the new one. `add_all` gives the same totals as a run of `add`s.
+- **Arrival order changes no bit of a total,** if the mentions are all from one landmark period, or
+  if none of them moves the landmark. Otherwise the last bits may differ.
+- **The step that moves the landmark rewrites no word's total.** Each is converted when it's next
+  used. That the whole call is quick is only measured.
+
+### Scores
+- **The true score is between the bounds,** after any mentions and merges, whatever bits were
+  dropped. The proof works out the true score without the tables (roots.stet). The build checks each
+  entry of the tables, by a check that's proved.
+- **The bounds are as close as "How it works" says,** for a word with up to 2^48 mentions.
+- **A word scores exactly 0 if it was never mentioned,** and only then.
+- **Neither bound of a score ever rises** without a new mention of its word, or a merge with a board
+  that has it. That holds however much time passes, and however far the landmark moves.
+- **No false leads.** `compare` and `Score.versus` say `:ahead` or `:behind` exactly when one of the
+  two is certainly ahead.
+- **`score`, `compare`, `leaders` and `places` fail exactly when** the time is before the latest
+  mention.
+
+### Leaders and places
 - **The leaders are the words with the highest upper bounds,** in order, each once, and each with
   the score that `score` gives. No word that's lower down or left off is certainly ahead of a
-  leader, though one that's too close to call may truly score more. The list has `limit` words, or
-  `word_count()` if that's fewer, and if it's shorter than `limit`, no mentioned word is missing.
-- **`is_clear` is true exactly when** the leader's lower bound is above 0, and above the upper bound
+  leader, though one that's too close to call may truly score more.
+- **The list has `limit` words,** or `word_count()` if that's fewer. If it's shorter than `limit`,
+  no mentioned word is missing.
+- **`is_clear` is true exactly when** the leader's lower bound is above 0, and it's certainly ahead
   of every other word that isn't listed above it.
-- **A word only has a better place than another if it's certainly ahead,** so it never has a worse
-  place than one that truly scores less. It has no place just if it was never mentioned.
-- **Each place is the one that the bounds allow.** It's one more than the size of the largest set of
-  other words that are each certainly ahead of every word outside that set. Unless a word with a
-  higher upper bound is too close to call, that's just the words that are certainly ahead of it.
-- **A word's place doesn't depend on which other words are asked about.** Asking can't change the
-  board, since `places` can only read it.
-- **A reading fails just when it's before the latest mention.**
-- **Moving the landmark changes no stored total.** That's proved of the move itself,
-  `Ledger.move_to`. The mention that causes one also empties the backlog, which is ordinary adding.
-- **A merge adds each pair of totals exactly,** once both are measured from the later landmark, and
-  takes the later latest time. So either way round gives the same totals, and a word that the other
-  board doesn't have never rises.
-- **After any adds and merges, the true score is between the bounds.** They're as close as it says
-  above, for a word with up to 2^48 mentions. If the mentions are all from one period, each total
-  has the bits of one board that was given them all, however they were split and merged.
-- **A refused merge changes no bit of the board.** The first two refusals come exactly when it says
-  above, with those values. `TooLarge` comes only if some total would be past the limit, and no
-  merge that succeeds leaves a word of the other board's past it.
-- **What's saved loads, with the same half-life, cutoff, latest time, word count and totals.** After
-  any later adds, cutoffs and merges that both boards accept, their totals and scores are still the
-  same, and they refuse the same mentions. **Boards that agree on those five save as the same
-  bytes.** Both rules suppose that every stored total is within the format's limits and isn't 0.
-  That it isn't 0 is only tested, as below.
-- **Loading refuses a saved board that's cut short, added to at the end or changed in one byte,**
-  and any bytes that it accepts save back the same.
+- **A word has a better place than another only if it's certainly ahead.** So it never has a worse
+  place than one that truly scores less. The reverse doesn't hold: a word that's certainly ahead of
+  another may still share its place, as "Places" explains.
+- **A word's place is one more than the number of words that are certainly ahead of it,** unless
+  it's too close to call against a word with a higher upper bound. Then its place may be better than
+  that, but never worse.
+- **Places are only shared where the bounds force it.** If some words are each certainly ahead of
+  all the rest, then the rest are placed after all of them.
+- **A word has no place if it was never mentioned,** and only then.
+- **A word's place doesn't depend on which other words you ask about,** and asking changes nothing.
+
+### Merges
+- **A merge adds each word's two totals exactly,** once both are measured from the later landmark.
+  Either way round gives the same totals, and the later of the two latest times.
+- **Splitting one period's mentions among boards and merging them changes no bit of a total.**
+- **A refused merge changes nothing.** `HalfLivesDiffer` and `AfterCutoff` come exactly when
+  "Merging" says, with those values. `TooLarge` comes only if some total would be past the limit,
+  and a merge that succeeds takes none of the other board's words past it.
+
+### Saving
+The first three rules are for boards whose totals are within the format's limits.
+
+- **What's saved loads,** with the same half-life, cutoff, latest time, word count and totals.
+- **Boards that agree on those five save as the same bytes.**
+- **A loaded board goes on as the saved one would.** Given the same later calls, the two refuse the
+  same mentions, and keep the same totals and scores. That they refuse the same merges is only
+  tested.
+- **Loading refuses a saved board that's cut short, added to at the end or changed in one byte.**
+  Any bytes that it accepts save back the same.
+
+The rules that span several calls are in proofs/laws.stet, proofs/merge_laws.stet,
+proofs/place_laws.stet and proofs/saving_laws.stet, and the rest are on `Board`, `Score` and
+`Ledger.move_to`.
 
 The proofs take the claims of Stet's own libraries as given, such as those of its sorts, its big
 integers and its CRC.
@@ -283,14 +299,11 @@ integers and its CRC.
 ## What's only tested
 - That valid calls don't panic. The tests go to the ends of time and the largest counts, past the
   last stamp, and in test/millions.stet to five million words.
-- That a board stores no word that wasn't mentioned. So it's only tested that `word_count` isn't too
-  high, and that a long list of leaders doesn't end with such a word. For the same reason, it's
-  only tested that a batch's refused mentions add nothing to either.
+- That a board stores no word that wasn't mentioned, even after a batch with refusals or a merge.
 - That no bytes make loading or reading panic, which is tried with forged ones up to the format's
   limits. Also which of the three errors loading gives, and that the bytes are laid out as it says
   above. A sample of version 1 in saving.tests keeps later releases loading it.
-- That a loaded board lists the same leaders as the saved one, and refuses the same merges, and that
-  a merged board's `word_count` isn't too high.
+- That a loaded board lists the same leaders as the saved one, and refuses the same merges.
 - That a small merge into a large board is quick, even if it moves the landmark
   (test/two_boards.stet), and that the daily job runs as shown (test/readme.sh).
 - That places are quick when millions of words tie (test/places.stet).
