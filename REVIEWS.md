@@ -38,3 +38,43 @@ README.md or NOTES.md allows each of these, but they could hurt a user. The wors
 
 README.md also said that only a long list of leaders uses more than one core. Saving or merging a
 large board starts threads too.
+
+## 2027-01-07, a second review
+**No bug found.** I looked where the review above didn't, again from another project.
+
+- **Other builds.** 400 random histories of up to 60,000 words, with lists whose limits sit at the
+  sizes where the code changes its method, and some with over 200,000 moves of the landmark. None
+  panicked or stored an unmentioned word, and loaded boards listed the same leaders. The first ones
+  gave the same bytes and answers as WebAssembly (60), on one core (60), in a development build (40)
+  and as JavaScript (12).
+- **Other callers.** One board read and saved by 16 tasks or threads at once, in an isolated task,
+  and in a task that was past its deadline. A program that imports the package releases.
+- **Sizes.** 20 million words, and a saved board of 4.4 GB, whose CRC matched zlib's. 300,000 words
+  that were built to share one hash stayed quick and got the right places.
+- **Times.** 14 shapes of two million words, such as rising, falling, tied, faded and long with one
+  beginning, each with ten limits for `leaders`, and with places, saving, loading and merging.
+- **Text.** The errors at both ends of time and a microsecond apart, and 30,000 numbers against
+  exact fractions, as floats and printed to as many as 4,000 places.
+- **README.md's three examples.** The daily job also ran on a board of 84 MB, through a link, and on
+  a broken link, an empty file and one that was cut short. It refused the last three.
+
+### For the owner to decide
+README.md or a ticket allows each of these, but they could hurt a user. The worst is first.
+
+1. **Two runs of README.md's daily job that overlap lose one run's mentions, with no warning.** On a
+   board of 3.75 million words a run takes about 2 s. I started two 0.3 s apart, and both succeeded.
+   After a third, "rizz" scored about 40, where three runs in turn give about 60. That happened in
+   all three tries. Files are the caller's job, but callers will copy the example, and nothing
+   beside it says to run one at a time.
+2. **Asking for every word's place takes over 30 times as long as listing every word.** Give each of
+   3.75 million words its own number as its count, all at one time. Their places, asked in a
+   scattered order, took 19 s, and `leaders` listed them all in 0.6 s. 100,000 places took 0.8 s.
+   The ticket only asks for a few hundred, but README.md doesn't say when to list them instead.
+3. **A short list of leaders is thousands of times slower if it ends in a large tie.** With 3.75
+   million words that each have a count of 1 at one time, the top 100 took 0.3 s, against under
+   0.1 ms with different counts. README.md says that such a list looks at every word, but gives no
+   time. A board whose words have nearly all faded away is slow like that too.
+4. **A forged board can load, and then save as bytes that don't load.** I forged one with a
+   half-life of 24 hours whose only word had a sum of 2^255 - 1 units. After one more mention of
+   that word, `save` succeeded, and `load` refused its bytes as `:damaged`. So a daily job that was
+   given that file would replace it with one that it can't read. Ordinary data never comes near.
