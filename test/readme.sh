@@ -1,5 +1,6 @@
 #!/bin/sh
-# Builds the daily job as README.md shows it, and runs it twice and then on a damaged file.
+# Builds the daily job as README.md shows it, and runs it in turn, on files that won't load, and
+# many times at once.
 set -eu
 
 mkdir -p tmp
@@ -24,3 +25,36 @@ cp slang.board damaged
 if ./daily 2> error; then exit 1; fi
 grep -q 'this saved board is damaged' error
 cmp slang.board damaged
+
+# A link to a board that has gone missing isn't a first run.
+rm slang.board
+ln -s missing slang.board
+if ./daily 2> error; then exit 1; fi
+test ! -e missing
+rm slang.board
+
+# Starts a run in each of these folders at once, and fails unless they all succeed.
+run_at_once() {
+  runs=
+  for place in "$@"; do
+    (cd "$place" && "$folder/daily" > /dev/null) &
+    runs="$runs $!"
+  done
+
+  failures=0
+  for run in $runs; do wait "$run" || failures=$((failures + 1)); done
+  test "$failures" = 0
+}
+
+run_at_once . . . . . . . . . .
+./daily | tee eleventh
+grep -q '^rizz 219\.[5-9]' eleventh
+grep -q '^yeet 164\.[5-9]' eleventh
+
+# Runs that reach the same board through a link take turns too.
+mkdir other
+ln -s ../slang.board other/slang.board
+run_at_once . other . other . other . other
+./daily | tee twentieth
+grep -q '^rizz 399\.[0-9]' twentieth
+grep -q '^yeet 299\.[0-9]' twentieth
