@@ -29,6 +29,8 @@
 13. A refused merge changes nothing.
 14. A word never has a worse place than one that scores less, and equal scores share a place.
 15. A word's place doesn't depend on which other words are asked about, and asking changes nothing.
+16. No run of README.md's daily job that succeeds loses its mentions, and none fails because it had
+    to wait for another.
 
 ## Other rules
 - Words are compared byte for byte, so "Rizz" and "rizz" are two words. The empty text is a word.

@@ -92,24 +92,36 @@ import io
 import slang/fading { Board }
 
 fn main() {
-  now = Clock.now()
+  var report = List<Text>()
 
-  // Only the first run starts afresh. If the file won't load, the job fails and leaves it alone.
-  var board = if io.exists("slang.board") {
-    Board.load(io.read("slang.board"))
-  } else {
-    Board.new(half_life: 24h, cutoff: now)
-  }
+  // Runs that overlap take turns here. If the file won't load, the job fails and leaves it alone.
+  io.update("slang.board", saved => {
+    now = Clock.now()  // An earlier time could be before the mentions of a run that went first.
 
-  board.set_cutoff(now)  // A loaded board still has the cutoff that it was saved with.
-  for (word, count, at) in [("rizz", 40, now - 24h), ("yeet", 15, now)] {
-    board.add(word, count, at) catch refusal { Console.print("Skipped {word}: {refusal}") }
-  }
+    // Only the first run starts afresh. A link to a missing file exists, and won't load.
+    var board = if io.exists("slang.board") {
+      Board.load(saved else [])
+    } else {
+      Board.new(half_life: 24h, cutoff: now)
+    }
 
-  for leader in board.leaders(10, now) { Console.print("{leader.word} {leader.score}") }
-  io.save("slang.board", board.save())
+    report.clear()  // This is called again if something else replaces the file meanwhile.
+    board.set_cutoff(now)  // A loaded board still has the cutoff that it was saved with.
+    for (word, count, at) in [("rizz", 40, now - 24h), ("yeet", 15, now)] {
+      board.add(word, count, at) catch refusal { report.push("Skipped {word}: {refusal}") }
+    }
+
+    for leader in board.leaders(10, now) { report.push("{leader.word} {leader.score}") }
+    board.save()
+  })
+
+  for line in report { Console.print(line) }
 }
 ```
+
+**Change the file only through `io.update`.** With `io.read` and then `io.save`, two runs that
+overlap both succeed, and one's mentions are lost. A run waits for its turn however long that takes,
+and prints once it has saved, since it may only read while it has its turn.
 
 The bytes keep the half-life, the cutoff, the latest time, and every word's total, however faded,
 with what it has dropped. Boards that agree on those save as the very same bytes, however they were
@@ -305,7 +317,8 @@ integers and its CRC.
   above. A sample of version 1 in saving.tests keeps later releases loading it.
 - That a loaded board lists the same leaders as the saved one, and refuses the same merges.
 - That a small merge into a large board is quick, even if it moves the landmark
-  (test/two_boards.stet), and that the daily job runs as shown (test/readme.sh).
+  (test/two_boards.stet).
+- That the daily job runs as shown, and that runs of it that overlap all count (test/readme.sh).
 - That places are quick when millions of words tie (test/places.stet).
 - Printing, `estimate` and `to_float`.
 - That one very long word doesn't slow the work on the others (test/long_word.stet).
