@@ -28,7 +28,10 @@ fn main() {
   }
 
   for place in board.places(["rizz", "aura"], wednesday) {
-    Console.print(if place is some(n) { "place {n}" } else { "no place" })  // place 2, no place
+    Console.print(match place {
+      some(found) => "place {found.number}, shared by {found.shared_by}"  // place 2, shared by 1
+      none => "no place"
+    })
   }
 }
 ```

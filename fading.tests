@@ -498,7 +498,7 @@ fn Board.expect_same_as(self, plain: PlainBoard) {
   @ledger.expect_every_contender()
   for limit in [1, 100, plain.totals.size] { @expect_leaders_of(plain, limit, @latest + 1h) }
   for word in plain.totals.keys().last_items(2) {
-    expect @places([word], @latest + 1h) == [plain.place(word, @latest + 1h)]
+    expect @places([word], @latest + 1h)[0]?.number == plain.place(word, @latest + 1h)
   }
 
   bytes = @save()

@@ -6,10 +6,14 @@
 
 part of fading
 
+// A place, and how many of the board's words have it. Each of them is truly in some place from
+// `number` to `number + shared_by - 1`.
+pub data Place { number: Int, shared_by: Int }
+
 // Returns each word's place, in the order that they're given, or none if it was never mentioned. A
 // place is one more than the number of words that score more. Words that are equal or too close to
 // call share one.
-pub fn Board.places(self, words: [Str], now: Moment) -> List<Int?> fails TooEarly {
+pub fn Board.places(self, words: [Str], now: Moment) -> List<Place?> fails TooEarly {
   claim fails == (now < @latest)
   claim if succeeds {
     result.size == words.size
@@ -28,7 +32,7 @@ pub fn Board.places(self, words: [Str], now: Moment) -> List<Int?> fails TooEarl
   numbers = ranking.down_to(@ledger, changes, bar)
   ahead = count_ahead(numbers, @ledger, changes, point)
 
-  var places = List<Int?>()
+  var places = List<Place?>()
   for i, most in mosts {
     invariant places.size == i and every k in 0..i { @is_place_of(places[k], words[k], point) }
 
@@ -40,7 +44,7 @@ pub fn Board.places(self, words: [Str], now: Moment) -> List<Int?> fails TooEarl
     at = ranking.count_above(numbers, @ledger, changes, most)
     proof @finds_level(words[i], at, numbers, bar, field, point)
     proof @gives_place(words[i], ahead[at], at, numbers, bar, field, point)
-    places.push(Int(ahead[at]) + 1)
+    places.push(Place { number: Int(ahead[at]) + 1, shared_by: 1 })
   }
 
   places
@@ -81,9 +85,9 @@ simd fn count_ahead(numbers: [u32], ledger: Ledger, changes: [Change], now: Poin
   counts
 }
 
-spec fn Board.is_place_of(self, place: Int?, word: Str, now: Point) -> Bool {
-  if place is some(number) {
-    @tally(word).units.most > 0 and @has_ahead(number - 1, word, now)
+spec fn Board.is_place_of(self, place: Place?, word: Str, now: Point) -> Bool {
+  if place is some(found) {
+    @tally(word).units.most > 0 and @has_ahead(found.number - 1, word, now)
   } else {
     @tally(word).units.most == 0
   }

@@ -10,35 +10,39 @@ fn three_words() -> Board {
   board
 }
 
+fn Board.numbers(self, words: [Str], now: Moment) -> List<Int?> {
+  @places(words, now).map(place => place?.number)
+}
+
 test "places come in the order that's asked, and asking changes nothing" {
   board = three_words()
   saved = board.save()
-  expect board.places(["aura", "yeet", "rizz", "aura"], each(wednesday, sunday)) == [3, 1, 2, 3]
-  expect board.places(["aura"], wednesday) == [3]
+  expect board.numbers(["aura", "yeet", "rizz", "aura"], each(wednesday, sunday)) == [3, 1, 2, 3]
+  expect board.numbers(["aura"], wednesday) == [3]
   expect board.save() == saved
 }
 
 test "equal scores share a place, as in a race" {
   var board = three_words()
   board.add("mid", 10, wednesday)
-  expect board.places(["yeet", "mid", "rizz", "aura"], wednesday) == [1, 2, 2, 4]
+  expect board.numbers(["yeet", "mid", "rizz", "aura"], wednesday) == [1, 2, 2, 4]
 
   board.add("aura", 20, wednesday)
-  expect board.places(["aura", "yeet", "mid", "rizz"], wednesday) == [1, 2, 3, 3]
+  expect board.numbers(["aura", "yeet", "mid", "rizz"], wednesday) == [1, 2, 3, 3]
 }
 
 test "a word that was never mentioned has no place" {
   var board = three_words()
   board.add("mid", 0, monday)
   expect board.add("cap", 99, friday) fails AfterCutoff { .. }
-  expect board.places(["Rizz", "mid", "cap", "rizz"], wednesday) == [none, none, none, 2]
-  expect board.places([], wednesday) == []
-  expect Board.new(24h, thursday).places(["rizz"], wednesday) == [none]
+  expect board.numbers(["Rizz", "mid", "cap", "rizz"], wednesday) == [none, none, none, 2]
+  expect board.numbers([], wednesday) == []
+  expect Board.new(24h, thursday).numbers(["rizz"], wednesday) == [none]
 }
 
 test "a time before the latest mention is too early, whatever words are asked about" {
   words: List<Str> = each(["rizz"], ["cap"], [])
-  expect three_words().places(words, tuesday) fails TooEarly { now: tuesday, latest: wednesday }
+  expect three_words().numbers(words, tuesday) fails TooEarly { now: tuesday, latest: wednesday }
 }
 
 test "a merged board has the places of both boards' mentions, and so has a loaded one" {
@@ -46,8 +50,8 @@ test "a merged board has the places of both boards' mentions, and so has a loade
   other.add("rizz", 12, tuesday)
   other.add("aura", 29, tuesday)
   board.merge(other)
-  expect board.places(["aura", "rizz", "yeet"], wednesday) == [1, 1, 3]
-  expect board.reloaded().places(["aura", "rizz", "yeet"], wednesday) == [1, 1, 3]
+  expect board.numbers(["aura", "rizz", "yeet"], wednesday) == [1, 1, 3]
+  expect board.reloaded().numbers(["aura", "rizz", "yeet"], wednesday) == [1, 1, 3]
 }
 
 test "words keep their places across a landmark" {
@@ -58,7 +62,7 @@ test "words keep their places across a landmark" {
   board.add("rizz", 1, landmark)
   board.add("groovy", 1, Moment.epoch())
   expect board.period == three_words().period + 1
-  expect board.places(["mid", "rizz", "yeet", "aura", "groovy"], landmark) == [1, 2, 3, 4, 5]
+  expect board.numbers(["mid", "rizz", "yeet", "aura", "groovy"], landmark) == [1, 2, 3, 4, 5]
 }
 
 test "equal scores share a place even if their totals' bits differ" {
@@ -69,7 +73,7 @@ test "equal scores share a place even if their totals' bits differ" {
   board.add("yeet", 9, hour(-3))
   for _ in 0..9 { board.add("rizz", 1, hour(-3)) }
   expect board.total("yeet") != board.total("rizz")
-  expect board.places(["yeet", "rizz"], hour(each(1, 400))) == [1, 1]
+  expect board.numbers(["yeet", "rizz"], hour(each(1, 400))) == [1, 1]
 }
 
 test "a word with wide bounds doesn't pass one that scores more" {
@@ -81,7 +85,7 @@ test "a word with wide bounds doesn't pass one that scores more" {
   // These come to 30, but each could be worth 1 or nothing, for all that the board can tell.
   for _ in 0..60 { board.add("yeet", 1, hour(-1)) }
   expect board.compare("rizz", "slay", hour(64)) == :ahead
-  expect board.places(["latest", "rizz", "slay", "yeet"], hour(64)) == [1, 2, 2, 2]
+  expect board.numbers(["latest", "rizz", "slay", "yeet"], hour(64)) == [1, 2, 2, 2]
 }
 
 test "words that are each too close to the next share a place, whichever are asked about" {
@@ -90,22 +94,70 @@ test "words that are each too close to the next share a place, whichever are ask
   board.add("above", (1 << 50) + 520, hour(0))
   board.add("below", (1 << 50) - 20, hour(0))
   expect board.compare("w2", "w0", hour(0)) == :ahead
-  expect board.places(["w{each(0, 50, 99)}"], hour(0)) == [2]
-  expect board.places(["above", "w99", "w0", "below"], hour(0)) == [1, 2, 2, 102]
+  expect board.numbers(["w{each(0, 50, 99)}"], hour(0)) == [2]
+  expect board.numbers(["above", "w99", "w0", "below"], hour(0)) == [1, 2, 2, 102]
 }
 
 test "words share a place once they've faded too far to call" {
   board = three_words()
   later = wednesday + 100 * 24h
   expect board.compare("yeet", "aura", later) == :too_close
-  expect board.places(["aura", "yeet", "mid"], each(later, end_of_time)) == [1, 1, none]
+  expect board.numbers(["aura", "yeet", "mid"], each(later, end_of_time)) == [1, 1, none]
 }
 
 test "the largest and smallest totals that load have places" {
   (ones, most) = (u64.max_value(), (u64(1) << 63) - 1)
   largest = Fixed { word3: most, word2: ones, word1: ones, word0: ones }
   board = Board.load(forged([entry_of("a", Fixed {}, 1), entry_of("b", largest, most)], 2))
-  expect board.places(["a", "b"], hour(each(0, 63, 64))) == [2, 1]
+  expect board.numbers(["a", "b"], hour(each(0, 63, 64))) == [2, 1]
+}
+
+// Checks each word's place and how many share it, when it's asked about with the others and alone.
+fn Board.expect_places(self, now: Moment, expected: [(Str, Int, Int)]) {
+  together = @places(expected.map(((word, _, _)) => word), now)
+  for i, (word, number, shared_by) in expected {
+    expect together[i] == Place { number, shared_by }
+    expect @places([word], now) == [Place { number, shared_by }]
+  }
+}
+
+test "a place says how many words share it" {
+  var board = three_words()
+  board.add("mid", 10, wednesday)
+  board.expect_places(wednesday, [("yeet", 1, 1), ("mid", 2, 2), ("rizz", 2, 2), ("aura", 4, 1)])
+  expect board.places(["cap"], wednesday) == [none]
+
+  faded = monday + 82 * 24h  // 2027-03-27
+  board.expect_places(faded, [("yeet", 1, 4), ("mid", 1, 4), ("rizz", 1, 4), ("aura", 1, 4)])
+}
+
+test "a place is shared by the whole of a chain, even by the words below the one that's asked" {
+  var board = Board.new(24h, thursday)
+  for (word, more) in [("a", 10_000), ("b", 5000), ("c", 0)] {
+    board.add(word, (1 << 60) + more, monday)
+  }
+
+  board.add("d", 1, monday)
+  expect board.compare("a", "c", monday) == :ahead
+  expect board.compare("b", each("a", "c"), monday) == :too_close
+  board.expect_places(monday, [("a", 1, 3), ("b", 1, 3), ("c", 1, 3), ("d", 4, 1)])
+}
+
+test "one word's late mentions can make a chain" {
+  landmark = monday + 42 * 24h  // 2027-02-15
+  old_news = List.filled(100_000, Mention { word: "groovy", count: 1, at: Moment.epoch() })
+  news = [
+    Mention { word: "mid", count: 3, at: landmark },
+    Mention { word: "rizz", count: 1000, at: landmark - 60 * 24h },
+    Mention { word: "aura", count: 10, at: landmark - 60 * 24h },
+  ]
+
+  var board = Board.new(24h, landmark), late = copy board
+  expect board.add_all(old_news) == [] and board.add_all(news) == []
+  board.expect_places(landmark, [("mid", 1, 1), ("rizz", 2, 1), ("aura", 3, 1), ("groovy", 4, 1)])
+
+  expect late.add_all(news) == [] and late.add_all(old_news) == []
+  late.expect_places(landmark, [("mid", 1, 1), ("rizz", 2, 3), ("aura", 2, 3), ("groovy", 2, 3)])
 }
 
 // Some of the words are far apart, some tie and some nearly do, and some have wide bounds.
@@ -123,7 +175,7 @@ test "places agree with the plain board's" (vocabulary: Vocabulary, hours_later:
 
   now = board.latest + hours_later / 2 * 1h
   asked = List.filled_by(rng.below(12), _ => words[rng.below(words.size)])
-  expect board.places(asked, now) == asked.map(word => plain.place(word, now))
+  expect board.numbers(asked, now) == asked.map(word => plain.place(word, now))
 }
 
 test "a word with a better place is certainly ahead, and truly scores more" (
@@ -138,7 +190,7 @@ test "a word with a better place is certainly ahead, and truly scores more" (
   truths = Word.all.map(word => exact_score(history, word, board.half_life, now))
   for i, word in Word.all {
     for k, other in Word.all {
-      [some(own), some(theirs)] = board.places([word.name, other.name], now) else continue
+      [some(own), some(theirs)] = board.numbers([word.name, other.name], now) else continue
       if own >= theirs { continue }
       expect board.compare(word.name, other.name, now) == :ahead
       expect truths[i].compare(truths[k]) > 0

@@ -128,7 +128,8 @@ fn time_places(board: Board, edit speakers: Speakers) {
     began = Clock.monotonic()
     places = board.places(text.words().list(), board.latest)
     time = Clock.monotonic() - began
-    Log.line("places {time.ms()} ms, down to {places.filter_map(place => place).max() else 0}")
+    lowest = places.filter_map(place => place?.number).max() else 0
+    Log.line("places {time.ms()} ms, down to {lowest}")
   }
 }
 

@@ -16,8 +16,8 @@ internal fn Board.places_fairly(
   require @latest <= now, i < words.size, k < others.size
   claim succeeds and result
 
-  own = @places(words, now)[i] else return true
-  theirs = @places(others, now)[k] else return true
+  own = @places(words, now)[i]?.number else return true
+  theirs = @places(others, now)[k]?.number else return true
   proof if own < theirs {
     @has_better_place(words[i], own - 1, others[k], theirs - 1, locate(now, @half_life))
   }
@@ -67,7 +67,7 @@ internal fn Board.counts_words_ahead(self, word: Str, now: Moment, ahead: [Text]
         or any other: Text { @tally(other).low(point) <= high < @tally(other).high(point) })
   }
 
-  place = try @places([word], now)[0]
+  place = try @places([word], now)[0]?.number
   proof @has_only_words_ahead(place - 1, word, ahead, point)
   place
 }
