@@ -478,6 +478,11 @@ fn Board.expect_leaders_of(self, plain: PlainBoard, limit: Size, now: Moment) {
   expect leaders == plain.leaders(limit, now)
 }
 
+fn Board.expect_places_of(self, plain: PlainBoard, words: [Str], now: Moment) {
+  places = @places(words, now).map(place => place.map(found => (found.number, found.shared_by)))
+  expect places == words.map(word => plain.place(word, now))
+}
+
 fn Board.expect_word_of(self, plain: PlainBoard, word: Str) {
   expect @word_count() == plain.totals.size and @period == plain.period
   expect @total(word) == plain.total(word)
@@ -497,9 +502,7 @@ fn Board.expect_same_as(self, plain: PlainBoard) {
   for word, _ in plain.totals { @expect_word_of(plain, word) }
   @ledger.expect_every_contender()
   for limit in [1, 100, plain.totals.size] { @expect_leaders_of(plain, limit, @latest + 1h) }
-  for word in plain.totals.keys().last_items(2) {
-    expect @places([word], @latest + 1h)[0]?.number == plain.place(word, @latest + 1h)
-  }
+  for word in plain.totals.keys().last_items(2) { @expect_places_of(plain, [word], @latest + 1h) }
 
   bytes = @save()
   expect bytes == plain.save() and Board.load(bytes).save() == bytes

@@ -87,7 +87,9 @@ simd fn count_ahead(numbers: [u32], ledger: Ledger, changes: [Change], now: Poin
 
 spec fn Board.is_place_of(self, place: Place?, word: Str, now: Point) -> Bool {
   if place is some(found) {
-    @tally(word).units.most > 0 and @has_ahead(found.number - 1, word, now)
+    @tally(word).units.most > 0
+      and @has_ahead(found.number - 1, word, now)
+      and @has_up_to(found.number - 1 + found.shared_by, word, now)
   } else {
     @tally(word).units.most == 0
   }
@@ -102,6 +104,25 @@ spec fn Board.has_ahead(self, count: Int, word: Str, now: Point) -> Bool {
     and every front: List<Text> {
       if @is_front(front, now) and not front.has(word) { front.size <= count }
     }
+}
+
+// The smallest front that has the word has this many words. If there's none, it's in the last place
+// and this is all of the board's words.
+spec fn Board.has_up_to(self, count: Int, word: Str, now: Point) -> Bool {
+  opaque
+  if any front: List<Text> { @is_front_with(front, word, now) } {
+    (any front: List<Text> { @is_front_with(front, word, now) and front.size == count })
+      and every front: List<Text> {
+        if @is_front_with(front, word, now) { front.size >= count }
+      }
+  } else {
+    count == @size()
+  }
+}
+
+// A lower bound of 0 isn't ahead of anything, not even a word that was never mentioned.
+spec fn Board.is_front_with(self, front: [Text], word: Str, now: Point) -> Bool {
+  @is_front(front, now) and front.has(word) and every other in front { @tally(other).low(now) > 0 }
 }
 
 // A *front* is some different words that are each certainly ahead of every word that isn't one of

@@ -175,7 +175,29 @@ test "places agree with the plain board's" (vocabulary: Vocabulary, hours_later:
 
   now = board.latest + hours_later / 2 * 1h
   asked = List.filled_by(rng.below(12), _ => words[rng.below(words.size)])
-  expect board.numbers(asked, now) == asked.map(word => plain.place(word, now))
+  board.expect_places_of(plain, asked, now)
+}
+
+// The chains are from a part in 2^47 of their scores long to many times those scores.
+test "as many words have a place as it says, whichever are asked about" (seed: u64) {
+  var board = Board.new(1h, end_of_time), rng = random.new(seed)
+  board.large_size = rng.below(40)
+  board.add("latest", 1, hour(64))
+  var words = List.filled_by(1 + rng.below(100), n => varied_word(n))
+  (least, spread) = [(1, 300), (1 << 30, 300), (1 << 50, 300), (1 << 62, 1 << 21)][rng.below(4)]
+  for word in words {
+    board.add(word, least + rng.below(spread), hour([0, 0, 64][rng.below(3)]))
+    for _ in 0..[0, 0, 0, 20][rng.below(4)] { board.add(word, 1, hour(-1)) }
+  }
+
+  words.push("latest")
+  now = hour(64 + [0, 0, rng.below(130)][rng.below(3)])
+  places = board.places(words, now)
+  for i, word in words {
+    place = try places[i]
+    expect places.count(other => other?.number == place.number) == place.shared_by
+    expect board.places([word], now) == [place]
+  }
 }
 
 test "a word with a better place is certainly ahead, and truly scores more" (
@@ -195,5 +217,22 @@ test "a word with a better place is certainly ahead, and truly scores more" (
       expect board.compare(word.name, other.name, now) == :ahead
       expect truths[i].compare(truths[k]) > 0
     }
+  }
+}
+
+test "a word's true place is one of those that its place covers" (
+  micros: ShortHalfLife,
+  history: History,
+  wait: Offset,
+) {
+  var board = Board.new(micros * 1us, end_of_time)
+  for said in history { board.hear(said) }
+
+  now = max(board.latest, moment(wait, board.half_life))
+  truths = Word.all.map(word => exact_score(history, word, board.half_life, now))
+  for i, word in Word.all {
+    place = board.places([word.name], now)[0] else continue
+    true_place = 1 + truths.count(other => other.compare(truths[i]) > 0)
+    expect place.number <= true_place <= place.number + place.shared_by - 1
   }
 }

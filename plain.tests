@@ -55,11 +55,12 @@ pub fn PlainBoard.leaders(self, limit: Size, now: Moment) -> List<(Text, Score, 
   })
 }
 
-// Starts with every other word ahead of this one, and takes out any that isn't certainly ahead of
-// all the words that aren't.
-pub fn PlainBoard.place(self, word: Str, now: Moment) -> Int? {
+// Returns a word's place, and how many of the board's words have the same.
+pub fn PlainBoard.place(self, word: Str, now: Moment) -> (Int, Int)? {
   if not @totals.has(word) { return none }
 
+  // Starts with every word ahead of this one, and takes out any that isn't certainly ahead of all
+  // the words that aren't.
   var ahead = @totals.keys().map(other => @score(other, now))
   var rest: List<Score> = [@score(word, now)]
   while rest.pop() is some(score) {
@@ -67,7 +68,15 @@ pub fn PlainBoard.place(self, word: Str, now: Moment) -> Int? {
     ahead.retain(other => other.versus(score) == :ahead)
   }
 
-  ahead.size + 1
+  // It's shared by each word that a chain of close calls leads to.
+  var apart = @totals.keys().map(other => @score(other, now))
+  var chain: List<Score> = [@score(word, now)]
+  while chain.pop() is some(score) {
+    chain.extend(apart.filter(other => other.versus(score) == :too_close))
+    apart.retain(other => other.versus(score) != :too_close)
+  }
+
+  (ahead.size + 1, @totals.size - apart.size)
 }
 
 // Writes the format as README.md describes it.

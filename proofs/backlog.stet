@@ -78,6 +78,24 @@ proof fn Backlog.starts_as(self, before: Backlog, size: Int, word: [u8], window:
   if size > 0 { @starts_as(before, size - 1, word, window) }
 }
 
+internal proof fn Backlog.has_units_in_order(self, word: [u8], window: Window) {
+  claim 0 <= @units_of(word, window).least <= @units_of(word, window).most
+
+  @has_shares_in_order(@mentions.size, word, window)
+}
+
+proof fn Backlog.has_shares_in_order(self, size: Int, word: [u8], window: Window) {
+  units = @units_among(@places(), size, word, window)
+  claim 0 <= units.least <= units.most
+
+  if 0 < size <= @mentions.size {
+    point = locate(@mentions[size - 1].at, window.half_life)
+    weight = @mentions[size - 1].count * powers.power_units(point.exponent)
+    @has_shares_in_order(size - 1, word, window)
+    total.rounding_keeps_order(Units { least: weight, most: weight }, window.period - point.period)
+  }
+}
+
 proof fn Backlog.has_nothing_at_no_places(self, size: Int, word: [u8], window: Window) {
   claim @units_among(0, size, word, window) == Units {}
 

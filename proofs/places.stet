@@ -135,20 +135,20 @@ proof fn Board.has_no_larger_front(
     prove end <= first
     prove every word in front { words[..end].has(word) } by {
       @is_before_or_below(word, end, numbers, bar, field, now)
-      @has_bounds_in_order(word, field, now)
+      @has_bounds_in_order(word, now)
     }
 
     pigeonhole(front, word => word, words[..end])
   }
 }
 
-proof fn Board.has_bounds_in_order(self, word: Text, field: Field, now: Point) {
-  require @has_field(field), @period <= now.period
-  claim @tally(word).low(now) <= @tally(word).high(now)
+proof fn Board.has_bounds_in_order(self, word: Text, now: Point) {
+  require @period <= now.period
+  claim 0 <= @tally(word).low(now) <= @tally(word).high(now)
 
-  @has_number_for(word, field)
-  field.finds(word)
-  @ledger.has_units_in_order(field.number_of(word))
+  @ledger.has_units_in_order(@ledger.words.catalog().number_of(word))
+  @backlog.has_units_in_order(word, @window)
+  unfold @ledger.units_of(word)
   scores.low_is_at_most_high(@tally(word).units, @period, now)
 }
 
@@ -194,7 +194,7 @@ proof fn Board.gives_place(
   level = word_for(numbers[at], field)
   @has_word_at(at, numbers, bar, field, now)
   prove @tally(level).high(now) == @tally(word).high(now)
-  @has_bounds_in_order(word, field, now)
+  @has_bounds_in_order(word, now)
 
   ahead = numbers[..first].map(number => word_for(number, field))
   @has_front_before(first, numbers, bar, field, now)

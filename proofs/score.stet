@@ -61,7 +61,7 @@ internal proof fn high_keeps_order(a: Units, b: Units, period: Int, now: Point) 
 
 internal proof fn low_is_at_most_high(units: Units, period: Int, now: Point) {
   require 0 <= units.least <= units.most
-  claim low_units(units, period, now) <= high_units(units, period, now)
+  claim 0 <= low_units(units, period, now) <= high_units(units, period, now)
 
   periods = now.period - period
   total.rounding_keeps_order(units, periods)
