@@ -1,11 +1,7 @@
 # Notes
 
 ## Open questions about the spec
-- **What place does a word get when it's too close to call against another?** The ticket counts the
-  words that score more, but a better place declares a word ahead, which rule 3 forbids if their
-  bounds overlap. So those two share a place, and so does any word that overlaps either, and so on.
-  The ends of such a chain share a place even if `compare` can tell them apart. That mostly affects
-  words that have nearly faded away. Placing them apart would need an exception to rule 3.
+None.
 
 ## What must always hold
 1. A word's score never rises without a new mention of that word, or a merge with a board that has
@@ -31,8 +27,13 @@
 15. A word's place doesn't depend on which other words are asked about, and asking changes nothing.
 16. No run of README.md's daily job that succeeds loses its mentions, and none fails because it had
     to wait for another.
+17. If a word is in place P, which N words share, then its true place is from P to P + N - 1. That's
+    one more than the number of words that truly score more.
+18. Exactly N of the board's words are in that place, whichever words are asked about.
 
 ## Other rules
+- Words that are too close to call share a place, and so do whole chains of them, even where one
+  word's late mentions make the chain.
 - Words are compared byte for byte, so "Rizz" and "rizz" are two words. The empty text is a word.
 - A word may be of any length, and a long one costs time only for its own bytes.
 - A count of 0 isn't a mention, so it changes nothing and is never refused.

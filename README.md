@@ -47,7 +47,7 @@ demo/main.stet is a longer example. Build it with `stet build demo/main.stet -o 
 | `score(word, now)` | Returns the bounds `low` and `high`. `estimate()` gives one float, and `to_fixed(places)` prints the bounds, rounded outward. |
 | `compare(word, other, now)` | Returns `:ahead`, `:behind` or `:too_close`. |
 | `leaders(limit, now)` | Lists the words with the highest upper bounds. Equal totals go by spelling. `is_clear` says that a word is certainly ahead of every word that isn't listed above it. |
-| `places(words, now)` | Returns each word's place among all of the board's words, in the order that you asked, or `none` if it was never mentioned. |
+| `places(words, now)` | Returns each word's `Place { number, shared_by }` among all of the board's words, in the order that you asked, or `none` if it was never mentioned. |
 | `total(word)` | Returns the raw sum at the current landmark, and how much it has dropped. |
 | `save()` | Returns the board as bytes, and changes nothing. |
 | `Board.load(bytes)` | Returns the board that was saved. It fails with an `Unloadable`, which is `:not_a_board`, `:unknown_version(version)` or `:damaged`. |
@@ -62,14 +62,20 @@ in place 1, and equal scores share a place, as in a race: 1, 2, 2, 4. Spelling p
 nor does which other words you ask about. You may ask about a word twice, or about none. Ask about
 all your words in one call, since each call looks at the whole board.
 
+**Read a place's `number` together with its `shared_by`,** which is how many of the board's words
+have it. That counts the word itself and those that you didn't ask about, so a word that's alone has
+1. The word's true place is from `number` to `number + shared_by - 1`, so you can print "joint 2nd
+of 2", or "2 to 3".
+
 **Words that are too close to call share a place too,** since a better place would declare one of
 them ahead. So does any word that's too close to call against either, and so on, even if `compare`
 can tell the two ends of that chain apart. They all get the best of their places. So a word with a
 better place is always certainly ahead, and no word has a worse place than one that scores less.
 
 That takes scores that agree to about 14 digits, or that have nearly faded away. In the year that's
-timed below, the 1.2 million words that score under about 6 * 10^-16 share the last place. Places
-don't otherwise change as time passes, but read far enough ahead, every word is in place 1.
+timed below, the 1.2 million words that score under about 6 * 10^-16 share the last place. One word
+with many mentions from before the landmark can make a chain too, since they widen its bounds.
+Places don't otherwise change as time passes, but read far enough ahead, every word shares place 1.
 
 ## The cutoff
 The package has no clock, so you say which dates to believe. A mention that's dated after the cutoff

@@ -24,13 +24,14 @@ part proofs/tally
 
 import cursor { Cursor }
 import parallel
+import u128 { U128 }
 import ./backlog { Backlog, Change, are_changes_to }
 import ./envelope
 import ./fixed
 import ./key { Key, is_word, key_of, keys_agree, text_has_text_bytes }
 import ./ledger { Ledger }
 import ./powers
-import ./ranking { Field, Standing }
+import ./ranking { Cut, Field, Standing }
 import ./records { Entry, Heading, entry_bytes, heading_bytes }
 import ./score as scores { Truth }
 import ./timeline { Point, Window, locate }

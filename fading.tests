@@ -374,7 +374,7 @@ test "a ranking down to a bar has the leaders' totals, as far as that bar" (
   board = crowded_board(vocabulary, seed)
   bar = board.total(nth_word(n % vocabulary)).most()
   changes = board.backlog.changes(board.ledger, board.window)
-  numbers = ranking.down_to(board.ledger, changes, bar)
+  numbers = ranking.down_to(board.ledger, changes, ranking.cut_at(board.ledger, changes, bar))
   mosts = board.leaders(vocabulary, board.latest).map(leader => board.total(leader.word).most())
   expect numbers.map(number => ranking.total_of(number, board.ledger, changes).most())
     == mosts.filter(most => most >= bar)

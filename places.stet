@@ -11,8 +11,8 @@ part of fading
 pub data Place { number: Int, shared_by: Int }
 
 // Returns each word's place, in the order that they're given, or none if it was never mentioned. A
-// place is one more than the number of words that score more. Words that are equal or too close to
-// call share one.
+// place's number is one more than the number of words that score more. Words that are equal or too
+// close to call share one.
 pub fn Board.places(self, words: [Str], now: Moment) -> List<Place?> fails TooEarly {
   claim fails == (now < @latest)
   claim if succeeds {
@@ -22,15 +22,13 @@ pub fn Board.places(self, words: [Str], now: Moment) -> List<Place?> fails TooEa
 
   point = @reading_point(now)
 
-  // No word's place depends on those below it, so the ranking stops at the lowest that's wanted.
   mosts = words.map(word => @total(word).most())
   prove every i, word in words { mosts[i].units() == @tally(word).units.most }
-  bar = mosts.filter(most => most != Fixed {}).min() else return List.filled(words.size, none)
+  lowest = mosts.filter(most => most != Fixed {}).min() else return List.filled(words.size, none)
 
   changes = @backlog.changes(@ledger, @window)
-  spec field = Field { ledger: @ledger, changes }
-  numbers = ranking.down_to(@ledger, changes, bar)
-  ahead = count_ahead(numbers, @ledger, changes, point)
+  numbers = ranking.down_to(@ledger, changes, cut_below(lowest, @ledger, changes, point))
+  starts = place_starts(numbers, @word_count(), @ledger, changes, point)
 
   var places = List<Place?>()
   for i, most in mosts {
@@ -42,47 +40,58 @@ pub fn Board.places(self, words: [Str], now: Moment) -> List<Place?> fails TooEa
     }
 
     at = ranking.count_above(numbers, @ledger, changes, most)
-    proof @finds_level(words[i], at, numbers, bar, field, point)
-    proof @gives_place(words[i], ahead[at], at, numbers, bar, field, point)
-    places.push(Place { number: Int(ahead[at]) + 1, shared_by: 1 })
+    next = starts.partition_point(start => start <= at)
+    ahead = Int(starts[next - 1])
+    places.push(Place { number: ahead + 1, shared_by: starts[next] - ahead })
   }
 
   places
 }
 
-// Returns how many words have a better place than each word of a ranking.
-simd fn count_ahead(numbers: [u32], ledger: Ledger, changes: [Change], now: Point) -> List<u32> {
-  spec field = Field { ledger, changes }
+// The bars to try, as fractions of the lowest total that's wanted. The first is below a short chain
+// of close calls, and the second is below a chain of millions, unless their bounds are unusually
+// wide.
+const bar_fractions = [U128 { high: u64.max_value() <<% 22 }, U128 { high: u64.max_value() <<% 44 }]
 
-  proved require are_changes_to(changes, ledger)
-  claim result.size == numbers.size
-  claim every at, ahead in result { is_start_for(ahead, at, numbers, field, now) }
+// Picks the words to rank. No place depends on the words below it, so these needn't go much further
+// down than `lowest`, but they can't end partway through a place unless that's known to be the
+// last.
+fn cut_below(lowest: Fixed, ledger: Ledger, changes: [Change], now: Point) -> Cut {
+  unit = Fixed { word0: 1 }
+  for fraction in bar_fractions {
+    cut = ranking.cut_at(ledger, changes, max(lowest.scaled(fraction), unit))
+    above = scores.read_score(Total { period: ledger.period, sum: cut.least }, now)
+    below = scores.read_score(Total { period: ledger.period, sum: cut.next }, now)
+    if above.low > below.high or above.low == Fixed {} { return cut }
+  }
 
+  ranking.cut_at(ledger, changes, unit)
+}
+
+// Returns where each place starts in the ranking of such a cut, and then where the last one ends.
+simd fn place_starts(
+  numbers: [u32],
+  word_count: Size,
+  ledger: Ledger,
+  changes: [Change],
+  now: Point,
+) -> List<u32> {
   decay = scores.decay_at(now.exponent)
-  var counts = List<u32>(), ahead: u32 = 0, lowest = Fixed {}
-  counts.reserve_exact(numbers.size)
+  var starts = List<u32>(), lowest = Fixed {}
+  starts.reserve_exact(numbers.size + 1)
   for at, number in numbers {
-    invariant counts.size == at and ahead == (counts.last() else 0)
-
-    // `lowest` is the least of the lower bounds so far.
-    invariant every k in 0..at { lowest.units() <= low_at(k, numbers, field, now) }
-    invariant at == 0 or any k in 0..at { lowest.units() == low_at(k, numbers, field, now) }
-
     if numbers.get(at + 16) is some(later) { ledger.words.cells.prefetch(later) }
 
     // A new place starts at a word that's certainly behind all of those before it.
     total = ranking.total_of(number, ledger, changes)
     score = scores.decayed_score(total.moved_to(now.period), decay)
-    prove score.low.units() == low_at(at, numbers, field, now)
-    prove score.high.units() == high_at(at, numbers, field, now)
-    prove starts_place(at, numbers, field, now) == (at == 0 or score.high < lowest)
-    if score.high < lowest { ahead = u32(at) }
+    if at == 0 or score.high < lowest { starts.push(u32(at)) }
     if at == 0 or score.low < lowest { lowest = score.low }
-    prove is_start_for(ahead, at, numbers, field, now)
-    counts.push(ahead)
   }
 
-  counts
+  // No word is certainly behind a lower bound of 0, so all the rest share that place.
+  starts.push(u32(if lowest == Fixed {} { word_count } else { numbers.size }))
+  starts
 }
 
 spec fn Board.is_place_of(self, place: Place?, word: Str, now: Point) -> Bool {

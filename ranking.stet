@@ -196,17 +196,57 @@ fn highest(ledger: Ledger, wanted: Size) -> List<u32> {
   highest_of(ledger, wanted, :everyone)
 }
 
-// Returns the numbers of all the words whose upper bounds are `bar` or more, highest first, and
-// numbered as `highest_with` does. Ties are left in any order, which is far quicker if millions
-// tie.
-internal fn down_to(ledger: Ledger, changes: [Change], bar: Fixed) -> List<u32> {
+// The words whose upper bounds reach a bar, and how near they come to the others.
+internal data Cut {
+  bar: Fixed,
+  tickets: List<Ticket>,
+
+  // The lowest of their sums.
+  least: Fixed,
+
+  // None of the others has a higher upper bound than this.
+  next: Fixed,
+}
+
+// Finds those words, and numbers them as `highest_with` does.
+internal fn cut_at(ledger: Ledger, changes: [Change], bar: Fixed) -> Cut {
   spec field = Field { ledger, changes }
 
-  claim field.has_down_to(result, bar.units())
+  claim result.bar == bar and field.is_cut_by(result)
+
+  mask = mask_for(u32(ledger.size() + changes.size))
+  changed = changes.filter_map(change => change.number)
+  var tickets = List<Ticket>(), least = Fixed {}, next = Fixed {}
+  for number in 0..u32(ledger.size() + changes.size) {
+    invariant field.lists_reaching(numbers_in(tickets, mask), bar.units(), number)
+
+    total = total_of(number, ledger, changes)
+    most = total.most()
+    prove field.reaches(number, bar.units()) == (most >= bar and not changed.has(number))
+    proof joins(~most.grade(), number, mask)
+    if most < bar {
+      next = max(next, most)
+    } else if not changed.has(number) {
+      if tickets.is_empty() or total.sum < least { least = total.sum }
+      tickets.push(ticket_for(number, most, mask))
+    }
+  }
+
+  Cut { bar, tickets, least, next }
+}
+
+// Returns the numbers of a cut's words, highest first. Ties are left in any order, which is far
+// quicker if millions tie.
+internal fn down_to(ledger: Ledger, changes: [Change], take cut: Cut) -> List<u32> {
+  spec field = Field { ledger, changes }
+  spec bar = (old cut).bar.units()
+
+  proved require field.is_cut_by(cut)
+  claim field.has_down_to(result, bar)
   claim every number in result { has_most(number, ledger, changes) }
 
   mask = mask_for(u32(ledger.size() + changes.size))
-  var tickets = tickets_down_to(ledger, changes, bar, mask)
+  var tickets = take cut.tickets
   spec unsorted = tickets
   sort_u64s(edit tickets)
   proof field.starts_runs(tickets, unsorted, mask)
@@ -224,35 +264,8 @@ internal fn down_to(ledger: Ledger, changes: [Change], bar: Fixed) -> List<u32> 
     start = end
   }
 
-  proof field.ends_runs(numbers, tickets, unsorted, bar.units(), mask)
+  proof field.ends_runs(numbers, tickets, unsorted, bar, mask)
   numbers
-}
-
-inline fn tickets_down_to(
-  ledger: Ledger,
-  changes: [Change],
-  bar: Fixed,
-  mask: u64,
-) -> List<Ticket> {
-  spec field = Field { ledger, changes }
-
-  proved require is_mask(mask), ledger.size() + changes.size <= mask
-  claim field.lists_reaching(numbers_in(result, mask), bar.units(), ledger.size() + changes.size)
-  claim every next in result { field.has_ticket(next, mask) }
-  claim every number in numbers_in(result, mask) { has_most(number, ledger, changes) }
-
-  changed = changes.filter_map(change => change.number)
-  var tickets = List<Ticket>()
-  for number in 0..u32(ledger.size() + changes.size) {
-    invariant field.lists_reaching(numbers_in(tickets, mask), bar.units(), number)
-
-    most = most_of(number, ledger, changes)
-    prove field.reaches(number, bar.units()) == (most >= bar and not changed.has(number))
-    proof joins(~most.grade(), number, mask)
-    if most >= bar and not changed.has(number) { tickets.push(ticket_for(number, most, mask)) }
-  }
-
-  tickets
 }
 
 fn sort_by_total(edit numbers: [u32], ledger: Ledger, changes: [Change]) {

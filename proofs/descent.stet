@@ -31,6 +31,11 @@ internal spec fn Field.has_down_to(self, numbers: [u32], bar: Int) -> Bool {
     and @descends_to(numbers.size, numbers)
 }
 
+internal spec fn Field.is_cut_by(self, cut: Cut) -> Bool {
+  size = @ledger.size() + @changes.size
+  @lists_reaching(numbers_in(cut.tickets, mask_for(u32(size))), cut.bar.units(), size)
+}
+
 spec fn Field.has_ticket(self, next: Ticket, mask: u64) -> Bool {
   opaque
   any most: Fixed {

@@ -15,6 +15,18 @@ fn check(holds: Bool, what: Str) {
 
 fn place(number: Int, shared_by: Int) -> Place? { Place { number, shared_by } }
 
+// A busy machine can slow any one run, so this returns the best of several.
+fn time<E>(work: fn() fails E) -> Duration fails E {
+  var best = 1h
+  for _ in 0..5 {
+    began = Clock.monotonic()
+    work()
+    best = min(best, Clock.monotonic() - began)
+  }
+
+  best
+}
+
 fn check_a_million_counts() {
   var board = Board.new(24h, thursday)
   for n in 1..=1_000_000 { board.add("w{n}", n, monday) }
@@ -37,13 +49,36 @@ fn time_places(board: Board, expected: fn(Int) -> Place?) -> Duration {
   words = List.filled_by(board.word_count() / 10_000, n => "word {10_000 * n}")
   began = Clock.monotonic()
   places = board.places(words, board.latest)
-  time = Clock.monotonic() - began
+  taken = Clock.monotonic() - began
   for n, word in words { check(places[n] == expected(10_000 * n), word) }
-  time
+  taken
+}
+
+// Counting who shares the first place shouldn't mean ranking the words that are far below it.
+fn check_chains_at_the_top() {
+  var board = Board.new(24h, thursday)
+  for n in 0..1_000_000 { board.add("w{n}", 1 + n * 7919 % 1_000_000, monday) }
+  ranking = time(() => check(board.places(["w0"], monday) == [place(1_000_000, 1)], "w0 is last"))
+
+  for size in [2, 10_000] {
+    for n in 0..size {
+      board.add("top {size} {n}", (1 << 50) + size * 1000 - n, monday)
+    }
+
+    top = time(() => check(board.places(["top {size} 0"], monday) == [place(1, size)], "a chain"))
+    check(top < ranking, "a chain at the top is quicker than the whole board")
+  }
+
+  faded = time(() => {
+    check(board.places(["top 2 0"], monday + 200 * 24h) == [place(1, 1_010_002)], "all have faded")
+  })
+
+  check(faded < ranking, "words that have faded away needn't be ranked to be counted")
 }
 
 fn main() {
   check_a_million_counts()
+  check_chains_at_the_top()
 
   size = 3_750_000
   third = size / 3
@@ -56,7 +91,7 @@ fn main() {
   // slow any one run, so there are several tries.
   ties = List.filled_by(3, _ => time_places(board, n => place(1 + (2 - n % 3) * third, third)))
   Console.print("millions that tie and start alike: {ties[0].ms()} ms")
-  check(ties.any(time => time < 3 * adding), "ties take no longer")
+  check(ties.any(taken => taken < 3 * adding), "ties take no longer")
 
   // Now each word's bounds overlap those of just a few words on either side.
   board = Board.new(24h, thursday)
