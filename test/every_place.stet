@@ -1,0 +1,41 @@
+// Checks that asking for every word's place takes at most four times as long as asking for every
+// word's score. This is a script because time is simulated in a test.
+
+import fading { Board, Place, end_of_time }
+import random
+
+const monday = Moment.from_seconds(1_799_020_800)
+
+// A busy machine can slow any one run, so there are several tries.
+fn check_speed(board: Board, words: [Str], what: Str) {
+  var report = ""
+  for _ in 0..3 {
+    began = Clock.monotonic()
+    scored = words.count(word => board.score(word, board.latest).high.word0 % 2 == 0)
+    middle = Clock.monotonic()
+    placed = board.places(words, board.latest).size
+    (scores, places) = (middle - began, Clock.monotonic() - middle)
+    report = "{what}: {placed} places in {places.ms()} ms, and scores in {scores.ms()} ms"
+    Console.print("{report} ({scored} even)")  // The count keeps the scores from being left out.
+    if places <= 4 * scores { return }
+  }
+
+  Log.line("too slow on {report}")
+  panic("places took over four times as long as scores")
+}
+
+fn check_millions_of_counts() {
+  size = 3_750_000
+  var board = Board.new(24h, end_of_time), numbers = List.filled_by(size, n => n + 1)
+  for n in numbers { board.add("w{n}", n, monday) }
+
+  var rng = random.new(1)
+  rng.shuffle(edit numbers)
+  words = numbers.map(n => "w{n}")
+  check_speed(board, words, "millions of counts")
+  for i, place in board.places(words, monday) {
+    if place != Place { number: size + 1 - numbers[i], shared_by: 1 } { panic("a place is wrong") }
+  }
+}
+
+fn main() { check_millions_of_counts() }
