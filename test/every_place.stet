@@ -2,7 +2,7 @@
 // word's score. This is a script because time is simulated in a test.
 
 import fading { Board, Place, end_of_time }
-import random
+import random { Rng }
 
 const monday = Moment.from_seconds(1_799_020_800)
 
@@ -38,4 +38,41 @@ fn check_millions_of_counts() {
   }
 }
 
-fn main() { check_millions_of_counts() }
+// A board on which few or many words tie, have faded away or came late.
+data Case {
+  size: Size,
+  prefix: Str,
+  counts: Int,
+  span: Duration,
+
+  // Whether each word is asked about twice, along with one that was never mentioned.
+  asks_more: Bool,
+}
+
+fn draw(edit rng: Rng) -> Case {
+  Case {
+    size: [20_000, 200_000, 1_000_000][rng.below(3)],
+    prefix: ["w", "https://example.org/"][rng.below(2)],
+    counts: [1, 1000, 1 << 30][rng.below(3)],
+    span: [1us, 24h, 365 * 24h][rng.below(3)],
+    asks_more: rng.chance(0.5),
+  }
+}
+
+fn Case.check(self, edit rng: Rng) {
+  var board = Board.new(24h, end_of_time), words = List<Text>()
+  for n in 0..@size {
+    board.add("{@prefix}{n}", 1 + rng.below(@counts), monday - rng.below(@span.micros()) * 1us)
+    words.push("{@prefix}{n}")
+    if @asks_more { words.extend(["{@prefix}{n}", "{@prefix}{@size + n}"]) }
+  }
+
+  rng.shuffle(edit words)
+  check_speed(board, words, "{self}")
+}
+
+fn main() {
+  var rng = random.new(1)
+  for _ in 0..12 { draw(edit rng).check(edit rng) }
+  check_millions_of_counts()
+}
