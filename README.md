@@ -214,7 +214,8 @@ million different words. On a server's Xeon with four cores, the package's calls
 
 The places of a few hundred words take 0.3 s and under 50 MB, wherever they stand, and 0.04 s if
 they're all near the top. That's on one core, and exact ties don't slow it. It does take about 7 s
-if millions of different scores all agree to ten digits.
+if millions of different scores all agree to ten digits. Every word's place takes about as long as
+every word's score.
 
 Saving that board takes 0.3 s and gives 83 MB, about half of what it takes in memory. Loading it
 takes 0.9 s, and merging it into another about 1.5 s. A merge takes time only for the words that it
@@ -328,7 +329,8 @@ integers and its CRC.
 - That a small merge into a large board is quick, even if it moves the landmark
   (test/two_boards.stet).
 - That the daily job runs as shown, and that runs of it that overlap all count (test/readme.sh).
-- That places are quick when millions of words tie (test/places.stet).
+- That places are quick when millions of words tie or have faded (test/places.stet), and that every
+  word's place takes at most four times as long as every word's score (test/every_place.stet).
 - Printing, `estimate` and `to_float`.
 - That one very long word doesn't slow the work on the others (test/long_word.stet).
 - That the tables are right to their last bit. The proof only needs a part in 2^55.

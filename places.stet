@@ -22,30 +22,26 @@ pub fn Board.places(self, words: [Str], now: Moment) -> List<Place?> fails TooEa
 
   point = @reading_point(now)
 
-  mosts = words.map(word => @total(word).most())
-  prove every i, word in words { mosts[i].units() == @tally(word).units.most }
-  lowest = mosts.filter(most => most != Fixed {}).min() else return List.filled(words.size, none)
-
   changes = @backlog.changes(@ledger, @window)
+  (asked, lowest) = find_all(words, @ledger, changes)
+  if lowest == Fixed {} { return List.filled(words.size, none) }
+
   numbers = ranking.down_to(@ledger, changes, cut_below(lowest, @ledger, changes, point))
-  starts = place_starts(numbers, @word_count(), @ledger, changes, point)
+  chart = chart_of(numbers, @word_count(), @ledger, changes, point)
+  asked.map(number => chart.place_of(try number))
+}
 
-  var places = List<Place?>()
-  for i, most in mosts {
-    invariant places.size == i and every k in 0..i { @is_place_of(places[k], words[k], point) }
-
-    if most == Fixed {} {
-      places.push(none)
-      continue
-    }
-
-    at = ranking.count_above(numbers, @ledger, changes, most)
-    next = starts.partition_point(start => start <= at)
-    ahead = Int(starts[next - 1])
-    places.push(Place { number: ahead + 1, shared_by: starts[next] - ahead })
+// Returns each word's number, and the lowest of their totals, which is 0 if none was mentioned.
+simd fn find_all(words: [Str], ledger: Ledger, changes: [Change]) -> (List<u32?>, Fixed) {
+  var numbers = List<u32?>(), lowest = Fixed {}
+  for word in words {
+    number = ranking.find(word, ledger, changes)
+    most = if number is some(found) { ranking.most_of(found, ledger, changes) } else { Fixed {} }
+    numbers.push(if most == Fixed {} { none } else { number })
+    if lowest == Fixed {} or Fixed {} < most < lowest { lowest = most }
   }
 
-  places
+  (numbers, lowest)
 }
 
 // The bars to try, as fractions of the lowest total that's wanted. The first is below a short chain
@@ -68,30 +64,48 @@ fn cut_below(lowest: Fixed, ledger: Ledger, changes: [Change], now: Point) -> Cu
   ranking.cut_at(ledger, changes, unit)
 }
 
-// Returns where each place starts in the ranking of such a cut, and then where the last one ends.
-simd fn place_starts(
+// The places of the words of such a cut.
+data Chart {
+  // Where each place starts in their ranking, and then where the last one ends.
+  starts: List<u32>,
+
+  // Which of those places each word is in, by its number.
+  by_number: List<u32>,
+}
+
+inline fn Chart.place_of(self, number: u32) -> Place {
+  at = Int(@by_number[number])
+  Place { number: Int(@starts[at]) + 1, shared_by: Int(@starts[at + 1]) - @starts[at] }
+}
+
+simd fn chart_of(
   numbers: [u32],
   word_count: Size,
   ledger: Ledger,
   changes: [Change],
   now: Point,
-) -> List<u32> {
+) -> Chart {
   decay = scores.decay_at(now.exponent)
-  var starts = List<u32>(), lowest = Fixed {}
+  var starts = List<u32>(), by_number = List.filled(ledger.size() + changes.size, u32(0))
+  var lowest = Fixed {}
   starts.reserve_exact(numbers.size + 1)
   for at, number in numbers {
-    if numbers.get(at + 16) is some(later) { ledger.words.cells.prefetch(later) }
+    if numbers.get(at + 16) is some(later) {
+      ledger.words.cells.prefetch(later)
+      by_number.prefetch(later)
+    }
 
     // A new place starts at a word that's certainly behind all of those before it.
     total = ranking.total_of(number, ledger, changes)
     score = scores.decayed_score(total.moved_to(now.period), decay)
     if at == 0 or score.high < lowest { starts.push(u32(at)) }
     if at == 0 or score.low < lowest { lowest = score.low }
+    by_number[number] = u32(starts.size - 1)
   }
 
   // No word is certainly behind a lower bound of 0, so all the rest share that place.
   starts.push(u32(if lowest == Fixed {} { word_count } else { numbers.size }))
-  starts
+  Chart { starts, by_number }
 }
 
 spec fn Board.is_place_of(self, place: Place?, word: Str, now: Point) -> Bool {

@@ -10,7 +10,7 @@ import parallel
 import sorted/numbers { sort_u64s }
 import ./backlog { Change, are_changes_to, has_change }
 import ./fixed { Fixed }
-import ./key { Key, is_word, leading, leading_keeps_order }
+import ./key { Key, is_word, key_of, leading, leading_keeps_order }
 import ./ledger { Ledger, is_listed }
 import ./total { Total, Units }
 
@@ -243,7 +243,6 @@ internal fn down_to(ledger: Ledger, changes: [Change], take cut: Cut) -> List<u3
 
   proved require field.is_cut_by(cut)
   claim field.has_down_to(result, bar)
-  claim every number in result { has_most(number, ledger, changes) }
 
   mask = mask_for(u32(ledger.size() + changes.size))
   var tickets = take cut.tickets
@@ -286,19 +285,20 @@ inline fn is_higher(a: u32, b: u32, ledger: Ledger, changes: [Change]) -> Bool {
   most_of(a, ledger, changes) > most_of(b, ledger, changes)
 }
 
-// Returns how many words of such a ranking have a higher upper bound than this.
-internal fn count_above(numbers: [u32], ledger: Ledger, changes: [Change], most: Fixed) -> Size {
-  spec field = Field { ledger, changes }
+// Returns a word's number in a ranking, or none if it was never mentioned.
+internal inline fn find(word: Str, ledger: Ledger, changes: [Change]) -> u32? {
+  key = key_of(word)
+  stored = ledger.words.find(key, key.hash(), word)
+  changed = if stored is none {
+    changes.find_where(change => change.word == word)
+  } else {
+    changes.find_where(change => change.number == stored)
+  }
 
-  proved require every number in numbers { has_most(number, ledger, changes) }
-  claim result <= numbers.size
-  claim result == 0 or field.most(numbers[result - 1]) > most.units()
-  claim result == numbers.size or field.most(numbers[result]) <= most.units()
-
-  numbers.partition_point(number => most_of(number, ledger, changes) > most)
+  if changed is some(i) { u32(ledger.size() + i) } else { stored }
 }
 
-inline fn most_of(number: u32, ledger: Ledger, changes: [Change]) -> Fixed {
+internal inline fn most_of(number: u32, ledger: Ledger, changes: [Change]) -> Fixed {
   claim result.units() == Field { ledger, changes }.most(number)
 
   total_of(number, ledger, changes).most()
