@@ -91,7 +91,42 @@ fn Case.check(self) {
   panic("a long word slowed the others")
 }
 
+// Returns how long the quickest of several runs takes.
+fn best_time<E>(work: fn() fails E) -> Duration fails E {
+  var best = 1h
+  for _ in 0..5 {
+    began = Clock.monotonic()
+    work()
+    best = min(best, Clock.monotonic() - began)
+  }
+
+  best
+}
+
+fn time_top_ten(board: Board) -> Duration {
+  expected = List.filled_by(10, n => "w{20_000 - n}")
+  best_time(() => {
+    for _ in 0..1000 {
+      if board.leaders(10, now).map(leader => leader.word) != expected { panic("the top ten") }
+    }
+  })
+}
+
+fn check_top_ten() {
+  var board = Board.new(24h, end_of_time)
+  for n in 1..=20_000 { board.add("w{n}", n, now) }
+  before = time_top_ten(board)
+  board.add("!".repeat(long_size), 1, now)
+  after = time_top_ten(board)
+  if after <= 3 * before { return }
+
+  Log.line("the top ten took {before.ms()} ms before the long word came, and {after.ms()} ms after")
+  panic("a long word slowed the leaders")
+}
+
 fn main() {
+  check_top_ten()
+
   var rng = random.new(1)
   for _ in 0..150 { draw(edit rng).check() }
 
