@@ -1,6 +1,6 @@
 // Checks that one very long word doesn't slow the work on all the others. A call may go through its
-// bytes a few times, but not once for each word that it meets. This is a script because time is
-// simulated in a test.
+// bytes a few times, but not once for each word that it meets, and a reading that has no use for it
+// may not at all. This is a script because time is simulated in a test.
 
 import fading { Board, end_of_time }
 import random { Rng }
@@ -124,10 +124,82 @@ fn check_top_ten() {
   panic("a long word slowed the leaders")
 }
 
+type Reading = word_count | total | score | compare | leaders | places
+
+// A board with an odd word that's either last or just left off the top ten.
+data Bystander {
+  prefix: Str,
+  others: Size,
+  is_eleventh: Bool,
+
+  // Whether the odd word is mentioned before all the others, and how many times after them.
+  is_known: Bool,
+  mentions: Size,
+
+  // How many mentions of other words come after that.
+  since: Size,
+}
+
+fn Bystander.board(self, odd_size: Size) -> Board {
+  odd = "{@prefix}9" + "!".repeat(odd_size)
+  var board = Board.new(24h, end_of_time)
+  if @is_known { board.add(odd, 1, now) }
+  for n in 0..@others {
+    board.add("{@prefix}{n}", if n < 10 { 1000 } else { 10 }, now)
+  }
+
+  for _ in 0..@mentions {
+    board.add(odd, if @is_eleventh { 20 } else { 1 }, now)
+  }
+
+  for n in 0..@since { board.add("{@prefix}{n % 10}", 1, now) }
+  board
+}
+
+fn Bystander.time(self, board: Board, reading: Reading) -> Duration {
+  word = "{@prefix}3"
+  best_time(() => {
+    for _ in 0..20 {
+      is_right = match reading {
+        :word_count => board.word_count() == @others + 1
+        :total => board.total(word).dropped == 0
+        :score => board.score(word, now).estimate() > 999.0
+        :compare => board.compare(word, "never mentioned", now) == :ahead
+        :leaders => board.leaders(10, now).all(leader => leader.word.size == @prefix.size + 1)
+        :places => board.places([word], now)[0] is not none
+      }
+
+      if not is_right { panic("a reading is wrong") }
+    }
+  })
+}
+
+// Going through the long word's bytes twenty times would take several milliseconds.
+fn Bystander.check(self) {
+  (short, long) = (@board(20), @board(long_size))
+  for reading in Reading.all {
+    if [1, 2, 3].any(_ => @time(long, reading) <= 2 * @time(short, reading) + 100us) { continue }
+    Log.line("the long word slowed {reading}, in {self}")
+    panic("a long word slowed a reading")
+  }
+}
+
 fn main() {
+  var rng = random.new(1)
+  for _ in 0..60 {
+    Bystander {
+      prefix: ["", "https://example.org/"][rng.below(2)],
+      others: [300, 3000, 9000, 12_000][rng.below(4)],
+      is_eleventh: rng.chance(0.5),
+      is_known: rng.chance(0.5),
+      mentions: 1 + rng.below(3),
+      since: [0, rng.below(40)][rng.below(2)],
+    }.check()
+  }
+
   check_top_ten()
 
-  var rng = random.new(1)
+  rng = random.new(1)
   for _ in 0..150 { draw(edit rng).check() }
 
   // The long word is the best that's left off a short list, so every other word is compared to it.
