@@ -35,7 +35,9 @@ None.
 - Words that are too close to call share a place, and so do whole chains of them, even where one
   word's late mentions make the chain.
 - Words are compared byte for byte, so "Rizz" and "rizz" are two words. The empty text is a word.
-- A word may be of any length, and a long one costs time only for its own bytes.
+- A word may be of any length, and a long one costs time only for its own bytes. It doesn't slow a
+  reading that neither asks about it nor returns it, however lately it was mentioned, unless that
+  must tell two long words apart.
 - A count of 0 isn't a mention, so it changes nothing and is never refused.
 - A word that was never mentioned scores exactly 0. One that was keeps an upper bound above 0.
 - The landmark moves by the timestamps of the counted mentions alone, and not by the size of the

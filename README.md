@@ -229,7 +229,9 @@ returned takes about 110, so ranking every word needs far more memory than the b
   bytes more, and is slower. So is every total that changes once the landmark has moved about a
   million times, or 200,000 if it jumps five periods or more at a time.
 - On a large board the last few mentions wait in a *backlog*, so that their memory is fetched
-  together. Every reading includes them, which makes `word_count` take up to 32 lookups.
+  together. Every reading includes them, which makes `word_count` take up to 32 lookups. A word of
+  over 1,024 bytes never waits. So a long word doesn't slow a reading that neither asks about it nor
+  returns it, unless that must tell two long words apart.
 - The 1,000 to 2,000 highest words are tracked as *contenders*, so a shorter list of leaders looks
   only at them. A longer list, or one that ties with the words below them, looks at every word.
 - Only listing, saving or merging thousands of words uses more than one core.

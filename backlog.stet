@@ -16,6 +16,10 @@ import ./total { Count, Total, Units, exactly, weigh, weight_units }
 
 const capacity = 32
 
+// Readings go through the bytes of every word that's waiting, so a longer one than this mustn't
+// wait. It would gain little anyway, since its time goes on hashing it.
+internal const longest_word = 1024
+
 type Place = Int where 0 <= it < capacity
 
 // A long word's head says where it is in the backlog's own bytes.
@@ -66,7 +70,7 @@ internal inline fn Backlog.push(
   spec before = old self
 
   require @mentions.size < capacity
-  proved require key.is_for(word), hash == key.hash()
+  proved require word.size <= longest_word, key.is_for(word), hash == key.hash()
   proved require before.suits(window), locate(at, window.half_life).period <= window.period
   claim @suits(window)
   claim every other: Text {

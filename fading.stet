@@ -267,7 +267,7 @@ inline fn Board.record(edit self, word: Str, count: Count, at: Moment) fails Aft
 
   key = key_of(word)
   hash = key.hash()
-  if @ledger.size() < @large_size {
+  if @ledger.size() < @large_size or word.size > backlog.longest_word {
     @add_at_once(key, hash, word, count, at)
     return
   }
