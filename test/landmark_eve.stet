@@ -1,0 +1,64 @@
+// Checks that places take at most five times as long on the day before a landmark, when totals are
+// at their largest, as on a Monday weeks earlier. This is a script because time is simulated in a
+// test.
+
+import fading { Board, Place, end_of_time }
+import random { Rng }
+
+const monday = Moment.from_seconds(1_799_020_800)
+const eve = monday + 41 * 24h  // 2027-02-14
+
+// Returns a board of "w1" and so on, whose counts are all mentioned at one time.
+fn board_of(counts: [Int], at: Moment) -> Board {
+  var board = Board.new(24h, end_of_time)
+  for i, count in counts { board.add("w{i + 1}", count, at) }
+  board
+}
+
+fn time_places(board: Board, words: [Str]) -> (List<Place?>, Duration) {
+  began = Clock.monotonic()
+  places = board.places(words, board.latest)
+  (places, Clock.monotonic() - began)
+}
+
+// Returns the places, which have to be the same on both boards. A busy machine can slow any one
+// run, so there are several tries.
+fn check_speed(early: Board, late: Board, words: [Str], what: Str) -> List<Place?> {
+  var report = ""
+  for _ in 0..5 {
+    ((expected, usual), (places, time)) = (time_places(early, words), time_places(late, words))
+    if places != expected { panic("the date changed a place") }
+
+    report = "{what}: {time.micros()} us, and {usual.micros()} us on Monday"
+    Console.print(report)
+    if time <= 5 * usual { return places }
+  }
+
+  Log.line("too slow on {report}")
+  panic("places took over five times as long before a landmark")
+}
+
+fn check_millions(edit rng: Rng) {
+  size = 3_750_000
+  third = size / 3
+  asked = List.filled_by(300, _ => 1 + rng.below(size))
+  words = asked.map(n => "w{n}")
+
+  var counts = List.filled_by(size, i => 1000 + (i + 1) % 3)
+  for i, place in check_speed(board_of(counts, monday), board_of(counts, eve), words, "ties") {
+    expected = Place { number: 1 + (2 - asked[i] % 3) * third, shared_by: third }
+    if place != expected { panic("a tie's place is wrong") }
+  }
+
+  counts = List.filled_by(size, i => 1000 + i)
+  rng.shuffle(edit counts)
+  for i, place in check_speed(board_of(counts, monday), board_of(counts, eve), words, "no order") {
+    expected = Place { number: 1000 + size - counts[asked[i] - 1], shared_by: 1 }
+    if place != expected { panic("a count's place is wrong") }
+  }
+}
+
+fn main() {
+  var rng = random.new(1)
+  check_millions(edit rng)
+}
