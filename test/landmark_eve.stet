@@ -58,7 +58,50 @@ fn check_millions(edit rng: Rng) {
   }
 }
 
+// A board on which few or many words tie, and a few or all of them are large.
+data Case {
+  size: Size,
+  spread: Int,
+  large_share: F64,
+
+  // Whether each word has had a small count first, and they then get the rest in another order.
+  is_known: Bool,
+  asks_for_top: Bool,
+}
+
+fn Case.board(self, at: Moment) -> Board {
+  var board = board_of(List.filled(if @is_known { @size } else { 0 }, 1), at), rng = random.new(1)
+  var numbers = List.filled_by(@size, i => i + 1)
+  rng.shuffle(edit numbers)
+  for n in numbers {
+    board.add("w{n}", if rng.chance(@large_share) { 1000 + rng.below(@spread) } else { 1 }, at)
+  }
+
+  board
+}
+
+fn Case.check(self) {
+  (early, late) = (@board(monday), @board(eve))
+  words = if @asks_for_top {
+    early.leaders(300, monday).map(leader => leader.word)
+  } else {
+    List.filled_by(300, n => "w{n + 1}")
+  }
+
+  _ = check_speed(early, late, words, "{self}")
+}
+
 fn main() {
   var rng = random.new(1)
+  for _ in 0..16 {
+    Case {
+      size: [50_000, 1_000_000][rng.below(2)],
+      spread: [3, 1000, 1 << 30][rng.below(3)],
+      large_share: [0.1, 1.0, 1.0][rng.below(3)],
+      is_known: rng.chance(0.5),
+      asks_for_top: rng.chance(0.5),
+    }.check()
+  }
+
   check_millions(edit rng)
 }
