@@ -225,9 +225,11 @@ merging both rank the words, which takes about 4 s more if millions tie and star
 A word takes about 40 bytes, or 48 plus its own bytes if it has more than 12. Each `Leader` that's
 returned takes about 110, so ranking every word needs far more memory than the board does.
 
-- A word and its total share one 32-byte *cell*. A total that's too large for that takes about 70
-  bytes more, and is slower. So is every total that changes once the landmark has moved about a
-  million times, or 200,000 if it jumps five periods or more at a time.
+- A word and its total share one 32-byte *cell*. A total that's too large for that *spills*, which
+  takes about 60 bytes more, and is slower. On the day before a landmark, a count of 128 is enough.
+  Every total that changes also spills once the landmark has moved about a million times, or 200,000
+  if it jumps five periods or more at a time. A board that has had a spill takes up to 4 bytes more
+  for each word.
 - On a large board the last few mentions wait in a *backlog*, so that their memory is fetched
   together. Every reading includes them, which makes `word_count` take up to 32 lookups. A word of
   over 1,024 bytes never waits. So a long word doesn't slow a reading that neither asks about it nor
@@ -333,6 +335,7 @@ integers and its CRC.
 - That the daily job runs as shown, and that runs of it that overlap all count (test/readme.sh).
 - That places are quick when millions of words tie or have faded (test/places.stet), and that every
   word's place takes at most four times as long as every word's score (test/every_place.stet).
+- That places take at most five times as long on the day before a landmark (test/landmark_eve.stet).
 - Printing, `estimate` and `to_float`.
 - That one very long word doesn't slow the work on the others (test/long_word.stet).
 - That the tables are right to their last bit. The proof only needs a part in 2^55.

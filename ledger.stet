@@ -7,6 +7,7 @@ import ./contenders { Contenders }
 import ./fixed { Fixed }
 import ./key { Key, key_of }
 import ./lexicon { Lexicon }
+import ./spills { Spills }
 import ./timeline { Period }
 import ./total { Total, Units, exactly }
 
@@ -25,7 +26,7 @@ internal type Ledger {
   stamp: Size = 0,
 
   // What a cell had no room for, and the period that both parts are measured from.
-  spills: Map<u32, Total> = Map(),
+  internal readonly spills: Spills = Spills.new(),
 }
   claim @words.catalog().is_valid()
 
@@ -227,7 +228,7 @@ inline fn Ledger.store(edit self, number: u32, total: Total) {
   if not fits {
     spill(edit @spills, number, total)
   } else if @words.cells[number].is_spilled() {
-    _ = @spills.swap_remove(number)
+    @spills.remove(number)
   }
 
   @words.cells[number].set(@stamp, total.sum, total.dropped, not fits)
@@ -290,12 +291,14 @@ inline fn Ledger.set_contender(edit self, number: u32, is_contender: Bool) {
   prove @words.catalog().keys == (old self).words.catalog().keys
 }
 
-fn spill(edit spills: Map<u32, Total>, number: u32, total: Total) {
-  spills[number] = Total {
+fn spill(edit spills: Spills, number: u32, total: Total) {
+  rest = Total {
     period: total.period,
     sum: Fixed { word3: total.sum.word3, word2: total.sum.word2.round_down(word2_limit) },
     dropped: total.dropped.round_down(dropped_limit),
   }
+
+  spills.set(number, rest)
 }
 
 fn Ledger.spilled_total(self, number: u32) -> Total {

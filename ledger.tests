@@ -7,16 +7,16 @@ fn Ledger.total_of(self, word: Str) -> Total { @total(key_of(word), key_of(word)
 test "a total that outgrows its cell spills, and comes back once it has faded" {
   var ledger = Ledger.new(0)
   ledger.add_to("rizz", Total { period: 0, sum: Fixed { word2: word2_limit - 1, word1: 1 << 63 } })
-  expect ledger.spills.size == 0
+  expect ledger.spills.size() == 0
 
   ledger.add_to("rizz", Total { period: 0, sum: Fixed { word1: 1 << 63 } })
   ledger.add_to("rizz", Total { period: 0, sum: Fixed { word2: 1 } })
-  expect ledger.spills.size == 1
+  expect ledger.spills.size() == 1
   expect ledger.total_of("rizz") == Total { period: 0, sum: Fixed { word2: word2_limit + 1 } }
 
   ledger.move_to(1)
   ledger.add_to("rizz", Total { period: 1, sum: Fixed { word1: 1 } })
-  expect ledger.spills.size == 0
+  expect ledger.spills.size() == 0
   expect ledger.total_of("rizz") == Total { period: 1, sum: Fixed { word1: word2_limit + 2 } }
 }
 

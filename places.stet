@@ -92,8 +92,11 @@ simd fn chart_of(
   for at, number in numbers {
     if numbers.get(at + 16) is some(later) {
       ledger.words.cells.prefetch(later)
+      ledger.spills.prefetch_slot(later)
       by_number.prefetch(later)
     }
+
+    if numbers.get(at + 8) is some(later) { ledger.spills.prefetch(later) }
 
     // A new place starts at a word that's certainly behind all of those before it.
     total = ranking.total_of(number, ledger, changes)

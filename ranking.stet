@@ -220,6 +220,7 @@ internal fn cut_at(ledger: Ledger, changes: [Change], bar: Fixed) -> Cut {
   for number in 0..u32(ledger.size() + changes.size) {
     invariant field.lists_reaching(numbers_in(tickets, mask), bar.units(), number)
 
+    ledger.spills.prefetch(Int(number) + 16)
     total = total_of(number, ledger, changes)
     most = total.most()
     prove field.reaches(number, bar.units()) == (most >= bar and not changed.has(number))

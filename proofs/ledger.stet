@@ -35,7 +35,7 @@ internal proof fn Ledger.has_units_in_order(self, number: Int) {
   }
 }
 
-spec fn rest_of(spills: Map<u32, Total>, number: Int) -> Total? {
+spec fn rest_of(spills: Spills, number: Int) -> Total? {
   if 0 <= number <= u32.max_value() { spills.get(u32(number)) } else { none }
 }
 
