@@ -84,6 +84,16 @@ internal inline fn Ledger.total_at(self, number: Size) -> Total {
   cell.total_after(@stamp - cell.stamp(), @period)
 }
 
+// Starts to load the totals of the words that come a little later in a list.
+internal inline fn Ledger.prefetch_after(self, at: Size, numbers: [u32]) {
+  if numbers.get(at + 32) is some(later) {
+    @words.cells.prefetch(later)
+    @spills.prefetch_slot(later)
+  }
+
+  if numbers.get(at + 16) is some(later) { @spills.prefetch(later) }
+}
+
 // Returns a word's total, measured from the current landmark.
 internal inline fn Ledger.total(self, key: Key, hash: u32, word: [u8]) -> Total {
   proved require key.is_for(key.word(word)), hash == key.hash()

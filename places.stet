@@ -90,13 +90,8 @@ simd fn chart_of(
   var lowest = Fixed {}
   starts.reserve_exact(numbers.size + 1)
   for at, number in numbers {
-    if numbers.get(at + 16) is some(later) {
-      ledger.words.cells.prefetch(later)
-      ledger.spills.prefetch_slot(later)
-      by_number.prefetch(later)
-    }
-
-    if numbers.get(at + 8) is some(later) { ledger.spills.prefetch(later) }
+    ledger.prefetch_after(at, numbers)
+    if numbers.get(at + 16) is some(later) { by_number.prefetch(later) }
 
     // A new place starts at a word that's certainly behind all of those before it.
     total = ranking.total_of(number, ledger, changes)

@@ -209,7 +209,7 @@ internal data Cut {
 }
 
 // Finds those words, and numbers them as `highest_with` does.
-internal fn cut_at(ledger: Ledger, changes: [Change], bar: Fixed) -> Cut {
+internal simd fn cut_at(ledger: Ledger, changes: [Change], bar: Fixed) -> Cut {
   spec field = Field { ledger, changes }
 
   claim result.bar == bar and field.is_cut_by(result)
@@ -225,8 +225,9 @@ internal fn cut_at(ledger: Ledger, changes: [Change], bar: Fixed) -> Cut {
     most = total.most()
     prove field.reaches(number, bar.units()) == (most >= bar and not changed.has(number))
     proof joins(~most.grade(), number, mask)
+    if most <= next { continue }
     if most < bar {
-      next = max(next, most)
+      next = most
     } else if not changed.has(number) {
       if tickets.is_empty() or total.sum < least { least = total.sum }
       tickets.push(ticket_for(number, most, mask))
@@ -274,8 +275,20 @@ fn sort_by_total(edit numbers: [u32], ledger: Ledger, changes: [Change]) {
   proved require every number in numbers { has_most(number, ledger, changes) }
   claim is_permutation(numbers, old numbers) and field.descends_to(numbers.size, numbers)
 
+  if are_level(numbers, ledger, changes) { return }
   numbers.sort_with((a, b) => is_higher(a, b, ledger, changes))
   prove numbers.sorted((a, b) => is_higher(a, b, ledger, changes))
+}
+
+// Says whether the words all tie, which is quicker to check than to sort them.
+simd fn are_level(numbers: [u32], ledger: Ledger, changes: [Change]) -> Bool {
+  first = most_of(numbers[0], ledger, changes)
+  for at, number in numbers {
+    ledger.prefetch_after(at, numbers)
+    if most_of(number, ledger, changes) != first { return false }
+  }
+
+  true
 }
 
 inline fn is_higher(a: u32, b: u32, ledger: Ledger, changes: [Change]) -> Bool {
