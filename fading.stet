@@ -29,7 +29,7 @@ import ./backlog { Backlog, Change, are_changes_to }
 import ./envelope
 import ./fixed
 import ./key { Key, is_word, key_of, keys_agree, text_has_text_bytes }
-import ./ledger { Ledger }
+import ./ledger { Ledger, is_listed }
 import ./powers
 import ./ranking { Cut, Field, Standing }
 import ./records { Entry, Heading, entry_bytes, heading_bytes }

@@ -23,18 +23,46 @@ pub fn Board.places(self, words: [Str], now: Moment) -> List<Place?> fails TooEa
   point = @reading_point(now)
 
   changes = @backlog.changes(@ledger, @window)
+  spec field = Field { ledger: @ledger, changes }
   (asked, lowest) = find_all(words, @ledger, changes)
+  prove every i, word in words {
+    if asked[i] is none {
+      @tally(word).units.most == 0
+    } else {
+      @tally(word).units.most >= lowest.units() > 0
+    }
+  } by {
+    @has_number_for(word, field)
+  }
+
   if lowest == Fixed {} { return List.filled(words.size, none) }
 
-  numbers = ranking.down_to(@ledger, changes, cut_below(lowest, @ledger, changes, point))
+  cut = cut_below(lowest, @ledger, changes, point)
+  spec bar = cut.bar
+  numbers = ranking.down_to(@ledger, changes, cut)
   chart = chart_of(numbers, @word_count(), @ledger, changes, point)
-  asked.map(number => chart.place_of(try number))
+  places =
+    asked.map(number => if number is some(found) { some(chart.place_of(found)) } else { none })
+  prove every i, word in words { @is_place_of(places[i], word, point) } by {
+    if places[i] is some(place) { @reads_chart(place, word, chart, numbers, bar, field, point) }
+  }
+
+  places
 }
 
 // Returns each word's number, and the lowest of their totals, which is 0 if none was mentioned.
 simd fn find_all(words: [Str], ledger: Ledger, changes: [Change]) -> (List<u32?>, Fixed) {
+  spec field = Field { ledger, changes }
+
+  proved require are_changes_to(changes, ledger)
+  claim result.0.size == words.size
+  claim every i, word in words { is_number_of(result.0[i], word, result.1, field) }
+
   var numbers = List<u32?>(), lowest = Fixed {}
-  for word in words {
+  for i, word in words {
+    invariant numbers.size == i
+    invariant every k in 0..i { is_number_of(numbers[k], words[k], lowest, field) }
+
     number = ranking.find(word, ledger, changes)
     most = if number is some(found) { ranking.most_of(found, ledger, changes) } else { Fixed {} }
     numbers.push(if most == Fixed {} { none } else { number })
@@ -53,15 +81,25 @@ const bar_fractions = [U128 { high: u64.max_value() <<% 22 }, U128 { high: u64.m
 // down than `lowest`, but they can't end partway through a place unless that's known to be the
 // last.
 fn cut_below(lowest: Fixed, ledger: Ledger, changes: [Change], now: Point) -> Cut {
-  unit = Fixed { word0: 1 }
+  spec field = Field { ledger, changes }
+
+  proved require lowest.units() > 0
+  claim 0 < result.bar.units() <= lowest.units() and field.has_tickets_of(result)
+  claim splits_no_place(result.bar, field, now)
+
   for fraction in bar_fractions {
-    cut = ranking.cut_at(ledger, changes, max(lowest.scaled(fraction), unit))
+    cut = ranking.cut_at(ledger, changes, lowest.scaled(fraction))
     above = scores.read_score(Total { period: ledger.period, sum: cut.least }, now)
     below = scores.read_score(Total { period: ledger.period, sum: cut.next }, now)
-    if above.low > below.high or above.low == Fixed {} { return cut }
+    if above.low > below.high or above.low == Fixed {} {
+      proof cuts_between_places(cut, field, now)
+      return cut
+    }
   }
 
-  ranking.cut_at(ledger, changes, unit)
+  whole = ranking.cut_at(ledger, changes, Fixed {})
+  proof cuts_between_places(whole, field, now)
+  whole
 }
 
 // The places of the words of such a cut.
@@ -85,17 +123,32 @@ simd fn chart_of(
   changes: [Change],
   now: Point,
 ) -> Chart {
+  spec field = Field { ledger, changes }
+
+  proved require are_changes_to(changes, ledger), numbers.all_distinct(number => number)
+  claim result.is_of(numbers, word_count, field, now)
+
   decay = scores.decay_at(now.exponent)
   var starts = List<u32>(), by_number = List.filled(ledger.size() + changes.size, u32(0))
   var lowest = Fixed {}
   starts.reserve_exact(numbers.size + 1)
   for at, number in numbers {
+    invariant are_starts(starts, at, numbers, field, now)
+    invariant every k in 0..at { is_charted(k, numbers, starts, by_number) }
+
+    // `lowest` is the least of the lower bounds so far.
+    invariant every k in 0..at { lowest.units() <= low_at(k, numbers, field, now) }
+    invariant at == 0 or any k in 0..at { lowest.units() == low_at(k, numbers, field, now) }
+
     ledger.prefetch_after(at, numbers)
     if numbers.get(at + 16) is some(later) { by_number.prefetch(later) }
 
     // A new place starts at a word that's certainly behind all of those before it.
     total = ranking.total_of(number, ledger, changes)
     score = scores.decayed_score(total.moved_to(now.period), decay)
+    prove score.low.units() == low_at(at, numbers, field, now)
+    prove score.high.units() == high_at(at, numbers, field, now)
+    prove starts_place(at, numbers, field, now) == (at == 0 or score.high < lowest)
     if at == 0 or score.high < lowest { starts.push(u32(at)) }
     if at == 0 or score.low < lowest { lowest = score.low }
     by_number[number] = u32(starts.size - 1)

@@ -208,17 +208,24 @@ internal data Cut {
   next: Fixed,
 }
 
-// Finds those words, and numbers them as `highest_with` does.
-internal simd fn cut_at(ledger: Ledger, changes: [Change], bar: Fixed) -> Cut {
+// Finds those words, and numbers them as `highest_with` does. A bar of 0 is raised by a unit, which
+// any word that was mentioned reaches.
+internal simd fn cut_at(ledger: Ledger, changes: [Change], wanted: Fixed) -> Cut {
   spec field = Field { ledger, changes }
 
-  claim result.bar == bar and field.is_cut_by(result)
+  claim result.bar.units() == max(wanted.units(), 1)
+  claim field.has_tickets_of(result) and field.has_edges_of(result)
 
+  bar = max(wanted, Fixed { word0: 1 })
   mask = mask_for(u32(ledger.size() + changes.size))
   changed = changes.filter_map(change => change.number)
   var tickets = List<Ticket>(), least = Fixed {}, next = Fixed {}
   for number in 0..u32(ledger.size() + changes.size) {
     invariant field.lists_reaching(numbers_in(tickets, mask), bar.units(), number)
+    invariant every made in tickets { field.has_ticket(made, mask) }
+    invariant every listed in numbers_in(tickets, mask) { has_most(listed, ledger, changes) }
+    invariant field.has_next(next.units(), bar.units(), number)
+    invariant field.has_least(least.units(), bar.units(), number)
 
     ledger.spills.prefetch(Int(number) + 16)
     total = total_of(number, ledger, changes)
@@ -243,7 +250,7 @@ internal fn down_to(ledger: Ledger, changes: [Change], take cut: Cut) -> List<u3
   spec field = Field { ledger, changes }
   spec bar = (old cut).bar.units()
 
-  proved require field.is_cut_by(cut)
+  proved require field.has_tickets_of(cut)
   claim field.has_down_to(result, bar)
 
   mask = mask_for(u32(ledger.size() + changes.size))
@@ -282,6 +289,12 @@ fn sort_by_total(edit numbers: [u32], ledger: Ledger, changes: [Change]) {
 
 // Says whether the words all tie, which is quicker to check than to sort them.
 simd fn are_level(numbers: [u32], ledger: Ledger, changes: [Change]) -> Bool {
+  spec field = Field { ledger, changes }
+
+  claim if result {
+    every number in numbers { field.most(number) == field.most(numbers[0]) }
+  }
+
   first = most_of(numbers[0], ledger, changes)
   for at, number in numbers {
     ledger.prefetch_after(at, numbers)
@@ -301,6 +314,11 @@ inline fn is_higher(a: u32, b: u32, ledger: Ledger, changes: [Change]) -> Bool {
 
 // Returns a word's number in a ranking, or none if it was never mentioned.
 internal inline fn find(word: Str, ledger: Ledger, changes: [Change]) -> u32? {
+  spec field = Field { ledger, changes }
+
+  proved require are_changes_to(changes, ledger)
+  claim field.number_of(word) == if result is some(number) { Int(number) } else { -1 }
+
   key = key_of(word)
   stored = ledger.words.find(key, key.hash(), word)
   changed = if stored is none {

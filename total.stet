@@ -176,6 +176,14 @@ internal proof fn halving_keeps_order(low: Int, high: Int, more: Int, fewer: Int
   }
 }
 
+internal proof fn halving_down_keeps_order(low: Int, high: Int, periods: Int) {
+  require 0 <= low <= high
+  claim halved_down(low, periods) <= halved_down(high, periods)
+  decreases periods
+
+  if periods > 0 { halving_down_keeps_order(low, high, periods - 1) }
+}
+
 internal proof fn rounding_keeps_order(units: Units, periods: Int) {
   require 0 <= units.least <= units.most
   claim halved_down(units.least, periods) <= halved_up(units.most, periods)

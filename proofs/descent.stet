@@ -27,13 +27,36 @@ spec fn Field.lists_reaching(self, numbers: [u32], bar: Int, end: Int) -> Bool {
 }
 
 internal spec fn Field.has_down_to(self, numbers: [u32], bar: Int) -> Bool {
-  @lists_reaching(numbers, bar, @ledger.size() + @changes.size)
-    and @descends_to(numbers.size, numbers)
+  @lists_reaching(numbers, bar, @size()) and @descends_to(numbers.size, numbers)
 }
 
-internal spec fn Field.is_cut_by(self, cut: Cut) -> Bool {
-  size = @ledger.size() + @changes.size
-  @lists_reaching(numbers_in(cut.tickets, mask_for(u32(size))), cut.bar.units(), size)
+internal spec fn Field.size(self) -> Int { @ledger.size() + @changes.size }
+
+// The cut has a ticket for each word that reaches its bar.
+internal spec fn Field.has_tickets_of(self, cut: Cut) -> Bool {
+  opaque
+  if @size() > u32.max_value() { return false }
+  mask = mask_for(u32(@size()))
+  @lists_reaching(numbers_in(cut.tickets, mask), cut.bar.units(), @size())
+    and (every next in cut.tickets { @has_ticket(next, mask) })
+    and every number in numbers_in(cut.tickets, mask) { has_most(number, @ledger, @changes) }
+}
+
+internal spec fn Field.has_edges_of(self, cut: Cut) -> Bool {
+  @has_next(cut.next.units(), cut.bar.units(), @size())
+    and @has_least(cut.least.units(), cut.bar.units(), @size())
+}
+
+// Of the words that are numbered below `end`, none is between `next` and the bar.
+spec fn Field.has_next(self, next: Int, bar: Int, end: Int) -> Bool {
+  next < bar and every number in 0..end { @most(number) <= next or @most(number) >= bar }
+}
+
+// This is the lowest sum of those that reach the bar, if any do.
+spec fn Field.has_least(self, least: Int, bar: Int, end: Int) -> Bool {
+  (every number in 0..end { not @reaches(number, bar) or @units(number).least >= least })
+    and ((every number in 0..end { not @reaches(number, bar) })
+      or any number in 0..end { @reaches(number, bar) and @units(number).least == least })
 }
 
 spec fn Field.has_ticket(self, next: Ticket, mask: u64) -> Bool {
@@ -156,7 +179,7 @@ proof fn Field.ends_runs(
   listed = numbers_in(unsorted, mask)
 
   require @has_sorted_runs(tickets.size, numbers, tickets, mask), is_permutation(tickets, unsorted)
-  require @lists_reaching(listed, bar, @ledger.size() + @changes.size)
+  require @lists_reaching(listed, bar, @size())
 
   claim @has_down_to(numbers, bar)
 

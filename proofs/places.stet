@@ -22,6 +22,91 @@ spec fn is_start_for(first: Int, at: Int, numbers: [u32], field: Field, now: Poi
     and every later in first + 1..=at { not starts_place(later, numbers, field, now) }
 }
 
+// These are where the places start, among the words before `end`.
+spec fn are_starts(starts: [u32], end: Int, numbers: [u32], field: Field, now: Point) -> Bool {
+  (starts.size > 0) == (end > 0) and every i, start in starts {
+    last = if i + 1 < starts.size { starts[i + 1] - 1 } else { end - 1 }
+    last < end and is_start_for(start, last, numbers, field, now)
+  }
+}
+
+// The word at this position is noted as being in the place that covers it.
+spec fn is_charted(at: Int, numbers: [u32], starts: [u32], by_number: [u32]) -> Bool {
+  numbers.get(at) is some(number)
+    and by_number.get(number) is some(i)
+    and i < starts.size
+    and starts[i] <= at
+    and (i + 1 == starts.size or at < starts[i + 1])
+}
+
+spec fn has_faded(numbers: [u32], field: Field, now: Point) -> Bool {
+  any at in 0..numbers.size { low_at(at, numbers, field, now) == 0 }
+}
+
+spec fn Chart.is_of(self, numbers: [u32], word_count: Int, field: Field, now: Point) -> Bool {
+  end = @starts.last() else return false
+  starts = @starts[..@starts.size - 1]
+  are_starts(starts, numbers.size, numbers, field, now)
+    and (every at in 0..numbers.size { is_charted(at, numbers, starts, @by_number) })
+    and (numbers.size == 0
+      or end == if has_faded(numbers, field, now) { word_count } else { numbers.size })
+}
+
+// A word that has a total has its number, and that total is no lower than `lowest`.
+spec fn is_number_of(found: u32?, word: Str, lowest: Fixed, field: Field) -> Bool {
+  number = field.number_of(word)
+  if found is some(given) {
+    given == number and field.most(number) >= lowest.units() > 0
+  } else {
+    number < 0 or field.most(number) == 0
+  }
+}
+
+// The words that reach the bar are certainly ahead of the rest, unless one has a lower bound of 0.
+spec fn splits_no_place(bar: Fixed, field: Field, now: Point) -> Bool {
+  opaque
+  (any number in 0..field.size() {
+    field.reaches(number, bar.units()) and tally_at(number, field).low(now) == 0
+  })
+    or every above in 0..field.size() {
+      every below in 0..field.size() {
+        if field.reaches(above, bar.units()) and field.most(below) < bar.units() {
+          tally_at(above, field).low(now) > tally_at(below, field).high(now)
+        }
+      }
+    }
+}
+
+proof fn cuts_between_places(cut: Cut, field: Field, now: Point) {
+  period = field.ledger.period
+  (least, next) = (sums.exactly(cut.least), sums.exactly(cut.next))
+  low = scores.low_units(least, period, now)
+
+  require field.has_edges_of(cut), period <= now.period
+  require low <= 0 or low > scores.high_units(next, period, now)
+
+  claim splits_no_place(cut.bar, field, now)
+
+  scores.low_is_at_most_high(least, period, now)
+  prove every above in 0..field.size() {
+    not field.reaches(above, cut.bar.units()) or tally_at(above, field).low(now) >= low
+  } by {
+    if field.reaches(above, cut.bar.units()) {
+      scores.low_keeps_order(least, field.units(above), period, now)
+    }
+  }
+
+  prove every below in 0..field.size() {
+    field.most(below) >= cut.bar.units()
+      or tally_at(below, field).high(now) <= scores.high_units(next, period, now)
+  } by {
+    field.ledger.has_units_in_order(below)
+    if field.most(below) < cut.bar.units() {
+      scores.high_keeps_order(field.units(below), next, period, now)
+    }
+  }
+}
+
 spec fn Board.has_ranking(self, numbers: [u32], bar: Fixed, field: Field, now: Point) -> Bool {
   @has_field(field)
     and field.has_down_to(numbers, bar.units())
@@ -102,6 +187,30 @@ proof fn Board.has_front_before(
   }
 }
 
+// The first word that a front leaves out starts a place.
+proof fn Board.starts_after_front(
+  self,
+  front: [Text],
+  at: Int,
+  numbers: [u32],
+  bar: Fixed,
+  field: Field,
+  now: Point,
+) {
+  require @has_ranking(numbers, bar, field, now), 0 <= at < numbers.size, @is_front(front, now)
+  require every k in 0..at { front.has(word_for(numbers[k], field)) }
+  require not front.has(word_for(numbers[at], field))
+  claim starts_place(at, numbers, field, now)
+
+  @has_word_at(at, numbers, bar, field, now)
+  prove every word in front { @tally(word).low(now) > high_at(at, numbers, field, now) }
+  prove every k in 0..at {
+    low_at(k, numbers, field, now) > high_at(at, numbers, field, now)
+  } by {
+    @has_word_at(k, numbers, bar, field, now)
+  }
+}
+
 // A front that leaves out the word at `at` ends no later than where that word's place starts.
 proof fn Board.has_no_larger_front(
   self,
@@ -118,20 +227,17 @@ proof fn Board.has_no_larger_front(
   require @is_front(front, now), not front.has(word_for(numbers[at], field))
   claim front.size <= first
 
-  // It ends at the first word that it leaves out, which then starts a place.
+  // It ends at the first word that it leaves out.
   words = numbers.map(number => word_for(number, field))
   prove not front.has(words[at])
   if words.find_where(word => not front.has(word)) is some(end) {
     @has_word_at(end, numbers, bar, field, now)
     prove every word in front { @tally(word).low(now) > high_at(end, numbers, field, now) }
-    prove every k in 0..end {
-      low_at(k, numbers, field, now) > high_at(end, numbers, field, now)
-    } by {
-      @has_word_at(k, numbers, bar, field, now)
+    prove every k in 0..end { front.has(word_for(numbers[k], field)) } by {
       prove front.has(words[k])
     }
 
-    prove starts_place(end, numbers, field, now)
+    @starts_after_front(front, end, numbers, bar, field, now)
     prove end <= first
     prove every word in front { words[..end].has(word) } by {
       @is_before_or_below(word, end, numbers, bar, field, now)
@@ -150,30 +256,6 @@ proof fn Board.has_bounds_in_order(self, word: Text, now: Point) {
   @backlog.has_units_in_order(word, @window)
   unfold @ledger.units_of(word)
   scores.low_is_at_most_high(@tally(word).units, @period, now)
-}
-
-// A search for a word's total ends at a word that has the same.
-proof fn Board.finds_level(
-  self,
-  word: Text,
-  at: Int,
-  numbers: [u32],
-  bar: Fixed,
-  field: Field,
-  now: Point,
-) {
-  most = @tally(word).units.most
-
-  require @has_ranking(numbers, bar, field, now), most >= bar.units(), 0 <= at <= numbers.size
-  require at == 0 or field.most(numbers[at - 1]) > most
-  require at == numbers.size or field.most(numbers[at]) <= most
-
-  claim at < numbers.size and field.most(numbers[at]) == most
-
-  number = field.number_of(word)
-  @has_number_for(word, field)
-  prove field.most(number) == most and field.reaches(number, bar.units())
-  prove any k in 0..numbers.size { numbers[k] == number }
 }
 
 proof fn Board.gives_place(
@@ -204,5 +286,185 @@ proof fn Board.gives_place(
     if @is_front(front, now) and not front.has(word) { front.size <= first }
   } by {
     @has_no_larger_front(front, first, at, numbers, bar, field, now)
+  }
+}
+
+// A front that has the word at `at` has every word up to the end of that word's place.
+proof fn Board.has_whole_place(
+  self,
+  front: [Text],
+  first: Int,
+  at: Int,
+  end: Int,
+  numbers: [u32],
+  bar: Fixed,
+  field: Field,
+  now: Point,
+) {
+  words = numbers[..end].map(number => word_for(number, field))
+
+  require @has_ranking(numbers, bar, field, now), 0 <= first <= at < end <= numbers.size
+  require is_start_for(first, end - 1, numbers, field, now)
+  require @is_front_with(front, word_for(numbers[at], field), now)
+
+  claim front.size >= end and every k in 0..end { low_at(k, numbers, field, now) > 0 }
+
+  // The first word that it left out would come after that one, and would start a place.
+  if words.find_where(word => not front.has(word)) is some(gap) {
+    prove every k in 0..gap { front.has(word_for(numbers[k], field)) } by {
+      prove front.has(words[k])
+    }
+
+    @starts_after_front(front, gap, numbers, bar, field, now)
+    if gap < at { @has_higher_word(front, gap, at, numbers, bar, field, now) }
+  }
+
+  prove every k in 0..end { front.has(words[k]) }
+  prove every k in 0..end {
+    field.number_of(words[k]) == numbers[k] and low_at(k, numbers, field, now) > 0
+  } by {
+    @has_word_at(k, numbers, bar, field, now)
+    prove front.has(words[k])
+  }
+
+  pigeonhole(words, other => other, front)
+}
+
+// A front that has a word has those that are before it in the ranking.
+proof fn Board.has_higher_word(
+  self,
+  front: [Text],
+  earlier: Int,
+  at: Int,
+  numbers: [u32],
+  bar: Fixed,
+  field: Field,
+  now: Point,
+) {
+  require @has_ranking(numbers, bar, field, now), 0 <= earlier < at < numbers.size
+  require @is_front(front, now), front.has(word_for(numbers[at], field))
+  claim front.has(word_for(numbers[earlier], field))
+
+  @has_word_at(earlier, numbers, bar, field, now)
+  @has_word_at(at, numbers, bar, field, now)
+  @has_bounds_in_order(word_for(numbers[at], field), now)
+  scores.high_keeps_order(field.units(numbers[at]), field.units(numbers[earlier]), @period, now)
+}
+
+// A ranking that splits no place is a front, unless one of its words has faded.
+proof fn Board.has_front_of_all(self, numbers: [u32], bar: Fixed, field: Field, now: Point) {
+  front = numbers.map(number => word_for(number, field))
+
+  require @has_ranking(numbers, bar, field, now), splits_no_place(bar, field, now)
+  require not has_faded(numbers, field, now)
+
+  claim @is_front(front, now) and every word in front { @tally(word).low(now) > 0 }
+
+  prove every k in 0..numbers.size {
+    field.number_of(front[k]) == numbers[k]
+      and @tally(front[k]).low(now) == low_at(k, numbers, field, now) > 0
+  } by {
+    @has_word_at(k, numbers, bar, field, now)
+    @has_bounds_in_order(front[k], now)
+  }
+
+  prove every number in 0..field.size() {
+    not field.reaches(number, bar.units()) or tally_at(number, field).low(now) > 0
+  }
+
+  prove every k in 0..numbers.size {
+    every other: Text {
+      front.has(other) or @tally(front[k]).low(now) > @tally(other).high(now)
+    }
+  } by {
+    number = field.number_of(other)
+    @has_number_for(other, field)
+    if numbers.find_where(next => next == number) is some(found) {
+      prove front[found] == other
+    } else if number >= 0 {
+      prove not field.reaches(number, bar.units())
+      prove field.most(number) < bar.units()
+    }
+  }
+}
+
+// The place that covers the word at `at` goes from `first` to `end` in the ranking.
+proof fn Board.gives_end(
+  self,
+  first: Int,
+  at: Int,
+  end: Int,
+  numbers: [u32],
+  bar: Fixed,
+  field: Field,
+  now: Point,
+) {
+  word = word_for(numbers[at], field)
+  is_last = end == numbers.size and has_faded(numbers, field, now)
+
+  require @has_ranking(numbers, bar, field, now), 0 <= first <= at < end <= numbers.size
+  require splits_no_place(bar, field, now), is_start_for(first, end - 1, numbers, field, now)
+  require end == numbers.size or starts_place(end, numbers, field, now)
+
+  claim @has_up_to(if is_last { @size() } else { end }, word, now)
+
+  prove every front: List<Text> {
+    if @is_front_with(front, word, now) { front.size >= end and not is_last }
+  } by {
+    @has_whole_place(front, first, at, end, numbers, bar, field, now)
+  }
+
+  if not is_last {
+    front = numbers[..end].map(number => word_for(number, field))
+    if end == numbers.size {
+      @has_front_of_all(numbers, bar, field, now)
+      prove numbers[..end] == numbers
+    } else {
+      @has_front_before(end, numbers, bar, field, now)
+      @has_word_at(end, numbers, bar, field, now)
+      @has_bounds_in_order(word_for(numbers[end], field), now)
+      prove every k in 0..end { @tally(front[k]).low(now) > 0 } by {
+        @has_word_at(k, numbers, bar, field, now)
+      }
+    }
+
+    prove front[at] == word
+    prove @is_front_with(front, word, now) and front.size == end
+  }
+}
+
+proof fn Board.reads_chart(
+  self,
+  place: Place,
+  word: Text,
+  chart: Chart,
+  numbers: [u32],
+  bar: Fixed,
+  field: Field,
+  now: Point,
+) {
+  number = field.number_of(word)
+
+  require @has_ranking(numbers, bar, field, now), splits_no_place(bar, field, now)
+  require chart.is_of(numbers, @size(), field, now), @tally(word).units.most >= bar.units()
+  require chart.by_number.get(number) is some(i)
+    and i + 1 < chart.starts.size
+    and place.number == chart.starts[i] + 1
+    and place.shared_by == chart.starts[i + 1] - chart.starts[i]
+
+  claim @is_place_of(place, word, now)
+
+  @has_number_for(word, field)
+  prove field.reaches(number, bar.units()) and is_listed(numbers, number)
+  if numbers.find_where(next => next == number) is some(at) {
+    starts = chart.starts[..chart.starts.size - 1]
+    i = chart.by_number[number]
+    end = if i + 1 < starts.size { Int(starts[i + 1]) } else { numbers.size }
+    prove is_charted(at, numbers, starts, chart.by_number)
+    prove is_start_for(starts[i], end - 1, numbers, field, now)
+    prove word_for(number, field) == word
+    prove is_start_for(starts[i], at, numbers, field, now)
+    @gives_place(word, starts[i], at, numbers, bar, field, now)
+    @gives_end(starts[i], at, end, numbers, bar, field, now)
   }
 }

@@ -59,6 +59,17 @@ internal proof fn high_keeps_order(a: Units, b: Units, period: Int, now: Point) 
     <= decayed(halved_up(b.most, periods), now.exponent)
 }
 
+// A larger sum never has a lower lower bound.
+internal proof fn low_keeps_order(a: Units, b: Units, period: Int, now: Point) {
+  require 0 <= a.least <= b.least
+  claim low_units(a, period, now) <= low_units(b, period, now)
+
+  periods = now.period - period
+  total.halving_down_keeps_order(a.least, b.least, periods)
+  prove decayed(halved_down(a.least, periods), now.exponent)
+    <= decayed(halved_down(b.least, periods), now.exponent)
+}
+
 internal proof fn low_is_at_most_high(units: Units, period: Int, now: Point) {
   require 0 <= units.least <= units.most
   claim 0 <= low_units(units, period, now) <= high_units(units, period, now)
