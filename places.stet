@@ -60,8 +60,9 @@ simd fn find_all(words: [Str], ledger: Ledger, changes: [Change]) -> (List<u32?>
 
   var numbers = List<u32?>(), lowest = Fixed {}
   for i, word in words {
+    // Each word so far has its number, and none with a total is below `lowest`.
     invariant numbers.size == i
-    invariant every k in 0..i { is_number_of(numbers[k], words[k], lowest, field) }
+      and every k in 0..i { is_number_of(numbers[k], words[k], lowest, field) }
 
     number = ranking.find(word, ledger, changes)
     most = if number is some(found) { ranking.most_of(found, ledger, changes) } else { Fixed {} }

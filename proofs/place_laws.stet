@@ -129,7 +129,6 @@ proof fn Board.has_no_fewer_better(self, count: Int, word: Text, better: [Text],
   prove every front: List<Text> {
     if @is_front(front, now) and not front.has(word) { front.size <= better.size }
   } by {
-    prove every other in front { better.has(other) }
     pigeonhole(front, other => other, better)
   }
 }
@@ -151,12 +150,10 @@ proof fn Board.has_no_more_better(
 
   both = better + [word]
   @has_bounds_in_order(word, now)
-  prove every other in both { all.has(other.bytes) }
   pigeonhole(both, other => other.bytes, all)
   prove every front: List<Text> {
     if @is_front_with(front, word, now) { better.size < front.size }
   } by {
-    prove every other in both { front.has(other) }
     pigeonhole(both, other => other, front)
   }
 }
@@ -234,9 +231,9 @@ proof fn Board.has_sharers(
       }
     }
 
+    // The sharers are the words up to the end of the place, less those that are ahead of it.
     counts_place(own.number, end, places)
   } else {
-    prove places.count(place => is_within_first(own.number, place)) == end
     counts_place(own.number, own.number, places)
   }
 }
@@ -302,8 +299,8 @@ proof fn Board.fronts_nest(self, smaller: [Text], larger: [Text], word: Text, no
   require larger.has(word), not smaller.has(word)
   claim smaller.size < larger.size
 
-  @has_bounds_in_order(word, now)
   prove every other in smaller { larger.has(other) } by { @has_bounds_in_order(other, now) }
+
   pigeonhole(smaller + [word], other => other, larger)
 }
 
@@ -320,5 +317,4 @@ proof fn Board.counts_front(self, front: [Text], places: [Place?], all: [Text], 
   found = all.filter(word => front.has(word))
   pigeonhole(front, word => word, found)
   pigeonhole(found, word => word, front)
-  prove all.count(word => front.has(word)) == front.size
 }

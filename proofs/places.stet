@@ -100,7 +100,6 @@ proof fn cuts_between_places(cut: Cut, field: Field, now: Point) {
     field.most(below) >= cut.bar.units()
       or tally_at(below, field).high(now) <= scores.high_units(next, period, now)
   } by {
-    field.ledger.has_units_in_order(below)
     if field.most(below) < cut.bar.units() {
       scores.high_keeps_order(field.units(below), next, period, now)
     }
@@ -229,16 +228,11 @@ proof fn Board.has_no_larger_front(
 
   // It ends at the first word that it leaves out.
   words = numbers.map(number => word_for(number, field))
-  prove not front.has(words[at])
   if words.find_where(word => not front.has(word)) is some(end) {
     @has_word_at(end, numbers, bar, field, now)
     prove every word in front { @tally(word).low(now) > high_at(end, numbers, field, now) }
-    prove every k in 0..end { front.has(word_for(numbers[k], field)) } by {
-      prove front.has(words[k])
-    }
 
     @starts_after_front(front, end, numbers, bar, field, now)
-    prove end <= first
     prove every word in front { words[..end].has(word) } by {
       @is_before_or_below(word, end, numbers, bar, field, now)
       @has_bounds_in_order(word, now)
@@ -254,7 +248,6 @@ proof fn Board.has_bounds_in_order(self, word: Text, now: Point) {
 
   @ledger.has_units_in_order(@ledger.words.catalog().number_of(word))
   @backlog.has_units_in_order(word, @window)
-  unfold @ledger.units_of(word)
   scores.low_is_at_most_high(@tally(word).units, @period, now)
 }
 
@@ -324,7 +317,6 @@ proof fn Board.has_whole_place(
     field.number_of(words[k]) == numbers[k] and low_at(k, numbers, field, now) > 0
   } by {
     @has_word_at(k, numbers, bar, field, now)
-    prove front.has(words[k])
   }
 
   pigeonhole(words, other => other, front)
@@ -428,7 +420,6 @@ proof fn Board.gives_end(
       }
     }
 
-    prove front[at] == word
     prove @is_front_with(front, word, now) and front.size == end
   }
 }
@@ -461,9 +452,7 @@ proof fn Board.reads_chart(
     i = chart.by_number[number]
     end = if i + 1 < starts.size { Int(starts[i + 1]) } else { numbers.size }
     prove is_charted(at, numbers, starts, chart.by_number)
-    prove is_start_for(starts[i], end - 1, numbers, field, now)
     prove word_for(number, field) == word
-    prove is_start_for(starts[i], at, numbers, field, now)
     @gives_place(word, starts[i], at, numbers, bar, field, now)
     @gives_end(starts[i], at, end, numbers, bar, field, now)
   }

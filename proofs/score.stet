@@ -66,8 +66,6 @@ internal proof fn low_keeps_order(a: Units, b: Units, period: Int, now: Point) {
 
   periods = now.period - period
   total.halving_down_keeps_order(a.least, b.least, periods)
-  prove decayed(halved_down(a.least, periods), now.exponent)
-    <= decayed(halved_down(b.least, periods), now.exponent)
 }
 
 internal proof fn low_is_at_most_high(units: Units, period: Int, now: Point) {
