@@ -73,10 +73,14 @@ simd fn find_all(words: [Str], ledger: Ledger, changes: [Change]) -> (List<u32?>
   (numbers, lowest)
 }
 
-// The bars to try, as fractions of the lowest total that's wanted. The first is below a short chain
-// of close calls, and the second is below a chain of millions, unless their bounds are unusually
-// wide.
-const bar_fractions = [U128 { high: u64.max_value() <<% 22 }, U128 { high: u64.max_value() <<% 44 }]
+// The bars to try, as fractions of the lowest total that's wanted. The first is just below a short
+// chain of close calls. The second is below most other chains, and the third is far enough down for
+// one whose last words have faded away.
+const bar_fractions = [
+  U128 { high: u64.max_value() <<% 22 },  // 1 - 2^-42
+  U128 { high: 15 << 60 },                // 15/16
+  U128 { high: 1 << 40 },                 // 2^-24
+]
 
 // Picks the words to rank. No place depends on the words below it, so these needn't go much further
 // down than `lowest`, but they can't end partway through a place unless that's known to be the
