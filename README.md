@@ -212,14 +212,15 @@ million different words. On a server's Xeon with four cores, the package's calls
 | The top 100 | 0.07 ms |
 | Every word in order | 0.2 s, or 0.6 s on one core |
 
-The places of a few hundred words take 0.3 s and under 50 MB, wherever they stand, and 0.04 s if
-they're all near the top. That's on one core, and exact ties don't slow it. It does take about 7 s
-if millions of different scores all agree to ten digits. Every word's place takes about as long as
-every word's score.
+The places of a few hundred words take 0.3 s and about 50 MB, wherever they stand, and 0.04 s if
+they're all near the top. Every word's place takes about as long as every word's score. That's on
+one core, and exact ties don't slow it. On the day before a landmark it may take two or three times
+as long. It does take about 7 s if millions of different scores all agree to ten digits, even for
+the top word if they all share its place.
 
 Saving that board takes 0.3 s and gives 83 MB, about half of what it takes in memory. Loading it
 takes 0.9 s, and merging it into another about 1.5 s. A merge takes time only for the words that it
-brings, except that new words now and then double the index, as they do in `add`. Saving and
+brings, except that it now and then grows the index or the list of spills, as `add` does. Saving and
 merging both rank the words, which takes about 4 s more if millions tie and start alike.
 
 A word takes about 40 bytes, or 48 plus its own bytes if it has more than 12. Each `Leader` that's
@@ -247,8 +248,9 @@ that a call doesn't panic, or that it ends.** A word is *certainly ahead* of ano
 bound is above the other's upper bound. A refused mention doesn't count as a mention.
 
 One gap runs through them: **it's only tested that a board stores no word that wasn't mentioned.**
-Such a word would score 0 and have no place. But it would count in `word_count`, could end a long
-list of leaders, and would stop the saved board from loading.
+Such a word would score 0 and have no place. But it would count in `word_count`, and as sharing a
+last place whose words have faded away. It could end a long list of leaders, and would stop the
+saved board from loading.
 
 ### Mentions
 - **A mention is refused exactly when** its count is above 0 and it's dated after the cutoff. `add`
@@ -293,8 +295,12 @@ list of leaders, and would stop the saved board from loading.
   that, but never worse.
 - **Places are only shared where the bounds force it.** If some words are each certainly ahead of
   all the rest, then the rest are placed after all of them.
+- **A word's true place is from `number` to `number + shared_by - 1`,** wherever the true scores are
+  within their bounds. Its true place is one more than the number of words that truly score more.
+- **Exactly `shared_by` of the board's words have that place.**
 - **A word has no place if it was never mentioned,** and only then.
-- **A word's place doesn't depend on which other words you ask about,** and asking changes nothing.
+- **Neither a word's place nor how many share it depends on which other words you ask about,** and
+  asking changes nothing.
 
 ### Merges
 - **A merge adds each word's two totals exactly,** once both are measured from the later landmark.
@@ -337,7 +343,8 @@ integers and its CRC.
   word's place takes at most four times as long as every word's score (test/every_place.stet).
 - That places take at most five times as long on the day before a landmark (test/landmark_eve.stet).
 - Printing, `estimate` and `to_float`.
-- That one very long word doesn't slow the work on the others (test/long_word.stet).
+- That one very long word doesn't slow the work on the others, or a reading that has no use for it
+  (test/long_word.stet).
 - That the tables are right to their last bit. The proof only needs a part in 2^55.
 
 The tests also compare the board bit for bit with a plain one (plain.tests), and its scores with a
