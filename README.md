@@ -63,9 +63,9 @@ nor does which other words you ask about. You may ask about a word twice, or abo
 all your words in one call, since each call looks at the whole board.
 
 **Read a place's `number` together with its `shared_by`,** which is how many of the board's words
-have it. That counts the word itself and those that you didn't ask about, so a word that's alone has
-1. The word's true place is from `number` to `number + shared_by - 1`, so you can print "joint 2nd
-of 2", or "2 to 3".
+have it. That counts the word itself and those that you didn't ask about, so it's 1 for a word
+that's alone. The word's true place is from `number` to `number + shared_by - 1`, so you can print
+"joint 2nd of 2", or "2 to 3".
 
 **Words that are too close to call share a place too,** since a better place would declare one of
 them ahead. So does any word that's too close to call against either, and so on, even if `compare`
@@ -130,7 +130,8 @@ fn main() {
 
 **Change the file only through `io.update`.** With `io.read` and then `io.save`, two runs that
 overlap both succeed, and one's mentions are lost. A run waits for its turn however long that takes,
-and prints once it has saved, since it may only read while it has its turn.
+and says so on standard error after 10 s. It prints once it has saved, since `io.update` allows no
+other output.
 
 The bytes keep the half-life, the cutoff, the latest time, and every word's total, however faded,
 with what it has dropped. Boards that agree on those save as the very same bytes, however they were
