@@ -242,6 +242,7 @@ returned takes about 110, so ranking every word needs far more memory than the b
 
 It's slowest when most mentions are of words that had faded away: test/millions.stet takes about
 120 ns a mention. bench/odd.stet times other unusual loads. Build any of them as you would the demo.
+A development build doesn't fetch memory ahead, so some of these times are several times as long.
 
 ## What's proved
 These rules are proved of the code that runs, for every call that returns. **Nothing here proves
@@ -342,7 +343,7 @@ integers and its CRC.
 - That the daily job runs as shown, and that runs of it that overlap all count (test/readme.sh).
 - That places are quick when millions of words tie or have faded (test/places.stet), and that every
   word's place takes at most four times as long as every word's score (test/every_place.stet).
-- That places take at most five times as long on the day before a landmark (test/landmark_eve.stet).
+- That places take at most five times as long on the day before a landmark (test/landmark_eve.sh).
 - Printing, `estimate` and `to_float`.
 - That one very long word doesn't slow the work on the others, or a reading that has no use for it
   (test/long_word.stet).

@@ -1,6 +1,5 @@
 // Checks that places take at most five times as long on the day before a landmark, when totals are
-// at their largest, as on a Monday weeks earlier. This is a script because time is simulated in a
-// test.
+// at their largest, as on a Monday weeks earlier. test/landmark_eve.sh runs it.
 
 import fading { Board, Place, end_of_time }
 import random { Rng }
