@@ -174,9 +174,10 @@ fn Bystander.time(self, board: Board, reading: Reading) -> Duration {
   })
 }
 
-// Going through the long word's bytes twenty times would take several milliseconds.
+// Going through the long word's bytes twenty times would take several milliseconds. The shorter one
+// is too long to wait as well, so that both boards have the same mentions in their backlogs.
 fn Bystander.check(self) {
-  (short, long) = (@board(20), @board(long_size))
+  (short, long) = (@board(2000), @board(long_size))
   for reading in Reading.all {
     if [1, 2, 3].any(_ => @time(long, reading) <= 2 * @time(short, reading) + 100us) { continue }
     Log.line("the long word slowed {reading}, in {self}")
