@@ -114,6 +114,7 @@ const tuesday = monday + 24h
 const wednesday = monday + 48h
 const thursday = monday + 72h
 const friday = monday + 96h
+const next_landmark = monday + 42 * 24h              // 2027-02-15
 const mistyped = Moment.from_seconds(3_219_264_000)  // 2072-01-06
 
 fn starting_board() -> Board {

@@ -3,8 +3,6 @@ import random
 import ./exact
 import ./plain { PlainBoard }
 
-const next_landmark = monday + 42 * 24h  // 2027-02-15
-
 fn second_board() -> Board {
   var board = Board.new(24h, friday)
   board.add("rizz", 12, tuesday)
@@ -55,6 +53,19 @@ test "a refused merge changes nothing, and nor does one with an empty board" {
   }
 
   expect board.save() == saved and is_about(board.score("rizz", wednesday), 10.0)
+}
+
+test "a loaded board whose cutoff is before its latest mention refuses a copy of itself" {
+  var board = Board.new(24h, end_of_time)
+  board.add("rizz", 40, monday)
+  board.add("yeet", 15, wednesday)
+  board.set_cutoff(monday)
+  saved = board.save()
+
+  var loaded = Board.load(saved)
+  expect loaded.cutoff == monday and loaded.latest == wednesday
+  expect loaded.merge(copy loaded) fails AfterCutoff { at: wednesday, cutoff: monday }
+  expect loaded.save() == saved
 }
 
 test "a merge across a landmark gives the same bytes either way round" {

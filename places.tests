@@ -56,13 +56,12 @@ test "a merged board has the places of both boards' mentions, and so has a loade
 
 test "words keep their places across a landmark" {
   var board = three_words()
-  landmark = monday + 42 * 24h  // 2027-02-15
-  board.set_cutoff(landmark)
-  board.add("mid", 3, landmark)
-  board.add("rizz", 1, landmark)
+  board.set_cutoff(next_landmark)
+  board.add("mid", 3, next_landmark)
+  board.add("rizz", 1, next_landmark)
   board.add("groovy", 1, Moment.epoch())
   expect board.period == three_words().period + 1
-  expect board.numbers(["mid", "rizz", "yeet", "aura", "groovy"], landmark) == [1, 2, 3, 4, 5]
+  expect board.numbers(["mid", "rizz", "yeet", "aura", "groovy"], next_landmark) == [1, 2, 3, 4, 5]
 }
 
 test "equal scores share a place even if their totals' bits differ" {
@@ -144,20 +143,87 @@ test "a place is shared by the whole of a chain, even by the words below the one
 }
 
 test "one word's late mentions can make a chain" {
-  landmark = monday + 42 * 24h  // 2027-02-15
   old_news = List.filled(100_000, Mention { word: "groovy", count: 1, at: Moment.epoch() })
   news = [
-    Mention { word: "mid", count: 3, at: landmark },
-    Mention { word: "rizz", count: 1000, at: landmark - 60 * 24h },
-    Mention { word: "aura", count: 10, at: landmark - 60 * 24h },
+    Mention { word: "mid", count: 3, at: next_landmark },
+    Mention { word: "rizz", count: 1000, at: next_landmark - 60 * 24h },
+    Mention { word: "aura", count: 10, at: next_landmark - 60 * 24h },
   ]
 
-  var board = Board.new(24h, landmark), late = copy board
+  var board = Board.new(24h, next_landmark), late = copy board
   expect board.add_all(old_news) == [] and board.add_all(news) == []
-  board.expect_places(landmark, [("mid", 1, 1), ("rizz", 2, 1), ("aura", 3, 1), ("groovy", 4, 1)])
+  board.expect_places(next_landmark, [
+    ("mid", 1, 1),
+    ("rizz", 2, 1),
+    ("aura", 3, 1),
+    ("groovy", 4, 1),
+  ])
 
   expect late.add_all(news) == [] and late.add_all(old_news) == []
-  late.expect_places(landmark, [("mid", 1, 1), ("rizz", 2, 3), ("aura", 2, 3), ("groovy", 2, 3)])
+  late.expect_places(next_landmark, [
+    ("mid", 1, 1),
+    ("rizz", 2, 3),
+    ("aura", 2, 3),
+    ("groovy", 2, 3),
+  ])
+}
+
+test "words that look alike are different words, and their spelling plays no part in a place" {
+  var board = Board.new(24h, end_of_time)
+  for word in ["\u{e9}", "rizz", "e\u{301}", "Rizz", ""] { board.add(word, 1, monday) }
+  expect board.word_count() == 5
+  expect board.standings(10)
+    == [("", false), ("Rizz", false), ("e\u{301}", false), ("rizz", false), ("\u{e9}", true)]
+  board.expect_places(monday, board.standings(10).map(((word, _)) => (word, 1, 5)))
+}
+
+test "a faded word has a place, though it's too close to call against one that has none" {
+  var board = Board.new(24h, end_of_time)
+  board.add("rizz", 40, monday)
+  board.add("groovy", 1, Moment.epoch())
+  expect board.standings(10) == [("rizz", true), ("groovy", false)]
+  expect board.compare("groovy", "cap", monday) == :too_close
+  board.expect_places(monday, [("groovy", 2, 1)])
+  expect board.places(["cap"], monday) == [none]
+}
+
+test "a tie can end at a landmark, and another can begin across it" {
+  eve = next_landmark - 24h
+  var board = Board.new(24h, end_of_time)
+  for (word, count) in [("rizz", 1000), ("yeet", 1000), ("mid", 999)] {
+    board.add(word, count, eve)
+  }
+
+  board.expect_places(eve, [("rizz", 1, 2), ("yeet", 1, 2), ("mid", 3, 1)])
+
+  board.add("rizz", 1, next_landmark)
+  board.add("aura", 500, next_landmark)
+  for (word, value) in [("rizz", 501.0), ("yeet", 500.0), ("aura", 500.0), ("mid", 499.5)] {
+    expect is_about(board.score(word, next_landmark), value)
+  }
+
+  board.expect_places(next_landmark, [
+    ("rizz", 1, 1),
+    ("yeet", 2, 2),
+    ("aura", 2, 2),
+    ("mid", 4, 1),
+  ])
+}
+
+test "words that are waiting tie with one that was too long to wait, and still do once loaded" {
+  (shorter, longer) = ("x".repeat(1024), "x".repeat(1025))
+  var board = Board.new(24h, end_of_time)
+  for n in 1..=10_000 { board.add("w{n}", n, monday) }
+  board.add(longer, 20_000, monday)
+  board.add(shorter, 20_000, monday)
+  board.add("w1", 19_999, monday)
+  expect not board.backlog.is_empty()
+
+  if each(false, true) { board = board.reloaded() }
+  expect board.word_count() == 10_002
+  expect board.standings(4) == [("w1", false), (shorter, false), (longer, true), ("w10000", true)]
+  board.expect_places(monday, [("w1", 1, 3), (shorter, 1, 3), (longer, 1, 3)])
+  board.expect_places(monday, [("w10000", 4, 1), ("w2", 10_002, 1)])
 }
 
 // Some of the words are far apart, some tie and some nearly do, and some have wide bounds.

@@ -24,6 +24,32 @@ test "an empty board saves and loads" (half_life: HalfLife, cutoff: Moment) {
   expect board.reloaded() == board
 }
 
+test "a board whose only batch counted nothing saves as just a heading" {
+  var board = Board.new(24h, monday)
+  refused = board.add_all([
+    Mention { word: "rizz", count: 1, at: tuesday },
+    Mention { word: "mid", count: 0, at: monday },
+  ])
+  expect refused == [0]
+  expect codec.hex(board.save())
+    == "89666164696e670a00000001000000000000001cedffd1d0"
+      + "000000141dd76000000664332bba4000f80000000000000000000000"
+}
+
+test "a board from before 1970 saves and loads" {
+  new_year = Moment.epoch()
+  var board = Board.new(24h, end_of_time)
+  board.add("rizz", 8, new_year - 72h)
+  board.add("yeet", 3, new_year - 24h)
+
+  loaded = board.reloaded()
+  expect loaded.latest == new_year - 24h
+  expect is_about(loaded.score("yeet", new_year), 1.5)
+  expect is_about(loaded.score("rizz", new_year), 1.0)
+  expect loaded.places(["yeet", "rizz"], new_year)
+    == [Place { number: 1, shared_by: 1 }, Place { number: 2, shared_by: 1 }]
+}
+
 test "the same totals save as the same bytes, and any word is kept however faded" {
   var board = Board.new(24h, thursday)
   board.add("yeet", 15, wednesday)

@@ -26,7 +26,15 @@ if ./daily 2> error; then exit 1; fi
 grep -q 'this saved board is damaged' error
 cmp slang.board damaged
 
-# A link to a board that has gone missing isn't a first run.
+# An empty file isn't a first run.
+: > slang.board
+if ./daily > leaders 2> error; then exit 1; fi
+grep -q "this isn't a saved board" error
+test ! -s leaders
+test -f slang.board
+test ! -s slang.board
+
+# Nor is a link to a board that has gone missing.
 rm slang.board
 ln -s missing slang.board
 if ./daily 2> error; then exit 1; fi
