@@ -1,23 +1,18 @@
 import big { Nat }
 import random
+import ./bounds { holds, is_about }
 import ./cell { stamp_limit }
 import ./exact
 import ./plain { PlainBoard }
 
 fn hour(n: Int) -> Moment { Moment.epoch() + n * 1h }
 
-fn units(number: Fixed) -> Nat {
-  Nat.from_limbs([number.word0, number.word1, number.word2, number.word3])
-}
-
-fn includes(score: Score, whole: u64) -> Bool { score.low <= Fixed { word1: whole } <= score.high }
-
 test "a count halves with each half-life" {
   var board = Board.new(24h, end_of_time)
   board.add("rizz", 40, hour(7))
-  expect includes(board.score("rizz", hour(7)), 40)
-  expect includes(board.score("rizz", hour(31)), 20)
-  expect includes(board.score("rizz", hour(79)), 5)
+  expect is_about(board.score("rizz", hour(7)), 40.0)
+  expect is_about(board.score("rizz", hour(31)), 20.0)
+  expect is_about(board.score("rizz", hour(79)), 5.0)
 }
 
 test "a few recent mentions beat many old ones" {
@@ -122,17 +117,6 @@ fn starting_board() -> Board {
   board.add("rizz", 40, monday)
   board.add("yeet", 15, wednesday)
   board
-}
-
-// Says whether the bounds hold the value, which is in whole quarters, and are as close as they must
-// be for a word with up to two mentions.
-fn is_about(score: Score, value: F64) -> Bool {
-  quarters = (value * 4.0).to_int() else panic("the tests' values are small")
-  (low, high) = (units(score.low), units(score.high))
-  truth = Nat.from_u64(u64(quarters)).shl(62)
-  low.compare(truth) <= 0
-    and high.compare(truth) >= 0
-    and high.compare(low.add(low.shr(47)).add(Nat.from_u64(7))) <= 0
 }
 
 test "one mistyped year doesn't ruin a board" {
@@ -272,6 +256,10 @@ fn exact_score(history: [Said], word: Word, half_life: Duration, now: Moment) ->
   sum
 }
 
+fn mentions_of(word: Word, history: [Said]) -> Size {
+  history.count(said => said.word == word and said.count > 0)
+}
+
 test "the true score is within the bounds, and they're close" (
   micros: ShortHalfLife,
   history: History,
@@ -282,13 +270,8 @@ test "the true score is within the bounds, and they're close" (
 
   now = max(board.latest, moment(wait, board.half_life))
   for word in Word.all {
-    score = board.score(word.name, now)
     truth = exact_score(history, word, board.half_life, now)
-    expect units(score.low).shl(exact.precision - 64).compare(truth) <= 0
-    expect units(score.high).shl(exact.precision - 64).compare(truth) >= 0
-
-    width = units(score.low).shr(46).add(Nat.from_u64(u64(history.size + 5)))
-    expect units(score.high).compare(units(score.low).add(width)) <= 0
+    expect holds(board.score(word.name, now), truth, mentions_of(word, history))
   }
 }
 

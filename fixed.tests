@@ -1,6 +1,6 @@
-const ones = u64.max_value()
+import ./bounds { units }
 
-fn Fixed.exact(self) -> Nat { Nat.from_limbs([@word0, @word1, @word2, @word3]) }
+const ones = u64.max_value()
 
 test "a carry runs through every word" {
   sum = Fixed { word2: ones, word1: ones, word0: ones }.plus(Fixed { word0: 1 })
@@ -14,14 +14,14 @@ test "the largest number can be scaled by the largest fraction" {
 
 test "arithmetic agrees with big integers" (a: Fixed, b: Fixed, count: u64, factor: U128) {
   exact_factor = Nat.from_limbs([factor.low, factor.high])
-  expect (a < b) == (a.exact().compare(b.exact()) < 0)
-  expect a.without_last_word().exact() == a.exact().shr(64)
-  expect a.shifted_down(47).exact() == a.exact().shr(47)
-  expect a.scaled(factor).exact() == a.exact().mul(exact_factor).shr(128)
-  expect product(count, factor).exact() == Nat.from_u64(count).mul(exact_factor)
+  expect (a < b) == (units(a).compare(units(b)) < 0)
+  expect units(a.without_last_word()) == units(a).shr(64)
+  expect units(a.shifted_down(47)) == units(a).shr(47)
+  expect units(a.scaled(factor)) == units(a).mul(exact_factor).shr(128)
+  expect units(product(count, factor)) == Nat.from_u64(count).mul(exact_factor)
 
-  sum = a.exact().add(b.exact())
-  if sum.bit_length() <= 256 { expect a.plus(b).exact() == sum }
+  sum = units(a).add(units(b))
+  if sum.bit_length() <= 256 { expect units(a.plus(b)) == sum }
 }
 
 expect Fixed {}.to_float() == 0.0
@@ -33,7 +33,7 @@ test "floats are close, and keep the order" (words: [u64; 4], fading: u8, step: 
   var number = Fixed { word3: words[3] >> 1, word2: words[2], word1: words[1], word0: words[0] }
   for _ in 0..fading % 4 { number = number.without_last_word() }
 
-  nearest = number.exact().to_integer().to_float() else panic("256 bits fit in a float")
+  nearest = units(number).to_integer().to_float() else panic("256 bits fit in a float")
   expect (number.to_float() * 2.0.powi(64) - nearest).abs() <= nearest * F64.epsilon()
   expect number.to_float() <= number.plus(Fixed { word0: step }).to_float()
 }
@@ -49,7 +49,7 @@ test "grades keep the order, and tell apart numbers that differ by a part in 2^5
   }
 
   expect low.grade() <= high.grade()
-  if low > Fixed {} and low.exact().add(low.exact().shr(56)).compare(high.exact()) < 0 {
+  if low > Fixed {} and units(low).add(units(low).shr(56)).compare(units(high)) < 0 {
     expect low.grade() < high.grade()
   }
 }

@@ -1,6 +1,5 @@
-import big { Nat }
 import random
-import ./exact
+import ./bounds { holds, is_about }
 import ./plain { PlainBoard }
 
 fn second_board() -> Board {
@@ -14,15 +13,6 @@ fn Board.merged_with(self, other: Board) -> Board {
   var board = copy self
   board.merge(other)
   board
-}
-
-// Says whether the bounds hold whole * 2^power, and are as close as they must be.
-fn holds_closely(score: Score, whole: u64, power: Int, mentions: u64 = 2) -> Bool {
-  (low, high) = (units(score.low), units(score.high))
-  truth = Nat.from_u64(whole).shl(64 + power)
-  low.compare(truth) <= 0
-    and high.compare(truth) >= 0
-    and high.compare(low.add(low.shr(47)).add(Nat.from_u64(mentions + 5))) <= 0
 }
 
 test "a merged board is one that was given both boards' mentions" {
@@ -80,9 +70,9 @@ test "a merge across a landmark gives the same bytes either way round" {
   expect board.standings(10) == [("mid", true), ("rizz", true), ("yeet", true)]
 
   leaders = board.leaders(10, next_landmark)
-  expect holds_closely(leaders[0].score, 3, 0)
-  expect holds_closely(leaders[1].score, (1 << 42) + 40, -42)
-  expect holds_closely(leaders[2].score, 15, -40)
+  expect is_about(leaders[0].score, 3.0)
+  expect is_about(leaders[1].score, 1.0 + 40.0 * 0.5.powi(42))
+  expect is_about(leaders[2].score, 15.0 * 0.5.powi(40))
 }
 
 // Merges the board into itself until that's refused, and returns how many times it wasn't.
@@ -106,7 +96,7 @@ test "a board that's merged into itself doubles until it's too large" {
 
   // Monday is 22 half-lives after the landmark, and the limit is 2^190.
   expect 10 + board.double_until_refused() == 167
-  expect holds_closely(board.score("rizz", monday), 1, 167)
+  expect is_about(board.score("rizz", monday), 2.0.powi(167))
   expect board.reloaded().score("rizz", monday) == board.score("rizz", monday)
 }
 
@@ -116,10 +106,10 @@ test "what a faded word has dropped doubles too, until it's too large" {
   board.add("rizz", 1, next_landmark)
   expect board.double_until_refused() == 47
   expect board.total("groovy") == Total { period: board.period, dropped: 1 << 47 }
-  expect holds_closely(board.score("groovy", next_landmark), 0, 0, 1 << 47)
+  expect is_about(board.score("groovy", next_landmark), 0.0, mentions: 1 << 47)
 
   // The word that had room, whether it's met before or after, wasn't doubled again.
-  expect holds_closely(board.score("rizz", next_landmark), 1, 47)
+  expect is_about(board.score("rizz", next_landmark), 2.0.powi(47))
 }
 
 // A board whose one word is as large as a merge can make it.
@@ -228,12 +218,7 @@ test "across periods, a merged board's bounds hold the true score, and are close
   for word in Word.all {
     score = merged.score(word.name, now)
     truth = exact_score(mine + theirs, word, board.half_life, now)
-    expect units(score.low).shl(exact.precision - 64).compare(truth) <= 0
-    expect units(score.high).shl(exact.precision - 64).compare(truth) >= 0
-
-    mentions = (mine + theirs).count(said => said.word == word and said.count > 0)
-    width = units(score.low).shr(47).add(Nat.from_u64(u64(mentions + 5)))
-    expect units(score.high).compare(units(score.low).add(width)) <= 0
+    expect holds(score, truth, mentions_of(word, mine + theirs))
     if other.score(word.name, now) == Score {} { expect score == board.score(word.name, now) }
   }
 }

@@ -1,4 +1,5 @@
 import random
+import ./bounds { is_about }
 import ./plain { PlainBoard }
 
 const sunday = monday + 6 * 24h

@@ -1,5 +1,6 @@
 import codec
 import random
+import ./bounds { is_about }
 import ./key { key_size }
 
 test "a loaded board has the saved one's words, cutoff and latest time" {

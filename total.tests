@@ -1,10 +1,7 @@
 import big { Nat }
+import ./bounds { units }
 
 const ones = u64.max_value()
-
-fn exact(number: Fixed) -> Nat {
-  Nat.from_limbs([number.word0, number.word1, number.word2, number.word3])
-}
 
 test "a mention three half-lives after the landmark weighs eight times its count" {
   weight = weigh(5, Point { period: 7, exponent: 3 * powers.steps_per_halving })
@@ -39,8 +36,8 @@ test "two moves give the same bits as one, and lose nothing that isn't counted" 
   expect total.moved_to(first).moved_to(first + second) == moved
 
   halvings = 64 * (first + second)
-  expect exact(moved.sum) == exact(sum).shr(halvings)
+  expect units(moved.sum) == units(sum).shr(halvings)
 
-  most = exact(moved.sum).add(Nat.from_u64(moved.dropped)).shl(halvings)
-  expect most.compare(exact(sum).add(Nat.from_u64(dropped))) >= 0
+  most = units(moved.sum).add(Nat.from_u64(moved.dropped)).shl(halvings)
+  expect most.compare(units(sum).add(Nat.from_u64(dropped))) >= 0
 }
