@@ -1,11 +1,103 @@
-import big { Nat }
 import random
 import ./bounds { holds, is_about }
 import ./cell { stamp_limit }
-import ./exact
+import ./histories { History, Offset, Said, ShortHalfLife, Word, exact_score, mentions_of, moment }
 import ./plain { PlainBoard }
+import ./samples {
+  friday, hour, monday, nth_word, starting_board, thursday, tuesday, varied_word, wednesday,
+}
 
-fn hour(n: Int) -> Moment { Moment.epoch() + n * 1h }
+// These helpers are shared with merge.tests, places.tests and saving.tests. They have to be here,
+// since only a module's own tests can add methods to it, or reach its private fields.
+
+fn Board.standings(self, limit: Size) -> List<(Text, Bool)> {
+  @leaders(limit, @latest).map(leader => (leader.word, leader.is_clear))
+}
+
+fn Board.hear(edit self, said: Said) {
+  @add(said.word.name, said.count, moment(said.offset, @half_life))
+}
+
+fn Board.reloaded(self) -> Board { Board.load(@save()) }
+
+type Vocabulary = Int where 1 <= it <= 300
+
+// A board with many ties and near ties, and with totals from several periods.
+fn crowded_board(vocabulary: Vocabulary, seed: u64) -> Board {
+  var board = Board.new(1h, end_of_time), rng = random.new(seed)
+  board.large_size = rng.below(400)
+  board.ledger.contenders.kept = 1 + rng.below(60)
+  for _ in 0..2 * vocabulary {
+    count = [1, 2, 1 << 62][rng.below(3)] + rng.below(2)
+    board.add(nth_word(rng.below(vocabulary)), count, hour([-150, -70, -1, 0, 1, 70][rng.below(6)]))
+  }
+
+  board
+}
+
+fn Board.expect_answers_of(self, other: Board, words: [Text]) {
+  expect @latest == other.latest and @period == other.period
+  expect @word_count() == other.word_count()
+  for limit in [3, @word_count() + 1] {
+    expect @leaders(limit, @latest) == other.leaders(limit, @latest)
+  }
+
+  for word in words {
+    expect @total(word) == other.total(word) and @score(word, @latest) == other.score(word, @latest)
+  }
+}
+
+// Reads the board in every way, as it is and as it fades and is given more.
+fn Board.expect_readable(take self) {
+  var board = self
+  board.set_cutoff(end_of_time)
+  for periods in 0..6 {
+    now = board.latest + min(periods, 1) * 64 * board.half_life
+    for leader in board.leaders(board.word_count(), now) {
+      expect board.score(leader.word, now) == leader.score and leader.score.high > Fixed {}
+      expect leader.score.estimate() > 0.0 and "{leader.score}" != ""
+      board.add(leader.word, Int.max_value(), now)
+      board.add(leader.word, 1, Moment.epoch() - (1 << 59) * 1us)
+    }
+  }
+}
+
+fn Board.expect_leaders_of(self, plain: PlainBoard, limit: Size, now: Moment) {
+  leaders = @leaders(limit, now).map(leader => (leader.word, leader.score, leader.is_clear))
+  expect leaders == plain.leaders(limit, now)
+}
+
+fn Board.expect_places_of(self, plain: PlainBoard, words: [Str], now: Moment) {
+  places = @places(words, now).map(place => place.map(found => (found.number, found.shared_by)))
+  expect places == words.map(word => plain.place(word, now))
+}
+
+fn Board.expect_word_of(self, plain: PlainBoard, word: Str) {
+  expect @word_count() == plain.totals.size and @period == plain.period
+  expect @total(word) == plain.total(word)
+  expect @score(word, @latest) == plain.score(word, @latest)
+}
+
+// The contenders are the cells that are marked so, and no other word is above the bar.
+fn Ledger.expect_every_contender(self) {
+  expect @contenders.numbers.size == @words.cells.count(cell => cell.is_contender())
+  expect @contenders.numbers.all(number => @words.cells[number].is_contender())
+  for number, cell in @words.cells {
+    expect cell.is_contender() or @total_at(number).most() <= @contenders.bar
+  }
+}
+
+fn Board.expect_same_as(self, plain: PlainBoard) {
+  for word, _ in plain.totals { @expect_word_of(plain, word) }
+  @ledger.expect_every_contender()
+  for limit in [1, 100, plain.totals.size] { @expect_leaders_of(plain, limit, @latest + 1h) }
+  for word in plain.totals.keys().last_items(2) { @expect_places_of(plain, [word], @latest + 1h) }
+
+  bytes = @save()
+  expect bytes == plain.save() and Board.load(bytes).save() == bytes
+}
+
+// The tests of scores and leaders.
 
 test "a count halves with each half-life" {
   var board = Board.new(24h, end_of_time)
@@ -79,10 +171,6 @@ test "the largest counts fit at the ends of time, with the shortest and longest 
   expect board.score("rizz", last).low > Fixed { word2: 1 }
 }
 
-fn Board.standings(self, limit: Size) -> List<(Text, Bool)> {
-  @leaders(limit, @latest).map(leader => (leader.word, leader.is_clear))
-}
-
 test "a leader isn't clear if it ties with a word that didn't make the list" {
   var board = Board.new(1h, end_of_time)
   expect board.standings(3) == []
@@ -104,20 +192,7 @@ test "a leader isn't clear of a word whose dropped bits could overtake it" {
 
 // The tests of the cutoff.
 
-const monday = Moment.from_seconds(1_799_020_800)  // 2027-01-04
-const tuesday = monday + 24h
-const wednesday = monday + 48h
-const thursday = monday + 72h
-const friday = monday + 96h
-const next_landmark = monday + 42 * 24h              // 2027-02-15
 const mistyped = Moment.from_seconds(3_219_264_000)  // 2072-01-06
-
-fn starting_board() -> Board {
-  var board = Board.new(24h, thursday)
-  board.add("rizz", 40, monday)
-  board.add("yeet", 15, wednesday)
-  board
-}
 
 test "one mistyped year doesn't ruin a board" {
   var board = starting_board()
@@ -224,41 +299,7 @@ test "the cutoff doesn't limit readings" {
   expect board.score("rizz", tuesday) fails TooEarly { now: tuesday, latest: wednesday }
 }
 
-// The generated tests. With three words, mentions often meet.
-
-type Word = rizz | yeet | slay
-
-// A time in thousandths of a half-life, which spans several periods on each side of 1970.
-type Offset = Int where -200_000 <= it <= 200_000
-
-type ShortHalfLife = Int where 1 <= it <= 1 << 50
-
-data Said { word: Word, count: Count, offset: Offset }
-type History = List<Said> where it.size <= 12
-
-fn moment(offset: Int, half_life: Duration) -> Moment {
-  Moment.epoch() + Int(i128(half_life.micros()) * offset / 1000) * 1us
-}
-
-fn Board.hear(edit self, said: Said) {
-  @add(said.word.name, said.count, moment(said.offset, @half_life))
-}
-
-// The plain version, which ages every mention one by one.
-fn exact_score(history: [Said], word: Word, half_life: Duration, now: Moment) -> Nat {
-  var sum = Nat.zero()
-  for said in history {
-    if said.word != word or said.count == 0 { continue }
-    age = now - moment(said.offset, half_life)
-    sum = sum.add(exact.power(-age.micros(), half_life.micros()).mul(Nat.from_u64(u64(said.count))))
-  }
-
-  sum
-}
-
-fn mentions_of(word: Word, history: [Said]) -> Size {
-  history.count(said => said.word == word and said.count > 0)
-}
+// The generated tests.
 
 test "the true score is within the bounds, and they're close" (
   micros: ShortHalfLife,
@@ -306,23 +347,6 @@ test "within a period, any order of arrival gives the same bits" (
   for said in batch { board.hear(said) }
   for said in shuffled { other.hear(said) }
   for word in Word.all { expect board.total(word.name) == other.total(word.name) }
-}
-
-type Vocabulary = Int where 1 <= it <= 300
-
-fn nth_word(n: Int) -> Text { "word {n}" + "!".repeat(n % 16) }
-
-// A board with many ties and near ties, and with totals from several periods.
-fn crowded_board(vocabulary: Vocabulary, seed: u64) -> Board {
-  var board = Board.new(1h, end_of_time), rng = random.new(seed)
-  board.large_size = rng.below(400)
-  board.ledger.contenders.kept = 1 + rng.below(60)
-  for _ in 0..2 * vocabulary {
-    count = [1, 2, 1 << 62][rng.below(3)] + rng.below(2)
-    board.add(nth_word(rng.below(vocabulary)), count, hour([-150, -70, -1, 0, 1, 70][rng.below(6)]))
-  }
-
-  board
 }
 
 test "the leaders agree with scoring and sorting every word" (
@@ -409,18 +433,6 @@ fn Board.add_each(edit self, mentions: [Mention]) -> List<Size> {
   refused
 }
 
-fn Board.expect_answers_of(self, other: Board, words: [Text]) {
-  expect @latest == other.latest and @period == other.period
-  expect @word_count() == other.word_count()
-  for limit in [3, @word_count() + 1] {
-    expect @leaders(limit, @latest) == other.leaders(limit, @latest)
-  }
-
-  for word in words {
-    expect @total(word) == other.total(word) and @score(word, @latest) == other.score(word, @latest)
-  }
-}
-
 // The cutoff moves both ways, and the mentions are on it, just either side of it and far from it.
 test "a board answers as if it was never given the mentions after each cutoff" (
   vocabulary: Vocabulary,
@@ -456,41 +468,6 @@ test "a board answers as if it was never given the mentions after each cutoff" (
 }
 
 // The tests against the plain board.
-
-fn Board.expect_leaders_of(self, plain: PlainBoard, limit: Size, now: Moment) {
-  leaders = @leaders(limit, now).map(leader => (leader.word, leader.score, leader.is_clear))
-  expect leaders == plain.leaders(limit, now)
-}
-
-fn Board.expect_places_of(self, plain: PlainBoard, words: [Str], now: Moment) {
-  places = @places(words, now).map(place => place.map(found => (found.number, found.shared_by)))
-  expect places == words.map(word => plain.place(word, now))
-}
-
-fn Board.expect_word_of(self, plain: PlainBoard, word: Str) {
-  expect @word_count() == plain.totals.size and @period == plain.period
-  expect @total(word) == plain.total(word)
-  expect @score(word, @latest) == plain.score(word, @latest)
-}
-
-// The contenders are the cells that are marked so, and no other word is above the bar.
-fn Ledger.expect_every_contender(self) {
-  expect @contenders.numbers.size == @words.cells.count(cell => cell.is_contender())
-  expect @contenders.numbers.all(number => @words.cells[number].is_contender())
-  for number, cell in @words.cells {
-    expect cell.is_contender() or @total_at(number).most() <= @contenders.bar
-  }
-}
-
-fn Board.expect_same_as(self, plain: PlainBoard) {
-  for word, _ in plain.totals { @expect_word_of(plain, word) }
-  @ledger.expect_every_contender()
-  for limit in [1, 100, plain.totals.size] { @expect_leaders_of(plain, limit, @latest + 1h) }
-  for word in plain.totals.keys().last_items(2) { @expect_places_of(plain, [word], @latest + 1h) }
-
-  bytes = @save()
-  expect bytes == plain.save() and Board.load(bytes).save() == bytes
-}
 
 test "any mentions give the plain board's answers" (
   half_life: HalfLife,
@@ -529,11 +506,6 @@ test "any cutoffs refuse what the plain board's do" (
   }
 
   board.expect_same_as(plain)
-}
-
-// Words of many sizes, of which the long ones start alike.
-fn varied_word(n: Int) -> Text {
-  if n % 7 == 0 { "a phrase that ends in {n}" } else { "{n}" + "é\0!!!!!!!!!!".first_bytes(n % 14) }
 }
 
 // Feeds both boards skewed words, some of them late, with reads in between. The seed also picks how
@@ -675,42 +647,4 @@ test "a board agrees with the plain one while its stamps run out" {
 
   // Every word but the early one has changed since the stamps ran out.
   expect board.ledger.words.cells.count(cell => cell.is_spilled()) == 60
-}
-
-// The helpers that saving.tests and merge.tests share.
-
-fn Board.reloaded(self) -> Board { Board.load(@save()) }
-
-// Returns any entries as a saved board, with the right size and checksum.
-fn forged(entries: [Entry], word_count: Int) -> List<u8> {
-  var contents = List<u8>()
-  heading = Heading {
-    half_life: 1h,
-    cutoff: end_of_time,
-    latest: hour(0),
-    word_count: u32(word_count),
-  }
-
-  records.put_heading(edit contents, heading)
-  for entry in entries { records.put_entry(edit contents, entry) }
-  envelope.seal(contents)
-}
-
-fn entry_of(word: Str, sum: Fixed, dropped: u64 = 0) -> Entry {
-  Entry { word, total: Total { period: 0, sum, dropped } }
-}
-
-// Reads the board in every way, as it is and as it fades and is given more.
-fn Board.expect_readable(take self) {
-  var board = self
-  board.set_cutoff(end_of_time)
-  for periods in 0..6 {
-    now = board.latest + min(periods, 1) * 64 * board.half_life
-    for leader in board.leaders(board.word_count(), now) {
-      expect board.score(leader.word, now) == leader.score and leader.score.high > Fixed {}
-      expect leader.score.estimate() > 0.0 and "{leader.score}" != ""
-      board.add(leader.word, Int.max_value(), now)
-      board.add(leader.word, 1, Moment.epoch() - (1 << 59) * 1us)
-    }
-  }
 }

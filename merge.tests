@@ -1,6 +1,11 @@
 import random
 import ./bounds { holds, is_about }
+import ./histories { History, Offset, ShortHalfLife, Word, exact_score, mentions_of, moment }
 import ./plain { PlainBoard }
+import ./samples {
+  forged, friday, hour, largest_entry, monday, next_landmark, nth_word, starting_board, thursday,
+  tuesday, varied_word, wednesday,
+}
 
 fn second_board() -> Board {
   var board = Board.new(24h, friday)
@@ -145,9 +150,7 @@ test "a board at the limit can still be given mentions, saved, and merged with o
 }
 
 test "the largest totals that load are refused, and don't overflow" {
-  (ones, most) = (u64.max_value(), (u64(1) << 63) - 1)
-  largest = Fixed { word3: most, word2: ones, word1: ones, word0: ones }
-  var board = Board.load(forged([entry_of("a", largest, most)], 1))
+  var board = Board.load(forged([largest_entry("a")], 1))
   board.add("a", Int.max_value(), hour(63))
   expect board.merge(copy board) fails TooLarge {}
 }

@@ -1,6 +1,11 @@
 import random
 import ./bounds { is_about }
+import ./histories { History, Offset, ShortHalfLife, Word, exact_score, moment }
 import ./plain { PlainBoard }
+import ./samples {
+  entry_of, forged, friday, hour, largest_entry, monday, next_landmark, starting_board, thursday,
+  tuesday, varied_word, wednesday,
+}
 
 const sunday = monday + 6 * 24h
 
@@ -106,9 +111,7 @@ test "words share a place once they've faded too far to call" {
 }
 
 test "the largest and smallest totals that load have places" {
-  (ones, most) = (u64.max_value(), (u64(1) << 63) - 1)
-  largest = Fixed { word3: most, word2: ones, word1: ones, word0: ones }
-  board = Board.load(forged([entry_of("a", Fixed {}, 1), entry_of("b", largest, most)], 2))
+  board = Board.load(forged([entry_of("a", Fixed {}, 1), largest_entry("b")], 2))
   expect board.numbers(["a", "b"], hour(each(0, 63, 64))) == [2, 1]
 }
 

@@ -1,7 +1,12 @@
 import codec
 import random
 import ./bounds { is_about }
+import ./histories { Offset, moment }
 import ./key { key_size }
+import ./samples {
+  entry_of, forged, friday, largest_entry, monday, nth_word, starting_board, thursday, tuesday,
+  wednesday,
+}
 
 test "a loaded board has the saved one's words, cutoff and latest time" {
   var board = starting_board(), loaded = starting_board().reloaded()
@@ -155,14 +160,13 @@ test "words are refused if they're out of order, repeated, miscounted or have no
 }
 
 test "the largest total that loads can be read and added to, and a larger one is refused" {
-  (ones, half) = (u64.max_value(), u64(1) << 63)
-  largest = Fixed { word3: half - 1, word2: ones, word1: ones, word0: ones }
-  Board.load(forged([entry_of("a", largest, half - 1)], 1)).expect_readable()
+  (largest, half) = (largest_entry("a"), u64(1) << 63)
+  Board.load(forged([largest], 1)).expect_readable()
   expect Board.load(forged([entry_of("a", Fixed { word3: half })], 1)) fails :damaged
   expect Board.load(forged([entry_of("a", Fixed {}, half)], 1)) fails :damaged
 
   // These two would overflow if they were added up.
-  twice = [entry_of("a", largest, half - 2), entry_of("a", largest, half - 1)]
+  twice = [entry_of("a", largest.total.sum, half - 2), largest]
   expect Board.load(forged(twice, 2)) fails :damaged
 }
 
