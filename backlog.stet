@@ -16,11 +16,12 @@ import ./total { Count, Total, Units, exactly, weigh, weight_units }
 
 const capacity = 32
 
-// Readings go through the bytes of every word that's waiting, so a longer one than this mustn't
-// wait. It would gain little anyway, since its time goes on hashing it.
-internal const longest_word = 1024
+// Readings go through the bytes of every word that's waiting, so one with more bytes than this
+// mustn't wait. It would gain little anyway, since its time goes on hashing it.
+internal const longest_to_wait = 1024
 
-type Place = Int where 0 <= it < capacity
+// Where a mention waits. A set of slots is a u32 with a bit for each.
+type Slot = Int where 0 <= it < capacity
 
 // A long word's head says where it is in the backlog's own bytes.
 data Waiting { key: Key, count: Count, at: Moment }
@@ -70,7 +71,7 @@ internal inline fn Backlog.push(
   spec before = old self
 
   require @mentions.size < capacity
-  proved require word.size <= longest_word, key.is_for(word), hash == key.hash()
+  proved require word.size <= longest_to_wait, key.is_for(word), hash == key.hash()
   proved require before.suits(window), locate(at, window.half_life).period <= window.period
   claim @suits(window)
   claim every other: Text {
@@ -97,12 +98,12 @@ internal inline fn Backlog.push(
   }
 
   prove every other: Text {
-    @units_among(@places(), size, other, window) == before.units_of(other, window)
+    @units_among(@filled_slots(), size, other, window) == before.units_of(other, window)
   } by {
     @starts_as(before, size, other, window)
   }
 
-  prove has_bit32(@places(), size)
+  prove has_bit32(@filled_slots(), size)
 }
 
 // Moves every mention into the ledger. The window is that of the ledger's period.
@@ -129,7 +130,7 @@ internal simd fn Backlog.flush(edit self, edit ledger: Ledger, window: Window) {
   }
 
   size = u32(ledger.size())
-  known = @places() & masks.bitmask_x32(i => guesses[i] < size)
+  known = @filled_slots() & masks.bitmask_x32(i => guesses[i] < size)
 
   // The mentions go in by kind, since a branch on each one's kind would often be mispredicted.
   var unusual = @unusual
@@ -140,7 +141,7 @@ internal simd fn Backlog.flush(edit self, edit ledger: Ledger, window: Window) {
   missed = @try_add_each(known & ~@unusual, guesses, factors, edit ledger, proof_only(window))
 
   // What's left is mostly cells from before the landmark, then new words, and then long ones.
-  kinds = [missed, @places() & ~known & ~@unusual, @unusual]
+  kinds = [missed, @filled_slots() & ~known & ~@unusual, @unusual]
   spec var done = known & ~@unusual & ~missed
   for at, kind in kinds {
     invariant @has_added(done, ledger, old ledger, window)
@@ -156,7 +157,7 @@ internal simd fn Backlog.flush(edit self, edit ledger: Ledger, window: Window) {
     spec done |= kind
   }
 
-  prove done == @places()
+  prove done == @filled_slots()
   @unusual = 0
   @mentions.clear()
   @long.clear()
@@ -165,23 +166,23 @@ internal simd fn Backlog.flush(edit self, edit ledger: Ledger, window: Window) {
 // Tries the ledger's quick way for some usual mentions, and returns the ones that it refused.
 inline fn Backlog.try_add_each(
   self,
-  places: u32,
+  slots: u32,
   guesses: [u32; capacity],
   factors: [U128; capacity],
   edit ledger: Ledger,
   window: ProofOnly<Window>,
 ) -> u32 {
   proved require @suits(window), window.period == ledger.period, @has_factors(factors, window)
-  proved require places & ~@places() == 0, places & @unusual == 0
-  claim result & ~places == 0 and @has_added(places & ~result, ledger, old ledger, window)
+  proved require slots & ~@filled_slots() == 0, slots & @unusual == 0
+  claim result & ~slots == 0 and @has_added(slots & ~result, ledger, old ledger, window)
 
-  var left = places, missed: u32 = 0
+  var left = slots, missed: u32 = 0
   proof @adds_none(ledger, window)
   while left != 0 {
-    invariant left & ~places == 0 and missed & ~places == 0 and missed & left == 0
-    invariant @has_added(places & ~left & ~missed, ledger, old ledger, window)
+    invariant left & ~slots == 0 and missed & ~slots == 0 and missed & left == 0
+    invariant @has_added(slots & ~left & ~missed, ledger, old ledger, window)
 
-    spec done = places & ~left & ~missed
+    spec done = slots & ~left & ~missed
     spec earlier = ledger
     i = take_lowest_bit(edit left)
     prove i < @mentions.size and not has_bit32(@unusual, i)
@@ -190,10 +191,10 @@ inline fn Backlog.try_add_each(
     if ledger.try_add(guesses[i], @mentions[i].key, weight) {
       prove exactly(weight) == @mentions[i].units(window)
       proof @adds_one(done, i, ledger, earlier, old ledger, window)
-      prove places & ~left & ~missed == done | (u32(1) << i)
+      prove slots & ~left & ~missed == done | (u32(1) << i)
     } else {
       missed |= u32(1) << i
-      prove places & ~left & ~missed == done
+      prove slots & ~left & ~missed == done
     }
   }
 
@@ -202,21 +203,21 @@ inline fn Backlog.try_add_each(
 
 inline fn Backlog.add_each(
   self,
-  places: u32,
+  slots: u32,
   factors: [U128; capacity],
   edit ledger: Ledger,
   window: Window,
 ) {
   proved require @suits(window), window.period == ledger.period, @has_factors(factors, window)
-  proved require places & ~@places() == 0
-  claim @has_added(places, ledger, old ledger, window)
+  proved require slots & ~@filled_slots() == 0
+  claim @has_added(slots, ledger, old ledger, window)
 
-  var left = places
+  var left = slots
   proof @adds_none(ledger, window)
   while left != 0 {
-    invariant left & ~places == 0 and @has_added(places & ~left, ledger, old ledger, window)
+    invariant left & ~slots == 0 and @has_added(slots & ~left, ledger, old ledger, window)
 
-    spec done = places & ~left
+    spec done = slots & ~left
     spec earlier = ledger
     i = take_lowest_bit(edit left)
     mention = @mentions[i]
@@ -230,7 +231,7 @@ inline fn Backlog.add_each(
     prove weight.units().after(window.period - weight.period) == mention.units(window)
     ledger.add(mention.key, @hashes[i], mention.key.long_bytes(@long), weight)
     proof @adds_one(done, i, ledger, earlier, old ledger, window)
-    prove places & ~left == done | (u32(1) << i)
+    prove slots & ~left == done | (u32(1) << i)
   }
 }
 
@@ -248,10 +249,10 @@ internal inline fn Backlog.total(
   claim result.units() == ledger.units_of(key.word(word)).plus(@units_of(key.word(word), window))
 
   total = ledger.total(key, hash, word)
-  places = @places_of(hash)
-  proof @has_word_only_at(places, @mentions.size, key, key.word(word), window)
-  proof @has_nothing_at_no_places(@mentions.size, key.word(word), window)
-  if places == 0 { total } else { @plus_mentions(total, places, window, key, word) }
+  slots = @slots_of(hash)
+  proof @has_word_only_at(slots, @mentions.size, key, key.word(word), window)
+  proof @has_nothing_at_no_slots(@mentions.size, key.word(word), window)
+  if slots == 0 { total } else { @plus_mentions(total, slots, window, key, word) }
 }
 
 // Returns how many of the words that are waiting aren't in the ledger.
@@ -314,7 +315,7 @@ internal fn Backlog.changes(self, ledger: Ledger, window: Window) -> List<Change
 fn Backlog.plus_mentions(
   self,
   start: Total,
-  places: u32,
+  slots: u32,
   window: Window,
   key: Key,
   word: [u8],
@@ -322,21 +323,21 @@ fn Backlog.plus_mentions(
   proved require key.is_for(key.word(word)), start.period == window.period
   claim result.period == window.period
   claim result.units()
-    == start.units().plus(@units_among(places, @mentions.size, key.word(word), window))
+    == start.units().plus(@units_among(slots, @mentions.size, key.word(word), window))
 
-  var total = start, left = places
-  proof @has_nothing_at_no_places(@mentions.size, key.word(word), window)
+  var total = start, left = slots
+  proof @has_nothing_at_no_slots(@mentions.size, key.word(word), window)
   while left != 0 {
-    invariant left & ~places == 0 and total.period == window.period
+    invariant left & ~slots == 0 and total.period == window.period
     invariant total.units()
-      == start.units().plus(@units_among(places & ~left, @mentions.size, key.word(word), window))
+      == start.units().plus(@units_among(slots & ~left, @mentions.size, key.word(word), window))
 
-    spec done = places & ~left
+    spec done = slots & ~left
     i = take_lowest_bit(edit left)
     mention = @mentions[i]
     if @is_of(mention, key, word) { total = total.plus(mention.weight(window), window.period) }
     proof @counts_one_more(done, i, @mentions.size, key.word(word), window)
-    prove places & ~left == done | (u32(1) << i)
+    prove slots & ~left == done | (u32(1) << i)
   }
 
   total
@@ -352,40 +353,40 @@ inline fn Backlog.is_first(self, i: Size) -> Bool {
     @has_key_at(k)
   }
 
-  if @places_of(@hashes[i]).trailing_zeros() == i { return true }
+  if @slots_of(@hashes[i]).trailing_zeros() == i { return true }
 
   key = @mentions[i].key
   not @mentions[..i].any(earlier => @is_of(earlier, key, key.long_bytes(@long)))
 }
 
 // Returns a bit for each mention that has this hash.
-inline fn Backlog.places_of(self, hash: u32) -> u32 {
+inline fn Backlog.slots_of(self, hash: u32) -> u32 {
   claim every k in 0..capacity {
     has_bit32(result, k) == (k < @mentions.size and @hashes[k] == hash)
   }
 
-  var places: u32 = 0
+  var slots: u32 = 0
   for k in 0..capacity {
-    places |= if @hashes[k] == hash { u32(1) << k } else { 0 }
+    slots |= if @hashes[k] == hash { u32(1) << k } else { 0 }
   }
 
-  places & @places()
+  slots & @filled_slots()
 }
 
-inline fn Backlog.places(self) -> u32 {
+inline fn Backlog.filled_slots(self) -> u32 {
   claim result == (1 << @mentions.size) - 1
   claim every k in 0..capacity { has_bit32(result, k) == (k < @mentions.size) }
 
   u32((u64(1) << @mentions.size) - 1)
 }
 
-inline fn take_lowest_bit(edit bits: u32) -> Place {
+inline fn take_lowest_bit(edit bits: u32) -> Slot {
   require bits != 0
   claim has_bit32(old bits, result) and bits == (old bits) & ~(u32(1) << result)
 
-  place = bits.trailing_zeros()
+  slot = bits.trailing_zeros()
   bits &= bits - 1
-  place
+  slot
 }
 
 inline fn Backlog.is_of(self, mention: Waiting, key: Key, word: [u8]) -> Bool {

@@ -9,7 +9,8 @@ import ./fixed { Fixed }
 import ./total { Total }
 
 internal type Contenders {
-  // When there are twice this many, the bar is raised to leave at most this many.
+  // When there are twice this many, the bar is raised to leave at most this many. It's a field only
+  // so that tests can shrink it.
   internal kept: Size where it > 0 = 1024,
   internal readonly numbers: List<u32> = [],
   internal readonly bar: Fixed = Fixed {},

@@ -103,6 +103,7 @@ pub type Board {
   backlog: Backlog,
 
   // A board with fewer words than this fits in the cache, so its mentions don't need to wait.
+  // It's a field only so that tests can shrink it.
   large_size: Size = 8192,
 }
   claim @period == locate(@latest, @half_life).period
@@ -267,7 +268,7 @@ inline fn Board.record(edit self, word: Str, count: Count, at: Moment) fails Aft
 
   key = key_of(word)
   hash = key.hash()
-  if @ledger.size() < @large_size or word.size > backlog.longest_word {
+  if @ledger.size() < @large_size or word.size > backlog.longest_to_wait {
     @add_at_once(key, hash, word, count, at)
     return
   }

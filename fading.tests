@@ -468,7 +468,7 @@ test "words with the same hash are told apart while they wait" {
 test "a word that's too long to wait goes in ahead of those that are waiting" {
   var board = Board.new(1h, end_of_time), plain = PlainBoard.new(1h)
   board.large_size = 0
-  words = ["rizz", "!".repeat(backlog.longest_word), "!".repeat(backlog.longest_word + 1)]
+  words = ["rizz", "!".repeat(backlog.longest_to_wait), "!".repeat(backlog.longest_to_wait + 1)]
   for i in 0..70 {
     at = hour(if i % 5 == 0 { -1 } else { 2 * i })
     board.add(words[i % 3], i + 1, at)

@@ -24,7 +24,7 @@ const worth_threads = 8192
 data Candidate { most: Fixed, key: Key, number: u32 }
 
 // Returns the numbers of the `wanted` words with the highest totals, highest first, as they'll be
-// after some changes. A word that changes is numbered by its place among them, plus the ledger's
+// after some changes. A word that changes is numbered by its position among them, plus the ledger's
 // size.
 internal fn highest_with(ledger: Ledger, changes: [Change], wanted: Size) -> List<u32> {
   spec field = Field { ledger, changes }
@@ -40,14 +40,14 @@ internal fn highest_with(ledger: Ledger, changes: [Change], wanted: Size) -> Lis
   moves = moves_for(numbers, ledger, changes, proof_only(wanted))
   var merged = List<u32>(), done: Size = 0
   merged.reserve_exact(numbers.size + changes.size)
-  for at, (place, arrival) in moves {
+  for at, (position, arrival) in moves {
     // What's merged is in order, and above all that's still to come.
     invariant field.has_merged(merged, done, at, numbers, moves)
 
     spec (earlier, start) = (merged, done)
-    merged.extend(numbers[done..place])
+    merged.extend(numbers[done..position])
     if arrival is some(number) { merged.push(number) }
-    done = if arrival is none { place + 1 } else { place }
+    done = if arrival is none { position + 1 } else { position }
     proof field.merges(merged, done, earlier, start, at, numbers, moves)
   }
 
@@ -59,10 +59,10 @@ internal fn highest_with(ledger: Ledger, changes: [Change], wanted: Size) -> Lis
   merged
 }
 
-// A place in a ranking, and the word that goes in there, or none if the one that's there leaves.
+// A position in a ranking, and the word that goes in there, or none if the one there leaves.
 type Move = (Size, u32?)
 
-// Each change goes in at its new place, and its word is left out at its old one.
+// Each change goes in at its new position, and its word is left out at its old one.
 inline fn moves_for(
   numbers: [u32],
   ledger: Ledger,
@@ -78,7 +78,7 @@ inline fn moves_for(
     every earlier in 0..later { result[earlier].0 <= result[later].0 }
   }
 
-  // The arrivals are listed from the highest down, and the sort below keeps that order at a place.
+  // The arrivals are listed from the highest down, and the sort below is stable.
   order = order_of(changes)
   var moves = List<Move>()
   for at, i in order {
@@ -89,8 +89,8 @@ inline fn moves_for(
         and field.is_move(moves[k], numbers)
     }
 
-    place = count_before(numbers, ledger, changes[i].most, changes[i].word)
-    moves.push((place, u32(ledger.size() + i)))
+    position = count_before(numbers, ledger, changes[i].most, changes[i].word)
+    moves.push((position, u32(ledger.size() + i)))
     prove field.standing(ledger.size() + i) == standing_after(changes[i])
   }
 
@@ -108,16 +108,16 @@ inline fn moves_for(
     }
 
     invariant every k in 0..at {
-      every place in 0..numbers.size {
-        changes[k].number != numbers[place] or has_departure(moves, place)
+      every position in 0..numbers.size {
+        changes[k].number != numbers[position] or has_departure(moves, position)
       }
     }
 
     number = change.number else continue
-    place = count_before(numbers, ledger, ledger.total_at(number).most(), change.word)
-    proof finds_old_place(place, change, number, numbers, wanted, ledger)
-    if place < numbers.size { moves.push((place, none)) }
-    prove place >= numbers.size or moves[moves.size - 1].0 == place
+    position = count_before(numbers, ledger, ledger.total_at(number).most(), change.word)
+    proof finds_old_position(position, change, number, numbers, wanted, ledger)
+    if position < numbers.size { moves.push((position, none)) }
+    prove position >= numbers.size or moves[moves.size - 1].0 == position
   }
 
   spec unsorted = moves
@@ -140,7 +140,7 @@ inline fn moves_for(
   moves
 }
 
-// Returns the places of the changes, from the highest to the lowest.
+// Returns the positions of the changes, from the highest to the lowest.
 inline fn order_of(changes: [Change]) -> List<Int> {
   proved require changes.all_distinct(change => change.word)
   claim result.size == changes.size and every i in 0..changes.size { result.has(i) }
@@ -161,12 +161,12 @@ inline fn goes_before(a: Change, b: Change) -> Bool {
 // Returns how many words of a ranking come before one with this upper bound.
 fn count_before(numbers: [u32], ledger: Ledger, most: Fixed, word: Str) -> Size {
   proved require is_ranked(numbers, ledger)
-  claim is_place_of(result, Standing { most: most.units(), word }, numbers, ledger)
+  claim is_position_of(result, Standing { most: most.units(), word }, numbers, ledger)
 
   spec standing = Standing { most: most.units(), word }
-  place = numbers.partition_point(number => is_ahead(number, ledger, most, word))
-  proof divides(place, standing, numbers, ledger)
-  place
+  position = numbers.partition_point(number => is_ahead(number, ledger, most, word))
+  proof divides(position, standing, numbers, ledger)
+  position
 }
 
 inline fn is_ahead(number: u32, ledger: Ledger, most: Fixed, word: Str) -> Bool {
@@ -493,7 +493,7 @@ fn keep_highest(edit tickets: List<Ticket>, wanted: Size, ledger: Ledger, mask: 
   proof starts_sorting(sorted, before, ledger, mask)
   var start: Size = 0
   while start < min(wanted, tickets.size) {
-    // Each ticket before `start` is in its final place.
+    // Each ticket before `start` is in its final position.
     invariant is_sorted_up_to(start, tickets, sorted, ledger, mask)
 
     spec earlier = tickets
@@ -559,7 +559,7 @@ fn sort_close(edit run: [Ticket], ledger: Ledger, mask: u64) {
   proof starts_sorting(sorted, unsorted, ledger, mask)
   var start: Size = 0
   while start < by_spelling.size {
-    // Each ticket before `start` is in its final place.
+    // Each ticket before `start` is in its final position.
     invariant is_sorted_up_to(start, by_spelling, sorted, ledger, mask)
 
     spec earlier = by_spelling

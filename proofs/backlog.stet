@@ -4,16 +4,16 @@ part of backlog
 
 // What the mentions of a word that are waiting weigh, at the window's landmark.
 internal spec fn Backlog.units_of(self, word: [u8], window: Window) -> Units {
-  @units_among(@places(), @mentions.size, word, window)
+  @units_among(@filled_slots(), @mentions.size, word, window)
 }
 
-// The same, for just those of the first `size` mentions that have a bit in `places`.
-spec fn Backlog.units_among(self, places: u32, size: Int, word: [u8], window: Window) -> Units {
+// The same, for just those of the first `size` mentions that have a bit in `slots`.
+spec fn Backlog.units_among(self, slots: u32, size: Int, word: [u8], window: Window) -> Units {
   claim result.most >= 0
 
   if not (0 < size <= @mentions.size) { return Units {} }
-  earlier = @units_among(places, size - 1, word, window)
-  if has_bit32(places, size - 1) { earlier.plus(@share(size - 1, word, window)) } else { earlier }
+  earlier = @units_among(slots, size - 1, word, window)
+  if has_bit32(slots, size - 1) { earlier.plus(@share(size - 1, word, window)) } else { earlier }
 }
 
 spec fn Backlog.share(self, i: Int, word: [u8], window: Window) -> Units {
@@ -43,17 +43,17 @@ spec fn Backlog.has_factors(self, factors: [U128; capacity], window: Window) -> 
   every i, mention in @mentions { mention.has_factor(factors[i], window) }
 }
 
-// The ledger has gained the mentions at these places, and nothing else.
+// The ledger has gained the mentions at these slots, and nothing else.
 spec fn Backlog.has_added(
   self,
-  places: u32,
+  slots: u32,
   ledger: Ledger,
   before: Ledger,
   window: Window,
 ) -> Bool {
   ledger.period == before.period and ledger.tracks_as(before) and every word: Text {
     ledger.units_of(word)
-      == before.units_of(word).plus(@units_among(places, @mentions.size, word, window))
+      == before.units_of(word).plus(@units_among(slots, @mentions.size, word, window))
   }
 }
 
@@ -72,8 +72,8 @@ proof fn Backlog.starts_as(self, before: Backlog, size: Int, word: [u8], window:
       and kept_word(@mentions[i].key, @long) == kept_word(@mentions[i].key, before.long)
   }
 
-  claim @units_among(@places(), size, word, window)
-    == before.units_among(before.places(), size, word, window)
+  claim @units_among(@filled_slots(), size, word, window)
+    == before.units_among(before.filled_slots(), size, word, window)
 
   if size > 0 { @starts_as(before, size - 1, word, window) }
 }
@@ -85,7 +85,7 @@ internal proof fn Backlog.has_units_in_order(self, word: [u8], window: Window) {
 }
 
 proof fn Backlog.has_shares_in_order(self, size: Int, word: [u8], window: Window) {
-  units = @units_among(@places(), size, word, window)
+  units = @units_among(@filled_slots(), size, word, window)
   claim 0 <= units.least <= units.most
 
   if 0 < size <= @mentions.size {
@@ -96,27 +96,27 @@ proof fn Backlog.has_shares_in_order(self, size: Int, word: [u8], window: Window
   }
 }
 
-proof fn Backlog.has_nothing_at_no_places(self, size: Int, word: [u8], window: Window) {
+proof fn Backlog.has_nothing_at_no_slots(self, size: Int, word: [u8], window: Window) {
   claim @units_among(0, size, word, window) == Units {}
 
-  if size > 0 { @has_nothing_at_no_places(size - 1, word, window) }
+  if size > 0 { @has_nothing_at_no_slots(size - 1, word, window) }
 }
 
 // A mention with another hash is of another word.
 proof fn Backlog.has_word_only_at(
   self,
-  places: u32,
+  slots: u32,
   size: Int,
   key: Key,
   word: [u8],
   window: Window,
 ) {
   require 0 <= size <= @mentions.size, key.is_for(word)
-  require every i in 0..size { has_bit32(places, i) == (@hashes[i] == key.hash()) }
-  claim @units_among(places, size, word, window) == @units_among(@places(), size, word, window)
+  require every i in 0..size { has_bit32(slots, i) == (@hashes[i] == key.hash()) }
+  claim @units_among(slots, size, word, window) == @units_among(@filled_slots(), size, word, window)
 
   if size > 0 {
-    @has_word_only_at(places, size - 1, key, word, window)
+    @has_word_only_at(slots, size - 1, key, word, window)
     @has_key_at(size - 1)
   }
 }
@@ -129,26 +129,26 @@ proof fn Backlog.counts_both(self, a: u32, b: u32, size: Int, word: [u8], window
   if size > 0 { @counts_both(a, b, size - 1, word, window) }
 }
 
-proof fn Backlog.counts_one_more(self, places: u32, i: Int, size: Int, word: [u8], window: Window) {
-  require 0 <= i < capacity, not has_bit32(places, i), 0 <= size <= @mentions.size
-  claim @units_among(places | (u32(1) << i), size, word, window)
-    == @units_among(places, size, word, window)
+proof fn Backlog.counts_one_more(self, slots: u32, i: Int, size: Int, word: [u8], window: Window) {
+  require 0 <= i < capacity, not has_bit32(slots, i), 0 <= size <= @mentions.size
+  claim @units_among(slots | (u32(1) << i), size, word, window)
+    == @units_among(slots, size, word, window)
       .plus(if i < size { @share(i, word, window) } else { Units {} })
 
-  if size > 0 { @counts_one_more(places, i, size - 1, word, window) }
+  if size > 0 { @counts_one_more(slots, i, size - 1, word, window) }
 }
 
 proof fn Backlog.adds_none(self, ledger: Ledger, window: Window) {
   claim @has_added(0, ledger, ledger, window)
 
   prove every word: Text { @units_among(0, @mentions.size, word, window) == Units {} } by {
-    @has_nothing_at_no_places(@mentions.size, word, window)
+    @has_nothing_at_no_slots(@mentions.size, word, window)
   }
 }
 
 proof fn Backlog.adds_one(
   self,
-  places: u32,
+  slots: u32,
   i: Int,
   ledger: Ledger,
   earlier: Ledger,
@@ -156,16 +156,16 @@ proof fn Backlog.adds_one(
   window: Window,
 ) {
   require 0 <= i < @mentions.size,
-    not has_bit32(places, i),
-    @has_added(places, earlier, first, window)
+    not has_bit32(slots, i),
+    @has_added(slots, earlier, first, window)
   require ledger.has_gained(earlier, kept_word(@mentions[i].key, @long), @mentions[i].units(window))
-  claim @has_added(places | (u32(1) << i), ledger, first, window)
+  claim @has_added(slots | (u32(1) << i), ledger, first, window)
 
   prove every word: Text {
     ledger.units_of(word) == first.units_of(word)
-      .plus(@units_among(places | (u32(1) << i), @mentions.size, word, window))
+      .plus(@units_among(slots | (u32(1) << i), @mentions.size, word, window))
   } by {
-    @counts_one_more(places, i, @mentions.size, word, window)
+    @counts_one_more(slots, i, @mentions.size, word, window)
   }
 }
 
@@ -248,7 +248,7 @@ internal spec fn Backlog.is_summed_up_by(
 
 proof fn Backlog.has_nothing_for(self, size: Int, word: [u8], window: Window) {
   require every i in 0..size { @word_at(i) != word }
-  claim @units_among(@places(), size, word, window) == Units {}
+  claim @units_among(@filled_slots(), size, word, window) == Units {}
 
   if size > 0 { @has_nothing_for(size - 1, word, window) }
 }

@@ -2,24 +2,24 @@
 
 part of ranking
 
-// Just the words before this place are above the standing.
-spec fn is_place_of(place: Int, standing: Standing, numbers: [u32], ledger: Ledger) -> Bool {
-  0 <= place <= numbers.size and every at in 0..numbers.size {
-    standing_of(numbers[at], ledger).is_above(standing) == (at < place)
+// Just the words before this position are above the standing.
+spec fn is_position_of(position: Int, standing: Standing, numbers: [u32], ledger: Ledger) -> Bool {
+  0 <= position <= numbers.size and every at in 0..numbers.size {
+    standing_of(numbers[at], ledger).is_above(standing) == (at < position)
   }
 }
 
-proof fn divides(place: Int, standing: Standing, numbers: [u32], ledger: Ledger) {
-  require 0 <= place <= numbers.size, is_ranked(numbers, ledger)
-  require place == 0 or standing_of(numbers[place - 1], ledger).is_above(standing)
-  require place == numbers.size or not standing_of(numbers[place], ledger).is_above(standing)
-  claim is_place_of(place, standing, numbers, ledger)
+proof fn divides(position: Int, standing: Standing, numbers: [u32], ledger: Ledger) {
+  require 0 <= position <= numbers.size, is_ranked(numbers, ledger)
+  require position == 0 or standing_of(numbers[position - 1], ledger).is_above(standing)
+  require position == numbers.size or not standing_of(numbers[position], ledger).is_above(standing)
+  claim is_position_of(position, standing, numbers, ledger)
 }
 
 spec fn Field.is_move(self, move: Move, numbers: [u32]) -> Bool {
   if move.1 is some(number) {
     @ledger.size() <= number < @ledger.size() + @changes.size
-      and is_place_of(move.0, @standing(number), numbers, @ledger)
+      and is_position_of(move.0, @standing(number), numbers, @ledger)
   } else {
     move.0 < numbers.size and not @has(numbers[move.0])
   }
@@ -29,14 +29,16 @@ spec fn has_arrival(moves: [Move], number: Int) -> Bool {
   any move in moves { move.1 is some(arrival) and arrival == number }
 }
 
-spec fn has_departure(moves: [Move], place: Int) -> Bool {
-  any move in moves { move.1 is none and move.0 == place }
+spec fn has_departure(moves: [Move], position: Int) -> Bool {
+  any move in moves { move.1 is none and move.0 == position }
 }
 
 spec fn Field.are_moves(self, moves: [Move], numbers: [u32]) -> Bool {
   (every move in moves { @is_move(move, numbers) })
     and (every i in 0..@changes.size { has_arrival(moves, @ledger.size() + i) })
-    and every place in 0..numbers.size { @has(numbers[place]) or has_departure(moves, place) }
+    and every position in 0..numbers.size {
+      @has(numbers[position]) or has_departure(moves, position)
+    }
 }
 
 spec fn Field.arrives_first(self, a: Move, b: Move) -> Bool {
@@ -49,8 +51,8 @@ spec fn Field.has_arrivals_in_order(self, moves: [Move]) -> Bool {
   }
 }
 
-proof fn finds_old_place(
-  place: Int,
+proof fn finds_old_position(
+  position: Int,
   change: Change,
   number: u32,
   numbers: [u32],
@@ -59,15 +61,15 @@ proof fn finds_old_place(
 ) {
   require change.is_to(ledger), change.number == number, is_top(numbers, wanted, ledger)
   require accounts_for(numbers, wanted, number, ledger)
-  require is_place_of(
-    place,
+  require is_position_of(
+    position,
     Standing { most: ledger.units_at(number).most, word: change.word.bytes },
     numbers,
     ledger,
   )
-  claim every at in 0..numbers.size { (numbers[at] == number) == (at == place) }
+  claim every at in 0..numbers.size { (numbers[at] == number) == (at == position) }
 
-  prove is_place_of(place, standing_of(number, ledger), numbers, ledger)
+  prove is_position_of(position, standing_of(number, ledger), numbers, ledger)
 
   if numbers.find(number) is some(at) {
     prove at == 0 or is_above(numbers[at - 1], numbers[at], ledger)
@@ -120,8 +122,8 @@ spec fn Field.precedes_rest(
   numbers: [u32],
   moves: [Move],
 ) -> Bool {
-  (every place in max(done, 0)..numbers.size {
-    not @has(numbers[place]) or @is_above(number, numbers[place])
+  (every position in max(done, 0)..numbers.size {
+    not @has(numbers[position]) or @is_above(number, numbers[position])
   })
     and every later in max(at, 0)..moves.size {
       if moves[later].1 is some(arrival) { @is_above(number, arrival) }
@@ -143,7 +145,7 @@ spec fn Field.has_merged(
     and @can_merge(numbers, moves)
     and @has_in_order(merged)
     and (every number in merged { @precedes_rest(number, done, at, numbers, moves) })
-    and (every place in 0..done { not @has(numbers[place]) or merged.has(numbers[place]) })
+    and (every position in 0..done { not @has(numbers[position]) or merged.has(numbers[position]) })
     and every earlier in 0..at {
       if moves[earlier].1 is some(arrival) { merged.has(arrival) } else { moves[earlier].0 < done }
     }
@@ -220,7 +222,7 @@ proof fn Field.ends_merging(
 }
 
 // Where the word that had this number in the ledger is now.
-spec fn Field.place_of(self, number: Int, merged: [u32]) -> Int {
+spec fn Field.position_of(self, number: Int, merged: [u32]) -> Int {
   opaque
   merged.find_where(next => @standing(next).word == standing_of(number, @ledger).word)
     else merged.size
@@ -228,22 +230,22 @@ spec fn Field.place_of(self, number: Int, merged: [u32]) -> Int {
 
 // Each word of the ledger's ranking is still there, and stands no lower.
 proof fn Field.keeps_word(self, number: u32, merged: [u32], numbers: [u32]) {
-  place = @place_of(number, merged)
+  position = @position_of(number, merged)
   was = standing_of(number, @ledger)
 
   require are_changes_to(@changes, @ledger), @is_merge_of(merged, numbers)
   require numbers.has(number), number < @ledger.size()
 
-  claim 0 <= place < merged.size
-    and @standing(merged[place]).word == was.word
-    and @standing(merged[place]).most >= was.most
+  claim 0 <= position < merged.size
+    and @standing(merged[position]).word == was.word
+    and @standing(merged[position]).most >= was.most
 
   changed = @changes.find_where(change => is_change_of(change, number))
   now = if changed is some(i) { @ledger.size() + i } else { Int(number) }
 
   prove is_listed(merged, now) and @has(now)
   prove @standing(now).word == was.word and @standing(now).most >= was.most
-  @numbers_words_once(merged[place], now)
+  @numbers_words_once(merged[position], now)
 }
 
 // So a word that was below all of a full ranking is below as many words now.
@@ -257,17 +259,17 @@ proof fn Field.keeps_out(self, number: Int, merged: [u32], numbers: [u32]) {
   claim merged.size >= wanted and @is_above(merged[wanted - 1], number)
 
   prove every next in numbers {
-    place = @place_of(next, merged)
-    0 <= place < merged.size
-      and @standing(merged[place]).word == standing_of(next, @ledger).word
-      and @is_above(merged[place], number)
+    position = @position_of(next, merged)
+    0 <= position < merged.size
+      and @standing(merged[position]).word == standing_of(next, @ledger).word
+      and @is_above(merged[position], number)
   } by {
     @keeps_word(next, merged, numbers)
   }
 
   prove every later in 0..wanted {
     every earlier in 0..later {
-      @place_of(numbers[earlier], merged) != @place_of(numbers[later], merged)
+      @position_of(numbers[earlier], merged) != @position_of(numbers[later], merged)
     }
   } by {
     prove is_above(numbers[earlier], numbers[later], @ledger)
@@ -276,11 +278,11 @@ proof fn Field.keeps_out(self, number: Int, merged: [u32], numbers: [u32]) {
     unfold standing_of(numbers[earlier], @ledger)
   }
 
-  if numbers.first_where(next => @place_of(next, merged) >= wanted - 1) is some(next) {
-    place = @place_of(next, merged)
-    prove place == wanted - 1 or @is_above(merged[wanted - 1], merged[place])
+  if numbers.first_where(next => @position_of(next, merged) >= wanted - 1) is some(next) {
+    position = @position_of(next, merged)
+    prove position == wanted - 1 or @is_above(merged[wanted - 1], merged[position])
   } else {
-    pigeonhole_in_range(numbers, next => @place_of(next, merged), 0, wanted - 1)
+    pigeonhole_in_range(numbers, next => @position_of(next, merged), 0, wanted - 1)
   }
 }
 
