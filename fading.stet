@@ -25,15 +25,17 @@ part proofs/tally
 import cursor { Cursor }
 import parallel
 import u128 { U128 }
-import ./backlog { Backlog, Change, are_changes_to }
+import ./backlog { Backlog }
 import ./envelope
+import ./field { Field }
 import ./fixed
 import ./key { Key, is_word, key_of, keys_agree, text_has_text_bytes }
 import ./ledger { Ledger, is_listed }
 import ./powers
-import ./ranking { Cut, Field, Standing }
+import ./ranking { Cut }
 import ./records { Entry, Heading, entry_bytes, heading_bytes }
 import ./score as scores { Truth }
+import ./standings { Standing }
 import ./timeline { Point, Window, locate }
 import ./total as sums { Units }
 
@@ -350,27 +352,26 @@ pub fn Board.leaders(self, limit: Size, now: Moment) -> List<Leader> fails TooEa
 
   point = @reading_point(now)
 
-  changes = @backlog.changes(@ledger, @window)
+  field = @field()
   size = min(limit, @word_count())
-  spec field = Field { ledger: @ledger, changes }
   blank = Leader { word: "", score: Score {}, is_clear: false }
 
   // The last leader is judged against the best word that's left out.
   if size <= leaders_per_thread {
     var leaders = List.filled(size, blank)
-    numbers = ranking.highest_with(@ledger, changes, size + 1)
-    describe(edit leaders, numbers, @ledger, changes, point)
+    numbers = ranking.highest_with(field, size + 1)
+    describe(edit leaders, numbers, field, point)
     proof @describes_leaders(leaders, numbers, limit, field, point)
     return leaders
   }
 
   // Getting the memory for a long list takes about as long as the sort.
   var (numbers, leaders) = parallel.both_complete(
-    () => ranking.highest_with(@ledger, changes, size + 1),
+    () => ranking.highest_with(field, size + 1),
     () => List.filled(size, blank),
   )
   leaders.parallel_chunks(leaders_per_thread, (start, edit chunk) => {
-    describe(edit chunk, numbers[start..], @ledger, changes, point)
+    describe(edit chunk, numbers[start..], field, point)
   })
 
   proof @describes_leaders(leaders, numbers, limit, field, point)
@@ -378,52 +379,44 @@ pub fn Board.leaders(self, limit: Size, now: Moment) -> List<Leader> fails TooEa
 }
 
 // Fills in each leader from its number in the ranking, which may go on past them.
-simd fn describe(
-  edit leaders: [Leader],
-  numbers: [u32],
-  ledger: Ledger,
-  changes: [Change],
-  now: Point,
-) {
-  spec field = Field { ledger, changes }
-
+simd fn describe(edit leaders: [Leader], numbers: [u32], field: Field, now: Point) {
   claim leaders.size == old leaders.size
-  claim if are_changes_to(changes, ledger) {
-    are_described(leaders, leaders.size, numbers, field, now)
-  }
+  claim are_described(leaders, leaders.size, numbers, field, now)
 
   decay = scores.decay_at(now.exponent)
   var below = Score {}
   for place in reverse 0..min(leaders.size + 1, numbers.size) {
-    invariant if are_changes_to(changes, ledger) {
-      (place > leaders.size or below.high.units() == high_at(place, numbers, field, now))
-        and every later in place..min(leaders.size, numbers.size) {
-          is_described(
-            leaders[later],
-            numbers[later],
-            high_at(later + 1, numbers, field, now),
-            field,
-            now,
-          )
-        }
+    invariant place > leaders.size or below.high.units() == high_at(place, numbers, field, now)
+    invariant every later in place..min(leaders.size, numbers.size) {
+      is_described(
+        leaders[later],
+        numbers[later],
+        high_at(later + 1, numbers, field, now),
+        field,
+        now,
+      )
     }
 
-    if place >= 16 { ledger.words.cells.prefetch(numbers[place - 16]) }
-    if place >= 8 { ledger.words.prefetch_spelling(numbers[place - 8]) }
+    if place >= 16 { field.ledger.words.cells.prefetch(numbers[place - 16]) }
+    if place >= 8 { field.ledger.words.prefetch_spelling(numbers[place - 8]) }
 
     number = numbers[place]
-    change = changes.get(number - ledger.size())
-    total = change?.total else ledger.total_at(number)
-    score = scores.decayed_score(total.moved_to(now.period), decay)
-    prove if are_changes_to(changes, ledger) { tally_at(number, field).gives(score, now) }
-    proof field.shows(number)
+    score = scores.decayed_score(field.total_at(number).moved_to(now.period), decay)
+    prove tally_at(number, field).gives(score, now)
     if place < leaders.size {
-      word = change?.word else ledger.words.spelling(ledger.words.cells[number].key())
+      word = field.word_at(number)
       leaders[place] = Leader { word, score, is_clear: score.versus(below) == :ahead }
     }
 
     below = score
   }
+}
+
+inline fn Board.field(self) -> Field {
+  claim @has_field(result)
+  claim result.changes.count(change => change.number is none) == @backlog.new_words(@ledger)
+
+  Field.new(@ledger, @backlog, @window)
 }
 
 inline fn Board.reading_point(self, now: Moment) -> Point fails TooEarly {

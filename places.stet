@@ -22,9 +22,8 @@ pub fn Board.places(self, words: [Str], now: Moment) -> List<Place?> fails TooEa
 
   point = @reading_point(now)
 
-  changes = @backlog.changes(@ledger, @window)
-  spec field = Field { ledger: @ledger, changes }
-  (asked, lowest) = find_all(words, @ledger, changes)
+  field = @field()
+  (asked, lowest) = find_all(words, field)
   prove every i, word in words {
     if asked[i] is none {
       @tally(word).units.most == 0
@@ -37,10 +36,10 @@ pub fn Board.places(self, words: [Str], now: Moment) -> List<Place?> fails TooEa
 
   if lowest == Fixed {} { return List.filled(words.size, none) }
 
-  cut = cut_below(lowest, @ledger, changes, point)
+  cut = cut_below(lowest, field, point)
   spec bar = cut.bar
-  numbers = ranking.down_to(@ledger, changes, cut)
-  chart = chart_of(numbers, @word_count(), @ledger, changes, point)
+  numbers = ranking.down_to(field, cut)
+  chart = chart_of(numbers, @word_count(), field, point)
   places =
     asked.map(number => if number is some(found) { some(chart.place_of(found)) } else { none })
   prove every i, word in words { @is_place_of(places[i], word, point) } by {
@@ -51,10 +50,7 @@ pub fn Board.places(self, words: [Str], now: Moment) -> List<Place?> fails TooEa
 }
 
 // Returns each word's number, and the lowest of their totals, which is 0 if none was mentioned.
-simd fn find_all(words: [Str], ledger: Ledger, changes: [Change]) -> (List<u32?>, Fixed) {
-  spec field = Field { ledger, changes }
-
-  proved require are_changes_to(changes, ledger)
+simd fn find_all(words: [Str], field: Field) -> (List<u32?>, Fixed) {
   claim result.0.size == words.size
   claim every i, word in words { is_number_of(result.0[i], word, result.1, field) }
 
@@ -64,8 +60,8 @@ simd fn find_all(words: [Str], ledger: Ledger, changes: [Change]) -> (List<u32?>
     invariant numbers.size == i
       and every k in 0..i { is_number_of(numbers[k], words[k], lowest, field) }
 
-    number = ranking.find(word, ledger, changes)
-    most = if number is some(found) { ranking.most_of(found, ledger, changes) } else { Fixed {} }
+    number = field.find(word)
+    most = if number is some(found) { field.most_at(found) } else { Fixed {} }
     numbers.push(if most == Fixed {} { none } else { number })
     if lowest == Fixed {} or Fixed {} < most < lowest { lowest = most }
   }
@@ -85,24 +81,22 @@ const bar_fractions = [
 // Picks the words to rank. No place depends on the words below it, so these needn't go much further
 // down than `lowest`, but they can't end partway through a place unless that's known to be the
 // last.
-fn cut_below(lowest: Fixed, ledger: Ledger, changes: [Change], now: Point) -> Cut {
-  spec field = Field { ledger, changes }
-
+fn cut_below(lowest: Fixed, field: Field, now: Point) -> Cut {
   proved require lowest.units() > 0
-  claim 0 < result.bar.units() <= lowest.units() and field.has_tickets_of(result)
+  claim 0 < result.bar.units() <= lowest.units() and ranking.has_tickets_of(result, field)
   claim splits_no_place(result.bar, field, now)
 
   for fraction in bar_fractions {
-    cut = ranking.cut_at(ledger, changes, lowest.scaled(fraction))
-    above = scores.read_score(Total { period: ledger.period, sum: cut.least }, now)
-    below = scores.read_score(Total { period: ledger.period, sum: cut.next }, now)
+    cut = ranking.cut_at(field, lowest.scaled(fraction))
+    above = scores.read_score(Total { period: field.ledger.period, sum: cut.least }, now)
+    below = scores.read_score(Total { period: field.ledger.period, sum: cut.next }, now)
     if above.low > below.high or above.low == Fixed {} {
       proof cuts_between_places(cut, field, now)
       return cut
     }
   }
 
-  whole = ranking.cut_at(ledger, changes, Fixed {})
+  whole = ranking.cut_at(field, Fixed {})
   proof cuts_between_places(whole, field, now)
   whole
 }
@@ -121,20 +115,12 @@ inline fn Chart.place_of(self, number: u32) -> Place {
   Place { number: Int(@starts[at]) + 1, shared_by: Int(@starts[at + 1]) - @starts[at] }
 }
 
-simd fn chart_of(
-  numbers: [u32],
-  word_count: Size,
-  ledger: Ledger,
-  changes: [Change],
-  now: Point,
-) -> Chart {
-  spec field = Field { ledger, changes }
-
-  proved require are_changes_to(changes, ledger), numbers.all_distinct(number => number)
+simd fn chart_of(numbers: [u32], word_count: Size, field: Field, now: Point) -> Chart {
+  proved require numbers.all_distinct(number => number)
   claim result.is_of(numbers, word_count, field, now)
 
   decay = scores.decay_at(now.exponent)
-  var starts = List<u32>(), by_number = List.filled(ledger.size() + changes.size, u32(0))
+  var starts = List<u32>(), by_number = List.filled(field.size(), u32(0))
   var lowest = Fixed {}
   starts.reserve_exact(numbers.size + 1)
   for at, number in numbers {
@@ -145,11 +131,11 @@ simd fn chart_of(
     invariant every k in 0..at { lowest.units() <= low_at(k, numbers, field, now) }
     invariant at == 0 or any k in 0..at { lowest.units() == low_at(k, numbers, field, now) }
 
-    ledger.prefetch_after(at, numbers)
+    field.ledger.prefetch_after(at, numbers)
     if numbers.get(at + 16) is some(later) { by_number.prefetch(later) }
 
     // A new place starts at a word that's certainly behind all of those before it.
-    total = ranking.total_of(number, ledger, changes)
+    total = field.total_at(number)
     score = scores.decayed_score(total.moved_to(now.period), decay)
     prove score.low.units() == low_at(at, numbers, field, now)
     prove score.high.units() == high_at(at, numbers, field, now)

@@ -4,15 +4,16 @@
 // later time. They go by their upper bounds, because a word that's ahead of the next one is then
 // ahead of all the rest. Ties go by spelling, so that arrival order has no say.
 
-part proofs/descent, proofs/merging, proofs/sifting, proofs/standings, proofs/tickets
+part proofs/descent, proofs/merging, proofs/sifting, proofs/tickets
 
 import parallel
 import sorted/numbers { sort_u64s }
-import ./backlog { Change, are_changes_to, has_change }
+import ./backlog { Change }
+import ./field { Field, is_change_of, standing_after }
 import ./fixed { Fixed }
-import ./key { Key, is_word, key_of, leading, leading_keeps_order }
+import ./key { Key, is_word, leading, leading_keeps_order }
 import ./ledger { Ledger, is_listed }
-import ./total { Total, Units }
+import ./standings { Standing, accounts_for, is_above, is_ranked, is_top, standing_of }
 
 // A word's number in the low bits, under as many of the bits that it's sorted by as there's room
 // for. Sorting these as plain numbers leaves only a few runs that need a closer look.
@@ -23,38 +24,34 @@ const worth_threads = 8192
 
 data Candidate { most: Fixed, key: Key, number: u32 }
 
-// Returns the numbers of the `wanted` words with the highest totals, highest first, as they'll be
-// after some changes. A word that changes is numbered by its position among them, plus the ledger's
-// size.
-internal fn highest_with(ledger: Ledger, changes: [Change], wanted: Size) -> List<u32> {
-  spec field = Field { ledger, changes }
-
+// Returns the numbers of the `wanted` words with the highest totals, highest first.
+internal fn highest_with(field: Field, wanted: Size) -> List<u32> {
   require wanted > 0
-  proved require ledger.has_every_contender(), are_changes_to(changes, ledger)
+  proved require field.ledger.has_every_contender()
   claim field.has_top(result, wanted)
 
   // A change only raises a total, so it can't bring any other word onto the list.
-  numbers = highest(ledger, wanted)
-  if changes.is_empty() { return numbers }
+  numbers = highest(field.ledger, wanted)
+  if field.changes.is_empty() { return numbers }
 
-  moves = moves_for(numbers, ledger, changes, proof_only(wanted))
+  moves = moves_for(numbers, field, proof_only(wanted))
   var merged = List<u32>(), done: Size = 0
-  merged.reserve_exact(numbers.size + changes.size)
+  merged.reserve_exact(numbers.size + field.changes.size)
   for at, (position, arrival) in moves {
     // What's merged is in order, and above all that's still to come.
-    invariant field.has_merged(merged, done, at, numbers, moves)
+    invariant has_merged(merged, done, at, numbers, moves, field)
 
     spec (earlier, start) = (merged, done)
     merged.extend(numbers[done..position])
     if arrival is some(number) { merged.push(number) }
     done = if arrival is none { position + 1 } else { position }
-    proof field.merges(merged, done, earlier, start, at, numbers, moves)
+    proof merges(merged, done, earlier, start, at, numbers, moves, field)
   }
 
   spec earlier = merged
   merged.extend(numbers[done..])
-  proof field.ends_merging(merged, earlier, done, numbers, moves)
-  proof field.cuts(merged, numbers, wanted)
+  proof ends_merging(merged, earlier, done, numbers, moves, field)
+  proof cuts(merged, numbers, wanted, field)
   merged.truncate(wanted)
   merged
 }
@@ -63,80 +60,77 @@ internal fn highest_with(ledger: Ledger, changes: [Change], wanted: Size) -> Lis
 type Move = (Size, u32?)
 
 // Each change goes in at its new position, and its word is left out at its old one.
-inline fn moves_for(
-  numbers: [u32],
-  ledger: Ledger,
-  changes: [Change],
-  wanted: ProofOnly<Size>,
-) -> List<Move> {
-  spec field = Field { ledger, changes }
+inline fn moves_for(numbers: [u32], field: Field, wanted: ProofOnly<Size>) -> List<Move> {
+  proved require is_top(numbers, wanted, field.ledger)
+  proved require every number in 0..field.ledger.size() {
+    accounts_for(numbers, wanted, number, field.ledger)
+  }
 
-  proved require are_changes_to(changes, ledger), is_top(numbers, wanted, ledger)
-  proved require every number in 0..ledger.size() { accounts_for(numbers, wanted, number, ledger) }
-  claim field.are_moves(result, numbers) and field.has_arrivals_in_order(result)
+  claim are_moves(result, numbers, field) and has_arrivals_in_order(result, field)
   claim every later in 0..result.size {
     every earlier in 0..later { result[earlier].0 <= result[later].0 }
   }
 
   // The arrivals are listed from the highest down, and the sort below is stable.
-  order = order_of(changes)
+  order = order_of(field.changes)
   var moves = List<Move>()
   for at, i in order {
     invariant moves.size == at
     invariant every k in 0..at {
       moves[k].1 is some(number)
-        and number == ledger.size() + order[k]
-        and field.is_move(moves[k], numbers)
+        and number == field.ledger.size() + order[k]
+        and is_move(moves[k], numbers, field)
     }
 
-    position = count_before(numbers, ledger, changes[i].most, changes[i].word)
-    moves.push((position, u32(ledger.size() + i)))
-    prove field.standing(ledger.size() + i) == standing_after(changes[i])
+    position = count_before(numbers, field.ledger, field.changes[i].most, field.changes[i].word)
+    moves.push((position, field.number_of_change(i)))
+    prove field.standing(field.ledger.size() + i) == standing_after(field.changes[i])
   }
 
   spec arrivals = moves
-  prove every i in 0..changes.size { has_arrival(moves, ledger.size() + i) } by {
+  prove every i in 0..field.changes.size { has_arrival(moves, field.ledger.size() + i) } by {
     if order.find(i) is some(k) {
-      prove moves[k].1 is some(number) and number == ledger.size() + i
+      prove moves[k].1 is some(number) and number == field.ledger.size() + i
     }
   }
 
-  for at, change in changes {
+  for at, change in field.changes {
     invariant arrivals.is_prefix_of(moves)
     invariant every k in arrivals.size..moves.size {
-      moves[k].1 is none and field.is_move(moves[k], numbers)
+      moves[k].1 is none and is_move(moves[k], numbers, field)
     }
 
     invariant every k in 0..at {
       every position in 0..numbers.size {
-        changes[k].number != numbers[position] or has_departure(moves, position)
+        field.changes[k].number != numbers[position] or has_departure(moves, position)
       }
     }
 
     number = change.number else continue
-    position = count_before(numbers, ledger, ledger.total_at(number).most(), change.word)
-    proof finds_old_position(position, change, number, numbers, wanted, ledger)
+    position =
+      count_before(numbers, field.ledger, field.ledger.total_at(number).most(), change.word)
+    proof finds_old_position(position, change, number, numbers, wanted, field.ledger)
     if position < numbers.size { moves.push((position, none)) }
     prove position >= numbers.size or moves[moves.size - 1].0 == position
   }
 
   spec unsorted = moves
   prove every k in 0..arrivals.size { moves[k] == arrivals[k] }
-  prove field.are_moves(unsorted, numbers)
+  prove are_moves(unsorted, numbers, field)
   prove every later in 0..moves.size {
-    every earlier in 0..later { field.arrives_first(moves[earlier], moves[later]) }
+    every earlier in 0..later { arrives_first(moves[earlier], moves[later], field) }
   }
 
   moves.sort_by(move => move.0)
   prove every move in unsorted { moves.has(move) }
-  prove field.are_moves(moves, numbers)
+  prove are_moves(moves, numbers, field)
   prove every later in 0..moves.size {
     every earlier in 0..later {
-      moves[earlier].0 < moves[later].0 or field.arrives_first(moves[earlier], moves[later])
+      moves[earlier].0 < moves[later].0 or arrives_first(moves[earlier], moves[later], field)
     }
   }
 
-  proof field.orders_arrivals(moves, numbers)
+  proof orders_arrivals(moves, numbers, field)
   moves
 }
 
@@ -208,29 +202,27 @@ internal data Cut {
   next: Fixed,
 }
 
-// Finds those words, and numbers them as `highest_with` does. A bar of 0 is raised by a unit, which
-// any word that was mentioned reaches.
-internal simd fn cut_at(ledger: Ledger, changes: [Change], wanted: Fixed) -> Cut {
-  spec field = Field { ledger, changes }
-
+// Returns the cut at a bar. A bar of 0 is raised by a unit, which any word that was mentioned
+// reaches.
+internal simd fn cut_at(field: Field, wanted: Fixed) -> Cut {
   claim result.bar.units() == max(wanted.units(), 1)
-  claim field.has_tickets_of(result) and field.has_edges_of(result)
+  claim has_tickets_of(result, field) and has_edges_of(result, field)
 
   bar = max(wanted, Fixed { word0: 1 })
-  mask = mask_for(u32(ledger.size() + changes.size))
-  changed = changes.filter_map(change => change.number)
+  mask = mask_for(u32(field.size()))
+  changed = field.old_numbers()
   var tickets = List<Ticket>(), least = Fixed {}, next = Fixed {}
-  for number in 0..u32(ledger.size() + changes.size) {
-    invariant field.lists_reaching(numbers_in(tickets, mask), bar.units(), number)
-    invariant every made in tickets { field.has_ticket(made, mask) }
-    invariant every listed in numbers_in(tickets, mask) { has_most(listed, ledger, changes) }
-    invariant field.has_next(next.units(), bar.units(), number)
-    invariant field.has_least(least.units(), bar.units(), number)
+  for number in 0..u32(field.size()) {
+    invariant lists_reaching(numbers_in(tickets, mask), bar.units(), number, field)
+    invariant every made in tickets { has_ticket(made, mask, field) }
+    invariant every listed in numbers_in(tickets, mask) { field.has_most(listed) }
+    invariant has_next(next.units(), bar.units(), number, field)
+    invariant has_least(least.units(), bar.units(), number, field)
 
-    ledger.spills.prefetch(Int(number) + 16)
-    total = total_of(number, ledger, changes)
+    field.ledger.spills.prefetch(Int(number) + 16)
+    total = field.total_at(number)
     most = total.most()
-    prove field.reaches(number, bar.units()) == (most >= bar and not changed.has(number))
+    prove reaches(number, bar.units(), field) == (most >= bar and not changed.has(number))
     proof joins(~most.grade(), number, mask)
     if most <= next { continue }
     if most < bar {
@@ -246,104 +238,63 @@ internal simd fn cut_at(ledger: Ledger, changes: [Change], wanted: Fixed) -> Cut
 
 // Returns the numbers of a cut's words, highest first. Ties are left in any order, which is far
 // quicker if millions tie.
-internal fn down_to(ledger: Ledger, changes: [Change], take cut: Cut) -> List<u32> {
-  spec field = Field { ledger, changes }
+internal fn down_to(field: Field, take cut: Cut) -> List<u32> {
   spec bar = (old cut).bar.units()
 
-  proved require field.has_tickets_of(cut)
-  claim field.has_down_to(result, bar)
+  proved require has_tickets_of(cut, field)
+  claim has_down_to(result, bar, field)
 
-  mask = mask_for(u32(ledger.size() + changes.size))
+  mask = mask_for(u32(field.size()))
   var tickets = take cut.tickets
   spec unsorted = tickets
   sort_u64s(edit tickets)
-  proof field.starts_runs(tickets, unsorted, mask)
+  proof starts_runs(tickets, unsorted, mask, field)
 
   var numbers = tickets.map(next => u32(next & mask)), start: Size = 0
   prove numbers == numbers_in(tickets, mask)
   while start < tickets.size {
-    invariant start <= tickets.size and field.has_sorted_runs(start, numbers, tickets, mask)
-    invariant every number in numbers { has_most(number, ledger, changes) }
+    invariant start <= tickets.size and has_sorted_runs(start, numbers, tickets, mask, field)
+    invariant every number in numbers { field.has_most(number) }
 
     spec earlier = numbers
     end = end_of_run(tickets, start, mask)
-    if end - start > 1 { sort_by_total(edit numbers[start..end], ledger, changes) }
-    proof field.sorts_next_run(start, end, numbers, earlier, tickets, mask)
+    if end - start > 1 { sort_by_total(edit numbers[start..end], field) }
+    proof sorts_next_run(start, end, numbers, earlier, tickets, mask, field)
     start = end
   }
 
-  proof field.ends_runs(numbers, tickets, unsorted, bar, mask)
+  proof ends_runs(numbers, tickets, unsorted, bar, mask, field)
   numbers
 }
 
-fn sort_by_total(edit numbers: [u32], ledger: Ledger, changes: [Change]) {
-  spec field = Field { ledger, changes }
+fn sort_by_total(edit numbers: [u32], field: Field) {
+  proved require every number in numbers { field.has_most(number) }
+  claim is_permutation(numbers, old numbers) and descends_to(numbers.size, numbers, field)
 
-  proved require every number in numbers { has_most(number, ledger, changes) }
-  claim is_permutation(numbers, old numbers) and field.descends_to(numbers.size, numbers)
-
-  if are_level(numbers, ledger, changes) { return }
-  numbers.sort_with((a, b) => is_higher(a, b, ledger, changes))
-  prove numbers.sorted((a, b) => is_higher(a, b, ledger, changes))
+  if are_level(numbers, field) { return }
+  numbers.sort_with((a, b) => is_higher(a, b, field))
+  prove numbers.sorted((a, b) => is_higher(a, b, field))
 }
 
 // Says whether the words all tie, which is quicker to check than to sort them.
-simd fn are_level(numbers: [u32], ledger: Ledger, changes: [Change]) -> Bool {
-  spec field = Field { ledger, changes }
-
+simd fn are_level(numbers: [u32], field: Field) -> Bool {
   claim if result {
     every number in numbers { field.most(number) == field.most(numbers[0]) }
   }
 
-  first = most_of(numbers[0], ledger, changes)
+  first = field.most_at(numbers[0])
   for at, number in numbers {
-    ledger.prefetch_after(at, numbers)
-    if most_of(number, ledger, changes) != first { return false }
+    field.ledger.prefetch_after(at, numbers)
+    if field.most_at(number) != first { return false }
   }
 
   true
 }
 
-inline fn is_higher(a: u32, b: u32, ledger: Ledger, changes: [Change]) -> Bool {
-  spec field = Field { ledger, changes }
-
+inline fn is_higher(a: u32, b: u32, field: Field) -> Bool {
   claim result == (field.most(a) > field.most(b))
 
-  most_of(a, ledger, changes) > most_of(b, ledger, changes)
-}
-
-// Returns a word's number in a ranking, or none if it was never mentioned.
-internal inline fn find(word: Str, ledger: Ledger, changes: [Change]) -> u32? {
-  spec field = Field { ledger, changes }
-
-  proved require are_changes_to(changes, ledger)
-  claim field.number_of(word) == if result is some(number) { Int(number) } else { -1 }
-
-  key = key_of(word)
-  stored = ledger.words.find(key, key.hash(), word)
-  changed = if stored is none {
-    changes.find_where(change => change.word == word)
-  } else {
-    changes.find_where(change => change.number == stored)
-  }
-
-  if changed is some(i) { u32(ledger.size() + i) } else { stored }
-}
-
-internal inline fn most_of(number: u32, ledger: Ledger, changes: [Change]) -> Fixed {
-  claim result.units() == Field { ledger, changes }.most(number)
-
-  total_of(number, ledger, changes).most()
-}
-
-// Returns the total of the word with this number in a ranking.
-internal inline fn total_of(number: u32, ledger: Ledger, changes: [Change]) -> Total {
-  spec field = Field { ledger, changes }
-
-  claim result.units() == field.units(number) and result.most_units() == field.most(number)
-  claim if are_changes_to(changes, ledger) { result.period == ledger.period }
-
-  changes.get(number - ledger.size())?.total else ledger.total_at(number)
+  field.most_at(a) > field.most_at(b)
 }
 
 // The words to look at.

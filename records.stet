@@ -7,7 +7,7 @@ import cursor { Cursor }
 import leb128
 import ./envelope { Unloadable }
 import ./fixed { Fixed }
-import ./ranking { Standing }
+import ./standings { Standing }
 import ./timeline { HalfLife, Period }
 import ./total { Total }
 

@@ -6,18 +6,17 @@
 
 part of fading
 
-// The words are numbered as a ranking numbers them.
-data Roster { numbers: List<u32>, changes: List<Change> }
+data Roster { numbers: List<u32>, field: Field }
 
 fn Board.roster(self) -> Roster {
   claim @has_roster(result) and @is_listed_by(@words_of(result))
 
-  changes = @backlog.changes(@ledger, @window)
-  var numbers = ranking.highest_with(@ledger, changes, @word_count() + 1)
+  field = @field()
+  var numbers = ranking.highest_with(field, @word_count() + 1)
   spec ranked = numbers
   numbers.reverse()
-  proof @lists_every_word(Roster { numbers, changes }, ranked)
-  Roster { numbers, changes }
+  proof @lists_every_word(Roster { numbers, field }, ranked)
+  Roster { numbers, field }
 }
 
 inline fn Roster.size(self) -> Size { @numbers.size }
@@ -30,14 +29,8 @@ inline fn Board.entry(self, roster: Roster, place: Size) -> Entry {
   if roster.numbers.get(place + 16) is some(later) { @ledger.words.cells.prefetch(later) }
 
   number = roster.numbers[place]
-  proof @has_word_for(number, @field_of(roster))
-  proof @field_of(roster).shows(number)
-  if roster.changes.get(number - @ledger.size()) is some(change) {
-    return Entry { word: change.word, total: change.total }
-  }
-
-  word = @ledger.words.spelling(@ledger.words.cells[number].key())
-  Entry { word, total: @ledger.total_at(number) }
+  proof @has_word_for(number, roster.field)
+  Entry { word: roster.field.word_at(number), total: roster.field.total_at(number) }
 }
 
 // Adds an entry's total to its word's. It may be from before the landmark.

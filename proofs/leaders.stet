@@ -37,9 +37,7 @@ spec fn are_described(
 }
 
 spec fn Board.has_field(self, field: Field) -> Bool {
-  identical(field.ledger, @ledger)
-    and are_changes_to(field.changes, @ledger)
-    and @backlog.is_summed_up_by(field.changes, @ledger, @window)
+  identical(field.ledger, @ledger) and @backlog.is_summed_up_by(field.changes, @ledger, @window)
 }
 
 // A word has the same total in the field as on the board.

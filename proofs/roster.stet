@@ -2,13 +2,9 @@
 
 part of fading
 
-spec fn Board.field_of(self, roster: Roster) -> Field {
-  Field { ledger: @ledger, changes: roster.changes }
-}
-
 spec fn Board.has_roster(self, roster: Roster) -> Bool {
   opaque
-  @has_field(@field_of(roster)) and every number in roster.numbers { @field_of(roster).has(number) }
+  @has_field(roster.field) and every number in roster.numbers { roster.field.has(number) }
 }
 
 spec fn Board.words_of(self, roster: Roster) -> [List<u8>] {
@@ -16,11 +12,11 @@ spec fn Board.words_of(self, roster: Roster) -> [List<u8>] {
 
   claim result.size == roster.numbers.size
 
-  roster.numbers.map(number => @field_of(roster).standing(number).word)
+  roster.numbers.map(number => roster.field.standing(number).word)
 }
 
 proof fn Board.lists_every_word(self, roster: Roster, ranked: [u32]) {
-  (field, words, last) = (@field_of(roster), @words_of(roster), ranked.size - 1)
+  (field, words, last) = (roster.field, @words_of(roster), ranked.size - 1)
 
   require @has_field(field), field.has_top(ranked, @size() + 1), roster.numbers == ranked.reversed()
   require field.changes.count(change => change.number is none) == @backlog.new_words(@ledger)
