@@ -26,13 +26,14 @@ import cursor { Cursor }
 import parallel
 import u128 { U128 }
 import ./backlog { Backlog }
+import ./cuts { Cut }
 import ./envelope
 import ./field { Field }
 import ./fixed
 import ./key { Key, is_word, key_of, keys_agree, text_has_text_bytes }
 import ./ledger { Ledger, is_listed }
 import ./powers
-import ./ranking { Cut }
+import ./ranking
 import ./records { Entry, Heading, entry_bytes, heading_bytes }
 import ./score as scores { Truth }
 import ./standings { Standing }
@@ -359,17 +360,15 @@ pub fn Board.leaders(self, limit: Size, now: Moment) -> List<Leader> fails TooEa
   // The last leader is judged against the best word that's left out.
   if size <= leaders_per_thread {
     var leaders = List.filled(size, blank)
-    numbers = ranking.highest_with(field, size + 1)
+    numbers = ranking.highest(field, size + 1)
     describe(edit leaders, numbers, field, point)
     proof @describes_leaders(leaders, numbers, limit, field, point)
     return leaders
   }
 
   // Getting the memory for a long list takes about as long as the sort.
-  var (numbers, leaders) = parallel.both_complete(
-    () => ranking.highest_with(field, size + 1),
-    () => List.filled(size, blank),
-  )
+  var (numbers, leaders) =
+    parallel.both_complete(() => ranking.highest(field, size + 1), () => List.filled(size, blank))
   leaders.parallel_chunks(leaders_per_thread, (start, edit chunk) => {
     describe(edit chunk, numbers[start..], field, point)
   })

@@ -271,7 +271,7 @@ test "a ranking down to a bar has the leaders' totals, as far as that bar" (
   board = crowded_board(vocabulary, seed)
   bar = board.total(nth_word(n % vocabulary)).most()
   field = board.field()
-  numbers = ranking.down_to(field, ranking.cut_at(field, bar))
+  numbers = cuts.down_to(field, cuts.cut_at(field, bar))
   mosts = board.leaders(vocabulary, board.latest).map(leader => board.total(leader.word).most())
   expect numbers.map(number => field.most_at(number)) == mosts.filter(most => most >= bar)
   expect Set.of(numbers).size == numbers.size

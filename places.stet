@@ -38,7 +38,7 @@ pub fn Board.places(self, words: [Str], now: Moment) -> List<Place?> fails TooEa
 
   cut = cut_below(lowest, field, point)
   spec bar = cut.bar
-  numbers = ranking.down_to(field, cut)
+  numbers = cuts.down_to(field, cut)
   chart = chart_of(numbers, @word_count(), field, point)
   places =
     asked.map(number => if number is some(found) { some(chart.place_of(found)) } else { none })
@@ -83,11 +83,11 @@ const bar_fractions = [
 // last.
 fn cut_below(lowest: Fixed, field: Field, now: Point) -> Cut {
   proved require lowest.units() > 0
-  claim 0 < result.bar.units() <= lowest.units() and ranking.has_tickets_of(result, field)
+  claim 0 < result.bar.units() <= lowest.units() and cuts.has_tickets_of(result, field)
   claim splits_no_place(result.bar, field, now)
 
   for fraction in bar_fractions {
-    cut = ranking.cut_at(field, lowest.scaled(fraction))
+    cut = cuts.cut_at(field, lowest.scaled(fraction))
     above = scores.read_score(Total { period: field.ledger.period, sum: cut.least }, now)
     below = scores.read_score(Total { period: field.ledger.period, sum: cut.next }, now)
     if above.low > below.high or above.low == Fixed {} {
@@ -96,7 +96,7 @@ fn cut_below(lowest: Fixed, field: Field, now: Point) -> Cut {
     }
   }
 
-  whole = ranking.cut_at(field, Fixed {})
+  whole = cuts.cut_at(field, Fixed {})
   proof cuts_between_places(whole, field, now)
   whole
 }

@@ -12,7 +12,7 @@ fn Board.roster(self) -> Roster {
   claim @has_roster(result) and @is_listed_by(@words_of(result))
 
   field = @field()
-  var numbers = ranking.highest_with(field, @word_count() + 1)
+  var numbers = ranking.highest(field, @word_count() + 1)
   spec ranked = numbers
   numbers.reverse()
   proof @lists_every_word(Roster { numbers, field }, ranked)

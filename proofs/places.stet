@@ -66,11 +66,11 @@ spec fn is_number_of(found: u32?, word: Str, lowest: Fixed, field: Field) -> Boo
 spec fn splits_no_place(bar: Fixed, field: Field, now: Point) -> Bool {
   opaque
   (any number in 0..field.size() {
-    ranking.reaches(number, bar.units(), field) and tally_at(number, field).low(now) == 0
+    cuts.reaches(number, bar.units(), field) and tally_at(number, field).low(now) == 0
   })
     or every above in 0..field.size() {
       every below in 0..field.size() {
-        if ranking.reaches(above, bar.units(), field) and field.most(below) < bar.units() {
+        if cuts.reaches(above, bar.units(), field) and field.most(below) < bar.units() {
           tally_at(above, field).low(now) > tally_at(below, field).high(now)
         }
       }
@@ -82,16 +82,16 @@ proof fn cuts_between_places(cut: Cut, field: Field, now: Point) {
   (least, next) = (sums.exactly(cut.least), sums.exactly(cut.next))
   low = scores.low_units(least, period, now)
 
-  require ranking.has_edges_of(cut, field), period <= now.period
+  require cuts.has_edges_of(cut, field), period <= now.period
   require low <= 0 or low > scores.high_units(next, period, now)
 
   claim splits_no_place(cut.bar, field, now)
 
   scores.low_is_at_most_high(least, period, now)
   prove every above in 0..field.size() {
-    not ranking.reaches(above, cut.bar.units(), field) or tally_at(above, field).low(now) >= low
+    not cuts.reaches(above, cut.bar.units(), field) or tally_at(above, field).low(now) >= low
   } by {
-    if ranking.reaches(above, cut.bar.units(), field) {
+    if cuts.reaches(above, cut.bar.units(), field) {
       scores.low_keeps_order(least, field.units(above), period, now)
     }
   }
@@ -108,7 +108,7 @@ proof fn cuts_between_places(cut: Cut, field: Field, now: Point) {
 
 spec fn Board.has_ranking(self, numbers: [u32], bar: Fixed, field: Field, now: Point) -> Bool {
   @has_field(field)
-    and ranking.has_down_to(numbers, bar.units(), field)
+    and cuts.has_down_to(numbers, bar.units(), field)
     and bar.units() > 0
     and @period <= now.period
 }
@@ -148,7 +148,7 @@ proof fn Board.is_before_or_below(
     prove word_for(numbers[found], field) == word
     prove found <= at or field.most(numbers[found]) <= field.most(numbers[at])
   } else if number >= 0 {
-    prove not ranking.reaches(number, bar.units(), field)
+    prove not cuts.reaches(number, bar.units(), field)
   }
 
   if @tally(word).units.most <= field.most(numbers[at]) {
@@ -361,7 +361,7 @@ proof fn Board.has_front_of_all(self, numbers: [u32], bar: Fixed, field: Field, 
   }
 
   prove every number in 0..field.size() {
-    not ranking.reaches(number, bar.units(), field) or tally_at(number, field).low(now) > 0
+    not cuts.reaches(number, bar.units(), field) or tally_at(number, field).low(now) > 0
   }
 
   prove every k in 0..numbers.size {
@@ -374,7 +374,7 @@ proof fn Board.has_front_of_all(self, numbers: [u32], bar: Fixed, field: Field, 
     if numbers.find_where(next => next == number) is some(found) {
       prove front[found] == other
     } else if number >= 0 {
-      prove not ranking.reaches(number, bar.units(), field)
+      prove not cuts.reaches(number, bar.units(), field)
       prove field.most(number) < bar.units()
     }
   }
@@ -446,7 +446,7 @@ proof fn Board.reads_chart(
   claim @is_place_of(place, word, now)
 
   @has_number_for(word, field)
-  prove ranking.reaches(number, bar.units(), field) and is_listed(numbers, number)
+  prove cuts.reaches(number, bar.units(), field) and is_listed(numbers, number)
   if numbers.find_where(next => next == number) is some(at) {
     starts = chart.starts[..chart.starts.size - 1]
     i = chart.by_number[number]

@@ -1,32 +1,30 @@
-// Sorting tickets as plain numbers, and then each run of close ones, puts their words in order.
+// How a ticket's bits divide into its rank and its number.
 
-part of ranking
+part of tickets
 
-spec fn is_mask(mask: u64) -> Bool { mask <= u32.max_value() and mask & (mask +% 1) == 0 }
+internal spec fn is_mask(mask: u64) -> Bool { mask <= u32.max_value() and mask & (mask +% 1) == 0 }
 
-spec fn is_mask_for(mask: u64, ledger: Ledger) -> Bool { is_mask(mask) and ledger.size() <= mask }
+internal spec fn number_in(next: Ticket, mask: u64) -> u32 { u32.wrap(next & mask) }
 
-spec fn number_in(next: Ticket, mask: u64) -> u32 { u32.wrap(next & mask) }
+internal spec fn rank_in(next: Ticket, mask: u64) -> u64 { next & ~mask }
 
-spec fn rank_in(next: Ticket, mask: u64) -> u64 { next & ~mask }
-
-spec fn numbers_in(tickets: [Ticket], mask: u64) -> [u32] {
+internal spec fn numbers_in(tickets: [Ticket], mask: u64) -> [u32] {
   tickets.map(next => number_in(next, mask))
 }
 
-proof fn splits(next: Ticket, mask: u64) {
+internal proof fn splits(next: Ticket, mask: u64) {
   require is_mask(mask)
   claim number_in(next, mask) == next & mask and number_in(next, mask) <= mask
   claim next == rank_in(next, mask) + number_in(next, mask)
 }
 
-proof fn joins(rank: u64, number: u64, mask: u64) {
+internal proof fn joins(rank: u64, number: u64, mask: u64) {
   require is_mask(mask), number <= mask
   claim number_in((rank & ~mask) | number, mask) == number
   claim rank_in((rank & ~mask) | number, mask) == rank_in(rank, mask)
 }
 
-proof fn compares(a: Ticket, b: Ticket, mask: u64) {
+internal proof fn compares(a: Ticket, b: Ticket, mask: u64) {
   require is_mask(mask)
   claim ((a ^ b) <= mask) == (rank_in(a, mask) == rank_in(b, mask))
   claim ((a | mask) == (b | mask)) == (rank_in(a, mask) == rank_in(b, mask))
@@ -34,108 +32,11 @@ proof fn compares(a: Ticket, b: Ticket, mask: u64) {
   claim if a <= b { rank_in(a, mask) <= rank_in(b, mask) }
 }
 
-spec fn Candidate.is_in(self, ledger: Ledger) -> Bool {
-  standing = standing_of(@number, ledger)
-  @number < ledger.size()
-    and @most.units() == standing.most
-    and ledger.words.is_key_of(@key, standing.word)
-    and is_word(standing.word)
-}
-
-spec fn is_graded(next: Ticket, most: Fixed, ledger: Ledger, mask: u64) -> Bool {
-  most.units() == standing_of(number_in(next, mask), ledger).most
-    and rank_in(next, mask) == rank_in(~most.grade(), mask)
-}
-
-spec fn is_ticket(next: Ticket, ledger: Ledger, mask: u64) -> Bool {
-  opaque
-
-  claim if result { number_in(next, mask) < ledger.size() }
-
-  number_in(next, mask) < ledger.size() and any most: Fixed { is_graded(next, most, ledger, mask) }
-}
-
-// Each is a ticket, and no word has two.
-spec fn are_tickets(tickets: [Ticket], ledger: Ledger, mask: u64) -> Bool {
-  tickets.all_distinct(next => number_in(next, mask))
-    and every next in tickets { is_ticket(next, ledger, mask) }
-}
-
-// A ticket for one of some words that have the same total, made from its first bytes.
-spec fn is_spelled(next: Ticket, most: Fixed, ledger: Ledger, mask: u64) -> Bool {
-  standing = standing_of(number_in(next, mask), ledger)
-  bytes = leading(standing.word, 8)
-  standing.most == most.units()
-    and is_word(standing.word)
-    and 0 <= bytes <= u64.max_value()
-    and rank_in(next, mask) == rank_in(u64(bytes), mask)
-}
-
-// Wherever two tickets differ above their numbers, that puts their words in the right order.
-spec fn is_coarse(tickets: [Ticket], ledger: Ledger, mask: u64) -> Bool {
-  every a in tickets {
-    every b in tickets { are_in_order(a, b, ledger, mask) }
-  }
-}
-
-spec fn are_in_order(a: Ticket, b: Ticket, ledger: Ledger, mask: u64) -> Bool {
-  rank_in(a, mask) >= rank_in(b, mask) or is_above(number_in(a, mask), number_in(b, mask), ledger)
-}
-
-proof fn tickets_keep_order(a: Ticket, b: Ticket, ledger: Ledger, mask: u64) {
-  require is_mask(mask), is_ticket(a, ledger, mask), is_ticket(b, ledger, mask)
-  claim are_in_order(a, b, ledger, mask)
-
-  prove every first: Fixed {
-    every second: Fixed {
-      if is_graded(a, first, ledger, mask) and is_graded(b, second, ledger, mask) {
-        are_in_order(a, b, ledger, mask)
-      }
-    }
-  } by {
-    fixed.grades_keep_order(first, second)
-    compares(~second.grade(), ~first.grade(), mask)
-  }
-}
-
-proof fn tickets_are_coarse(tickets: [Ticket], ledger: Ledger, mask: u64) {
-  require is_mask(mask), are_tickets(tickets, ledger, mask)
-  claim every a in tickets {
-    every b in tickets { are_in_order(a, b, ledger, mask) }
-  } by {
-    tickets_keep_order(a, b, ledger, mask)
-  }
-}
-
-proof fn spellings_are_coarse(tickets: [Ticket], most: Fixed, ledger: Ledger, mask: u64) {
-  require is_mask(mask), every next in tickets { is_spelled(next, most, ledger, mask) }
-  claim every a in tickets {
-    every b in tickets { are_in_order(a, b, ledger, mask) }
-  } by {
-    first = standing_of(number_in(a, mask), ledger).word
-    second = standing_of(number_in(b, mask), ledger).word
-    leading_keeps_order(first, second, 8)
-    compares(u64(leading(second, 8)), u64(leading(first, 8)), mask)
-  }
-}
-
-spec fn is_run(tickets: [Ticket], mask: u64) -> Bool {
+internal spec fn is_run(tickets: [Ticket], mask: u64) -> Bool {
   every next in tickets { rank_in(next, mask) == rank_in(tickets[0], mask) }
 }
 
-spec fn is_in_order(tickets: [Ticket], ledger: Ledger, mask: u64) -> Bool {
-  is_in_order_up_to(tickets.size, tickets, ledger, mask)
-}
-
-spec fn is_in_order_up_to(end: Int, tickets: [Ticket], ledger: Ledger, mask: u64) -> Bool {
-  every later in 0..tickets.size {
-    every earlier in 0..min(later, end) {
-      not is_above(number_in(tickets[later], mask), number_in(tickets[earlier], mask), ledger)
-    }
-  }
-}
-
-spec fn has_rising_ranks(tickets: [Ticket], mask: u64) -> Bool {
+internal spec fn has_rising_ranks(tickets: [Ticket], mask: u64) -> Bool {
   every later in 0..tickets.size {
     every earlier in 0..later {
       rank_in(tickets[earlier], mask) <= rank_in(tickets[later], mask)
@@ -143,88 +44,8 @@ spec fn has_rising_ranks(tickets: [Ticket], mask: u64) -> Bool {
   }
 }
 
-// The runs before `end` have been put in order, since the tickets were sorted as numbers.
-spec fn is_sorted_up_to(
-  end: Int,
-  tickets: [Ticket],
-  sorted: [Ticket],
-  ledger: Ledger,
-  mask: u64,
-) -> Bool {
-  opaque
-
-  claim if result { tickets.size == sorted.size }
-
-  tickets.size == sorted.size
-    and is_permutation(tickets, sorted)
-    and is_coarse(tickets, ledger, mask)
-    and has_rising_ranks(tickets, mask)
-    and is_in_order_up_to(end, tickets, ledger, mask)
-}
-
-proof fn starts_sorting(sorted: [Ticket], unsorted: [Ticket], ledger: Ledger, mask: u64) {
-  require is_mask(mask), is_permutation(sorted, unsorted), is_coarse(unsorted, ledger, mask)
-  require every i in 1..sorted.size { sorted[i - 1] <= sorted[i] }
-  claim is_sorted_up_to(0, sorted, sorted, ledger, mask)
-}
-
-proof fn sorts_run(
-  start: Int,
-  end: Int,
-  tickets: [Ticket],
-  earlier: [Ticket],
-  sorted: [Ticket],
-  ledger: Ledger,
-  mask: u64,
-) {
-  require 0 <= start < end <= tickets.size, tickets.size == earlier.size
-  require is_sorted_up_to(start, earlier, sorted, ledger, mask), is_run(earlier[start..end], mask)
-  require end == earlier.size or rank_in(earlier[end], mask) != rank_in(earlier[start], mask)
-  require tickets[..start] == earlier[..start], tickets[end..] == earlier[end..]
-  require is_permutation(tickets[start..end], earlier[start..end])
-  require is_in_order(tickets[start..end], ledger, mask)
-  claim is_sorted_up_to(end, tickets, sorted, ledger, mask)
-
-  prove is_permutation(tickets, earlier)
-
-  permutation_transitive(tickets, earlier, sorted)
-  prove every i in start..end { earlier[start..end].has(tickets[i]) }
-
-  prove every i in 0..tickets.size { rank_in(tickets[i], mask) == rank_in(earlier[i], mask) }
-  prove has_rising_ranks(tickets, mask)
-  prove every later in 0..tickets.size {
-    every i in 0..min(later, end) {
-      not is_above(number_in(tickets[later], mask), number_in(tickets[i], mask), ledger)
-    }
-  } by {
-    if i >= start and later >= end {
-      prove rank_in(earlier[i], mask) == rank_in(earlier[start], mask)
-      prove rank_in(earlier[start], mask)
-        < rank_in(earlier[end], mask)
-        <= rank_in(earlier[later], mask)
-      prove are_in_order(tickets[i], tickets[later], ledger, mask)
-    } else if i < start {
-      prove tickets[i] == earlier[i]
-    }
-  }
-}
-
-proof fn ends_sorting(
-  end: Int,
-  tickets: [Ticket],
-  sorted: [Ticket],
-  unsorted: [Ticket],
-  ledger: Ledger,
-  mask: u64,
-) {
-  require is_sorted_up_to(end, tickets, sorted, ledger, mask), is_permutation(sorted, unsorted)
-  claim is_permutation(tickets, unsorted) and tickets.size == unsorted.size
-  claim is_permutation(numbers_in(tickets, mask), numbers_in(unsorted, mask))
-  claim is_in_order_up_to(end, tickets, ledger, mask)
-}
-
 // A run whose numbers have only changed places has the same tickets.
-proof fn renumbers(run: [Ticket], before: [Ticket], mask: u64) {
+internal proof fn renumbers(run: [Ticket], before: [Ticket], mask: u64) {
   require is_mask(mask), is_run(before, mask), run.size == before.size
   require every i in 0..run.size { rank_in(run[i], mask) == rank_in(before[i], mask) }
   require is_permutation(numbers_in(run, mask), numbers_in(before, mask))
@@ -241,43 +62,5 @@ proof fn renumbers(run: [Ticket], before: [Ticket], mask: u64) {
 
     permutation_map(numbers_in(run, mask), numbers_in(before, mask), number => rank +% u64(number))
     prove numbers_in(run, mask).map(number => rank +% u64(number)) == run
-  }
-}
-
-// Of two different words, one is above the other.
-proof fn breaks_ties(a: Int, b: Int, ledger: Ledger) {
-  require 0 <= a < ledger.size(), 0 <= b < ledger.size()
-  claim a == b or is_above(a, b, ledger) or is_above(b, a, ledger)
-}
-
-proof fn keeps_first(
-  wanted: Int,
-  end: Int,
-  tickets: [Ticket],
-  sorted: [Ticket],
-  before: [Ticket],
-  ledger: Ledger,
-  mask: u64,
-) {
-  kept = tickets[..wanted.clamp(0, tickets.size)]
-
-  require wanted > 0, end >= kept.size, are_tickets(before, ledger, mask)
-  require is_sorted_up_to(end, tickets, sorted, ledger, mask), is_permutation(sorted, before)
-
-  claim tickets.size == before.size and every next in kept { before.has(next) }
-  claim are_tickets(kept, ledger, mask) and is_ranked(numbers_in(kept, mask), ledger)
-  claim every next in before {
-    kept.has(next)
-      or (kept.size == wanted
-        and is_above(number_in(kept[wanted - 1], mask), number_in(next, mask), ledger))
-  }
-
-  ends_sorting(end, tickets, sorted, before, ledger, mask)
-  permutation_distinct(tickets, before, next => number_in(next, mask))
-  prove every next in tickets { before.has(next) and is_ticket(next, ledger, mask) }
-  prove every later in 0..tickets.size {
-    every earlier in 0..min(later, kept.size) {
-      is_above(number_in(tickets[earlier], mask), number_in(tickets[later], mask), ledger)
-    }
   }
 }

@@ -1,6 +1,6 @@
 // A ranking down to a bar has each word that reaches it, once, and none after a lower one.
 
-part of ranking
+part of cuts
 
 // The words before `end` are no lower than any that come after them.
 internal spec fn descends_to(end: Int, numbers: [u32], field: Field) -> Bool {

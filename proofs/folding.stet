@@ -1,6 +1,6 @@
-// Merging the changes into the ledger's ranking gives the ranking of all the words.
+// Folding the changes into the ledger's ranking gives the ranking of all the words.
 
-part of ranking
+part of folding
 
 // Just the words before this position are above the standing.
 spec fn is_position_of(position: Int, standing: Standing, numbers: [u32], ledger: Ledger) -> Bool {
@@ -96,7 +96,7 @@ proof fn orders_arrivals(moves: [Move], numbers: [u32], field: Field) {
   }
 }
 
-spec fn can_merge(numbers: [u32], moves: [Move], field: Field) -> Bool {
+spec fn can_fold(numbers: [u32], moves: [Move], field: Field) -> Bool {
   is_ranked(numbers, field.ledger)
     and (every number in numbers { number < field.ledger.size() })
     and are_moves(moves, numbers, field)
@@ -106,7 +106,7 @@ spec fn can_merge(numbers: [u32], moves: [Move], field: Field) -> Bool {
     }
 }
 
-// It comes before each word that's still to be merged.
+// It comes before each word that's still to be folded.
 spec fn precedes_rest(
   number: Int,
   done: Int,
@@ -123,9 +123,9 @@ spec fn precedes_rest(
     }
 }
 
-// The first `done` numbers and the first `at` moves have been merged.
-spec fn has_merged(
-  merged: [u32],
+// The first `done` numbers and the first `at` moves have been folded.
+spec fn has_folded(
+  folded: [u32],
   done: Int,
   at: Int,
   numbers: [u32],
@@ -135,20 +135,20 @@ spec fn has_merged(
   opaque
   0 <= done <= numbers.size
     and 0 <= at <= moves.size
-    and can_merge(numbers, moves, field)
-    and field.has_in_order(merged)
-    and (every number in merged { precedes_rest(number, done, at, numbers, moves, field) })
+    and can_fold(numbers, moves, field)
+    and field.has_in_order(folded)
+    and (every number in folded { precedes_rest(number, done, at, numbers, moves, field) })
     and (every position in 0..done {
-      not field.has(numbers[position]) or merged.has(numbers[position])
+      not field.has(numbers[position]) or folded.has(numbers[position])
     })
     and every earlier in 0..at {
-      if moves[earlier].1 is some(arrival) { merged.has(arrival) } else { moves[earlier].0 < done }
+      if moves[earlier].1 is some(arrival) { folded.has(arrival) } else { moves[earlier].0 < done }
     }
 }
 
 // The numbers up to the next move haven't changed, so they can be copied.
 proof fn copies(
-  merged: [u32],
+  folded: [u32],
   done: Int,
   end: Int,
   at: Int,
@@ -156,32 +156,32 @@ proof fn copies(
   moves: [Move],
   field: Field,
 ) {
-  require has_merged(merged, done, at, numbers, moves, field), 0 <= done <= end <= numbers.size
+  require has_folded(folded, done, at, numbers, moves, field), 0 <= done <= end <= numbers.size
   require 0 <= at <= moves.size, at == moves.size or end <= moves[at].0
-  claim has_merged(merged + numbers[done..end], end, at, numbers, moves, field)
+  claim has_folded(folded + numbers[done..end], end, at, numbers, moves, field)
   decreases end
 
   if done < end {
-    copies(merged, done, end - 1, at, numbers, moves, field)
-    copies_one(merged + numbers[done..end - 1], end - 1, at, numbers, moves, field)
+    copies(folded, done, end - 1, at, numbers, moves, field)
+    copies_one(folded + numbers[done..end - 1], end - 1, at, numbers, moves, field)
   }
 }
 
 proof fn copies_one(
-  merged: [u32],
+  folded: [u32],
   done: Int,
   at: Int,
   numbers: [u32],
   moves: [Move],
   field: Field,
 ) {
-  require has_merged(merged, done, at, numbers, moves, field), 0 <= done < numbers.size
+  require has_folded(folded, done, at, numbers, moves, field), 0 <= done < numbers.size
   require 0 <= at <= moves.size, at == moves.size or done < moves[at].0
-  claim has_merged(merged + [numbers[done]], done + 1, at, numbers, moves, field)
+  claim has_folded(folded + [numbers[done]], done + 1, at, numbers, moves, field)
 }
 
-proof fn merges(
-  merged: [u32],
+proof fn folds(
+  folded: [u32],
   done: Int,
   earlier: [u32],
   start: Int,
@@ -191,87 +191,87 @@ proof fn merges(
   field: Field,
 ) {
   require 0 <= at < moves.size, 0 <= start <= moves[at].0 <= numbers.size
-  require has_merged(earlier, start, at, numbers, moves, field)
+  require has_folded(earlier, start, at, numbers, moves, field)
   require if moves[at].1 is some(number) {
-    merged == earlier + numbers[start..moves[at].0] + [number] and done == moves[at].0
+    folded == earlier + numbers[start..moves[at].0] + [number] and done == moves[at].0
   } else {
-    merged == earlier + numbers[start..moves[at].0] and done == moves[at].0 + 1
+    folded == earlier + numbers[start..moves[at].0] and done == moves[at].0 + 1
   }
 
-  claim has_merged(merged, done, at + 1, numbers, moves, field)
+  claim has_folded(folded, done, at + 1, numbers, moves, field)
 
   copies(earlier, start, moves[at].0, at, numbers, moves, field)
 }
 
 // It has each change, and each number that hasn't changed, in order.
-spec fn is_merge_of(merged: [u32], numbers: [u32], field: Field) -> Bool {
-  field.has_in_order(merged)
-    and (every number in numbers { not field.has(number) or merged.has(number) })
-    and every i in 0..field.changes.size { is_listed(merged, field.ledger.size() + i) }
+spec fn is_fold_of(folded: [u32], numbers: [u32], field: Field) -> Bool {
+  field.has_in_order(folded)
+    and (every number in numbers { not field.has(number) or folded.has(number) })
+    and every i in 0..field.changes.size { is_listed(folded, field.ledger.size() + i) }
 }
 
-proof fn ends_merging(
-  merged: [u32],
+proof fn ends_folding(
+  folded: [u32],
   earlier: [u32],
   done: Int,
   numbers: [u32],
   moves: [Move],
   field: Field,
 ) {
-  require 0 <= done <= numbers.size, has_merged(earlier, done, moves.size, numbers, moves, field)
-  require merged == earlier + numbers[done..]
-  claim is_merge_of(merged, numbers, field)
+  require 0 <= done <= numbers.size, has_folded(earlier, done, moves.size, numbers, moves, field)
+  require folded == earlier + numbers[done..]
+  claim is_fold_of(folded, numbers, field)
 }
 
 // Where the word that had this number in the ledger is now.
-spec fn position_of(number: Int, merged: [u32], field: Field) -> Int {
+spec fn position_of(number: Int, folded: [u32], field: Field) -> Int {
   opaque
-  merged.find_where(next => field.standing(next).word == standing_of(number, field.ledger).word)
-    else merged.size
+  folded.find_where(next => field.standing(next).word == standing_of(number, field.ledger).word)
+    else folded.size
 }
 
 // Each word of the ledger's ranking is still there, and stands no lower.
-proof fn keeps_word(number: u32, merged: [u32], numbers: [u32], field: Field) {
-  position = position_of(number, merged, field)
+proof fn keeps_word(number: u32, folded: [u32], numbers: [u32], field: Field) {
+  position = position_of(number, folded, field)
   was = standing_of(number, field.ledger)
 
-  require is_merge_of(merged, numbers, field)
+  require is_fold_of(folded, numbers, field)
   require numbers.has(number), number < field.ledger.size()
 
-  claim 0 <= position < merged.size
-    and field.standing(merged[position]).word == was.word
-    and field.standing(merged[position]).most >= was.most
+  claim 0 <= position < folded.size
+    and field.standing(folded[position]).word == was.word
+    and field.standing(folded[position]).most >= was.most
 
   changed = field.changes.find_where(change => is_change_of(change, number))
   now = if changed is some(i) { field.ledger.size() + i } else { Int(number) }
 
-  prove is_listed(merged, now) and field.has(now)
+  prove is_listed(folded, now) and field.has(now)
   prove field.standing(now).word == was.word and field.standing(now).most >= was.most
-  field.numbers_words_once(merged[position], now)
+  field.numbers_words_once(folded[position], now)
 }
 
 // So a word that was below all of a full ranking is below as many words now.
-proof fn keeps_out(number: Int, merged: [u32], numbers: [u32], field: Field) {
+proof fn keeps_out(number: Int, folded: [u32], numbers: [u32], field: Field) {
   wanted = numbers.size
 
-  require is_merge_of(merged, numbers, field)
+  require is_fold_of(folded, numbers, field)
   require wanted > 0, is_top(numbers, wanted, field.ledger), 0 <= number < field.ledger.size()
   require is_above(numbers[wanted - 1], number, field.ledger)
 
-  claim merged.size >= wanted and field.is_above(merged[wanted - 1], number)
+  claim folded.size >= wanted and field.is_above(folded[wanted - 1], number)
 
   prove every next in numbers {
-    position = position_of(next, merged, field)
-    0 <= position < merged.size
-      and field.standing(merged[position]).word == standing_of(next, field.ledger).word
-      and field.is_above(merged[position], number)
+    position = position_of(next, folded, field)
+    0 <= position < folded.size
+      and field.standing(folded[position]).word == standing_of(next, field.ledger).word
+      and field.is_above(folded[position], number)
   } by {
-    keeps_word(next, merged, numbers, field)
+    keeps_word(next, folded, numbers, field)
   }
 
   prove every later in 0..wanted {
     every earlier in 0..later {
-      position_of(numbers[earlier], merged, field) != position_of(numbers[later], merged, field)
+      position_of(numbers[earlier], folded, field) != position_of(numbers[later], folded, field)
     }
   } by {
     prove is_above(numbers[earlier], numbers[later], field.ledger)
@@ -280,18 +280,18 @@ proof fn keeps_out(number: Int, merged: [u32], numbers: [u32], field: Field) {
     unfold standing_of(numbers[earlier], field.ledger)
   }
 
-  if numbers.first_where(next => position_of(next, merged, field) >= wanted - 1) is some(next) {
-    position = position_of(next, merged, field)
-    prove position == wanted - 1 or field.is_above(merged[wanted - 1], merged[position])
+  if numbers.first_where(next => position_of(next, folded, field) >= wanted - 1) is some(next) {
+    position = position_of(next, folded, field)
+    prove position == wanted - 1 or field.is_above(folded[wanted - 1], folded[position])
   } else {
-    pigeonhole_in_range(numbers, next => position_of(next, merged, field), 0, wanted - 1)
+    pigeonhole_in_range(numbers, next => position_of(next, folded, field), 0, wanted - 1)
   }
 }
 
-proof fn cuts(merged: [u32], numbers: [u32], wanted: Int, field: Field) {
-  top = merged[..wanted.clamp(0, merged.size)]
+proof fn keeps_top(folded: [u32], numbers: [u32], wanted: Int, field: Field) {
+  top = folded[..wanted.clamp(0, folded.size)]
 
-  require wanted > 0, is_merge_of(merged, numbers, field)
+  require wanted > 0, is_fold_of(folded, numbers, field)
   require is_top(numbers, wanted, field.ledger)
   require every number in 0..field.ledger.size() {
     accounts_for(numbers, wanted, number, field.ledger)
@@ -304,11 +304,11 @@ proof fn cuts(merged: [u32], numbers: [u32], wanted: Int, field: Field) {
       or is_listed(top, number)
       or (top.size == wanted and field.is_above(top[wanted - 1], number))
   } by {
-    if merged.find_where(next => next == number) is none
+    if folded.find_where(next => next == number) is none
         and number < field.ledger.size()
         and field.has(number) {
       prove accounts_for(numbers, wanted, number, field.ledger)
-      keeps_out(number, merged, numbers, field)
+      keeps_out(number, folded, numbers, field)
     }
   }
 }
