@@ -5,13 +5,12 @@
 
 part proofs/cuts
 
-import sorted/numbers { sort_u64s }
 import ./field { Field }
 import ./fixed { Fixed }
 import ./ledger { is_listed }
 import ./tickets {
-  Ticket, compares, end_of_run, has_rising_ranks, is_mask, is_run, joins, mask_for, number_in,
-  numbers_in, rank_in, ticket_for,
+  Order, Ticket, are_comparable, compares, is_in_order_up_to, is_mask, joins, mask_for, number_in,
+  numbers_in, rank_in, ranks_suit, sort_tickets, ticket_for,
 }
 
 // The words whose upper bounds reach a bar, and how near they come to the others.
@@ -70,52 +69,50 @@ internal fn down_to(field: Field, take cut: Cut) -> List<u32> {
   mask = mask_for(u32(field.size()))
   var tickets = take cut.tickets
   spec unsorted = tickets
-  sort_u64s(edit tickets)
-  proof starts_runs(tickets, unsorted, mask, field)
-
-  var numbers = tickets.map(next => u32(next & mask)), start: Size = 0
+  proof tickets_are_coarse(tickets, mask, field)
+  sort_tickets(edit tickets, tickets.size, CutOrder { field }, mask)
+  numbers = tickets.map(next => number_in(next, mask))
   prove numbers == numbers_in(tickets, mask)
-  while start < tickets.size {
-    invariant start <= tickets.size and has_sorted_runs(start, numbers, tickets, mask, field)
-    invariant every number in numbers { field.has_most(number) }
-
-    spec earlier = numbers
-    end = end_of_run(tickets, start, mask)
-    if end - start > 1 { sort_by_total(edit numbers[start..end], field) }
-    proof sorts_next_run(start, end, numbers, earlier, tickets, mask, field)
-    start = end
-  }
-
-  proof ends_runs(numbers, tickets, unsorted, bar, mask, field)
+  proof permutation_distinct(numbers, numbers_in(unsorted, mask), number => number)
   numbers
 }
 
-fn sort_by_total(edit numbers: [u32], field: Field) {
-  proved require every number in numbers { field.has_most(number) }
-  claim is_permutation(numbers, old numbers) and descends_to(numbers.size, numbers, field)
+data CutOrder { field: read Field }
 
-  if are_level(numbers, field) { return }
-  numbers.sort_with((a, b) => is_higher(a, b, field))
-  prove numbers.sorted((a, b) => is_higher(a, b, field))
+CutOrder is Order {
+  spec fn is_above(self, a: u32, b: u32) -> Bool { @field.most(a) > @field.most(b) }
+  spec fn can_compare(self, number: u32) -> Bool { @field.has_most(number) }
+  fn sort_run(self, edit run: [Ticket], mask: u64) { sort_by_total(edit run, mask, @field) }
+}
+
+fn sort_by_total(edit run: [Ticket], mask: u64, field: Field) {
+  proved require are_comparable(run, CutOrder { field }, mask)
+  claim is_permutation(run, old run) and is_in_order_up_to(run.size, run, CutOrder { field }, mask)
+
+  if are_level(run, mask, field) { return }
+  run.sort_with((a, b) => is_higher(a, b, mask, field))
+  prove run.sorted((a, b) => is_higher(a, b, mask, field))
 }
 
 // Says whether the words all tie, which is quicker to check than to sort them.
-simd fn are_level(numbers: [u32], field: Field) -> Bool {
+simd fn are_level(run: [Ticket], mask: u64, field: Field) -> Bool {
   claim if result {
-    every number in numbers { field.most(number) == field.most(numbers[0]) }
+    every next in run {
+      field.most(number_in(next, mask)) == field.most(number_in(run[0], mask))
+    }
   }
 
-  first = field.most_at(numbers[0])
-  for at, number in numbers {
-    field.ledger.prefetch_after(at, numbers)
-    if field.most_at(number) != first { return false }
+  first = field.most_at(number_in(run[0], mask))
+  for at, next in run {
+    field.ledger.prefetch_ahead(steps => run.get(at + steps).map(later => number_in(later, mask)))
+    if field.most_at(number_in(next, mask)) != first { return false }
   }
 
   true
 }
 
-inline fn is_higher(a: u32, b: u32, field: Field) -> Bool {
-  claim result == (field.most(a) > field.most(b))
+inline fn is_higher(a: Ticket, b: Ticket, mask: u64, field: Field) -> Bool {
+  claim result == (field.most(number_in(a, mask)) > field.most(number_in(b, mask)))
 
-  field.most_at(a) > field.most_at(b)
+  field.most_at(number_in(a, mask)) > field.most_at(number_in(b, mask))
 }

@@ -84,14 +84,15 @@ internal inline fn Ledger.total_at(self, number: Size) -> Total {
   cell.total_after(@stamp - cell.stamp(), @period)
 }
 
-// Starts to load the totals of the words that come a little later in a list.
-internal inline fn Ledger.prefetch_after(self, at: Size, numbers: [u32]) {
-  if numbers.get(at + 32) is some(later) {
+// Starts to load the totals of the words that come a little later in a list. The function gives the
+// number of the word that's some steps ahead.
+internal inline fn Ledger.prefetch_ahead(self, number_after: fn(Int) -> u32?) {
+  if number_after(32) is some(later) {
     @words.cells.prefetch(later)
     @spills.prefetch_slot(later)
   }
 
-  if numbers.get(at + 16) is some(later) { @spills.prefetch(later) }
+  if number_after(16) is some(later) { @spills.prefetch(later) }
 }
 
 // Returns a word's total, measured from the current landmark.

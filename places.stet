@@ -131,7 +131,7 @@ simd fn chart_of(numbers: [u32], word_count: Size, field: Field, now: Point) -> 
     invariant every k in 0..at { lowest.units() <= low_at(k, numbers, field, now) }
     invariant at == 0 or any k in 0..at { lowest.units() == low_at(k, numbers, field, now) }
 
-    field.ledger.prefetch_after(at, numbers)
+    field.ledger.prefetch_ahead(steps => numbers.get(at + steps))
     if numbers.get(at + 16) is some(later) { by_number.prefetch(later) }
 
     // A new place starts at a word that's certainly behind all of those before it.

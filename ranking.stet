@@ -8,7 +8,6 @@
 part sorting, proofs/sifting, proofs/sorting
 
 import parallel
-import sorted/numbers { sort_u64s }
 import ./field { Field }
 import ./fixed { Fixed }
 import ./folding
@@ -16,8 +15,8 @@ import ./key { Key, is_word, leading, leading_keeps_order }
 import ./ledger { Ledger }
 import ./standings { accounts_for, is_above, is_ranked, is_top, standing_of }
 import ./tickets {
-  Ticket, compares, end_of_run, has_rising_ranks, is_mask, is_run, joins, mask_for, number_in,
-  numbers_in, rank_in, renumbers, splits, ticket_for,
+  Order, Ticket, compares, is_in_order_up_to, is_mask, is_run, joins, mask_for, number_in,
+  numbers_in, rank_in, renumbers, sort_tickets, splits, ticket_for,
 }
 
 // Waking other threads takes about as long as making this many tickets.

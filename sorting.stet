@@ -4,6 +4,20 @@ part of ranking
 
 data Candidate { most: Fixed, key: Key, number: u32 }
 
+// These are the same order. They differ in how they sort a run.
+data CloseOrder { ledger: read Ledger }
+data ExactOrder { ledger: read Ledger }
+
+CloseOrder is Order {
+  spec fn is_above(self, a: u32, b: u32) -> Bool { standings.is_above(a, b, @ledger) }
+  fn sort_run(self, edit run: [Ticket], mask: u64) { sort_close(edit run, @ledger, mask) }
+}
+
+ExactOrder is Order {
+  spec fn is_above(self, a: u32, b: u32) -> Bool { standings.is_above(a, b, @ledger) }
+  fn sort_run(self, edit run: [Ticket], mask: u64) { sort_exactly(edit run, @ledger, mask) }
+}
+
 inline fn ticket(ledger: Ledger, number: u32, mask: u64) -> Ticket {
   claim if is_mask_for(mask, ledger) {
     is_ticket(result, ledger, mask) and number_in(result, mask) == number
@@ -32,22 +46,8 @@ fn keep_highest(edit tickets: List<Ticket>, wanted: Size, ledger: Ledger, mask: 
   }
 
   proof tickets_are_coarse(tickets, ledger, mask)
-  sort_u64s(edit tickets)
-  spec sorted = tickets
-  proof starts_sorting(sorted, before, ledger, mask)
-  var start: Size = 0
-  while start < min(wanted, tickets.size) {
-    // Each ticket before `start` is in its final position.
-    invariant is_sorted_up_to(start, tickets, sorted, ledger, mask)
-
-    spec earlier = tickets
-    end = end_of_run(tickets, start, mask)
-    if end - start > 1 { sort_close(edit tickets[start..end], ledger, mask) }
-    proof sorts_run(start, end, tickets, earlier, sorted, ledger, mask)
-    start = end
-  }
-
-  proof keeps_first(wanted, start, tickets, sorted, before, ledger, mask)
+  sort_tickets(edit tickets, wanted, CloseOrder { ledger }, mask)
+  proof keeps_first(wanted, tickets, before, ledger, mask)
   tickets.truncate(wanted)
 }
 
@@ -56,7 +56,7 @@ fn keep_highest(edit tickets: List<Ticket>, wanted: Size, ledger: Ledger, mask: 
 fn sort_close(edit run: [Ticket], ledger: Ledger, mask: u64) {
   spec before = old run
 
-  proved require is_mask_for(mask, ledger), is_run(run, mask)
+  proved require is_mask(mask), is_run(run, mask)
   claim is_permutation(run, before) and is_in_order(run, ledger, mask)
 
   most = ledger.total_at(Int(run[0] & mask)).most()
@@ -83,22 +83,7 @@ fn sort_close(edit run: [Ticket], ledger: Ledger, mask: u64) {
 
   spec unsorted = by_spelling
   proof spellings_are_coarse(unsorted, most, ledger, mask)
-  sort_u64s(edit by_spelling)
-  spec sorted = by_spelling
-  proof starts_sorting(sorted, unsorted, ledger, mask)
-  var start: Size = 0
-  while start < by_spelling.size {
-    // Each ticket before `start` is in its final position.
-    invariant is_sorted_up_to(start, by_spelling, sorted, ledger, mask)
-
-    spec earlier = by_spelling
-    end = end_of_run(by_spelling, start, mask)
-    if end - start > 1 { sort_exactly(edit by_spelling[start..end], ledger, mask) }
-    proof sorts_run(start, end, by_spelling, earlier, sorted, ledger, mask)
-    start = end
-  }
-
-  proof ends_sorting(start, by_spelling, sorted, unsorted, ledger, mask)
+  sort_tickets(edit by_spelling, by_spelling.size, ExactOrder { ledger }, mask)
   for i, next in by_spelling {
     invariant every k in 0..i {
       number_in(run[k], mask) == number_in(by_spelling[k], mask)
@@ -117,7 +102,7 @@ fn sort_close(edit run: [Ticket], ledger: Ledger, mask: u64) {
 fn sort_exactly(edit run: [Ticket], ledger: Ledger, mask: u64) {
   spec before = old run
 
-  proved require is_mask_for(mask, ledger), is_run(run, mask)
+  proved require is_mask(mask), is_run(run, mask)
   claim is_permutation(run, before) and is_in_order(run, ledger, mask)
 
   var candidates = run.map(next => candidate(ledger, u32(next & mask)))

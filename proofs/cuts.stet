@@ -2,12 +2,10 @@
 
 part of cuts
 
-// The words before `end` are no lower than any that come after them.
-internal spec fn descends_to(end: Int, numbers: [u32], field: Field) -> Bool {
+// No word is lower than one that comes after it.
+spec fn descends(numbers: [u32], field: Field) -> Bool {
   every later in 0..numbers.size {
-    every earlier in 0..min(later, end) {
-      field.most(numbers[earlier]) >= field.most(numbers[later])
-    }
+    every earlier in 0..later { field.most(numbers[earlier]) >= field.most(numbers[later]) }
   }
 }
 
@@ -26,7 +24,7 @@ spec fn lists_reaching(numbers: [u32], bar: Int, end: Int, field: Field) -> Bool
 }
 
 internal spec fn has_down_to(numbers: [u32], bar: Int, field: Field) -> Bool {
-  lists_reaching(numbers, bar, field.size(), field) and descends_to(numbers.size, numbers, field)
+  lists_reaching(numbers, bar, field.size(), field) and descends(numbers, field)
 }
 
 // The cut has a ticket for each word that reaches its bar.
@@ -90,101 +88,11 @@ proof fn orders_tickets(a: Ticket, b: Ticket, mask: u64, field: Field) {
   }
 }
 
-// Each word is no lower than those in the later runs.
-spec fn descends_by_runs(numbers: [u32], tickets: [Ticket], mask: u64, field: Field) -> Bool {
-  numbers.size == tickets.size and every later in 0..numbers.size {
-    every earlier in 0..later {
-      rank_in(tickets[earlier], mask) == rank_in(tickets[later], mask)
-        or field.most(numbers[earlier]) >= field.most(numbers[later])
-    }
-  }
-}
-
-// The runs before `end` have been put in order.
-spec fn has_sorted_runs(
-  end: Int,
-  numbers: [u32],
-  tickets: [Ticket],
-  mask: u64,
-  field: Field,
-) -> Bool {
-  opaque
-
-  claim if result { numbers.size == tickets.size }
-
-  is_permutation(numbers, numbers_in(tickets, mask))
-    and has_rising_ranks(tickets, mask)
-    and descends_by_runs(numbers, tickets, mask, field)
-    and descends_to(end, numbers, field)
-    and (not (0 < end < tickets.size)
-      or rank_in(tickets[end - 1], mask) != rank_in(tickets[end], mask))
-}
-
-proof fn starts_runs(tickets: [Ticket], unsorted: [Ticket], mask: u64, field: Field) {
-  require is_mask(mask), is_permutation(tickets, unsorted)
-  require every next in unsorted { has_ticket(next, mask, field) }
-  require every i in 1..tickets.size { tickets[i - 1] <= tickets[i] }
-  claim has_sorted_runs(0, numbers_in(tickets, mask), tickets, mask, field)
-
-  prove has_rising_ranks(tickets, mask)
-  prove every later in 0..tickets.size {
-    every earlier in 0..later {
-      rank_in(tickets[earlier], mask) == rank_in(tickets[later], mask)
-        or field.most(number_in(tickets[earlier], mask))
-          >= field.most(number_in(tickets[later], mask))
-    }
+proof fn tickets_are_coarse(tickets: [Ticket], mask: u64, field: Field) {
+  require is_mask(mask), every next in tickets { has_ticket(next, mask, field) }
+  claim every a in tickets {
+    every b in tickets { ranks_suit(a, b, CutOrder { field }, mask) }
   } by {
-    orders_tickets(tickets[earlier], tickets[later], mask, field)
+    orders_tickets(a, b, mask, field)
   }
-}
-
-proof fn sorts_next_run(
-  start: Int,
-  end: Int,
-  numbers: [u32],
-  before: [u32],
-  tickets: [Ticket],
-  mask: u64,
-  field: Field,
-) {
-  require 0 <= start < end <= numbers.size, numbers.size == before.size
-  require has_sorted_runs(start, before, tickets, mask, field), is_run(tickets[start..end], mask)
-  require end == tickets.size or rank_in(tickets[end], mask) != rank_in(tickets[start], mask)
-  require numbers[..start] == before[..start], numbers[end..] == before[end..]
-  require is_permutation(numbers[start..end], before[start..end])
-  require descends_to(end - start, numbers[start..end], field)
-  claim has_sorted_runs(end, numbers, tickets, mask, field)
-
-  prove every i in 0..numbers.size {
-    (rank_in(tickets[i], mask) == rank_in(tickets[start], mask)) == (start <= i < end)
-  }
-
-  prove every i in 0..numbers.size { start <= i < end or numbers[i] == before[i] }
-  prove every i in start..end {
-    every k in 0..start { field.most(before[k]) >= field.most(numbers[i]) }
-  }
-
-  prove every i in start..end {
-    every k in end..numbers.size { field.most(numbers[i]) >= field.most(before[k]) }
-  }
-}
-
-proof fn ends_runs(
-  numbers: [u32],
-  tickets: [Ticket],
-  unsorted: [Ticket],
-  bar: Int,
-  mask: u64,
-  field: Field,
-) {
-  listed = numbers_in(unsorted, mask)
-
-  require has_sorted_runs(tickets.size, numbers, tickets, mask, field),
-    is_permutation(tickets, unsorted)
-  require lists_reaching(listed, bar, field.size(), field)
-
-  claim has_down_to(numbers, bar, field)
-
-  permutation_map(tickets, unsorted, next => number_in(next, mask))
-  permutation_distinct(numbers, listed, number => number)
 }

@@ -1,4 +1,4 @@
-// Sorting tickets as plain numbers, and then each run of close ones, puts their words in order.
+// A ticket that's made from a word's total, or from its first bytes, agrees with its standing.
 
 part of ranking
 
@@ -39,13 +39,6 @@ spec fn is_spelled(next: Ticket, most: Fixed, ledger: Ledger, mask: u64) -> Bool
     and is_word(standing.word)
     and 0 <= bytes <= u64.max_value()
     and rank_in(next, mask) == rank_in(u64(bytes), mask)
-}
-
-// Wherever two tickets differ above their numbers, that puts their words in the right order.
-spec fn is_coarse(tickets: [Ticket], ledger: Ledger, mask: u64) -> Bool {
-  every a in tickets {
-    every b in tickets { are_in_order(a, b, ledger, mask) }
-  }
 }
 
 spec fn are_in_order(a: Ticket, b: Ticket, ledger: Ledger, mask: u64) -> Bool {
@@ -90,95 +83,7 @@ proof fn spellings_are_coarse(tickets: [Ticket], most: Fixed, ledger: Ledger, ma
 }
 
 spec fn is_in_order(tickets: [Ticket], ledger: Ledger, mask: u64) -> Bool {
-  is_in_order_up_to(tickets.size, tickets, ledger, mask)
-}
-
-spec fn is_in_order_up_to(end: Int, tickets: [Ticket], ledger: Ledger, mask: u64) -> Bool {
-  every later in 0..tickets.size {
-    every earlier in 0..min(later, end) {
-      not is_above(number_in(tickets[later], mask), number_in(tickets[earlier], mask), ledger)
-    }
-  }
-}
-
-// The runs before `end` have been put in order, since the tickets were sorted as numbers.
-spec fn is_sorted_up_to(
-  end: Int,
-  tickets: [Ticket],
-  sorted: [Ticket],
-  ledger: Ledger,
-  mask: u64,
-) -> Bool {
-  opaque
-
-  claim if result { tickets.size == sorted.size }
-
-  tickets.size == sorted.size
-    and is_permutation(tickets, sorted)
-    and is_coarse(tickets, ledger, mask)
-    and has_rising_ranks(tickets, mask)
-    and is_in_order_up_to(end, tickets, ledger, mask)
-}
-
-proof fn starts_sorting(sorted: [Ticket], unsorted: [Ticket], ledger: Ledger, mask: u64) {
-  require is_mask(mask), is_permutation(sorted, unsorted), is_coarse(unsorted, ledger, mask)
-  require every i in 1..sorted.size { sorted[i - 1] <= sorted[i] }
-  claim is_sorted_up_to(0, sorted, sorted, ledger, mask)
-}
-
-proof fn sorts_run(
-  start: Int,
-  end: Int,
-  tickets: [Ticket],
-  earlier: [Ticket],
-  sorted: [Ticket],
-  ledger: Ledger,
-  mask: u64,
-) {
-  require 0 <= start < end <= tickets.size, tickets.size == earlier.size
-  require is_sorted_up_to(start, earlier, sorted, ledger, mask), is_run(earlier[start..end], mask)
-  require end == earlier.size or rank_in(earlier[end], mask) != rank_in(earlier[start], mask)
-  require tickets[..start] == earlier[..start], tickets[end..] == earlier[end..]
-  require is_permutation(tickets[start..end], earlier[start..end])
-  require is_in_order(tickets[start..end], ledger, mask)
-  claim is_sorted_up_to(end, tickets, sorted, ledger, mask)
-
-  prove is_permutation(tickets, earlier)
-
-  permutation_transitive(tickets, earlier, sorted)
-  prove every i in start..end { earlier[start..end].has(tickets[i]) }
-
-  prove every i in 0..tickets.size { rank_in(tickets[i], mask) == rank_in(earlier[i], mask) }
-  prove has_rising_ranks(tickets, mask)
-  prove every later in 0..tickets.size {
-    every i in 0..min(later, end) {
-      not is_above(number_in(tickets[later], mask), number_in(tickets[i], mask), ledger)
-    }
-  } by {
-    if i >= start and later >= end {
-      prove rank_in(earlier[i], mask) == rank_in(earlier[start], mask)
-      prove rank_in(earlier[start], mask)
-        < rank_in(earlier[end], mask)
-        <= rank_in(earlier[later], mask)
-      prove are_in_order(tickets[i], tickets[later], ledger, mask)
-    } else if i < start {
-      prove tickets[i] == earlier[i]
-    }
-  }
-}
-
-proof fn ends_sorting(
-  end: Int,
-  tickets: [Ticket],
-  sorted: [Ticket],
-  unsorted: [Ticket],
-  ledger: Ledger,
-  mask: u64,
-) {
-  require is_sorted_up_to(end, tickets, sorted, ledger, mask), is_permutation(sorted, unsorted)
-  claim is_permutation(tickets, unsorted) and tickets.size == unsorted.size
-  claim is_permutation(numbers_in(tickets, mask), numbers_in(unsorted, mask))
-  claim is_in_order_up_to(end, tickets, ledger, mask)
+  is_in_order_up_to(tickets.size, tickets, ExactOrder { ledger }, mask)
 }
 
 // Of two different words, one is above the other.
@@ -187,19 +92,11 @@ proof fn breaks_ties(a: Int, b: Int, ledger: Ledger) {
   claim a == b or is_above(a, b, ledger) or is_above(b, a, ledger)
 }
 
-proof fn keeps_first(
-  wanted: Int,
-  end: Int,
-  tickets: [Ticket],
-  sorted: [Ticket],
-  before: [Ticket],
-  ledger: Ledger,
-  mask: u64,
-) {
+proof fn keeps_first(wanted: Int, tickets: [Ticket], before: [Ticket], ledger: Ledger, mask: u64) {
   kept = tickets[..wanted.clamp(0, tickets.size)]
 
-  require wanted > 0, end >= kept.size, are_tickets(before, ledger, mask)
-  require is_sorted_up_to(end, tickets, sorted, ledger, mask), is_permutation(sorted, before)
+  require wanted > 0, are_tickets(before, ledger, mask), is_permutation(tickets, before)
+  require is_in_order_up_to(wanted, tickets, CloseOrder { ledger }, mask)
 
   claim tickets.size == before.size and every next in kept { before.has(next) }
   claim are_tickets(kept, ledger, mask) and is_ranked(numbers_in(kept, mask), ledger)
@@ -209,7 +106,6 @@ proof fn keeps_first(
         and is_above(number_in(kept[wanted - 1], mask), number_in(next, mask), ledger))
   }
 
-  ends_sorting(end, tickets, sorted, before, ledger, mask)
   permutation_distinct(tickets, before, next => number_in(next, mask))
   prove every next in tickets { before.has(next) and is_ticket(next, ledger, mask) }
   prove every later in 0..tickets.size {
