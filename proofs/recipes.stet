@@ -62,10 +62,6 @@ proof fn truths_add_up(
   }
 }
 
-spec fn Tally.holds(self, truth: Truth, now: Point, scale: Int) -> Bool {
-  @period <= now.period and scores.holds(@units, @period, truth, now, scale)
-}
-
 proof fn Tally.sum_holds(self, first: Truth, other: Tally, second: Truth, now: Point, scale: Int) {
   require scale > 0, @holds(first, now, scale), other.holds(second, now, scale)
   claim @plus(other)
@@ -98,23 +94,9 @@ proof fn Recipe.holds_true_score(self, word: Str, now: Moment, half_life: HalfLi
       holds_true_score(empty_tally(half_life), word, [], now, half_life, scale)
     }
     :added(earlier, said, count, at) => {
+      (middle, last) = (earlier.tally(word, half_life), Mention { word: said, count, at })
       earlier.holds_true_score(word, now, half_life, scale)
-      (middle, end) = (earlier.tally(word, half_life), @tally(word, half_life))
-      truth = true_score(word, earlier.mentions(), now, half_life, scale)
-      if count > 0 {
-        timeline.locate_keeps_order(at, now, half_life)
-        scores.move_holds(middle.units, middle.period, end.period, truth, point, scale)
-        scores.weight_holds(count, at, now, half_life, end.period, scale)
-        scores.sum_holds(
-          middle.moved_to(end.period).units,
-          truth,
-          sums.weight_units(count, locate(at, half_life), end.period),
-          scores.true_worth(count, at, now, half_life, scale),
-          end.period,
-          point,
-          scale,
-        )
-      }
+      middle.hearing_holds(word, earlier.mentions(), last, now, half_life, scale)
     }
     :merged(mine, theirs) => {
       mine.holds_true_score(word, now, half_life, scale)
@@ -139,16 +121,10 @@ proof fn Recipe.drops_little(self, word: Str, half_life: HalfLife) {
 
   match self {
     :empty => {}
-    :added(earlier, _, count, at) => {
+    :added(earlier, said, count, at) => {
+      (middle, last) = (earlier.tally(word, half_life), Mention { word: said, count, at })
       earlier.drops_little(word, half_life)
-      (middle, point) = (earlier.tally(word, half_life), locate(at, half_life))
-      weight = count * powers.power_units(point.exponent)
-      scores.move_drops_no_more(
-        middle.units,
-        end.period - middle.period,
-        mention_count(word, earlier.mentions()),
-      )
-      scores.move_drops_no_more(Units { least: weight, most: weight }, end.period - point.period, 1)
+      middle.hearing_drops_little(word, earlier.mentions(), last, half_life)
     }
     :merged(mine, theirs) => {
       mine.drops_little(word, half_life)

@@ -89,6 +89,43 @@ proof fn latest_is_last(start: Moment, mentions: [Mention], now: Moment) {
   if mentions.size > 0 { latest_is_last(start, mentions[..mentions.size - 1], now) }
 }
 
+spec fn Tally.holds(self, truth: Truth, now: Point, scale: Int) -> Bool {
+  @period <= now.period and scores.holds(@units, @period, truth, now, scale)
+}
+
+// One more mention keeps the true score within a total's bounds.
+proof fn Tally.hearing_holds(
+  self,
+  word: Str,
+  earlier: [Mention],
+  last: Mention,
+  now: Moment,
+  half_life: HalfLife,
+  scale: Int,
+) {
+  (end, point) = (@hear(word, last, half_life), locate(now, half_life))
+  truth = true_score(word, earlier, now, half_life, scale)
+
+  require @holds(truth, point, scale), scale > 0, last.count == 0 or last.at <= now
+
+  claim end.holds(true_score(word, earlier + [last], now, half_life, scale), point, scale)
+
+  if last.count > 0 {
+    timeline.locate_keeps_order(last.at, now, half_life)
+    scores.move_holds(@units, @period, end.period, truth, point, scale)
+    scores.weight_holds(last.count, last.at, now, half_life, end.period, scale)
+    scores.sum_holds(
+      @moved_to(end.period).units,
+      truth,
+      sums.weight_units(last.count, locate(last.at, half_life), end.period),
+      scores.true_worth(last.count, last.at, now, half_life, scale),
+      end.period,
+      point,
+      scale,
+    )
+  }
+}
+
 proof fn holds_true_score(
   start: Tally,
   word: Str,
@@ -116,23 +153,31 @@ proof fn holds_true_score(
 
   if mentions.last() is some(last) {
     earlier = mentions[..mentions.size - 1]
-    middle = start.hear_all(word, earlier, half_life)
-    truth = true_score(word, earlier, now, half_life, scale)
     holds_true_score(start, word, earlier, now, half_life, scale)
-    if last.count > 0 {
-      scores.move_holds(middle.units, middle.period, end.period, truth, point, scale)
-      scores.weight_holds(last.count, last.at, now, half_life, end.period, scale)
-      scores.sum_holds(
-        middle.moved_to(end.period).units,
-        truth,
-        sums.weight_units(last.count, locate(last.at, half_life), end.period),
-        scores.true_worth(last.count, last.at, now, half_life, scale),
-        end.period,
-        point,
-        scale,
-      )
-    }
+    start.hear_all(word, earlier, half_life)
+      .hearing_holds(word, earlier, last, now, half_life, scale)
   }
+}
+
+// One more mention lets a total drop at most one more unit, and only if it's of that word.
+proof fn Tally.hearing_drops_little(
+  self,
+  word: Str,
+  earlier: [Mention],
+  last: Mention,
+  half_life: HalfLife,
+) {
+  (end, point) = (@hear(word, last, half_life), locate(last.at, half_life))
+
+  require scores.drops_at_most(@units, mention_count(word, earlier))
+  require (@units.most > 0) == is_mentioned(word, earlier)
+
+  claim scores.drops_at_most(end.units, mention_count(word, earlier + [last]))
+  claim (end.units.most > 0) == is_mentioned(word, earlier + [last])
+
+  weight = last.count * powers.power_units(point.exponent)
+  scores.move_drops_no_more(@units, end.period - @period, mention_count(word, earlier))
+  scores.move_drops_no_more(Units { least: weight, most: weight }, end.period - point.period, 1)
 }
 
 proof fn drops_little(start: Tally, word: Str, mentions: [Mention], half_life: HalfLife) {
@@ -147,15 +192,7 @@ proof fn drops_little(start: Tally, word: Str, mentions: [Mention], half_life: H
 
   if mentions.last() is some(last) {
     earlier = mentions[..mentions.size - 1]
-    middle = start.hear_all(word, earlier, half_life)
-    point = locate(last.at, half_life)
-    weight = last.count * powers.power_units(point.exponent)
     drops_little(start, word, earlier, half_life)
-    scores.move_drops_no_more(
-      middle.units,
-      end.period - middle.period,
-      mention_count(word, earlier),
-    )
-    scores.move_drops_no_more(Units { least: weight, most: weight }, end.period - point.period, 1)
+    start.hear_all(word, earlier, half_life).hearing_drops_little(word, earlier, last, half_life)
   }
 }
