@@ -85,6 +85,9 @@ pub const end_of_time: Moment = Moment.epoch() + (1 << 59) * 1us
 
 claim every at: Moment { at <= end_of_time }
 
+// The first time there is. It's the latest time of a board that has had no mention.
+const start_of_time: Moment = Moment.epoch() - (1 << 59) * 1us
+
 const leaders_per_thread = 8192
 
 // The fading scores of any number of words.
@@ -126,12 +129,11 @@ pub fn Board.new(half_life: HalfLife, cutoff: Moment) -> Board {
   claim every at: Moment { result.latest <= at }
   claim every word: Text { result.tally(word).units == Units {} }
 
-  latest = Moment.epoch() - (1 << 59) * 1us
-  period = locate(latest, half_life).period
+  period = locate(start_of_time, half_life).period
   Board {
     half_life,
     cutoff,
-    latest,
+    latest: start_of_time,
     period,
     window: Window.new(half_life, period),
     ledger: Ledger.new(period),

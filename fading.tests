@@ -55,7 +55,7 @@ fn Board.expect_readable(take self) {
       expect board.score(leader.word, now) == leader.score and leader.score.high > Fixed {}
       expect leader.score.estimate() > 0.0 and "{leader.score}" != ""
       board.add(leader.word, Int.max_value(), now)
-      board.add(leader.word, 1, Moment.epoch() - (1 << 59) * 1us)
+      board.add(leader.word, 1, start_of_time)
     }
   }
 }

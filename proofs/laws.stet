@@ -201,12 +201,3 @@ internal fn Board.wrongs_no_word(self, limit: Size, now: Moment, place: Size, ot
   verdict = own.versus(theirs)
   leader.score == own and verdict != :behind and (verdict == :ahead or not leader.is_clear)
 }
-
-// Under one landmark, two weights give the same bits in either order, even if they're from before
-// that landmark. Any order can be reached by such swaps.
-internal fn weights_commute(total: Total, a: Total, b: Total, period: Period) -> Bool {
-  require total.period <= period, a.period <= period, b.period <= period
-  claim result
-
-  total.plus(a, period).plus(b, period) == total.plus(b, period).plus(a, period)
-}

@@ -2,8 +2,6 @@
 
 part of fading
 
-const start_of_time: Moment = Moment.epoch() - (1 << 59) * 1us
-
 spec fn empty_tally(half_life: HalfLife) -> Tally {
   Tally { period: locate(start_of_time, half_life).period, units: Units {} }
 }
