@@ -1,27 +1,22 @@
 // Checks that asking for every word's place takes at most four times as long as asking for every
-// word's score. This is a script because time is simulated in a test.
+// word's score.
 
 import fading { Board, Place, end_of_time }
 import random { Rng }
+import ./harness { Timing, check, check_speed, timed }
 
 const monday = Moment.from_seconds(1_799_020_800)
 
-// A busy machine can slow any one run, so there are several tries.
-fn check_speed(board: Board, words: [Str], what: Str) {
-  var report = ""
-  for _ in 0..3 {
-    began = Clock.monotonic()
-    scored = words.count(word => board.score(word, board.latest).high.word0 % 2 == 0)
-    middle = Clock.monotonic()
-    placed = board.places(words, board.latest).size
-    (scores, places) = (middle - began, Clock.monotonic() - middle)
-    report = "{what}: {placed} places in {places.ms()} ms, and scores in {scores.ms()} ms"
-    Console.print("{report} ({scored} even)")  // The count keeps the scores from being left out.
-    if places <= 4 * scores { return }
-  }
+fn check_against_scores(board: Board, words: [Str], what: Str) {
+  check_speed(what, 3, () => {
+    (even, scoring) =
+      timed(() => words.count(word => board.score(word, board.latest).high.word0 % 2 == 0))
+    (placed, taken) = timed(() => board.places(words, board.latest).size)
 
-  Log.line("too slow on {report}")
-  panic("places took over four times as long as scores")
+    // Printing the counts keeps the work from being left out.
+    Console.print("{placed} places, and {even} even scores")
+    Timing { taken, limit: 4 * scoring }
+  })
 }
 
 fn check_millions_of_counts() {
@@ -32,9 +27,9 @@ fn check_millions_of_counts() {
   var rng = random.new(1)
   rng.shuffle(edit numbers)
   words = numbers.map(n => "w{n}")
-  check_speed(board, words, "millions of counts")
+  check_against_scores(board, words, "millions of counts")
   for i, place in board.places(words, monday) {
-    if place != Place { number: size + 1 - numbers[i], shared_by: 1 } { panic("a place is wrong") }
+    check(place == Place { number: size + 1 - numbers[i], shared_by: 1 }, words[i])
   }
 }
 
@@ -68,7 +63,7 @@ fn Case.check(self, edit rng: Rng) {
   }
 
   rng.shuffle(edit words)
-  check_speed(board, words, "{self}")
+  check_against_scores(board, words, "{self}")
 }
 
 fn main() {

@@ -1,9 +1,10 @@
 // Checks that one very long word doesn't slow the work on all the others. A call may go through its
 // bytes a few times, but not once for each word that it meets, and a reading that has no use for it
-// may not at all. This is a script because time is simulated in a test.
+// may not at all.
 
 import fading { Board, end_of_time }
 import random { Rng }
+import ./harness { Timing, best_time, check, check_speed, time }
 
 const long_size = 8_000_000
 const now = Moment.from_seconds(1_800_000_000)
@@ -49,65 +50,46 @@ fn Case.time(self, odd_size: Size) -> Duration {
   odd = @word(@rank) + "!".repeat(odd_size)
   words = List.filled_by(@others, n => @word(if @is_reversed { @others - 1 - n } else { n }))
 
-  began = Clock.monotonic()
-  var board = Board.new(1h, end_of_time)
-  for i, word in words {
-    if i == @arrival { board.add(odd, 1, now) }
-    board.add(word, 1, now)
-  }
+  time(() => {
+    var board = Board.new(1h, end_of_time)
+    for i, word in words {
+      if i == @arrival { board.add(odd, 1, now) }
+      board.add(word, 1, now)
+    }
 
-  // Only words that are above the odd one are mentioned again, so it keeps its place.
-  later = if @has_faded { now + 1000h } else { now }
-  board.add(@word(0), 1, later)
-  for n in 0..@repeats { board.add(@word(n % max(@rank, 1)), 1, now - 1000h) }
+    // Only words that are above the odd one are mentioned again, so it keeps its place.
+    later = if @has_faded { now + 1000h } else { now }
+    board.add(@word(0), 1, later)
+    for n in 0..@repeats { board.add(@word(n % max(@rank, 1)), 1, now - 1000h) }
 
-  if board.word_count() != @others + 1 { panic("each word is counted") }
-  for word in words { _ = board.score(word, later) }
-  _ = board.leaders(@limit, later)
-  Clock.monotonic() - began
+    check(board.word_count() == @others + 1, "each word is counted")
+    for word in words { _ = board.score(word, later) }
+    _ = board.leaders(@limit, later)
+  })
 }
 
 // Returns how long it takes to store a long word and get it back, with no other word to meet.
 fn time_alone() -> Duration {
   word = "!".repeat(long_size)
-  began = Clock.monotonic()
-  var board = Board.new(1h, end_of_time)
-  board.add(word, 1, now)
-  _ = board.leaders(1, now)
-  Clock.monotonic() - began
+  time(() => {
+    var board = Board.new(1h, end_of_time)
+    board.add(word, 1, now)
+    _ = board.leaders(1, now)
+  })
 }
 
-// A busy machine can slow any one run, so a case has several tries.
 fn Case.check(self) {
-  var report = ""
-  for _ in 0..5 {
+  check_speed("{self}", 5, () => {
     apart = @time(20) + time_alone()
-    together = @time(long_size)
-    if together <= apart * 4 { return }
-    report = "{together.ms()} ms together, but {apart.ms()} ms apart"
-  }
-
-  Log.line("the long word and the others took {report}, in {self}")
-  panic("a long word slowed the others")
-}
-
-// Returns how long the quickest of several runs takes.
-fn best_time<E>(work: fn() fails E) -> Duration fails E {
-  var best = 1h
-  for _ in 0..5 {
-    began = Clock.monotonic()
-    work()
-    best = min(best, Clock.monotonic() - began)
-  }
-
-  best
+    Timing { taken: @time(long_size), limit: 4 * apart }
+  })
 }
 
 fn time_top_ten(board: Board) -> Duration {
   expected = List.filled_by(10, n => "w{20_000 - n}")
   best_time(() => {
     for _ in 0..1000 {
-      if board.leaders(10, now).map(leader => leader.word) != expected { panic("the top ten") }
+      check(board.leaders(10, now).map(leader => leader.word) == expected, "the top ten are right")
     }
   })
 }
@@ -117,11 +99,7 @@ fn check_top_ten() {
   for n in 1..=20_000 { board.add("w{n}", n, now) }
   before = time_top_ten(board)
   board.add("!".repeat(long_size), 1, now)
-  after = time_top_ten(board)
-  if after <= 3 * before { return }
-
-  Log.line("the top ten took {before.ms()} ms before the long word came, and {after.ms()} ms after")
-  panic("a long word slowed the leaders")
+  check_speed("the top ten", 1, () => Timing { taken: time_top_ten(board), limit: 3 * before })
 }
 
 type Reading = word_count | total | score | compare | leaders | places
@@ -169,7 +147,7 @@ fn Bystander.time(self, board: Board, reading: Reading) -> Duration {
         :places => board.places([word], now)[0] is not none
       }
 
-      if not is_right { panic("a reading is wrong") }
+      check(is_right, reading.name)
     }
   })
 }
@@ -179,9 +157,9 @@ fn Bystander.time(self, board: Board, reading: Reading) -> Duration {
 fn Bystander.check(self) {
   (short, long) = (@board(2000), @board(long_size))
   for reading in Reading.all {
-    if [1, 2, 3].any(_ => @time(long, reading) <= 2 * @time(short, reading) + 100us) { continue }
-    Log.line("the long word slowed {reading}, in {self}")
-    panic("a long word slowed a reading")
+    check_speed("{reading} in {self}", 3, () => {
+      Timing { taken: @time(long, reading), limit: 2 * @time(short, reading) + 100us }
+    })
   }
 }
 

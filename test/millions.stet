@@ -2,6 +2,7 @@
 
 import fading { Board, Mention }
 import random
+import ./harness { check, time, timed }
 
 const vocabulary = 5_000_000
 const batch_size = 100_000
@@ -11,12 +12,6 @@ const batches = 200
 const half_life = 1h
 const start = Moment.from_seconds(1_800_000_000)
 const now = start + batches * batch_size * 1s
-
-fn check(holds: Bool, what: Str) {
-  if holds { return }
-  Log.line("not true: {what}")
-  panic("a check failed")
-}
 
 // Feeds the board, and returns each word's score as floats work it out, by aging every mention.
 fn feed(edit board: Board, words: [Text]) -> List<F64> {
@@ -34,13 +29,12 @@ fn feed(edit board: Board, words: [Text]) -> List<F64> {
       mentions.push(mention)
     }
 
-    began = Clock.monotonic()
     if batch % 2 == 0 {
-      check(board.add_all(mentions).is_empty(), "no mention is refused")
-      batched += Clock.monotonic() - began
+      batched += time(() => check(board.add_all(mentions).is_empty(), "no mention is refused"))
     } else {
-      for mention in mentions { board.add(mention.word, mention.count, mention.at) }
-      single += Clock.monotonic() - began
+      single += time(() => {
+        for mention in mentions { board.add(mention.word, mention.count, mention.at) }
+      })
     }
   }
 
@@ -55,9 +49,11 @@ fn main() {
   var board = Board.new(half_life, cutoff: now)
 
   // These are so old that they'll add nothing to a float.
-  var began = Clock.monotonic()
-  for word in words { board.add(word, 1, start - 2000 * half_life) }
-  Console.print("{vocabulary} new words: {(Clock.monotonic() - began).ms()} ms")
+  adding = time(() => {
+    for word in words { board.add(word, 1, start - 2000 * half_life) }
+  })
+
+  Console.print("{vocabulary} new words: {adding.ms()} ms")
 
   expected = feed(edit board, words)
   check(board.word_count() == vocabulary, "each word is counted once")
@@ -66,13 +62,11 @@ fn main() {
     check(error <= expected[n] * 1e-13 + 1e-18, word)
   }
 
-  began = Clock.monotonic()
-  top = board.leaders(10, now)
-  Console.print("the top 10: {(Clock.monotonic() - began).ms()} ms")
+  (top, picking) = timed(() => board.leaders(10, now))
+  Console.print("the top 10: {picking.ms()} ms")
 
-  began = Clock.monotonic()
-  all = board.leaders(vocabulary, now)
-  Console.print("all in order: {(Clock.monotonic() - began).ms()} ms")
+  (all, ranking) = timed(() => board.leaders(vocabulary, now))
+  Console.print("all in order: {ranking.ms()} ms")
 
   best = expected.find_max_by(score => score) else panic("there are words")
   check(top[0].word == words[best] and top[0].is_clear, "the best word leads")

@@ -1,31 +1,13 @@
-// Asks for places on boards of millions of words, checks the answers, and prints the times. This is
-// a script because time is simulated in a test.
+// Asks for places on boards of millions of words, checks the answers, and prints the times.
 
 import fading { Board, Place }
+import ./harness { Timing, best_time, check, check_speed, time, timed }
 
 const monday = Moment.from_seconds(1_799_020_800)
 const wednesday = monday + 48h
 const thursday = monday + 72h
 
-fn check(holds: Bool, what: Str) {
-  if holds { return }
-  Log.line("not true: {what}")
-  panic("a check failed")
-}
-
 fn place(number: Int, shared_by: Int) -> Place? { Place { number, shared_by } }
-
-// A busy machine can slow any one run, so this returns the best of several.
-fn time<E>(work: fn() fails E) -> Duration fails E {
-  var best = 1h
-  for _ in 0..5 {
-    began = Clock.monotonic()
-    work()
-    best = min(best, Clock.monotonic() - began)
-  }
-
-  best
-}
 
 fn check_a_million_counts() {
   var board = Board.new(24h, thursday)
@@ -47,9 +29,7 @@ fn check_a_million_counts() {
 // Asks about every ten thousandth word, and returns how long that took.
 fn time_places(board: Board, expected: fn(Int) -> Place?) -> Duration {
   words = List.filled_by(board.word_count() / 10_000, n => "word {10_000 * n}")
-  began = Clock.monotonic()
-  places = board.places(words, board.latest)
-  taken = Clock.monotonic() - began
+  (places, taken) = timed(() => board.places(words, board.latest))
   for n, word in words { check(places[n] == expected(10_000 * n), word) }
   taken
 }
@@ -58,18 +38,21 @@ fn time_places(board: Board, expected: fn(Int) -> Place?) -> Duration {
 fn check_chains_at_the_top() {
   var board = Board.new(24h, thursday)
   for n in 0..1_000_000 { board.add("w{n}", 1 + n * 7919 % 1_000_000, monday) }
-  ranking = time(() => check(board.places(["w0"], monday) == [place(1_000_000, 1)], "w0 is last"))
+  ranking =
+    best_time(() => check(board.places(["w0"], monday) == [place(1_000_000, 1)], "w0 is last"))
 
   for size in [2, 10_000] {
     for n in 0..size {
       board.add("top {size} {n}", (1 << 50) + size * 1000 - n, monday)
     }
 
-    top = time(() => check(board.places(["top {size} 0"], monday) == [place(1, size)], "a chain"))
+    top = best_time(
+      () => check(board.places(["top {size} 0"], monday) == [place(1, size)], "a chain")
+    )
     check(top < ranking, "a chain at the top is quicker than the whole board")
   }
 
-  faded = time(() => {
+  faded = best_time(() => {
     check(board.places(["top 2 0"], monday + 200 * 24h) == [place(1, 1_010_002)], "all have faded")
   })
 
@@ -83,15 +66,15 @@ fn main() {
   size = 3_750_000
   third = size / 3
   var board = Board.new(24h, thursday)
-  began = Clock.monotonic()
-  for n in 0..size { board.add("word {n}", 1 + n % 3, monday) }
-  adding = Clock.monotonic() - began
+  adding = time(() => {
+    for n in 0..size { board.add("word {n}", 1 + n % 3, monday) }
+  })
 
-  // Sorting these by spelling would take many times as long as adding them did. A busy machine can
-  // slow any one run, so there are several tries.
-  ties = List.filled_by(3, _ => time_places(board, n => place(1 + (2 - n % 3) * third, third)))
-  Console.print("millions that tie and start alike: {ties[0].ms()} ms")
-  check(ties.any(taken => taken < 3 * adding), "ties take no longer")
+  // Sorting these by spelling would take many times as long as adding them did.
+  check_speed("millions that tie and start alike", 3, () => {
+    taken = time_places(board, n => place(1 + (2 - n % 3) * third, third))
+    Timing { taken, limit: 3 * adding }
+  })
 
   // Now each word's bounds overlap those of just a few words on either side.
   board = Board.new(24h, thursday)

@@ -1,7 +1,7 @@
-// Saves, loads and merges boards of a million words, checks the answers, and prints the times. This
-// is a script because time is simulated in a test.
+// Saves, loads and merges boards of a million words, checks the answers, and prints the times.
 
 import fading { Board, Fixed, end_of_time }
+import ./harness { best_time, check, time, timed }
 
 const monday = Moment.from_seconds(1_799_020_800)
 const tuesday = monday + 24h
@@ -9,25 +9,17 @@ const wednesday = monday + 48h
 const thursday = monday + 72h
 const period = 64 * 24h
 
-fn check(holds: Bool, what: Str) {
-  if holds { return }
-  Log.line("not true: {what}")
-  panic("a check failed")
-}
-
 // Returns a board with a million words from this number on, once it has been saved and loaded.
 fn loaded_board(first: Int, count: Size, at: Moment) -> Board {
   var board = Board.new(24h, thursday)
   for n in first..first + 1_000_000 { board.add("w{n}", count, at) }
 
-  var began = Clock.monotonic()
-  bytes = board.save()
-  Console.print("save: {(Clock.monotonic() - began).ms()} ms, {bytes.size} bytes")
+  (bytes, saving) = timed(() => board.save())
+  Console.print("save: {saving.ms()} ms, {bytes.size} bytes")
   check(bytes.size <= 32 * board.word_count(), "the bytes take less room than the cells")
 
-  began = Clock.monotonic()
-  loaded = Board.load(bytes)
-  Console.print("load: {(Clock.monotonic() - began).ms()} ms")
+  (loaded, loading) = timed(() => Board.load(bytes))
+  Console.print("load: {loading.ms()} ms")
   loaded
 }
 
@@ -38,27 +30,21 @@ fn check_score(board: Board, word: Str, quarters: u64) {
   check(score.high.to_float() - score.low.to_float() < 1e-14, word)
 }
 
-// Returns how long it takes to merge in a thousand boards of two words, each a period after the
-// last.
-fn time_small_merges(edit board: Board) -> Duration {
+// Merges in a thousand boards of two words, each a period after the last.
+fn merge_small_boards(edit board: Board) {
   board.set_cutoff(end_of_time)
-  began = Clock.monotonic()
   for n in 0..1000 {
     var small = Board.new(24h, end_of_time)
     for word in ["w{n}", "new {n}"] { small.add(word, 1, board.latest + period) }
     board.merge(small)
   }
-
-  Clock.monotonic() - began
 }
 
 fn main() {
   var board = loaded_board(0, 1, monday)
   other = loaded_board(500_000, 2, tuesday)
 
-  began = Clock.monotonic()
-  board.merge(other)
-  large = Clock.monotonic() - began
+  large = time(() => board.merge(other))
   Console.print("merge: {large.ms()} ms")
 
   check(board.word_count() == 1_500_000, "each word is counted once")
@@ -68,10 +54,8 @@ fn main() {
   check(top.map(leader => leader.word) == ["w500000", "w500001", "w500002"], "ties go by spelling")
   check(top.all(leader => not leader.is_clear), "no leader is clear")
 
-  // If each of these visited every word, they'd take many times as long as the large merge. A busy
-  // machine can slow any one run, so there are several tries.
-  var small = time_small_merges(edit board)
-  for _ in 0..4 { small = min(small, time_small_merges(edit board)) }
+  // If each of these visited every word, they'd take many times as long as the large merge.
+  small = best_time(() => merge_small_boards(edit board))
   Console.print("1,000 small merges that move the landmark: {small.ms()} ms")
   check(small < large, "a merge takes no time for the words that are already there")
 }
