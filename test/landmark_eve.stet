@@ -1,8 +1,9 @@
 // Checks that places take at most five times as long on the day before a landmark, when totals are
-// at their largest, as on a Monday weeks earlier. test/landmark_eve.sh runs it.
+// at their largest, as on a Monday weeks earlier. It has no main, since landmark_eve.sh runs it.
 
 import fading { Board, Place, end_of_time }
 import random { Rng }
+import ./harness { Timing, check, check_speed, timed }
 
 const monday = Moment.from_seconds(1_799_020_800)
 const eve = monday + 41 * 24h  // 2027-02-14
@@ -14,27 +15,18 @@ fn board_of(counts: [Int], at: Moment) -> Board {
   board
 }
 
-fn time_places(board: Board, words: [Str]) -> (List<Place?>, Duration) {
-  began = Clock.monotonic()
-  places = board.places(words, board.latest)
-  (places, Clock.monotonic() - began)
-}
+// Returns the places, which have to be the same on both boards.
+fn check_places(early: Board, late: Board, words: [Str], what: Str) -> List<Place?> {
+  var agreed = List<Place?>()
+  check_speed(what, 5, () => {
+    (expected, usual) = timed(() => early.places(words, early.latest))
+    (places, taken) = timed(() => late.places(words, late.latest))
+    check(places == expected, "the date changes no place")
+    agreed = places
+    Timing { taken, limit: 5 * usual }
+  })
 
-// Returns the places, which have to be the same on both boards. A busy machine can slow any one
-// run, so there are several tries.
-fn check_speed(early: Board, late: Board, words: [Str], what: Str) -> List<Place?> {
-  var report = ""
-  for _ in 0..5 {
-    ((expected, usual), (places, time)) = (time_places(early, words), time_places(late, words))
-    if places != expected { panic("the date changed a place") }
-
-    report = "{what}: {time.micros()} us, and {usual.micros()} us on Monday"
-    Console.print(report)
-    if time <= 5 * usual { return places }
-  }
-
-  Log.line("too slow on {report}")
-  panic("places took over five times as long before a landmark")
+  agreed
 }
 
 fn check_millions(edit rng: Rng) {
@@ -44,16 +36,16 @@ fn check_millions(edit rng: Rng) {
   words = asked.map(n => "w{n}")
 
   var counts = List.filled_by(size, i => 1000 + (i + 1) % 3)
-  for i, place in check_speed(board_of(counts, monday), board_of(counts, eve), words, "ties") {
+  for i, place in check_places(board_of(counts, monday), board_of(counts, eve), words, "ties") {
     expected = Place { number: 1 + (2 - asked[i] % 3) * third, shared_by: third }
-    if place != expected { panic("a tie's place is wrong") }
+    check(place == expected, "a tie's place is right")
   }
 
   counts = List.filled_by(size, i => 1000 + i)
   rng.shuffle(edit counts)
-  for i, place in check_speed(board_of(counts, monday), board_of(counts, eve), words, "no order") {
+  for i, place in check_places(board_of(counts, monday), board_of(counts, eve), words, "no order") {
     expected = Place { number: 1000 + size - counts[asked[i] - 1], shared_by: 1 }
-    if place != expected { panic("a count's place is wrong") }
+    check(place == expected, "a count's place is right")
   }
 }
 
@@ -87,10 +79,10 @@ fn Case.check(self) {
     List.filled_by(300, n => "w{n + 1}")
   }
 
-  _ = check_speed(early, late, words, "{self}")
+  _ = check_places(early, late, words, "{self}")
 }
 
-fn main() {
+pub fn check_all() {
   var rng = random.new(1)
   for _ in 0..16 {
     Case {
