@@ -1,15 +1,31 @@
 #!/bin/sh
-# Builds the daily job as README.md shows it, and runs it in turn, on files that won't load, and
-# many times at once.
+# Builds the first example and the daily job as README.md shows them. It checks all that the example
+# prints, and runs the job in turn, on files that won't load, and many times at once.
 set -eu
 
 mkdir -p tmp
 folder=$(mktemp -d "$PWD/tmp/readme.XXXXXX")
 trap 'rm -r "$folder"' EXIT
 
+# Prints the lines of README.md's nth block in a language.
+block() {
+  awk -v fence="\`\`\`$1" -v n="$2" '
+    /^```/ { is_wanted = $0 == fence && ++seen == n; next }
+    is_wanted
+  ' README.md
+}
+
 # Inside this project, the package goes by its short name.
-sed -n '/^import io$/,/^```$/p' README.md | sed '$d; s|slang/fading|fading|' > "$folder/daily.stet"
-stet build "$folder/daily.stet" --dev -o "$folder/daily"
+build() {
+  sed 's|slang/fading|fading|' > "$folder/$1.stet"
+  stet build "$folder/$1.stet" --dev -o "$folder/$1"
+}
+
+block stet 1 | build example
+"$folder/example" > "$folder/printed"
+block text 1 | diff - "$folder/printed"
+
+block stet 3 | build daily
 cd "$folder"
 
 ./daily > first
