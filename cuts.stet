@@ -10,7 +10,7 @@ import ./fixed { Fixed }
 import ./ledger { is_listed }
 import ./tickets {
   Order, Ticket, are_comparable, compares, is_in_order_up_to, is_mask, joins, mask_for, number_in,
-  numbers_in, rank_in, ranks_suit, sort_tickets, ticket_for,
+  numbers_in, rank_in, ranks_suit, sort_tickets, ticket_for, word_number,
 }
 
 // The words whose upper bounds reach a bar, and how near they come to the others.
@@ -32,10 +32,10 @@ internal simd fn cut_at(field: Field, wanted: Fixed) -> Cut {
   claim has_tickets_of(result, field) and has_edges_of(result, field)
 
   bar = max(wanted, Fixed { word0: 1 })
-  mask = mask_for(u32(field.size()))
+  mask = mask_for(u32(field.number_count()))
   changed = field.old_numbers()
   var tickets = List<Ticket>(), least = Fixed {}, next = Fixed {}
-  for number in 0..u32(field.size()) {
+  for number in 0..u32(field.number_count()) {
     invariant lists_reaching(numbers_in(tickets, mask), bar.units(), number, field)
     invariant every made in tickets { has_ticket(made, mask, field) }
     invariant every listed in numbers_in(tickets, mask) { field.has_most(listed) }
@@ -66,12 +66,12 @@ internal fn down_to(field: Field, take cut: Cut) -> List<u32> {
   proved require has_tickets_of(cut, field)
   claim has_down_to(result, bar, field)
 
-  mask = mask_for(u32(field.size()))
+  mask = mask_for(u32(field.number_count()))
   var tickets = take cut.tickets
   spec unsorted = tickets
   proof tickets_are_coarse(tickets, mask, field)
   sort_tickets(edit tickets, tickets.size, CutOrder { field }, mask)
-  numbers = tickets.map(next => number_in(next, mask))
+  numbers = tickets.map(next => word_number(next, mask))
   prove numbers == numbers_in(tickets, mask)
   proof permutation_distinct(numbers, numbers_in(unsorted, mask), number => number)
   numbers
@@ -102,10 +102,10 @@ simd fn are_level(run: [Ticket], mask: u64, field: Field) -> Bool {
     }
   }
 
-  first = field.most_at(number_in(run[0], mask))
+  first = field.most_at(word_number(run[0], mask))
   for at, next in run {
-    field.ledger.prefetch_ahead(steps => run.get(at + steps).map(later => number_in(later, mask)))
-    if field.most_at(number_in(next, mask)) != first { return false }
+    field.ledger.prefetch_ahead(steps => run.get(at + steps).map(later => word_number(later, mask)))
+    if field.most_at(word_number(next, mask)) != first { return false }
   }
 
   true
@@ -114,5 +114,5 @@ simd fn are_level(run: [Ticket], mask: u64, field: Field) -> Bool {
 inline fn is_higher(a: Ticket, b: Ticket, mask: u64, field: Field) -> Bool {
   claim result == (field.most(number_in(a, mask)) > field.most(number_in(b, mask)))
 
-  field.most_at(number_in(a, mask)) > field.most_at(number_in(b, mask))
+  field.most_at(word_number(a, mask)) > field.most_at(word_number(b, mask))
 }

@@ -31,7 +31,11 @@ internal inline fn Field.new(ledger: Ledger, backlog: Backlog, window: Window) -
 }
 
 // Every number is below this.
-internal inline fn Field.size(self) -> Int { @ledger.size() + @changes.size }
+internal inline fn Field.number_count(self) -> Int {
+  claim result == @size()
+
+  @ledger.size() + @changes.size
+}
 
 // Returns the number of the word whose change is at this position.
 internal inline fn Field.number_of_change(self, position: Int) -> u32 {

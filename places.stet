@@ -120,7 +120,7 @@ simd fn chart_of(numbers: [u32], word_count: Size, field: Field, now: Point) -> 
   claim result.is_of(numbers, word_count, field, now)
 
   decay = scores.decay_at(now.exponent)
-  var starts = List<u32>(), by_number = List.filled(field.size(), u32(0))
+  var starts = List<u32>(), by_number = List.filled(field.number_count(), u32(0))
   var lowest = Fixed {}
   starts.reserve_exact(numbers.size + 1)
   for at, number in numbers {

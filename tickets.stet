@@ -20,7 +20,11 @@ internal inline fn ticket_for(number: u32, most: Fixed, mask: u64) -> Ticket {
   (~most.grade() & ~mask) | u64(number)
 }
 
-internal inline fn number_in(next: Ticket, mask: u64) -> u32 { u32.wrap(next & mask) }
+internal inline fn word_number(next: Ticket, mask: u64) -> u32 {
+  claim result == number_in(next, mask)
+
+  u32.wrap(next & mask)
+}
 
 // An order of words, and the closer look that puts a run of their tickets in that order.
 internal trait Order {

@@ -2,6 +2,8 @@
 
 part of field
 
+internal spec fn Field.size(self) -> Int { @ledger.size() + @changes.size }
+
 // A word that has changed no longer goes by its number in the ledger.
 internal spec fn Field.has(self, number: Int) -> Bool {
   0 <= number < @size() and every change in @changes { not is_change_of(change, number) }

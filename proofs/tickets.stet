@@ -4,6 +4,8 @@ part of tickets
 
 internal spec fn is_mask(mask: u64) -> Bool { mask <= u32.max_value() and mask & (mask +% 1) == 0 }
 
+internal spec fn number_in(next: Ticket, mask: u64) -> u32 { u32.wrap(next & mask) }
+
 internal spec fn rank_in(next: Ticket, mask: u64) -> u64 { next & ~mask }
 
 internal spec fn numbers_in(tickets: [Ticket], mask: u64) -> [u32] {
