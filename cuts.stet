@@ -91,7 +91,6 @@ fn sort_by_total(edit run: [Ticket], mask: u64, field: Field) {
 
   if are_level(run, mask, field) { return }
   run.sort_with((a, b) => is_higher(a, b, mask, field))
-  prove run.sorted((a, b) => is_higher(a, b, mask, field))
 }
 
 // Says whether the words all tie, which is quicker to check than to sort them.

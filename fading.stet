@@ -387,6 +387,7 @@ simd fn describe(edit leaders: [Leader], numbers: [u32], field: Field, now: Poin
   decay = scores.decay_at(now.exponent)
   var below = Score {}
   for place in reverse 0..min(leaders.size + 1, numbers.size) {
+    // The leaders further down are filled in, and `below` is the score of the next word.
     invariant place > leaders.size or below.high.units() == high_at(place, numbers, field, now)
     invariant every later in place..min(leaders.size, numbers.size) {
       is_described(

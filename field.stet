@@ -69,7 +69,6 @@ internal inline fn Field.find(self, word: Str) -> u32? {
 internal inline fn Field.word_at(self, number: u32) -> Text {
   claim result.bytes == @standing(number).word
 
-  proof @shows(number)
   @change_at(number)?.word else @ledger.words.spelling(@ledger.words.cells[number].key())
 }
 

@@ -31,9 +31,7 @@ internal inline fn fold_in(numbers: [u32], field: Field, wanted: Size) -> List<u
     proof folds(folded, done, earlier, start, at, numbers, moves, field)
   }
 
-  spec earlier = folded
   folded.extend(numbers[done..])
-  proof ends_folding(folded, earlier, done, numbers, moves, field)
   proof keeps_top(folded, numbers, wanted, field)
   folded.truncate(wanted)
   folded
@@ -58,7 +56,6 @@ inline fn moves_for(numbers: [u32], field: Field, wanted: ProofOnly<Size>) -> Li
   order = order_of(field.changes)
   var moves = List<Move>()
   for at, i in order {
-    invariant moves.size == at
     invariant every k in 0..at {
       moves[k].1 is some(number)
         and number == field.ledger.size() + order[k]
@@ -67,16 +64,9 @@ inline fn moves_for(numbers: [u32], field: Field, wanted: ProofOnly<Size>) -> Li
 
     position = count_before(numbers, field.ledger, field.changes[i].most, field.changes[i].word)
     moves.push((position, field.number_of_change(i)))
-    prove field.standing(field.ledger.size() + i) == standing_after(field.changes[i])
   }
 
   spec arrivals = moves
-  prove every i in 0..field.changes.size { has_arrival(moves, field.ledger.size() + i) } by {
-    if order.find(i) is some(k) {
-      prove moves[k].1 is some(number) and number == field.ledger.size() + i
-    }
-  }
-
   for at, change in field.changes {
     invariant arrivals.is_prefix_of(moves)
     invariant every k in arrivals.size..moves.size {
@@ -94,25 +84,11 @@ inline fn moves_for(numbers: [u32], field: Field, wanted: ProofOnly<Size>) -> Li
       count_before(numbers, field.ledger, field.ledger.total_at(number).most(), change.word)
     proof finds_old_position(position, change, number, numbers, wanted, field.ledger)
     if position < numbers.size { moves.push((position, none)) }
-    prove position >= numbers.size or moves[moves.size - 1].0 == position
   }
 
-  spec unsorted = moves
-  prove every k in 0..arrivals.size { moves[k] == arrivals[k] }
-  prove are_moves(unsorted, numbers, field)
-  prove every later in 0..moves.size {
-    every earlier in 0..later { arrives_first(moves[earlier], moves[later], field) }
-  }
-
-  moves.sort_by(move => move.0)
-  prove every move in unsorted { moves.has(move) }
   prove are_moves(moves, numbers, field)
-  prove every later in 0..moves.size {
-    every earlier in 0..later {
-      moves[earlier].0 < moves[later].0 or arrives_first(moves[earlier], moves[later], field)
-    }
-  }
-
+  moves.sort_by(move => move.0)
+  prove are_moves(moves, numbers, field)
   proof orders_arrivals(moves, numbers, field)
   moves
 }

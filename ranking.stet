@@ -88,12 +88,6 @@ inline fn highest_of(ledger: Ledger, wanted: Size, pool: Pool) -> List<u32> {
     sift(ledger, wanted, pool, room, mask)
   }
 
-  prove if count <= room {
-    kept.size == count and every i in 0..count {
-      is_ticket(kept[i], ledger, mask) and number_in(kept[i], mask) == pool.number(i, ledger)
-    }
-  }
-
   prove every i in 0..count {
     survives_or_loses(pool.number(i, ledger), kept, wanted, ledger, mask)
   }

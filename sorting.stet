@@ -77,7 +77,6 @@ fn sort_close(edit run: [Ticket], ledger: Ledger, mask: u64) {
 
     first_bytes = ledger.words.first_bytes(word.key)
     proof joins(first_bytes, next & mask, mask)
-    proof splits(next, mask)
     by_spelling.push((first_bytes & ~mask) | (next & mask))
   }
 

@@ -67,8 +67,6 @@ internal inline fn sort_tickets<O: Order>(
     proof sorts_run(start, end, tickets, earlier, sorted, order, mask)
     start = end
   }
-
-  proof ends_sorting(start, tickets, sorted, before, order, mask)
 }
 
 // Returns the end of the run that begins at `start`.

@@ -210,19 +210,6 @@ spec fn is_fold_of(folded: [u32], numbers: [u32], field: Field) -> Bool {
     and every i in 0..field.changes.size { is_listed(folded, field.ledger.size() + i) }
 }
 
-proof fn ends_folding(
-  folded: [u32],
-  earlier: [u32],
-  done: Int,
-  numbers: [u32],
-  moves: [Move],
-  field: Field,
-) {
-  require 0 <= done <= numbers.size, has_folded(earlier, done, moves.size, numbers, moves, field)
-  require folded == earlier + numbers[done..]
-  claim is_fold_of(folded, numbers, field)
-}
-
 // Where the word that had this number in the ledger is now.
 spec fn position_of(number: Int, folded: [u32], field: Field) -> Int {
   opaque

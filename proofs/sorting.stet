@@ -106,8 +106,6 @@ proof fn keeps_first(wanted: Int, tickets: [Ticket], before: [Ticket], ledger: L
         and is_above(number_in(kept[wanted - 1], mask), number_in(next, mask), ledger))
   }
 
-  permutation_distinct(tickets, before, next => number_in(next, mask))
-  prove every next in tickets { before.has(next) and is_ticket(next, ledger, mask) }
   prove every later in 0..tickets.size {
     every earlier in 0..min(later, kept.size) {
       is_above(number_in(tickets[earlier], mask), number_in(tickets[later], mask), ledger)

@@ -111,7 +111,6 @@ proof fn Tally.hearing_holds(
   claim end.holds(true_score(word, earlier + [last], now, half_life, scale), point, scale)
 
   if last.count > 0 {
-    timeline.locate_keeps_order(last.at, now, half_life)
     scores.move_holds(@units, @period, end.period, truth, point, scale)
     scores.weight_holds(last.count, last.at, now, half_life, end.period, scale)
     scores.sum_holds(

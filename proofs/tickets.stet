@@ -117,9 +117,6 @@ proof fn sorts_run<O: Order>(
 
   prove is_permutation(tickets, earlier)
 
-  permutation_transitive(tickets, earlier, sorted)
-  prove every i in start..end { earlier[start..end].has(tickets[i]) }
-
   prove every i in 0..tickets.size { rank_in(tickets[i], mask) == rank_in(earlier[i], mask) }
   prove has_rising_ranks(tickets, mask)
   prove every later in 0..tickets.size {
@@ -141,20 +138,6 @@ proof fn sorts_run<O: Order>(
       prove run[i - start] == tickets[i] and run[later - start] == tickets[later]
     }
   }
-}
-
-proof fn ends_sorting<O: Order>(
-  end: Int,
-  tickets: [Ticket],
-  sorted: [Ticket],
-  unsorted: [Ticket],
-  order: O,
-  mask: u64,
-) {
-  require is_sorted_up_to(end, tickets, sorted, order, mask), is_permutation(sorted, unsorted)
-  claim is_permutation(tickets, unsorted) and tickets.size == unsorted.size
-  claim is_permutation(numbers_in(tickets, mask), numbers_in(unsorted, mask))
-  claim is_in_order_up_to(end, tickets, order, mask)
 }
 
 // A run whose numbers have only changed places has the same tickets.
